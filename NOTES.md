@@ -1,0 +1,13 @@
+# Notes
+
+## Open questions about the spec
+- SPEC.md keeps sets "above a chosen frequency", but promises counts "at or above the threshold". The package follows the promise: a combination in exactly `threshold` orders is popular.
+- It doesn't say whether the frequency is a count or a share. It's a number of orders, 1 or more.
+- It doesn't say what to suggest for a cart that's itself below the threshold. Nothing is suggested, since no addition to it has a known count. The caller can ask again with fewer items.
+
+## Rules that must always hold
+1. A combination that's in at least `threshold` orders gets its exact count, without the orders.
+2. Any other combination is only said to be below the threshold. It never gets a number.
+3. A buyer is never offered something that's already in the cart, or the same thing twice.
+4. Suggestions come in order of their exact counts, and none that was left out beats one that was given.
+5. The index holds the popular closed sets, all of them and no others.
