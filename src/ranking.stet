@@ -1,0 +1,75 @@
+// Ranks the popular items, and rewrites the orders in terms of those ranks for the miner.
+import parallel
+import sorted/numbers
+
+import ./orders { Item, Orders, extra_cells_per_order }
+
+// The fewest orders that a combination has to be in to be popular.
+pub type Threshold = Int where it >= 1
+
+// An item's place among the popular ones, where 0 is the commonest. A set of items is always
+// written rarest first, so in falling ranks. Few orders have a rare item, which keeps the branches
+// of the tree small, both to mine and to search.
+internal type Rank = u32
+
+// No item has this rank, since there are fewer items than cells.
+internal const end_of_row: u32 = 0xffff_ffff
+
+// `cells` has a row for each order: the ranks of its popular items, then `end_of_row`, and then the
+// order's number. `items` and `counts` are by rank.
+internal data RankedOrders {
+  items: List<Item>,
+  counts: List<u32>,
+  cells: List<u32>,
+  row_starts: List<Int>,
+}
+
+internal fn RankedOrders.new(orders: Orders, threshold: Threshold) -> RankedOrders {
+  products = orders.products
+  var popular = List.filled_by(products.size, number => number)
+  popular.retain(number => products[number].count >= threshold)
+  popular.sort_by(number => (-Int(products[number].count), products[number].item))
+
+  var ranks = List<Rank?>.filled(products.size, none)
+  for rank, number in popular { ranks[number] = u32(rank) }
+
+  var row_starts: List<Int> = [0], cell_count = 0
+  for order in 0..orders.size() {
+    for number in orders.products_in(order) { cell_count += Int(ranks[number] is not none) }
+    cell_count += extra_cells_per_order
+    row_starts.push(cell_count)
+  }
+
+  var cells = List.filled(cell_count, u32(0))
+  parallel.parts(edit cells, row_starts, (order, edit row) => {
+    write_row(edit row, orders.products_in(order), ranks, u32(order))
+  })
+
+  RankedOrders {
+    items: popular.map(number => products[number].item),
+    counts: popular.map(number => products[number].count),
+    cells,
+    row_starts,
+  }
+}
+
+fn write_row(edit row: [u32], products: [u32], ranks: [Rank?], order: u32) {
+  var size = 0
+  for number in products {
+    rank = ranks[number] else continue
+    row[size] = rank
+    size += 1
+  }
+
+  numbers.sort_u32s(edit row[..size])
+  row[..size].reverse()
+  row[size] = end_of_row
+  row[size + 1] = order
+}
+
+internal fn RankedOrders.order_count(self) -> Int { @row_starts.size - 1 }
+
+// Returns the ranks of an order's popular items, rarest first.
+internal fn RankedOrders.ranks_in(self, order: Int) -> [Rank] {
+  @cells[@row_starts[order]..@row_starts[order + 1] - extra_cells_per_order]
+}
