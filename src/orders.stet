@@ -4,14 +4,15 @@
 pub type Item = u32
 
 // The miner lays the orders out in one table with 32-bit positions, where each takes a cell for
-// each of its items and two more.
+// each of its items and one to end it.
 const max_cells = 0xffff_ffff
-internal const extra_cells_per_order = 2
 
 pub data Full {}
 
 Full is Shown {
-  fn text(self) -> Text { "the orders would take more than {max_cells} cells" }
+  fn text(self) -> Text {
+    "there can be at most {max_cells} orders and items in orders, taken together"
+  }
 }
 
 // `last_order` counts from 1, so that 0 can stand for no order.
@@ -52,9 +53,7 @@ pub fn Orders.add(edit self, items: [Item]) fails Full {
   @starts.push(u32(@lines.size))
 }
 
-fn has_room(line_count: Int, order_count: Int) -> Bool {
-  line_count + extra_cells_per_order * order_count <= max_cells
-}
+fn has_room(line_count: Int, order_count: Int) -> Bool { line_count + order_count <= max_cells }
 
 // Returns an order's items, as positions in `products`.
 internal fn Orders.products_in(self, order: Int) -> [u32] {

@@ -19,8 +19,8 @@ test "each order reads back as the items that were added" (added: List<List<u8>>
 }
 
 test has_room {
-  0xffff_fffd, 1 => true
-  0xffff_fffe, 1 => false
-  0, 0x7fff_ffff => true
-  0, 0x8000_0000 => false
+  0xffff_fffe, 1 => true
+  0xffff_ffff, 1 => false
+  0, 0xffff_ffff => true
+  1, 0xffff_ffff => false
 }

@@ -2,7 +2,7 @@
 import parallel
 import sorted/numbers
 
-import ./orders { Item, Orders, extra_cells_per_order }
+import ./orders { Item, Orders }
 
 // The fewest orders that a combination has to be in to be popular.
 pub type Threshold = Int where it >= 1
@@ -15,8 +15,8 @@ internal type Rank = u32
 // No item has this rank, since there are fewer items than cells.
 internal const end_of_row: u32 = 0xffff_ffff
 
-// `cells` has a row for each order: the ranks of its popular items, then `end_of_row`, and then the
-// order's number. `items` and `counts` are by rank.
+// `cells` has a row for each order: the ranks of its popular items, and then `end_of_row`.
+// `items` and `counts` are by rank.
 internal data RankedOrders {
   items: List<Item>,
   counts: List<u32>,
@@ -36,13 +36,13 @@ internal fn RankedOrders.new(orders: Orders, threshold: Threshold) -> RankedOrde
   var row_starts: List<Int> = [0], cell_count = 0
   for order in 0..orders.size() {
     for number in orders.products_in(order) { cell_count += Int(ranks[number] is not none) }
-    cell_count += extra_cells_per_order
+    cell_count += 1
     row_starts.push(cell_count)
   }
 
   var cells = List.filled(cell_count, u32(0))
   parallel.parts(edit cells, row_starts, (order, edit row) => {
-    write_row(edit row, orders.products_in(order), ranks, u32(order))
+    write_row(edit row, orders.products_in(order), ranks)
   })
 
   RankedOrders {
@@ -53,7 +53,7 @@ internal fn RankedOrders.new(orders: Orders, threshold: Threshold) -> RankedOrde
   }
 }
 
-fn write_row(edit row: [u32], products: [u32], ranks: [Rank?], order: u32) {
+fn write_row(edit row: [u32], products: [u32], ranks: [Rank?]) {
   var size = 0
   for number in products {
     rank = ranks[number] else continue
@@ -64,12 +64,11 @@ fn write_row(edit row: [u32], products: [u32], ranks: [Rank?], order: u32) {
   numbers.sort_u32s(edit row[..size])
   row[..size].reverse()
   row[size] = end_of_row
-  row[size + 1] = order
 }
 
 internal fn RankedOrders.order_count(self) -> Int { @row_starts.size - 1 }
 
 // Returns the ranks of an order's popular items, rarest first.
 internal fn RankedOrders.ranks_in(self, order: Int) -> [Rank] {
-  @cells[@row_starts[order]..@row_starts[order + 1] - extra_cells_per_order]
+  @cells[@row_starts[order]..@row_starts[order + 1] - 1]
 }

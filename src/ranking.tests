@@ -11,5 +11,5 @@ test "popular items are ranked by count and then by number, and the others are d
   expect ranked.ranks_in(1) == [2, 1, 0] and ranked.ranks_in(2).is_empty()
 
   end = end_of_row
-  expect ranked.cells == [1, 0, end, 0, 2, 1, 0, end, 1, end, 2, 2, 0, end, 3]
+  expect ranked.cells == [1, 0, end, 2, 1, 0, end, end, 2, 0, end]
 }

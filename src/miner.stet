@@ -1,0 +1,187 @@
+// Finds the popular closed sets, as a tree in which sets that begin alike share their nodes.
+//
+// This is the LCM algorithm of Uno, Kiyomi and Arimura. A path is extended by one commoner item at
+// a time. If every order with the longer path also has a rarer item that the path passed over, then
+// no closed set begins that way, and the branch is dropped. So each closed set is reached just
+// once, and nothing that has been found needs to be looked up again.
+import parallel
+import sorted/numbers
+
+import ./ranking { Rank, RankedOrders, Threshold, end_of_row }
+
+// The work is divided into about this many jobs, so that a slow one doesn't leave cores idle.
+const job_count = 256
+
+// A node stands for the items on the path to it, and `count` orders have all of those. They're a
+// closed set unless a child has the same count. The nodes at depth 0 have one item each.
+internal data MinedNode { depth: u32, rank: Rank, count: u32 }
+
+// Returns the nodes depth first, with the rarest of any siblings first.
+internal fn mine(orders: RankedOrders, threshold: Threshold) -> List<MinedNode> {
+  tails = tails_of_each_item(orders)
+  jobs = parallel.map(divide_into_jobs(tails), ((first, end)) => {
+    var miner = Miner { orders, threshold, tallies: List.filled(end, u32(0)) }
+    for rank in reverse first..end { miner.extend(u32(rank), orders.cells, tails.of(rank)) }
+    take miner.nodes
+  })
+
+  var nodes = List<MinedNode>()
+  for job in reverse jobs { nodes.extend(job) }
+  nodes
+}
+
+// What follows some item in an order's row: the cells from `start` to the end of the row.
+type Tail { order: u32, start: u32 }
+
+// A list of tails for each of several items.
+type Tails { all: List<Tail>, starts: List<Int> }
+
+fn Tails.of(self, item: Int) -> [Tail] { @all[@starts[item]..@starts[item + 1]] }
+
+// Makes room for as many tails as each item has orders.
+fn Tails.with_sizes(sizes: [u32]) -> Tails {
+  var starts: List<Int> = [0], total = 0
+  for size in sizes {
+    total += size
+    starts.push(total)
+  }
+
+  Tails { all: List.filled(total, Tail { order: 0, start: 0 }), starts }
+}
+
+fn tails_of_each_item(orders: RankedOrders) -> Tails {
+  var tails = Tails.with_sizes(orders.counts), next = copy tails.starts
+  for order in 0..orders.order_count() {
+    for offset, rank in orders.ranks_in(order) {
+      start = orders.row_starts[order] + offset + 1
+      tails.all[next[rank]] = Tail { order: u32(order), start: u32(start) }
+      next[rank] += 1
+    }
+  }
+
+  tails
+}
+
+// Returns ranges of ranks that have about the same number of tails.
+fn divide_into_jobs(tails: Tails) -> List<(Int, Int)> {
+  var jobs = List<(Int, Int)>(), first = 0
+  for end in 1..tails.starts.size {
+    is_full = tails.starts[end] - tails.starts[first] > tails.all.size / job_count
+    if is_full or end == tails.starts.size - 1 {
+      jobs.push((first, end))
+      first = end
+    }
+  }
+
+  jobs
+}
+
+// `tallies` is scratch space, by rank. Each method leaves it all zeros.
+type Miner {
+  orders: read RankedOrders,
+  threshold: Threshold,
+  tallies: List<u32>,
+  path: List<Rank> = [],
+  nodes: List<MinedNode> = [],
+}
+
+// Adds the branch in which `rank` follows the path, if any closed set begins that way. There's a
+// tail in `cells` for each order that has both.
+fn Miner.extend(edit self, rank: Rank, cells: [u32], tails: [Tail]) {
+  if @passes_over_a_shared_item(rank, tails) { return }
+
+  depth = @path.size
+  @add_node(rank, tails.size)
+  (followers, counts) = @popular_followers(cells, tails)
+  if not followers.is_empty() {
+    (next_cells, next_tails) = @project(cells, tails, followers, counts)
+    for i, follower in followers {
+      if counts[i] == tails.size {
+        // Every order here has this item, so the remaining followers all go below it.
+        @add_node(follower, tails.size)
+      } else {
+        @extend(follower, next_cells, next_tails.of(i))
+      }
+    }
+  }
+
+  @path.truncate(depth)
+}
+
+fn Miner.add_node(edit self, rank: Rank, count: Int) {
+  @nodes.push(MinedNode { depth: u32(@path.size), rank, count: u32(count) })
+  @path.push(rank)
+}
+
+// Whether all of these orders have some item that's rarer than `rank` and isn't on the path. Such
+// an item would be in the first order, and most of those are ruled out by the second.
+fn Miner.passes_over_a_shared_item(self, rank: Rank, tails: [Tail]) -> Bool {
+  var on_path = 0
+  for candidate in @orders.ranks_in(tails[0].order) {
+    if candidate == rank { break }
+    if @path.get(on_path) == candidate {
+      on_path += 1
+    } else if tails[1..].all(tail => has_rank(@orders.ranks_in(tail.order), candidate)) {
+      return true
+    }
+  }
+
+  false
+}
+
+fn has_rank(falling: [Rank], rank: Rank) -> Bool {
+  falling.get(falling.partition_point(other => other > rank)) == rank
+}
+
+// Returns the items that are in enough of the tails, rarest first, and how many each is in.
+fn Miner.popular_followers(edit self, cells: [u32], tails: [Tail]) -> (List<Rank>, List<u32>) {
+  var seen = List<Rank>()
+  for tail in tails {
+    var at = Int(tail.start)
+    while cells[at] != end_of_row {
+      if @tallies[cells[at]] == 0 { seen.push(cells[at]) }
+      @tallies[cells[at]] += 1
+      at += 1
+    }
+  }
+
+  var followers = seen.filter(rank => @tallies[rank] >= @threshold)
+  numbers.sort_u32s(edit followers)
+  followers.reverse()
+  counts = followers.map(rank => @tallies[rank])
+  for rank in seen { @tallies[rank] = 0 }
+  (followers, counts)
+}
+
+// Copies the tails into new rows that have only the followers, and lists each follower's tails.
+fn Miner.project(
+  edit self,
+  cells: [u32],
+  tails: [Tail],
+  followers: [Rank],
+  counts: [u32],
+) -> (List<u32>, Tails) {
+  var next_cells = List<u32>(), next_tails = Tails.with_sizes(counts)
+
+  // Here a follower's tally is one more than the place for its next tail.
+  for i, rank in followers { @tallies[rank] = u32(next_tails.starts[i] + 1) }
+  for tail in tails {
+    row_start = next_cells.size
+    var at = Int(tail.start)
+    while cells[at] != end_of_row {
+      edit place = @tallies[cells[at]]
+      if place != 0 {
+        next_cells.push(cells[at])
+        next_tails.all[place - 1] = Tail { order: tail.order, start: u32(next_cells.size) }
+        place += 1
+      }
+
+      at += 1
+    }
+
+    if next_cells.size > row_start { next_cells.push(end_of_row) }
+  }
+
+  for rank in followers { @tallies[rank] = 0 }
+  (next_cells, next_tails)
+}

@@ -1,0 +1,57 @@
+import ./orders { Orders }
+import ./plain { Basket, SmallThreshold }
+
+fn ranked(baskets: [List<u32>], threshold: Threshold) -> RankedOrders {
+  var orders = Orders.new()
+  for items in baskets { orders.add(items) }
+  RankedOrders.new(orders, threshold)
+}
+
+// Returns each node's items, rarest first, and its count.
+fn paths(baskets: [List<u32>], threshold: Threshold) -> List<(List<u32>, Int)> {
+  orders = ranked(baskets, threshold)
+  var path = List<u32>(), found = List<(List<u32>, Int)>()
+  for node in mine(orders, threshold) {
+    path.truncate(node.depth)
+    path.push(orders.items[node.rank])
+    found.push((path, node.count))
+  }
+
+  found
+}
+
+test "a tree worked by hand" {
+  // Item 3 never comes without 1, and 4 is too rare.
+  expect paths([[1, 2, 3], [1, 2, 3, 4], [1, 3], [1, 2], [2], [2]], 2)
+    == [([3], 3), ([3, 1], 3), ([3, 1, 2], 2), ([1], 4), ([1, 2], 3), ([2], 5)]
+}
+
+test "no branch begins with an item that always comes with a rarer one" {
+  expect paths([[1, 2], [1, 2], [3]], 1) == [([3], 1), ([2], 2), ([2, 1], 2)]
+}
+
+test "the tree has the closed sets and no more" (baskets: List<Basket>, threshold: SmallThreshold) {
+  orders = baskets.map(basket => plain.items_in(basket))
+  nodes = paths(orders, threshold)
+  var closed = Map<List<u32>, Int>()
+  for (path, count) in nodes {
+    expect count == plain.count(orders, path)
+    expect nodes.count(((other, _)) => other == path) == 1
+
+    is_closed = not nodes.any(((other, other_count)) => {
+      other.size > path.size and other.starts_with(path) and other_count == count
+    })
+
+    if is_closed { closed[path.sorted()] = count }
+  }
+
+  // The empty set is the root, which has no node.
+  var expected = plain.closed_sets(orders, threshold)
+  expected.retain((items, _) => not items.is_empty())
+  expect closed == expected
+}
+
+test "one very long order is one chain" {
+  nodes = mine(ranked([List.filled_by(100_000, item => u32(item))], 1), 1)
+  expect nodes.size == 100_000 and nodes.last()?.depth == 99_999
+}
