@@ -1,0 +1,89 @@
+// A list of bits that can quickly count its ones (rank) and find the nth of them (select).
+import masks
+
+// `select` starts from the known position of every so many ones.
+const ones_per_sample = 8
+
+// Collects bits, lowest first in each word. The last word's unused bits are zeros.
+internal data Bits { words: List<u64> = [], size: Size = 0 }
+
+internal fn Bits.push(edit self, bit: Bool) {
+  if @size % 64 == 0 { @words.push(0) }
+  @words[@size / 64] |= u64(bit) << (@size % 64)
+  @size += 1
+}
+
+internal fn Bits.get(self, at: Size) -> Bool { (@words[at / 64] >> (at % 64)) & 1 == 1 }
+
+// Calls visit with the position of each one from `start` up to `end`.
+internal inline fn Bits.each_one(self, start: Size, end: Size, visit: fn(Size)) {
+  var at = start
+  while at < end {
+    var word = @words[at / 64] >> (at % 64)
+    if end - at < 64 { word &= ones_below(end - at) }
+    while word != 0 {
+      visit(at + word.trailing_zeros())
+      word = masks.clear_first_set_bit(word)
+    }
+
+    at += 64 - at % 64
+  }
+}
+
+// Returns the first one at or after a position, or the size if there's none.
+internal fn Bits.next_one(self, from: Size) -> Size {
+  var at = from
+  while at < @size {
+    word = @words[at / 64] >> (at % 64)
+    if word != 0 { return at + word.trailing_zeros() }
+    at += 64 - at % 64
+  }
+
+  @size
+}
+
+fn ones_below(bit: masks.Lane64) -> u64 { (u64(1) << bit) - 1 }
+
+internal type RankedBits { internal readonly bits: Bits, ones_before_word: List<Size> }
+
+internal fn RankedBits.new(take bits: Bits) -> RankedBits {
+  var ones_before_word = List<Size>(), total = 0
+  for word in bits.words {
+    ones_before_word.push(total)
+    total += word.count_ones()
+  }
+
+  RankedBits { bits, ones_before_word }
+}
+
+// Counts the ones that come before a bit.
+internal fn RankedBits.rank(self, at: Size) -> Size {
+  @ones_before_word[at / 64] + (@bits.words[at / 64] & ones_below(at % 64)).count_ones()
+}
+
+internal type SampledBits { internal readonly bits: Bits, samples: List<Size> }
+
+internal fn SampledBits.new(take bits: Bits) -> SampledBits {
+  var samples = List<Size>(), total = 0
+  bits.each_one(0, bits.size, at => {
+    if total % ones_per_sample == 0 { samples.push(at) }
+    total += 1
+  })
+
+  SampledBits { bits, samples }
+}
+
+// Returns the position of the one that has `rank` others before it, which has to exist.
+internal fn SampledBits.select(self, rank: Size) -> Size {
+  sample = @samples[rank / ones_per_sample]
+  var index = sample / 64
+  var word = @bits.words[index] & ~ones_below(sample % 64), to_skip = rank % ones_per_sample
+  while word.count_ones() <= to_skip {
+    to_skip -= word.count_ones()
+    index += 1
+    word = @bits.words[index]
+  }
+
+  for _ in 0..to_skip { word = masks.clear_first_set_bit(word) }
+  index * 64 + word.trailing_zeros()
+}

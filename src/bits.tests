@@ -1,0 +1,49 @@
+type Gaps = List<u8> where it.size <= 100
+
+// Each number is a run of zeros before a one, so that some words are empty and some are full.
+fn from_gaps(gaps: [u8], last_gap: u8) -> (Bits, List<Int>) {
+  var bits = Bits {}, ones = List<Int>()
+  for gap in gaps {
+    for _ in 0..gap { bits.push(false) }
+    ones.push(bits.size)
+    bits.push(true)
+  }
+
+  for _ in 0..last_gap { bits.push(false) }
+  (bits, ones)
+}
+
+fn expect_agreement(bits: Bits, ones: [Int]) {
+  ranked = RankedBits.new(bits)
+  sampled = SampledBits.new(bits)
+  for rank, at in ones { expect sampled.select(rank) == at }
+
+  var passed = 0
+  for at in 0..bits.size {
+    next = ones.get(passed) else bits.size
+    expect bits.get(at) == (next == at) and bits.next_one(at) == next and ranked.rank(at) == passed
+    if next == at { passed += 1 }
+  }
+}
+
+test "rank and select agree with a list of the ones" (gaps: Gaps, last_gap: u8) {
+  (bits, ones) = from_gaps(gaps, last_gap)
+  expect_agreement(bits, ones)
+}
+
+test "words that are all ones" {
+  (bits, ones) = from_gaps(List.filled(each(63, 64, 65, 128, 200), u8(0)), 0)
+  expect_agreement(bits, ones)
+  expect bits.next_one(bits.size) == bits.size
+}
+
+test "each_one visits just the ones in its range" {
+  (bits, ones) = from_gaps([0, 0, 5, 55, 0, 0, 61, 0, 70], 3)
+  for start in 0..=bits.size {
+    for end in start..=bits.size {
+      var visited = List<Int>()
+      bits.each_one(start, end, at => visited.push(at))
+      expect visited == ones.filter(at => start <= at < end)
+    }
+  }
+}
