@@ -1,0 +1,43 @@
+// A list of numbers, each of which takes only as many bits as the largest of its block needs.
+
+// With 64 numbers, a block takes 8 bytes for each bit of its width. So the width needn't be stored:
+// it's the distance to the next block.
+const block_size = 64
+
+// `bytes` ends with spare zeros, so that any number can be read with one 64-bit load.
+const padding = 8
+
+// `block_starts` counts in words of 8 bytes. Within a block, the lowest bit comes first.
+internal type PackedList { internal readonly size: Size, block_starts: List<Size>, bytes: List<u8> }
+
+internal fn PackedList.of(numbers: [u32]) -> PackedList {
+  var block_starts: List<Size> = [0], bytes = List<u8>()
+  for block in numbers.chunks(block_size) {
+    var all_bits = u32(0)
+    for number in block { all_bits |= number }
+
+    width = all_bits.bit_width()
+    var words = [u64(0); 33]
+    for i, number in block {
+      (word, shift) = (i * width / 64, i * width % 64)
+      words[word] |= u64(number) <<% shift
+      words[word + 1] |= (u64(number) >> 1) >> (63 - shift)
+    }
+
+    bytes.put_le64s(words[..width], word => word)
+    block_starts.push(bytes.size / 8)
+  }
+
+  bytes.grow_by(padding, 0)
+  PackedList { size: numbers.size, block_starts, bytes }
+}
+
+internal inline fn PackedList.get(self, at: Size) -> u32 {
+  require at < @size
+
+  start = @block_starts[at / block_size]
+  width = @block_starts[at / block_size + 1] - start
+  bit = at % block_size * width
+  word = @bytes.load_le64(start * 8 + bit / 8) >> (bit % 8)
+  u32(word & ((u64(1) << width) - 1))
+}

@@ -1,0 +1,21 @@
+fn unpacked(packed: PackedList) -> List<u32> { List.filled_by(packed.size, at => packed.get(at)) }
+
+test "every number reads back" (numbers: List<u32>) {
+  expect unpacked(PackedList.of(numbers)) == numbers
+}
+
+test "every width, at the edges of a block" {
+  for width in 0..=32 {
+    largest = u32((1 << width) - 1)
+    for size in [1, 63, 64, 65, 128] {
+      numbers = List.filled_by(size, i => largest >> (i % 3))
+      expect unpacked(PackedList.of(numbers)) == numbers
+    }
+  }
+}
+
+test "a large number widens only its own block" {
+  var numbers = List.filled(3 * block_size, u32(1))
+  numbers[block_size] = 1000
+  expect PackedList.of(numbers).bytes.size == 8 * (1 + 10 + 1) + padding
+}
