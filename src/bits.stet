@@ -4,13 +4,17 @@ import masks
 // `select` starts from the known position of every so many ones.
 const ones_per_sample = 8
 
-// Collects bits, lowest first in each word. The last word's unused bits are zeros.
-internal data Bits { words: List<u64> = [], size: Size = 0 }
+// The lowest bit of each word comes first. The last word's unused bits are zeros.
+internal type Bits { words: List<u64>, internal readonly size: Size }
 
-internal fn Bits.push(edit self, bit: Bool) {
-  if @size % 64 == 0 { @words.push(0) }
-  @words[@size / 64] |= u64(bit) << (@size % 64)
-  @size += 1
+internal fn Bits.zeros(size: Size) -> Bits {
+  Bits { words: List.filled(size.ceil_div(64), u64(0)), size }
+}
+
+internal fn Bits.set(edit self, at: Size) {
+  require at < @size
+
+  @words[at / 64] |= u64(1) << (at % 64)
 }
 
 internal fn Bits.get(self, at: Size) -> Bool { (@words[at / 64] >> (at % 64)) & 1 == 1 }

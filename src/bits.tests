@@ -2,14 +2,14 @@ type Gaps = List<u8> where it.size <= 100
 
 // Each number is a run of zeros before a one, so that some words are empty and some are full.
 fn from_gaps(gaps: [u8], last_gap: u8) -> (Bits, List<Int>) {
-  var bits = Bits {}, ones = List<Int>()
+  var ones = List<Int>(), size = 0
   for gap in gaps {
-    for _ in 0..gap { bits.push(false) }
-    ones.push(bits.size)
-    bits.push(true)
+    ones.push(size + gap)
+    size += Int(gap) + 1
   }
 
-  for _ in 0..last_gap { bits.push(false) }
+  var bits = Bits.zeros(size + last_gap)
+  for at in ones { bits.set(at) }
   (bits, ones)
 }
 

@@ -1,0 +1,99 @@
+// The mined tree, stored level by level with no pointers.
+//
+// A node is a number: the root is 0, its children come next, then theirs, and so on. The shape
+// takes two bits for each node. One says whether it has children, and the other whether it's the
+// first of a family of siblings. The nth parent's children are the nth family. This is the sparse
+// form of LOUDS, the level-order unary degree sequence.
+import ./bits { Bits, RankedBits, SampledBits }
+import ./miner { MinedNode }
+import ./packed { PackedList }
+import ./ranking { Rank, Threshold }
+
+internal type Node = Size
+
+// The root stands for the empty set. It has no rank and no count here, so those hold zeros.
+internal const root: Node = 0
+
+// Most counts are near the threshold, so `excess_counts` holds how far above it they are.
+internal type Tree {
+  internal readonly threshold: Threshold,
+  is_parent: RankedBits,
+  starts_family: SampledBits,
+  ranks: PackedList,
+  excess_counts: PackedList,
+}
+
+// The nodes have to be depth first, as the miner returns them.
+internal fn Tree.new(mined: [MinedNode], threshold: Threshold) -> Tree {
+  size = mined.size + 1
+  var is_parent = Bits.zeros(size), starts_family = Bits.zeros(size)
+  var ranks = List.filled(size, u32(0)), excess_counts = List.filled(size, u32(0))
+
+  // Depth-first order has each level's nodes in the right order already, so they're just dealt out.
+  var next_in_level = level_starts(mined), previous = root, previous_depth = -1
+  for each in mined {
+    node = next_in_level[each.depth]
+    next_in_level[each.depth] += 1
+    ranks[node] = each.rank
+    excess_counts[node] = u32(each.count - threshold)
+    if each.depth > previous_depth {
+      is_parent.set(previous)
+      starts_family.set(node)
+    }
+
+    (previous, previous_depth) = (node, Int(each.depth))
+  }
+
+  Tree {
+    threshold,
+    is_parent: RankedBits.new(is_parent),
+    starts_family: SampledBits.new(starts_family),
+    ranks: PackedList.of(ranks),
+    excess_counts: PackedList.of(excess_counts),
+  }
+}
+
+// Returns the first node at each depth.
+fn level_starts(mined: [MinedNode]) -> List<Node> {
+  var sizes = List<Size>()
+  for each in mined {
+    if each.depth == sizes.size { sizes.push(0) }
+    sizes[each.depth] += 1
+  }
+
+  var starts = List<Node>(), next = root + 1
+  for size in sizes {
+    starts.push(next)
+    next += size
+  }
+
+  starts
+}
+
+internal fn Tree.size(self) -> Size { @ranks.size }
+
+// The last item on the path to a node.
+internal inline fn Tree.rank(self, node: Node) -> Rank { @ranks.get(node) }
+
+// How many orders have all the items on the path to a node.
+internal inline fn Tree.count(self, node: Node) -> Int { @threshold + @excess_counts.get(node) }
+
+// A run of nodes. A family has its rarest item first.
+internal data Siblings { start: Node, end: Node }
+
+internal fn Tree.children(self, node: Node) -> Siblings {
+  if not @is_parent.bits.get(node) { return Siblings { start: 0, end: 0 } }
+  start = @starts_family.select(@is_parent.rank(node))
+  Siblings { start, end: @starts_family.bits.next_one(start + 1) }
+}
+
+// Returns the first of the siblings whose item isn't rarer than `rank`, or else their end.
+internal fn Tree.seek(self, siblings: Siblings, rank: Rank) -> Node {
+  var low = siblings.start, high = siblings.end
+  while low < high {
+    middle = (low + high) / 2
+    if @rank(middle) > rank { low = middle + 1 } else { high = middle }
+  }
+
+  low
+}
