@@ -1,9 +1,19 @@
 // Counts the orders that contain a combination of items, after the orders themselves are gone.
+//
+// A combination is popular if it's in at least a threshold's number of orders. An Index keeps only
+// the popular ones that are closed, which means that they can't be enlarged without losing an
+// order. Any other popular combination is in the same orders as its commonest stored superset.
 
 pub module
 
+import ./src/index
 import ./src/orders
+import ./src/ranking
 
 pub type Item = orders.Item
 pub type Orders = orders.Orders
 pub type Full = orders.Full
+
+pub type Threshold = ranking.Threshold
+pub type Index = index.Index
+pub type Count = index.Count

@@ -1,0 +1,65 @@
+import ./src/plain { Basket, SmallThreshold }
+
+const bread: Item = 1
+const butter: Item = 2
+const jam: Item = 3
+const tea: Item = 4
+const caviar: Item = 5
+
+fn index_of(baskets: [List<Item>], threshold: Threshold) -> Index {
+  var history = Orders.new()
+  for items in baskets { history.add(items) }
+  Index.build(history, threshold)
+}
+
+// Jam never comes without bread and butter.
+fn breakfast() -> Index {
+  index_of(
+    [
+      [bread, butter, jam],
+      [bread, butter, jam, tea],
+      [bread, tea],
+      [bread, tea, caviar],
+      [butter],
+      [],
+    ],
+    2,
+  )
+}
+
+test "a combination at the threshold is counted, and one just under it isn't" {
+  expect breakfast().count([bread, tea]) == :exactly(3)
+  expect breakfast().count([bread, butter, jam]) == :exactly(2)
+  expect breakfast().count([butter, tea]) == :below_threshold
+  expect breakfast().count([caviar]) == :below_threshold
+  expect breakfast().count([bread, 99]) == :below_threshold
+}
+
+test "a combination that isn't closed gets its count from a superset" {
+  expect breakfast().count([jam]) == :exactly(2)
+  expect breakfast().count([bread, butter]) == :exactly(2)
+}
+
+test "sequence and repeats don't matter" {
+  expect breakfast().count([tea, bread, tea]) == :exactly(3)
+}
+
+test "the empty combination is in every order, if there are enough of them" {
+  expect breakfast().count([]) == :exactly(6)
+  expect index_of([[tea], []], 2).count([]) == :exactly(2)
+  expect index_of([[tea], []], each(3, Int.max_value())).count([]) == :below_threshold
+  expect index_of([], 1).count([]) == :below_threshold
+}
+
+fn expect_plain_count(index: Index, baskets: [List<Item>], items: [Item]) {
+  total = plain.count(baskets, items)
+  expected: Count = if total >= index.threshold() { :exactly(total) } else { :below_threshold }
+  expect index.count(items) == expected
+}
+
+test "every combination gets the plain count" (drawn: List<Basket>, threshold: SmallThreshold) {
+  baskets = drawn.map(basket => plain.items_in(basket))
+  index = index_of(baskets, threshold)
+  expect index.threshold() == threshold and index.order_count == baskets.size
+  for items in plain.every_combination() { expect_plain_count(index, baskets, items) }
+}

@@ -1,0 +1,53 @@
+// Answers questions about the shop's items, by putting them to the tree in terms of ranks.
+import sorted/numbers
+
+import ./miner
+import ./orders { Item, Orders }
+import ./ranking { Rank, RankedOrders, Threshold }
+import ./search { SearchTree }
+import ./tree { Tree }
+
+// How many orders contain a combination. One that's below the threshold may be in some, or in none.
+pub type Count = exactly(Int) | below_threshold
+
+// `items` is by rank, and `ranks` is its inverse.
+pub type Index {
+  pub readonly order_count: Size,
+  items: List<Item>,
+  ranks: Map<Item, Rank>,
+  sets: SearchTree,
+}
+
+// Mines the orders, on all cores. The index doesn't refer to them afterward.
+pub fn Index.build(orders: Orders, threshold: Threshold) -> Index {
+  ranked = RankedOrders.new(orders, threshold)
+  Index.of_parts(orders.size(), ranked.items, Tree.new(miner.mine(ranked, threshold), threshold))
+}
+
+fn Index.of_parts(order_count: Size, take items: List<Item>, take sets: Tree) -> Index {
+  var ranks = Map<Item, Rank>()
+  for rank, item in items { ranks[item] = u32(rank) }
+  Index { order_count, items, ranks, sets: SearchTree.new(sets) }
+}
+
+pub fn Index.threshold(self) -> Threshold { @sets.tree.threshold }
+
+// Counts the orders that contain all of the items, which may be repeated or in any sequence. Every
+// order contains the empty combination.
+pub fn Index.count(self, items: [Item]) -> Count {
+  if @order_count < @threshold() { return :below_threshold }
+  if items.is_empty() { return :exactly(@order_count) }
+
+  cart = @ranks_of(items) else return :below_threshold
+  :exactly(@sets.count(cart) else return :below_threshold)
+}
+
+// Returns the items' ranks, rarest first and once each, or none if an item isn't popular.
+fn Index.ranks_of(self, items: [Item]) -> List<Rank>? {
+  var cart = List<Rank>()
+  for item in items { cart.push(try @ranks.get(item)) }
+  numbers.sort_u32s(edit cart)
+  cart.dedup()
+  cart.reverse()
+  cart
+}
