@@ -1,0 +1,33 @@
+type Few = u32 where it < 12
+type Limit = Size where 1 <= it <= 8
+
+fn expect_best_are_kept(offers: [(Item, u32)], limit: Limit) {
+  var shortlist = Shortlist.new(limit), best = Map<Item, u32>()
+  for (item, count) in offers {
+    shortlist.offer(item, count)
+    best[item] = max(count, best.get(item) else 0)
+  }
+
+  ranked = best
+    .map((item, count) => Suggestion { item, count })
+    .sorted_by(each => (-each.count, each.item))
+
+  expect shortlist.finish() == ranked.first_items(limit)
+}
+
+test "the best are kept, among repeats and ties" (offers: List<(Few, Few)>, limit: Limit) {
+  expect_best_are_kept(offers.map(((item, count)) => (u32(item), u32(count))), limit)
+}
+
+test "the best are kept, whatever the numbers" (offers: List<(Item, u32)>, limit: Limit) {
+  expect_best_are_kept(offers, limit)
+}
+
+test "the floor rises once the list is full" {
+  var shortlist = Shortlist.new(2)
+  for count in [5, 6, 7, 8] { shortlist.offer(1, u32(count)) }
+  expect shortlist.floor == 0
+
+  for item in [2, 3, 4] { shortlist.offer(u32(item), u32(item)) }
+  expect shortlist.floor == 4
+}
