@@ -9,6 +9,7 @@ pub module
 import ./src/index
 import ./src/orders
 import ./src/ranking
+import ./src/shortlist
 
 pub type Item = orders.Item
 pub type Orders = orders.Orders
@@ -17,3 +18,4 @@ pub type Full = orders.Full
 pub type Threshold = ranking.Threshold
 pub type Index = index.Index
 pub type Count = index.Count
+pub type Suggestion = shortlist.Suggestion

@@ -63,3 +63,54 @@ test "every combination gets the plain count" (drawn: List<Basket>, threshold: S
   expect index.threshold() == threshold and index.order_count == baskets.size
   for items in plain.every_combination() { expect_plain_count(index, baskets, items) }
 }
+
+fn suggested(index: Index, cart: [Item], limit: Size) -> List<(Item, Int)> {
+  index.suggest(cart, limit).map(suggestion => (suggestion.item, suggestion.count))
+}
+
+test "suggestions come by count, and then by item number" {
+  expect suggested(breakfast(), [bread], 10) == [(tea, 3), (butter, 2), (jam, 2)]
+  expect suggested(breakfast(), [bread], 2) == [(tea, 3), (butter, 2)]
+  expect suggested(breakfast(), [bread], 0).is_empty()
+  expect suggested(breakfast(), [butter, bread, butter], 1 << 48) == [(jam, 2)]
+}
+
+test "an empty cart gets the best sellers" {
+  expect suggested(breakfast(), [], 3) == [(bread, 4), (butter, 3), (tea, 3)]
+  expect suggested(index_of([], 1), [], 3).is_empty()
+}
+
+test "nothing is suggested for a cart that's unpopular or can't grow" {
+  expect suggested(breakfast(), [butter, tea], 5).is_empty()
+  expect suggested(breakfast(), [bread, caviar], 5).is_empty()
+  expect suggested(breakfast(), [bread, butter, jam], 5).is_empty()
+}
+
+fn expect_plain_suggestions(index: Index, baskets: [List<Item>], cart: [Item]) {
+  expected = plain.additions(baskets, cart, index.threshold())
+  for limit in [1, 2, 5, 1000] {
+    expect suggested(index, cart, limit) == expected.first_items(limit)
+  }
+}
+
+test "every cart gets the plain suggestions" (drawn: List<Basket>, threshold: SmallThreshold) {
+  baskets = drawn.map(basket => plain.items_in(basket))
+  index = index_of(baskets, threshold)
+  for cart in plain.every_combination() { expect_plain_suggestions(index, baskets, cart) }
+}
+
+// This doesn't go through the plain version, so that a mistake there can't hide the harm.
+test "a buyer is never offered what they have, or anything twice" (
+  drawn: List<Basket>,
+  threshold: SmallThreshold,
+) {
+  index = index_of(drawn.map(basket => plain.items_in(basket)), threshold)
+  for cart in plain.every_combination() {
+    suggestions = index.suggest(cart + cart, 7)
+    expect Set.of(suggestions.map(each => each.item)).size == suggestions.size
+    expect suggestions.is_sorted_by(each => -each.count)
+    for each in suggestions {
+      expect not cart.has(each.item) and index.count(cart + [each.item]) == :exactly(each.count)
+    }
+  }
+}

@@ -5,6 +5,7 @@ import ./miner
 import ./orders { Item, Orders }
 import ./ranking { Rank, RankedOrders, Threshold }
 import ./search { SearchTree }
+import ./shortlist { Shortlist, Suggestion }
 import ./tree { Tree }
 
 // How many orders contain a combination. One that's below the threshold may be in some, or in none.
@@ -40,6 +41,22 @@ pub fn Index.count(self, items: [Item]) -> Count {
 
   cart = @ranks_of(items) else return :below_threshold
   :exactly(@sets.count(cart) else return :below_threshold)
+}
+
+// Returns the `limit` items that are most often ordered with all of the cart, highest count first,
+// and lowest item number first in a tie. Only additions that leave the cart popular are known, so
+// there may be fewer, and there are none for a cart that's below the threshold.
+pub fn Index.suggest(self, cart: [Item], limit: Size) -> List<Suggestion> {
+  if limit == 0 { return [] }
+
+  ranks = @ranks_of(cart) else return []
+  var best = Shortlist.new(limit)
+  @sets.each_addition(ranks, (rank, count) => {
+    best.offer(@items[rank], u32(count))
+    best.floor
+  })
+
+  best.finish()
 }
 
 // Returns the items' ranks, rarest first and once each, or none if an item isn't popular.

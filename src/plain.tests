@@ -36,3 +36,15 @@ pub fn closed_sets(orders: [List<u32>], threshold: Int) -> Map<List<u32>, Int> {
 
   found
 }
+
+// Returns each item that leaves the cart popular, with its count, best first.
+pub fn additions(orders: [List<u32>], cart: [u32], threshold: Int) -> List<(u32, Int)> {
+  var found = List<(u32, Int)>()
+  with_cart = orders.filter(order => cart.all(item => order.has(item)))
+  for item in Set.of(with_cart.flatten()) {
+    total = count(with_cart, [item])
+    if total >= threshold and not cart.has(item) { found.push((item, total)) }
+  }
+
+  found.sorted_by(((item, total)) => (-total, item))
+}

@@ -14,7 +14,7 @@ internal fn SearchTree.count(self, cart: [Rank]) -> Int? {
   if @node_for(cart) is some(node) { return @tree.count(node) }
 
   var best: Int? = none
-  @each_match(cart, node => {
+  @each_match(cart, (node, _) => {
     best = @tree.count(node)
     @tree.count(node) + 1
   })
@@ -35,17 +35,50 @@ fn SearchTree.node_for(self, cart: [Rank]) -> Node? {
   node
 }
 
-// A node that's still to be searched, whose path has the first `matched` items of the cart.
-type Lead { node: Node, matched: Size }
+// Calls offer with each other item of the cart's stored supersets, and that superset's count. The
+// highest count that an item is offered with is that of the cart and the item together. `offer`
+// returns the least count that's still of interest.
+internal fn SearchTree.each_addition(self, cart: [Rank], offer: fn(Rank, Int) -> Int) {
+  var floor = 0, parents = List<Node>()
+  @each_match(cart, (found, detours) => {
+    for rank in detours { floor = offer(rank, @tree.count(found)) }
 
-// Calls visit with each node that has the cart's last item, and the others on its path. It returns
-// the least count that's still of interest, and nodes with less are skipped from then on.
-fn SearchTree.each_match(self, cart: [Rank], visit: fn(Node) -> Int) {
-  var leads: List<Lead> = [Lead { node: root, matched: 0 }], floor = 0
+    parents.push(found)
+    while parents.pop() is some(parent) {
+      if parent != root and @tree.count(parent) < floor { continue }
+
+      // The commonest items tend to have the highest counts, and so raise the floor soonest.
+      children = @tree.children(parent)
+      for child in reverse children.start..children.end {
+        if @tree.count(child) < floor { continue }
+        floor = offer(@tree.rank(child), @tree.count(child))
+        parents.push(child)
+      }
+    }
+
+    floor
+  })
+}
+
+// A node that's still to be searched. Its path has the first `matched` items of the cart, and
+// `detour_count` other items.
+type Lead { node: Node, matched: Size, detour_count: Size, is_detour: Bool = false }
+
+// Calls visit with each node that has the cart's last item and the others on its path, and with the
+// path's detours, which are its items that aren't in the cart. `visit` returns the least count
+// that's still of interest, and nodes with less are skipped from then on.
+fn SearchTree.each_match(self, cart: [Rank], visit: fn(Node, [Rank]) -> Int) {
+  var leads: List<Lead> = [Lead { node: root, matched: 0, detour_count: 0 }]
+  var detours = List<Rank>(), floor = 0
   while leads.pop() is some(lead) {
     if lead.node != root and @tree.count(lead.node) < floor { continue }
+    if lead.is_detour {
+      detours.truncate(lead.detour_count - 1)
+      detours.push(@tree.rank(lead.node))
+    }
+
     if lead.matched == cart.size {
-      floor = visit(lead.node)
+      floor = visit(lead.node, detours[..lead.detour_count])
       continue
     }
 
@@ -53,9 +86,12 @@ fn SearchTree.each_match(self, cart: [Rank], visit: fn(Node) -> Int) {
     wanted = cart[lead.matched]
     children = @tree.children(lead.node)
     place = @tree.seek(children, wanted)
-    for child in children.start..place { leads.push(Lead { node: child, matched: lead.matched }) }
+    for child in children.start..place {
+      leads.push(Lead { ..lead, node: child, detour_count: lead.detour_count + 1, is_detour: true })
+    }
+
     if place < children.end and @tree.rank(place) == wanted {
-      leads.push(Lead { node: place, matched: lead.matched + 1 })
+      leads.push(Lead { ..lead, node: place, matched: lead.matched + 1, is_detour: false })
     }
   }
 }
