@@ -1,3 +1,4 @@
+import ./made_up { Shop }
 import ./src/plain { Basket, SmallThreshold }
 
 const bread: Item = 1
@@ -111,6 +112,25 @@ test "a buyer is never offered what they have, or anything twice" (
     expect suggestions.is_sorted_by(each => -each.count)
     for each in suggestions {
       expect not cart.has(each.item) and index.count(cart + [each.item]) == :exactly(each.count)
+    }
+  }
+}
+
+// This has hundreds of popular items, and so reaches what the small catalog can't: families that
+// span several words and blocks, and jobs with several items.
+test "a made-up shop gets the plain answers" {
+  (seed, threshold) = each((1, 1), (2, 3), (3, 8))
+  var shop = Shop.new(300, seed)
+  baskets = List.filled_by(500, _ => shop.next_order())
+  index = index_of(baskets, threshold)
+
+  // Some of the carts come from the orders, and some from new buyers.
+  for order in baskets[..40] + List.filled_by(40, _ => shop.next_order()) {
+    for size in 1..=4 {
+      for cart in [order.first_items(size), order.last_items(size)] {
+        expect_plain_count(index, baskets, cart)
+        expect_plain_suggestions(index, baskets, cart)
+      }
     }
   }
 }
