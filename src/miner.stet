@@ -100,6 +100,7 @@ fn Miner.extend(edit self, rank: Rank, cells: [u32], tails: [Tail]) {
         // Every order here has this item, so the remaining followers all go below it.
         @add_node(follower, tails.size)
       } else {
+        // allow(may-not-terminate): each call has fewer orders and a commoner item than the last.
         @extend(follower, next_cells, next_tails.of(i))
       }
     }
