@@ -48,7 +48,11 @@ internal fn Bits.next_one(self, from: Size) -> Size {
 
 fn ones_below(bit: masks.Lane64) -> u64 { (u64(1) << bit) - 1 }
 
-internal type RankedBits { internal readonly bits: Bits, ones_before_word: List<Size> }
+internal type RankedBits {
+  internal readonly bits: Bits,
+  internal readonly one_count: Size,
+  ones_before_word: List<Size>,
+}
 
 internal fn RankedBits.new(take bits: Bits) -> RankedBits {
   var ones_before_word = List<Size>(), total = 0
@@ -57,7 +61,7 @@ internal fn RankedBits.new(take bits: Bits) -> RankedBits {
     total += word.count_ones()
   }
 
-  RankedBits { bits, ones_before_word }
+  RankedBits { bits, one_count: total, ones_before_word }
 }
 
 // Counts the ones that come before a bit.

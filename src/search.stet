@@ -1,10 +1,13 @@
 // Finds the stored sets that contain a cart. A cart here is a list of ranks, rarest first.
 import ./ranking { Rank }
-import ./tree { Node, Tree, root }
+import ./summaries { Summary, bit_for, may_have, summarize }
+import ./tree { Node, Siblings, Tree, root }
 
-internal type SearchTree { internal readonly tree: Tree }
+internal type SearchTree { internal readonly tree: Tree, summaries: List<Summary> }
 
-internal fn SearchTree.new(take tree: Tree) -> SearchTree { SearchTree { tree } }
+internal fn SearchTree.new(take tree: Tree) -> SearchTree {
+  SearchTree { summaries: summarize(tree), tree }
+}
 
 // Returns the count of the commonest stored superset of a cart, which is the cart's own count. An
 // unpopular cart has no stored superset.
@@ -70,6 +73,7 @@ type Lead { node: Node, matched: Size, detour_count: Size, is_detour: Bool = fal
 fn SearchTree.each_match(self, cart: [Rank], visit: fn(Node, [Rank]) -> Int) {
   var leads: List<Lead> = [Lead { node: root, matched: 0, detour_count: 0 }]
   var detours = List<Rank>(), floor = 0
+  still_wanted = summaries_of_ends(cart)
   while leads.pop() is some(lead) {
     if lead.node != root and @tree.count(lead.node) < floor { continue }
     if lead.is_detour {
@@ -86,12 +90,20 @@ fn SearchTree.each_match(self, cart: [Rank], visit: fn(Node, [Rank]) -> Int) {
     wanted = cart[lead.matched]
     children = @tree.children(lead.node)
     place = @tree.seek(children, wanted)
-    for child in children.start..place {
+    @tree.each_parent(Siblings { start: children.start, end: place }, (child, number) => {
+      if not may_have(@summaries[number], still_wanted[lead.matched]) { return }
       leads.push(Lead { ..lead, node: child, detour_count: lead.detour_count + 1, is_detour: true })
-    }
+    })
 
     if place < children.end and @tree.rank(place) == wanted {
       leads.push(Lead { ..lead, node: place, matched: lead.matched + 1, is_detour: false })
     }
   }
+}
+
+// Returns a summary of the cart's items from each position on.
+fn summaries_of_ends(cart: [Rank]) -> List<Summary> {
+  var ends = List.filled(cart.size + 1, u64(0))
+  for i, rank in reverse cart { ends[i] = ends[i + 1] | bit_for(rank) }
+  ends
 }

@@ -82,9 +82,30 @@ internal inline fn Tree.count(self, node: Node) -> Int { @threshold + @excess_co
 internal data Siblings { start: Node, end: Node }
 
 internal fn Tree.children(self, node: Node) -> Siblings {
-  if not @is_parent.bits.get(node) { return Siblings { start: 0, end: 0 } }
-  start = @starts_family.select(@is_parent.rank(node))
+  if @has_children(node) { @family(@parents_before(node)) } else { Siblings { start: 0, end: 0 } }
+}
+
+internal fn Tree.has_children(self, node: Node) -> Bool { @is_parent.bits.get(node) }
+
+internal fn Tree.parent_count(self) -> Size { @is_parent.one_count }
+
+// This numbers the parents from 0, and a parent's number is also its family's.
+internal fn Tree.parents_before(self, node: Node) -> Size { @is_parent.rank(node) }
+
+internal fn Tree.family(self, number: Size) -> Siblings {
+  start = @starts_family.select(number)
   Siblings { start, end: @starts_family.bits.next_one(start + 1) }
+}
+
+// Calls visit with each of the siblings that has children, and its number among the parents.
+internal inline fn Tree.each_parent(self, siblings: Siblings, visit: fn(Node, Size)) {
+  if siblings.start == siblings.end { return }
+
+  var number = @parents_before(siblings.start)
+  @is_parent.bits.each_one(siblings.start, siblings.end, node => {
+    visit(node, number)
+    number += 1
+  })
 }
 
 // Returns the first of the siblings whose item isn't rarer than `rank`, or else their end.

@@ -1,0 +1,34 @@
+// A word for each parent in the tree that says which items may be below it, so that a search can
+// skip the branches that lack one.
+import ./ranking { Rank }
+import ./tree { Tree }
+
+// A bit for each item. Items can share a bit, so only a clear one is certain.
+internal type Summary = u64
+
+// The commonest items are in most branches. They get bits of their own, since any item that shared
+// one would seem to be everywhere too.
+const own_bits = 16
+const shared_bits = 48
+
+internal fn bit_for(rank: Rank) -> Summary {
+  u64(1) << if rank < own_bits { rank } else { own_bits + rank % shared_bits }
+}
+
+internal fn may_have(summary: Summary, wanted: Summary) -> Bool { summary & wanted == wanted }
+
+// Returns a summary for each parent, by its `Tree.parents_before`.
+internal fn summarize(tree: Tree) -> List<Summary> {
+  var summaries = List.filled(tree.parent_count(), u64(0))
+
+  // Children come after their parent, so going backward finishes them first.
+  for parent in reverse 0..summaries.size {
+    children = tree.family(parent)
+    var summary = u64(0)
+    for child in children.start..children.end { summary |= bit_for(tree.rank(child)) }
+    tree.each_parent(children, (_, number) => { summary |= summaries[number] })
+    summaries[parent] = summary
+  }
+
+  summaries
+}
