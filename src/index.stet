@@ -28,7 +28,7 @@ pub fn Index.build(orders: Orders, threshold: Threshold) -> Index {
 fn Index.of_parts(order_count: Size, take items: List<Item>, take sets: Tree) -> Index {
   var ranks = Map<Item, Rank>()
   for rank, item in items { ranks[item] = u32(rank) }
-  Index { order_count, items, ranks, sets: SearchTree.new(sets) }
+  Index { order_count, ranks, sets: SearchTree.new(sets, items.size), items }
 }
 
 pub fn Index.threshold(self) -> Threshold { @sets.tree.threshold }

@@ -1,12 +1,17 @@
 // Finds the stored sets that contain a cart. A cart here is a list of ranks, rarest first.
+import ./branches { BranchLists }
 import ./ranking { Rank }
 import ./summaries { Summary, bit_for, may_have, summarize }
 import ./tree { Node, Siblings, Tree, root }
 
-internal type SearchTree { internal readonly tree: Tree, summaries: List<Summary> }
+internal type SearchTree {
+  internal readonly tree: Tree,
+  branches: BranchLists,
+  summaries: List<Summary>,
+}
 
-internal fn SearchTree.new(take tree: Tree) -> SearchTree {
-  SearchTree { summaries: summarize(tree), tree }
+internal fn SearchTree.new(take tree: Tree, item_count: Size) -> SearchTree {
+  SearchTree { branches: BranchLists.new(tree, item_count), summaries: summarize(tree), tree }
 }
 
 // Returns the count of the commonest stored superset of a cart, which is the cart's own count. An
@@ -63,42 +68,61 @@ internal fn SearchTree.each_addition(self, cart: [Rank], offer: fn(Rank, Int) ->
   })
 }
 
-// A node that's still to be searched. Its path has the first `matched` items of the cart, and
-// `detour_count` other items.
-type Lead { node: Node, matched: Size, detour_count: Size, is_detour: Bool = false }
+// A node that's still to be searched. The path above it has the first `matched` items of the cart,
+// and `detour_count` other items.
+type Lead { node: Node, matched: Size, detour_count: Size }
 
 // Calls visit with each node that has the cart's last item and the others on its path, and with the
 // path's detours, which are its items that aren't in the cart. `visit` returns the least count
 // that's still of interest, and nodes with less are skipped from then on.
 fn SearchTree.each_match(self, cart: [Rank], visit: fn(Node, [Rank]) -> Int) {
-  var leads: List<Lead> = [Lead { node: root, matched: 0, detour_count: 0 }]
-  var detours = List<Rank>(), floor = 0
+  rarest = cart.first() else {
+    _ = visit(root, [])
+    return
+  }
+
   still_wanted = summaries_of_ends(cart)
-  while leads.pop() is some(lead) {
-    if lead.node != root and @tree.count(lead.node) < floor { continue }
-    if lead.is_detour {
-      detours.truncate(lead.detour_count - 1)
-      detours.push(@tree.rank(lead.node))
-    }
+  var leads = List<Lead>(), detours = List<Rank>(), floor = 0
+  for place in 0..@branches.count_for(rarest) {
+    branch = @branches.get(rarest, place)
+    if branch.count < floor { break }
+    if not @may_have_below(branch.top, still_wanted[1]) { continue }
 
-    if lead.matched == cart.size {
-      floor = visit(lead.node, detours[..lead.detour_count])
-      continue
-    }
+    leads.push(Lead { node: branch.top, matched: 0, detour_count: 0 })
+    while leads.pop() is some(lead) {
+      if @tree.count(lead.node) < floor { continue }
 
-    // Paths only get commoner, so the wanted item can't be below a child that's commoner than it.
-    wanted = cart[lead.matched]
-    children = @tree.children(lead.node)
-    place = @tree.seek(children, wanted)
-    @tree.each_parent(Siblings { start: children.start, end: place }, (child, number) => {
-      if not may_have(@summaries[number], still_wanted[lead.matched]) { return }
-      leads.push(Lead { ..lead, node: child, detour_count: lead.detour_count + 1, is_detour: true })
-    })
+      rank = @tree.rank(lead.node)
+      matched = lead.matched + Int(rank == cart[lead.matched])
+      detours.truncate(lead.detour_count)
+      if matched == lead.matched { detours.push(rank) }
 
-    if place < children.end and @tree.rank(place) == wanted {
-      leads.push(Lead { ..lead, node: place, matched: lead.matched + 1, is_detour: false })
+      if matched == cart.size {
+        floor = visit(lead.node, detours)
+      } else {
+        @each_way_on(lead.node, cart[matched], still_wanted[matched], node => {
+          leads.push(Lead { node, matched, detour_count: detours.size })
+        })
+      }
     }
   }
+}
+
+fn SearchTree.may_have_below(self, node: Node, wanted: Summary) -> Bool {
+  below = if @tree.has_children(node) { @summaries[@tree.parents_before(node)] } else { 0 }
+  may_have(below, wanted)
+}
+
+// Calls visit with each child that has the cart's next item, or may have the rest of the cart below
+// it. Paths only get commoner, so the item can't be below a child that's commoner than it.
+inline fn SearchTree.each_way_on(self, parent: Node, next: Rank, rest: Summary, visit: fn(Node)) {
+  children = @tree.children(parent)
+  place = @tree.seek(children, next)
+  @tree.each_parent(Siblings { start: children.start, end: place }, (child, number) => {
+    if may_have(@summaries[number], rest) { visit(child) }
+  })
+
+  if place < children.end and @tree.rank(place) == next { visit(place) }
 }
 
 // Returns a summary of the cart's items from each position on.

@@ -108,6 +108,19 @@ internal inline fn Tree.each_parent(self, siblings: Siblings, visit: fn(Node, Si
   })
 }
 
+// Calls visit with a node and all that's below it. Those are one run of nodes in each level.
+internal inline fn Tree.each_in_branch(self, top: Node, visit: fn(Node)) {
+  var start = top, end = top + 1
+  loop {
+    for node in start..end { visit(node) }
+
+    first_parent = @parents_before(start)
+    end_parent = @parents_before(end - 1) + Int(@has_children(end - 1))
+    if first_parent == end_parent { break }
+    (start, end) = (@family(first_parent).start, @family(end_parent - 1).end)
+  }
+}
+
 // Returns the first of the siblings whose item isn't rarer than `rank`, or else their end.
 internal fn Tree.seek(self, siblings: Siblings, rank: Rank) -> Node {
   var low = siblings.start, high = siblings.end
