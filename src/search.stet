@@ -1,17 +1,18 @@
 // Finds the stored sets that contain a cart. A cart here is a list of ranks, rarest first.
 import ./branches { BranchLists }
 import ./ranking { Rank }
-import ./summaries { Summary, bit_for, may_have, summarize }
+import ./summaries { Summaries, Summary, bit_for, may_have }
 import ./tree { Node, Siblings, Tree, root }
 
 internal type SearchTree {
   internal readonly tree: Tree,
   branches: BranchLists,
-  summaries: List<Summary>,
+  summaries: Summaries,
 }
 
 internal fn SearchTree.new(take tree: Tree, item_count: Size) -> SearchTree {
-  SearchTree { branches: BranchLists.new(tree, item_count), summaries: summarize(tree), tree }
+  summaries = Summaries.new(tree)
+  SearchTree { branches: BranchLists.new(tree, summaries, item_count), summaries, tree }
 }
 
 // Returns the count of the commonest stored superset of a cart, which is the cart's own count. An
@@ -83,10 +84,10 @@ fn SearchTree.each_match(self, cart: [Rank], visit: fn(Node, [Rank]) -> Int) {
 
   still_wanted = summaries_of_ends(cart)
   var leads = List<Lead>(), detours = List<Rank>(), floor = 0
-  for place in 0..@branches.count_for(rarest) {
+  for place, below in @branches.summaries_for(rarest) {
+    if not may_have(below, still_wanted[1]) { continue }
     branch = @branches.get(rarest, place)
     if branch.count < floor { break }
-    if not @may_have_below(branch.top, still_wanted[1]) { continue }
 
     leads.push(Lead { node: branch.top, matched: 0, detour_count: 0 })
     while leads.pop() is some(lead) {
@@ -108,18 +109,13 @@ fn SearchTree.each_match(self, cart: [Rank], visit: fn(Node, [Rank]) -> Int) {
   }
 }
 
-fn SearchTree.may_have_below(self, node: Node, wanted: Summary) -> Bool {
-  below = if @tree.has_children(node) { @summaries[@tree.parents_before(node)] } else { 0 }
-  may_have(below, wanted)
-}
-
 // Calls visit with each child that has the cart's next item, or may have the rest of the cart below
 // it. Paths only get commoner, so the item can't be below a child that's commoner than it.
 inline fn SearchTree.each_way_on(self, parent: Node, next: Rank, rest: Summary, visit: fn(Node)) {
   children = @tree.children(parent)
   place = @tree.seek(children, next)
   @tree.each_parent(Siblings { start: children.start, end: place }, (child, number) => {
-    if may_have(@summaries[number], rest) { visit(child) }
+    if may_have(@summaries.words[number], rest) { visit(child) }
   })
 
   if place < children.end and @tree.rank(place) == next { visit(place) }
