@@ -12,6 +12,9 @@ import ./ranking { Rank, RankedOrders, Threshold, end_of_row }
 // The work is divided into about this many jobs, so that a slow one doesn't leave cores idle.
 const job_count = 256
 
+// An item's tails are scattered over all the orders, so each is fetched this many tails early.
+const prefetch_distance = 16
+
 // A node stands for the items on the path to it, and `count` orders have all of those. They're a
 // closed set unless a child has the same count. The nodes at depth 0 have one item each.
 internal data MinedNode { depth: u32, rank: Rank, count: u32 }
@@ -137,7 +140,9 @@ fn has_rank(falling: [Rank], rank: Rank) -> Bool {
 // Returns the items that are in enough of the tails, rarest first, and how many each is in.
 fn Miner.popular_followers(edit self, cells: [u32], tails: [Tail]) -> (List<Rank>, List<u32>) {
   var seen = List<Rank>()
-  for tail in tails {
+  for i, tail in tails {
+    if tails.get(i + prefetch_distance) is some(later) { cells.prefetch(later.start) }
+
     var at = Int(tail.start)
     while cells[at] != end_of_row {
       if @tallies[cells[at]] == 0 { seen.push(cells[at]) }
@@ -166,7 +171,9 @@ fn Miner.project(
 
   // Here a follower's tally is one more than the place for its next tail.
   for i, rank in followers { @tallies[rank] = u32(next_tails.starts[i] + 1) }
-  for tail in tails {
+  for i, tail in tails {
+    if tails.get(i + prefetch_distance) is some(later) { cells.prefetch(later.start) }
+
     row_start = next_cells.size
     var at = Int(tail.start)
     while cells[at] != end_of_row {
