@@ -8,6 +8,7 @@ import parallel
 import sorted/numbers
 
 import ./ranking { Rank, RankedOrders, Threshold, end_of_row }
+import ./tails { Tail, Tails, tails_of_each_item }
 
 // The work is divided into about this many jobs, so that a slow one doesn't leave cores idle.
 const job_count = 256
@@ -31,38 +32,6 @@ internal fn mine(orders: RankedOrders, threshold: Threshold) -> List<MinedNode> 
   var nodes = List<MinedNode>()
   for job in reverse jobs { nodes.extend(job) }
   nodes
-}
-
-// What follows some item in an order's row: the cells from `start` to the end of the row.
-type Tail { order: u32, start: u32 }
-
-// A list of tails for each of several items.
-type Tails { all: List<Tail>, starts: List<Int> }
-
-fn Tails.of(self, item: Int) -> [Tail] { @all[@starts[item]..@starts[item + 1]] }
-
-// Makes room for as many tails as each item has orders.
-fn Tails.with_sizes(sizes: [u32]) -> Tails {
-  var starts: List<Int> = [0], total = 0
-  for size in sizes {
-    total += size
-    starts.push(total)
-  }
-
-  Tails { all: List.filled(total, Tail { order: 0, start: 0 }), starts }
-}
-
-fn tails_of_each_item(orders: RankedOrders) -> Tails {
-  var tails = Tails.with_sizes(orders.counts), next = copy tails.starts
-  for order in 0..orders.order_count() {
-    for offset, rank in orders.ranks_in(order) {
-      start = orders.row_starts[order] + offset + 1
-      tails.all[next[rank]] = Tail { order: u32(order), start: u32(start) }
-      next[rank] += 1
-    }
-  }
-
-  tails
 }
 
 // Returns ranges of ranks that have about the same number of tails.
