@@ -1,3 +1,4 @@
+import ../made_up { Shop }
 import ./orders { Orders }
 import ./plain { Basket, SmallThreshold }
 
@@ -49,6 +50,19 @@ test "the tree has the closed sets and no more" (baskets: List<Basket>, threshol
   var expected = plain.closed_sets(orders, threshold)
   expected.retain((items, _) => not items.is_empty())
   expect closed == expected
+}
+
+test "rows and tables give the same tree" (baskets: List<Basket>, threshold: SmallThreshold) {
+  orders = ranked(baskets.map(basket => plain.items_in(basket)), threshold)
+  for table_bits in [0, 4, 30] {
+    expect mine(orders, threshold, table_bits) == mine(orders, threshold)
+  }
+}
+
+test "rows and tables give the same tree for a made-up shop" {
+  var shop = Shop.new(200, 1)
+  orders = ranked(List.filled_by(2000, _ => shop.next_order()), 4)
+  expect mine(orders, 4, each(100, default_table_bits, 1 << 30)) == mine(orders, 4, 0)
 }
 
 test "one very long order is one chain" {
