@@ -1,4 +1,5 @@
 // A list of bits that can quickly count its ones (rank) and find the nth of them (select).
+import cursor { Cursor }
 import masks
 
 // `select` starts from the known position of every so many ones.
@@ -44,6 +45,15 @@ internal fn Bits.next_one(self, from: Size) -> Size {
   }
 
   @size
+}
+
+internal fn Bits.write(self, edit out: List<u8>) { out.put_le64s(@words, word => word) }
+
+internal fn Bits.read(edit input: Cursor, size: Size) -> Bits? {
+  bytes = input.bytes(size.ceil_div(64) * 8) catch _ { return none }
+  words = List.filled_by(bytes.size / 8, i => bytes.load_le64(i * 8))
+  if size % 64 != 0 and words[size / 64] > ones_below(size % 64) { return none }
+  Bits { words, size }
 }
 
 fn ones_below(bit: masks.Lane64) -> u64 { (u64(1) << bit) - 1 }

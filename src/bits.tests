@@ -1,3 +1,5 @@
+import cursor
+
 type Gaps = List<u8> where it.size <= 100
 
 // Each number is a run of zeros before a one, so that some words are empty and some are full.
@@ -46,4 +48,17 @@ test "each_one visits just the ones in its range" {
       expect visited == ones.filter(at => start <= at < end)
     }
   }
+}
+
+fn read_from(bytes: [u8], size: Size) -> Bits? {
+  var input = cursor.new(bytes)
+  Bits.read(edit input, size)
+}
+
+test "bits are read as they were written, unless they're cut short or run over" {
+  (bits, _) = from_gaps([3, 70], 0)
+  var bytes = List<u8>()
+  bits.write(edit bytes)
+  expect read_from(bytes, bits.size) == bits
+  expect read_from(bytes[..15], bits.size) is none and read_from(bytes, bits.size - 1) is none
 }

@@ -1,8 +1,10 @@
 // A list of numbers, each of which takes only as many bits as the largest of its block needs.
+import cursor { Cursor }
 
 // With 64 numbers, a block takes 8 bytes for each bit of its width. So the width needn't be stored:
 // it's the distance to the next block.
 const block_size = 64
+const max_width = 32
 
 // `bytes` ends with spare zeros, so that any number can be read with one 64-bit load.
 const padding = 8
@@ -17,7 +19,7 @@ internal fn PackedList.of(numbers: [u32]) -> PackedList {
     for number in block { all_bits |= number }
 
     width = all_bits.bit_width()
-    var words = [u64(0); 33]
+    var words = [u64(0); max_width + 1]
     for i, number in block {
       (word, shift) = (i * width / 64, i * width % 64)
       words[word] |= u64(number) <<% shift
@@ -40,4 +42,23 @@ internal inline fn PackedList.get(self, at: Size) -> u32 {
   bit = at % block_size * width
   word = @bytes.load_le64(start * 8 + bit / 8) >> (bit % 8)
   u32(word & ((u64(1) << width) - 1))
+}
+
+// Writes a byte with each block's width, and then the blocks.
+internal fn PackedList.write(self, edit out: List<u8>) {
+  for i in 1..@block_starts.size { out.push(u8(@block_starts[i] - @block_starts[i - 1])) }
+  out.extend(@bytes[..@bytes.size - padding])
+}
+
+internal fn PackedList.read(edit input: Cursor, size: Size) -> PackedList? {
+  widths = input.bytes(size.ceil_div(block_size)) catch _ { return none }
+  var block_starts: List<Size> = [0], word_count = 0
+  for width in widths {
+    if width > max_width { return none }
+    word_count += width
+    block_starts.push(word_count)
+  }
+
+  blocks = input.bytes(word_count * 8) catch _ { return none }
+  PackedList { size, block_starts, bytes: blocks + [u8(0); padding] }
 }

@@ -1,3 +1,5 @@
+import cursor
+
 fn unpacked(packed: PackedList) -> List<u32> { List.filled_by(packed.size, at => packed.get(at)) }
 
 test "every number reads back" (numbers: List<u32>) {
@@ -18,4 +20,20 @@ test "a large number widens only its own block" {
   var numbers = List.filled(3 * block_size, u32(1))
   numbers[block_size] = 1000
   expect PackedList.of(numbers).bytes.size == 8 * (1 + 10 + 1) + padding
+}
+
+fn read_from(bytes: [u8], size: Size) -> PackedList? {
+  var input = cursor.new(bytes)
+  PackedList.read(edit input, size)
+}
+
+test "a list is read as it was written" (numbers: List<u32>) {
+  var bytes = List<u8>()
+  PackedList.of(numbers).write(edit bytes)
+  expect read_from(bytes, numbers.size) == PackedList.of(numbers)
+}
+
+test "a block that's too wide or cut short is refused" {
+  expect read_from(List.filled(1000, u8(33)), 1) is none
+  expect read_from([1, 0, 0, 0, 0, 0, 0, 0], 1) is none
 }

@@ -4,6 +4,8 @@
 // takes two bits for each node. One says whether it has children, and the other whether it's the
 // first of a family of siblings. The nth parent's children are the nth family. This is the sparse
 // form of LOUDS, the level-order unary degree sequence.
+import cursor { Cursor }
+
 import ./bits { Bits, RankedBits, SampledBits }
 import ./miner { MinedNode }
 import ./packed { PackedList }
@@ -130,4 +132,54 @@ internal fn Tree.seek(self, siblings: Siblings, rank: Rank) -> Node {
   }
 
   low
+}
+
+internal fn Tree.write(self, edit out: List<u8>) {
+  out.put_le64(u64(@threshold))
+  out.put_le64(u64(@size()))
+  @is_parent.bits.write(edit out)
+  @starts_family.bits.write(edit out)
+  @ranks.write(edit out)
+  @excess_counts.write(edit out)
+}
+
+// Returns none unless the bytes hold a tree that's safe to search, for that many items and orders.
+internal fn Tree.read(edit input: Cursor, item_count: Size, order_count: u32) -> Tree? {
+  threshold = try Threshold.of(try Int.of(input.le64() catch _ { return none }))
+  size = try Size.of(input.le64() catch _ { return none })
+  tree = Tree {
+    threshold,
+    is_parent: RankedBits.new(try Bits.read(edit input, size)),
+    starts_family: SampledBits.new(try Bits.read(edit input, size)),
+    ranks: try PackedList.read(edit input, size),
+    excess_counts: try PackedList.read(edit input, size),
+  }
+
+  if tree.is_well_formed(item_count, order_count) { tree } else { none }
+}
+
+// Whether each node but the root has a parent that comes before it, ranks fall along every path and
+// in every family, and no count is above its parent's.
+fn Tree.is_well_formed(self, item_count: Size, order_count: u32) -> Bool {
+  starts = @starts_family.bits
+  if @size() == 0 or starts.next_one(root) != root + 1 { return false }
+
+  var family_start = root + 1
+  for parent in 0..@size() {
+    if not @has_children(parent) { continue }
+    if not (parent < family_start < @size()) { return false }
+
+    var rank_above = if parent == root { item_count } else { Int(@rank(parent)) }
+    count_above = if parent == root { Int(order_count) } else { @count(parent) }
+    family_end = starts.next_one(family_start + 1)
+    for child in family_start..family_end {
+      if @rank(child) >= rank_above { return false }
+      if @excess_counts.get(child) > count_above - @threshold { return false }
+      rank_above = @rank(child)
+    }
+
+    family_start = family_end
+  }
+
+  family_start == @size()
 }

@@ -1,3 +1,5 @@
+import cursor
+
 fn node(depth: u32, rank: Rank, count: u32) -> MinedNode { MinedNode { depth, rank, count } }
 
 fn written_out(bits: Bits) -> Text {
@@ -43,4 +45,50 @@ test "a tree of any shape reads back" (drawn: List<(u8, u32, u16)>) {
   var found = List<MinedNode>()
   add_depth_first(edit found, Tree.new(mined, 7), root, 0)
   expect found == mined
+}
+
+fn read_back(tree: Tree, item_count: Size, order_count: u32) -> Tree? {
+  var bytes = List<u8>()
+  tree.write(edit bytes)
+  var input = cursor.new(bytes)
+  Tree.read(edit input, item_count, order_count)
+}
+
+test "a tree is read as it was written" {
+  expect read_back(sample(), 3, 5) == sample()
+  expect read_back(Tree.new([], 9), 0, 0) == Tree.new([], 9)
+}
+
+test "ranks and counts that no mining gives are refused" {
+  expect read_back(sample(), 2, 5) is none and read_back(sample(), 3, 4) is none
+  expect read_back(Tree.new([node(0, 1, 3), node(1, 1, 3)], 2), 9, 9) is none
+  expect read_back(Tree.new([node(0, 1, 3), node(0, 2, 3)], 2), 9, 9) is none
+  expect read_back(Tree.new([node(0, 1, 3), node(1, 0, 4)], 2), 9, 9) is none
+}
+
+fn four_bits(number: Int) -> Bits {
+  var bits = Bits.zeros(4)
+  for at in 0..4 {
+    if (number >> at) & 1 == 1 { bits.set(at) }
+  }
+
+  bits
+}
+
+test "of all shapes of four nodes, just the five that are trees are read" {
+  chain = Tree.new([node(0, 2, 1), node(1, 1, 1), node(2, 0, 1)], 1)
+  var accepted = 0
+  for parents in 0..16 {
+    for starts in 0..16 {
+      tree = Tree {
+        ..chain,
+        is_parent: RankedBits.new(four_bits(parents)),
+        starts_family: SampledBits.new(four_bits(starts)),
+      }
+
+      if read_back(tree, 3, 1) is not none { accepted += 1 }
+    }
+  }
+
+  expect accepted == 5
 }
