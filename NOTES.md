@@ -11,3 +11,4 @@
 3. A buyer is never offered something that's already in the cart, or the same thing twice.
 4. Suggestions come in order of their exact counts, and none that was left out beats one that was given.
 5. The index holds the popular closed sets, all of them and no others.
+6. A saved index gives the same answers when it's loaded, and a damaged one is refused.

@@ -9,6 +9,7 @@ pub module
 import ./src/index
 import ./src/orders
 import ./src/ranking
+import ./src/saving
 import ./src/shortlist
 
 pub type Item = orders.Item
@@ -19,3 +20,4 @@ pub type Threshold = ranking.Threshold
 pub type Index = index.Index
 pub type Count = index.Count
 pub type Suggestion = shortlist.Suggestion
+pub type LoadError = saving.LoadError

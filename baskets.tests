@@ -1,3 +1,5 @@
+import crc
+
 import ./made_up { Shop }
 import ./src/plain { Basket, SmallThreshold }
 
@@ -133,4 +135,47 @@ test "a made-up shop gets the plain answers" {
       }
     }
   }
+}
+
+test "a loaded index gives the plain answers" (drawn: List<Basket>, threshold: SmallThreshold) {
+  baskets = drawn.map(basket => plain.items_in(basket))
+  index = Index.from_bytes(index_of(baskets, threshold).to_bytes())
+  expect index.threshold() == threshold and index.order_count == baskets.size
+  for cart in plain.every_combination() {
+    expect_plain_count(index, baskets, cart)
+    expect suggested(index, cart, 7) == plain.additions(baskets, cart, threshold)
+  }
+}
+
+test "the bytes don't depend on the orders' sequence" (drawn: List<Basket>) {
+  baskets = drawn.map(basket => plain.items_in(basket))
+  backward = baskets.reversed().map(items => items.reversed())
+  expect index_of(backward, 2).to_bytes() == index_of(baskets, 2).to_bytes()
+}
+
+test "an index with the highest threshold can be saved" {
+  index = Index.from_bytes(index_of([[tea]], Int.max_value()).to_bytes())
+  expect index.count([tea]) == :below_threshold and index.suggest([], 1).is_empty()
+}
+
+test "forged bytes are refused, or can be searched without a panic" {
+  saved = breakfast().to_bytes()
+  end = saved.size - 4
+  carts: List<List<Item>> = [[], [bread], [tea], [jam, bread], [butter, tea]]
+  var accepted = 0
+  for at in 0..end {
+    for change in 1..256 {
+      var forged = copy saved[..end]
+      forged[at] ^= u8(change)
+      forged.put_le32(crc.crc32(0, forged))
+      index = Index.from_bytes(forged) catch _ { continue }
+      accepted += 1
+      for cart in carts {
+        _ = index.count(cart)
+        expect index.suggest(cart, 3).all(each => not cart.has(each.item))
+      }
+    }
+  }
+
+  expect 0 < accepted < end * 255
 }

@@ -29,7 +29,7 @@ fn main() -> u8 {
 
   var shop = Shop.new(settings.product_count, 1)
   history = List.filled_by(settings.order_count, _ => shop.next_order())
-  index = timed_build(history, settings.threshold)
+  index = timed_reload(timed_build(history, settings.threshold))
 
   for size in 1..=4 {
     carts = new_carts(edit shop, size)
@@ -56,6 +56,16 @@ fn timed_build(history: [List<Item>], threshold: Threshold) -> Index {
   Console.print("added {orders.size()} orders in {added - start}")
   Console.print("built the index in {Clock.monotonic() - added}")
   index
+}
+
+fn timed_reload(index: Index) -> Index {
+  bytes = index.to_bytes()
+  start = Clock.monotonic()
+  loaded = Index.from_bytes(bytes)
+  Console.print(
+    "saved it as {bytes.size.with_commas()} bytes, and loaded those in {Clock.monotonic() - start}"
+  )
+  loaded
 }
 
 // Returns carts that new buyers have partly filled.

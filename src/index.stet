@@ -4,6 +4,7 @@ import sorted/numbers
 import ./miner
 import ./orders { Item, Orders }
 import ./ranking { Rank, RankedOrders, Threshold }
+import ./saving { LoadError, Loaded }
 import ./search { SearchTree }
 import ./shortlist { Shortlist, Suggestion }
 import ./tree { Tree }
@@ -23,6 +24,15 @@ pub type Index {
 pub fn Index.build(orders: Orders, threshold: Threshold) -> Index {
   ranked = RankedOrders.new(orders, threshold)
   Index.of_parts(orders.size(), ranked.items, Tree.new(miner.mine(ranked, threshold), threshold))
+}
+
+// Returns bytes for `from_bytes`. They're the same for the same orders, in whatever sequence.
+pub fn Index.to_bytes(self) -> List<u8> { saving.encode(u32(@order_count), @items, @sets.tree) }
+
+// A checksum catches damage. Bytes that were forged to pass it can give false counts, but no panic.
+pub fn Index.from_bytes(bytes: [u8]) -> Index fails LoadError {
+  Loaded { order_count, items, tree } = saving.decode(bytes)
+  Index.of_parts(order_count, items, tree)
 }
 
 fn Index.of_parts(order_count: Size, take items: List<Item>, take sets: Tree) -> Index {

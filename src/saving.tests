@@ -1,0 +1,57 @@
+import ./miner { MinedNode }
+
+// Five orders have item 7, and four of them have item 9 too. The threshold is 2.
+fn sample_tree() -> Tree {
+  mined = [
+    MinedNode { depth: 0, rank: 1, count: 4 },
+    MinedNode { depth: 1, rank: 0, count: 4 },
+    MinedNode { depth: 0, rank: 0, count: 5 },
+  ]
+
+  Tree.new(mined, 2)
+}
+
+fn sample() -> List<u8> { encode(6, [7, 9], sample_tree()) }
+
+fn with_checksum(bytes: [u8]) -> List<u8> { bytes + crc.crc32(0, bytes).le_bytes() }
+
+fn word(number: u64) -> List<u8> { copy number.le_bytes()[..] }
+
+test "the format, worked by hand" {
+  start = concat(["BSKT", [1, 0, 0, 0], [6, 0, 0, 0], [2, 0, 0, 0], [7, 0, 0, 0], [9, 0, 0, 0]])
+  shape = concat([word(2), word(4), word(0b0011), word(0b1010)])
+  numbers = concat([[1], word(0b0010), [2], word(0b10_11_10_00), word(0)])
+  expect sample() == with_checksum(concat([start, shape, numbers]))
+  expect decode(sample()) == Loaded { order_count: 6, items: [7, 9], tree: sample_tree() }
+}
+
+test "other data and other versions are told apart from damage" {
+  expect decode("") fails :not_an_index
+  expect decode("order,item\n1,7\n") fails :not_an_index
+
+  var later = sample()
+  later[4] = 2
+  expect decode(later) fails :unknown_version(2)
+}
+
+test "any flipped bit is noticed" {
+  for bit in 0..8 * sample().size {
+    var bytes = sample()
+    bytes[bit / 8] ^= u8(1) << (bit % 8)
+    expect decode(bytes) fails _
+  }
+}
+
+test "bytes that are cut short or added to are refused, even with a right checksum" {
+  unchecked = copy sample()[..sample().size - checksum_size]
+  for size in header_size..unchecked.size {
+    expect decode(unchecked[..size]) fails :damaged
+    expect decode(with_checksum(unchecked[..size])) fails :damaged
+  }
+
+  expect decode(with_checksum(unchecked + [0])) fails :damaged
+}
+
+test "an item with two ranks is refused" {
+  expect decode(encode(6, [7, 7], sample_tree())) fails :damaged
+}
