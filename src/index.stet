@@ -6,7 +6,7 @@ import ./orders { Item, Orders }
 import ./ranking { Rank, RankedOrders, Threshold }
 import ./saving { LoadError, Loaded }
 import ./search { SearchTree }
-import ./shortlist { Shortlist, Suggestion }
+import ./shortlist { Shortlist, Suggestion, is_best_first }
 import ./tree { Tree }
 
 // How many orders contain a combination. One that's below the threshold may be in some, or in none.
@@ -46,6 +46,8 @@ pub fn Index.threshold(self) -> Threshold { @sets.tree.threshold }
 // Counts the orders that contain all of the items, which may be repeated or in any sequence. Every
 // order contains the empty combination.
 pub fn Index.count(self, items: [Item]) -> Count {
+  claim if result is :exactly(count) { count >= @threshold() }
+
   if @order_count < @threshold() { return :below_threshold }
   if items.is_empty() { return :exactly(@order_count) }
 
@@ -57,6 +59,9 @@ pub fn Index.count(self, items: [Item]) -> Count {
 // and lowest item number first in a tie. Only additions that leave the cart popular are known, so
 // there may be fewer, and there are none for a cart that's below the threshold.
 pub fn Index.suggest(self, cart: [Item], limit: Size) -> List<Suggestion> {
+  claim result.size <= limit
+  claim is_best_first(result)
+
   if limit == 0 { return [] }
 
   ranks = @ranks_of(cart) else return []

@@ -19,11 +19,14 @@ internal fn SearchTree.new(take tree: Tree, item_count: Size) -> SearchTree {
 // unpopular cart has no stored superset.
 internal fn SearchTree.count(self, cart: [Rank]) -> Int? {
   require not cart.is_empty()
+  claim if result is some(count) { count >= @tree.threshold }
 
   if @node_for(cart) is some(node) { return @tree.count(node) }
 
   var best: Int? = none
   @each_match(cart, (node, _) => {
+    invariant if best is some(count) { count >= @tree.threshold }
+
     best = @tree.count(node)
     @tree.count(node) + 1
   })

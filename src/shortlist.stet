@@ -6,11 +6,22 @@ import ./orders { Item }
 // `count` orders contain both this item and all of the cart.
 pub data Suggestion { item: Item, count: Int }
 
+// Counts never rise, and among equal counts item numbers never fall.
+internal spec fn is_best_first(suggestions: [Suggestion]) -> Bool {
+  every i in 1..suggestions.size {
+    (before, after) = (suggestions[i - 1], suggestions[i])
+    before.count > after.count or (before.count == after.count and before.item <= after.item)
+  }
+}
+
 // An offer is packed into one word, so that sorting plain numbers does all the work. Its high half
 // is the item, and its low half is the count with its bits flipped, which sorts the highest first.
 // An offer with a count under `floor` can't make the list.
-internal type Shortlist { limit: Size, offers: List<u64>, internal readonly floor: u32 }
-  where limit > 0
+internal type Shortlist {
+  internal readonly limit: Size,
+  offers: List<u64>,
+  internal readonly floor: u32,
+} where limit > 0
 
 internal fn Shortlist.new(limit: Size) -> Shortlist {
   require limit > 0
@@ -27,6 +38,9 @@ internal fn Shortlist.offer(edit self, item: Item, count: u32) {
 
 // Leaves the best offer for each of the best items, best first.
 fn Shortlist.trim(edit self) {
+  claim @offers.size <= @limit
+  claim every i in 1..@offers.size { @offers[i - 1].rotate_left(32) <= @offers[i].rotate_left(32) }
+
   numbers.sort_u64s(edit @offers)
   @offers.dedup_by(item_of)
 
@@ -40,6 +54,9 @@ fn Shortlist.trim(edit self) {
 
 // Returns the highest counts first. Of two items with the same count, the lower number comes first.
 internal fn Shortlist.finish(take self) -> List<Suggestion> {
+  claim result.size <= old @limit
+  claim is_best_first(result)
+
   @trim()
   @offers.map(offer => Suggestion { item: item_of(offer), count: count_of(offer) })
 }
@@ -49,5 +66,7 @@ fn item_of(offer: u64) -> Item { u32(offer >> 32) }
 fn count_of(offer: u64) -> u32 { ~u32.wrap(offer) }
 
 fn swap_halves(edit offers: [u64]) {
+  claim every i in 0..offers.size { offers[i] == (old offers)[i].rotate_left(32) }
+
   for edit offer in offers { offer = offer.rotate_left(32) }
 }
