@@ -179,3 +179,19 @@ test "forged bytes are refused, or can be searched without a panic" {
 
   expect 0 < accepted < end * 255
 }
+
+test "a cart of thousands of items is searched to the end of its chain" {
+  long = List.filled_by(20_000, item => u32(item))
+  index = Index.from_bytes(index_of([long, long, long[..10].list()], 2).to_bytes())
+  expect index.count(long) == :exactly(2) and index.count([3, 15_000]) == :exactly(2)
+  expect index.count([3, 4]) == :exactly(3)
+  expect suggested(index, long[1..], 5) == [(0, 2)]
+  expect suggested(index, [0], 10).last() == (10, 2)
+}
+
+test "failures say what's wrong" {
+  expect "{Full {}}" == "there can be at most 4294967295 orders and items in orders, taken together"
+  expect "{LoadError.not_an_index}" == "the data isn't a basket index"
+  expect "{LoadError.unknown_version(2)}" == "the basket index has version 2, and not 1"
+  expect "{LoadError.damaged}" == "the basket index is damaged or incomplete"
+}
