@@ -12,3 +12,10 @@
 4. Suggestions come in order of their exact counts, and none that was left out beats one that was given.
 5. The index holds the popular closed sets, all of them and no others.
 6. A saved index gives the same answers when it's loaded, and a damaged one is refused.
+
+## Other rules
+- An empty order counts as an order.
+- The empty combination is in every order, so it's below the threshold only if there are fewer orders than that.
+- An item that was never ordered is below the threshold, like any rare one. It isn't an error.
+- An index can't be added to. New orders need a new build, from all of the orders.
+- The same orders and threshold are saved as the same bytes, in whatever sequence they were added.
