@@ -192,6 +192,6 @@ test "a cart of thousands of items is searched to the end of its chain" {
 test "failures say what's wrong" {
   expect "{Full {}}" == "there can be at most 4294967295 orders and items in orders, taken together"
   expect "{LoadError.not_an_index}" == "the data isn't a basket index"
-  expect "{LoadError.unknown_version(2)}" == "the basket index has version 2, and not 1"
+  expect "{LoadError.unknown_version(3)}" == "the basket index has version 3, and not 1 or 2"
   expect "{LoadError.damaged}" == "the basket index is damaged or incomplete"
 }

@@ -5,7 +5,7 @@ test "the demo advises on four carts" {
   code = with Console = edit stdout, Log = FakeLog.new() { main() }
   expect code == 0
   expect stdout.out.utf8_lossy() == """
-    50000 orders are gone, and 640 bytes are left.
+    50000 orders are gone, and 648 bytes are left.
     pasta: in 22318 orders
       add parmesan? 18265 of those did
       add butter? 11815 of those did

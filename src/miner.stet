@@ -11,6 +11,7 @@ import parallel
 import sorted/numbers
 
 import ./columns { Columns, each_row }
+import ./dropped { Drops }
 import ./ranking { Rank, RankedOrders, Threshold, end_of_row }
 import ./tails { Tail, Tails, tails_of_each_item }
 
@@ -28,23 +29,29 @@ const default_table_bits = 8000
 // closed set unless a child has the same count. The nodes at depth 0 have one item each.
 internal data MinedNode { depth: u32, rank: Rank, count: u32 }
 
-// Returns the nodes depth first, with the rarest of any siblings first. `table_bits` only affects
-// the speed.
+// The nodes are depth first, with the rarest of any siblings first.
+internal data Mined { nodes: List<MinedNode>, drops: Drops }
+
+// `table_bits` only affects the speed.
 internal fn mine(
   orders: RankedOrders,
   threshold: Threshold,
   table_bits: Size = default_table_bits,
-) -> List<MinedNode> {
+) -> Mined {
   tails = tails_of_each_item(orders)
   jobs = parallel.map(divide_into_jobs(tails), ((first, end)) => {
     var miner = Miner { orders, threshold, table_bits, tallies: List.filled(end, u32(0)) }
     for rank in reverse first..end { miner.extend(u32(rank), orders.cells, tails.of(rank)) }
-    take miner.nodes
+    Mined { nodes: take miner.nodes, drops: take miner.drops }
   })
 
-  var nodes = List<MinedNode>()
-  for job in reverse jobs { nodes.extend(job) }
-  nodes
+  var nodes = List<MinedNode>(), drops = Drops.new()
+  for job in reverse jobs {
+    nodes.extend(job.nodes)
+    drops.append(job.drops)
+  }
+
+  Mined { nodes, drops }
 }
 
 // Returns ranges of ranks that have about the same number of tails.
@@ -78,12 +85,13 @@ type Miner {
   tallies: List<u32>,
   path: List<Rank> = [],
   nodes: List<MinedNode> = [],
+  drops: Drops = Drops.new(),
 }
 
 // Adds the branch in which `rank` follows the path, if any closed set begins that way. There's a
 // tail in `cells` for each order that has both.
 fn Miner.extend(edit self, rank: Rank, cells: [u32], tails: [Tail]) {
-  if @passes_over_a_shared_item(rank, tails) { return }
+  if @drop_if_implied(rank, tails) { return }
 
   depth = @path.size
   @add_node(rank, tails.size)
@@ -135,7 +143,7 @@ simd fn Miner.extend_by_columns(
     next_rows = table.columns.narrow(rows, follower.column())
     next_tails.clear()
     each_row(next_rows, row => next_tails.push(table.tails[row]))
-    if @passes_over_a_shared_item(follower.rank, next_tails) { continue }
+    if @drop_if_implied(follower.rank, next_tails) { continue }
 
     next_followers.clear()
     for later in followers[i + 1..] {
@@ -157,15 +165,16 @@ fn Miner.add_node(edit self, rank: Rank, count: Int) {
   @path.push(rank)
 }
 
-// Whether all of these orders have some item that's rarer than `rank` and isn't on the path. Such
-// an item would be in the first order, and most of those are ruled out by the second.
-fn Miner.passes_over_a_shared_item(self, rank: Rank, tails: [Tail]) -> Bool {
+// Drops the branch if all of its orders have some item that's rarer than `rank` and isn't on the
+// path. Such an item would be in the first order, and most of those are ruled out by the second.
+fn Miner.drop_if_implied(edit self, rank: Rank, tails: [Tail]) -> Bool {
   var on_path = 0
   for candidate in @orders.ranks_in(tails[0].order) {
     if candidate == rank { break }
     if @path.get(on_path) == candidate {
       on_path += 1
     } else if tails[1..].all(tail => has_rank(@orders.ranks_in(tail.order), candidate)) {
+      @drops.add(@path, rank, candidate, @nodes.size)
       return true
     }
   }

@@ -12,7 +12,7 @@ fn ranked(baskets: [List<u32>], threshold: Threshold) -> RankedOrders {
 fn paths(baskets: [List<u32>], threshold: Threshold) -> List<(List<u32>, Int)> {
   orders = ranked(baskets, threshold)
   var path = List<u32>(), found = List<(List<u32>, Int)>()
-  for node in mine(orders, threshold) {
+  for node in mine(orders, threshold).nodes {
     path.truncate(node.depth)
     path.push(orders.items[node.rank])
     found.push((path, node.count))
@@ -66,6 +66,6 @@ test "rows and tables give the same tree for a made-up shop" {
 }
 
 test "one very long order is one chain" {
-  nodes = mine(ranked([List.filled_by(100_000, item => u32(item))], 1), 1)
+  nodes = mine(ranked([List.filled_by(100_000, item => u32(item))], 1), 1).nodes
   expect nodes.size == 100_000 and nodes.last()?.depth == 99_999
 }

@@ -1,7 +1,7 @@
 // The bytes that an index is saved as. All numbers are little-endian.
 //
 //   4 bytes   "BSKT"
-//   4 bytes   the format's version, which is 1
+//   4 bytes   the format's version, which is 2, or 1 if there are no links
 //   4 bytes   the number of orders
 //   4 bytes   the number of popular items, and then 4 bytes for each, by rank
 //   8 bytes   the threshold
@@ -10,17 +10,22 @@
 //   bits      for each node, whether it starts a family
 //   packed    each node's rank. There's a byte with the width of each block of 64, then the blocks
 //   packed    each node's count, less the threshold
+//   8 bytes   in version 2, the number of links
+//   packed    in version 2, each link's source
+//   packed    in version 2, each link's target
 //   4 bytes   the CRC-32 of all of the above
 //
-// What only speeds up a search is left out, and worked out again after loading.
+// Only the miner can find the links. All else that speeds up a search is worked out after loading.
 import crc
 import cursor
 
+import ./links { Links }
 import ./orders { Item }
 import ./tree { Tree }
 
 const magic = "BSKT"
-const version: u32 = 1
+const unlinked_version: u32 = 1
+const linked_version: u32 = 2
 const header_size = 8
 const checksum_size = 4
 
@@ -30,21 +35,22 @@ LoadError is Shown {
   fn text(self) -> Text {
     match self {
       :not_an_index => "the data isn't a basket index"
-      :unknown_version(found) => "the basket index has version {found}, and not {version}"
+      :unknown_version(found) => "the basket index has version {found}, and not 1 or 2"
       :damaged => "the basket index is damaged or incomplete"
     }
   }
 }
 
-internal data Loaded { order_count: u32, items: List<Item>, tree: Tree }
+internal data Loaded { order_count: u32, items: List<Item>, tree: Tree, links: Links? }
 
-internal fn encode(order_count: u32, items: [Item], tree: Tree) -> List<u8> {
+internal fn encode(order_count: u32, items: [Item], tree: Tree, links: read Links?) -> List<u8> {
   var out = copy magic.bytes
-  out.put_le32(version)
+  out.put_le32(if links is none { unlinked_version } else { linked_version })
   out.put_le32(order_count)
   out.put_le32(u32(items.size))
   out.put_le32s(items, item => item)
   tree.write(edit out)
+  if links is some(known) { known.write(edit out) }
   out.put_le32(crc.crc32(0, out))
   out
 }
@@ -53,15 +59,15 @@ internal fn decode(bytes: [u8]) -> Loaded fails LoadError {
   if not bytes.starts_with(magic) { fail :not_an_index }
   if bytes.size < header_size + checksum_size { fail :damaged }
 
-  found = bytes.load_le32(magic.size)
-  if found != version { fail :unknown_version(found) }
+  version = bytes.load_le32(magic.size)
+  if version != unlinked_version and version != linked_version { fail :unknown_version(version) }
 
   end = bytes.size - checksum_size
   if crc.crc32(0, bytes[..end]) != bytes.load_le32(end) { fail :damaged }
-  read_body(bytes[header_size..end]) else fail :damaged
+  read_body(bytes[header_size..end], version) else fail :damaged
 }
 
-fn read_body(body: [u8]) -> Loaded? {
+fn read_body(body: [u8], version: u32) -> Loaded? {
   var input = cursor.new(body)
   order_count = input.le32() catch _ { return none }
   item_count = Int(input.le32() catch _ { return none })
@@ -70,5 +76,6 @@ fn read_body(body: [u8]) -> Loaded? {
   if Set.of(items).size != item_count { return none }
 
   tree = try Tree.read(edit input, item_count, order_count)
-  if input.is_at_end() { Loaded { order_count, items, tree } } else { none }
+  links: Links? = if version == linked_version { try Links.read(edit input, tree) } else { none }
+  if input.is_at_end() { Loaded { order_count, items, tree, links } } else { none }
 }

@@ -1,3 +1,4 @@
+import ./dropped { Drops }
 import ./miner { MinedNode }
 
 // Five orders have item 7, and four of them have item 9 too. The threshold is 2.
@@ -11,7 +12,7 @@ fn sample_tree() -> Tree {
   Tree.new(mined, 2)
 }
 
-fn sample() -> List<u8> { encode(6, [7, 9], sample_tree()) }
+fn sample() -> List<u8> { encode(6, [7, 9], sample_tree(), none) }
 
 fn with_checksum(bytes: [u8]) -> List<u8> { bytes + crc.crc32(0, bytes).le_bytes() }
 
@@ -22,7 +23,25 @@ test "the format, worked by hand" {
   shape = concat([word(2), word(4), word(0b0011), word(0b1010)])
   numbers = concat([[1], word(0b0010), [2], word(0b10_11_10_00), word(0)])
   expect sample() == with_checksum(concat([start, shape, numbers]))
-  expect decode(sample()) == Loaded { order_count: 6, items: [7, 9], tree: sample_tree() }
+  expect decode(sample())
+    == Loaded { order_count: 6, items: [7, 9], tree: sample_tree(), links: none }
+}
+
+// Both of the two orders have items 7 and 9, so the root has a link for the commoner one.
+test "the format with links, worked by hand" {
+  mined = [MinedNode { depth: 0, rank: 1, count: 2 }, MinedNode { depth: 1, rank: 0, count: 2 }]
+  tree = Tree.new(mined, 2)
+  var drops = Drops.new()
+  drops.add([], 0, 1, 2)
+  links = Links.new(tree, drops)
+
+  start = concat(["BSKT", [2, 0, 0, 0], [2, 0, 0, 0], [2, 0, 0, 0], [7, 0, 0, 0], [9, 0, 0, 0]])
+  shape = concat([word(2), word(3), word(0b011), word(0b110)])
+  numbers = concat([[1], word(0b010), [0]])
+  ends = concat([word(1), [0], [2], word(2), word(0)])
+  bytes = encode(2, [7, 9], tree, links)
+  expect bytes == with_checksum(concat([start, shape, numbers, ends]))
+  expect decode(bytes) == Loaded { order_count: 2, items: [7, 9], tree, links }
 }
 
 test "other data and other versions are told apart from damage" {
@@ -30,8 +49,8 @@ test "other data and other versions are told apart from damage" {
   expect decode("order,item\n1,7\n") fails :not_an_index
 
   var later = sample()
-  later[4] = 2
-  expect decode(later) fails :unknown_version(2)
+  later[4] = 3
+  expect decode(later) fails :unknown_version(3)
 }
 
 test "any flipped bit is noticed" {
@@ -53,5 +72,5 @@ test "bytes that are cut short or added to are refused, even with a right checks
 }
 
 test "an item with two ranks is refused" {
-  expect decode(encode(6, [7, 7], sample_tree())) fails :damaged
+  expect decode(encode(6, [7, 7], sample_tree(), none)) fails :damaged
 }

@@ -21,7 +21,7 @@ internal fn SearchTree.count(self, cart: [Rank]) -> Int? {
   require not cart.is_empty()
   claim if result is some(count) { count >= @tree.threshold }
 
-  if @node_for(cart) is some(node) { return @tree.count(node) }
+  if @tree.node_for(cart) is some(node) { return @tree.count(node) }
 
   var best: Int? = none
   @each_match(cart, (node, _) => {
@@ -32,19 +32,6 @@ internal fn SearchTree.count(self, cart: [Rank]) -> Int? {
   })
 
   best
-}
-
-// Returns the node whose path is just the cart. A popular cart has one, unless it always comes with
-// some other item that's rarer than its commonest.
-fn SearchTree.node_for(self, cart: [Rank]) -> Node? {
-  var node = root
-  for rank in cart {
-    children = @tree.children(node)
-    node = @tree.seek(children, rank)
-    if node == children.end or @tree.rank(node) != rank { return none }
-  }
-
-  node
 }
 
 // Calls offer with each other item of the cart's stored supersets, and that superset's count. The

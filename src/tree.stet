@@ -134,6 +134,56 @@ internal fn Tree.seek(self, siblings: Siblings, rank: Rank) -> Node {
   low
 }
 
+// Returns the node whose path is just these ranks, rarest first. A popular set has one, unless it
+// always comes with some other item that's rarer than its commonest.
+internal fn Tree.node_for(self, path: [Rank]) -> Node? {
+  var node = root
+  for rank in path {
+    children = @children(node)
+    node = @seek(children, rank)
+    if node == children.end or @rank(node) != rank { return none }
+  }
+
+  node
+}
+
+// `missing` has the node that would have been the item's parent.
+internal type Descent = found(Node) | missing(Node)
+
+// Looks for the item that comes next after a node. If the node's last child is in all of its
+// orders, then any commoner item is below that child.
+internal fn Tree.descend(self, from: Node, rank: Rank) -> Descent {
+  var node = from
+  loop {
+    children = @children(node)
+    place = @seek(children, rank)
+    if place < children.end {
+      return if @rank(place) == rank { :found(place) } else { :missing(node) }
+    }
+
+    node = @constant_child(node, children) else return :missing(node)
+  }
+}
+
+// Returns the child that's in all of a node's orders. Only the last one can be.
+internal fn Tree.constant_child(self, node: Node, children: Siblings) -> Node? {
+  if node == root or children.start == children.end { return none }
+
+  last = children.end - 1
+  if @excess_counts.get(last) == @excess_counts.get(node) { last } else { none }
+}
+
+// Returns the number of nodes on the longest path, without the root.
+internal fn Tree.height(self) -> Size {
+  var level_end = root + 1, height = 0
+  while level_end < @size() {
+    level_end = @family(@parents_before(level_end) - 1).end
+    height += 1
+  }
+
+  height
+}
+
 internal fn Tree.write(self, edit out: List<u8>) {
   out.put_le64(u64(@threshold))
   out.put_le64(u64(@size()))

@@ -1,0 +1,76 @@
+import cursor
+
+import ./miner
+import ./orders { Orders }
+import ./plain { Basket, SmallThreshold }
+import ./ranking { RankedOrders, Threshold }
+
+// Returns the popular items by rank, their tree and its links.
+fn linked(baskets: [List<u32>], threshold: Threshold) -> (List<u32>, Tree, Links?) {
+  var orders = Orders.new()
+  for items in baskets { orders.add(items) }
+  ranked = RankedOrders.new(orders, threshold)
+  mined = miner.mine(ranked, threshold)
+  tree = Tree.new(mined.nodes, threshold)
+  (ranked.items, tree, Links.new(tree, mined.drops))
+}
+
+fn walked_count(items: [u32], tree: Tree, links: Links, cart: [u32]) -> Int? {
+  if not cart.all(item => items.has(item)) { return none }
+
+  var node = root
+  for rank, item in reverse items {
+    if cart.has(item) { node = try links.follow(tree, node, u32(rank)) }
+  }
+
+  tree.count(node)
+}
+
+test "a walk finds every popular combination" (drawn: List<Basket>, threshold: SmallThreshold) {
+  baskets = drawn.map(basket => plain.items_in(basket))
+  (items, tree, found) = linked(baskets, threshold)
+  links = found else panic("a small tree has links")
+  for cart in plain.every_combination()[1..] {
+    total = plain.count(baskets, cart)
+    expect walked_count(items, tree, links, cart) == if total >= threshold { total } else { none }
+  }
+}
+
+// Items 4 and 5 are always together, so only the rarer of them begins a branch.
+fn sample() -> (Tree, Links) {
+  (_, tree, links) = linked([[1, 2, 3], [1, 2], [1], [4, 5]], 1)
+  (tree, links else panic("a small tree has links"))
+}
+
+test "an item that always comes with a rarer one is linked to it" {
+  (tree, links) = sample()
+  expect links.all == [Link { source: 0, rank: 3, target: u32(tree.node_for([4, 3]) else 0) }]
+}
+
+test "a tree goes without links if it's very high" {
+  expect linked([List.filled_by(longest_linked_path, item => u32(item))], 1).2 is not none
+  expect linked([List.filled_by(longest_linked_path + 1, item => u32(item))], 1).2 is none
+}
+
+fn read_back(tree: Tree, ends: [(u32, u32)]) -> Links? {
+  var bytes = List<u8>()
+  all = ends.map(((source, target)) => Link { source, rank: 0, target })
+  Links { is_source: Bits.zeros(0), all }.write(edit bytes)
+  var input = cursor.new(bytes)
+  Links.read(edit input, tree)
+}
+
+test "links are read as they were written" {
+  (tree, links) = sample()
+  expect read_back(tree, links.all.map(link => (link.source, link.target))) == links
+}
+
+test "links that leave the tree, go backward or are out of order are refused" {
+  (tree, _) = sample()
+  outside = u32(tree.size())
+  expect read_back(tree, [(1, 2), (2, 3)]) is not none
+  expect read_back(tree, [(outside, 2)]) is none and read_back(tree, [(1, outside)]) is none
+  expect read_back(tree, [(1, 0)]) is none
+  expect read_back(tree, [(2, 1)]) is none and read_back(tree, [(2, 2)]) is none
+  expect read_back(tree, [(2, 3), (1, 2)]) is none and read_back(tree, [(1, 2), (1, 2)]) is none
+}
