@@ -87,6 +87,26 @@ internal fn Links.follow(self, tree: Tree, node: Node, rank: Rank) -> Node? {
   }
 }
 
+// Calls visit with each rank that `follow` would find after a node, and what it would return.
+internal inline fn Links.each_follower(self, tree: Tree, from: Node, visit: fn(Rank, Node)) {
+  var node = from
+  loop {
+    children = tree.children(node)
+    for child in children.start..children.end { visit(tree.rank(child), child) }
+    for link in @from(node) { visit(link.rank, link.target) }
+    node = tree.constant_child(node, children) else break
+  }
+}
+
+internal fn Links.follower_count(self, tree: Tree, from: Node) -> Size {
+  var node = from, total = 0
+  loop {
+    children = tree.children(node)
+    total += children.end - children.start + @from(node).size
+    node = tree.constant_child(node, children) else return total
+  }
+}
+
 // Writes the number of links, their sources and their targets. A link has its target's rank.
 internal fn Links.write(self, edit out: List<u8>) {
   out.put_le64(u64(@all.size))

@@ -1,19 +1,7 @@
 import cursor
 
-import ./miner
-import ./orders { Orders }
+import ./mining { linked }
 import ./plain { Basket, SmallThreshold }
-import ./ranking { RankedOrders, Threshold }
-
-// Returns the popular items by rank, their tree and its links.
-fn linked(baskets: [List<u32>], threshold: Threshold) -> (List<u32>, Tree, Links?) {
-  var orders = Orders.new()
-  for items in baskets { orders.add(items) }
-  ranked = RankedOrders.new(orders, threshold)
-  mined = miner.mine(ranked, threshold)
-  tree = Tree.new(mined.nodes, threshold)
-  (ranked.items, tree, Links.new(tree, mined.drops))
-}
 
 fn walked_count(items: [u32], tree: Tree, links: Links, cart: [u32]) -> Int? {
   if not cart.all(item => items.has(item)) { return none }
