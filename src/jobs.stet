@@ -1,4 +1,20 @@
 // Divides work among the cores. The jobs depend only on the data, and never on the machine.
+import parallel
+
+const list_jobs = 64
+const least_list_job = 10_000
+
+// Calls fill with ranges of the groups in `starts`, and their part of the list, on all cores.
+internal fn each_job<T: Plain, R: Owned>(
+  edit list: [T],
+  starts: [Int],
+  fill: pure fn(Int, Int, edit [T]) -> R,
+) -> List<R> {
+  bounds = divide(starts, 0, starts.size - 1, list_jobs, least_list_job)
+  parallel.map_parts(edit list, bounds.map(bound => starts[bound]), (job, edit part) => {
+    fill(bounds[job], bounds[job + 1], edit part)
+  })
+}
 
 // Returns the bounds of up to about `most` jobs of equal weight, each a range of `first..end`.
 // `starts[i]` is the weight of all that comes before i. A job is worth a thread at `least_weight`.

@@ -1,7 +1,5 @@
 // Lists the popular sets of one, two and three items, by following the tree and its links.
-import parallel
-
-import ./jobs { divide }
+import ./jobs { each_job }
 import ./links { Links }
 import ./ranking { Rank }
 import ./tree { Tree, root }
@@ -14,8 +12,7 @@ const spare_sets = 4096
 // The lists of additions have up to three entries for each set, at 32-bit positions.
 const most_sets = 1 << 30
 
-const job_count = 64
-const least_job = 10_000
+const sets_per_chunk = 10_000
 
 // A set whose commonest item is `rank`, and whose commonest stored superset is at `node`.
 internal data SmallSet { rank: Rank = 0, count: u32 = 0, node: u32 = 0 }
@@ -44,7 +41,7 @@ internal fn SmallSets.of(tree: Tree, links: Links, item_count: Size) -> SmallSet
 
   pair_starts = try follower_starts(tree, links, singles, budget)
   var pairs = List.filled(pair_starts[item_count], SmallSet {})
-  each_job(edit pairs, pair_starts, (first, end, edit part) => {
+  _ = each_job(edit pairs, pair_starts, (first, end, edit part) => {
     var size = 0
     for single in singles[first..end] {
       start = size
@@ -62,7 +59,7 @@ internal fn SmallSets.of(tree: Tree, links: Links, item_count: Size) -> SmallSet
 
   starts_by_pair = try follower_starts(tree, links, pairs, budget - pairs.size)
   var triples = List.filled(starts_by_pair[pairs.size], Triple {})
-  each_job(edit triples, starts_by_pair, (first, end, edit part) => {
+  _ = each_job(edit triples, starts_by_pair, (first, end, edit part) => {
     var size = 0
     for pair in first..end {
       links.each_follower(tree, pairs[pair].node, (rank, node) => {
@@ -83,7 +80,7 @@ inline fn small_set(tree: Tree, rank: Rank, node: Size) -> SmallSet {
 // Returns where each set's followers would start in one list, unless that's longer than `budget`.
 fn follower_starts(tree: Tree, links: Links, sets: [SmallSet], budget: Int) -> List<Int>? {
   var starts = List.filled(sets.size + 1, 0)
-  starts[1..].parallel_chunks(least_job, (first, edit sizes) => {
+  starts[1..].parallel_chunks(sets_per_chunk, (first, edit sizes) => {
     var total = 0
     for i, set in sets[first..first + sizes.size] {
       sizes[i] = links.follower_count(tree, set.node)
@@ -94,12 +91,4 @@ fn follower_starts(tree: Tree, links: Links, sets: [SmallSet], budget: Int) -> L
 
   for i in 1..starts.size { starts[i] += starts[i - 1] }
   if starts[sets.size] <= budget { starts } else { none }
-}
-
-// Calls fill with ranges of the groups in `starts`, and their part of the list, on all cores.
-internal fn each_job<T: Plain>(edit list: [T], starts: [Int], fill: pure fn(Int, Int, edit [T])) {
-  bounds = divide(starts, 0, starts.size - 1, job_count, least_job)
-  parallel.parts(edit list, bounds.map(bound => starts[bound]), (job, edit part) => {
-    fill(bounds[job], bounds[job + 1], edit part)
-  })
 }
