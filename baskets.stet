@@ -7,12 +7,13 @@
 pub module
 
 import ./src/index
+import ./src/numbering
 import ./src/orders
 import ./src/ranking
 import ./src/saving
 import ./src/shortlist
 
-pub type Item = orders.Item
+pub type Item = numbering.Item
 pub type Orders = orders.Orders
 pub type Full = orders.Full
 

@@ -8,7 +8,7 @@ pub module
 
 import random
 
-import ./src/orders { Item }
+import ./src/numbering { Item }
 
 const products_per_theme = 10
 

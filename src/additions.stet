@@ -2,7 +2,7 @@
 import sorted/numbers
 
 import ./jobs { each_job, starts_of }
-import ./orders { Item }
+import ./numbering { Item }
 import ./ranking { Rank }
 import ./shortlist { Suggestion }
 import ./small_sets { SmallSet, SmallSets }
@@ -17,20 +17,39 @@ internal fn suggestion_for(packed: Addition) -> Suggestion {
   Suggestion { item: u32.wrap(packed), count: ~u32(packed >> 32) }
 }
 
-// A set's additions run from its `start` to the next one's.
-internal data Listed { count: u32, node: u32, start: u32 }
+// A set is in `excess` more orders than the threshold. Its additions run from its `start` to the
+// next one's.
+internal data Listed { excess: u32, node: u32, start: u32 }
 
 // `sets` ends with a spare one, for its `start`.
 internal type AdditionLists { internal readonly sets: List<Listed>, all: List<Addition> }
+  tested claim every set in 0..@sets.size - 1 {
+    @all.slice(@sets[set].start, @sets[set + 1].start)?.is_sorted() == true
+  }
 
 internal inline fn AdditionLists.of(self, set: Size) -> [Addition] {
   @all[@sets[set].start..@sets[set + 1].start]
 }
 
-fn AdditionLists.new(sets: [SmallSet], starts: [u32], take all: List<Addition>) -> AdditionLists {
-  listed = List.filled_by(sets.size + 1, i => {
-    set = sets.get(i) else SmallSet {}
-    Listed { count: set.count, node: set.node, start: starts[i] }
+// Sorts the lists, which begin at `starts` and are one for each set.
+fn AdditionLists.new(
+  sets: [SmallSet],
+  threshold: Int,
+  starts: [Int],
+  take all: List<Addition>,
+) -> AdditionLists {
+  require starts.size == sets.size + 1
+
+  _ = each_job(edit all, starts, (first, end, edit part) => {
+    for set in first..end {
+      edit list = part[starts[set] - starts[first]..starts[set + 1] - starts[first]]
+      if list.size > 1 { numbers.sort_u64s(edit list) }
+    }
+  })
+
+  listed = List.filled_by(starts.size, i => {
+    set = sets.get(i) else return Listed { excess: 0, node: 0, start: u32(starts[i]) }
+    Listed { excess: u32(set.count - threshold), node: set.node, start: u32(starts[i]) }
   })
 
   AdditionLists { sets: listed, all }
@@ -55,22 +74,12 @@ internal fn AdditionLists.for_singles(sets: SmallSets, items: [Item]) -> Additio
     }
   }
 
-  _ = each_job(edit all, starts, (first, end, edit part) => {
-    for rank in first..end {
-      sort(edit part[starts[rank] - starts[first]..starts[rank + 1] - starts[first]])
-    }
-  })
-
-  AdditionLists.new(sets.singles, starts.map(start => u32(start)), all)
+  AdditionLists.new(sets.singles, sets.threshold, starts, all)
 }
 
 inline fn put(edit all: [Addition], edit next: u32, packed: Addition) {
   all[next] = packed
   next += 1
-}
-
-inline fn sort(edit list: [Addition]) {
-  if list.size > 1 { numbers.sort_u64s(edit list) }
 }
 
 // A triple as its middle item sees it: the rarest item, added to a pair with `partner`.
@@ -109,16 +118,16 @@ internal fn AdditionLists.for_pairs(sets: SmallSets, items: [Item]) -> AdditionL
     for rank in first..end {
       edit own = part[starts[rank] - starts[first]..starts[rank + 1] - starts[first]]
       guests = visitors[visitor_starts[rank]..visitor_starts[rank + 1]]
-      if not filler.fill(edit own, u32(starts[rank]), rank, guests) { return none }
+      if not filler.fill(edit own, starts[rank], rank, guests) { return none }
     }
 
     some(take filler.starts)
   })
 
-  var pair_starts = List<u32>()
+  var pair_starts = List<Int>()
   for job in jobs { pair_starts.extend(try job) }
-  pair_starts.push(u32(all.size))
-  AdditionLists.new(sets.pairs, pair_starts, all)
+  pair_starts.push(all.size)
+  AdditionLists.new(sets.pairs, sets.threshold, pair_starts, all)
 }
 
 // `places` has, by rank, a partner's place among the pairs of the item that's being filled in.
@@ -127,7 +136,7 @@ type Filler {
   items: [Item],
   places: List<u32>,
   next: List<u32> = [],
-  starts: List<u32> = [],
+  starts: List<Int> = [],
 }
 
 // Fills in the lists of one item's pairs, which start at `start` among all the lists. Returns false
@@ -135,7 +144,7 @@ type Filler {
 fn Filler.fill(
   edit self,
   edit lists: [Addition],
-  start: u32,
+  start: Int,
   rank: Size,
   visitors: [Visitor],
 ) -> Bool {
@@ -172,11 +181,6 @@ fn Filler.fill(
 
   for visitor in visitors {
     put(edit lists, edit @next[@places[visitor.partner]], addition(visitor.item, visitor.count))
-  }
-
-  var list_start = u32(0)
-  for list_end in @next {
-    sort(edit lists[replace(edit list_start, list_end)..list_end])
   }
 
   true

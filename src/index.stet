@@ -1,26 +1,23 @@
 // Answers questions about the shop's items, by putting them to the tree in terms of ranks.
-import sorted/numbers
-
 import ./links { Links }
 import ./miner
-import ./orders { Item, Orders }
-import ./ranking { Rank, RankedOrders, Threshold }
+import ./numbering { Item, Numbering }
+import ./orders { Orders }
+import ./ranking { RankedOrders, Threshold, ranks_of }
 import ./saving { LoadError, Loaded }
-import ./search { SearchTree }
+import ./search { Signposts }
+import ./shortcuts { Shortcuts }
 import ./shortlist { Shortlist, Suggestion, is_best_first }
-import ./tree { Tree, root }
+import ./tree { Tree }
 
 // How many orders contain a combination. One that's below the threshold may be in some, or in none.
 pub type Count = exactly(Int) | below_threshold
 
-// `items` is by rank, and `ranks` is its inverse.
-pub type Index {
-  pub readonly order_count: Size,
-  items: List<Item>,
-  ranks: Map<Item, Rank>,
-  sets: SearchTree,
-  links: Links?,
-}
+// How a cart's supersets are found. Shortcuts are far faster, but they need the tree's links, and
+// are left out where they'd be much larger than the tree. Signposts work for any tree.
+type Guide = shortcuts(Shortcuts) | signposts(Signposts)
+
+pub type Index { pub readonly order_count: Size, ranks: Numbering, tree: Tree, guide: Guide }
 
 // Mines the orders, on all cores. The index doesn't refer to them afterward.
 pub fn Index.build(orders: Orders, threshold: Threshold) -> Index {
@@ -28,32 +25,37 @@ pub fn Index.build(orders: Orders, threshold: Threshold) -> Index {
   mined = miner.mine(ranked, threshold)
   tree = Tree.new(mined.nodes, threshold)
   links = Links.new(tree, mined.drops)
-  Index.of_parts(orders.size(), ranked.items, tree, links)
+  Index.of_parts(orders.size(), Numbering.of(ranked.items), tree, links)
 }
 
 // Returns bytes for `from_bytes`. They're the same for the same orders, in whatever sequence.
 pub fn Index.to_bytes(self) -> List<u8> {
-  saving.encode(u32(@order_count), @items, @sets.tree, @links)
+  match @guide {
+    :shortcuts(shortcuts) => saving.encode(u32(@order_count), @ranks.items, @tree, shortcuts.links)
+    :signposts(_) => saving.encode(u32(@order_count), @ranks.items, @tree, none)
+  }
 }
 
 // A checksum catches damage. Bytes that were forged to pass it can give false counts, but no panic.
 pub fn Index.from_bytes(bytes: [u8]) -> Index fails LoadError {
-  Loaded { order_count, items, tree, links } = saving.decode(bytes)
-  Index.of_parts(order_count, items, tree, links)
+  Loaded { order_count, ranks, tree, links } = saving.decode(bytes)
+  Index.of_parts(order_count, ranks, tree, links)
 }
 
 fn Index.of_parts(
   order_count: Size,
-  take items: List<Item>,
-  take sets: Tree,
+  take ranks: Numbering,
+  take tree: Tree,
   take links: Links?,
 ) -> Index {
-  var ranks = Map<Item, Rank>()
-  for rank, item in items { ranks[item] = u32(rank) }
-  Index { order_count, ranks, sets: SearchTree.new(sets, items.size), items, links }
+  if take links is some(known) and Shortcuts.new(tree, known, ranks.items) is some(shortcuts) {
+    return Index { order_count, ranks, tree, guide: :shortcuts(shortcuts) }
+  }
+
+  Index { order_count, guide: :signposts(Signposts.new(tree, ranks.items.size)), ranks, tree }
 }
 
-pub fn Index.threshold(self) -> Threshold { @sets.tree.threshold }
+pub fn Index.threshold(self) -> Threshold { @tree.threshold }
 
 // Counts the orders that contain all of the items, which may be repeated or in any sequence. Every
 // order contains the empty combination.
@@ -63,41 +65,35 @@ pub fn Index.count(self, items: [Item]) -> Count {
   if @order_count < @threshold() { return :below_threshold }
   if items.is_empty() { return :exactly(@order_count) }
 
-  cart = @ranks_of(items) else return :below_threshold
-  links = @links else return :exactly(@sets.count(cart) else return :below_threshold)
-  var node = root
-  for rank in cart {
-    node = links.follow(@sets.tree, node, rank) else return :below_threshold
+  found = match @guide {
+    :shortcuts(shortcuts) => shortcuts.count(@tree, @ranks, items)
+    :signposts(signposts) => {
+      signposts.count(@tree, ranks_of(@ranks, items) else return :below_threshold)
+    }
   }
 
-  :exactly(@sets.tree.count(node))
+  :exactly(found else return :below_threshold)
 }
 
 // Returns the `limit` items that are most often ordered with all of the cart, highest count first,
 // and lowest item number first in a tie. Only additions that leave the cart popular are known, so
 // there may be fewer, and there are none for a cart that's below the threshold.
 pub fn Index.suggest(self, cart: [Item], limit: Size) -> List<Suggestion> {
-  claim result.size <= limit
-  claim is_best_first(result)
+  tested claim result.size <= limit
+  tested claim is_best_first(result)
 
   if limit == 0 { return [] }
 
-  ranks = @ranks_of(cart) else return []
-  var best = Shortlist.new(limit)
-  @sets.each_addition(ranks, (rank, count) => {
-    best.offer(@items[rank], u32(count))
-    best.floor
-  })
+  match @guide {
+    :shortcuts(shortcuts) => shortcuts.suggest(@tree, @ranks, cart, limit)
+    :signposts(signposts) => {
+      var best = Shortlist.new(limit)
+      signposts.each_addition(@tree, ranks_of(@ranks, cart) else return [], (rank, count) => {
+        best.offer(@ranks.items[rank], u32(count))
+        best.floor
+      })
 
-  best.finish()
-}
-
-// Returns the items' ranks, rarest first and once each, or none if an item isn't popular.
-fn Index.ranks_of(self, items: [Item]) -> List<Rank>? {
-  var cart = List<Rank>()
-  for item in items { cart.push(try @ranks.get(item)) }
-  numbers.sort_u32s(edit cart)
-  cart.dedup()
-  cart.reverse()
-  cart
+      best.finish()
+    }
+  }
 }

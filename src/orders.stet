@@ -1,7 +1,5 @@
 // Collects the orders that an index is built from.
-
-// The shop's own number for a product. The numbers needn't be small or consecutive.
-pub type Item = u32
+import ./numbering { Item }
 
 // The miner lays the orders out in one table with 32-bit positions, where each takes a cell for
 // each of its items and one to end it.

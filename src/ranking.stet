@@ -2,7 +2,8 @@
 import parallel
 import sorted/numbers
 
-import ./orders { Item, Orders }
+import ./numbering { Item, Numbering }
+import ./orders { Orders }
 
 // The fewest orders that a combination has to be in to be popular.
 pub type Threshold = Int where it >= 1
@@ -11,6 +12,15 @@ pub type Threshold = Int where it >= 1
 // written rarest first, so in falling ranks. Few orders have a rare item, which keeps the branches
 // of the tree small, both to mine and to search.
 internal type Rank = u32
+
+// Returns the items' ranks, rarest first and once each, or none if an item isn't popular.
+internal fn ranks_of(ranks: Numbering, items: [Item]) -> List<Rank>? {
+  var cart = List<Rank>()
+  for item in items { cart.push(try ranks.get(item)) }
+  cart.sort_with((a, b) => a > b)
+  cart.dedup()
+  cart
+}
 
 // No item has this rank, since there are fewer items than cells.
 internal const end_of_row: u32 = 0xffff_ffff

@@ -20,7 +20,7 @@ import crc
 import cursor
 
 import ./links { Links }
-import ./orders { Item }
+import ./numbering { Item, Numbering }
 import ./tree { Tree }
 
 const magic = "BSKT"
@@ -41,7 +41,7 @@ LoadError is Shown {
   }
 }
 
-internal data Loaded { order_count: u32, items: List<Item>, tree: Tree, links: Links? }
+internal data Loaded { order_count: u32, ranks: Numbering, tree: Tree, links: Links? }
 
 internal fn encode(order_count: u32, items: [Item], tree: Tree, links: read Links?) -> List<u8> {
   var out = copy magic.bytes
@@ -72,10 +72,10 @@ fn read_body(body: [u8], version: u32) -> Loaded? {
   order_count = input.le32() catch _ { return none }
   item_count = Int(input.le32() catch _ { return none })
   item_bytes = input.bytes(4 * item_count) catch _ { return none }
-  items = List.filled_by(item_count, rank => item_bytes.load_le32(4 * rank))
-  if Set.of(items).size != item_count { return none }
+  ranks = Numbering.of(item_bytes.load_le32s(item => item))
+  if ranks.items.size != item_count { return none }
 
   tree = try Tree.read(edit input, item_count, order_count)
   links: Links? = if version == linked_version { try Links.read(edit input, tree) } else { none }
-  if input.is_at_end() { Loaded { order_count, items, tree, links } } else { none }
+  if input.is_at_end() { Loaded { order_count, ranks, tree, links } } else { none }
 }

@@ -24,7 +24,7 @@ test "the format, worked by hand" {
   numbers = concat([[1], word(0b0010), [2], word(0b10_11_10_00), word(0)])
   expect sample() == with_checksum(concat([start, shape, numbers]))
   expect decode(sample())
-    == Loaded { order_count: 6, items: [7, 9], tree: sample_tree(), links: none }
+    == Loaded { order_count: 6, ranks: Numbering.of([7, 9]), tree: sample_tree(), links: none }
 }
 
 // Both of the two orders have items 7 and 9, so the root has a link for the commoner one.
@@ -41,7 +41,7 @@ test "the format with links, worked by hand" {
   ends = concat([word(1), [0], [2], word(2), word(0)])
   bytes = encode(2, [7, 9], tree, links)
   expect bytes == with_checksum(concat([start, shape, numbers, ends]))
-  expect decode(bytes) == Loaded { order_count: 2, items: [7, 9], tree, links }
+  expect decode(bytes) == Loaded { order_count: 2, ranks: Numbering.of([7, 9]), tree, links }
 }
 
 test "other data and other versions are told apart from damage" {

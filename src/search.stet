@@ -1,34 +1,32 @@
-// Finds the stored sets that contain a cart. A cart here is a list of ranks, rarest first.
+// Finds the stored sets that contain a cart, in a tree that has no shortcuts. A cart here is a list
+// of ranks, rarest first.
 import ./branches { BranchLists }
 import ./ranking { Rank }
 import ./summaries { Summaries, Summary, bit_for, may_have }
 import ./tree { Node, Siblings, Tree, root }
 
-internal type SearchTree {
-  internal readonly tree: Tree,
-  branches: BranchLists,
-  summaries: Summaries,
-}
+// What a search needs to skip the branches that lack an item.
+internal type Signposts { branches: BranchLists, summaries: Summaries }
 
-internal fn SearchTree.new(take tree: Tree, item_count: Size) -> SearchTree {
+internal fn Signposts.new(tree: Tree, item_count: Size) -> Signposts {
   summaries = Summaries.new(tree)
-  SearchTree { branches: BranchLists.new(tree, summaries, item_count), summaries, tree }
+  Signposts { branches: BranchLists.new(tree, summaries, item_count), summaries }
 }
 
 // Returns the count of the commonest stored superset of a cart, which is the cart's own count. An
 // unpopular cart has no stored superset.
-internal fn SearchTree.count(self, cart: [Rank]) -> Int? {
+internal fn Signposts.count(self, tree: Tree, cart: [Rank]) -> Int? {
   require not cart.is_empty()
-  claim if result is some(count) { count >= @tree.threshold }
+  claim if result is some(count) { count >= tree.threshold }
 
-  if @tree.node_for(cart) is some(node) { return @tree.count(node) }
+  if tree.node_for(cart) is some(node) { return tree.count(node) }
 
   var best: Int? = none
-  @each_match(cart, (node, _) => {
-    invariant if best is some(count) { count >= @tree.threshold }
+  @each_match(tree, cart, (node, _) => {
+    invariant if best is some(count) { count >= tree.threshold }
 
-    best = @tree.count(node)
-    @tree.count(node) + 1
+    best = tree.count(node)
+    tree.count(node) + 1
   })
 
   best
@@ -37,20 +35,20 @@ internal fn SearchTree.count(self, cart: [Rank]) -> Int? {
 // Calls offer with each other item of the cart's stored supersets, and that superset's count. The
 // highest count that an item is offered with is that of the cart and the item together. `offer`
 // returns the least count that's still of interest.
-internal fn SearchTree.each_addition(self, cart: [Rank], offer: fn(Rank, Int) -> Int) {
+internal fn Signposts.each_addition(self, tree: Tree, cart: [Rank], offer: fn(Rank, Int) -> Int) {
   var floor = 0, parents = List<Node>()
-  @each_match(cart, (found, detours) => {
-    for rank in detours { floor = offer(rank, @tree.count(found)) }
+  @each_match(tree, cart, (found, detours) => {
+    for rank in detours { floor = offer(rank, tree.count(found)) }
 
     parents.push(found)
     while parents.pop() is some(parent) {
-      if parent != root and @tree.count(parent) < floor { continue }
+      if parent != root and tree.count(parent) < floor { continue }
 
       // The commonest items tend to have the highest counts, and so raise the floor soonest.
-      children = @tree.children(parent)
+      children = tree.children(parent)
       for child in reverse children.start..children.end {
-        if @tree.count(child) < floor { continue }
-        floor = offer(@tree.rank(child), @tree.count(child))
+        if tree.count(child) < floor { continue }
+        floor = offer(tree.rank(child), tree.count(child))
         parents.push(child)
       }
     }
@@ -66,7 +64,7 @@ type Lead { node: Node, matched: Size, detour_count: Size }
 // Calls visit with each node that has the cart's last item and the others on its path, and with the
 // path's detours, which are its items that aren't in the cart. `visit` returns the least count
 // that's still of interest, and nodes with less are skipped from then on.
-fn SearchTree.each_match(self, cart: [Rank], visit: fn(Node, [Rank]) -> Int) {
+fn Signposts.each_match(self, tree: Tree, cart: [Rank], visit: fn(Node, [Rank]) -> Int) {
   rarest = cart.first() else {
     _ = visit(root, [])
     return
@@ -81,9 +79,9 @@ fn SearchTree.each_match(self, cart: [Rank], visit: fn(Node, [Rank]) -> Int) {
 
     leads.push(Lead { node: branch.top, matched: 0, detour_count: 0 })
     while leads.pop() is some(lead) {
-      if @tree.count(lead.node) < floor { continue }
+      if tree.count(lead.node) < floor { continue }
 
-      rank = @tree.rank(lead.node)
+      rank = tree.rank(lead.node)
       matched = lead.matched + Int(rank == cart[lead.matched])
       detours.truncate(lead.detour_count)
       if matched == lead.matched { detours.push(rank) }
@@ -91,7 +89,7 @@ fn SearchTree.each_match(self, cart: [Rank], visit: fn(Node, [Rank]) -> Int) {
       if matched == cart.size {
         floor = visit(lead.node, detours)
       } else {
-        @each_way_on(lead.node, cart[matched], still_wanted[matched], node => {
+        @each_way_on(tree, lead.node, cart[matched], still_wanted[matched], node => {
           leads.push(Lead { node, matched, detour_count: detours.size })
         })
       }
@@ -101,14 +99,21 @@ fn SearchTree.each_match(self, cart: [Rank], visit: fn(Node, [Rank]) -> Int) {
 
 // Calls visit with each child that has the cart's next item, or may have the rest of the cart below
 // it. Paths only get commoner, so the item can't be below a child that's commoner than it.
-inline fn SearchTree.each_way_on(self, parent: Node, next: Rank, rest: Summary, visit: fn(Node)) {
-  children = @tree.children(parent)
-  place = @tree.seek(children, next)
-  @tree.each_parent(Siblings { start: children.start, end: place }, (child, number) => {
+inline fn Signposts.each_way_on(
+  self,
+  tree: Tree,
+  parent: Node,
+  next: Rank,
+  rest: Summary,
+  visit: fn(Node),
+) {
+  children = tree.children(parent)
+  place = tree.seek(children, next)
+  tree.each_parent(Siblings { start: children.start, end: place }, (child, number) => {
     if may_have(@summaries.words[number], rest) { visit(child) }
   })
 
-  if place < children.end and @tree.rank(place) == next { visit(place) }
+  if place < children.end and tree.rank(place) == next { visit(place) }
 }
 
 // Returns a summary of the cart's items from each position on.

@@ -1,7 +1,7 @@
 // Keeps the best few of the additions that a search comes across.
 import sorted/numbers
 
-import ./orders { Item }
+import ./numbering { Item }
 
 // `count` orders contain both this item and all of the cart.
 pub data Suggestion { item: Item, count: Int }

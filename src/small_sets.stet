@@ -23,6 +23,7 @@ internal data Triple { pair: u32 = 0, rank: Rank = 0, count: u32 = 0 }
 // `singles` is by rank. Pairs and triples are grouped by their rarest item, and the starts are by
 // its rank. An item's pairs are in rising ranks.
 internal data SmallSets {
+  threshold: Int,
   singles: List<SmallSet>,
   pairs: List<SmallSet>,
   pair_starts: List<Int>,
@@ -70,7 +71,7 @@ internal fn SmallSets.of(tree: Tree, links: Links, item_count: Size) -> SmallSet
   })
 
   triple_starts = pair_starts.map(pair => starts_by_pair[pair])
-  SmallSets { singles, pairs, pair_starts, triples, triple_starts }
+  SmallSets { threshold: tree.threshold, singles, pairs, pair_starts, triples, triple_starts }
 }
 
 inline fn small_set(tree: Tree, rank: Rank, node: Size) -> SmallSet {

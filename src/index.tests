@@ -1,0 +1,65 @@
+import ../made_up { Shop }
+import ./plain { Basket, SmallThreshold }
+
+fn index_of(baskets: [List<Item>], threshold: Threshold) -> Index {
+  var history = Orders.new()
+  for items in baskets { history.add(items) }
+  Index.build(history, threshold)
+}
+
+// Loads an index from version 1 of the format, which is all that earlier releases wrote.
+fn unlinked(index: Index) -> Index {
+  old_bytes = saving.encode(u32(index.order_count), index.ranks.items, index.tree, none)
+  loaded = Index.from_bytes(old_bytes)
+  expect loaded.guide is :signposts(_) and loaded.to_bytes() == old_bytes
+  loaded
+}
+
+fn expect_plain_answers(index: Index, baskets: [List<Item>], cart: [Item]) {
+  total = plain.count(baskets, cart)
+  expected: Count = if total >= index.threshold() { :exactly(total) } else { :below_threshold }
+  expect index.count(cart) == expected
+
+  additions = plain.additions(baskets, cart, index.threshold())
+  for limit in [1, 2, 5, 1000] {
+    suggested = index.suggest(cart, limit).map(each => (each.item, each.count))
+    expect suggested == additions.first_items(limit)
+  }
+}
+
+test "signposts give the plain answers too" (drawn: List<Basket>, threshold: SmallThreshold) {
+  baskets = drawn.map(basket => plain.items_in(basket))
+  index = index_of(baskets, threshold)
+  expect index.guide is :shortcuts(_)
+
+  searched = unlinked(index)
+  for cart in plain.every_combination() { expect_plain_answers(searched, baskets, cart) }
+}
+
+test "shortcuts and signposts agree on a made-up shop" {
+  (seed, threshold) = each((1, 4), (2, 6), (3, 12))
+  var shop = Shop.new(300, seed)
+  index = index_of(List.filled_by(800, _ => shop.next_order()), threshold)
+  expect index.guide is :shortcuts(_)
+
+  searched = unlinked(index)
+  for _ in 0..100 {
+    order = shop.next_order()
+    for size in 1..=6 {
+      for cart in [order.first_items(size), order.last_items(size)] {
+        expect index.count(cart) == searched.count(cart)
+        for limit in [1, 10] {
+          expect index.suggest(cart, limit) == searched.suggest(cart, limit)
+        }
+      }
+    }
+  }
+}
+
+test "an index goes without shortcuts if many items always come together" {
+  together = List.filled_by(each(40, 70), item => u32(item))
+  baskets: List<List<Item>> = [together, together, [1, 2], [2, 3]]
+  index = Index.from_bytes(index_of(baskets, 2).to_bytes())
+  expect index.guide is :signposts(_)
+  for size in 0..5 { expect_plain_answers(index, baskets, together[1..1 + size]) }
+}
