@@ -1,4 +1,4 @@
-import ./miner { MinedNode }
+import ./findings { MinedNode }
 
 fn node(depth: u32, rank: Rank, count: u32) -> MinedNode { MinedNode { depth, rank, count } }
 

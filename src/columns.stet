@@ -1,43 +1,174 @@
-// A table of bits with a row for each of some orders, and a column for each of some items. Where
-// it's small, the miner counts 64 orders at a time in it.
+// A table of bits with a row for each of some orders, and a column for each of some items. The
+// miner counts 512 orders at a time in it.
 import masks
 
-// A set of rows is a bit for each, and takes `height` words.
-internal type Columns { height: Size, words: List<u64> }
+// A bit for each of 512 rows. A set of rows is a list of these.
+internal type Lanes = [u64; 8]
 
-internal fn Columns.new(column_count: Size, row_count: Size) -> Columns {
-  height = row_count.ceil_div(64)
-  Columns { height, words: List.filled(column_count * height, u64(0)) }
+const rows_per_lanes = 512
+
+// `origins` says which row of the branch's Rows each row here is.
+internal type Columns {
+  internal readonly height: Size,
+  internal readonly origins: List<u32>,
+  words: List<Lanes>,
 }
 
-internal fn Columns.set(edit self, column: Size, row: Size) {
-  @words[column * @height + row / 64] |= u64(1) << (row % 64)
-}
+internal inline fn Columns.column(self, slot: Size) -> [Lanes] { @words.chunk(slot, @height) }
 
 // Returns a set that leaves out no row.
-internal fn Columns.every_row(self) -> List<u64> { List.filled(@height, u64.max_value()) }
+internal fn Columns.every_row(self) -> List<Lanes> { List.filled(@height, [u64.max_value(); 8]) }
 
-// Returns those of the rows that have a bit in the column.
-internal fn Columns.narrow(self, rows: [u64], column: Size) -> List<u64> {
-  words = @words.chunk(column, @height)
-  List.filled_by(@height, i => rows[i] & words[i])
+internal inline fn intersect(a: [Lanes], b: [Lanes], edit both: [Lanes]) {
+  require a.size == both.size, b.size == both.size
+
+  for i in 0..both.size {
+    var lanes = a[i]
+    for k in 0..8 { lanes[k] &= b[i][k] }
+    both[i] = lanes
+  }
 }
 
-// Counts those of the rows that have a bit in the column.
-internal inline fn Columns.count(self, rows: [u64], column: Size) -> Int {
-  require rows.size == @height
+internal inline fn count_common(a: [Lanes], b: [Lanes]) -> u32 {
+  require a.size == b.size
 
-  var total = 0
-  for i, word in @words.chunk(column, @height) { total += (word & rows[i]).count_ones() }
-  total
+  // The wrapping sums can't wrap, since there are fewer than 2^32 rows.
+  var sums = [u64(0); 8], total = u64(0)
+  for i in 0..a.size {
+    for k in 0..8 { sums[k] = sums[k] +% u64((a[i][k] & b[i][k]).count_ones()) }
+  }
+
+  for k in 0..8 { total = total +% sums[k] }
+  u32(total)
 }
 
-internal inline fn each_row(rows: [u64], visit: fn(Size)) {
-  for i, word in rows {
-    var left = word
-    while left != 0 {
-      visit(i * 64 + left.trailing_zeros())
-      left = masks.clear_first_set_bit(left)
+// Calls visit with each row that's in both sets, until it returns false. Says whether it never did.
+internal inline fn all_common(a: [Lanes], b: [Lanes], visit: fn(Size) -> Bool) -> Bool {
+  require a.size == b.size
+
+  for i in 0..a.size {
+    var lanes = a[i], filled = u64(0)
+    for k in 0..8 { lanes[k] &= b[i][k] }
+    for k in 0..8 {
+      filled |= if lanes[k] != 0 { u64(1) << k } else { 0 }
+    }
+
+    while filled != 0 {
+      k = filled.trailing_zeros()
+      var word = lanes[k]
+      while word != 0 {
+        if not visit(i * rows_per_lanes + k * 64 + word.trailing_zeros()) { return false }
+        word = masks.clear_first_set_bit(word)
+      }
+
+      filled = masks.clear_first_set_bit(filled)
     }
   }
+
+  true
+}
+
+// The same bits by row, from which any of the rows can be made into columns. A row is `width`
+// words.
+internal type Rows { internal readonly width: Size, words: List<u64> }
+
+// The most words in a row, so that a row is one vector.
+internal const widest_row = 8
+
+internal fn Rows.new() -> Rows { Rows { width: 1, words: [] } }
+
+// Clears the table, and makes room for so many columns and rows.
+internal fn Rows.reset(edit self, column_count: Size, row_count: Size) {
+  require column_count <= 64 * widest_row
+
+  @width = column_count.ceil_div(64)
+  @words.clear()
+  @words.grow_by(row_count * @width + widest_row, 0)
+}
+
+internal inline fn Rows.words_to_edit(self) -> edit [u64] { @words }
+
+// Returns a row, followed by words that aren't part of it.
+internal inline fn Rows.get(self, row: u32) -> [u64] {
+  @words[row * @width..row * @width + widest_row]
+}
+
+// Some rows' bits in 64 of the columns. Each block is 64 rows, as a word for each column.
+internal type Strip { blocks: List<[Lanes; 8]>, counts: [Lanes; 8] }
+
+internal fn Strip.new() -> Strip { Strip { blocks: [], counts: [[0; 8]; 8] } }
+
+// Takes the columns that are in word `word` of each of the rows.
+internal simd fn Strip.fill(edit self, rows: Rows, word: Size, origins: [u32]) {
+  words = rows.words[word..]
+  var counts = [[u64(0); 8]; 8], block = [[u64(0); 8]; 8]
+  @blocks.clear()
+  for some_origins in origins.chunks(64) {
+    if some_origins.size < 64 { block = [[0; 8]; 8] }
+    for i, origin in some_origins { block[i / 8][i % 8] = words[origin * rows.width] }
+
+    turned = transposed(block)
+    for v in 0..8 {
+      for k in 0..8 {
+        counts[v][k] = counts[v][k] +% u64(turned[v][k].count_ones())
+      }
+    }
+
+    @blocks.push(turned)
+  }
+
+  @counts = counts
+}
+
+internal inline fn Strip.count(self, bit: Size) -> u32 { u32(@counts[bit / 8][bit % 8]) }
+
+internal fn Columns.new(take origins: List<u32>) -> Columns {
+  Columns { height: origins.size.ceil_div(rows_per_lanes), origins, words: [] }
+}
+
+// Adds one of a strip's columns, and returns its slot. The strip has to have the table's rows.
+internal inline fn Columns.add(edit self, strip: Strip, bit: Size) -> Size {
+  slot = @words.size / @height
+  @words.grow_by(@height, [0; 8])
+  edit column = @words.chunk(slot, @height)
+  for i, block in strip.blocks { column[i / 8][i % 8] = block[bit / 8][bit % 8] }
+  slot
+}
+
+// Exchanges the rows and columns of a square of 64 words, by exchanging ever smaller squares.
+inline fn transposed(block: [Lanes; 8]) -> [Lanes; 8] {
+  var square = block
+  exchange_vectors<4>(edit square, 0x0000_0000_ffff_ffff)
+  exchange_vectors<2>(edit square, 0x0000_ffff_0000_ffff)
+  exchange_vectors<1>(edit square, 0x00ff_00ff_00ff_00ff)
+  for v in 0..8 {
+    var lanes = exchanged_lanes<4>(square[v], 0x0f0f_0f0f_0f0f_0f0f)
+    lanes = exchanged_lanes<2>(lanes, 0x3333_3333_3333_3333)
+    square[v] = exchanged_lanes<1>(lanes, 0x5555_5555_5555_5555)
+  }
+
+  square
+}
+
+inline fn exchange_vectors<n>(edit square: [Lanes; 8], low: u64) {
+  for v in 0..8 {
+    if v & n != 0 { continue }
+    for k in 0..8 {
+      difference = ((square[v][k] >> (8 * n)) ^ square[v | n][k]) & low
+      square[v | n][k] ^= difference
+      square[v][k] ^= difference <<% (8 * n)
+    }
+  }
+}
+
+inline fn exchanged_lanes<n>(lanes: Lanes, low: u64) -> Lanes {
+  var others = [u64(0); 8], mixed = [u64(0); 8]
+  for k in 0..8 { others[k] = lanes[k ^ n] }
+  for k in 0..8 {
+    kept = if k & n == 0 { low } else { ~low }
+    moved = if k & n == 0 { others[k] <<% n } else { others[k] >> n }
+    mixed[k] = (lanes[k] & kept) | (moved & ~kept)
+  }
+
+  mixed
 }

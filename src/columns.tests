@@ -1,13 +1,49 @@
-test "rows are narrowed and counted across several words" {
-  var columns = Columns.new(2, 130)
-  for row in [0, 63, 64, 129] { columns.set(0, row) }
-  for row in [1, 64, 128, 129] { columns.set(1, row) }
-  expect columns.count(columns.every_row(), 1) == 4
+fn has_bit(row: Size, column: Size) -> Bool { (row * row + 3 * column) % (column % 7 + 2) == 0 }
 
-  first = columns.narrow(columns.every_row(), 0)
-  expect columns.count(first, 1) == 2
+fn sample_rows(row_count: Size) -> Rows {
+  var rows = Rows.new()
+  rows.reset(130, row_count)
+  for row in 0..row_count {
+    for column in 0..130 {
+      if has_bit(row, column) {
+        rows.words_to_edit()[3 * row + column / 64] |= u64(1) << (column % 64)
+      }
+    }
+  }
 
-  var both = List<Int>()
-  each_row(columns.narrow(first, 1), row => both.push(row))
-  expect both == [64, 129]
+  rows
+}
+
+fn common(a: [Lanes], b: [Lanes]) -> List<Int> {
+  var found = List<Int>()
+  expect all_common(a, b, row => {
+    found.push(row)
+    true
+  })
+
+  found
+}
+
+test "some of the rows are made into columns, and counted" {
+  size = each(1, 63, 64, 65, 512, 513)
+  rows = sample_rows(2 * size)
+  var table = Columns.new(List.filled_by(size, i => u32(2 * i + 1))), strip = Strip.new()
+  for column in 0..130 {
+    if column % 64 == 0 { strip.fill(rows, column / 64, table.origins) }
+    expected = List.filled_by(size, i => i).filter(i => has_bit(2 * i + 1, column))
+    expect table.add(strip, column % 64) == column and strip.count(column % 64) == expected.size
+    expect common(table.every_row(), table.column(column)) == expected
+  }
+
+  var both = table.every_row()
+  intersect(table.column(1), table.column(129), edit both)
+  expect common(both, both) == common(table.column(1), table.column(129))
+  expect count_common(table.column(1), table.column(129)) == common(both, both).size
+}
+
+test "a visit can stop early" {
+  rows: List<Lanes> = [[0, 0b110, 0, 0, 0, 0, 0, 1]]
+  var last = 0
+  expect not all_common(rows, rows, row => replace(edit last, row) == 0)
+  expect last == 66
 }

@@ -3,7 +3,7 @@ import ./links { Links }
 import ./miner
 import ./numbering { Item, Numbering }
 import ./orders { Orders }
-import ./ranking { RankedOrders, Threshold, ranks_of }
+import ./ranking { Threshold, ranked_orders, ranks_of }
 import ./saving { LoadError, Loaded }
 import ./search { Signposts }
 import ./shortcuts { Shortcuts }
@@ -21,7 +21,7 @@ pub type Index { pub readonly order_count: Size, ranks: Numbering, tree: Tree, g
 
 // Mines the orders, on all cores. The index doesn't refer to them afterward.
 pub fn Index.build(orders: Orders, threshold: Threshold) -> Index {
-  ranked = RankedOrders.new(orders, threshold)
+  ranked = ranked_orders(orders, threshold)
   mined = miner.mine(ranked, threshold)
   tree = Tree.new(mined.nodes, threshold)
   links = Links.new(tree, mined.drops)

@@ -1,11 +1,12 @@
 import ../made_up { Shop }
 import ./orders { Orders }
 import ./plain { Basket, SmallThreshold }
+import ./ranking { ranked_orders }
 
-fn ranked(baskets: [List<u32>], threshold: Threshold) -> RankedOrders {
+fn ranked(baskets: [List<u32>], threshold: Threshold) -> RankedOrders<u32> {
   var orders = Orders.new()
   for items in baskets { orders.add(items) }
-  RankedOrders.new(orders, threshold)
+  ranked_orders(orders, threshold)
 }
 
 // Returns each node's items, rarest first, and its count.
@@ -52,17 +53,19 @@ test "the tree has the closed sets and no more" (baskets: List<Basket>, threshol
   expect closed == expected
 }
 
-test "rows and tables give the same tree" (baskets: List<Basket>, threshold: SmallThreshold) {
+test "places and tables give the same tree" (baskets: List<Basket>, threshold: SmallThreshold) {
   orders = ranked(baskets.map(basket => plain.items_in(basket)), threshold)
-  for table_bits in [0, 4, 30] {
-    expect mine(orders, threshold, table_bits) == mine(orders, threshold)
+  for widest_table in [0, 2, 4] {
+    tuning = Tuning { widest_table, least_wave: 1 }
+    expect mine(orders, threshold, tuning).nodes == mine(orders, threshold).nodes
   }
 }
 
-test "rows and tables give the same tree for a made-up shop" {
+test "places and tables give the same tree for a made-up shop" {
   var shop = Shop.new(200, 1)
   orders = ranked(List.filled_by(2000, _ => shop.next_order()), 4)
-  expect mine(orders, 4, each(100, default_table_bits, 1 << 30)) == mine(orders, 4, 0)
+  tuning = Tuning { widest_table: each(5, 70, most_followers), least_wave: 1 }
+  expect mine(orders, 4, tuning).nodes == mine(orders, 4, Tuning { widest_table: 0 }).nodes
 }
 
 test "one very long order is one chain" {

@@ -2,14 +2,14 @@
 import ./links { Links }
 import ./miner
 import ./orders { Orders }
-import ./ranking { RankedOrders, Threshold }
+import ./ranking { Threshold, ranked_orders }
 import ./tree { Tree }
 
 // Returns the popular items by rank, their tree and its links.
 internal fn linked(baskets: [List<u32>], threshold: Threshold) -> (List<u32>, Tree, Links?) {
   var orders = Orders.new()
   for items in baskets { orders.add(items) }
-  ranked = RankedOrders.new(orders, threshold)
+  ranked = ranked_orders(orders, threshold)
   mined = miner.mine(ranked, threshold)
   tree = Tree.new(mined.nodes, threshold)
   (ranked.items, tree, Links.new(tree, mined.drops))

@@ -2,6 +2,7 @@
 import parallel
 import sorted/numbers
 
+import ./cells { Cell, padding }
 import ./numbering { Item, Numbering }
 import ./orders { Orders }
 
@@ -22,19 +23,19 @@ internal fn ranks_of(ranks: Numbering, items: [Item]) -> List<Rank>? {
   cart
 }
 
-// No item has this rank, since there are fewer items than cells.
-internal const end_of_row: u32 = 0xffff_ffff
+// The rows from `start` up to `end`, with how many of them have each rank.
+internal data Part { start: Size, end: Size, counts: List<u32> }
 
-// `cells` has a row for each order: the ranks of its popular items, and then `end_of_row`.
-// `items` and `counts` are by rank.
-internal data RankedOrders {
+// `cells` has a row for each order, with one more than the rank of each of its popular items,
+// rarest first. `items` and `counts` are by rank.
+internal data RankedOrders<T: Cell> {
   items: List<Item>,
   counts: List<u32>,
-  cells: List<u32>,
-  row_starts: List<Int>,
+  cells: List<T>,
+  parts: List<Part>,
 }
 
-internal fn RankedOrders.new(orders: Orders, threshold: Threshold) -> RankedOrders {
+internal fn ranked_orders(orders: Orders, threshold: Threshold) -> RankedOrders<u32> {
   products = orders.products
   var popular = List.filled_by(products.size, number => number)
   popular.retain(number => products[number].count >= threshold)
@@ -50,16 +51,17 @@ internal fn RankedOrders.new(orders: Orders, threshold: Threshold) -> RankedOrde
     row_starts.push(cell_count)
   }
 
-  var cells = List.filled(cell_count, u32(0))
+  var cells = List.filled(cell_count + padding, u32(0))
   parallel.parts(edit cells, row_starts, (order, edit row) => {
     write_row(edit row, orders.products_in(order), ranks)
   })
 
+  counts = popular.map(number => products[number].count)
   RankedOrders {
     items: popular.map(number => products[number].item),
-    counts: popular.map(number => products[number].count),
+    counts,
     cells,
-    row_starts,
+    parts: [Part { start: 0, end: cell_count, counts }],
   }
 }
 
@@ -67,18 +69,10 @@ fn write_row(edit row: [u32], products: [u32], ranks: [Rank?]) {
   var size = 0
   for number in products {
     rank = ranks[number] else continue
-    row[size] = rank
+    row[size] = rank + 1
     size += 1
   }
 
   numbers.sort_u32s(edit row[..size])
   row[..size].reverse()
-  row[size] = end_of_row
-}
-
-internal fn RankedOrders.order_count(self) -> Int { @row_starts.size - 1 }
-
-// Returns the ranks of an order's popular items, rarest first.
-internal fn RankedOrders.ranks_in(self, order: Int) -> [Rank] {
-  @cells[@row_starts[order]..@row_starts[order + 1] - 1]
 }

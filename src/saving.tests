@@ -1,5 +1,5 @@
 import ./dropped { Drops }
-import ./miner { MinedNode }
+import ./findings { MinedNode }
 
 // Five orders have item 7, and four of them have item 9 too. The threshold is 2.
 fn sample_tree() -> Tree {

@@ -7,7 +7,7 @@
 import cursor { Cursor }
 
 import ./bits { Bits, RankedBits, SampledBits }
-import ./miner { MinedNode }
+import ./findings { MinedNode }
 import ./packed { PackedList }
 import ./ranking { Rank, Threshold }
 

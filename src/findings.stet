@@ -1,0 +1,73 @@
+// Collects what one of the miner's jobs finds, and tests whether a branch has any closed sets.
+import ./cells { Cell, Place }
+import ./dropped { Drops }
+import ./ranking { Rank }
+
+// A node stands for the items on the path to it, and `count` orders have all of those. They're a
+// closed set unless a child has the same count. The nodes at depth 0 have one item each.
+internal data MinedNode { depth: u32, rank: Rank, count: u32 }
+
+// `path` is rarest first. A node is added after all that's below it, and after its commoner
+// siblings, so `nodes` is depth first when it's read backward.
+internal data Findings {
+  path: List<Rank> = [],
+  nodes: List<MinedNode> = [],
+  drops: Drops = Drops.new(),
+}
+
+// Adds a node below the path.
+internal inline fn Findings.add(edit self, rank: Rank, count: u32) {
+  @nodes.push(MinedNode { depth: u32(@path.size), rank, count })
+}
+
+// Drops the branch in which `rank` follows the path, if all of its orders have some item that's
+// rarer than `rank` and isn't on the path. `places` has the cell with `rank` in each of them.
+internal fn Findings.drop_if_implied<T: Cell>(
+  edit self,
+  cells: [T],
+  rank: Rank,
+  places: [Place],
+) -> Bool {
+  // Such an item would be in the first order, and most of those are ruled out by the second. Each
+  // order is read backward just once, from where its cursor has got to.
+  var cursors = List<Place>(), implied: Rank? = none
+  @each_passed_over(cells, places[0], @path.size, candidate => {
+    for i, place in places[1..] {
+      if i == cursors.size { cursors.push(place) }
+      if not reaches(cells, edit cursors[i], candidate + 1) { return true }
+    }
+
+    implied = candidate
+    false
+  })
+
+  @drops.add(@path, rank, implied else return false, @nodes.size)
+  true
+}
+
+// Calls visit with each item that comes before a place in its row, and isn't among the first
+// `depth` items of the path. They come commonest first, for as long as it returns true.
+internal inline fn Findings.each_passed_over<T: Cell>(
+  self,
+  cells: [T],
+  place: Place,
+  depth: Size,
+  visit: fn(Rank) -> Bool,
+) {
+  var at = Int(place), on_path = depth
+  while at > 0 and cells[at - 1].number() != 0 {
+    at -= 1
+    rank = cells[at].number() - 1
+    if on_path > 0 and @path[on_path - 1] == rank {
+      on_path -= 1
+    } else if not visit(rank) {
+      return
+    }
+  }
+}
+
+// Moves back through a row as far as a number, and returns whether the row has it.
+inline fn reaches<T: Cell>(cells: [T], edit at: Place, number: u32) -> Bool {
+  while at > 0 and 0 < cells[at - 1].number() <= number { at -= 1 }
+  cells[at].number() == number
+}
