@@ -3,7 +3,7 @@ import ./links { Links }
 import ./miner
 import ./numbering { Item, Numbering }
 import ./orders { Orders }
-import ./ranking { Threshold, ranked_orders, ranks_of }
+import ./ranking { Threshold, ranks_of }
 import ./saving { LoadError, Loaded }
 import ./search { Signposts }
 import ./shortcuts { Shortcuts }
@@ -19,13 +19,14 @@ type Guide = shortcuts(Shortcuts) | signposts(Signposts)
 
 pub type Index { pub readonly order_count: Size, ranks: Numbering, tree: Tree, guide: Guide }
 
-// Mines the orders, on all cores. The index doesn't refer to them afterward.
-pub fn Index.build(orders: Orders, threshold: Threshold) -> Index {
-  ranked = ranked_orders(orders, threshold)
-  mined = miner.mine(ranked, threshold)
+// Mines the orders, on all cores and in their own memory. A caller that still uses them afterward
+// pays for a copy.
+pub fn Index.build(take orders: Orders, threshold: Threshold) -> Index {
+  order_count = orders.size()
+  mined = miner.mine(orders, threshold)
   tree = Tree.new(mined.nodes, threshold)
   links = Links.new(tree, mined.drops)
-  Index.of_parts(orders.size(), Numbering.of(ranked.items), tree, links)
+  Index.of_parts(order_count, Numbering.of(mined.items), tree, links)
 }
 
 // Returns bytes for `from_bytes`. They're the same for the same orders, in whatever sequence.

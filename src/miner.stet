@@ -13,8 +13,10 @@ import ./cells { Cell, Place }
 import ./dropped { Drops }
 import ./findings { Findings, MinedNode }
 import ./jobs { divide, starts_of }
+import ./numbering { Item }
+import ./orders { Orders }
 import ./places { Places }
-import ./ranking { Rank, RankedOrders, Threshold }
+import ./ranking { Rank, RankedOrders, Threshold, ranked_orders }
 import ./table { TableSpace, mine_in_table, most_followers }
 import ./tails { Follower, Tails }
 
@@ -28,16 +30,30 @@ const least_job = 1000
 
 // These only affect the speed, and let tests reach every path with few orders. The weight of a wave
 // is its number of places.
-internal data Tuning { widest_table: Size = most_followers, least_wave: Int = 1_000_000 }
+internal data Tuning {
+  widest_table: Size = most_followers,
+  least_wave: Int = 1_000_000,
+  least_part: Size = 100_000,
+}
 
-// The nodes are depth first, with the rarest of any siblings first.
-internal data Mined { nodes: List<MinedNode>, drops: Drops }
+// `items` is by rank. The nodes are depth first, with the rarest of any siblings first.
+internal data Mined { items: List<Item>, nodes: List<MinedNode>, drops: Drops }
 
-internal fn mine<T: Cell>(
-  orders: RankedOrders<T>,
+internal fn mine(take orders: Orders, threshold: Threshold, tuning: Tuning = Tuning {}) -> Mined {
+  (cells, items) = orders.into_parts()
+  match take cells {
+    :narrow(narrow) => mine_cells(narrow, items, threshold, tuning)
+    :wide(wide) => mine_cells(wide, items, threshold, tuning)
+  }
+}
+
+fn mine_cells<T: Cell>(
+  take cells: List<T>,
+  items: read List<Item>?,
   threshold: Threshold,
-  tuning: Tuning = Tuning {},
+  tuning: Tuning,
 ) -> Mined {
+  orders = ranked_orders(cells, items, threshold, tuning.least_part)
   starts = starts_of(orders.items.size, rank => orders.counts[rank])
   waves = divide(starts, 0, orders.items.size, wave_count, tuning.least_wave)
   var jobs = List<Findings>()
@@ -56,7 +72,7 @@ internal fn mine<T: Cell>(
     drops.append(job.drops)
   }
 
-  Mined { nodes, drops }
+  Mined { items: orders.items, nodes, drops }
 }
 
 // Mines the branches of the ranks `first..end`, given their places in each part of the orders.

@@ -1,21 +1,19 @@
 import ../made_up { Shop }
-import ./orders { Orders }
 import ./plain { Basket, SmallThreshold }
-import ./ranking { ranked_orders }
 
-fn ranked(baskets: [List<u32>], threshold: Threshold) -> RankedOrders<u32> {
+fn orders_of(baskets: [List<u32>]) -> Orders {
   var orders = Orders.new()
   for items in baskets { orders.add(items) }
-  ranked_orders(orders, threshold)
+  orders
 }
 
 // Returns each node's items, rarest first, and its count.
 fn paths(baskets: [List<u32>], threshold: Threshold) -> List<(List<u32>, Int)> {
-  orders = ranked(baskets, threshold)
+  mined = mine(orders_of(baskets), threshold)
   var path = List<u32>(), found = List<(List<u32>, Int)>()
-  for node in mine(orders, threshold).nodes {
+  for node in mined.nodes {
     path.truncate(node.depth)
-    path.push(orders.items[node.rank])
+    path.push(mined.items[node.rank])
     found.push((path, node.count))
   }
 
@@ -54,21 +52,21 @@ test "the tree has the closed sets and no more" (baskets: List<Basket>, threshol
 }
 
 test "places and tables give the same tree" (baskets: List<Basket>, threshold: SmallThreshold) {
-  orders = ranked(baskets.map(basket => plain.items_in(basket)), threshold)
+  orders = orders_of(baskets.map(basket => plain.items_in(basket)))
   for widest_table in [0, 2, 4] {
-    tuning = Tuning { widest_table, least_wave: 1 }
+    tuning = Tuning { widest_table, least_wave: 1, least_part: 1 }
     expect mine(orders, threshold, tuning).nodes == mine(orders, threshold).nodes
   }
 }
 
 test "places and tables give the same tree for a made-up shop" {
   var shop = Shop.new(200, 1)
-  orders = ranked(List.filled_by(2000, _ => shop.next_order()), 4)
-  tuning = Tuning { widest_table: each(5, 70, most_followers), least_wave: 1 }
+  orders = orders_of(List.filled_by(2000, _ => shop.next_order()))
+  tuning = Tuning { widest_table: each(5, 70, most_followers), least_wave: 1, least_part: 1 }
   expect mine(orders, 4, tuning).nodes == mine(orders, 4, Tuning { widest_table: 0 }).nodes
 }
 
 test "one very long order is one chain" {
-  nodes = mine(ranked([List.filled_by(100_000, item => u32(item))], 1), 1).nodes
+  nodes = mine(orders_of([List.filled_by(100_000, item => u32(item))]), 1).nodes
   expect nodes.size == 100_000 and nodes.last()?.depth == 99_999
 }

@@ -2,15 +2,14 @@
 import ./links { Links }
 import ./miner
 import ./orders { Orders }
-import ./ranking { Threshold, ranked_orders }
+import ./ranking { Threshold }
 import ./tree { Tree }
 
 // Returns the popular items by rank, their tree and its links.
 internal fn linked(baskets: [List<u32>], threshold: Threshold) -> (List<u32>, Tree, Links?) {
   var orders = Orders.new()
   for items in baskets { orders.add(items) }
-  ranked = ranked_orders(orders, threshold)
-  mined = miner.mine(ranked, threshold)
+  mined = miner.mine(orders, threshold)
   tree = Tree.new(mined.nodes, threshold)
-  (ranked.items, tree, Links.new(tree, mined.drops))
+  (mined.items, tree, Links.new(tree, mined.drops))
 }
