@@ -2,6 +2,8 @@
 // miner counts 512 orders at a time in it.
 import masks
 
+import ./cells { Cell }
+
 // A bit for each of 512 rows. A set of rows is a list of these.
 internal type Lanes = [u64; 8]
 
@@ -86,7 +88,30 @@ internal fn Rows.reset(edit self, column_count: Size, row_count: Size) {
   @words.grow_by(row_count * @width + widest_row, 0)
 }
 
-internal inline fn Rows.words_to_edit(self) -> edit [u64] { @words }
+// Sets a bit for each of the cells, which have a row for each row here. `columns` is by number.
+internal simd fn Rows.fill<T: Cell>(edit self, cells: [T], columns: [u16]) {
+  width = @width
+  edit words = @words[..]
+  var row_start = 0
+  if width > 1 {
+    for cell in cells {
+      column = columns[cell.number()]
+      words[row_start + column / 64] |= u64(1) << (column % 64)
+      row_start += if cell.number() == 0 { width } else { 0 }
+    }
+
+    return
+  }
+
+  // A word that's only ever stored to doesn't have to wait for the cell before.
+  var word = u64(0)
+  for cell in cells {
+    word |= u64(1) << (columns[cell.number()] % 64)
+    words[row_start] = word
+    row_start += Int(cell.number() == 0)
+    word = if cell.number() == 0 { 0 } else { word }
+  }
+}
 
 // Returns a row, followed by words that aren't part of it.
 internal inline fn Rows.get(self, row: u32) -> [u64] {

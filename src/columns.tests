@@ -5,9 +5,7 @@ fn sample_rows(row_count: Size) -> Rows {
   rows.reset(130, row_count)
   for row in 0..row_count {
     for column in 0..130 {
-      if has_bit(row, column) {
-        rows.words_to_edit()[3 * row + column / 64] |= u64(1) << (column % 64)
-      }
+      if has_bit(row, column) { rows.words[3 * row + column / 64] |= u64(1) << (column % 64) }
     }
   }
 

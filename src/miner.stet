@@ -122,7 +122,7 @@ fn Miner.extend(edit self, rank: Rank, upcoming: [Place], count: u32) {
   places = upcoming[..count]
   if @found.drop_if_implied(@cells, rank, places) { return }
 
-  followers = @tails.gather(@cells, upcoming, count, @threshold)
+  followers = @tails.gather(@cells, rank, upcoming, count, @threshold)
   @found.path.push(rank)
   if followers.size > @widest_table {
     @extend_by_places(places, followers)

@@ -81,23 +81,10 @@ internal fn mine_in_table<T: Cell>(
   )
 }
 
-simd fn TableSpace.fill_rows<T: Cell>(
-  edit self,
-  tails: [T],
-  followers: [Follower],
-  row_count: Size,
-) {
+fn TableSpace.fill_rows<T: Cell>(edit self, tails: [T], followers: [Follower], row_count: Size) {
   for i, follower in followers { @columns[follower.rank + 1] = u16(i + 1) }
   @rows.reset(followers.size + 1, row_count)
-  width = @rows.width
-  edit words = @rows.words_to_edit()
-  var row_start = 0
-  for cell in tails {
-    column = @columns[cell.number()]
-    words[row_start + column / 64] |= u64(1) << (column % 64)
-    row_start += if cell.number() == 0 { width } else { 0 }
-  }
-
+  @rows.fill(tails, @columns)
   for follower in followers { @columns[follower.rank + 1] = 0 }
 }
 
@@ -228,7 +215,7 @@ simd fn grow<T: Cell>(
 
 // Compares the time to count each candidate down the whole table with the time to copy the rows.
 inline fn is_worth_a_new_table(height: Size, row_count: u32, candidate_count: Size) -> Bool {
-  height * candidate_count > 3 * Int(row_count) + 100
+  height * candidate_count > 5 * Int(row_count) + 150
 }
 
 inline fn enter<T: Cell>(
