@@ -18,6 +18,19 @@ internal fn Bits.set(edit self, at: Size) {
   @words[at / 64] |= u64(1) << (at % 64)
 }
 
+// Appends the bits of another list from `start` up to `end`.
+internal fn Bits.extend(edit self, from: Bits, start: Size, end: Size) {
+  @words.grow_to((@size + end - start).ceil_div(64), 0)
+  var at = start
+  while at < end {
+    taken = min(end - at, 64 - max(at % 64, @size % 64))
+    word = from.words[at / 64] >> (at % 64)
+    @words[@size / 64] |= (word & (u64.max_value() >> (64 - taken))) << (@size % 64)
+    at += taken
+    @size += taken
+  }
+}
+
 internal fn Bits.get(self, at: Size) -> Bool { (@words[at / 64] >> (at % 64)) & 1 == 1 }
 
 // Calls visit with the position of each one from `start` up to `end`.
@@ -79,7 +92,11 @@ internal fn RankedBits.rank(self, at: Size) -> Size {
   @ones_before_word[at / 64] + (@bits.words[at / 64] & ones_below(at % 64)).count_ones()
 }
 
-internal type SampledBits { internal readonly bits: Bits, samples: List<Size> }
+internal type SampledBits {
+  internal readonly bits: Bits,
+  internal readonly one_count: Size,
+  samples: List<Size>,
+}
 
 internal fn SampledBits.new(take bits: Bits) -> SampledBits {
   var samples = List<Size>(), total = 0
@@ -88,7 +105,7 @@ internal fn SampledBits.new(take bits: Bits) -> SampledBits {
     total += 1
   })
 
-  SampledBits { bits, samples }
+  SampledBits { bits, one_count: total, samples }
 }
 
 // Returns the position of the one that has `rank` others before it, which has to exist.

@@ -1,6 +1,6 @@
 // Answers questions about the shop's items, by putting them to the tree in terms of ranks.
 import ./links { Links }
-import ./miner
+import ./miner { Mined }
 import ./numbering { Item, Numbering }
 import ./orders { Orders }
 import ./ranking { Threshold, ranks_of }
@@ -23,10 +23,9 @@ pub type Index { pub readonly order_count: Size, ranks: Numbering, tree: Tree, g
 // pays for a copy.
 pub fn Index.build(take orders: Orders, threshold: Threshold) -> Index {
   order_count = orders.size()
-  mined = miner.mine(orders, threshold)
-  tree = Tree.new(mined.nodes, threshold)
-  links = Links.new(tree, mined.drops)
-  Index.of_parts(order_count, Numbering.of(mined.items), tree, links)
+  Mined { items, tree, drops } = miner.mine(orders, threshold)
+  links = Links.new(tree, drops)
+  Index.of_parts(order_count, Numbering.of(items), tree, links)
 }
 
 // Returns bytes for `from_bytes`. They're the same for the same orders, in whatever sequence.

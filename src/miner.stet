@@ -11,7 +11,7 @@ import parallel
 
 import ./cells { Cell, Place }
 import ./dropped { Drops }
-import ./findings { Findings, MinedNode }
+import ./findings { Findings }
 import ./jobs { divide, starts_of }
 import ./numbering { Item }
 import ./orders { Orders }
@@ -19,6 +19,7 @@ import ./places { Places }
 import ./ranking { Rank, RankedOrders, Threshold, ranked_orders }
 import ./table { TableSpace, mine_in_table, most_followers }
 import ./tails { Follower, Tails }
+import ./tree { Tree }
 
 // The items are mined in waves, so that only one wave's places are in memory. Each wave costs a
 // search of all the cells.
@@ -36,43 +37,55 @@ internal data Tuning {
   least_part: Size = 100_000,
 }
 
-// `items` is by rank. The nodes are depth first, with the rarest of any siblings first.
-internal data Mined { items: List<Item>, nodes: List<MinedNode>, drops: Drops }
+// `items` is by rank.
+internal data Mined { items: List<Item>, tree: Tree, drops: Drops }
 
 internal fn mine(take orders: Orders, threshold: Threshold, tuning: Tuning = Tuning {}) -> Mined {
   (cells, items) = orders.into_parts()
-  match take cells {
+  (popular, trees, drops) = match take cells {
     :narrow(narrow) => mine_cells(narrow, items, threshold, tuning)
     :wide(wide) => mine_cells(wide, items, threshold, tuning)
   }
+
+  Mined { items: popular, tree: Tree.join(trees, threshold), drops }
 }
 
+// Returns the items by rank, a tree from each job with the rarest items' first, and the drops.
 fn mine_cells<T: Cell>(
   take cells: List<T>,
   items: read List<Item>?,
   threshold: Threshold,
   tuning: Tuning,
-) -> Mined {
+) -> (List<Item>, List<Tree>, Drops) {
   orders = ranked_orders(cells, items, threshold, tuning.least_part)
   starts = starts_of(orders.items.size, rank => orders.counts[rank])
   waves = divide(starts, 0, orders.items.size, wave_count, tuning.least_wave)
-  var jobs = List<Findings>()
+  var trees = List<Tree>(), drops = Drops.new()
   for wave in 1..waves.size {
     (first, end) = (waves[wave - 1], waves[wave])
     places = parallel.map(orders.parts, part => Places.find(orders.cells, part, first, end))
     bounds = divide(starts, first, end, jobs_per_wave, least_job)
-    jobs.append(parallel.filled_by(bounds.size - 1, job => {
-      mine_ranks(orders, places, bounds[job], bounds[job + 1], u32(threshold), tuning.widest_table)
-    }))
+    jobs = parallel.filled_by(bounds.size - 1, job => {
+      var found = mine_ranks(
+        orders,
+        places,
+        bounds[job],
+        bounds[job + 1],
+        u32(threshold),
+        tuning.widest_table,
+      )
+      found.nodes.reverse()
+      (Tree.new(found.nodes, threshold), take found.drops)
+    })
+
+    for (tree, more) in take jobs {
+      trees.push(tree)
+      drops.append(more)
+    }
   }
 
-  var nodes = List<MinedNode>(), drops = Drops.new()
-  for job in reverse jobs {
-    for node in reverse job.nodes { nodes.push(node) }
-    drops.append(job.drops)
-  }
-
-  Mined { items: orders.items, nodes, drops }
+  trees.reverse()
+  (take orders.items, trees, drops)
 }
 
 // Mines the branches of the ranks `first..end`, given their places in each part of the orders.

@@ -1,5 +1,6 @@
 import ../made_up { Shop }
 import ./plain { Basket, SmallThreshold }
+import ./tree { root }
 
 fn orders_of(baskets: [List<u32>]) -> Orders {
   var orders = Orders.new()
@@ -10,14 +11,18 @@ fn orders_of(baskets: [List<u32>]) -> Orders {
 // Returns each node's items, rarest first, and its count.
 fn paths(baskets: [List<u32>], threshold: Threshold) -> List<(List<u32>, Int)> {
   mined = mine(orders_of(baskets), threshold)
-  var path = List<u32>(), found = List<(List<u32>, Int)>()
-  for node in mined.nodes {
-    path.truncate(node.depth)
-    path.push(mined.items[node.rank])
-    found.push((path, node.count))
-  }
-
+  var found = List<(List<u32>, Int)>()
+  add_paths(edit found, mined, root, [])
   found
+}
+
+fn add_paths(edit found: List<(List<u32>, Int)>, mined: Mined, parent: Int, path: [u32]) {
+  children = mined.tree.children(parent)
+  for child in children.start..children.end {
+    longer = path + [mined.items[mined.tree.rank(child)]]
+    found.push((longer, mined.tree.count(child)))
+    add_paths(edit found, mined, child, longer)
+  }
 }
 
 test "a tree worked by hand" {
@@ -55,7 +60,7 @@ test "places and tables give the same tree" (baskets: List<Basket>, threshold: S
   orders = orders_of(baskets.map(basket => plain.items_in(basket)))
   for widest_table in [0, 2, 4] {
     tuning = Tuning { widest_table, least_wave: 1, least_part: 1 }
-    expect mine(orders, threshold, tuning).nodes == mine(orders, threshold).nodes
+    expect mine(orders, threshold, tuning).tree == mine(orders, threshold).tree
   }
 }
 
@@ -63,10 +68,10 @@ test "places and tables give the same tree for a made-up shop" {
   var shop = Shop.new(200, 1)
   orders = orders_of(List.filled_by(2000, _ => shop.next_order()))
   tuning = Tuning { widest_table: each(5, 70, most_followers), least_wave: 1, least_part: 1 }
-  expect mine(orders, 4, tuning).nodes == mine(orders, 4, Tuning { widest_table: 0 }).nodes
+  expect mine(orders, 4, tuning).tree == mine(orders, 4, Tuning { widest_table: 0 }).tree
 }
 
 test "one very long order is one chain" {
-  nodes = mine(orders_of([List.filled_by(100_000, item => u32(item))]), 1).nodes
-  expect nodes.size == 100_000 and nodes.last()?.depth == 99_999
+  tree = mine(orders_of([List.filled_by(100_000, item => u32(item))]), 1).tree
+  expect tree.size() == 100_001 and tree.height() == 100_000
 }

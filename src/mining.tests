@@ -10,6 +10,5 @@ internal fn linked(baskets: [List<u32>], threshold: Threshold) -> (List<u32>, Tr
   var orders = Orders.new()
   for items in baskets { orders.add(items) }
   mined = miner.mine(orders, threshold)
-  tree = Tree.new(mined.nodes, threshold)
-  (mined.items, tree, Links.new(tree, mined.drops))
+  (mined.items, mined.tree, Links.new(mined.tree, mined.drops))
 }

@@ -44,6 +44,37 @@ internal inline fn PackedList.get(self, at: Size) -> u32 {
   u32(word & ((u64(1) << width) - 1))
 }
 
+// Appends the numbers from `start` up to `end` to a list.
+internal simd fn PackedList.unpack(self, start: Size, end: Size, edit out: List<u32>) {
+  require start <= end <= @size
+
+  for block in start / block_size..end.ceil_div(block_size) {
+    width = @block_starts[block + 1] - @block_starts[block]
+    bytes = @bytes[@block_starts[block] * 8..]
+    mask = (u64(1) << width) - 1
+    var numbers = [u32(0); block_size]
+    for i in 0..block_size {
+      numbers[i] = u32((bytes.load_le64(i * width / 8) >> (i * width % 8)) & mask)
+    }
+
+    first = block * block_size
+    out.extend(numbers[max(start - first, 0)..min(end - first, block_size)])
+  }
+}
+
+// All of the lists but the last have to be whole blocks.
+internal fn PackedList.join(lists: [PackedList]) -> PackedList {
+  var block_starts: List<Size> = [0], bytes = List<u8>()
+  bytes.reserve(lists.sum(list => list.bytes.size))
+  for list in lists {
+    for start in list.block_starts[1..] { block_starts.push(bytes.size / 8 + start) }
+    bytes.extend(list.bytes[..list.bytes.size - padding])
+  }
+
+  bytes.grow_by(padding, 0)
+  PackedList { size: lists.sum(list => list.size), block_starts, bytes }
+}
+
 // Writes a byte with each block's width, and then the blocks.
 internal fn PackedList.write(self, edit out: List<u8>) {
   for i in 1..@block_starts.size { out.push(u8(@block_starts[i] - @block_starts[i - 1])) }

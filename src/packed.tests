@@ -16,6 +16,15 @@ test "every width, at the edges of a block" {
   }
 }
 
+test "any range is unpacked" (numbers: List<u32>, skipped: u8, left: u8) {
+  all = numbers.repeat(5)
+  start = min(skipped, all.size)
+  end = max(start, all.size - left)
+  var out: List<u32> = [7]
+  PackedList.of(all).unpack(start, end, edit out)
+  expect out[1..] == all[start..end]
+}
+
 test "a large number widens only its own block" {
   var numbers = List.filled(3 * block_size, u32(1))
   numbers[block_size] = 1000

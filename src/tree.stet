@@ -5,9 +5,11 @@
 // first of a family of siblings. The nth parent's children are the nth family. This is the sparse
 // form of LOUDS, the level-order unary degree sequence.
 import cursor { Cursor }
+import parallel
 
 import ./bits { Bits, RankedBits, SampledBits }
 import ./findings { MinedNode }
+import ./jobs { starts_of }
 import ./packed { PackedList }
 import ./ranking { Rank, Threshold }
 
@@ -15,6 +17,9 @@ internal type Node = Size
 
 // The root stands for the empty set. It has no rank and no count here, so those hold zeros.
 internal const root: Node = 0
+
+// A job is a whole number of a packed list's blocks.
+const nodes_per_job = 1 << 15
 
 // Most counts are near the threshold, so `excess_counts` holds how far above it they are.
 internal type Tree {
@@ -70,6 +75,68 @@ fn level_starts(mined: [MinedNode]) -> List<Node> {
   }
 
   starts
+}
+
+// Some of the nodes of one level of one of the trees that are being joined.
+data Run { tree: Size, start: Node, end: Node }
+
+// Joins trees into one that has all of their branches, in the same sequence.
+internal fn Tree.join(trees: [Tree], threshold: Threshold) -> Tree {
+  var levels = List<List<Run>>()
+  for i, tree in trees {
+    ends = tree.level_ends()
+    levels.grow_to(ends.size - 1, [])
+    for depth in 1..ends.size {
+      levels[depth - 1].push(Run { tree: i, start: ends[depth - 1], end: ends[depth] })
+    }
+  }
+
+  runs = levels.flatten()
+  var is_parent = Bits.zeros(1), starts_family = Bits.zeros(1)
+  for i, run in runs {
+    is_parent.extend(trees[run.tree].is_parent.bits, run.start, run.end)
+
+    // All of the first level is one family.
+    if run.start == root + 1 and i > 0 {
+      starts_family.extend(Bits.zeros(run.end - run.start), 0, run.end - run.start)
+    } else {
+      starts_family.extend(trees[run.tree].starts_family.bits, run.start, run.end)
+    }
+  }
+
+  if not runs.is_empty() { is_parent.set(root) }
+  Tree {
+    threshold,
+    is_parent: RankedBits.new(is_parent),
+    starts_family: SampledBits.new(starts_family),
+    ranks: joined(
+      runs,
+      (run, edit out) => trees[run.tree].ranks.unpack(run.start, run.end, edit out),
+    ),
+    excess_counts: joined(runs, (run, edit out) => {
+      trees[run.tree].excess_counts.unpack(run.start, run.end, edit out)
+    }),
+  }
+}
+
+// Packs a zero for the root and then the numbers of each run, on all cores.
+fn joined(runs: [Run], unpack: pure fn(Run, edit List<u32>)) -> PackedList {
+  starts = starts_of(runs.size, i => runs[i].end - runs[i].start).map(start => start + 1)
+  size = starts[runs.size]
+  PackedList.join(parallel.filled_by(size.ceil_div(nodes_per_job), job => {
+    (first, end) = (job * nodes_per_job, min((job + 1) * nodes_per_job, size))
+    var numbers = List.filled(Int(first == root), u32(0))
+    for i in max(starts.partition_point(start => start <= first) - 1, 0)..runs.size {
+      if starts[i] >= end { break }
+      (skipped, wanted) = (max(first - starts[i], 0), min(end, starts[i + 1]) - starts[i])
+      unpack(
+        Run { ..runs[i], start: runs[i].start + skipped, end: runs[i].start + wanted },
+        edit numbers,
+      )
+    }
+
+    PackedList.of(numbers)
+  }))
 }
 
 internal fn Tree.size(self) -> Size { @ranks.size }
@@ -173,16 +240,19 @@ internal fn Tree.constant_child(self, node: Node, children: Siblings) -> Node? {
   if @excess_counts.get(last) == @excess_counts.get(node) { last } else { none }
 }
 
-// Returns the number of nodes on the longest path, without the root.
-internal fn Tree.height(self) -> Size {
-  var level_end = root + 1, height = 0
-  while level_end < @size() {
-    level_end = @family(@parents_before(level_end) - 1).end
-    height += 1
+// Returns where each level ends, starting with the root's.
+fn Tree.level_ends(self) -> List<Node> {
+  var ends: List<Node> = [root + 1], end = root + 1
+  while end < @size() {
+    end = @family(@parents_before(end) - 1).end
+    ends.push(end)
   }
 
-  height
+  ends
 }
+
+// Returns the number of nodes on the longest path, without the root.
+internal fn Tree.height(self) -> Size { @level_ends().size - 1 }
 
 internal fn Tree.write(self, edit out: List<u8>) {
   out.put_le64(u64(@threshold))
@@ -211,25 +281,54 @@ internal fn Tree.read(edit input: Cursor, item_count: Size, order_count: u32) ->
 // Whether each node but the root has a parent that comes before it, ranks fall along every path and
 // in every family, and no count is above its parent's.
 fn Tree.is_well_formed(self, item_count: Size, order_count: u32) -> Bool {
-  starts = @starts_family.bits
-  if @size() == 0 or starts.next_one(root) != root + 1 { return false }
+  starts = @starts_family
+  if @size() == 0 or starts.bits.next_one(root) != root + 1 { return false }
+  if starts.one_count != @parent_count() { return false }
 
-  var family_start = root + 1
-  for parent in 0..@size() {
-    if not @has_children(parent) { continue }
-    if not (parent < family_start < @size()) { return false }
+  jobs = parallel.filled_by(@size().ceil_div(nodes_per_job), job => {
+    end = min((job + 1) * nodes_per_job, @size())
+    @has_sound_families(job * nodes_per_job, end, item_count, order_count)
+  })
 
-    var rank_above = if parent == root { item_count } else { Int(@rank(parent)) }
-    count_above = if parent == root { Int(order_count) } else { @count(parent) }
-    family_end = starts.next_one(family_start + 1)
-    for child in family_start..family_end {
-      if @rank(child) >= rank_above { return false }
-      if @excess_counts.get(child) > count_above - @threshold { return false }
-      rank_above = @rank(child)
-    }
+  not jobs.has(false)
+}
 
-    family_start = family_end
+// Checks the children of the nodes `first..end`, given that each parent has a family.
+simd fn Tree.has_sound_families(
+  self,
+  first: Node,
+  end: Node,
+  item_count: Size,
+  order_count: u32,
+) -> Bool {
+  // What each family has to be under, by its place among these families.
+  var ranks = List<u32>(), excesses = List<u32>(), limits = List<(Int, Int, Node)>()
+  @ranks.unpack(first, end, edit ranks)
+  @excess_counts.unpack(first, end, edit excesses)
+  @is_parent.bits.each_one(first, end, parent => {
+    limits.push((ranks[parent - first], excesses[parent - first], parent))
+  })
+
+  if limits.is_empty() { return true }
+  if limits[0].2 == root { limits[0] = (item_count, order_count - @threshold, root) }
+
+  first_family = @parents_before(first)
+  start = @family(first_family).start
+  ranks.clear()
+  excesses.clear()
+  children_end = @family(first_family + limits.size - 1).end
+  @ranks.unpack(start, children_end, edit ranks)
+  @excess_counts.unpack(start, children_end, edit excesses)
+
+  var family = -1, rank_before = 0, is_sound = true
+  for i, rank in ranks {
+    is_first = @starts_family.bits.get(start + i)
+    family += Int(is_first)
+    (rank_above, excess_above, parent) = limits[family]
+    rank_before = if is_first { rank_above } else { rank_before }
+    is_sound &= (rank < rank_before) & (excesses[i] <= excess_above) & (parent < start + i)
+    rank_before = rank
   }
 
-  family_start == @size()
+  is_sound
 }

@@ -35,16 +35,44 @@ fn add_depth_first(edit found: List<MinedNode>, tree: Tree, parent: Node, depth:
   }
 }
 
-test "a tree of any shape reads back" (drawn: List<(u8, u32, u16)>) {
+fn any_shape(drawn: [(u8, u32, u16)]) -> List<MinedNode> {
   var mined = List<MinedNode>(), deepest = u32(0)
   for (depth, rank, excess) in drawn {
     mined.push(node(min(u32(depth), deepest), rank, u32(excess) + 7))
     deepest = min(u32(depth), deepest) + 1
   }
 
+  mined
+}
+
+test "a tree of any shape reads back" (drawn: List<(u8, u32, u16)>) {
+  mined = any_shape(drawn)
   var found = List<MinedNode>()
   add_depth_first(edit found, Tree.new(mined, 7), root, 0)
   expect found == mined
+}
+
+test "trees are joined as if they had been mined together" (drawn: List<List<(u8, u32, u16)>>) {
+  parts = drawn.map(each => any_shape(each))
+  expect Tree.join(parts.map(mined => Tree.new(mined, 7)), 7) == Tree.new(parts.flatten(), 7)
+}
+
+// Each branch is a node with two children.
+fn large_sample() -> List<MinedNode> {
+  List.filled_by(3 * nodes_per_job, i => node(u32(min(i % 3, 1)), u32(3 * nodes_per_job - i), 9))
+}
+
+test "so are trees that take several jobs" {
+  mined = large_sample()
+  trees = [mined[..3], mined[3..70_002], mined[70_002..]].map(each => Tree.new(each, 7))
+  expect Tree.join(trees, 7) == Tree.new(mined, 7)
+}
+
+test "each job checks its own families" {
+  var mined = large_sample()
+  expect read_back(Tree.new(mined, 7), mined.size + 1, 9) is not none
+  mined[each(1, mined.size - 1)].count = 10
+  expect read_back(Tree.new(mined, 7), mined.size + 1, 10) is none
 }
 
 fn read_back(tree: Tree, item_count: Size, order_count: u32) -> Tree? {
