@@ -49,7 +49,7 @@ internal inline fn Bits.each_one(self, start: Size, end: Size, visit: fn(Size)) 
 }
 
 // Returns the first one at or after a position, or the size if there's none.
-internal fn Bits.next_one(self, from: Size) -> Size {
+internal inline fn Bits.next_one(self, from: Size) -> Size {
   var at = from
   while at < @size {
     word = @words[at / 64] >> (at % 64)
@@ -92,6 +92,11 @@ internal fn RankedBits.rank(self, at: Size) -> Size {
   @ones_before_word[at / 64] + (@bits.words[at / 64] & ones_below(at % 64)).count_ones()
 }
 
+internal inline fn RankedBits.prefetch(self, at: Size) {
+  @ones_before_word.prefetch(at / 64)
+  @bits.words.prefetch(at / 64)
+}
+
 internal type SampledBits {
   internal readonly bits: Bits,
   internal readonly one_count: Size,
@@ -108,8 +113,12 @@ internal fn SampledBits.new(take bits: Bits) -> SampledBits {
   SampledBits { bits, one_count: total, samples }
 }
 
+internal inline fn SampledBits.prefetch(self, rank: Size) {
+  @samples.prefetch(rank / ones_per_sample)
+}
+
 // Returns the position of the one that has `rank` others before it, which has to exist.
-internal fn SampledBits.select(self, rank: Size) -> Size {
+internal inline fn SampledBits.select(self, rank: Size) -> Size {
   sample = @samples[rank / ones_per_sample]
   var index = sample / 64
   var word = @bits.words[index] & ~ones_below(sample % 64), to_skip = rank % ones_per_sample

@@ -11,7 +11,7 @@ import ./bits { Bits }
 import ./dropped { Drop, Drops, longest_linked_path }
 import ./packed { PackedList }
 import ./ranking { Rank }
-import ./tree { Node, Tree, root }
+import ./tree { Node, Siblings, Tree, root }
 
 data Link { source: u32, rank: Rank, target: u32 }
 
@@ -52,7 +52,7 @@ fn Links.target_for(self, drop: Drop, tree: Tree, dropped: [Drop]) -> Node {
   var ranks = drop.path + [drop.rank], implied = drop.implied, node = root, at = 0
   ranks.insert(ranks.partition_point(rank => rank > implied), implied)
   while at < ranks.size {
-    match tree.descend(node, ranks[at]) {
+    match tree.descend(node, tree.children(node), ranks[at]) {
       :found(child) => (node, at) = (child, at + 1)
       :missing(parent) => {
         place = @target(parent, ranks[at]) else panic("a popular set has a node or a drop")
@@ -81,7 +81,20 @@ fn Links.from(self, source: Node) -> [Link] {
 
 // Returns the node that counts a node's items and one that's commoner, unless they're unpopular.
 internal fn Links.follow(self, tree: Tree, node: Node, rank: Rank) -> Node? {
-  match tree.descend(node, rank) {
+  children = tree.children(node)
+  tree.prefetch_search(children, rank)
+  @follow_from(tree, node, children, rank)
+}
+
+// The same, for a caller that has the node's children already.
+internal inline fn Links.follow_from(
+  self,
+  tree: Tree,
+  node: Node,
+  children: Siblings,
+  rank: Rank,
+) -> Node? {
+  match tree.descend(node, children, rank) {
     :found(child) => child
     :missing(parent) => @target(parent, rank)
   }

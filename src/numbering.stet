@@ -3,16 +3,15 @@
 // The shop's own number for a product. The numbers needn't be small or consecutive.
 pub type Item = u32
 
-// `number` counts from 1 here, so that 0 can stand for an empty slot.
-data Slot { item: Item = 0, number: u32 = 0 }
-
 // Each item has just one slot that it can be in, which goes to the first that asks. The others are
 // kept in `crowded_out`. So most take one probe, and no choice of items makes a long search.
-// `items` is by number.
+// `items` is by number, and a slot has one more than a number, or else 0. While `is_direct`, every
+// item is small enough to be its own slot.
 internal type Numbering {
   internal readonly items: List<Item>,
   slot_bits: Int where 0 <= it <= 32,
-  slots: List<Slot>,
+  slots: List<u32>,
+  is_direct: Bool,
   crowded_out: Map<Item, u32>,
 }
 
@@ -24,13 +23,9 @@ internal fn Numbering.of(items: [Item]) -> Numbering {
 }
 
 fn Numbering.with_room(size: Size) -> Numbering {
-  slot_bits = min((2 * size).bit_width(), 32)
-  Numbering {
-    items: [],
-    slot_bits,
-    slots: List.filled(1 << slot_bits, Slot {}),
-    crowded_out: Map(),
-  }
+  slot_bits = min((3 * size).bit_width(), 32)
+  slots = List.filled(1 << slot_bits, u32(0))
+  Numbering { items: [], slot_bits, slots, is_direct: true, crowded_out: Map() }
 }
 
 // A small item's slot is the item itself, so a catalog that's numbered from 0 has no collisions.
@@ -40,16 +35,21 @@ inline fn Numbering.slot_for(self, item: Item) -> Size {
 }
 
 internal inline fn Numbering.get(self, item: Item) -> u32? {
+  if @is_direct {
+    slot = try @slots.get(item)
+    return if slot == 0 { none } else { slot - 1 }
+  }
+
   slot = @slots[@slot_for(item)]
-  if slot.number == 0 { return none }
-  if slot.item == item { slot.number - 1 } else { @crowded_out.get(item) }
+  if slot == 0 { return none }
+  if @items[slot - 1] == item { slot - 1 } else { @crowded_out.get(item) }
 }
 
 // Returns an item's number, and gives it the next one if it's new.
 internal inline fn Numbering.number_for(edit self, item: Item) -> u32 { @get(item) else @add(item) }
 
 fn Numbering.add(edit self, item: Item) -> u32 {
-  if 2 * @items.size >= @slots.size and @slot_bits < 32 { @grow() }
+  if 3 * @items.size >= @slots.size and @slot_bits < 32 { @grow() }
   @items.push(item)
   @place(item, @items.size - 1)
   u32(@items.size - 1)
@@ -64,9 +64,6 @@ fn Numbering.grow(edit self) {
 
 fn Numbering.place(edit self, item: Item, number: Size) {
   edit slot = @slots[@slot_for(item)]
-  if slot.number == 0 {
-    slot = Slot { item, number: u32(number + 1) }
-  } else {
-    @crowded_out[item] = u32(number)
-  }
+  if slot == 0 { slot = u32(number + 1) } else { @crowded_out[item] = u32(number) }
+  @is_direct = @is_direct and item < @slots.size
 }

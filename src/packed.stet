@@ -44,6 +44,15 @@ internal inline fn PackedList.get(self, at: Size) -> u32 {
   u32(word & ((u64(1) << width) - 1))
 }
 
+internal inline fn PackedList.prefetch_block(self, at: Int) {
+  @block_starts.prefetch(at / block_size)
+}
+
+internal inline fn PackedList.prefetch(self, at: Size) {
+  start = @block_starts[at / block_size]
+  @bytes.prefetch(start * 8 + at % block_size * (@block_starts[at / block_size + 1] - start) / 8)
+}
+
 // Appends the numbers from `start` up to `end` to a list.
 internal simd fn PackedList.unpack(self, start: Size, end: Size, edit out: List<u32>) {
   require start <= end <= @size

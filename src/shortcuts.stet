@@ -4,13 +4,14 @@
 // lead. Most carts are turned away by a summary of what's there. One or two items have their count
 // and their additions listed. A larger cart walks on down the tree from its rarest pair.
 import ./additions { Addition, AdditionLists, addition, best_sellers, suggestion_for }
+import ./best { Best }
 import ./links { Links }
 import ./numbering { Item, Numbering }
 import ./ranking { Rank, ranks_of }
 import ./shortlist { Suggestion }
 import ./small_sets { SmallSets }
-import ./summaries { Summary, bit_for, may_have }
-import ./tree { Node, Tree }
+import ./summaries { Summary, may_have }
+import ./tree { Node, Siblings, Tree }
 
 // A pair is a place in `partners` and in `pairs`. An item's partners are the commoner items that
 // it's popular with, in rising ranks from `partner_starts[rank]`. Its summary has those and itself.
@@ -25,13 +26,19 @@ internal type Shortcuts {
 }
   tested claim @best_sellers.is_sorted()
 
+// Two bits for each item turn away more carts than one, since most items have few partners.
+inline fn bits_for(rank: Rank) -> Summary {
+  scrambled = rank *% 0x9e37_79b9
+  (u64(1) << (scrambled >> 26)) | (u64(1) << ((scrambled >> 20) & 63))
+}
+
 // Returns none if the lists would be too large.
 internal fn Shortcuts.new(tree: Tree, take links: Links, items: [Item]) -> Shortcuts? {
   sets = try SmallSets.of(tree, links, items.size)
   summaries = List.filled_by(items.size, rank => {
-    var summary = bit_for(u32(rank))
+    var summary = bits_for(u32(rank))
     for pair in sets.pairs[sets.pair_starts[rank]..sets.pair_starts[rank + 1]] {
-      summary |= bit_for(pair.rank)
+      summary |= bits_for(pair.rank)
     }
 
     summary
@@ -56,7 +63,7 @@ inline fn Shortcuts.glance(self, ranks: Numbering, items: [Item]) -> Glance {
   for item in items {
     rank = ranks.get(item) else return :unpopular
     (rarest, commonest) = (max(rarest, rank), min(commonest, rank))
-    wanted |= bit_for(rank)
+    wanted |= bits_for(rank)
   }
 
   if not may_have(@summaries[rarest], wanted) { return :unpopular }
@@ -118,42 +125,140 @@ internal fn Shortcuts.suggest(
 }
 
 // Takes a cart of two or more ranks, rarest first, and returns none if it's unpopular.
-fn Shortcuts.best_additions(
+simd fn Shortcuts.best_additions(
   self,
   tree: Tree,
   ranks: Numbering,
   cart: [Rank],
   limit: Size,
 ) -> List<Addition>? {
+  first = try @pair_node(cart[0], cart[1])
+  bounds = @pairs.of(try @scarcest_pair(cart))
+  bounds.prefetch(0)
+  bounds.prefetch(8)
+
   // `nodes[i]` counts the cart's first i + 2 items.
-  var nodes: List<Node> = [try @pair_node(cart[0], cart[1])]
+  var nodes = List<Node>()
+  nodes.reserve(cart.size)
+  nodes.push(first)
   for i, rank in cart[2..] { nodes.push(try @links.follow(tree, nodes[i], rank)) }
 
-  var best = Best { limit }
+  var best = Best.new(limit)
   @links.each_follower(tree, nodes[nodes.size - 1], (rank, node) => {
-    best.offer(addition(ranks.items[rank], u32(tree.count(node))))
+    count = u32(tree.count(node))
+    if addition(0, count) <= best.cutoff { best.offer(addition(ranks.items[rank], count)) }
   })
 
   // Any other addition is also one to each of the cart's pairs, and has no higher a count than it
   // has there. So only the top of one pair's list has to be tried.
-  for bound in @pairs.of(try @scarcest_pair(cart)) {
+  var walks = [Walk {}; walks_at_once], size = 0
+  for bound in bounds {
     if bound > best.cutoff { break }
 
     item = suggestion_for(bound).item
     rank = try ranks.get(item)
-    place = cart.count(other => other > rank)
+    var place = 0
+    for other in cart { place += Int(other > rank) }
     if place == cart.size or cart[place] == rank { continue }
 
-    node = match place {
-      0 => @walk(tree, @pair_node(rank, cart[0]) else continue, cart[1..])
-      1 => @walk(tree, @pair_node(cart[0], rank) else continue, cart[1..])
-      else => @walk(tree, @links.follow(tree, nodes[place - 2], rank) else continue, cart[place..])
+    if place == 0 { @partner_starts.prefetch(rank) }
+    walks[size] = Walk { item, rank, place }
+    size += 1
+    if size == walks_at_once {
+      @finish_walks(tree, cart, nodes, edit walks, edit best)
+      size = 0
     }
-
-    if node is some(found) { best.offer(addition(item, u32(tree.count(found)))) }
   }
 
-  take best.additions
+  @finish_walks(tree, cart, nodes, edit walks[..size], edit best)
+  best.finish()
+}
+
+const walks_at_once = 16
+
+// A walk down the tree with the cart and one more item, which goes at `place` among the cart's. It
+// has taken `depth` items to reach `node`. If the item is among the first two, it starts at `pair`.
+data Walk {
+  item: Item = 0,
+  rank: Rank = 0,
+  place: Size = 0,
+  depth: Size = 0,
+  pair: Size = 0,
+  node: Node = 0,
+  children: Siblings = Siblings { start: 0, end: 0 },
+}
+
+inline fn Walk.rank_at(self, cart: [Rank], depth: Size) -> Rank {
+  other = cart[min(depth - Int(depth > @place), cart.size - 1)]
+  if depth == @place { @rank } else { other }
+}
+
+// Nearly every step of a walk waits for memory. So the walks go side by side, and each loop here
+// fetches what the next will read for all of them.
+simd fn Shortcuts.finish_walks(
+  self,
+  tree: Tree,
+  cart: [Rank],
+  nodes: [Node],
+  edit walks: [Walk],
+  edit best: Best,
+) {
+  for walk in walks {
+    if walk.place == 0 {
+      @partners.prefetch(@partner_starts[walk.rank])
+      @partners.prefetch(@partner_starts[walk.rank + 1] - 1)
+    }
+  }
+
+  var size = 0
+  for i in 0..walks.size {
+    var walk = walks[i]
+    walk.depth = max(walk.place, 2)
+    if walk.place < 2 {
+      walk.pair = @pair_of(max(walk.rank, cart[0]), min(walk.rank, cart[0])) else continue
+      @pairs.sets.prefetch(walk.pair)
+    }
+
+    walks[size] = walk
+    size += 1
+  }
+
+  for edit walk in walks[..size] {
+    walk.node = if walk.place < 2 { @pairs.sets[walk.pair].node } else { nodes[walk.place - 2] }
+    tree.prefetch_shape(walk.node)
+  }
+
+  while size > 0 {
+    for walk in walks[..size] { tree.prefetch_family(walk.node) }
+    for edit walk in walks[..size] {
+      walk.children = tree.children(walk.node)
+      tree.prefetch_blocks(walk.children)
+    }
+
+    for walk in walks[..size] {
+      tree.prefetch_search(walk.children, walk.rank_at(cart, walk.depth))
+    }
+
+    var kept = 0
+    for i in 0..size {
+      var walk = walks[i]
+      rank = walk.rank_at(cart, walk.depth)
+      walk.node = @links.follow_from(tree, walk.node, walk.children, rank) else continue
+      walk.depth += 1
+      packed = addition(walk.item, u32(tree.count(walk.node)))
+      if packed > best.cutoff { continue }
+
+      if walk.depth > cart.size {
+        best.offer(packed)
+      } else {
+        tree.prefetch_shape(walk.node)
+        walks[kept] = walk
+        kept += 1
+      }
+    }
+
+    size = kept
+  }
 }
 
 // Returns the one of the rarest item's pairs that's in the fewest orders.
@@ -165,15 +270,4 @@ fn Shortcuts.scarcest_pair(self, cart: [Rank]) -> Size? {
   }
 
   scarcest
-}
-
-// The best additions so far, in order. One that's over `cutoff` can't be among them.
-type Best { limit: Size, additions: List<Addition> = [], cutoff: Addition = u64.max_value() }
-
-fn Best.offer(edit self, packed: Addition) {
-  if packed > @cutoff { return }
-
-  @additions.insert(@additions.partition_point(other => other < packed), packed)
-  @additions.truncate(@limit)
-  if @additions.get(@limit - 1) is some(last) { @cutoff = last }
 }

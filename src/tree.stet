@@ -150,7 +150,7 @@ internal inline fn Tree.count(self, node: Node) -> Int { @threshold + @excess_co
 // A run of nodes. A family has its rarest item first.
 internal data Siblings { start: Node, end: Node }
 
-internal fn Tree.children(self, node: Node) -> Siblings {
+internal inline fn Tree.children(self, node: Node) -> Siblings {
   if @has_children(node) { @family(@parents_before(node)) } else { Siblings { start: 0, end: 0 } }
 }
 
@@ -161,7 +161,7 @@ internal fn Tree.parent_count(self) -> Size { @is_parent.one_count }
 // This numbers the parents from 0, and a parent's number is also its family's.
 internal fn Tree.parents_before(self, node: Node) -> Size { @is_parent.rank(node) }
 
-internal fn Tree.family(self, number: Size) -> Siblings {
+internal inline fn Tree.family(self, number: Size) -> Siblings {
   start = @starts_family.select(number)
   Siblings { start, end: @starts_family.bits.next_one(start + 1) }
 }
@@ -191,14 +191,16 @@ internal inline fn Tree.each_in_branch(self, top: Node, visit: fn(Node)) {
 }
 
 // Returns the first of the siblings whose item isn't rarer than `rank`, or else their end.
-internal fn Tree.seek(self, siblings: Siblings, rank: Rank) -> Node {
-  var low = siblings.start, high = siblings.end
-  while low < high {
-    middle = (low + high) / 2
-    if @rank(middle) > rank { low = middle + 1 } else { high = middle }
+internal inline fn Tree.seek(self, siblings: Siblings, rank: Rank) -> Node {
+  // No more than `rank` siblings can be commoner.
+  var low = max(siblings.start, siblings.end - 1 - rank), size = siblings.end - low
+  while size > 1 {
+    half = size / 2
+    low += half * Int(@rank(low + half - 1) > rank)
+    size -= half
   }
 
-  low
+  if size == 1 { low + Int(@rank(low) > rank) } else { low }
 }
 
 // Returns the node whose path is just these ranks, rarest first. A popular set has one, unless it
@@ -219,16 +221,16 @@ internal type Descent = found(Node) | missing(Node)
 
 // Looks for the item that comes next after a node. If the node's last child is in all of its
 // orders, then any commoner item is below that child.
-internal fn Tree.descend(self, from: Node, rank: Rank) -> Descent {
-  var node = from
+internal inline fn Tree.descend(self, from: Node, its_children: Siblings, rank: Rank) -> Descent {
+  var node = from, children = its_children
   loop {
-    children = @children(node)
     place = @seek(children, rank)
     if place < children.end {
       return if @rank(place) == rank { :found(place) } else { :missing(node) }
     }
 
     node = @constant_child(node, children) else return :missing(node)
+    children = @children(node)
   }
 }
 
@@ -253,6 +255,28 @@ fn Tree.level_ends(self) -> List<Node> {
 
 // Returns the number of nodes on the longest path, without the root.
 internal fn Tree.height(self) -> Size { @level_ends().size - 1 }
+
+// These fetch, in turn, what it takes to get from a node to its children's ranks and counts.
+internal inline fn Tree.prefetch_shape(self, node: Node) { @is_parent.prefetch(node) }
+
+internal inline fn Tree.prefetch_family(self, node: Node) {
+  @starts_family.prefetch(@parents_before(node))
+}
+
+internal inline fn Tree.prefetch_blocks(self, children: Siblings) {
+  @ranks.prefetch_block(children.end - 1)
+  @excess_counts.prefetch_block(children.end - 1)
+}
+
+internal inline fn Tree.prefetch_search(self, children: Siblings, rank: Rank) {
+  if children.start == children.end { return }
+
+  first = max(children.start, children.end - 1 - rank)
+  @ranks.prefetch(first)
+  @ranks.prefetch(children.end - 1)
+  @excess_counts.prefetch(first)
+  @is_parent.prefetch(first)
+}
 
 internal fn Tree.write(self, edit out: List<u8>) {
   out.put_le64(u64(@threshold))
