@@ -9,11 +9,37 @@ internal type Lanes = [u64; 8]
 
 const rows_per_lanes = 512
 
-// `origins` says which row of the branch's Rows each row here is.
+// `origins` says which row of the branch's Rows each row here is, or is none if it has them all.
 internal type Columns {
+  row_count: Size,
   internal readonly height: Size,
-  internal readonly origins: List<u32>,
+  origins: List<u32>?,
   words: List<Lanes>,
+}
+
+// Starts a table of all of the rows, with no columns yet.
+internal fn Columns.of_all(row_count: Size) -> Columns {
+  Columns { row_count, height: row_count.ceil_div(rows_per_lanes), origins: none, words: [] }
+}
+
+// Starts a table of the `count` rows that are in both of two sets.
+internal simd fn Columns.of_common(self, a: [Lanes], b: [Lanes], count: Size) -> Columns {
+  var origins = List<u32>()
+  origins.reserve(count)
+  _ = all_common(a, b, row => {
+    origins.push(u32(row))
+    true
+  })
+
+  if @origins is some(known) {
+    for edit origin in origins { origin = known[origin] }
+  }
+
+  Columns { ..Columns.of_all(count), origins }
+}
+
+internal inline fn Columns.origin(self, row: Size) -> u32 {
+  if @origins is some(origins) { origins[row] } else { u32(row) }
 }
 
 internal inline fn Columns.column(self, slot: Size) -> [Lanes] { @words.chunk(slot, @height) }
@@ -123,14 +149,25 @@ internal type Strip { blocks: List<[Lanes; 8]>, counts: [Lanes; 8] }
 
 internal fn Strip.new() -> Strip { Strip { blocks: [], counts: [[0; 8]; 8] } }
 
-// Takes the columns that are in word `word` of each of the rows.
-internal simd fn Strip.fill(edit self, rows: Rows, word: Size, origins: [u32]) {
+// Takes the columns that are in word `word` of each of a table's rows.
+internal simd fn Strip.fill(edit self, rows: Rows, word: Size, table: Columns) {
   words = rows.words[word..]
   var counts = [[u64(0); 8]; 8], block = [[u64(0); 8]; 8]
   @blocks.clear()
-  for some_origins in origins.chunks(64) {
-    if some_origins.size < 64 { block = [[0; 8]; 8] }
-    for i, origin in some_origins { block[i / 8][i % 8] = words[origin * rows.width] }
+  for first in 0..table.row_count by 64 {
+    size = min(64, table.row_count - first)
+    if size < 64 { block = [[0; 8]; 8] }
+    if table.origins is some(origins) {
+      for i, origin in origins[first..first + size] {
+        block[i / 8][i % 8] = words[origin * rows.width]
+      }
+    } else if rows.width == 1 and size == 64 {
+      for v in 0..8 {
+        for k in 0..8 { block[v][k] = words[first..first + 64][8 * v + k] }
+      }
+    } else {
+      for i in 0..size { block[i / 8][i % 8] = words[(first + i) * rows.width] }
+    }
 
     turned = transposed(block)
     for v in 0..8 {
@@ -146,10 +183,6 @@ internal simd fn Strip.fill(edit self, rows: Rows, word: Size, origins: [u32]) {
 }
 
 internal inline fn Strip.count(self, bit: Size) -> u32 { u32(@counts[bit / 8][bit % 8]) }
-
-internal fn Columns.new(take origins: List<u32>) -> Columns {
-  Columns { height: origins.size.ceil_div(rows_per_lanes), origins, words: [] }
-}
 
 // Adds one of a strip's columns, and returns its slot. The strip has to have the table's rows.
 internal inline fn Columns.add(edit self, strip: Strip, bit: Size) -> Size {

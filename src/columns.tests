@@ -25,9 +25,14 @@ fn common(a: [Lanes], b: [Lanes]) -> List<Int> {
 test "some of the rows are made into columns, and counted" {
   size = each(1, 63, 64, 65, 512, 513)
   rows = sample_rows(2 * size)
-  var table = Columns.new(List.filled_by(size, i => u32(2 * i + 1))), strip = Strip.new()
+  whole = Columns.of_all(2 * size)
+  var odd = List.filled(whole.height, [u64(0); 8])
+  for i in 0..size { odd[i / 256][i / 32 % 8] |= u64(2) << (2 * i % 64) }
+
+  var table = whole.of_common(odd, whole.every_row(), size), strip = Strip.new()
+  expect table.origin(size - 1) == 2 * size - 1
   for column in 0..130 {
-    if column % 64 == 0 { strip.fill(rows, column / 64, table.origins) }
+    if column % 64 == 0 { strip.fill(rows, column / 64, table) }
     expected = List.filled_by(size, i => i).filter(i => has_bit(2 * i + 1, column))
     expect table.add(strip, column % 64) == column and strip.count(column % 64) == expected.size
     expect common(table.every_row(), table.column(column)) == expected

@@ -17,7 +17,7 @@ import ./numbering { Item }
 import ./orders { Orders }
 import ./places { Places }
 import ./ranking { Rank, RankedOrders, Threshold, ranked_orders }
-import ./table { TableSpace, mine_in_table, most_followers }
+import ./table { Branch, TableMiner, most_followers }
 import ./tails { Follower, Tails }
 import ./tree { Tree }
 
@@ -108,7 +108,7 @@ fn mine_ranks<T: Cell>(
     threshold,
     widest_table,
     tails: Tails<T>.new(end),
-    space: TableSpace.new(end),
+    tables: TableMiner.new(end),
   }
 
   var start = 0
@@ -125,7 +125,7 @@ type Miner<T: Cell> {
   threshold: u32,
   widest_table: Size,
   tails: Tails<T>,
-  space: TableSpace,
+  tables: TableMiner,
   found: Findings = Findings {},
 }
 
@@ -140,7 +140,9 @@ fn Miner.extend(edit self, rank: Rank, upcoming: [Place], count: u32) {
   if followers.size > @widest_table {
     @extend_by_places(places, followers)
   } else if not followers.is_empty() {
-    mine_in_table(edit @space, edit @found, @cells, places, @tails.cells(), followers, @threshold)
+    depth = @found.path.size - 1
+    branch = Branch { cells: @cells, places, followers, threshold: @threshold, depth }
+    @tables.mine(edit @found, branch, @tails.cells())
   }
 
   @found.path.pop()

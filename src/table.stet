@@ -11,32 +11,16 @@ import ./tails { Follower }
 
 internal const most_followers = 64 * widest_row - 1
 
-// A follower in a table. Its bits are at `slot` in the current Columns. `partners` has the `bit` of
-// each commoner follower that may be popular with it. A longer path only has fewer of those, so
+// A follower of the path. Its bits are at `slot` in the current Columns. `partners` has the `bit`
+// of each commoner follower that may be popular with it. A longer path only has fewer of those, so
 // most pairs needn't be counted.
-data Entry { column: u16, slot: u16, count: u32, partners: u64 }
+data Entry { column: u16, slot: u16 = 0, count: u32, partners: u64 = u64.max_value() }
 
 fn Entry.bit(self) -> u64 { u64(1) << (@column % 64) }
 
-// Every signature has this bit, so that 0 can stand for one that hasn't been worked out.
-const known: u32 = 1 << 31
-
-// The memory that one table passes on to the next. `columns` is by a cell's number, and is all
-// zeros between tables.
-internal type TableSpace { columns: List<u16>, rows: Rows, signatures: List<u32>, strip: Strip }
-
-internal fn TableSpace.new(rank_end: Size) -> TableSpace {
-  TableSpace {
-    columns: List.filled(rank_end, u16(0)),
-    rows: Rows.new(),
-    signatures: [],
-    strip: Strip.new(),
-  }
-}
-
 // What's fixed about a branch. Its rows are the orders at `places`, whose cells have the item at
 // `depth` on the path.
-type Branch<T: Cell> {
+internal data Branch<T: Cell> {
   cells: [T],
   places: [Place],
   followers: [Follower],
@@ -46,62 +30,68 @@ type Branch<T: Cell> {
 
 fn Branch.rank(self, entry: Entry) -> Rank { @followers[entry.column - 1].rank }
 
-// Adds all that's below the path, whose last item is at `places` and has these tails and followers.
-internal fn mine_in_table<T: Cell>(
-  edit space: TableSpace,
-  edit found: Findings,
-  cells: [T],
-  places: [Place],
-  tails: [T],
-  followers: [Follower],
-  threshold: u32,
-) {
-  branch = Branch { cells, places, followers, threshold, depth: found.path.size - 1 }
-  space.fill_rows(tails, followers, places.size)
-  space.signatures.clear()
-  space.signatures.grow_by(places.size, 0)
+// The `count` rows of a table that have all of the path.
+data Selection { table: read Columns, rows: [Lanes], count: u32 }
 
-  var entries = List.filled_by(followers.size, i => {
-    Entry { column: u16(i + 1), slot: 0, count: followers[i].count, partners: u64.max_value() }
-  })
+// Every signature has this bit, so that 0 can stand for one that hasn't been worked out.
+const known: u32 = 1 << 31
 
-  var off_path = [u64(0); 8]
-  for k in 0..space.rows.width { off_path[k] = u64.max_value() }
-
-  table = space.tabulate(List.filled_by(places.size, row => u32(row)), edit entries, threshold)
-  grow(
-    edit space,
-    edit found,
-    edit off_path,
-    branch,
-    table,
-    table.every_row(),
-    u32(places.size),
-    edit entries,
-  )
+// `columns` is by a cell's number, and is all zeros between branches. A row's signature has a bit
+// for each item that the branch has passed over in that order, and items can share a bit.
+// `off_path` has a bit for each column that isn't on the path.
+internal type TableMiner {
+  columns: List<u16>,
+  rows: Rows = Rows.new(),
+  strip: Strip = Strip.new(),
+  signatures: List<u32> = [],
+  off_path: Lanes = [0; 8],
 }
 
-fn TableSpace.fill_rows<T: Cell>(edit self, tails: [T], followers: [Follower], row_count: Size) {
+// Makes room for the branches of items whose ranks are below `rank_end`.
+internal fn TableMiner.new(rank_end: Size) -> TableMiner {
+  TableMiner { columns: List.filled(rank_end, u16(0)) }
+}
+
+// Adds all that's below the path, whose last item is the branch's and has these tails.
+internal fn TableMiner.mine<T: Cell>(
+  edit self,
+  edit found: Findings,
+  branch: Branch<T>,
+  tails: [T],
+) {
+  followers = branch.followers
   for i, follower in followers { @columns[follower.rank + 1] = u16(i + 1) }
-  @rows.reset(followers.size + 1, row_count)
+  @rows.reset(followers.size + 1, branch.places.size)
   @rows.fill(tails, @columns)
   for follower in followers { @columns[follower.rank + 1] = 0 }
+
+  @signatures.clear()
+  @signatures.grow_by(branch.places.size, 0)
+  for k in 0..8 {
+    @off_path[k] = if k < @rows.width { u64.max_value() } else { 0 }
+  }
+
+  var entries =
+    List.filled_by(followers.size, i => Entry { column: u16(i + 1), count: followers[i].count })
+  table = @tabulate(Columns.of_all(branch.places.size), edit entries, branch.threshold)
+  rows = table.every_row()
+  @grow(edit found, branch, Selection { table, rows, count: u32(branch.places.size) }, edit entries)
 }
 
-// Makes a table of some of the rows. Keeps just the entries that are popular in those, and gives
-// them their counts and slots.
-simd fn TableSpace.tabulate(
+// Fills in a table. Keeps just the entries that are popular in its rows, and gives them their
+// counts and slots.
+simd fn TableMiner.tabulate(
   edit self,
-  take origins: List<u32>,
+  take table: Columns,
   edit entries: List<Entry>,
   threshold: u32,
 ) -> Columns {
-  var table = Columns.new(origins), word = -1, kept = 0
+  var word = -1, kept = 0
   for i in 0..entries.size {
     entry = entries[i]
     if entry.column / 64 != word {
       word = entry.column / 64
-      @strip.fill(@rows, word, table.origins)
+      @strip.fill(@rows, word, table)
     }
 
     count = @strip.count(entry.column % 64)
@@ -115,20 +105,17 @@ simd fn TableSpace.tabulate(
   table
 }
 
-// Adds a node for each of the entries, and all that's below them. The path has `count` rows.
-simd fn grow<T: Cell>(
-  edit space: TableSpace,
+// Adds a node for each of the entries that may have one, and all that's below those.
+simd fn TableMiner.grow<T: Cell>(
+  edit self,
   edit found: Findings,
-  edit off_path: Lanes,
   branch: Branch<T>,
-  table: Columns,
-  rows: [Lanes],
-  count: u32,
+  here: Selection,
   edit entries: [Entry],
 ) {
   // An item that's in every row has all of the commoner ones below it.
   for entry in reverse entries {
-    if entry.count == count { enter(edit found, edit off_path, branch, entry) }
+    if entry.count == here.count { @enter(edit found, branch, entry) }
   }
 
   var next_rows = List<Lanes>(), next = List<Entry>(), earlier = u64(0)
@@ -136,76 +123,39 @@ simd fn grow<T: Cell>(
     entry = entries[i]
     candidates = entry.partners & earlier
     earlier |= entry.bit()
-    if entry.count == count {
-      leave(edit found, edit off_path, entry)
-      found.add(branch.rank(entry), count)
+    if entry.count == here.count {
+      @leave(edit found, entry)
+      found.add(branch.rank(entry), entry.count)
       continue
     }
 
-    column = table.column(entry.slot)
-    if may_be_implied(edit space, found, off_path, branch, table, rows, entry)
-        and drop_if_implied(edit found, branch, table, rows, entry) {
-      continue
-    }
+    if @drop_if_implied(edit found, branch, here, entry) { continue }
 
     var partners = u64(0)
     if candidates != 0 {
-      next.clear()
-      for other in entries[..i] {
-        if candidates & other.bit() != 0 { next.push(other) }
-      }
-
-      enter(edit found, edit off_path, branch, entry)
-      if is_worth_a_new_table(table.height, entry.count, next.size) {
-        var origins = List<u32>()
-        origins.reserve(entry.count)
-        _ = all_common(rows, column, row => {
-          origins.push(table.origins[row])
-          true
-        })
-
-        shorter = space.tabulate(origins, edit next, branch.threshold)
-        if not next.is_empty() {
-          // allow(may-not-terminate): each call has fewer entries than the last.
-          grow(
-            edit space,
-            edit found,
-            edit off_path,
-            branch,
-            shorter,
-            shorter.every_row(),
-            entry.count,
-            edit next,
-          )
-        }
+      pick(edit next, entries[..i], candidates)
+      column = here.table.column(entry.slot)
+      var shorter: Columns? = none
+      if is_worth_a_new_table(here.table.height, entry.count, next.size) {
+        empty = here.table.of_common(here.rows, column, entry.count)
+        table = @tabulate(empty, edit next, branch.threshold)
+        next_rows = table.every_row()
+        shorter = table
       } else {
-        next_rows.grow_to(table.height, [0; 8])
-        intersect(rows, column, edit next_rows)
-        var kept = 0
-        for j in 0..next.size {
-          both = count_common(next_rows, table.column(next[j].slot))
-          next[kept] = Entry { ..next[j], count: both }
-          kept += Int(both >= branch.threshold)
-        }
-
-        next.truncate(kept)
-        if not next.is_empty() {
-          // allow(may-not-terminate): each call has fewer entries than the last.
-          grow(
-            edit space,
-            edit found,
-            edit off_path,
-            branch,
-            table,
-            next_rows,
-            entry.count,
-            edit next,
-          )
-        }
+        next_rows.grow_to(here.table.height, [0; 8])
+        intersect(here.rows, column, edit next_rows)
+        keep_popular(edit next, here.table, next_rows, branch.threshold)
       }
 
-      leave(edit found, edit off_path, entry)
-      for other in next { partners |= other.bit() }
+      if not next.is_empty() {
+        for other in next { partners |= other.bit() }
+        below = Selection { table: shorter else here.table, rows: next_rows, count: entry.count }
+        @enter(edit found, branch, entry)
+
+        // allow(may-not-terminate): each call has fewer entries than the last.
+        @grow(edit found, branch, below, edit next)
+        @leave(edit found, entry)
+      }
     }
 
     entries[i].partners = partners
@@ -213,63 +163,87 @@ simd fn grow<T: Cell>(
   }
 }
 
+// Lists the entries whose bits are among the candidates.
+inline fn pick(edit picked: List<Entry>, entries: [Entry], candidates: u64) {
+  picked.clear()
+  picked.extend(entries)
+  var size = 0
+  for entry in entries {
+    picked[size] = entry
+    size += Int(candidates & entry.bit() != 0)
+  }
+
+  picked.truncate(size)
+}
+
 // Compares the time to count each candidate down the whole table with the time to copy the rows.
 inline fn is_worth_a_new_table(height: Size, row_count: u32, candidate_count: Size) -> Bool {
   height * candidate_count > 5 * Int(row_count) + 150
 }
 
-inline fn enter<T: Cell>(
+inline fn keep_popular(edit entries: List<Entry>, table: Columns, rows: [Lanes], threshold: u32) {
+  var kept = 0
+  for i in 0..entries.size {
+    count = count_common(rows, table.column(entries[i].slot))
+    entries[kept] = Entry { ..entries[i], count }
+    kept += Int(count >= threshold)
+  }
+
+  entries.truncate(kept)
+}
+
+inline fn TableMiner.enter<T: Cell>(
+  edit self,
   edit found: Findings,
-  edit off_path: Lanes,
   branch: Branch<T>,
   entry: Entry,
 ) {
   found.path.push(branch.rank(entry))
-  off_path[entry.column / 64] ^= entry.bit()
+  @off_path[entry.column / 64] ^= entry.bit()
 }
 
-inline fn leave(edit found: Findings, edit off_path: Lanes, entry: Entry) {
+inline fn TableMiner.leave(edit self, edit found: Findings, entry: Entry) {
   found.path.pop()
-  off_path[entry.column / 64] ^= entry.bit()
+  @off_path[entry.column / 64] ^= entry.bit()
 }
 
-// Returns false once the rows with an entry are seen to share no rarer item that's off the path.
-// That usually takes just a few of them.
-inline fn may_be_implied<T: Cell>(
-  edit space: TableSpace,
-  found: Findings,
-  off_path: Lanes,
+// Drops an entry if all of its rows have a rarer item that's off the path. A few of the rows are
+// usually enough to rule that out, and if none does, the orders themselves decide.
+inline fn TableMiner.drop_if_implied<T: Cell>(
+  edit self,
+  edit found: Findings,
   branch: Branch<T>,
-  table: Columns,
-  rows: [Lanes],
+  here: Selection,
   entry: Entry,
 ) -> Bool {
-  var inside = off_path, outside = ~known
+  var inside = copy @off_path, outside = ~known
   word = Int(entry.column / 64)
-  above = ~u64(1) <<% (entry.column % 64)
+  rarer = ~u64(1) <<% (entry.column % 64)
   for k in 0..8 {
-    inside[k] &= if k < word { 0 } else if k == word { above } else { u64.max_value() }
+    inside[k] &= if k < word { 0 } else if k == word { rarer } else { u64.max_value() }
   }
 
-  all_common(rows, table.column(entry.slot), row => {
-    origin = table.origins[row]
+  column = here.table.column(entry.slot)
+  is_suspect = all_common(here.rows, column, row => {
+    origin = here.table.origin(row)
     if outside != 0 {
-      if space.signatures[origin] == 0 {
-        space.signatures[origin] = signature(found, branch, origin)
-      }
-
-      outside &= space.signatures[origin]
+      edit cached = @signatures[origin]
+      if cached == 0 { cached = signature(found, branch, origin) }
+      outside &= cached
     }
 
-    bits = space.rows.get(origin)
-    var any_inside = u64(0)
+    bits = @rows.get(origin)
+    var suspects = u64(0)
     for k in 0..8 { inside[k] &= bits[k] }
     for k in 0..8 {
-      any_inside |= if inside[k] != 0 { u64(1) << k } else { 0 }
+      suspects |= if inside[k] != 0 { u64(1) << k } else { 0 }
     }
 
-    any_inside | u64(outside) != 0
+    suspects | u64(outside) != 0
   })
+
+  is_suspect
+    and found.drop_if_implied(branch.cells, branch.rank(entry), places_of(branch, here, entry))
 }
 
 inline fn signature<T: Cell>(found: Findings, branch: Branch<T>, row: u32) -> u32 {
@@ -282,21 +256,16 @@ inline fn signature<T: Cell>(found: Findings, branch: Branch<T>, row: u32) -> u3
   bits
 }
 
-fn drop_if_implied<T: Cell>(
-  edit found: Findings,
-  branch: Branch<T>,
-  table: Columns,
-  rows: [Lanes],
-  entry: Entry,
-) -> Bool {
-  rank = branch.rank(entry)
+// Returns the cell with an entry's item in each of its orders.
+fn places_of<T: Cell>(branch: Branch<T>, here: Selection, entry: Entry) -> List<Place> {
+  number = branch.rank(entry) + 1
   var places = List<Place>()
-  _ = all_common(rows, table.column(entry.slot), row => {
-    var place = branch.places[table.origins[row]]
-    while branch.cells[place].number() > rank + 1 { place += 1 }
+  _ = all_common(here.rows, here.table.column(entry.slot), row => {
+    var place = branch.places[here.table.origin(row)]
+    while branch.cells[place].number() > number { place += 1 }
     places.push(place)
     true
   })
 
-  found.drop_if_implied(branch.cells, rank, places)
+  places
 }
