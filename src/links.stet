@@ -7,63 +7,106 @@
 import cursor { Cursor }
 import parallel
 
-import ./bits { Bits }
+import ./bits { Bits, RankedBits }
 import ./dropped { Drop, Drops, longest_linked_path }
 import ./packed { PackedList }
 import ./ranking { Rank }
-import ./tree { Node, Siblings, Tree, root }
+import ./tree { Descent, Node, Siblings, Tree, root }
 
 data Link { source: u32, rank: Rank, target: u32 }
 
 // Links are kept by source, and then commonest first.
-fn Link.key(self) -> (u32, Rank) { (@source, @rank) }
+fn Link.key(self) -> Int { (Int(@source) << 32) | Int(@rank) }
 
-internal type Links { is_source: Bits, all: List<Link> }
+// A source has to fit in a key.
+const largest_linked_tree = 1 << 31
+
+const drops_per_job = 1024
+
+// The nth source's links run from `starts[n]` to the next start.
+internal type Links { is_source: RankedBits, starts: List<Size>, all: List<Link> }
 
 // Returns none if the tree is better off without links.
 internal fn Links.new(tree: Tree, drops: Drops) -> Links? {
   dropped = try drops.all
-  if tree.size() > u32.max_value() or tree.height() > longest_linked_path { return none }
+  if tree.size() > largest_linked_tree or tree.height() > longest_linked_path { return none }
 
-  // At first a link's target is its place among the drops.
-  var all = parallel.filled_by(dropped.size, place => {
-    drop = dropped[place]
-    source = tree.node_for(drop.path) else panic("the miner has a node for the path that it's on")
-    Link { source: u32(source), rank: drop.rank, target: u32(place) }
+  // In the draft, a link's target is its place among the drops.
+  sources = map_drops(dropped, (edit trail, drop) => {
+    :found(source) = trail.walk(tree, drop.path) else panic("the miner's path has a node")
+    source
   })
 
-  all.sort_by(Link.key)
-  draft = Links.of_sorted(tree, all)
-  all.parallel_each((_, edit link) => {
-    link.target = u32(draft.target_for(dropped[link.target], tree, dropped))
+  var all = List.filled_by(dropped.size, place => {
+    Link { source: sources[place], rank: dropped[place].rank, target: u32(place) }
   })
 
-  Links.of_sorted(tree, all)
+  parallel.sort_by_int(edit all, Link.key)
+  var links = Links.of_sorted(tree, all)
+  targets =
+    map_drops(dropped, (edit trail, drop) => links.target_for(drop, edit trail, tree, dropped))
+  for edit link in links.all { link.target = targets[link.target] }
+  links
 }
 
-fn Links.of_sorted(tree: Tree, take all: List<Link>) -> Links {
-  var is_source = Bits.zeros(tree.size())
-  for link in all { is_source.set(link.source) }
-  Links { is_source, all }
+// Finds a node for each drop, on all cores.
+fn map_drops(drops: [Drop], node_for: pure fn(edit Trail, Drop) -> Node) -> List<u32> {
+  var nodes = List.filled(drops.size, u32(0))
+  nodes.parallel_chunks(drops_per_job, (first, edit chunk) => {
+    var trail = Trail {}
+    for i in 0..chunk.size { chunk[i] = u32(node_for(edit trail, drops[first + i])) }
+  })
+
+  nodes
 }
 
-// Walks down with a drop's items. Each drop that it meets adds an item, and the walk starts again.
-fn Links.target_for(self, drop: Drop, tree: Tree, dropped: [Drop]) -> Node {
-  var ranks = drop.path + [drop.rank], implied = drop.implied, node = root, at = 0
-  ranks.insert(ranks.partition_point(rank => rank > implied), implied)
-  while at < ranks.size {
-    match tree.descend(node, tree.children(node), ranks[at]) {
-      :found(child) => (node, at) = (child, at + 1)
+// The last walk from the root, as far as it got. Drops that come together begin alike, so the next
+// walk can start from part of the way down. `nodes` has the root too.
+type Trail { ranks: List<Rank> = [], nodes: List<Node> = [root] }
+
+fn Trail.walk(edit self, tree: Tree, ranks: [Rank]) -> Descent {
+  shared = @ranks.common_prefix(ranks).size
+  @ranks.truncate(shared)
+  @nodes.truncate(shared + 1)
+  var node = @nodes[shared]
+  for rank in ranks[shared..] {
+    descent = tree.descend(node, tree.children(node), rank)
+    :found(child) = descent else return descent
+    node = child
+    @ranks.push(rank)
+    @nodes.push(node)
+  }
+
+  :found(node)
+}
+
+// Walks down with a drop's items. Each drop that it meets adds an item, and it tries again.
+fn Links.target_for(self, drop: Drop, edit trail: Trail, tree: Tree, dropped: [Drop]) -> Node {
+  var ranks = drop.path + [drop.rank], implied = drop.implied
+  for _ in 0..longest_linked_path {
+    ranks.insert(ranks.partition_point(rank => rank > implied), implied)
+    match trail.walk(tree, ranks) {
+      :found(node) => return node
       :missing(parent) => {
-        place = @target(parent, ranks[at]) else panic("a popular set has a node or a drop")
+        place =
+          @target(parent, ranks[trail.ranks.size]) else panic("a popular set has a node or a drop")
         implied = dropped[place].implied
-        ranks.insert(ranks.partition_point(rank => rank > implied), implied)
-        (node, at) = (root, 0)
       }
     }
   }
 
-  node
+  panic("a set's superset is no longer than the tree is high")
+}
+
+fn Links.of_sorted(tree: Tree, take all: List<Link>) -> Links {
+  var is_source = Bits.zeros(tree.size()), starts = List<Size>()
+  for at, link in all {
+    if not is_source.get(link.source) { starts.push(at) }
+    is_source.set(link.source)
+  }
+
+  starts.push(all.size)
+  Links { is_source: RankedBits.new(is_source), starts, all }
 }
 
 fn Links.target(self, source: Node, rank: Rank) -> Node? {
@@ -73,10 +116,10 @@ fn Links.target(self, source: Node, rank: Rank) -> Node? {
 }
 
 fn Links.from(self, source: Node) -> [Link] {
-  if not @is_source.get(source) { return @all[..0] }
+  if not @is_source.bits.get(source) { return @all[..0] }
 
-  rest = @all[@all.partition_point(link => link.source < source)..]
-  rest[..rest.partition_point(link => link.source == source)]
+  number = @is_source.rank(source)
+  @all[@starts[number]..@starts[number + 1]]
 }
 
 // Returns the node that counts a node's items and one that's commoner, unless they're unpopular.
@@ -132,6 +175,8 @@ internal fn Links.read(edit input: Cursor, tree: Tree) -> Links? {
   size = try Size.of(input.le64() catch _ { return none })
   sources = try PackedList.read(edit input, size)
   targets = try PackedList.read(edit input, size)
+  if tree.size() > largest_linked_tree { return none }
+
   var all = List<Link>()
   for at in 0..size {
     (source, target) = (sources.get(at), targets.get(at))

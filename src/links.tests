@@ -43,7 +43,7 @@ test "a tree goes without links if it's very high" {
 fn read_back(tree: Tree, ends: [(u32, u32)]) -> Links? {
   var bytes = List<u8>()
   all = ends.map(((source, target)) => Link { source, rank: 0, target })
-  Links { is_source: Bits.zeros(0), all }.write(edit bytes)
+  Links { is_source: RankedBits.new(Bits.zeros(0)), starts: [], all }.write(edit bytes)
   var input = cursor.new(bytes)
   Links.read(edit input, tree)
 }
