@@ -60,13 +60,12 @@ internal inline fn intersect(a: [Lanes], b: [Lanes], edit both: [Lanes]) {
 internal inline fn count_common(a: [Lanes], b: [Lanes]) -> u32 {
   require a.size == b.size
 
-  // The wrapping sums can't wrap, since there are fewer than 2^32 rows.
   var sums = [u64(0); 8], total = u64(0)
   for i in 0..a.size {
-    for k in 0..8 { sums[k] = sums[k] +% u64((a[i][k] & b[i][k]).count_ones()) }
+    for k in 0..8 { sums[k] = sums[k] + u64((a[i][k] & b[i][k]).count_ones()) }
   }
 
-  for k in 0..8 { total = total +% sums[k] }
+  for k in 0..8 { total = total + sums[k] }
   u32(total)
 }
 
@@ -172,7 +171,7 @@ internal simd fn Strip.fill(edit self, rows: Rows, word: Size, table: Columns) {
     turned = transposed(block)
     for v in 0..8 {
       for k in 0..8 {
-        counts[v][k] = counts[v][k] +% u64(turned[v][k].count_ones())
+        counts[v][k] = counts[v][k] + u64(turned[v][k].count_ones())
       }
     }
 

@@ -39,7 +39,7 @@ inline fn sort_short<T: Cell, n>(edit cells: [T], size: Int) {
 
   for j in 0..n {
     for k in 0..n {
-      places[k] = places[k] +% if row[j] > row[k] { 1 } else { 0 }
+      places[k] = places[k] + if row[j] > row[k] { 1 } else { 0 }
     }
   }
 
