@@ -24,13 +24,43 @@ internal fn Columns.of_all(row_count: Size) -> Columns {
 
 // Starts a table of the `count` rows that are in both of two sets.
 internal simd fn Columns.of_common(self, a: [Lanes], b: [Lanes], count: Size) -> Columns {
-  var origins = List<u32>()
-  origins.reserve(count)
-  _ = all_common(a, b, row => {
-    origins.push(u32(row))
-    true
-  })
+  require a.size == b.size
 
+  // In so thin a set few words have more than two rows. So taking two at a time, whether or not
+  // there are so many, seldom mispredicts a branch.
+  var origins = List.filled(count + 2, u32(0)), size = 0
+  for first in 0..a.size by 8 {
+    var words = [u64(0); 64], filled = u64(0)
+    for i in 0..min(8, a.size - first) {
+      var lanes = a[first + i], bits = u64(0)
+      for k in 0..8 { lanes[k] &= b[first + i][k] }
+      for k in 0..8 {
+        bits |= if lanes[k] != 0 { u64(1) << k } else { 0 }
+      }
+
+      for k in 0..8 { words[8 * i + k] = lanes[k] }
+      filled |= bits << (8 * i)
+    }
+
+    while filled != 0 {
+      k = filled.trailing_zeros()
+      var word = words[k], to = size
+      size += word.count_ones()
+      while word != 0 {
+        edit two = origins[to..to + 2]
+        for j in 0..2 {
+          two[j] = u32(first * rows_per_lanes + k * 64 + word.trailing_zeros() % 64)
+          word = masks.clear_first_set_bit(word)
+        }
+
+        to += 2
+      }
+
+      filled = masks.clear_first_set_bit(filled)
+    }
+  }
+
+  origins.truncate(count)
   if @origins is some(known) {
     for edit origin in origins { origin = known[origin] }
   }
@@ -170,9 +200,7 @@ internal simd fn Strip.fill(edit self, rows: Rows, word: Size, table: Columns) {
 
     turned = transposed(block)
     for v in 0..8 {
-      for k in 0..8 {
-        counts[v][k] = counts[v][k] + u64(turned[v][k].count_ones())
-      }
+      for k in 0..8 { counts[v][k] = counts[v][k] + u64(turned[v][k].count_ones()) }
     }
 
     @blocks.push(turned)
