@@ -66,8 +66,8 @@ inline fn Shortcuts.glance(self, ranks: Numbering, items: [Item]) -> Glance {
     wanted |= bits_for(rank)
   }
 
-  if not may_have(@summaries[rarest], wanted) { return :unpopular }
   if rarest == commonest { return :single(rarest) }
+  if not may_have(@summaries[rarest], wanted) { return :unpopular }
 
   pair = @pair_of(rarest, commonest) else return :unpopular
   if items.size == 2 { :pair(pair) } else { :larger }
@@ -75,7 +75,13 @@ inline fn Shortcuts.glance(self, ranks: Numbering, items: [Item]) -> Glance {
 
 fn Shortcuts.pair_of(self, rarer: Rank, commoner: Rank) -> Size? {
   start = @partner_starts[rarer]
-  partners = @partners[start..@partner_starts[rarer + 1]]
+
+  // No more than `commoner` partners come before this one. It's often just that many, for a best
+  // seller, or else it's among the last.
+  partners = @partners[start..@partner_starts[rarer + 1]].first_items(Int(commoner) + 1)
+  @pairs.sets.prefetch(start + partners.size - 1)
+  if partners.last() == commoner { return start + partners.size - 1 }
+
   place = partners.partition_point(partner => partner < commoner)
   if partners.get(place) == commoner { start + place } else { none }
 }
