@@ -1,3 +1,4 @@
+import codec
 import crc
 
 import ./made_up { Shop }
@@ -161,7 +162,7 @@ test "an index with the highest threshold can be saved" {
 test "forged bytes are refused, or can be searched without a panic" {
   saved = breakfast().to_bytes()
   end = saved.size - 4
-  carts: List<List<Item>> = [[], [bread], [tea], [jam, bread], [butter, tea]]
+  carts: List<List<Item>> = [[], [bread], [tea], [jam, bread], [butter, tea], [jam, butter, tea]]
   var accepted = 0
   for at in 0..end {
     for change in 1..256 {
@@ -187,6 +188,27 @@ test "a cart of thousands of items is searched to the end of its chain" {
   expect index.count([3, 4]) == :exactly(3)
   expect suggested(index, long[1..], 5) == [(0, 2)]
   expect suggested(index, [0], 10).last() == (10, 2)
+}
+
+test "more items than fit in narrow cells give the same answers" {
+  var shop = Shop.new(300, 1)
+  baskets = List.filled_by(500, _ => shop.next_order())
+  wide = index_of(baskets + [List.filled_by(70_000, i => u32(1000 + i))], 3)
+  expect wide.to_bytes() == index_of(baskets + [List<Item>()], 3).to_bytes()
+}
+
+// The first release wrote these for the breakfast orders.
+test "an index that was saved without links still opens" {
+  hex = "42534b54010000000600000004000000010000000200000004000000030000000200000000000000"
+    + "08000000000000002700000000000000e200000000000000026c0400000000000000000000000000"
+    + "0002501200000000000000000000000000004274bf14"
+
+  index = Index.from_bytes(codec.from_hex(hex) else panic("it's hex"))
+  carts: List<List<Item>> = [[], [bread], [jam], [bread, butter], [jam, tea], [bread, butter, jam]]
+  for cart in carts {
+    expect index.count(cart) == breakfast().count(cart)
+    expect index.suggest(cart, 5) == breakfast().suggest(cart, 5)
+  }
 }
 
 test "failures say what's wrong" {

@@ -38,6 +38,15 @@ test "some of the rows are made into columns, and counted" {
     expect common(table.every_row(), table.column(column)) == expected
   }
 
+  thinner = table.of_common(
+    table.column(1),
+    table.column(129),
+    count_common(table.column(1), table.column(129)),
+  )
+  for row, kept in common(table.column(1), table.column(129)) {
+    expect thinner.origin(row) == 2 * kept + 1
+  }
+
   var both = table.every_row()
   intersect(table.column(1), table.column(129), edit both)
   expect common(both, both) == common(table.column(1), table.column(129))
