@@ -40,17 +40,17 @@ test "some of the rows are made into columns, and counted" {
 
   thinner = table.of_common(
     table.column(1),
-    table.column(129),
-    count_common(table.column(1), table.column(129)),
+    table.column(73),
+    count_common(table.column(1), table.column(73)),
   )
-  for row, kept in common(table.column(1), table.column(129)) {
+  for row, kept in common(table.column(1), table.column(73)) {
     expect thinner.origin(row) == 2 * kept + 1
   }
 
   var both = table.every_row()
-  intersect(table.column(1), table.column(129), edit both)
-  expect common(both, both) == common(table.column(1), table.column(129))
-  expect count_common(table.column(1), table.column(129)) == common(both, both).size
+  intersect(table.column(1), table.column(73), edit both)
+  expect common(both, both) == common(table.column(1), table.column(73))
+  expect count_common(table.column(1), table.column(73)) == common(both, both).size
 }
 
 test "a visit can stop early" {

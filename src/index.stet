@@ -60,7 +60,7 @@ pub fn Index.threshold(self) -> Threshold { @tree.threshold }
 // Counts the orders that contain all of the items, which may be repeated or in any sequence. Every
 // order contains the empty combination.
 pub fn Index.count(self, items: [Item]) -> Count {
-  tested claim if result is :exactly(count) { count >= @threshold() }
+  claim if result is :exactly(count) { count >= @threshold() }
 
   if @order_count < @threshold() { return :below_threshold }
   if items.is_empty() { return :exactly(@order_count) }
@@ -79,7 +79,7 @@ pub fn Index.count(self, items: [Item]) -> Count {
 // and lowest item number first in a tie. Only additions that leave the cart popular are known, so
 // there may be fewer, and there are none for a cart that's below the threshold.
 pub fn Index.suggest(self, cart: [Item], limit: Size) -> List<Suggestion> {
-  tested claim result.size <= limit
+  claim result.size <= limit
   tested claim is_best_first(result)
 
   if limit == 0 { return [] }

@@ -1,4 +1,5 @@
 import ../made_up { Shop }
+import ./links { Links }
 import ./plain { Basket, SmallThreshold }
 import ./tree { root }
 
@@ -69,6 +70,13 @@ test "places and tables give the same tree for a made-up shop" {
   orders = orders_of(List.filled_by(2000, _ => shop.next_order()))
   tuning = Tuning { widest_table: each(5, 70, most_followers), least_wave: 1, least_part: 1 }
   expect mine(orders, 4, tuning).tree == mine(orders, 4, Tuning { widest_table: 0 }).tree
+}
+
+test "places and tables give the same links" (baskets: List<Basket>, threshold: SmallThreshold) {
+  orders = orders_of(baskets.map(basket => plain.items_in(basket)))
+  (usual, by_places) =
+    (mine(orders, threshold), mine(orders, threshold, Tuning { widest_table: 0 }))
+  expect Links.new(usual.tree, usual.drops) == Links.new(by_places.tree, by_places.drops)
 }
 
 test "one very long order is one chain" {
