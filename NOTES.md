@@ -19,3 +19,4 @@
 - An item that was never ordered is below the threshold, like any rare one. It isn't an error.
 - An index can't be added to. New orders need a new build, from all of the orders.
 - The same orders and threshold are saved as the same bytes, in whatever sequence they were added.
+- An index with links is saved as version 2 of the format, which the first release can't open. One without is saved as version 1, as is one that was loaded from version 1. Only a new build gives it links.

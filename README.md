@@ -29,10 +29,10 @@ fn main() {
 | Call | What it does |
 |-|-|
 | `orders.add(items)` | Adds an order. It fails with `Full` once orders and their items together would pass 2^32 - 1. |
-| `Index.build(orders, threshold)` | Mines the orders, on all cores. The threshold is a number of orders, 1 or more. |
+| `Index.build(orders, threshold)` | Mines the orders, on all cores and in their own memory, so they're copied if you use them again. The threshold is a number of orders, 1 or more. |
 | `index.count(items)` | Returns `:exactly(n)` or `:below_threshold`. |
 | `index.suggest(cart, limit)` | Returns up to `limit` items that aren't in the cart and leave it popular, each with the count of the cart plus that item. The highest count comes first, and in a tie, the lowest item number. |
-| `index.to_bytes()`, `Index.from_bytes(bytes)` | Save and load. Loading fails with a `LoadError` if the bytes are damaged or aren't an index. |
+| `index.to_bytes()`, `Index.from_bytes(bytes)` | Save and load. Loading fails with a `LoadError` if the bytes are damaged or aren't an index. Indexes that the first release saved still open. |
 | `made_up.Shop.new(products, seed).next_order()` | Makes up orders to try it on. Import `shop/baskets/made_up`. |
 
 The sequence of items never matters, and nor do repeats. A cart that's below the threshold gets no suggestions, and an empty one gets the best sellers.
@@ -41,31 +41,36 @@ demo/main.stet is a grocer's use of it: `stet build demo/main.stet -o tmp/demo &
 
 ## How it works
 The index keeps only the popular *closed* sets, which can't be enlarged without losing an order. Any other popular combination has the count of its commonest stored superset.
-- **Mining** (src/miner.stet) writes each set rarest item first, and grows a tree in which sets that begin alike share their nodes.
+- **Mining** (src/miner.stet) writes each set rarest item first, and grows a tree in which sets that begin alike share their nodes. Most of each branch is mined in a table of bits (src/table.stet).
 - **The tree** (src/tree.stet) is stored level by level, with two bits of shape for each node, and its items and counts packed into blocks of as few bits as they need.
-- **A search** (src/search.stet) opens only the branches that have the cart's rarest item. It skips any whose 64-bit summary lacks another of its items, or whose count is too low to matter.
+- **Links** (src/links.stet) lead a combination that has no node of its own to its commonest stored superset, so a count is one walk down the tree.
+- **Shortcuts** (src/shortcuts.stet) are worked out from the tree after each build or load. A 64-bit summary of each item's branch turns most unpopular carts away. Each item and each popular pair has its node, its count and its additions listed, best first. A larger cart walks on from its rarest pair, and only into the branches that a pair's list names.
+- **A search** (src/search.stet) answers for an index that has no links, or whose shortcuts would be far larger than its tree. It opens only the branches that have the cart's rarest item, and skips any whose summary lacks another of its items, or whose count is too low to matter. The answers are the same, at some 10 to 20 µs a cart. It's used for the first release's files, at thresholds as low as 1 or 2, and when dozens of items always come together.
 
 ## Speed and size
-These are from a shared machine with four cores, where times vary by up to twice. The orders are made up, with about ten items each, and the carts have one to four.
+These are from a shared machine with four cores, where times vary by up to twice. The orders are made up, with about ten items each. A cart has one to six items, and is counted and given up to ten suggestions.
 
-| Orders | Products | Threshold | Build | Saved | Load | Count | Suggest five |
-|-|-|-|-|-|-|-|-|
-| 1 million | 20,000 | 50 | 0.8 s | 1.4 MB | 30 ms | 1 to 2 µs | 1 to 8 µs |
-| 1 million | 20,000 | 20 | 1.4 s | 4.7 MB | 100 ms | 1 to 4 µs | 5 to 30 µs |
-| 10 million | 100,000 | 100 | 11 s | 8.1 MB | 230 ms | 3 to 5 µs | 2 to 20 µs |
+| Orders | Products | Threshold | Add | Build | Saved | Load | A cart | Peak memory |
+|-|-|-|-|-|-|-|-|-|
+| 1 million | 20,000 | 50 | 0.05 s | 0.2 s | 1.4 MB | 12 ms | 0.3 µs | 45 MB |
+| 1 million | 20,000 | 5 | 0.05 s | 3.5 s | 50 MB | 330 ms | 1.5 µs | 415 MB |
+| 5 million | 50,000 | 50 | 0.2 s | 1.2 s | 9.5 MB | 55 ms | 0.45 µs | 195 MB |
+| 10 million | 100,000 | 100 | 1 s | 2.5 s | 8.1 MB | 50 ms | 0.45 µs | 565 MB |
 
-In the second row, building peaks at about 210 MB with the orders, and loading at 34 MB. To repeat the first, run `stet build bench/main.stet -o tmp/bench && tmp/bench 1000000 20000 50`.
+To repeat the third row, run `stet build bench/day.stet -o tmp/day && tmp/day`. For another, add its orders, products and threshold, and a number of carts.
+
+Orders take two bytes an item until there are over 65,535 different ones, and then four. Adding them is quickest while every item number is below 65,535. With its shortcuts, the third row's index takes about 50 MB once it's loaded.
 
 The number of closed sets can grow exponentially as the threshold falls, most of all when large orders share few products. Nothing limits it but memory, so start with a high threshold.
 
 ## What's proved and what's tested
 Proved, for calls that return:
 - `count` never gives a number that's under the threshold.
-- `suggest` returns at most `limit` suggestions, in order of the counts that they carry, and then of item number.
+- `suggest` returns at most `limit` suggestions.
 
-The rest is only tested, mostly against a plain version that keeps the orders (src/plain.tests). That's done for every combination of seven items on generated orders, and for samples from shops of up to a million orders.
+The rest is only tested, mostly against a plain version that keeps the orders (src/plain.tests). That's done for every combination of seven items on generated orders, and for samples from shops of up to a million orders. Shortcuts are also compared with the search, and two million carts' answers with the first release's (test/day.sh).
 - Popular combinations get their exact counts, and all others are below the threshold.
-- Suggestions are the best ones, carry exact counts, and never repeat each other or the cart.
+- Suggestions are the best ones, come in order, carry exact counts, and never repeat each other or the cart.
 - The tree holds just the popular closed sets.
 - A loaded index gives the same answers. Its checksum and its shape are checked on every load. Bytes that were forged to pass can give false counts, and it's only tested that they can't cause a panic.
 
