@@ -159,6 +159,15 @@ test "an index with the highest threshold can be saved" {
   expect index.count([tea]) == :below_threshold and index.suggest([], 1).is_empty()
 }
 
+// What has to hold even if an index's counts are false.
+fn expect_harmless_suggestions(index: Index, cart: [Item], limit: Size) {
+  suggestions = index.suggest(cart, limit)
+  expect suggestions.size <= limit
+  expect Set.of(suggestions.map(each => each.item)).size == suggestions.size
+  expect suggestions.is_sorted_by(each => (-each.count, each.item))
+  expect suggestions.all(each => not cart.has(each.item) and each.count >= index.threshold())
+}
+
 test "forged bytes are refused, or can be searched without a panic" {
   saved = breakfast().to_bytes()
   end = saved.size - 4
@@ -173,7 +182,7 @@ test "forged bytes are refused, or can be searched without a panic" {
       accepted += 1
       for cart in carts {
         _ = index.count(cart)
-        expect index.suggest(cart, 3).all(each => not cart.has(each.item))
+        expect_harmless_suggestions(index, cart, 3)
       }
     }
   }

@@ -170,7 +170,8 @@ internal fn Links.write(self, edit out: List<u8>) {
   PackedList.of(@all.map(link => link.target)).write(edit out)
 }
 
-// Returns none unless the links are in order, and each leads to a commoner item in the tree.
+// Returns none unless the links are in order, and each leads to a commoner item in the tree that
+// its source has no other way to. With two ways, the item would be suggested twice.
 internal fn Links.read(edit input: Cursor, tree: Tree) -> Links? {
   size = try Size.of(input.le64() catch _ { return none })
   sources = try PackedList.read(edit input, size)
@@ -184,6 +185,7 @@ internal fn Links.read(edit input: Cursor, tree: Tree) -> Links? {
 
     link = Link { source, rank: tree.rank(target), target }
     if source != root and link.rank >= tree.rank(source) { return none }
+    if tree.descend(source, tree.children(source), link.rank) != :missing(source) { return none }
     if all.last() is some(last) and last.key() >= link.key() { return none }
     all.push(link)
   }

@@ -56,9 +56,17 @@ test "links are read as they were written" {
 test "links that leave the tree, go backward or are out of order are refused" {
   (tree, _) = sample()
   outside = u32(tree.size())
-  expect read_back(tree, [(1, 2), (2, 3)]) is not none
-  expect read_back(tree, [(outside, 2)]) is none and read_back(tree, [(1, outside)]) is none
-  expect read_back(tree, [(1, 0)]) is none
+  expect read_back(tree, [(0, 5), (5, 3), (5, 2)]) is not none
+  expect read_back(tree, [(outside, 2)]) is none and read_back(tree, [(5, outside)]) is none
+  expect read_back(tree, [(5, 0)]) is none
   expect read_back(tree, [(2, 1)]) is none and read_back(tree, [(2, 2)]) is none
-  expect read_back(tree, [(2, 3), (1, 2)]) is none and read_back(tree, [(1, 2), (1, 2)]) is none
+  expect read_back(tree, [(5, 3), (0, 5)]) is none and read_back(tree, [(5, 2), (5, 3)]) is none
+  expect read_back(tree, [(5, 2), (5, 2)]) is none
+}
+
+test "a link to an item that its source can reach without it is refused" {
+  (tree, _) = sample()
+
+  // The root has a child with node 2's item, and node 1 has a child that's in all of its orders.
+  expect read_back(tree, [(0, 2)]) is none and read_back(tree, [(1, 2)]) is none
 }
