@@ -22,5 +22,5 @@ test "so are items that are small, or evenly spaced" {
 }
 
 test "a catalog that's numbered from 0 has a slot for each item" {
-  expect Numbering.of(List.filled_by(1000, i => u32(i))).crowded_out.is_empty()
+  expect Numbering.of(List.filled_by(1000, i => u32(i))).slots.crowded_out.is_empty()
 }

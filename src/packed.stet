@@ -11,10 +11,27 @@ const padding = 8
 
 // `block_starts` counts in words of 8 bytes. Within a block, the lowest bit comes first.
 internal type PackedList { internal readonly size: Size, block_starts: List<Size>, bytes: List<u8> }
+  claim @block_starts.size == @size.ceil_div(block_size) + 1
+  claim are_block_starts(@block_starts, @bytes.size - padding)
+
+// The blocks take up all of that many bytes, and none is too wide.
+spec fn are_block_starts(starts: [Int], byte_count: Int) -> Bool {
+  starts.size > 0
+    and starts[0] == 0
+    and starts[starts.size - 1] * 8 == byte_count
+    and (every start in starts { 0 <= start * 8 <= byte_count })
+    and (every i in 1..starts.size { 0 <= starts[i] - starts[i - 1] <= max_width })
+}
 
 internal fn PackedList.of(numbers: [u32]) -> PackedList {
+  claim never panics
+  claim result.size == numbers.size
+
   var block_starts: List<Size> = [0], bytes = List<u8>()
-  for block in numbers.chunks(block_size) {
+  for index in 0..numbers.size.ceil_div(block_size) {
+    invariant block_starts.size == index + 1 and are_block_starts(block_starts, bytes.size)
+
+    block = numbers[index * block_size..].first_items(block_size)
     var all_bits = u32(0)
     for number in block { all_bits |= number }
 
@@ -36,6 +53,7 @@ internal fn PackedList.of(numbers: [u32]) -> PackedList {
 
 internal inline fn PackedList.get(self, at: Size) -> u32 {
   require at < @size
+  claim never panics
 
   start = @block_starts[at / block_size]
   width = @block_starts[at / block_size + 1] - start
@@ -49,6 +67,9 @@ internal inline fn PackedList.prefetch_block(self, at: Int) {
 }
 
 internal inline fn PackedList.prefetch(self, at: Size) {
+  require at < @size
+  claim never panics
+
   start = @block_starts[at / block_size]
   @bytes.prefetch(start * 8 + at % block_size * (@block_starts[at / block_size + 1] - start) / 8)
 }
@@ -73,15 +94,28 @@ internal simd fn PackedList.unpack(self, start: Size, end: Size, edit out: List<
 
 // All of the lists but the last have to be whole blocks.
 internal fn PackedList.join(lists: [PackedList]) -> PackedList {
-  var block_starts: List<Size> = [0], bytes = List<u8>()
+  require every i in 0..lists.size - 1 { lists[i].size % block_size == 0 }
+
+  var block_starts: List<Size> = [0], bytes = List<u8>(), size = 0
   bytes.reserve(lists.sum(list => list.bytes.size))
-  for list in lists {
-    for start in list.block_starts[1..] { block_starts.push(bytes.size / 8 + start) }
+  for i, list in lists {
+    invariant size >= 0 and (i == lists.size or size % block_size == 0)
+    invariant block_starts.size == size.ceil_div(block_size) + 1
+    invariant are_block_starts(block_starts, bytes.size)
+
+    for block in 1..list.block_starts.size {
+      invariant block_starts.size == size / block_size + block
+      invariant are_block_starts(block_starts, bytes.size + 8 * list.block_starts[block - 1])
+
+      block_starts.push(bytes.size / 8 + list.block_starts[block])
+    }
+
+    size += list.size
     bytes.extend(list.bytes[..list.bytes.size - padding])
   }
 
   bytes.grow_by(padding, 0)
-  PackedList { size: lists.sum(list => list.size), block_starts, bytes }
+  PackedList { size, block_starts, bytes }
 }
 
 // Writes a byte with each block's width, and then the blocks.
@@ -91,9 +125,14 @@ internal fn PackedList.write(self, edit out: List<u8>) {
 }
 
 internal fn PackedList.read(edit input: Cursor, size: Size) -> PackedList? {
+  claim never panics
+  claim if result is some(list) { list.size == size }
+
   widths = input.bytes(size.ceil_div(block_size)) catch _ { return none }
   var block_starts: List<Size> = [0], word_count = 0
-  for width in widths {
+  for block, width in widths {
+    invariant block_starts.size == block + 1 and are_block_starts(block_starts, 8 * word_count)
+
     if width > max_width { return none }
     word_count += width
     block_starts.push(word_count)
