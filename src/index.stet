@@ -24,6 +24,8 @@ pub type Index { pub readonly order_count: Size, ranks: Numbering, tree: Tree, g
 pub fn Index.build(take orders: Orders, threshold: Threshold) -> Index {
   order_count = orders.size()
   Mined { items, tree, drops } = miner.mine(orders, threshold)
+  if not tree.is_well_formed(items.size, u32(order_count)) { panic("the miner's tree is sound") }
+
   links = Links.new(tree, drops)
   Index.of_parts(order_count, Numbering.of(items), tree, links)
 }

@@ -4,6 +4,8 @@
 // that's in all of the node's orders, then it's below that child. Otherwise it's either unpopular
 // with the node's items, or always comes with a rarer item that isn't one of them. For that last
 // case the node has a link, to the place in the tree where the rarer items have been filled in.
+part followers
+
 import cursor { Cursor }
 import parallel
 
@@ -22,12 +24,110 @@ fn Link.key(self) -> Int { (Int(@source) << 32) | Int(@rank) }
 const largest_linked_tree = 1 << 31
 
 const drops_per_job = 1024
+const sources_per_job = 1 << 15
 
 // The nth source's links run from `starts[n]` to the next start.
 internal type Links { is_source: RankedBits, starts: List<Size>, all: List<Link> }
 
+// What proofs know of a node's links.
+spec fn Links.links_of(self, node: Int) -> [Link] {
+  opaque
+
+  if @has_matching_parts() and 0 <= node < @is_source.bits.size { @find_links(node) } else { [] }
+}
+
+spec fn Links.target_of(self, node: Int, rank: Rank) -> Int? {
+  @links_of(node).first_where(link => link.rank == rank).map(link => Int(link.target))
+}
+
+// The node that counts a node's items and one that's commoner, unless they're unpopular.
+internal spec fn Links.next(self, tree: Tree, node: Int, rank: Rank) -> Int? {
+  opaque
+
+  parent = tree.parent_for(node, rank)
+  tree.child_of(parent, rank) else @target_of(parent, rank)
+}
+
+// What it takes to follow the links safely. It's checked after each build and each load.
+internal spec fn Links.fit(self, tree: Tree) -> Bool {
+  opaque
+
+  tree.is_sound()
+    and @has_matching_parts()
+    and @is_source.bits.size == tree.size() <= largest_linked_tree
+    and every node in 0..tree.size() { are_sound_links(tree, node, @links_of(node)) }
+}
+
+// Each link leads to a commoner item that its source has no other way to. With two ways, the item
+// would be suggested twice.
+spec fn are_sound_links(tree: Tree, source: Int, links: [Link]) -> Bool {
+  (every link in links { is_sound_link(tree, source, link) }) and every later in 0..links.size {
+    every earlier in 0..later { links[earlier].rank < links[later].rank }
+  }
+}
+
+spec fn is_sound_link(tree: Tree, source: Int, link: Link) -> Bool {
+  root < link.target < tree.size()
+    and tree.rank_of(link.target) == link.rank
+    and (source == root or link.rank < tree.rank_of(source))
+    and tree.parent_for(source, link.rank) == source
+    and tree.child_of(source, link.rank) is none
+}
+
+internal proof fn Links.fit_a_sound_tree(self, tree: Tree) {
+  require @fit(tree)
+  claim tree.is_sound() and tree.has_matching_parts() and tree.size() <= largest_linked_tree
+
+  unfold @fit(tree)
+  tree.has_a_root()
+}
+
+proof fn Links.fit_at(self, tree: Tree, node: Int) {
+  require @fit(tree), 0 <= node < tree.size()
+  claim tree.is_sound() and tree.has_matching_parts() and tree.is_sound_at(node)
+  claim @has_matching_parts() and @is_source.bits.size == tree.size() <= largest_linked_tree
+  claim are_sound_links(tree, node, @links_of(node))
+
+  unfold @fit(tree)
+  tree.sound_at(node)
+}
+
+// Each step of a walk stays in the tree, and goes to a commoner item.
+internal proof fn Links.next_is_commoner(self, tree: Tree, node: Int, rank: Rank) {
+  require @fit(tree), 0 <= node < tree.size()
+  decreases tree.size() - node
+  claim if @next(tree, node, rank) is some(next) {
+    root < next < tree.size()
+      and tree.rank_of(next) == rank
+      and (node == root or rank < tree.rank_of(node))
+      and tree.count_of(next) <= u32.max_value()
+  }
+
+  @fit_at(tree, node)
+  @next_by_cases(tree, node, rank)
+  if tree.constant_of(node) is some(constant) { @next_is_commoner(tree, constant, rank) }
+  if @next(tree, node, rank) is some(next) { tree.sound_at(next) }
+}
+
+proof fn Links.next_by_cases(self, tree: Tree, node: Int, rank: Rank) {
+  require 0 <= node < tree.size()
+  claim if tree.constant_of(node) is some(constant) and rank < tree.rank_of(constant) {
+    tree.parent_for(node, rank) > node and @next(tree, node, rank) == @next(tree, constant, rank)
+  } else {
+    tree.parent_for(node, rank) == node
+      and @next(tree, node, rank) == (tree.child_of(node, rank) else @target_of(node, rank))
+  }
+
+  unfold tree.parent_for(node, rank)
+  unfold @next(tree, node, rank)
+  if tree.constant_of(node) is some(constant) { unfold @next(tree, constant, rank) }
+}
+
 // Returns none if the tree is better off without links.
 internal fn Links.new(tree: Tree, drops: Drops) -> Links? {
+  proved require tree.is_sound()
+  claim if result is some(links) { links.fit(tree) }
+
   dropped = try drops.all
   if tree.size() > largest_linked_tree or tree.height() > longest_linked_path { return none }
 
@@ -43,10 +143,12 @@ internal fn Links.new(tree: Tree, drops: Drops) -> Links? {
 
   parallel.sort_by_int(edit all, Link.key)
   var links = Links.of_sorted(tree, all)
+  if not links.has_matching_parts() { panic("each source has its links") }
+
   targets =
     map_drops(dropped, (edit trail, drop) => links.target_for(drop, edit trail, tree, dropped))
   for edit link in links.all { link.target = targets[link.target] }
-  links
+  if links.are_well_formed(tree) { links } else { panic("the miner's links are sound") }
 }
 
 // Finds a node for each drop, on all cores.
@@ -65,6 +167,9 @@ fn map_drops(drops: [Drop], node_for: pure fn(edit Trail, Drop) -> Node) -> List
 type Trail { ranks: List<Rank> = [], nodes: List<Node> = [root] }
 
 fn Trail.walk(edit self, tree: Tree, ranks: [Rank]) -> Descent {
+  proved require tree.is_sound()
+
+  proof tree.has_a_root()
   shared = @ranks.common_prefix(ranks).size
   @ranks.truncate(shared)
   @nodes.truncate(shared + 1)
@@ -82,6 +187,8 @@ fn Trail.walk(edit self, tree: Tree, ranks: [Rank]) -> Descent {
 
 // Walks down with a drop's items. Each drop that it meets adds an item, and it tries again.
 fn Links.target_for(self, drop: Drop, edit trail: Trail, tree: Tree, dropped: [Drop]) -> Node {
+  proved require tree.is_sound() and @has_matching_parts()
+
   var ranks = drop.path + [drop.rank], implied = drop.implied
   for _ in 0..longest_linked_path {
     ranks.insert(ranks.partition_point(rank => rank > implied), implied)
@@ -99,6 +206,10 @@ fn Links.target_for(self, drop: Drop, edit trail: Trail, tree: Tree, dropped: [D
 }
 
 fn Links.of_sorted(tree: Tree, take all: List<Link>) -> Links {
+  require every link in all { link.source < tree.size() }
+  claim never panics
+  claim terminates
+
   var is_source = Bits.zeros(tree.size()), starts = List<Size>()
   for at, link in all {
     if not is_source.get(link.source) { starts.push(at) }
@@ -110,12 +221,36 @@ fn Links.of_sorted(tree: Tree, take all: List<Link>) -> Links {
 }
 
 fn Links.target(self, source: Node, rank: Rank) -> Node? {
+  require source < @is_source.bits.size
+  proved require @has_matching_parts()
+  spec all = @links_of(source)
+  claim never panics
+  claim terminates
+  claim if every later in 0..all.size {
+    every earlier in 0..later { all[earlier].rank < all[later].rank }
+  } {
+    result == @target_of(source, rank)
+  }
+
   links = @from(source)
   link = try links.get(links.partition_point(link => link.rank < rank))
   if link.rank == rank { link.target } else { none }
 }
 
-fn Links.from(self, source: Node) -> [Link] {
+inline fn Links.from(self, source: Node) -> [Link] {
+  require source < @is_source.bits.size
+  proved require @has_matching_parts()
+  claim never panics
+  claim result == @links_of(source)
+
+  proof unfold @links_of(source)
+  @find_links(source)
+}
+
+fn Links.find_links(self, source: Node) -> [Link] {
+  proved require @has_matching_parts() and source < @is_source.bits.size
+  claim never panics
+
   if not @is_source.bits.get(source) { return @all[..0] }
 
   number = @is_source.rank(source)
@@ -124,6 +259,13 @@ fn Links.from(self, source: Node) -> [Link] {
 
 // Returns the node that counts a node's items and one that's commoner, unless they're unpopular.
 internal fn Links.follow(self, tree: Tree, node: Node, rank: Rank) -> Node? {
+  proved require @fit(tree) and node < tree.size()
+  claim never panics
+  claim terminates
+  claim result == @next(tree, node, rank)
+  claim if result is some(next) { root < next < tree.size() }
+
+  proof @fit_at(tree, node)
   children = tree.children(node)
   tree.prefetch_search(children, rank)
   @follow_from(tree, node, children, rank)
@@ -137,29 +279,24 @@ internal inline fn Links.follow_from(
   children: Siblings,
   rank: Rank,
 ) -> Node? {
+  proved require @fit(tree) and node < tree.size() and children == tree.children_of(node)
+  claim never panics
+  claim terminates
+  claim result == @next(tree, node, rank)
+  claim if result is some(next) { root < next < tree.size() }
+
+  proof {
+    @fit_at(tree, node)
+    @next_is_commoner(tree, node, rank)
+    unfold @next(tree, node, rank)
+  }
+
   match tree.descend(node, children, rank) {
     :found(child) => child
-    :missing(parent) => @target(parent, rank)
-  }
-}
-
-// Calls visit with each rank that `follow` would find after a node, and what it would return.
-internal inline fn Links.each_follower(self, tree: Tree, from: Node, visit: fn(Rank, Node)) {
-  var node = from
-  loop {
-    children = tree.children(node)
-    for child in children.start..children.end { visit(tree.rank(child), child) }
-    for link in @from(node) { visit(link.rank, link.target) }
-    node = tree.constant_child(node, children) else break
-  }
-}
-
-internal fn Links.follower_count(self, tree: Tree, from: Node) -> Size {
-  var node = from, total = 0
-  loop {
-    children = tree.children(node)
-    total += children.end - children.start + @from(node).size
-    node = tree.constant_child(node, children) else return total
+    :missing(parent) => {
+      proof @fit_at(tree, parent)
+      @target(parent, rank)
+    }
   }
 }
 
@@ -170,9 +307,13 @@ internal fn Links.write(self, edit out: List<u8>) {
   PackedList.of(@all.map(link => link.target)).write(edit out)
 }
 
-// Returns none unless the links are in order, and each leads to a commoner item in the tree that
-// its source has no other way to. With two ways, the item would be suggested twice.
+// Returns none unless the links are in order, and fit the tree.
 internal fn Links.read(edit input: Cursor, tree: Tree) -> Links? {
+  proved require tree.is_sound()
+  claim never panics
+  claim terminates
+  claim if result is some(links) { links.fit(tree) }
+
   size = try Size.of(input.le64() catch _ { return none })
   sources = try PackedList.read(edit input, size)
   targets = try PackedList.read(edit input, size)
@@ -180,15 +321,89 @@ internal fn Links.read(edit input: Cursor, tree: Tree) -> Links? {
 
   var all = List<Link>()
   for at in 0..size {
+    invariant every link in all { link.source < tree.size() }
+
     (source, target) = (sources.get(at), targets.get(at))
-    if source >= tree.size() or not (root < target < tree.size()) { return none }
+    if source >= tree.size() or target >= tree.size() { return none }
 
     link = Link { source, rank: tree.rank(target), target }
-    if source != root and link.rank >= tree.rank(source) { return none }
-    if tree.descend(source, tree.children(source), link.rank) != :missing(source) { return none }
     if all.last() is some(last) and last.key() >= link.key() { return none }
     all.push(link)
   }
 
-  Links.of_sorted(tree, all)
+  links = Links.of_sorted(tree, all)
+  if links.are_well_formed(tree) { links } else { none }
+}
+
+// Whether each source has a run of `all`.
+fn Links.has_matching_parts(self) -> Bool {
+  @starts.size == @is_source.one_count + 1
+    and every i in 1..@starts.size { @starts[i - 1] <= @starts[i] <= @all.size }
+}
+
+fn Links.are_well_formed(self, tree: Tree) -> Bool {
+  proved require tree.is_sound()
+  claim never panics
+  claim terminates
+  claim if result { @fit(tree) }
+
+  if not @has_matching_parts() or @is_source.bits.size != tree.size() { return false }
+  if tree.size() > largest_linked_tree { return false }
+
+  jobs = parallel.filled_by(tree.size().ceil_div(sources_per_job), job => {
+    @has_sound_sources(tree, job * sources_per_job, min((job + 1) * sources_per_job, tree.size()))
+  })
+
+  if jobs.has(false) { return false }
+  prove every node in 0..tree.size() {
+    jobs[node / sources_per_job] and are_sound_links(tree, node, @links_of(node))
+  }
+
+  proof unfold @fit(tree)
+  true
+}
+
+simd fn Links.has_sound_sources(self, tree: Tree, first: Node, end: Node) -> Bool {
+  require end <= @is_source.bits.size
+  proved require tree.is_sound() and @has_matching_parts() and @is_source.bits.size == tree.size()
+  claim never panics
+  claim terminates
+  claim if result {
+    every node in first..end { are_sound_links(tree, node, @links_of(node)) }
+  }
+
+  for node in first..end {
+    invariant every done in first..node { are_sound_links(tree, done, @links_of(done)) }
+
+    if @is_source.bits.get(node) {
+      if not check_links(tree, node, @from(node)) { return false }
+    } else {
+      prove @links_of(node).size == 0 by { unfold @links_of(node) }
+    }
+  }
+
+  true
+}
+
+fn check_links(tree: Tree, source: Node, links: [Link]) -> Bool {
+  proved require tree.is_sound() and source < tree.size()
+  claim never panics
+  claim terminates
+  claim if result { are_sound_links(tree, source, links) }
+
+  proof tree.has_a_root()
+  children = tree.children(source)
+  for at, link in links {
+    invariant are_sound_links(tree, source, links[..at])
+
+    if at > 0 and links[at - 1].rank >= link.rank { return false }
+    if not (root < link.target < tree.size()) or tree.rank(link.target) != link.rank {
+      return false
+    }
+
+    if source != root and link.rank >= tree.rank(source) { return false }
+    if tree.descend(source, children, link.rank) != :missing(source) { return false }
+  }
+
+  true
 }

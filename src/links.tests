@@ -24,6 +24,19 @@ test "a walk finds every popular combination" (drawn: List<Basket>, threshold: S
   }
 }
 
+test "a node's followers are what a walk finds" (drawn: List<Basket>, threshold: SmallThreshold) {
+  (items, tree, found) = linked(drawn.map(basket => plain.items_in(basket)), threshold)
+  links = found else panic("a small tree has links")
+  for node in 0..tree.size() {
+    var listed = List.filled(links.follower_count(tree, node), Follower {})
+    links.list_followers(tree, node, 0, edit listed)
+    for rank in 0..items.size {
+      nodes = listed.filter(each => each.rank == rank).map(each => Int(each.node))
+      expect nodes.size <= 1 and nodes.first() == links.follow(tree, node, u32(rank))
+    }
+  }
+}
+
 // Items 4 and 5 are always together, so only the rarer of them begins a branch.
 fn sample() -> (Tree, Links) {
   (_, tree, links) = linked([[1, 2, 3], [1, 2], [1], [4, 5]], 1)

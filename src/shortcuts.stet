@@ -5,7 +5,7 @@
 // and their additions listed. A larger cart walks on down the tree from its rarest pair.
 import ./additions { Addition, AdditionLists, addition, best_sellers, suggestion_for }
 import ./best { Best }
-import ./links { Links }
+import ./links { Follower, Links }
 import ./numbering { Item, Numbering }
 import ./ranking { Rank, ranks_of }
 import ./shortlist { Suggestion }
@@ -150,10 +150,14 @@ simd fn Shortcuts.best_additions(
   for i, rank in cart[2..] { nodes.push(try @links.follow(tree, nodes[i], rank)) }
 
   var best = Best.new(limit)
-  @links.each_follower(tree, nodes[nodes.size - 1], (rank, node) => {
-    count = u32(tree.count(node))
-    if addition(0, count) <= best.cutoff { best.offer(addition(ranks.items[rank], count)) }
-  })
+  last = nodes[nodes.size - 1]
+  var followers = List.filled(@links.follower_count(tree, last), Follower {})
+  @links.list_followers(tree, last, 0, edit followers)
+  for each in followers {
+    if addition(0, each.count) <= best.cutoff {
+      best.offer(addition(ranks.items[each.rank], each.count))
+    }
+  }
 
   // Any other addition is also one to each of the cart's pairs, and has no higher a count than it
   // has there. So only the top of one pair's list has to be tried.

@@ -1,6 +1,6 @@
 // Lists the popular sets of one, two and three items, by following the tree and its links.
 import ./jobs { each_job }
-import ./links { Links }
+import ./links { Follower, Links }
 import ./ranking { Rank }
 import ./tree { Tree, root }
 
@@ -37,7 +37,7 @@ internal fn SmallSets.of(tree: Tree, links: Links, item_count: Size) -> SmallSet
   if tree.size() > most_sets { return none }
 
   var singles = List.filled(item_count, SmallSet {})
-  links.each_follower(tree, root, (rank, node) => { singles[rank] = small_set(tree, rank, node) })
+  each_follower(links, tree, root, (rank, node) => { singles[rank] = small_set(tree, rank, node) })
   if singles.any(single => single.node == root) { return none }
 
   pair_starts = try follower_starts(tree, links, singles, budget)
@@ -46,7 +46,7 @@ internal fn SmallSets.of(tree: Tree, links: Links, item_count: Size) -> SmallSet
     var size = 0
     for single in singles[first..end] {
       start = size
-      links.each_follower(tree, single.node, (rank, node) => {
+      each_follower(links, tree, single.node, (rank, node) => {
         part[size] = small_set(tree, rank, node)
         size += 1
       })
@@ -63,7 +63,7 @@ internal fn SmallSets.of(tree: Tree, links: Links, item_count: Size) -> SmallSet
   _ = each_job(edit triples, starts_by_pair, (first, end, edit part) => {
     var size = 0
     for pair in first..end {
-      links.each_follower(tree, pairs[pair].node, (rank, node) => {
+      each_follower(links, tree, pairs[pair].node, (rank, node) => {
         part[size] = Triple { pair: u32(pair), rank, count: u32(tree.count(node)) }
         size += 1
       })
@@ -92,4 +92,10 @@ fn follower_starts(tree: Tree, links: Links, sets: [SmallSet], budget: Int) -> L
 
   for i in 1..starts.size { starts[i] += starts[i - 1] }
   if starts[sets.size] <= budget { starts } else { none }
+}
+
+inline fn each_follower(links: Links, tree: Tree, from: Size, visit: fn(Rank, Size)) {
+  var list = List.filled(links.follower_count(tree, from), Follower {})
+  links.list_followers(tree, from, 0, edit list)
+  for each in list { visit(each.rank, each.node) }
 }

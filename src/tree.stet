@@ -4,6 +4,8 @@
 // takes two bits for each node. One says whether it has children, and the other whether it's the
 // first of a family of siblings. The nth parent's children are the nth family. This is the sparse
 // form of LOUDS, the level-order unary degree sequence.
+part tree_building, tree_soundness
+
 import cursor { Cursor }
 import parallel
 
@@ -30,127 +32,115 @@ internal type Tree {
   excess_counts: PackedList,
 }
 
-// The nodes have to be depth first, as the miner returns them.
-internal fn Tree.new(mined: [MinedNode], threshold: Threshold) -> Tree {
-  size = mined.size + 1
-  var is_parent = Bits.zeros(size), starts_family = Bits.zeros(size)
-  var ranks = List.filled(size, u32(0)), excess_counts = List.filled(size, u32(0))
+// What proofs know of a node. The functions that read the tree claim to return these.
+internal spec fn Tree.rank_of(self, node: Int) -> Rank {
+  opaque
 
-  // Depth-first order has each level's nodes in the right order already, so they're just dealt out.
-  var next_in_level = level_starts(mined), previous = root, previous_depth = -1
-  for each in mined {
-    node = next_in_level[each.depth]
-    next_in_level[each.depth] += 1
-    ranks[node] = each.rank
-    excess_counts[node] = u32(each.count - threshold)
-    if each.depth > previous_depth {
-      is_parent.set(previous)
-      starts_family.set(node)
-    }
+  if 0 <= node < @size() { @ranks.get(node) } else { 0 }
+}
 
-    (previous, previous_depth) = (node, Int(each.depth))
-  }
+internal spec fn Tree.count_of(self, node: Int) -> Int {
+  opaque
 
-  Tree {
-    threshold,
-    is_parent: RankedBits.new(is_parent),
-    starts_family: SampledBits.new(starts_family),
-    ranks: PackedList.of(ranks),
-    excess_counts: PackedList.of(excess_counts),
+  claim result >= @threshold
+
+  @threshold + if 0 <= node < @excess_counts.size { @excess_counts.get(node) } else { 0 }
+}
+
+internal spec fn Tree.children_of(self, node: Int) -> Siblings {
+  opaque
+
+  if @has_matching_parts() and 0 <= node < @size() {
+    @find_children(node)
+  } else {
+    Siblings { start: 0, end: 0 }
   }
 }
 
-// Returns the first node at each depth.
-fn level_starts(mined: [MinedNode]) -> List<Node> {
-  var sizes = List<Size>()
-  for each in mined {
-    if each.depth == sizes.size { sizes.push(0) }
-    sizes[each.depth] += 1
+// The child that has a rank.
+internal spec fn Tree.child_of(self, node: Int, rank: Rank) -> Int? {
+  opaque
+
+  claim if result is some(child) { @is_child(node, child) and @rank_of(child) == rank }
+  claim if result is none {
+    every child in @children_of(node).start..@children_of(node).end { @rank_of(child) != rank }
   }
 
-  var starts = List<Node>(), next = root + 1
-  for size in sizes {
-    starts.push(next)
-    next += size
+  for child in @children_of(node).start..@children_of(node).end {
+    invariant every other in @children_of(node).start..child { @rank_of(other) != rank }
+
+    if @rank_of(child) == rank { return child }
   }
 
-  starts
+  none
 }
 
-// Some of the nodes of one level of one of the trees that are being joined.
-data Run { tree: Size, start: Node, end: Node }
-
-// Joins trees into one that has all of their branches, in the same sequence.
-internal fn Tree.join(trees: [Tree], threshold: Threshold) -> Tree {
-  var levels = List<List<Run>>()
-  for i, tree in trees {
-    ends = tree.level_ends()
-    levels.grow_to(ends.size - 1, [])
-    for depth in 1..ends.size {
-      levels[depth - 1].push(Run { tree: i, start: ends[depth - 1], end: ends[depth] })
-    }
-  }
-
-  runs = levels.flatten()
-  var is_parent = Bits.zeros(1), starts_family = Bits.zeros(1)
-  for i, run in runs {
-    is_parent.extend(trees[run.tree].is_parent.bits, run.start, run.end)
-
-    // All of the first level is one family.
-    if run.start == root + 1 and i > 0 {
-      starts_family.extend(Bits.zeros(run.end - run.start), 0, run.end - run.start)
-    } else {
-      starts_family.extend(trees[run.tree].starts_family.bits, run.start, run.end)
-    }
-  }
-
-  if not runs.is_empty() { is_parent.set(root) }
-  Tree {
-    threshold,
-    is_parent: RankedBits.new(is_parent),
-    starts_family: SampledBits.new(starts_family),
-    ranks: joined(
-      runs,
-      (run, edit out) => trees[run.tree].ranks.unpack(run.start, run.end, edit out),
-    ),
-    excess_counts: joined(runs, (run, edit out) => {
-      trees[run.tree].excess_counts.unpack(run.start, run.end, edit out)
-    }),
-  }
+internal spec fn Tree.is_child(self, node: Int, child: Int) -> Bool {
+  @children_of(node).start <= child < @children_of(node).end
 }
 
-// Packs a zero for the root and then the numbers of each run, on all cores.
-fn joined(runs: [Run], unpack: pure fn(Run, edit List<u32>)) -> PackedList {
-  starts = starts_of(runs.size, i => runs[i].end - runs[i].start).map(start => start + 1)
-  size = starts[runs.size]
-  PackedList.join(parallel.filled_by(size.ceil_div(nodes_per_job), job => {
-    (first, end) = (job * nodes_per_job, min((job + 1) * nodes_per_job, size))
-    var numbers = List.filled(Int(first == root), u32(0))
-    for i in max(starts.partition_point(start => start <= first) - 1, 0)..runs.size {
-      if starts[i] >= end { break }
-      (skipped, wanted) = (max(first - starts[i], 0), min(end, starts[i + 1]) - starts[i])
-      unpack(
-        Run { ..runs[i], start: runs[i].start + skipped, end: runs[i].start + wanted },
-        edit numbers,
-      )
-    }
-
-    PackedList.of(numbers)
-  }))
+// The child that's in all of a node's orders. Only the last one can be.
+internal spec fn Tree.constant_of(self, node: Int) -> Int? {
+  last = @children_of(node).end - 1
+  is_constant = root < node < last and @is_child(node, last) and @count_of(last) == @count_of(node)
+  if is_constant { last } else { none }
 }
 
 internal fn Tree.size(self) -> Size { @ranks.size }
 
 // The last item on the path to a node.
-internal inline fn Tree.rank(self, node: Node) -> Rank { @ranks.get(node) }
+internal inline fn Tree.rank(self, node: Node) -> Rank {
+  require node < @size()
+  claim never panics
+  claim result == @rank_of(node)
+
+  proof unfold @rank_of(node)
+  @ranks.get(node)
+}
 
 // How many orders have all the items on the path to a node.
-internal inline fn Tree.count(self, node: Node) -> Int { @threshold + @excess_counts.get(node) }
+internal inline fn Tree.count(self, node: Node) -> Int {
+  require node < @size()
+  proved require @is_sound() and node != root
+  claim never panics
+  claim result == @count_of(node) and result <= u32.max_value()
+
+  proof {
+    @sound_at(node)
+    unfold @count_of(node)
+  }
+
+  @threshold + @excess_counts.get(node)
+}
+
+inline fn Tree.excess(self, node: Node) -> u32 {
+  require node < @excess_counts.size
+  claim never panics
+  claim @threshold + result == @count_of(node)
+
+  proof unfold @count_of(node)
+  @excess_counts.get(node)
+}
 
 // A run of nodes. A family has its rarest item first.
 internal data Siblings { start: Node, end: Node }
 
 internal inline fn Tree.children(self, node: Node) -> Siblings {
+  require node < @size()
+  proved require @has_matching_parts()
+  claim never panics
+  claim terminates
+  claim result == @children_of(node)
+
+  proof unfold @children_of(node)
+  @find_children(node)
+}
+
+inline fn Tree.find_children(self, node: Node) -> Siblings {
+  proved require @has_matching_parts() and node < @size()
+  claim never panics
+  claim terminates
+
   if @has_children(node) { @family(@parents_before(node)) } else { Siblings { start: 0, end: 0 } }
 }
 
@@ -192,9 +182,21 @@ internal inline fn Tree.each_in_branch(self, top: Node, visit: fn(Node)) {
 
 // Returns the first of the siblings whose item isn't rarer than `rank`, or else their end.
 internal inline fn Tree.seek(self, siblings: Siblings, rank: Rank) -> Node {
+  proved require siblings.start <= siblings.end <= @size()
+  proved require @has_falling_ranks(siblings.start, siblings.end)
+  claim never panics
+  claim terminates
+  claim siblings.start <= result <= siblings.end
+  claim every node in siblings.start..siblings.end { (node < result) == (@rank_of(node) > rank) }
+
   // No more than `rank` siblings can be commoner.
+  proof @ranks_have_room(siblings.start, siblings.end)
   var low = max(siblings.start, siblings.end - 1 - rank), size = siblings.end - low
   while size > 1 {
+    invariant siblings.start <= low and size >= 0 and low + size <= siblings.end
+    invariant every node in siblings.start..low { @rank_of(node) > rank }
+    invariant every node in low + size..siblings.end { @rank_of(node) <= rank }
+
     half = size / 2
     low += half * Int(@rank(low + half - 1) > rank)
     size -= half
@@ -203,11 +205,31 @@ internal inline fn Tree.seek(self, siblings: Siblings, rank: Rank) -> Node {
   if size == 1 { low + Int(@rank(low) > rank) } else { low }
 }
 
+proof fn Tree.ranks_have_room(self, start: Int, end: Int) {
+  require @has_falling_ranks(start, end)
+  decreases end - start
+  claim every node in start..end { @rank_of(node) >= end - 1 - node }
+
+  if start < end {
+    @ranks_have_room(start + 1, end)
+    prove start + 1 == end or @rank_of(start + 1) < @rank_of(start)
+  }
+}
+
 // Returns the node whose path is just these ranks, rarest first. A popular set has one, unless it
 // always comes with some other item that's rarer than its commonest.
 internal fn Tree.node_for(self, path: [Rank]) -> Node? {
+  proved require @is_sound()
+  claim never panics
+  claim terminates
+  claim if result is some(found) { found < @size() and (found != root or path.is_empty()) }
+
+  proof @has_a_root()
   var node = root
-  for rank in path {
+  for depth, rank in path {
+    invariant depth <= node < @size()
+
+    proof @sound_at(node)
     children = @children(node)
     node = @seek(children, rank)
     if node == children.end or @rank(node) != rank { return none }
@@ -219,11 +241,42 @@ internal fn Tree.node_for(self, path: [Rank]) -> Node? {
 // `missing` has the node that would have been the item's parent.
 internal type Descent = found(Node) | missing(Node)
 
-// Looks for the item that comes next after a node. If the node's last child is in all of its
-// orders, then any commoner item is below that child.
+// The node whose family an item belongs in, if it comes next after `node`. If that node's last
+// child is in all of its orders, then any commoner item is below that child.
+internal spec fn Tree.parent_for(self, node: Int, rank: Rank) -> Int {
+  opaque
+
+  decreases max(@size() - node, 0)
+  claim result >= node
+
+  constant = @constant_of(node) else return node
+  if node < @size() and rank < @rank_of(constant) { @parent_for(constant, rank) } else { node }
+}
+
+// Looks for the item that comes next after a node.
 internal inline fn Tree.descend(self, from: Node, its_children: Siblings, rank: Rank) -> Descent {
+  require from < @size()
+  proved require @is_sound() and its_children == @children_of(from)
+  claim never panics
+  claim terminates
+  claim match result {
+    :found(child) => child < @size() and @child_of(@parent_for(from, rank), rank) == Int(child)
+    :missing(parent) => {
+      parent < @size() and parent == @parent_for(from, rank) and @child_of(parent, rank) is none
+    }
+  }
+
   var node = from, children = its_children
   loop {
+    invariant 0 <= node < @size() and children == @children_of(node)
+    invariant @parent_for(node, rank) == @parent_for(from, rank)
+    decreases @size() - node
+
+    proof {
+      @sound_at(node)
+      unfold @parent_for(node, rank)
+    }
+
     place = @seek(children, rank)
     if place < children.end {
       return if @rank(place) == rank { :found(place) } else { :missing(node) }
@@ -234,12 +287,17 @@ internal inline fn Tree.descend(self, from: Node, its_children: Siblings, rank: 
   }
 }
 
-// Returns the child that's in all of a node's orders. Only the last one can be.
 internal fn Tree.constant_child(self, node: Node, children: Siblings) -> Node? {
+  proved require @is_sound() and node < @size() and children == @children_of(node)
+  claim never panics
+  claim if result is some(child) { @constant_of(node) == Int(child) and child < @size() }
+  claim if result is none { @constant_of(node) is none }
+
+  proof @sound_at(node)
   if node == root or children.start == children.end { return none }
 
   last = children.end - 1
-  if @excess_counts.get(last) == @excess_counts.get(node) { last } else { none }
+  if @excess(last) == @excess(node) { last } else { none }
 }
 
 // Returns where each level ends, starting with the root's.
@@ -289,6 +347,10 @@ internal fn Tree.write(self, edit out: List<u8>) {
 
 // Returns none unless the bytes hold a tree that's safe to search, for that many items and orders.
 internal fn Tree.read(edit input: Cursor, item_count: Size, order_count: u32) -> Tree? {
+  claim never panics
+  claim terminates
+  claim if result is some(tree) { tree.is_sound() and tree.has_ranks_under(item_count) }
+
   threshold = try Threshold.of(try Int.of(input.le64() catch _ { return none }))
   size = try Size.of(input.le64() catch _ { return none })
   tree = Tree {
@@ -300,59 +362,4 @@ internal fn Tree.read(edit input: Cursor, item_count: Size, order_count: u32) ->
   }
 
   if tree.is_well_formed(item_count, order_count) { tree } else { none }
-}
-
-// Whether each node but the root has a parent that comes before it, ranks fall along every path and
-// in every family, and no count is above its parent's.
-fn Tree.is_well_formed(self, item_count: Size, order_count: u32) -> Bool {
-  starts = @starts_family
-  if @size() == 0 or starts.bits.next_one(root) != root + 1 { return false }
-  if starts.one_count != @parent_count() { return false }
-
-  jobs = parallel.filled_by(@size().ceil_div(nodes_per_job), job => {
-    end = min((job + 1) * nodes_per_job, @size())
-    @has_sound_families(job * nodes_per_job, end, item_count, order_count)
-  })
-
-  not jobs.has(false)
-}
-
-// Checks the children of the nodes `first..end`, given that each parent has a family.
-simd fn Tree.has_sound_families(
-  self,
-  first: Node,
-  end: Node,
-  item_count: Size,
-  order_count: u32,
-) -> Bool {
-  // What each family has to be under, by its place among these families.
-  var ranks = List<u32>(), excesses = List<u32>(), limits = List<(Int, Int, Node)>()
-  @ranks.unpack(first, end, edit ranks)
-  @excess_counts.unpack(first, end, edit excesses)
-  @is_parent.bits.each_one(first, end, parent => {
-    limits.push((ranks[parent - first], excesses[parent - first], parent))
-  })
-
-  if limits.is_empty() { return true }
-  if limits[0].2 == root { limits[0] = (item_count, order_count - @threshold, root) }
-
-  first_family = @parents_before(first)
-  start = @family(first_family).start
-  ranks.clear()
-  excesses.clear()
-  children_end = @family(first_family + limits.size - 1).end
-  @ranks.unpack(start, children_end, edit ranks)
-  @excess_counts.unpack(start, children_end, edit excesses)
-
-  var family = -1, rank_before = 0, is_sound = true
-  for i, rank in ranks {
-    is_first = @starts_family.bits.get(start + i)
-    family += Int(is_first)
-    (rank_above, excess_above, parent) = limits[family]
-    rank_before = if is_first { rank_above } else { rank_before }
-    is_sound &= (rank < rank_before) & (excesses[i] <= excess_above) & (parent < start + i)
-    rank_before = rank
-  }
-
-  is_sound
 }

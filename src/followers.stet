@@ -1,0 +1,225 @@
+// Lists all that a walk can go on to from a node.
+part of links
+
+// An item that's popular with a set of rarer ones, which is at `leader` in some list. `node` is
+// where a walk with all of those items ends.
+internal data Follower { leader: u32 = 0, rank: Rank = 0, count: u32 = 0, node: u32 = 0 }
+
+// The list has each step that `next` can take from a node, once, and nothing else.
+internal spec fn Links.are_followers(self, tree: Tree, from: Int, list: [Follower]) -> Bool {
+  (every each in list { @is_follower(tree, from, each) })
+    and (every rank: Rank {
+      @next(tree, from, rank) is none or any each in list { each.rank == rank }
+    })
+    and every later in 0..list.size {
+      every earlier in 0..later { list[earlier].rank != list[later].rank }
+    }
+}
+
+internal spec fn Links.is_follower(self, tree: Tree, from: Int, follower: Follower) -> Bool {
+  @next(tree, from, follower.rank) == Int(follower.node)
+    and follower.count == tree.count_of(follower.node)
+    and root < follower.node < tree.size()
+}
+
+// A node's children and its links' targets, and then those of the child that's in all its orders.
+internal spec fn Links.followers_of(self, tree: Tree, node: Int) -> [Int] {
+  opaque
+
+  decreases max(tree.size() - node, 0)
+
+  own = @own_followers(tree, node)
+  constant = tree.constant_of(node) else return own
+  if node < tree.size() { own + @followers_of(tree, constant) } else { own }
+}
+
+spec fn Links.own_followers(self, tree: Tree, node: Int) -> [Int] {
+  children = tree.children_of(node)
+  range_list(children.start, children.end) + @links_of(node).map(link => Int(link.target))
+}
+
+internal fn Links.follower_count(self, tree: Tree, from: Node) -> Size {
+  proved require @fit(tree) and from < tree.size()
+  claim never panics
+  claim terminates
+  claim result == @followers_of(tree, from).size <= 1 << 32
+
+  proof @followers_are_few(tree, from)
+  var node = from, total = 0
+  loop {
+    invariant 0 <= node < tree.size() and total >= 0
+    invariant total + @followers_of(tree, node).size == @followers_of(tree, from).size
+    decreases tree.size() - node
+
+    proof {
+      @fit_at(tree, node)
+      unfold @followers_of(tree, node)
+    }
+
+    children = tree.children(node)
+    total += children.end - children.start + @from(node).size
+    node = tree.constant_child(node, children) else return total
+  }
+}
+
+// Fills in a list of the size that `follower_count` gives.
+internal inline fn Links.list_followers(
+  self,
+  tree: Tree,
+  from: Node,
+  leader: u32,
+  edit list: [Follower],
+) {
+  proved require @fit(tree) and from < tree.size() and list.size == @followers_of(tree, from).size
+  claim never panics
+  claim terminates
+  claim @are_followers(tree, from, list) and every each in list { each.leader == leader }
+
+  spec all = @followers_of(tree, from)
+  proof @followers_are_steps(tree, from)
+  var node = from, size = 0
+  loop {
+    invariant 0 <= node < tree.size() and 0 <= size <= all.size
+    invariant all[size..] == @followers_of(tree, node)
+    invariant every i in 0..size { stands_for(list[i], tree, leader, all[i]) }
+    decreases tree.size() - node
+
+    proof {
+      @fit_at(tree, node)
+      unfold @followers_of(tree, node)
+    }
+
+    children = tree.children(node)
+    links = @from(node)
+    spec start = size
+    spec own = @own_followers(tree, node)
+    prove start + own.size <= all.size and every i in 0..own.size { all[start + i] == own[i] }
+    for child in children.start..children.end {
+      invariant size == start + child - children.start
+      invariant every i in 0..size { stands_for(list[i], tree, leader, all[i]) }
+
+      prove all[size] == own[child - children.start] == child
+      list[size] = follower_at(tree, child, leader, tree.rank(child))
+      size += 1
+    }
+
+    for at, link in links {
+      invariant size == start + children.end - children.start + at
+      invariant every i in 0..size { stands_for(list[i], tree, leader, all[i]) }
+
+      prove all[size] == own[children.end - children.start + at] == link.target
+      list[size] = follower_at(tree, link.target, leader, link.rank)
+      size += 1
+    }
+
+    node = tree.constant_child(node, children) else break
+  }
+
+  prove size == all.size
+  prove every rank: Rank {
+    @next(tree, from, rank) is none or any each in list { each.rank == rank }
+  } by {
+    @step_is_a_follower(tree, from, rank)
+    if all.find_where(each => tree.rank_of(each) == rank) is some(i) { prove list[i].rank == rank }
+  }
+}
+
+spec fn stands_for(follower: Follower, tree: Tree, leader: u32, node: Int) -> Bool {
+  follower.leader == leader
+    and follower.node == node
+    and follower.rank == tree.rank_of(node)
+    and follower.count == tree.count_of(node)
+}
+
+inline fn follower_at(tree: Tree, node: Node, leader: u32, rank: Rank) -> Follower {
+  proved require tree.is_sound() and root < node < tree.size() <= largest_linked_tree
+
+  Follower { leader, rank, count: u32(tree.count(node)), node: u32(node) }
+}
+
+spec fn Links.are_steps(self, tree: Tree, from: Int, nodes: [Int]) -> Bool {
+  (every each in nodes {
+    root < each < tree.size() and @next(tree, from, tree.rank_of(each)) == each
+  })
+    and every later in 0..nodes.size {
+      every earlier in 0..later { tree.rank_of(nodes[earlier]) != tree.rank_of(nodes[later]) }
+    }
+}
+
+proof fn Links.own_followers_are_steps(self, tree: Tree, node: Int) {
+  require @fit(tree), 0 <= node < tree.size()
+
+  spec own = @own_followers(tree, node)
+  claim @are_steps(tree, node, own)
+  claim if tree.constant_of(node) is some(constant) {
+    every each in own { tree.rank_of(each) >= tree.rank_of(constant) }
+  }
+
+  @fit_at(tree, node)
+  children = tree.children_of(node)
+  links = @links_of(node)
+  prove every child in children.start..children.end {
+    @next(tree, node, tree.rank_of(child)) == child
+  } by {
+    @next_by_cases(tree, node, tree.rank_of(child))
+  }
+
+  prove every link in links {
+    @next(tree, node, link.rank) == Int(link.target)
+      and if tree.constant_of(node) is some(constant) { link.rank >= tree.rank_of(constant) }
+  } by {
+    @next_by_cases(tree, node, link.rank)
+  }
+
+  size = children.end - children.start
+  prove every i in 0..size { own[i] == children.start + i }
+  prove every i in size..own.size { own[i] == links[i - size].target }
+}
+
+proof fn Links.followers_are_steps(self, tree: Tree, node: Int) {
+  require @fit(tree), 0 <= node < tree.size()
+  decreases tree.size() - node
+  claim @are_steps(tree, node, @followers_of(tree, node))
+
+  @fit_at(tree, node)
+  @own_followers_are_steps(tree, node)
+  unfold @followers_of(tree, node)
+  if tree.constant_of(node) is some(constant) {
+    @followers_are_steps(tree, constant)
+    prove every each in @followers_of(tree, constant) {
+      tree.rank_of(each) < tree.rank_of(constant) and @next(tree, node, tree.rank_of(each)) == each
+    } by {
+      @next_is_commoner(tree, constant, tree.rank_of(each))
+      @next_by_cases(tree, node, tree.rank_of(each))
+    }
+  }
+}
+
+proof fn Links.step_is_a_follower(self, tree: Tree, node: Int, rank: Rank) {
+  require @fit(tree), 0 <= node < tree.size()
+  decreases tree.size() - node
+  claim if @next(tree, node, rank) is some(next) {
+    @followers_of(tree, node).has(next) and tree.rank_of(next) == rank
+  }
+
+  @fit_at(tree, node)
+  @next_is_commoner(tree, node, rank)
+  @next_by_cases(tree, node, rank)
+  unfold @followers_of(tree, node)
+  children = tree.children_of(node)
+  own = @own_followers(tree, node)
+  if tree.child_of(node, rank) is some(child) { prove own[child - children.start] == child }
+  if @links_of(node).find_where(link => link.rank == rank) is some(at) {
+    prove own[children.end - children.start + at] == @links_of(node)[at].target
+  }
+
+  if tree.constant_of(node) is some(constant) { @step_is_a_follower(tree, constant, rank) }
+}
+
+proof fn Links.followers_are_few(self, tree: Tree, node: Int) {
+  require @fit(tree), 0 <= node < tree.size()
+  claim @followers_of(tree, node).size <= 1 << 32
+
+  @followers_are_steps(tree, node)
+  pigeonhole_in_range(@followers_of(tree, node), each => Int(tree.rank_of(each)), 0, 1 << 32)
+}
