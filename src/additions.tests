@@ -1,4 +1,5 @@
 import ./mining { linked }
+import ./partners { Partners }
 import ./plain { Basket, SmallThreshold }
 
 fn unpacked(list: [Addition]) -> List<(Item, Int)> {
@@ -13,25 +14,26 @@ test "each list is the plain one" (drawn: List<Basket>, threshold: SmallThreshol
   baskets = drawn.map(basket => plain.items_in(basket))
   (items, tree, links) = linked(baskets, threshold)
   sets = SmallSets.of(tree, links else panic("it's small"), items.size) else panic("it's small")
-  singles = AdditionLists.for_singles(sets, items)
-  pairs = AdditionLists.for_pairs(sets, items) else panic("a mined tree has every pair")
+  singles = AdditionLists.for_singles(sets, threshold, items)
+  pairs = AdditionLists.for_pairs(sets, threshold, items) else panic("a mined tree has every pair")
 
   expect unpacked(best_sellers(sets, items)) == plain.additions(baskets, [], threshold)
   for rank, item in items {
     expect unpacked(singles.of(rank)) == plain.additions(baskets, [item], threshold)
-    for pair in sets.pair_starts[rank]..sets.pair_starts[rank + 1] {
-      cart = [item, items[sets.pairs[pair].rank]]
-      expect unpacked(pairs.of(pair)) == plain.additions(baskets, cart, threshold)
-    }
+  }
+
+  for place, pair in sets.pairs {
+    cart = [items[pair.leader], items[pair.rank]]
+    expect unpacked(pairs.of(place)) == plain.additions(baskets, cart, threshold)
   }
 }
 
 test "a triple that lacks a pair is noticed" {
   (items, tree, links) = linked([[1, 2, 3]], 1)
   var sets = SmallSets.of(tree, links else panic("it's small"), 3) else panic("it's small")
-  expect AdditionLists.for_pairs(sets, items) is not none
+  expect AdditionLists.for_pairs(sets, 1, items) is not none
 
   // The first pair is the middle item's, and the second is the rarest one's with the commonest.
-  sets.pairs[each(0, 1)].rank = 1
-  expect AdditionLists.for_pairs(sets, items) is none
+  sets.partners = each(Partners.new([0, 0, 0, 2], [0, 1]), Partners.new([0, 0, 1, 2], [0, 1]))
+  expect AdditionLists.for_pairs(sets, 1, items) is none
 }

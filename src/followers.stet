@@ -7,6 +7,8 @@ internal data Follower { leader: u32 = 0, rank: Rank = 0, count: u32 = 0, node: 
 
 // The list has each step that `next` can take from a node, once, and nothing else.
 internal spec fn Links.are_followers(self, tree: Tree, from: Int, list: [Follower]) -> Bool {
+  opaque
+
   (every each in list { @is_follower(tree, from, each) })
     and (every rank: Rank {
       @next(tree, from, rank) is none or any each in list { each.rank == rank }

@@ -1,19 +1,13 @@
 // Divides work among the cores. The jobs depend only on the data, and never on the machine.
-import parallel
 
-const list_jobs = 64
-const least_list_job = 10_000
-
-// Calls fill with ranges of the groups in `starts`, and their part of the list, on all cores.
-internal fn each_job<T: Plain, R: Owned>(
-  edit list: [T],
-  starts: [Int],
-  fill: pure fn(Int, Int, edit [T]) -> R,
-) -> List<R> {
-  bounds = divide(starts, 0, starts.size - 1, list_jobs, least_list_job)
-  parallel.map_parts(edit list, bounds.map(bound => starts[bound]), (job, edit part) => {
-    fill(bounds[job], bounds[job + 1], edit part)
-  })
+// Each group of a list of that size runs from its start to the next, and the last start is the end.
+internal spec fn are_starts(starts: [Int], size: Int) -> Bool {
+  starts.size > 0
+    and starts[0] == 0
+    and starts[starts.size - 1] == size
+    and every later in 0..starts.size {
+      every earlier in 0..=later { 0 <= starts[earlier] <= starts[later] <= size }
+    }
 }
 
 // Returns the bounds of up to about `most` jobs of equal weight, each a range of `first..end`.

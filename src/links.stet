@@ -82,7 +82,7 @@ internal proof fn Links.fit_a_sound_tree(self, tree: Tree) {
   tree.has_a_root()
 }
 
-proof fn Links.fit_at(self, tree: Tree, node: Int) {
+internal proof fn Links.fit_at(self, tree: Tree, node: Int) {
   require @fit(tree), 0 <= node < tree.size()
   claim tree.is_sound() and tree.has_matching_parts() and tree.is_sound_at(node)
   claim @has_matching_parts() and @is_source.bits.size == tree.size() <= largest_linked_tree

@@ -7,6 +7,7 @@ import ./additions { Addition, AdditionLists, addition, best_sellers, suggestion
 import ./best { Best }
 import ./links { Follower, Links }
 import ./numbering { Item, Numbering }
+import ./partners { Partners }
 import ./ranking { Rank, ranks_of }
 import ./shortlist { Suggestion }
 import ./small_sets { SmallSets }
@@ -18,8 +19,7 @@ import ./tree { Node, Siblings, Tree }
 internal type Shortcuts {
   internal readonly links: Links,
   summaries: List<Summary>,
-  partner_starts: List<u32>,
-  partners: List<Rank>,
+  partners: Partners,
   best_sellers: List<Addition>,
   singles: AdditionLists,
   pairs: AdditionLists,
@@ -35,24 +35,13 @@ inline fn bits_for(rank: Rank) -> Summary {
 // Returns none if the lists would be too large.
 internal fn Shortcuts.new(tree: Tree, take links: Links, items: [Item]) -> Shortcuts? {
   sets = try SmallSets.of(tree, links, items.size)
-  summaries = List.filled_by(items.size, rank => {
-    var summary = bits_for(u32(rank))
-    for pair in sets.pairs[sets.pair_starts[rank]..sets.pair_starts[rank + 1]] {
-      summary |= bits_for(pair.rank)
-    }
+  var summaries = List.filled_by(items.size, rank => bits_for(u32(rank)))
+  for pair in sets.pairs { summaries[pair.leader] |= bits_for(pair.rank) }
 
-    summary
-  })
-
-  Shortcuts {
-    links,
-    summaries,
-    partner_starts: sets.pair_starts.map(start => u32(start)),
-    partners: sets.pairs.map(pair => pair.rank),
-    best_sellers: best_sellers(sets, items),
-    singles: AdditionLists.for_singles(sets, items),
-    pairs: try AdditionLists.for_pairs(sets, items),
-  }
+  best = best_sellers(sets, items)
+  singles = AdditionLists.for_singles(sets, tree.threshold, items)
+  pairs = try AdditionLists.for_pairs(sets, tree.threshold, items)
+  Shortcuts { links, summaries, partners: take sets.partners, best_sellers: best, singles, pairs }
 }
 
 // What one look at each of a cart's items says about it.
@@ -74,16 +63,7 @@ inline fn Shortcuts.glance(self, ranks: Numbering, items: [Item]) -> Glance {
 }
 
 fn Shortcuts.pair_of(self, rarer: Rank, commoner: Rank) -> Size? {
-  start = @partner_starts[rarer]
-
-  // No more than `commoner` partners come before this one. It's often just that many, for a best
-  // seller, or else it's among the last.
-  partners = @partners[start..@partner_starts[rarer + 1]].first_items(Int(commoner) + 1)
-  @pairs.sets.prefetch(start + partners.size - 1)
-  if partners.last() == commoner { return start + partners.size - 1 }
-
-  place = partners.partition_point(partner => partner < commoner)
-  if partners.get(place) == commoner { start + place } else { none }
+  @partners.find(rarer, commoner, place => @pairs.sets.prefetch(place))
 }
 
 // Counts a cart that isn't empty, unless it's unpopular.
@@ -171,7 +151,7 @@ simd fn Shortcuts.best_additions(
     for other in cart { place += Int(other > rank) }
     if place == cart.size or cart[place] == rank { continue }
 
-    if place == 0 { @partner_starts.prefetch(rank) }
+    if place == 0 { @partners.starts.prefetch(rank) }
     walks[size] = Walk { item, rank, place }
     size += 1
     if size == walks_at_once {
@@ -214,10 +194,7 @@ simd fn Shortcuts.finish_walks(
   edit best: Best,
 ) {
   for walk in walks {
-    if walk.place == 0 {
-      @partners.prefetch(@partner_starts[walk.rank])
-      @partners.prefetch(@partner_starts[walk.rank + 1] - 1)
-    }
+    if walk.place == 0 { @partners.prefetch(walk.rank) }
   }
 
   var size = 0

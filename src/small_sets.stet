@@ -1,6 +1,8 @@
 // Lists the popular sets of one, two and three items, by following the tree and its links.
-import ./jobs { each_job }
+import ./levels { Level }
 import ./links { Follower, Links }
+import ./partners { Partners, are_partners }
+import ./paths { count_for, end_of, short_ends }
 import ./ranking { Rank }
 import ./tree { Tree, root }
 
@@ -10,92 +12,210 @@ const sets_per_node = 2
 const spare_sets = 4096
 
 // The lists of additions have up to three entries for each set, at 32-bit positions.
-const most_sets = 1 << 30
+internal const most_sets = 1 << 30
 
-const sets_per_chunk = 10_000
-
-// A set whose commonest item is `rank`, and whose commonest stored superset is at `node`.
-internal data SmallSet { rank: Rank = 0, count: u32 = 0, node: u32 = 0 }
-
-// `pair` is the place of the set's two rarest items among the pairs.
-internal data Triple { pair: u32 = 0, rank: Rank = 0, count: u32 = 0 }
-
-// `singles` is by rank. Pairs and triples are grouped by their rarest item, and the starts are by
-// its rank. An item's pairs are in rising ranks.
+// Each set has its commonest item's rank. `singles` is by rank, a pair's leader is its rarer item's
+// rank, and a triple's leader is the place of its two rarest items among the pairs.
 internal data SmallSets {
-  threshold: Int,
-  singles: List<SmallSet>,
-  pairs: List<SmallSet>,
-  pair_starts: List<Int>,
-  triples: List<Triple>,
-  triple_starts: List<Int>,
+  singles: List<Follower>,
+  pairs: List<Follower>,
+  partners: Partners,
+  triples: List<Follower>,
+}
+
+// These are all of the tree's sets of up to three items, once each, with the counts that it gives.
+internal spec fn SmallSets.are_from(self, tree: Tree, links: Links) -> Bool {
+  opaque
+
+  @have_sizes()
+    and (every rank in 0..@singles.size { @is_single(tree, links, rank) })
+    and (every pair in 0..@pairs.size { @is_pair(tree, links, pair) })
+    and (every triple in 0..@triples.size { @is_triple(tree, links, triple) })
+    and (every a: Rank, b: Rank { @has_pair(tree, links, a, b) })
+    and (every a: Rank, b: Rank, c: Rank { @has_triple(tree, links, a, b, c) })
+    and @has_distinct_triples()
+}
+
+internal spec fn SmallSets.have_sizes(self) -> Bool {
+  @singles.size <= most_sets
+    and @pairs.size + @triples.size <= most_sets
+    and @partners.starts.size == @singles.size + 1
+    and @partners.ranks.size == @pairs.size
+}
+
+internal spec fn stands_for(set: Follower, tree: Tree, links: Links, path: [Rank]) -> Bool {
+  end_of(tree, links, path) == Int(set.node)
+    and root < set.node < tree.size()
+    and set.count == tree.count_of(set.node)
+}
+
+internal spec fn SmallSets.is_single(self, tree: Tree, links: Links, rank: Int) -> Bool {
+  0 <= rank < @singles.size
+    and @singles[rank].rank == rank
+    and stands_for(@singles[rank], tree, links, [@singles[rank].rank])
+}
+
+internal spec fn SmallSets.is_pair(self, tree: Tree, links: Links, place: Int) -> Bool {
+  pair = @pairs.get(place) else return false
+  pair.rank < pair.leader < @singles.size
+    and @partners.place_of(pair.leader, pair.rank) == place
+    and stands_for(pair, tree, links, [pair.leader, pair.rank])
+}
+
+internal spec fn SmallSets.is_triple(self, tree: Tree, links: Links, place: Int) -> Bool {
+  triple = @triples.get(place) else return false
+  pair = @pairs.get(triple.leader) else return false
+  triple.rank < pair.rank and stands_for(triple, tree, links, [pair.leader, pair.rank, triple.rank])
+}
+
+internal spec fn SmallSets.has_pair(self, tree: Tree, links: Links, a: Rank, b: Rank) -> Bool {
+  place = @partners.place_of(a, b) else return end_of(tree, links, [a, b]) is none
+  @pairs.get(place) is some(pair) and pair.leader == a and pair.rank == b
+}
+
+internal spec fn SmallSets.has_triple(
+  self,
+  tree: Tree,
+  links: Links,
+  a: Rank,
+  b: Rank,
+  c: Rank,
+) -> Bool {
+  end_of(tree, links, [a, b, c]) is none or any triple in @triples {
+    @partners.place_of(a, b) == Int(triple.leader) and triple.rank == c
+  }
+}
+
+internal spec fn SmallSets.has_distinct_triples(self) -> Bool {
+  every later in 0..@triples.size {
+    every earlier in 0..later {
+      @triples[earlier].leader != @triples[later].leader
+        or @triples[earlier].rank != @triples[later].rank
+    }
+  }
 }
 
 // Returns none if there are too many, or if a forged tree lacks an item.
 internal fn SmallSets.of(tree: Tree, links: Links, item_count: Size) -> SmallSets? {
-  budget = min(sets_per_node * tree.size() + spare_sets, most_sets)
+  proved require links.fit(tree) and tree.has_ranks_under(item_count)
+  claim never panics
+  claim terminates
+  claim if result is some(sets) {
+    sets.are_from(tree, links) and sets.singles.size == item_count
+  }
+
   if tree.size() > most_sets { return none }
+  budget = min(sets_per_node * tree.size() + spare_sets, most_sets)
 
-  var singles = List.filled(item_count, SmallSet {})
-  each_follower(links, tree, root, (rank, node) => { singles[rank] = small_set(tree, rank, node) })
-  if singles.any(single => single.node == root) { return none }
+  proof links.fit_at(tree, root)
+  singles = try Level.after(tree, links, [Follower { node: u32(root) }], budget)
+  if singles.sets.size != item_count { return none }
+  if not every rank, single in singles.sets { single.rank == rank } { return none }
 
-  pair_starts = try follower_starts(tree, links, singles, budget)
-  var pairs = List.filled(pair_starts[item_count], SmallSet {})
-  _ = each_job(edit pairs, pair_starts, (first, end, edit part) => {
-    var size = 0
-    for single in singles[first..end] {
-      start = size
-      each_follower(links, tree, single.node, (rank, node) => {
-        part[size] = small_set(tree, rank, node)
-        size += 1
-      })
+  pairs = try Level.after(tree, links, singles.sets, budget)
+  triples = try Level.after(tree, links, pairs.sets, budget - pairs.sets.size)
+  partners = partners_in(pairs)
+  spec levels = (singles, pairs, triples)
+  sets = SmallSets {
+    singles: singles.into_sets(),
+    pairs: pairs.into_sets(),
+    partners,
+    triples: triples.into_sets(),
+  }
 
-      part[start..size].reverse()
-      if not part[start..size].is_sorted_by(pair => pair.rank) {
-        part[start..size].sort_by(pair => pair.rank)
+  proof levels_are_the_sets(sets, tree, links, levels.0, levels.1, levels.2)
+  sets
+}
+
+fn partners_in(pairs: Level) -> Partners {
+  proved require pairs.sets.size <= most_sets
+  claim never panics
+  claim terminates
+  claim are_partners_in(result, pairs)
+
+  starts = pairs.starts.map(start => u32(start))
+  ranks = pairs.sets.map(pair => pair.rank)
+  proof {
+    pairs.is_grouped()
+    unfold are_partners(starts, ranks)
+  }
+
+  partners = Partners.new(starts, ranks)
+  prove every place, pair in pairs.sets { partners.is_pair(place, pair.leader, pair.rank) }
+  partners
+}
+
+spec fn are_partners_in(partners: Partners, pairs: Level) -> Bool {
+  partners.starts.size == pairs.starts.size
+    and partners.ranks.size == pairs.sets.size
+    and (every place, pair in pairs.sets { partners.place_of(pair.leader, pair.rank) == place })
+    and every a: Rank, b: Rank {
+      if partners.place_of(a, b) is some(place) {
+        pairs.sets.get(place) is some(pair) and pair.leader == a and pair.rank == b
       }
     }
-  })
+}
 
-  starts_by_pair = try follower_starts(tree, links, pairs, budget - pairs.size)
-  var triples = List.filled(starts_by_pair[pairs.size], Triple {})
-  _ = each_job(edit triples, starts_by_pair, (first, end, edit part) => {
-    var size = 0
-    for pair in first..end {
-      each_follower(links, tree, pairs[pair].node, (rank, node) => {
-        part[size] = Triple { pair: u32(pair), rank, count: u32(tree.count(node)) }
-        size += 1
-      })
+proof fn levels_are_the_sets(
+  sets: SmallSets,
+  tree: Tree,
+  links: Links,
+  singles: Level,
+  pairs: Level,
+  triples: Level,
+) {
+  require links.fit(tree), tree.has_ranks_under(sets.singles.size), sets.have_sizes()
+  require sets.singles == singles.sets, sets.pairs == pairs.sets, sets.triples == triples.sets
+  require singles.follows(tree, links, [Follower { node: u32(root) }])
+  require pairs.follows(tree, links, singles.sets), triples.follows(tree, links, pairs.sets)
+  require every rank, single in singles.sets { single.rank == rank }
+  require are_partners_in(sets.partners, pairs)
+  claim sets.are_from(tree, links)
+
+  links.fit_at(tree, root)
+  prove every rank in 0..sets.singles.size { sets.is_single(tree, links, rank) } by {
+    singles.set_at(tree, links, [Follower { node: u32(root) }], rank)
+    short_ends(tree, links, sets.singles[rank].rank, 0, 0)
+  }
+
+  prove every place in 0..sets.pairs.size { sets.is_pair(tree, links, place) } by {
+    pairs.set_at(tree, links, singles.sets, place)
+    pair = sets.pairs[place]
+    prove sets.is_single(tree, links, pair.leader)
+    links.next_is_commoner(tree, root, pair.leader)
+    links.next_is_commoner(tree, sets.singles[pair.leader].node, pair.rank)
+    short_ends(tree, links, pair.leader, pair.rank, 0)
+  }
+
+  prove every place in 0..sets.triples.size { sets.is_triple(tree, links, place) } by {
+    triples.set_at(tree, links, pairs.sets, place)
+    triple = sets.triples[place]
+    pair = sets.pairs[triple.leader]
+    prove sets.is_pair(tree, links, triple.leader)
+    pairs.set_at(tree, links, singles.sets, triple.leader)
+    links.next_is_commoner(tree, sets.singles[pair.leader].node, pair.rank)
+    links.next_is_commoner(tree, pair.node, triple.rank)
+    short_ends(tree, links, pair.leader, pair.rank, triple.rank)
+  }
+
+  prove every a: Rank, b: Rank { sets.has_pair(tree, links, a, b) } by {
+    short_ends(tree, links, a, b, 0)
+    links.next_is_commoner(tree, root, a)
+    if a < sets.singles.size {
+      prove sets.is_single(tree, links, a)
+      pairs.has_step(tree, links, singles.sets, a, b)
     }
-  })
+  }
 
-  triple_starts = pair_starts.map(pair => starts_by_pair[pair])
-  SmallSets { threshold: tree.threshold, singles, pairs, pair_starts, triples, triple_starts }
-}
-
-inline fn small_set(tree: Tree, rank: Rank, node: Size) -> SmallSet {
-  SmallSet { rank, count: u32(tree.count(node)), node: u32(node) }
-}
-
-// Returns where each set's followers would start in one list, unless that's longer than `budget`.
-fn follower_starts(tree: Tree, links: Links, sets: [SmallSet], budget: Int) -> List<Int>? {
-  var starts = List.filled(sets.size + 1, 0)
-  starts[1..].parallel_chunks(sets_per_chunk, (first, edit sizes) => {
-    var total = 0
-    for i, set in sets[first..first + sizes.size] {
-      sizes[i] = links.follower_count(tree, set.node)
-      total += sizes[i]
-      if total > budget { break }
+  prove every a: Rank, b: Rank, c: Rank { sets.has_triple(tree, links, a, b, c) } by {
+    short_ends(tree, links, a, b, c)
+    prove sets.has_pair(tree, links, a, b)
+    if sets.partners.place_of(a, b) is some(place) {
+      prove sets.is_pair(tree, links, place)
+      triples.has_step(tree, links, pairs.sets, place, c)
     }
-  })
+  }
 
-  for i in 1..starts.size { starts[i] += starts[i - 1] }
-  if starts[sets.size] <= budget { starts } else { none }
-}
-
-inline fn each_follower(links: Links, tree: Tree, from: Size, visit: fn(Rank, Size)) {
-  var list = List.filled(links.follower_count(tree, from), Follower {})
-  links.list_followers(tree, from, 0, edit list)
-  for each in list { visit(each.rank, each.node) }
+  prove sets.has_distinct_triples() by { triples.is_grouped() }
+  unfold sets.are_from(tree, links)
 }

@@ -5,14 +5,16 @@ fn listed(baskets: [List<u32>], threshold: Int) -> List<(List<u32>, Int)>? {
   (items, tree, links) = linked(baskets, threshold)
   sets = try SmallSets.of(tree, try links, items.size)
   var found = List<(List<u32>, Int)>()
-  for rank, item in items {
-    found.push(([item], sets.singles[rank].count))
-    pairs = sets.pairs[sets.pair_starts[rank]..sets.pair_starts[rank + 1]]
-    expect pairs.is_sorted_by(pair => pair.rank)
-    for pair in pairs { found.push(([item, items[pair.rank]], pair.count)) }
-    for triple in sets.triples[sets.triple_starts[rank]..sets.triple_starts[rank + 1]] {
-      found.push(([item, items[sets.pairs[triple.pair].rank], items[triple.rank]], triple.count))
-    }
+  for rank, item in items { found.push(([item], sets.singles[rank].count)) }
+
+  expect sets.pairs.is_sorted_by(pair => (pair.leader, pair.rank))
+  for pair in sets.pairs {
+    found.push(([items[pair.leader], items[pair.rank]], pair.count))
+  }
+
+  for triple in sets.triples {
+    pair = sets.pairs[triple.leader]
+    found.push(([items[pair.leader], items[pair.rank], items[triple.rank]], triple.count))
   }
 
   found.map(((set, count)) => (set.sorted(), count)).sorted()
