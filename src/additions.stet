@@ -1,22 +1,19 @@
 // Lists what can be added to the empty cart, to each item and to each popular pair, best first.
+part addition_entries
+
 import parallel
 import sorted/numbers
 
-import ./links { Follower }
-import ./numbering { Item }
-import ./ranking { Rank }
-import ./shortlist { Suggestion }
-import ./small_sets { SmallSets }
-
-// The high half is the count with its bits flipped, and the low half is the item. So the best
-// addition is the least number.
-internal type Addition = u64
-
-internal fn addition(item: Item, count: u32) -> Addition { (u64(~count) << 32) | u64(item) }
-
-internal fn suggestion_for(packed: Addition) -> Suggestion {
-  Suggestion { item: u32.wrap(packed), count: ~u32(packed >> 32) }
+import ./addition {
+  Addition, addition, are_additions, count_in, count_with_item, is_addition, is_rising, item_in,
 }
+import ./dealing { Hands, deal, is_hand }
+import ./links { Follower, Links }
+import ./numbering { Item, Numbering }
+import ./paths { count_for, count_with, end_of, short_counts, short_ends }
+import ./ranking { Rank }
+import ./small_sets { SmallSets }
+import ./tree { Tree, root }
 
 // A set is in `excess` more orders than the threshold. Its additions run from its `start` to the
 // next one's.
@@ -24,97 +21,294 @@ internal data Listed { excess: u32, node: u32, start: u32 }
 
 // `sets` ends with a spare one, for its `start`.
 internal type AdditionLists { internal readonly sets: List<Listed>, all: List<Addition> }
-  tested claim every set in 0..@sets.size - 1 {
+  claim every set in 0..@sets.size - 1 {
     @all.slice(@sets[set].start, @sets[set + 1].start)?.is_sorted() == true
   }
 
 internal inline fn AdditionLists.of(self, set: Size) -> [Addition] {
+  proved require set < @sets.size - 1
+  claim never panics
+  claim result == @list_of(set)
+
   @all[@sets[set].start..@sets[set + 1].start]
 }
 
-// Deals out the additions, each to the list of the set that `owners` has for it, and sorts them.
-inline fn AdditionLists.new(
-  sets: [Follower],
-  threshold: Int,
-  owners: [u32],
-  addition_at: fn(Size) -> Addition,
-) -> AdditionLists {
-  var next = List.filled(sets.size, u32(0))
-  for owner in owners { next[owner] += 1 }
+internal spec fn AdditionLists.list_of(self, set: Int) -> [Addition] {
+  if not (0 <= set < @sets.size - 1) { return [] }
+  @all.slice(@sets[set].start, @sets[set + 1].start) else []
+}
 
-  var starts: List<Int> = [0]
-  starts.reserve(sets.size)
-  for set in 0..sets.size {
-    starts.push(starts[set] + next[set])
-    next[set] = u32(starts[set])
+// The set at a place has the node, the count and the additions that the tree gives for a cart.
+internal spec fn AdditionLists.describe(
+  self,
+  set: Int,
+  tree: Tree,
+  links: Links,
+  ranks: Numbering,
+  cart: [Rank],
+) -> Bool {
+  0 <= set < @sets.size - 1
+    and end_of(tree, links, cart) == Int(@sets[set].node)
+    and root < @sets[set].node < tree.size()
+    and tree.threshold + @sets[set].excess == tree.count_of(@sets[set].node) <= u32.max_value()
+    and are_additions(@list_of(set), tree, links, ranks, cart)
+}
+
+// Returns none if a forged tree has a triple without one of its pairs.
+internal fn AdditionLists.new(
+  carts: Carts,
+  sets: SmallSets,
+  tree: Tree,
+  links: Links,
+  ranks: Numbering,
+) -> AdditionLists? {
+  proved require sets.are_from(tree, links) and sets.singles.size == ranks.items.size
+  claim never panics
+  claim terminates
+  claim if result is some(lists) {
+    lists.sets.size == carts.among(sets).size + 1 and every set in 0..carts.among(sets).size {
+      lists.describe(set, tree, links, ranks, carts.path_at(sets, set))
+    }
   }
 
-  var all = List.filled(owners.size, u64(0))
-  for i, owner in owners {
-    all[next[owner]] = addition_at(i)
-    next[owner] += 1
-  }
+  proof sets.sizes(tree, links)
+  owners = try owners_of_entries(carts, sets, tree, links)
+  own = carts.among(sets)
+  var hands = deal(owners, own.size)
+  starts = take hands.starts
+  var all = take hands.all
+  spec dealt = all
+  parallel.parts(edit all, starts, (set, edit list) => {
+    invariant all.size == owners.size
+    invariant every done in 0..set {
+      are_additions(
+        all[starts[done]..starts[done + 1]],
+        tree,
+        links,
+        ranks,
+        carts.path_at(sets, done),
+      )
+    }
 
-  parallel.parts(edit all, starts, (_, edit list) => {
-    if list.size > 1 { numbers.sort_u64s(edit list) }
+    invariant every later in set..own.size {
+      is_hand(all[starts[later]..starts[later + 1]], owners, later)
+    }
+
+    prove list == dealt[starts[set]..starts[set + 1]]
+    look_up_and_sort(edit list, set, owners, carts, sets, tree, links, ranks)
   })
+
+  prove every set in 0..own.size {
+    small_sets.stands_for(own[set], tree, links, carts.path_at(sets, set))
+  } by {
+    carts.stands_at(sets, tree, links, set)
+  }
 
   listed = List.filled_by(starts.size, i => {
-    set = sets.get(i) else return Listed { excess: 0, node: 0, start: u32(starts[i]) }
-    Listed { excess: u32(set.count - threshold), node: set.node, start: u32(starts[i]) }
+    if i == own.size { return Listed { excess: 0, node: 0, start: u32(starts[i]) } }
+    Listed { excess: u32(own[i].count - tree.threshold), node: own[i].node, start: u32(starts[i]) }
   })
+
+  prove every set in 0..own.size { all[starts[set]..starts[set + 1]].is_sorted() } by {
+    unfold are_additions(
+      all[starts[set]..starts[set + 1]],
+      tree,
+      links,
+      ranks,
+      carts.path_at(sets, set),
+    )
+  }
 
   AdditionLists { sets: listed, all }
 }
 
-internal fn best_sellers(sets: SmallSets, items: [Item]) -> List<Addition> {
-  List.filled_by(items.size, rank => addition(items[rank], sets.singles[rank].count)).sorted()
-}
+// Returns the place of each entry's cart, unless one is missing.
+fn owners_of_entries(carts: Carts, sets: SmallSets, tree: Tree, links: Links) -> List<u32>? {
+  proved require sets.are_from(tree, links)
+  claim never panics
+  claim terminates
+  claim if result is some(owners) { are_owners(owners, carts, sets) }
 
-// A pair is an addition to each of its two items.
-internal fn AdditionLists.for_singles(
-  sets: SmallSets,
-  threshold: Int,
-  items: [Item],
-) -> AdditionLists {
-  owners = List.filled_by(2 * sets.pairs.size, i => {
-    pair = sets.pairs[i / 2]
-    if i % 2 == 0 { pair.leader } else { pair.rank }
+  proof sets.sizes(tree, links)
+  missing = u32(carts.among(sets).size)
+  owners = parallel.filled_by(carts.entry_count(sets), i => {
+    proof entry_is_in_range(carts, sets, tree, links, i)
+    u32(carts.owner(sets, i) else missing)
   })
 
-  AdditionLists.new(sets.singles, threshold, owners, i => {
-    pair = sets.pairs[i / 2]
-    addition(items[if i % 2 == 0 { pair.rank } else { pair.leader }], pair.count)
-  })
+  if owners.any(owner => owner >= missing) { none } else { owners }
 }
 
-inline fn split(sets: SmallSets, i: Size) -> (Rank, Rank, Rank) {
-  triple = sets.triples[i / 3]
-  pair = sets.pairs[triple.leader]
-  match i % 3 {
-    0 => (pair.leader, pair.rank, triple.rank)
-    1 => (pair.leader, triple.rank, pair.rank)
-    else => (pair.rank, triple.rank, pair.leader)
+spec fn are_owners(owners: [u32], carts: Carts, sets: SmallSets) -> Bool {
+  owners.size == carts.entry_count_of(sets) and every i, owner in owners {
+    owner < carts.among(sets).size and carts.owner_of(sets, i) == Int(owner)
   }
 }
 
-// A triple is an addition to each of its three pairs. Returns none if a forged tree lacks one.
-internal fn AdditionLists.for_pairs(
+// Turns a cart's entries into its additions.
+inline fn look_up_and_sort(
+  edit list: [u64],
+  set: Int,
+  owners: [u32],
+  carts: Carts,
   sets: SmallSets,
-  threshold: Int,
-  items: [Item],
-) -> AdditionLists? {
-  owners = parallel.filled_by(3 * sets.triples.size, i => {
-    if i % 3 == 0 { return sets.triples[i / 3].leader }
-    (a, b, _) = split(sets, i)
-    u32(sets.partners.find(a, b, _ => {}) else sets.pairs.size)
-  })
+  tree: Tree,
+  links: Links,
+  ranks: Numbering,
+) {
+  spec cart = carts.path_at(sets, set)
+  proved require sets.are_from(tree, links) and sets.singles.size == ranks.items.size
+  proved require are_owners(owners, carts, sets) and is_hand(list, owners, set)
+  proved require 0 <= set < carts.among(sets).size
+  claim never panics
+  claim terminates
+  claim are_additions(list, tree, links, ranks, cart)
 
-  if owners.has(u32(sets.pairs.size)) { return none }
-  AdditionLists.new(
-    sets.pairs,
-    threshold,
-    owners,
-    i => addition(items[split(sets, i).2], sets.triples[i / 3].count),
-  )
+  spec entries = list
+  proof unfold is_hand(entries, owners, set)
+  for at in 0..list.size {
+    invariant list.size == entries.size
+    invariant every done in 0..at { is_entry(list[done], carts, sets, ranks, Int(entries[done])) }
+    invariant every later in at..list.size { list[later] == entries[later] }
+
+    proof entry_is_in_range(carts, sets, tree, links, Int(entries[at]))
+    (rank, count) = carts.added(sets, Int(list[at]))
+    list[at] = addition(ranks.items[rank], count)
+  }
+
+  spec unsorted = list
+  proof entries_are_the_additions(unsorted, entries, set, owners, carts, sets, tree, links, ranks)
+  if list.size > 1 { numbers.sort_u64s(edit list) }
+  proof sorted_additions(list, unsorted, tree, links, ranks, cart)
+}
+
+spec fn is_entry(
+  packed: Addition,
+  carts: Carts,
+  sets: SmallSets,
+  ranks: Numbering,
+  i: Int,
+) -> Bool {
+  ranks.number_of(item_in(packed)) == carts.rank_of(sets, i)
+    and count_in(packed) == carts.count_of(sets, i)
+}
+
+spec fn are_unsorted_additions(
+  list: [Addition],
+  tree: Tree,
+  links: Links,
+  ranks: Numbering,
+  cart: [Rank],
+) -> Bool {
+  opaque
+
+  (every later in 0..list.size {
+    every earlier in 0..later { list[earlier] != list[later] }
+  })
+    and (every packed in list { is_addition(packed, tree, links, ranks, cart) })
+    and every item: Item {
+      count_with_item(tree, links, ranks, cart, item) == 0
+        or any packed in list { item_in(packed) == item }
+    }
+}
+
+proof fn entries_are_the_additions(
+  list: [Addition],
+  entries: [u64],
+  set: Int,
+  owners: [u32],
+  carts: Carts,
+  sets: SmallSets,
+  tree: Tree,
+  links: Links,
+  ranks: Numbering,
+) {
+  spec cart = carts.path_at(sets, set)
+
+  require sets.are_from(tree, links), 0 <= set < carts.among(sets).size
+  require are_owners(owners, carts, sets), is_hand(entries, owners, set)
+  require list.size == entries.size,
+    every at, packed in list { is_entry(packed, carts, sets, ranks, Int(entries[at])) }
+
+  claim are_unsorted_additions(list, tree, links, ranks, cart)
+
+  unfold is_hand(entries, owners, set)
+  prove every at in 0..list.size { is_addition(list[at], tree, links, ranks, cart) } by {
+    entry_is_an_addition(carts, sets, tree, links, Int(entries[at]), set)
+  }
+
+  prove every later in 0..list.size {
+    every earlier in 0..later { list[earlier] != list[later] }
+  } by {
+    entries_differ(carts, sets, tree, links, Int(entries[earlier]), Int(entries[later]), set)
+  }
+
+  prove every item: Item {
+    count_with_item(tree, links, ranks, cart, item) == 0
+      or any packed in list { item_in(packed) == item }
+  } by {
+    if ranks.number_of(item) is some(rank) {
+      i = entry_for(carts, sets, set, rank)
+      addition_has_an_entry(carts, sets, tree, links, set, rank)
+      prove owners[i] == set
+      if entries.find_where(entry => entry == i) is some(at) { prove item_in(list[at]) == item }
+    }
+  }
+
+  unfold are_unsorted_additions(list, tree, links, ranks, cart)
+}
+
+proof fn sorted_additions(
+  list: [Addition],
+  unsorted: [Addition],
+  tree: Tree,
+  links: Links,
+  ranks: Numbering,
+  cart: [Rank],
+) {
+  require are_unsorted_additions(unsorted, tree, links, ranks, cart)
+  require is_permutation(list, unsorted), every i in 1..list.size { list[i - 1] <= list[i] }
+  claim are_additions(list, tree, links, ranks, cart)
+
+  unfold are_unsorted_additions(unsorted, tree, links, ranks, cart)
+  permutation_distinct(list, unsorted, packed => packed)
+  prove is_rising(list)
+  prove every packed in list { unsorted.has(packed) }
+  prove every packed in unsorted { list.has(packed) }
+  unfold are_additions(list, tree, links, ranks, cart)
+}
+
+internal fn best_sellers(
+  sets: SmallSets,
+  tree: Tree,
+  links: Links,
+  ranks: Numbering,
+) -> List<Addition> {
+  proved require links.fit(tree) and tree.has_ranks_under(ranks.items.size)
+  proved require sets.are_from(tree, links) and sets.singles.size == ranks.items.size
+  claim never panics
+  claim terminates
+  claim are_additions(result, tree, links, ranks, [])
+
+  var list =
+    List.filled_by(ranks.items.size, rank => addition(ranks.items[rank], sets.singles[rank].count))
+  proof {
+    sets.sizes(tree, links)
+    ranks.has_no_repeats()
+  }
+
+  prove every rank in 0..list.size { is_addition(list[rank], tree, links, ranks, []) } by {
+    sets.single_at(tree, links, rank)
+    short_counts(tree, links, 0, 0, u32(rank))
+  }
+
+  prove every item: Item {
+    if ranks.number_of(item) is some(rank) { item_in(list[rank]) == item }
+  }
+
+  spec unsorted = list
+  proof unfold are_unsorted_additions(unsorted, tree, links, ranks, [])
+  numbers.sort_u64s(edit list)
+  proof sorted_additions(list, unsorted, tree, links, ranks, [])
+  list
 }

@@ -1,6 +1,8 @@
+import ./addition { suggestion_for }
 import ./mining { linked }
 import ./partners { Partners }
 import ./plain { Basket, SmallThreshold }
+import ./shortlist { Suggestion }
 
 fn unpacked(list: [Addition]) -> List<(Item, Int)> {
   list.map(suggestion_for).map(each => (each.item, each.count))
@@ -10,14 +12,21 @@ test "an addition keeps its item and count" (item: Item, count: u32) {
   expect suggestion_for(addition(item, count)) == Suggestion { item, count }
 }
 
+fn small_sets_of(baskets: [List<u32>], threshold: Int) -> (SmallSets, Tree, Links, Numbering) {
+  (items, tree, found) = linked(baskets, threshold)
+  links = found else panic("it's small")
+  sets = SmallSets.of(tree, links, items.size) else panic("it's small")
+  (sets, tree, links, Numbering.of(items))
+}
+
 test "each list is the plain one" (drawn: List<Basket>, threshold: SmallThreshold) {
   baskets = drawn.map(basket => plain.items_in(basket))
-  (items, tree, links) = linked(baskets, threshold)
-  sets = SmallSets.of(tree, links else panic("it's small"), items.size) else panic("it's small")
-  singles = AdditionLists.for_singles(sets, threshold, items)
-  pairs = AdditionLists.for_pairs(sets, threshold, items) else panic("a mined tree has every pair")
+  (sets, tree, links, ranks) = small_sets_of(baskets, threshold)
+  items = ranks.items
+  singles = AdditionLists.new(:singles, sets, tree, links, ranks) else panic("it has every item")
+  pairs = AdditionLists.new(:pairs, sets, tree, links, ranks) else panic("it has every pair")
 
-  expect unpacked(best_sellers(sets, items)) == plain.additions(baskets, [], threshold)
+  expect unpacked(best_sellers(sets, tree, links, ranks)) == plain.additions(baskets, [], threshold)
   for rank, item in items {
     expect unpacked(singles.of(rank)) == plain.additions(baskets, [item], threshold)
   }
@@ -29,11 +38,10 @@ test "each list is the plain one" (drawn: List<Basket>, threshold: SmallThreshol
 }
 
 test "a triple that lacks a pair is noticed" {
-  (items, tree, links) = linked([[1, 2, 3]], 1)
-  var sets = SmallSets.of(tree, links else panic("it's small"), 3) else panic("it's small")
-  expect AdditionLists.for_pairs(sets, 1, items) is not none
+  (whole, tree, links, ranks) = small_sets_of([[1, 2, 3]], 1)
+  expect AdditionLists.new(:pairs, whole, tree, links, ranks) is not none
 
-  // The first pair is the middle item's, and the second is the rarest one's with the commonest.
-  sets.partners = each(Partners.new([0, 0, 0, 2], [0, 1]), Partners.new([0, 0, 1, 2], [0, 1]))
-  expect AdditionLists.for_pairs(sets, 1, items) is none
+  // One lacks the middle item's pair, and the other the rarest one's with the commonest.
+  partners = each(Partners.new([0, 0, 0, 2], [0, 1]), Partners.new([0, 0, 1, 2], [0, 1]))
+  expect AdditionLists.new(:pairs, SmallSets { ..whole, partners }, tree, links, ranks) is none
 }

@@ -1,5 +1,5 @@
 // Keeps the best few additions to a cart, where each item is offered just once.
-import ./additions { Addition }
+import ./addition { Addition }
 
 // Up to this many of the best are kept in order as they come. For a higher limit, all are kept.
 const most_in_order = 32

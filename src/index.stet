@@ -50,7 +50,7 @@ fn Index.of_parts(
   take tree: Tree,
   take links: Links?,
 ) -> Index {
-  if take links is some(known) and Shortcuts.new(tree, known, ranks.items) is some(shortcuts) {
+  if take links is some(known) and Shortcuts.new(tree, known, ranks) is some(shortcuts) {
     return Index { order_count, ranks, tree, guide: :shortcuts(shortcuts) }
   }
 

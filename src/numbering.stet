@@ -70,7 +70,24 @@ inline fn Slots.slot_for(self, item: Item) -> Size {
   Int((u64(item) ^ scrambled) & ((u64(1) << @bits) - 1))
 }
 
+internal spec fn Numbering.number_of(self, item: Item) -> u32? {
+  opaque
+
+  claim if result is some(number) { number < @items.size and @items[number] == item }
+  claim every number, each in @items { each != item or (result is some(found) and found == number) }
+
+  @find(item)
+}
+
 internal inline fn Numbering.get(self, item: Item) -> u32? {
+  claim never panics
+  claim result == @number_of(item)
+
+  proof unfold @number_of(item)
+  @find(item)
+}
+
+inline fn Numbering.find(self, item: Item) -> u32? {
   claim never panics
   claim if result is some(number) { number < @items.size and @items[number] == item }
   claim every number, each in @items { each != item or (result is some(found) and found == number) }

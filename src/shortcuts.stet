@@ -3,7 +3,8 @@
 // A cart's items can only be together in its rarest item's branch, or where that branch's links
 // lead. Most carts are turned away by a summary of what's there. One or two items have their count
 // and their additions listed. A larger cart walks on down the tree from its rarest pair.
-import ./additions { Addition, AdditionLists, addition, best_sellers, suggestion_for }
+import ./addition { Addition, addition, suggestion_for }
+import ./additions { AdditionLists, best_sellers }
 import ./best { Best }
 import ./links { Follower, Links }
 import ./numbering { Item, Numbering }
@@ -33,14 +34,15 @@ inline fn bits_for(rank: Rank) -> Summary {
 }
 
 // Returns none if the lists would be too large.
-internal fn Shortcuts.new(tree: Tree, take links: Links, items: [Item]) -> Shortcuts? {
+internal fn Shortcuts.new(tree: Tree, take links: Links, ranks: Numbering) -> Shortcuts? {
+  items = ranks.items
   sets = try SmallSets.of(tree, links, items.size)
   var summaries = List.filled_by(items.size, rank => bits_for(u32(rank)))
   for pair in sets.pairs { summaries[pair.leader] |= bits_for(pair.rank) }
 
-  best = best_sellers(sets, items)
-  singles = AdditionLists.for_singles(sets, tree.threshold, items)
-  pairs = try AdditionLists.for_pairs(sets, tree.threshold, items)
+  best = best_sellers(sets, tree, links, ranks)
+  singles = try AdditionLists.new(:singles, sets, tree, links, ranks)
+  pairs = try AdditionLists.new(:pairs, sets, tree, links, ranks)
   Shortcuts { links, summaries, partners: take sets.partners, best_sellers: best, singles, pairs }
 }
 

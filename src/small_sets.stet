@@ -95,6 +95,77 @@ internal spec fn SmallSets.has_distinct_triples(self) -> Bool {
   }
 }
 
+internal spec fn SmallSets.place_of_triple(self, a: Rank, b: Rank, c: Rank) -> Int? {
+  opaque
+
+  @triples.find_where(triple => @partners.place_of(a, b) == Int(triple.leader) and triple.rank == c)
+}
+
+internal proof fn SmallSets.sizes(self, tree: Tree, links: Links) {
+  require @are_from(tree, links)
+  claim @have_sizes()
+
+  unfold @are_from(tree, links)
+}
+
+internal proof fn SmallSets.single_at(self, tree: Tree, links: Links, rank: Int) {
+  require @are_from(tree, links), 0 <= rank < @singles.size
+  claim @is_single(tree, links, rank)
+
+  unfold @are_from(tree, links)
+}
+
+internal proof fn SmallSets.pair_at(self, tree: Tree, links: Links, place: Int) {
+  require @are_from(tree, links), 0 <= place < @pairs.size
+  claim @is_pair(tree, links, place)
+
+  unfold @are_from(tree, links)
+}
+
+internal proof fn SmallSets.triple_at(self, tree: Tree, links: Links, place: Int) {
+  require @are_from(tree, links), 0 <= place < @triples.size
+  claim @is_triple(tree, links, place) and @is_pair(tree, links, @triples[place].leader)
+
+  unfold @are_from(tree, links)
+}
+
+internal proof fn SmallSets.finds_pair(self, tree: Tree, links: Links, a: Rank, b: Rank) {
+  require @are_from(tree, links)
+  claim @has_pair(tree, links, a, b)
+
+  unfold @are_from(tree, links)
+}
+
+internal proof fn SmallSets.finds_triple(
+  self,
+  tree: Tree,
+  links: Links,
+  a: Rank,
+  b: Rank,
+  c: Rank,
+) {
+  require @are_from(tree, links)
+  claim if end_of(tree, links, [a, b, c]) is not none {
+    @place_of_triple(a, b, c) is some(place)
+      and @triples.get(place) is some(triple)
+      and @pairs.get(triple.leader) is some(pair)
+      and pair.leader == a
+      and pair.rank == b
+      and triple.rank == c
+  }
+
+  @finds_pair(tree, links, a, b)
+  prove @has_triple(tree, links, a, b, c) by { unfold @are_from(tree, links) }
+  unfold @place_of_triple(a, b, c)
+}
+
+internal proof fn SmallSets.triples_differ(self, tree: Tree, links: Links, i: Int, j: Int) {
+  require @are_from(tree, links), 0 <= i <= j < @triples.size
+  claim i == j or @triples[i].leader != @triples[j].leader or @triples[i].rank != @triples[j].rank
+
+  unfold @are_from(tree, links)
+}
+
 // Returns none if there are too many, or if a forged tree lacks an item.
 internal fn SmallSets.of(tree: Tree, links: Links, item_count: Size) -> SmallSets? {
   proved require links.fit(tree) and tree.has_ranks_under(item_count)
