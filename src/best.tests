@@ -7,6 +7,8 @@ test "the best are kept, whatever the limit" (drawn: List<u16>, extra: u8) {
       if offer <= best.cutoff { best.offer(offer) }
     }
 
+    for again in offers.first_items(3) { best.offer(again) }
+
     expect best.finish() == offers.sorted().first_items(limit)
   }
 }

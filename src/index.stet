@@ -1,9 +1,10 @@
 // Answers questions about the shop's items, by putting them to the tree in terms of ranks.
+import ./carts { ranks_of }
 import ./links { Links }
 import ./miner { Mined }
 import ./numbering { Item, Numbering }
 import ./orders { Orders }
-import ./ranking { Threshold, ranks_of }
+import ./ranking { Threshold }
 import ./saving { LoadError, Loaded }
 import ./search { Signposts }
 import ./shortcuts { Shortcuts }

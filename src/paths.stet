@@ -92,3 +92,116 @@ internal proof fn short_counts(tree: Tree, links: Links, a: Rank, b: Rank, rank:
   prove if a > b and rank > a { with_rank([a, b], rank) == [rank, a, b] }
   prove if a > b and rank < a { with_rank([a, b], rank) == [a, max(b, rank), min(b, rank)] }
 }
+
+internal spec data Path { ranks: List<Rank> }
+
+// No set has a higher count than a part of it. That's true of a tree that was mined, and may not be
+// of one that was forged.
+internal spec fn is_consistent(tree: Tree, links: Links) -> Bool {
+  opaque
+
+  every part: Path, whole: Path {
+    if is_part_of(part.ranks, whole.ranks) {
+      count_for(tree, links, part.ranks) >= count_for(tree, links, whole.ranks)
+    }
+  }
+}
+
+internal spec fn is_part_of(part: [Rank], whole: [Rank]) -> Bool {
+  part.size > 0
+    and is_falling(part)
+    and is_falling(whole)
+    and every rank in part { whole.has(rank) }
+}
+
+internal proof fn part_is_commoner(tree: Tree, links: Links, part: [Rank], whole: [Rank]) {
+  require is_part_of(part, whole)
+  claim if is_consistent(tree, links) {
+    count_for(tree, links, part) >= count_for(tree, links, whole)
+  }
+
+  unfold is_consistent(tree, links)
+  prove if is_consistent(tree, links) {
+    count_for(tree, links, Path { ranks: part }.ranks)
+      >= count_for(tree, links, Path { ranks: whole }.ranks)
+  }
+}
+
+internal proof fn with_rank_has_them_all(path: [Rank], rank: Rank) {
+  require is_falling(path), not path.has(rank)
+
+  spec longer = with_rank(path, rank)
+  claim is_falling(longer) and longer.has(rank) and longer.size == path.size + 1
+  claim every other in path { longer.has(other) }
+  claim every other in longer { other == rank or path.has(other) }
+
+  place = place_in(path, rank)
+  prove longer[place] == rank
+  prove every i, other in path { longer[i + Int(i >= place)] == other }
+}
+
+// Whatever is added to a cart, the count is no higher than the cart's, or than that of a part of
+// the cart with the same addition.
+internal proof fn additions_are_bounded(
+  tree: Tree,
+  links: Links,
+  part: [Rank],
+  cart: [Rank],
+  rank: Rank,
+) {
+  require is_part_of(part, cart), is_consistent(tree, links)
+  claim count_with(tree, links, cart, rank) <= count_with(tree, links, part, rank)
+  claim count_with(tree, links, cart, rank) <= count_for(tree, links, part)
+
+  unfold count_with(tree, links, cart, rank)
+  unfold count_with(tree, links, part, rank)
+  if not cart.has(rank) {
+    with_rank_has_them_all(part, rank)
+    with_rank_has_them_all(cart, rank)
+    part_is_commoner(tree, links, with_rank(part, rank), with_rank(cart, rank))
+    part_is_commoner(tree, links, part, with_rank(cart, rank))
+  }
+}
+
+internal proof fn next_end(tree: Tree, links: Links, path: [Rank], size: Int) {
+  require 0 <= size < path.size
+  claim end_of(tree, links, path[..size + 1])
+    == step(tree, links, end_of(tree, links, path[..size]), path[size])
+
+  one_step(tree, links, path[..size], path[size])
+  prove path[..size] + [path[size]] == path[..size + 1]
+}
+
+// A walk that has lost its way doesn't find it again.
+internal proof fn dead_end(tree: Tree, links: Links, path: [Rank], size: Int) {
+  require 0 <= size <= path.size, end_of(tree, links, path[..size]) is none
+  decreases path.size - size
+  claim end_of(tree, links, path) is none
+
+  if size < path.size {
+    next_end(tree, links, path, size)
+    dead_end(tree, links, path, size + 1)
+  }
+}
+
+internal proof fn ends_in_the_tree(tree: Tree, links: Links, path: [Rank]) {
+  require links.fit(tree)
+  decreases path.size
+  claim if end_of(tree, links, path) is some(end) {
+    0 <= end < tree.size()
+      and if path.size > 0 {
+        end != root
+          and tree.rank_of(end) == path[path.size - 1]
+          and tree.count_of(end) <= u32.max_value()
+      }
+  }
+
+  links.fit_a_sound_tree(tree)
+  unfold end_of(tree, links, path)
+  if path.size > 0 {
+    ends_in_the_tree(tree, links, path[..path.size - 1])
+    if end_of(tree, links, path[..path.size - 1]) is some(node) {
+      links.next_is_commoner(tree, node, path[path.size - 1])
+    }
+  }
+}

@@ -13,15 +13,6 @@ pub type Threshold = Int where it >= 1
 // of the tree small, both to mine and to search.
 internal type Rank = u32
 
-// Returns the items' ranks, rarest first and once each, or none if an item isn't popular.
-internal fn ranks_of(ranks: Numbering, items: [Item]) -> List<Rank>? {
-  var cart = List<Rank>()
-  for item in items { cart.push(try ranks.get(item)) }
-  cart.sort_with((a, b) => a > b)
-  cart.dedup()
-  cart
-}
-
 // The rows from `start` up to `end`, with how many of them have each rank.
 internal data Part { start: Size, end: Size, counts: List<u32> }
 

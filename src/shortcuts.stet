@@ -6,10 +6,11 @@
 import ./addition { Addition, addition, suggestion_for }
 import ./additions { AdditionLists, best_sellers }
 import ./best { Best }
+import ./carts { ranks_of }
 import ./links { Follower, Links }
 import ./numbering { Item, Numbering }
 import ./partners { Partners }
-import ./ranking { Rank, ranks_of }
+import ./ranking { Rank }
 import ./shortlist { Suggestion }
 import ./small_sets { SmallSets }
 import ./summaries { Summary, may_have }
