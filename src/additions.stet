@@ -54,6 +54,19 @@ internal spec fn AdditionLists.describe(
     and are_additions(@list_of(set), tree, links, ranks, cart)
 }
 
+internal spec fn AdditionLists.describe_all(
+  self,
+  carts: Carts,
+  sets: SmallSets,
+  tree: Tree,
+  links: Links,
+  ranks: Numbering,
+) -> Bool {
+  every set in 0..carts.among(sets).size {
+    @describe(set, tree, links, ranks, carts.path_at(sets, set))
+  }
+}
+
 // Returns none if a forged tree has a triple without one of its pairs.
 internal fn AdditionLists.new(
   carts: Carts,
@@ -65,11 +78,7 @@ internal fn AdditionLists.new(
   proved require sets.are_from(tree, links) and sets.singles.size == ranks.items.size
   claim never panics
   claim terminates
-  claim if result is some(lists) {
-    lists.sets.size == carts.among(sets).size + 1 and every set in 0..carts.among(sets).size {
-      lists.describe(set, tree, links, ranks, carts.path_at(sets, set))
-    }
-  }
+  claim if result is some(lists) { lists.describe_all(carts, sets, tree, links, ranks) }
 
   proof sets.sizes(tree, links)
   owners = try owners_of_entries(carts, sets, tree, links)

@@ -4,14 +4,30 @@ import ./paths { is_falling }
 import ./ranking { Rank }
 
 // Returns the items' ranks, rarest first and once each, or none if an item isn't popular.
-internal fn ranks_of(ranks: Numbering, items: [Item]) -> List<Rank>? {
+internal inline fn ranks_of(ranks: Numbering, items: [Item]) -> List<Rank>? {
   claim never panics
   claim terminates
-  claim if result is some(path) {
-    is_path_for(path, ranks, items)
-  } else {
-    has_rare_item(ranks, items)
-  }
+  claim result == path_for(ranks, items)
+
+  proof unfold path_for(ranks, items)
+  sorted_ranks(ranks, items)
+}
+
+// What proofs know of that.
+internal spec fn path_for(ranks: Numbering, items: [Item]) -> List<Rank>? {
+  opaque
+
+  claim if result is some(path) { is_path_for(path, ranks, items) }
+  claim (result is none) == has_rare_item(ranks, items)
+
+  sorted_ranks(ranks, items)
+}
+
+fn sorted_ranks(ranks: Numbering, items: [Item]) -> List<Rank>? {
+  claim never panics
+  claim terminates
+  claim if result is some(path) { is_path_for(path, ranks, items) }
+  claim (result is none) == has_rare_item(ranks, items)
 
   var cart = List<Rank>()
   for at, item in items {

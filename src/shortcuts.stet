@@ -3,21 +3,24 @@
 // A cart's items can only be together in its rarest item's branch, or where that branch's links
 // lead. Most carts are turned away by a summary of what's there. One or two items have their count
 // and their additions listed. A larger cart walks on down the tree from its rarest pair.
-import ./addition { Addition, addition, suggestion_for }
-import ./additions { AdditionLists, best_sellers }
+import ./addition { Addition, addition, are_additions, suggestion_for }
+import ./additions { AdditionLists, Carts, best_sellers }
 import ./best { Best }
-import ./carts { ranks_of }
+import ./carts { has_rare_item, is_path_for, path_for, ranks_of }
 import ./links { Follower, Links }
 import ./numbering { Item, Numbering }
 import ./partners { Partners }
+import ./paths {
+  count_for, dead_end, end_of, ends_in_the_tree, is_consistent, is_falling, is_part_of, next_end,
+  part_is_commoner,
+}
 import ./ranking { Rank }
 import ./shortlist { Suggestion }
 import ./small_sets { SmallSets }
 import ./summaries { Summary, may_have }
-import ./tree { Node, Siblings, Tree }
+import ./tree { Node, Siblings, Tree, root }
 
-// A pair is a place in `partners` and in `pairs`. An item's partners are the commoner items that
-// it's popular with, in rising ranks from `partner_starts[rank]`. Its summary has those and itself.
+// A pair is a place in `partners` and in `pairs`. An item's summary has itself and its partners.
 internal type Shortcuts {
   internal readonly links: Links,
   summaries: List<Summary>,
@@ -26,7 +29,64 @@ internal type Shortcuts {
   singles: AdditionLists,
   pairs: AdditionLists,
 }
-  tested claim @best_sellers.is_sorted()
+  claim @best_sellers.is_sorted()
+
+// Each shortcut gives what a walk down the tree would.
+internal spec fn Shortcuts.fit(self, tree: Tree, ranks: Numbering) -> Bool {
+  opaque
+
+  @have_sizes(tree, ranks)
+    and are_additions(@best_sellers, tree, @links, ranks, [])
+    and (every rank: Rank { rank >= ranks.items.size or @has_single(tree, ranks, rank) })
+    and every rarer: Rank, commoner: Rank { @has_pair(tree, ranks, rarer, commoner) }
+}
+
+spec fn Shortcuts.have_sizes(self, tree: Tree, ranks: Numbering) -> Bool {
+  @links.fit(tree)
+    and tree.has_ranks_under(ranks.items.size)
+    and @summaries.size == ranks.items.size == @partners.starts.size - 1
+}
+
+spec fn Shortcuts.has_single(self, tree: Tree, ranks: Numbering, rank: Rank) -> Bool {
+  @singles.describe(rank, tree, @links, ranks, [rank]) and is_summarized(@summaries, rank, rank)
+}
+
+spec fn Shortcuts.has_pair(
+  self,
+  tree: Tree,
+  ranks: Numbering,
+  rarer: Rank,
+  commoner: Rank,
+) -> Bool {
+  pair =
+    @partners.place_of(rarer, commoner) else return end_of(tree, @links, [rarer, commoner]) is none
+  @pairs.describe(pair, tree, @links, ranks, [rarer, commoner])
+    and is_summarized(@summaries, rarer, commoner)
+}
+
+spec fn is_summarized(summaries: [Summary], rarer: Rank, commoner: Rank) -> Bool {
+  rarer < summaries.size and may_have(summaries[rarer], bits_for(commoner))
+}
+
+proof fn Shortcuts.fit_at(self, tree: Tree, ranks: Numbering, rarer: Rank, commoner: Rank) {
+  require @fit(tree, ranks)
+  claim @have_sizes(tree, ranks) and @has_pair(tree, ranks, rarer, commoner)
+  claim rarer >= ranks.items.size or @has_single(tree, ranks, rarer)
+
+  unfold @fit(tree, ranks)
+}
+
+internal proof fn Shortcuts.fit_the_tree(self, tree: Tree, ranks: Numbering) {
+  require @fit(tree, ranks)
+  claim @links.fit(tree)
+    and tree.is_sound()
+    and tree.has_matching_parts()
+    and @have_sizes(tree, ranks)
+  claim are_additions(@best_sellers, tree, @links, ranks, [])
+
+  unfold @fit(tree, ranks)
+  @links.fit_a_sound_tree(tree)
+}
 
 // Two bits for each item turn away more carts than one, since most items have few partners.
 inline fn bits_for(rank: Rank) -> Summary {
@@ -36,59 +96,311 @@ inline fn bits_for(rank: Rank) -> Summary {
 
 // Returns none if the lists would be too large.
 internal fn Shortcuts.new(tree: Tree, take links: Links, ranks: Numbering) -> Shortcuts? {
-  items = ranks.items
-  sets = try SmallSets.of(tree, links, items.size)
-  var summaries = List.filled_by(items.size, rank => bits_for(u32(rank)))
-  for pair in sets.pairs { summaries[pair.leader] |= bits_for(pair.rank) }
+  proved require links.fit(tree) and tree.has_ranks_under(ranks.items.size)
+  claim never panics
+  claim terminates
+  claim if result is some(shortcuts) { shortcuts.fit(tree, ranks) and shortcuts.links == old links }
 
+  var sets = try SmallSets.of(tree, links, ranks.items.size)
+  spec whole = sets
+  summaries = summaries_of(sets, tree, links)
   best = best_sellers(sets, tree, links, ranks)
   singles = try AdditionLists.new(:singles, sets, tree, links, ranks)
   pairs = try AdditionLists.new(:pairs, sets, tree, links, ranks)
-  Shortcuts { links, summaries, partners: take sets.partners, best_sellers: best, singles, pairs }
+  prove best.is_sorted() by { unfold are_additions(best, tree, links, ranks, []) }
+
+  shortcuts = Shortcuts {
+    links,
+    summaries,
+    partners: take sets.partners,
+    best_sellers: best,
+    singles,
+    pairs,
+  }
+
+  proof shortcuts.fit_their_sets(whole, tree, ranks)
+  shortcuts
+}
+
+fn summaries_of(sets: SmallSets, tree: Tree, links: Links) -> List<Summary> {
+  proved require sets.are_from(tree, links)
+  claim never panics
+  claim terminates
+  claim summarize(result, sets, sets.pairs.size)
+
+  proof sets.sizes(tree, links)
+  var summaries = List.filled_by(sets.singles.size, rank => bits_for(u32(rank)))
+  for at, pair in sets.pairs {
+    invariant summarize(summaries, sets, at)
+
+    proof {
+      sets.pair_at(tree, links, at)
+      more_bits_keep_the_others(summaries[pair.leader], bits_for(pair.rank))
+    }
+
+    summaries[pair.leader] |= bits_for(pair.rank)
+  }
+
+  summaries
+}
+
+spec fn summarize(summaries: [Summary], sets: SmallSets, pair_count: Int) -> Bool {
+  summaries.size == sets.singles.size
+    and (every rank: Rank {
+      rank >= summaries.size or is_summarized(summaries, rank, rank)
+    })
+    and every at, pair in sets.pairs {
+      at >= pair_count or is_summarized(summaries, pair.leader, pair.rank)
+    }
+}
+
+proof fn more_bits_keep_the_others(summary: Summary, more: Summary) {
+  claim may_have(summary | more, more)
+  claim every wanted: Summary {
+    may_have(summary | more, wanted) or not may_have(summary, wanted)
+  }
+}
+
+proof fn Shortcuts.fit_their_sets(self, sets: SmallSets, tree: Tree, ranks: Numbering) {
+  require @links.fit(tree), tree.has_ranks_under(ranks.items.size), sets.are_from(tree, @links)
+  require sets.singles.size == ranks.items.size, @partners == sets.partners
+  require summarize(@summaries, sets, sets.pairs.size)
+  require are_additions(@best_sellers, tree, @links, ranks, [])
+  require @singles.describe_all(:singles, sets, tree, @links, ranks)
+  require @pairs.describe_all(:pairs, sets, tree, @links, ranks)
+  claim @fit(tree, ranks)
+
+  sets.sizes(tree, @links)
+  prove every rank: Rank { rank >= ranks.items.size or @has_single(tree, ranks, rank) } by {
+    sets.single_at(tree, @links, rank)
+    prove Carts.singles.path_at(sets, rank) == [rank]
+  }
+
+  prove every rarer: Rank, commoner: Rank { @has_pair(tree, ranks, rarer, commoner) } by {
+    sets.finds_pair(tree, @links, rarer, commoner)
+    if @partners.place_of(rarer, commoner) is some(pair) {
+      prove Carts.pairs.path_at(sets, pair) == [rarer, commoner]
+    }
+  }
+
+  unfold @fit(tree, ranks)
 }
 
 // What one look at each of a cart's items says about it.
 type Glance = unpopular | single(Rank) | pair(Size) | larger
 
-inline fn Shortcuts.glance(self, ranks: Numbering, items: [Item]) -> Glance {
+inline fn Shortcuts.glance(self, tree: Tree, ranks: Numbering, items: [Item]) -> Glance {
+  proved require @fit(tree, ranks) and items.size > 0
+  claim never panics
+  claim terminates
+  claim result is :unpopular or not has_rare_item(ranks, items)
+  claim if path_for(ranks, items) is some(path) { @is_glance_at(result, tree, path) }
+
+  proof @fit_the_tree(tree, ranks)
   var rarest = u32(0), commonest = u32.max_value(), wanted = u64(0)
-  for item in items {
+  for at, item in items {
+    invariant every i in 0..at {
+      ranks.number_of(items[i]) is some(rank) and commonest <= rank <= rarest
+    }
+
+    invariant if at == 0 {
+      rarest == 0 and commonest == u32.max_value()
+    } else {
+      items.any(each => ranks.number_of(each) == rarest)
+        and items.any(each => ranks.number_of(each) == commonest)
+    }
+
+    invariant wanted == wanted_for(ranks, items, at)
+
     rank = ranks.get(item) else return :unpopular
     (rarest, commonest) = (max(rarest, rank), min(commonest, rank))
     wanted |= bits_for(rank)
   }
 
+  spec path = path_for(ranks, items) else []
+  proof has_ends(path, ranks, items, rarest, commonest)
   if rarest == commonest { return :single(rarest) }
+
+  proof @summary_has_all_or_lacks_a_pair(tree, ranks, items, path, items.size)
   if not may_have(@summaries[rarest], wanted) { return :unpopular }
+
+  proof {
+    @fit_at(tree, ranks, rarest, commonest)
+    pair_bounds_cart(tree, @links, path, commonest)
+  }
 
   pair = @pair_of(rarest, commonest) else return :unpopular
   if items.size == 2 { :pair(pair) } else { :larger }
 }
 
+spec fn Shortcuts.is_glance_at(self, glance: Glance, tree: Tree, path: [Rank]) -> Bool {
+  match glance {
+    :unpopular => not is_consistent(tree, @links) or count_for(tree, @links, path) == 0
+    :single(rank) => path == [rank] and rank < @summaries.size
+    :pair(pair) => path.size == 2
+      and @partners.place_of(path[0], path[1]) == Int(pair)
+      and path == [path[0], path[1]]
+    :larger => path.size >= 2
+  }
+}
+
+// The bits of the first few items.
+spec fn wanted_for(ranks: Numbering, items: [Item], size: Int) -> Summary {
+  decreases max(size, 0)
+
+  if not (0 < size <= items.size) { return 0 }
+  wanted_for(ranks, items, size - 1) | bits_for(ranks.number_of(items[size - 1]) else 0)
+}
+
+proof fn has_ends(path: [Rank], ranks: Numbering, items: [Item], rarest: Rank, commonest: Rank) {
+  require is_path_for(path, ranks, items)
+  require every item in items {
+    ranks.number_of(item) is some(rank) and commonest <= rank <= rarest
+  }
+
+  require items.any(each => ranks.number_of(each) == rarest)
+  require items.any(each => ranks.number_of(each) == commonest)
+  claim is_falling(path)
+    and path.size > 0
+    and path[0] == rarest
+    and path[path.size - 1] == commonest
+  claim if rarest == commonest { path == [rarest] }
+  claim if rarest != commonest and items.size == 2 { path == [rarest, commonest] }
+
+  unfold is_path_for(path, ranks, items)
+  prove every rank in path {
+    ranks.number_of(ranks.items[rank]) == rank and commonest <= rank <= rarest
+  }
+
+  prove path.has(rarest) and path.has(commonest)
+  if items.size == 2 and path.size > 2 { prove path[1] == rarest or path[1] == commonest }
+}
+
+// A cart is unpopular if its rarest item is with another of them.
+proof fn pair_bounds_cart(tree: Tree, links: Links, path: [Rank], rank: Rank) {
+  require is_falling(path), path.has(rank), rank != path[0]
+  claim is_part_of([path[0], rank], path)
+  claim if is_consistent(tree, links) and end_of(tree, links, [path[0], rank]) is none {
+    count_for(tree, links, path) == 0
+  }
+
+  part_is_commoner(tree, links, [path[0], rank], path)
+}
+
+proof fn Shortcuts.summary_has_all_or_lacks_a_pair(
+  self,
+  tree: Tree,
+  ranks: Numbering,
+  items: [Item],
+  path: [Rank],
+  size: Int,
+) {
+  require @fit(tree, ranks), is_path_for(path, ranks, items), path.size > 0, 0 <= size <= items.size
+  decreases size
+  claim path[0] < @summaries.size
+  claim may_have(@summaries[path[0]], wanted_for(ranks, items, size))
+    or not is_consistent(tree, @links)
+    or count_for(tree, @links, path) == 0
+
+  unfold is_path_for(path, ranks, items)
+  @fit_the_tree(tree, ranks)
+  if size > 0 {
+    @summary_has_all_or_lacks_a_pair(tree, ranks, items, path, size - 1)
+    rank = ranks.number_of(items[size - 1]) else 0
+    @fit_at(tree, ranks, path[0], rank)
+    if rank != path[0] { pair_bounds_cart(tree, @links, path, rank) }
+    may_have_both(@summaries[path[0]], wanted_for(ranks, items, size - 1), bits_for(rank))
+  }
+}
+
+proof fn may_have_both(summary: Summary, one: Summary, other: Summary) {
+  claim may_have(summary, one | other) == (may_have(summary, one) and may_have(summary, other))
+}
+
 fn Shortcuts.pair_of(self, rarer: Rank, commoner: Rank) -> Size? {
+  proved require rarer < @partners.starts.size - 1
+  claim never panics
+  claim terminates
+  claim result == @partners.place_of(rarer, commoner)
+
   @partners.find(rarer, commoner, place => @pairs.sets.prefetch(place))
 }
 
 // Counts a cart that isn't empty, unless it's unpopular.
 internal fn Shortcuts.count(self, tree: Tree, ranks: Numbering, items: [Item]) -> Int? {
-  match @glance(ranks, items) {
+  proved require @fit(tree, ranks) and items.size > 0
+  claim never panics
+  claim terminates
+  claim if result is some(count) {
+    path_for(ranks, items) is some(path)
+      and tree.threshold <= count == count_for(tree, @links, path)
+  }
+
+  claim if result is none and is_consistent(tree, @links) and path_for(ranks, items) is some(path) {
+    count_for(tree, @links, path) == 0
+  }
+
+  proof @fit_the_tree(tree, ranks)
+  spec path = path_for(ranks, items) else []
+  match @glance(tree, ranks, items) {
     :unpopular => none
-    :single(rank) => tree.threshold + @singles.sets[rank].excess
-    :pair(pair) => tree.threshold + @pairs.sets[pair].excess
+    :single(rank) => {
+      proof @fit_at(tree, ranks, rank, rank)
+      tree.threshold + @singles.sets[rank].excess
+    }
+    :pair(pair) => {
+      proof @fit_at(tree, ranks, path[0], path[1])
+      tree.threshold + @pairs.sets[pair].excess
+    }
     :larger => {
       cart = try ranks_of(ranks, items)
-      tree.count(try @walk(tree, try @pair_node(cart[0], cart[1]), cart[2..]))
+      proof {
+        unfold is_path_for(cart, ranks, items)
+        ends_in_the_tree(tree, @links, cart)
+      }
+
+      tree.count(try @walk(tree, ranks, cart))
     }
   }
 }
 
-fn Shortcuts.pair_node(self, rarer: Rank, commoner: Rank) -> Node? {
-  @pairs.sets[try @pair_of(rarer, commoner)].node
+// Returns the node for a cart's two rarest items.
+fn Shortcuts.pair_node(self, tree: Tree, ranks: Numbering, cart: [Rank]) -> Node? {
+  proved require @fit(tree, ranks) and cart.size >= 2 and cart[0] < ranks.items.size
+  claim never panics
+  claim terminates
+  claim result == end_of(tree, @links, cart[..2])
+  claim if result is some(node) {
+    root < node < tree.size()
+  } else {
+    end_of(tree, @links, cart) is none
+  }
+
+  proof @fit_at(tree, ranks, cart[0], cart[1])
+  prove cart[..2] == [cart[0], cart[1]]
+  proof if end_of(tree, @links, cart[..2]) is none { dead_end(tree, @links, cart, 2) }
+  @pairs.sets[try @pair_of(cart[0], cart[1])].node
 }
 
-fn Shortcuts.walk(self, tree: Tree, from: Node, ranks: [Rank]) -> Node? {
-  var node = from
-  for rank in ranks { node = try @links.follow(tree, node, rank) }
+fn Shortcuts.walk(self, tree: Tree, ranks: Numbering, cart: [Rank]) -> Node? {
+  proved require @fit(tree, ranks) and cart.size >= 2 and cart[0] < ranks.items.size
+  claim never panics
+  claim terminates
+  claim result == end_of(tree, @links, cart)
+
+  proof @fit_the_tree(tree, ranks)
+  var node = try @pair_node(tree, ranks, cart)
+  for depth in 2..cart.size {
+    invariant 0 <= node < tree.size() and end_of(tree, @links, cart[..depth]) == node
+
+    proof next_end(tree, @links, cart, depth)
+    proof if end_of(tree, @links, cart[..depth + 1]) is none {
+      dead_end(tree, @links, cart, depth + 1)
+    }
+
+    node = try @links.follow(tree, node, cart[depth])
+  }
+
   node
 }
 
@@ -101,7 +413,7 @@ internal fn Shortcuts.suggest(
 ) -> List<Suggestion> {
   if items.is_empty() { return @best_sellers.first_items(limit).map(suggestion_for) }
 
-  match @glance(ranks, items) {
+  match @glance(tree, ranks, items) {
     :unpopular => []
     :single(rank) => @singles.of(rank).first_items(limit).map(suggestion_for)
     :pair(pair) => @pairs.of(pair).first_items(limit).map(suggestion_for)
@@ -121,7 +433,7 @@ simd fn Shortcuts.best_additions(
   cart: [Rank],
   limit: Size,
 ) -> List<Addition>? {
-  first = try @pair_node(cart[0], cart[1])
+  first = try @pair_node(tree, ranks, cart)
   bounds = @pairs.of(try @scarcest_pair(cart))
   bounds.prefetch(0)
   bounds.prefetch(8)
