@@ -66,6 +66,8 @@ internal spec fn with_rank(path: [Rank], rank: Rank) -> [Rank] {
 internal spec fn count_with(tree: Tree, links: Links, path: [Rank], rank: Rank) -> Int {
   opaque
 
+  claim result == 0 or result >= tree.threshold
+
   if path.has(rank) { 0 } else { count_for(tree, links, with_rank(path, rank)) }
 }
 
@@ -204,4 +206,12 @@ internal proof fn ends_in_the_tree(tree: Tree, links: Links, path: [Rank]) {
       links.next_is_commoner(tree, node, path[path.size - 1])
     }
   }
+}
+
+internal proof fn counts_fit(tree: Tree, links: Links, path: [Rank], rank: Rank) {
+  require links.fit(tree)
+  claim count_with(tree, links, path, rank) <= u32.max_value()
+
+  unfold count_with(tree, links, path, rank)
+  ends_in_the_tree(tree, links, with_rank(path, rank))
 }

@@ -3,7 +3,11 @@
 // A cart's items can only be together in its rarest item's branch, or where that branch's links
 // lead. Most carts are turned away by a summary of what's there. One or two items have their count
 // and their additions listed. A larger cart walks on down the tree from its rarest pair.
-import ./addition { Addition, addition, are_additions, suggestion_for }
+part large_carts, walks
+
+import ./addition {
+  Addition, addition, are_additions, count_with_item, is_addition, item_in, suggestion_for,
+}
 import ./additions { AdditionLists, Carts, best_sellers }
 import ./best { Best }
 import ./carts { has_rare_item, is_path_for, path_for, ranks_of }
@@ -11,12 +15,14 @@ import ./links { Follower, Links }
 import ./numbering { Item, Numbering }
 import ./partners { Partners }
 import ./paths {
-  count_for, dead_end, end_of, ends_in_the_tree, is_consistent, is_falling, is_part_of, next_end,
-  part_is_commoner,
+  additions_are_bounded, count_for, counts_fit, dead_end, end_of, ends_in_the_tree, is_consistent,
+  is_falling, is_part_of, next_end, one_step, part_is_commoner, place_in, with_rank,
+  with_rank_has_them_all,
 }
 import ./ranking { Rank }
-import ./shortlist { Suggestion }
+import ./shortlist { Suggestion, is_best_first, is_shut_out }
 import ./small_sets { SmallSets }
+import ./suggestions { are_stored, are_the_best, suggestions_for, top_of }
 import ./summaries { Summary, may_have }
 import ./tree { Node, Siblings, Tree, root }
 
@@ -411,165 +417,44 @@ internal fn Shortcuts.suggest(
   items: [Item],
   limit: Size,
 ) -> List<Suggestion> {
-  if items.is_empty() { return @best_sellers.first_items(limit).map(suggestion_for) }
+  proved require @fit(tree, ranks) and limit > 0
+  claim never panics
+  claim terminates
+  claim result.size <= limit and is_best_first(result)
+  claim if path_for(ranks, items) is some(path) {
+    are_stored(result, tree, @links, ranks, path)
+      and if is_consistent(tree, @links) { are_the_best(result, limit, tree, @links, ranks, path) }
+  } else {
+    result.is_empty()
+  }
+
+  spec path = path_for(ranks, items) else []
+  proof {
+    @fit_the_tree(tree, ranks)
+    unfold is_path_for(path, ranks, items)
+  }
+
+  if items.is_empty() {
+    prove path == []
+    return top_of(@best_sellers, limit, tree, @links, ranks, proof_only(path))
+  }
 
   match @glance(tree, ranks, items) {
-    :unpopular => []
-    :single(rank) => @singles.of(rank).first_items(limit).map(suggestion_for)
-    :pair(pair) => @pairs.of(pair).first_items(limit).map(suggestion_for)
-    :larger => {
-      cart = ranks_of(ranks, items) else return []
-      best = @best_additions(tree, ranks, cart, limit) else return []
-      best.map(suggestion_for)
-    }
-  }
-}
-
-// Takes a cart of two or more ranks, rarest first, and returns none if it's unpopular.
-simd fn Shortcuts.best_additions(
-  self,
-  tree: Tree,
-  ranks: Numbering,
-  cart: [Rank],
-  limit: Size,
-) -> List<Addition>? {
-  first = try @pair_node(tree, ranks, cart)
-  bounds = @pairs.of(try @scarcest_pair(cart))
-  bounds.prefetch(0)
-  bounds.prefetch(8)
-
-  // `nodes[i]` counts the cart's first i + 2 items.
-  var nodes = List<Node>()
-  nodes.reserve(cart.size)
-  nodes.push(first)
-  for i, rank in cart[2..] { nodes.push(try @links.follow(tree, nodes[i], rank)) }
-
-  var best = Best.new(limit)
-  last = nodes[nodes.size - 1]
-  var followers = List.filled(@links.follower_count(tree, last), Follower {})
-  @links.list_followers(tree, last, 0, edit followers)
-  for each in followers {
-    if addition(0, each.count) <= best.cutoff {
-      best.offer(addition(ranks.items[each.rank], each.count))
-    }
-  }
-
-  // Any other addition is also one to each of the cart's pairs, and has no higher a count than it
-  // has there. So only the top of one pair's list has to be tried.
-  var walks = [Walk {}; walks_at_once], size = 0
-  for bound in bounds {
-    if bound > best.cutoff { break }
-
-    item = suggestion_for(bound).item
-    rank = try ranks.get(item)
-    var place = 0
-    for other in cart { place += Int(other > rank) }
-    if place == cart.size or cart[place] == rank { continue }
-
-    if place == 0 { @partners.starts.prefetch(rank) }
-    walks[size] = Walk { item, rank, place }
-    size += 1
-    if size == walks_at_once {
-      @finish_walks(tree, cart, nodes, edit walks, edit best)
-      size = 0
-    }
-  }
-
-  @finish_walks(tree, cart, nodes, edit walks[..size], edit best)
-  best.finish()
-}
-
-const walks_at_once = 16
-
-// A walk down the tree with the cart and one more item, which goes at `place` among the cart's. It
-// has taken `depth` items to reach `node`. If the item is among the first two, it starts at `pair`.
-data Walk {
-  item: Item = 0,
-  rank: Rank = 0,
-  place: Size = 0,
-  depth: Size = 0,
-  pair: Size = 0,
-  node: Node = 0,
-  children: Siblings = Siblings { start: 0, end: 0 },
-}
-
-inline fn Walk.rank_at(self, cart: [Rank], depth: Size) -> Rank {
-  other = cart[min(depth - Int(depth > @place), cart.size - 1)]
-  if depth == @place { @rank } else { other }
-}
-
-// Nearly every step of a walk waits for memory. So the walks go side by side, and each loop here
-// fetches what the next will read for all of them.
-simd fn Shortcuts.finish_walks(
-  self,
-  tree: Tree,
-  cart: [Rank],
-  nodes: [Node],
-  edit walks: [Walk],
-  edit best: Best,
-) {
-  for walk in walks {
-    if walk.place == 0 { @partners.prefetch(walk.rank) }
-  }
-
-  var size = 0
-  for i in 0..walks.size {
-    var walk = walks[i]
-    walk.depth = max(walk.place, 2)
-    if walk.place < 2 {
-      walk.pair = @pair_of(max(walk.rank, cart[0]), min(walk.rank, cart[0])) else continue
-      @pairs.sets.prefetch(walk.pair)
-    }
-
-    walks[size] = walk
-    size += 1
-  }
-
-  for edit walk in walks[..size] {
-    walk.node = if walk.place < 2 { @pairs.sets[walk.pair].node } else { nodes[walk.place - 2] }
-    tree.prefetch_shape(walk.node)
-  }
-
-  while size > 0 {
-    for walk in walks[..size] { tree.prefetch_family(walk.node) }
-    for edit walk in walks[..size] {
-      walk.children = tree.children(walk.node)
-      tree.prefetch_blocks(walk.children)
-    }
-
-    for walk in walks[..size] {
-      tree.prefetch_search(walk.children, walk.rank_at(cart, walk.depth))
-    }
-
-    var kept = 0
-    for i in 0..size {
-      var walk = walks[i]
-      rank = walk.rank_at(cart, walk.depth)
-      walk.node = @links.follow_from(tree, walk.node, walk.children, rank) else continue
-      walk.depth += 1
-      packed = addition(walk.item, u32(tree.count(walk.node)))
-      if packed > best.cutoff { continue }
-
-      if walk.depth > cart.size {
-        best.offer(packed)
-      } else {
-        tree.prefetch_shape(walk.node)
-        walks[kept] = walk
-        kept += 1
+    :unpopular => {
+      proof if path_for(ranks, items) is not none {
+        unpopular_has_no_additions(tree, @links, ranks, path, limit)
       }
+
+      []
     }
-
-    size = kept
+    :single(rank) => {
+      proof @fit_at(tree, ranks, rank, rank)
+      top_of(@singles.of(rank), limit, tree, @links, ranks, proof_only(path))
+    }
+    :pair(pair) => {
+      proof @fit_at(tree, ranks, path[0], path[1])
+      top_of(@pairs.of(pair), limit, tree, @links, ranks, proof_only(path))
+    }
+    :larger => @suggest_for_large(tree, ranks, ranks_of(ranks, items) else return [], limit)
   }
-}
-
-// Returns the one of the rarest item's pairs that's in the fewest orders.
-fn Shortcuts.scarcest_pair(self, cart: [Rank]) -> Size? {
-  var scarcest = try @pair_of(cart[0], cart[1])
-  for rank in cart[2..] {
-    pair = try @pair_of(cart[0], rank)
-    if @pairs.sets[pair].excess < @pairs.sets[scarcest].excess { scarcest = pair }
-  }
-
-  scarcest
 }

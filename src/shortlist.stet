@@ -6,12 +6,27 @@ import ./numbering { Item }
 // `count` orders contain both this item and all of the cart.
 pub data Suggestion { item: Item, count: Int }
 
-// Counts never rise, and among equal counts item numbers never fall.
+// Counts never rise, and among equal counts item numbers always do.
 internal spec fn is_best_first(suggestions: [Suggestion]) -> Bool {
-  every i in 1..suggestions.size {
-    (before, after) = (suggestions[i - 1], suggestions[i])
-    before.count > after.count or (before.count == after.count and before.item <= after.item)
+  every later in 0..suggestions.size {
+    every earlier in 0..later {
+      beats(suggestions[earlier], suggestions[later].item, suggestions[later].count)
+    }
   }
+}
+
+internal spec fn beats(suggestion: Suggestion, item: Item, count: Int) -> Bool {
+  suggestion.count > count or (suggestion.count == count and suggestion.item < item)
+}
+
+// The list is full of better suggestions than this one.
+internal spec fn is_shut_out(
+  suggestions: [Suggestion],
+  limit: Int,
+  item: Item,
+  count: Int,
+) -> Bool {
+  suggestions.size == limit and every each in suggestions { beats(each, item, count) }
 }
 
 // An offer is packed into one word, so that sorting plain numbers does all the work. Its high half

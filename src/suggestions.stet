@@ -1,0 +1,84 @@
+// Says what a list of suggestions has to be, and makes one from the best additions.
+import ./addition {
+  Addition, are_additions, count_in, count_with_item, is_addition, is_rising, item_in,
+  suggestion_for,
+}
+import ./links { Links }
+import ./numbering { Item, Numbering }
+import ./ranking { Rank }
+import ./shortlist { Suggestion, is_best_first, is_shut_out }
+import ./tree { Tree }
+
+// Each is for an item that isn't in the cart, and has the count that's stored for the two together.
+internal spec fn are_stored(
+  suggestions: [Suggestion],
+  tree: Tree,
+  links: Links,
+  ranks: Numbering,
+  cart: [Rank],
+) -> Bool {
+  every each in suggestions {
+    0 < each.count == count_with_item(tree, links, ranks, cart, each.item)
+  }
+}
+
+// An item that has a stored count with the cart is only left out for `limit` better ones.
+internal spec fn are_the_best(
+  suggestions: [Suggestion],
+  limit: Int,
+  tree: Tree,
+  links: Links,
+  ranks: Numbering,
+  cart: [Rank],
+) -> Bool {
+  every item: Item {
+    count = count_with_item(tree, links, ranks, cart, item)
+    count == 0
+      or suggestions.any(each => each.item == item)
+      or is_shut_out(suggestions, limit, item, count)
+  }
+}
+
+internal fn suggestions_for(additions: [Addition]) -> List<Suggestion> {
+  proved require is_rising(additions)
+  claim never panics
+  claim terminates
+  claim are_unpacked(result, additions) and is_best_first(result)
+
+  additions.map(suggestion_for)
+}
+
+internal spec fn are_unpacked(suggestions: [Suggestion], additions: [Addition]) -> Bool {
+  suggestions.size == additions.size and every i, each in suggestions {
+    each.item == item_in(additions[i]) and each.count == count_in(additions[i])
+  }
+}
+
+// Suggests the top of a cart's list of additions.
+internal inline fn top_of(
+  list: [Addition],
+  limit: Size,
+  tree: Tree,
+  links: Links,
+  ranks: Numbering,
+  cart: ProofOnly<List<Rank>>,
+) -> List<Suggestion> {
+  proved require limit > 0 and are_additions(list, tree, links, ranks, cart)
+  claim never panics
+  claim terminates
+  claim result.size <= limit and is_best_first(result)
+  claim are_stored(result, tree, links, ranks, cart)
+  claim are_the_best(result, limit, tree, links, ranks, cart)
+
+  proof unfold are_additions(list, tree, links, ranks, cart)
+  top = suggestions_for(list.first_items(limit))
+  prove every at, packed in list {
+    if at < limit {
+      top[at].item == item_in(packed)
+    } else {
+      is_shut_out(top, limit, item_in(packed), count_in(packed))
+    }
+  }
+
+  top
+}
