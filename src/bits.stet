@@ -1,4 +1,6 @@
 // A list of bits that can quickly count its ones (rank) and find the nth of them (select).
+part proofs/bits
+
 import cursor { Cursor }
 import masks
 
@@ -7,7 +9,48 @@ const ones_per_sample = 8
 
 // The lowest bit of each word comes first. The last word's unused bits are zeros.
 internal type Bits { words: List<u64>, internal readonly size: Size }
-  claim @words.size == @size.ceil_div(64)
+  claim @words.size == @size.ceil_div(64) and are_zeros_from(@words, @size)
+
+spec fn are_zeros_from(words: [u64], start: Int) -> Bool {
+  every i in start / 64..words.size {
+    i < 0 or if i == start / 64 { words[i] >> (start % 64) == 0 } else { words[i] == 0 }
+  }
+}
+
+internal spec fn Bits.has(self, at: Int) -> Bool {
+  opaque
+
+  claim if result { 0 <= at < 64 * @words.size }
+
+  0 <= at < 64 * @words.size and (@words[at / 64] >> (at % 64)) & 1 == 1
+}
+
+internal spec fn Bits.ones_before(self, at: Int) -> Int {
+  opaque
+
+  claim result >= 0 and (at > 0 or result == 0)
+
+  if at <= 0 { return 0 }
+  if at >= 64 * @words.size { return ones_in(@words) }
+  ones_in(@words[..at / 64]) + (@words[at / 64] & ones_below(at % 64)).count_ones()
+}
+
+// The position of the one that has `rank` others before it.
+internal spec fn Bits.position_of(self, rank: Int) -> Int {
+  opaque
+
+  claim 0 <= result <= @size
+  claim if result < @size { @has(result) and @ones_before(result) == rank }
+  claim every at in 0..result { not @has(at) or @ones_before(at) != rank }
+
+  for at in 0..@size {
+    invariant every earlier in 0..at { not @has(earlier) or @ones_before(earlier) != rank }
+
+    if @has(at) and @ones_before(at) == rank { return at }
+  }
+
+  @size
+}
 
 internal fn Bits.zeros(size: Size) -> Bits {
   Bits { words: List.filled(size.ceil_div(64), u64(0)), size }
@@ -27,9 +70,11 @@ internal fn Bits.extend(edit self, from: Bits, start: Size, end: Size) {
   var at = start
   while at < end {
     invariant at <= end and @words.size == (@size + end - at).ceil_div(64)
+    invariant are_zeros_from(@words, @size)
 
     taken = min(end - at, 64 - max(at % 64, @size % 64))
     word = from.words[at / 64] >> (at % 64)
+    proof zeros_stay_above(@words[@size / 64], @size % 64, word, taken)
     @words[@size / 64] |= (word & (u64.max_value() >> (64 - taken))) << (@size % 64)
     at += taken
     @size += taken
@@ -39,38 +84,32 @@ internal fn Bits.extend(edit self, from: Bits, start: Size, end: Size) {
 internal fn Bits.get(self, at: Size) -> Bool {
   require at < @size
   claim never panics
+  claim result == @has(at)
 
+  proof unfold @has(at)
   (@words[at / 64] >> (at % 64)) & 1 == 1
 }
 
-// Calls visit with the position of each one from `start` up to `end`.
-internal inline fn Bits.each_one(self, start: Size, end: Size, visit: fn(Size)) {
-  var at = start
-  while at < end {
-    var word = @words[at / 64] >> (at % 64)
-    if end - at < 64 { word &= ones_below(end - at) }
-    while word != 0 {
-      visit(at + word.trailing_zeros())
-      word = masks.clear_first_set_bit(word)
-    }
-
-    at += 64 - at % 64
-  }
-}
-
-// Returns the first one at or after a position, or the size if there's none.
-internal inline fn Bits.next_one(self, from: Size) -> Size {
+// Returns the first one from `start` up to `end`, or else `end`.
+internal inline fn Bits.next_one(self, start: Size, end: Size) -> Size {
+  require end <= @size
+  proved require start <= end
   claim never panics
   claim terminates
+  claim start <= result <= end and (result == end or @has(result))
+  claim every at in start..result { not @has(at) }
 
-  var at = from
-  while at < @size {
+  var at = start
+  while at < end {
+    invariant at >= start and every passed in start..at { not @has(passed) }
+
     word = @words[at / 64] >> (at % 64)
-    if word != 0 { return at + word.trailing_zeros() }
+    proof @lowest_one_is_next(at)
+    if word != 0 { return min(at + word.trailing_zeros(), end) }
     at += 64 - at % 64
   }
 
-  @size
+  end
 }
 
 internal fn Bits.write(self, edit out: List<u8>) { out.put_le64s(@words, word => word) }
@@ -98,7 +137,7 @@ internal type RankedBits {
   internal readonly one_count: Size,
   ones_before_word: List<Size>,
 }
-  claim @one_count == ones_in(@bits.words) and @ones_before_word.size == @bits.words.size
+  claim @one_count == @bits.ones_before(@bits.size) and @ones_before_word.size == @bits.words.size
   claim every i, ones in @ones_before_word { ones == ones_in(@bits.words[..i]) }
 
 internal fn RankedBits.new(take bits: Bits) -> RankedBits {
@@ -114,6 +153,7 @@ internal fn RankedBits.new(take bits: Bits) -> RankedBits {
     total += word.count_ones()
   }
 
+  proof bits.has_no_ones_past_its_end()
   RankedBits { bits, one_count: total, ones_before_word }
 }
 
@@ -121,15 +161,10 @@ internal fn RankedBits.new(take bits: Bits) -> RankedBits {
 internal fn RankedBits.rank(self, at: Size) -> Size {
   require at < @bits.size
   claim never panics
-  claim result + Int(@bits.get(at)) <= @one_count
+  claim result == @bits.ones_before(at)
 
-  proof ones_below_a_bit(@bits.words[at / 64], at % 64)
-  prove ones_in(@bits.words[..at / 64]) + @bits.words[at / 64].count_ones() <= @one_count
+  proof unfold @bits.ones_before(at)
   @ones_before_word[at / 64] + (@bits.words[at / 64] & ones_below(at % 64)).count_ones()
-}
-
-proof fn ones_below_a_bit(word: u64, bit: masks.Lane64) {
-  claim (word & ones_below(bit)).count_ones() + Int((word >> bit) & 1 == 1) <= word.count_ones()
 }
 
 internal inline fn RankedBits.prefetch(self, at: Size) {
@@ -142,7 +177,8 @@ internal type SampledBits {
   internal readonly one_count: Size,
   samples: List<Size>,
 }
-  claim @one_count == ones_in(@bits.words) and @samples.size == @one_count.ceil_div(ones_per_sample)
+  claim @one_count == @bits.ones_before(@bits.size) == ones_in(@bits.words)
+  claim @samples.size == @one_count.ceil_div(ones_per_sample)
   claim every i, at in @samples { is_sample(@bits.words, i, at) }
 
 // All but the ones of the first `number` samples are at this position or after it.
@@ -166,23 +202,23 @@ internal fn SampledBits.new(take bits: Bits) -> SampledBits {
     var rest = word
     while rest != 0 {
       invariant 0 <= total == ones_in(bits.words[..index + 1]) - rest.count_ones()
-      invariant rest == 0 or rest == word & ~ones_below(rest.trailing_zeros())
+      invariant is_top_of(rest, word)
       invariant samples.size == total.ceil_div(ones_per_sample)
       invariant every i, at in samples { is_sample(bits.words, i, at) }
 
-      proof clearing_takes_one(rest)
+      proof {
+        clearing_takes_one(rest)
+        clearing_keeps_the_top(rest, word)
+      }
+
       if total % ones_per_sample == 0 { samples.push(64 * index + rest.trailing_zeros()) }
       total += 1
       rest = masks.clear_first_set_bit(rest)
     }
   }
 
+  proof bits.has_no_ones_past_its_end()
   SampledBits { bits, one_count: total, samples }
-}
-
-proof fn clearing_takes_one(word: u64) {
-  require word != 0
-  claim masks.clear_first_set_bit(word).count_ones() == word.count_ones() - 1
 }
 
 internal inline fn SampledBits.prefetch(self, rank: Size) {
@@ -194,7 +230,7 @@ internal inline fn SampledBits.select(self, rank: Size) -> Size {
   require rank < @one_count
   claim never panics
   claim terminates
-  claim result <= 64 * @bits.words.size
+  claim result == @bits.position_of(rank) < @bits.size
 
   sample = @samples[rank / ones_per_sample]
   var index = sample / 64
@@ -202,6 +238,7 @@ internal inline fn SampledBits.select(self, rank: Size) -> Size {
   while word.count_ones() <= to_skip {
     invariant 0 <= index < @bits.words.size and 0 <= to_skip
     invariant ones_in(@bits.words[..index + 1]) - word.count_ones() + to_skip == rank
+    invariant is_top_of(word, @bits.words[index])
     decreases @bits.words.size - index
 
     to_skip -= word.count_ones()
@@ -209,6 +246,73 @@ internal inline fn SampledBits.select(self, rank: Size) -> Size {
     word = @bits.words[index]
   }
 
-  for _ in 0..to_skip { word = masks.clear_first_set_bit(word) }
+  spec ones = word.count_ones()
+  for skipped in 0..to_skip {
+    invariant word.count_ones() == ones - skipped and is_top_of(word, @bits.words[index])
+
+    proof {
+      clearing_takes_one(word)
+      clearing_keeps_the_top(word, @bits.words[index])
+    }
+
+    word = masks.clear_first_set_bit(word)
+  }
+
+  proof @bits.lowest_of_top(index, word)
   index * 64 + word.trailing_zeros()
+}
+
+// Counts never fall, and rise at each one.
+internal proof fn Bits.counts_rise(self, at: Int, later: Int) {
+  require at < later
+  decreases later - at
+  claim @ones_before(at + 1) == @ones_before(at) + Int(@has(at))
+  claim @ones_before(at + 1) <= @ones_before(later)
+
+  @count_steps(at)
+  if at + 1 < later { @counts_rise(at + 1, later) }
+}
+
+internal proof fn Bits.zeros_add_nothing(self, start: Int, end: Int) {
+  require start <= end, every at in start..end { not @has(at) }
+  decreases end - start
+  claim @ones_before(start) == @ones_before(end)
+
+  if start < end {
+    @count_steps(start)
+    @zeros_add_nothing(start + 1, end)
+  }
+}
+
+internal proof fn Bits.is_at_its_position(self, at: Int) {
+  require @has(at)
+  claim @position_of(@ones_before(at)) == at < @size
+
+  @has_no_ones_past_its_end()
+  found = @position_of(@ones_before(at))
+  if found < at { @counts_rise(found, at) }
+}
+
+internal proof fn Bits.has_a_position(self, rank: Int, end: Int) {
+  require 0 <= rank < @ones_before(end)
+  decreases max(end, 0)
+  claim @position_of(rank) < min(end, @size)
+
+  @count_steps(end - 1)
+  if rank < @ones_before(end - 1) {
+    @has_a_position(rank, end - 1)
+  } else {
+    @is_at_its_position(end - 1)
+  }
+}
+
+internal proof fn Bits.next_one_is_at_its_position(self, one: Int, next: Int) {
+  require @has(one), one < next <= @size, next == @size or @has(next)
+  require every at in one + 1..next { not @has(at) }
+  claim next == @position_of(@ones_before(one) + 1)
+
+  @count_steps(one)
+  @zeros_add_nothing(one + 1, next)
+  found = @position_of(@ones_before(one) + 1)
+  if next < @size { @is_at_its_position(next) } else if found < @size { @counts_rise(found, @size) }
 }

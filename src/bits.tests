@@ -23,7 +23,9 @@ fn expect_agreement(bits: Bits, ones: [Int]) {
   var passed = 0
   for at in 0..bits.size {
     next = ones.get(passed) else bits.size
-    expect bits.get(at) == (next == at) and bits.next_one(at) == next and ranked.rank(at) == passed
+    expect bits.get(at) == (next == at)
+      and bits.next_one(at, bits.size) == next
+      and ranked.rank(at) == passed
     if next == at { passed += 1 }
   }
 }
@@ -36,16 +38,20 @@ test "rank and select agree with a list of the ones" (gaps: Gaps, last_gap: u8) 
 test "words that are all ones" {
   (bits, ones) = from_gaps(List.filled(each(63, 64, 65, 128, 200), u8(0)), 0)
   expect_agreement(bits, ones)
-  expect bits.next_one(bits.size) == bits.size
+  expect bits.next_one(bits.size, bits.size) == bits.size
 }
 
-test "each_one visits just the ones in its range" {
+test "next_one visits just the ones in its range" {
   (bits, ones) = from_gaps([0, 0, 5, 55, 0, 0, 61, 0, 70], 3)
   for start in 0..=bits.size {
     for end in start..=bits.size {
-      var visited = List<Int>()
-      bits.each_one(start, end, at => visited.push(at))
-      expect visited == ones.filter(at => start <= at < end)
+      var visited = List<Int>(), at = bits.next_one(start, end)
+      while at < end {
+        visited.push(at)
+        at = bits.next_one(at + 1, end)
+      }
+
+      expect visited == ones.filter(one => start <= one < end)
     }
   }
 }

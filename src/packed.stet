@@ -23,6 +23,27 @@ spec fn are_block_starts(starts: [Int], byte_count: Int) -> Bool {
     and (every i in 1..starts.size { 0 <= starts[i] - starts[i - 1] <= max_width })
 }
 
+// What proofs know of a number in the list.
+internal spec fn PackedList.number_at(self, at: Int) -> u32 {
+  opaque
+
+  if not (0 <= at < @size) { return 0 }
+  block = at / block_size
+  field(
+    @bytes,
+    @block_starts[block],
+    @block_starts[block + 1] - @block_starts[block],
+    at % block_size,
+  )
+}
+
+// The ith number of a block that starts at a word.
+spec fn field(bytes: [u8], start: Int, width: Int, i: Int) -> u32 {
+  at = start * 8 + i * width / 8
+  if not (0 <= width <= max_width and i >= 0 and 0 <= at <= bytes.size - 8) { return 0 }
+  u32((bytes[at..at + 8].load_le64(0) >> (i * width % 8)) & ((u64(1) << width) - 1))
+}
+
 internal fn PackedList.of(numbers: [u32]) -> PackedList {
   claim never panics
   claim result.size == numbers.size
@@ -54,7 +75,9 @@ internal fn PackedList.of(numbers: [u32]) -> PackedList {
 internal inline fn PackedList.get(self, at: Size) -> u32 {
   require at < @size
   claim never panics
+  claim result == @number_at(at)
 
+  proof unfold @number_at(at)
   start = @block_starts[at / block_size]
   width = @block_starts[at / block_size + 1] - start
   bit = at % block_size * width
@@ -77,17 +100,35 @@ internal inline fn PackedList.prefetch(self, at: Size) {
 // Appends the numbers from `start` up to `end` to a list.
 internal simd fn PackedList.unpack(self, start: Size, end: Size, edit out: List<u32>) {
   require start <= end <= @size
+  claim never panics
+  claim terminates
+  claim out.size == old out.size + end - start
+  claim every at in start..end { out[old out.size + at - start] == @number_at(at) }
 
+  spec offset = out.size - start
   for block in start / block_size..end.ceil_div(block_size) {
+    spec done = max(start, min(block * block_size, end))
+
+    invariant out.size == offset + done
+      and every at in start..done { out[offset + at] == @number_at(at) }
+
     width = @block_starts[block + 1] - @block_starts[block]
     bytes = @bytes[@block_starts[block] * 8..]
     mask = (u64(1) << width) - 1
     var numbers = [u32(0); block_size]
     for i in 0..block_size {
+      invariant every j in 0..i { numbers[j] == field(@bytes, @block_starts[block], width, j) }
+
       numbers[i] = u32((bytes.load_le64(i * width / 8) >> (i * width % 8)) & mask)
     }
 
     first = block * block_size
+    prove every at in first..min(first + block_size, end) {
+      numbers[at - first] == @number_at(at)
+    } by {
+      unfold @number_at(at)
+    }
+
     out.extend(numbers[max(start - first, 0)..min(end - first, block_size)])
   }
 }

@@ -4,7 +4,7 @@
 // takes two bits for each node. One says whether it has children, and the other whether it's the
 // first of a family of siblings. The nth parent's children are the nth family. This is the sparse
 // form of LOUDS, the level-order unary degree sequence.
-part tree_building, tree_soundness
+part tree_building, tree_soundness, proofs/tree
 
 import cursor { Cursor }
 import parallel
@@ -36,7 +36,7 @@ internal type Tree {
 internal spec fn Tree.rank_of(self, node: Int) -> Rank {
   opaque
 
-  if 0 <= node < @size() { @ranks.get(node) } else { 0 }
+  @ranks.number_at(node)
 }
 
 internal spec fn Tree.count_of(self, node: Int) -> Int {
@@ -44,18 +44,38 @@ internal spec fn Tree.count_of(self, node: Int) -> Int {
 
   claim result >= @threshold
 
-  @threshold + if 0 <= node < @excess_counts.size { @excess_counts.get(node) } else { 0 }
+  @threshold + @excess_counts.number_at(node)
 }
 
 internal spec fn Tree.children_of(self, node: Int) -> Siblings {
   opaque
 
-  if @has_matching_parts() and 0 <= node < @size() {
-    @find_children(node)
-  } else {
-    Siblings { start: 0, end: 0 }
-  }
+  if not @is_parent.bits.has(node) { return Siblings { start: 0, end: 0 } }
+  @family_of(@parent_number(node))
 }
+
+internal spec fn Tree.family_of(self, number: Int) -> Siblings {
+  starts = @starts_family.bits
+  Siblings { start: starts.position_of(number), end: starts.position_of(number + 1) }
+}
+
+// The number of parents that come before a node.
+internal spec fn Tree.parent_number(self, node: Int) -> Int { @is_parent.bits.ones_before(node) }
+
+// The number of the family that a node is in.
+internal spec fn Tree.family_number(self, node: Int) -> Int {
+  @starts_family.bits.ones_before(node + 1) - 1
+}
+
+internal spec fn Tree.parent_of(self, node: Int) -> Int {
+  opaque
+
+  claim result >= 0
+
+  @is_parent.bits.position_of(@family_number(node))
+}
+
+internal spec fn Tree.is_a_parent(self, node: Int) -> Bool { @is_parent.bits.has(node) }
 
 // The child that has a rank.
 internal spec fn Tree.child_of(self, node: Int, rank: Rank) -> Int? {
@@ -132,14 +152,10 @@ internal inline fn Tree.children(self, node: Node) -> Siblings {
   claim terminates
   claim result == @children_of(node)
 
-  proof unfold @children_of(node)
-  @find_children(node)
-}
-
-inline fn Tree.find_children(self, node: Node) -> Siblings {
-  proved require @has_matching_parts() and node < @size()
-  claim never panics
-  claim terminates
+  proof {
+    unfold @children_of(node)
+    @is_parent.bits.counts_rise(node, @size())
+  }
 
   if @has_children(node) { @family(@parents_before(node)) } else { Siblings { start: 0, end: 0 } }
 }
@@ -151,33 +167,83 @@ internal fn Tree.parent_count(self) -> Size { @is_parent.one_count }
 // This numbers the parents from 0, and a parent's number is also its family's.
 internal fn Tree.parents_before(self, node: Node) -> Size { @is_parent.rank(node) }
 
+// Returns the first of the nodes `start..end` that has children, or else `end`.
+internal inline fn Tree.next_parent(self, start: Node, end: Node) -> Node {
+  proved require start <= end <= @size() and @has_matching_parts()
+  claim never panics
+  claim terminates
+  claim start <= result <= end and (result == end or @is_a_parent(result))
+  claim every node in start..result { not @is_a_parent(node) }
+  claim @parent_number(result) == @parent_number(start)
+  claim if result < end {
+    @parent_number(result + 1) == @parent_number(result) + 1 <= @parent_count()
+  }
+
+  parent = @is_parent.bits.next_one(start, end)
+  proof @is_parent.bits.zeros_add_nothing(start, parent)
+  proof if parent < end { @is_parent.bits.counts_rise(parent, @size()) }
+  parent
+}
+
 internal inline fn Tree.family(self, number: Size) -> Siblings {
+  require number < @starts_family.one_count
+  claim never panics
+  claim terminates
+  claim result == @family_of(number) and result.start < result.end <= @starts_family.bits.size
+
   start = @starts_family.select(number)
-  Siblings { start, end: @starts_family.bits.next_one(start + 1) }
+  end = @starts_family.bits.next_one(start + 1, @starts_family.bits.size)
+  proof @starts_family.bits.next_one_is_at_its_position(start, end)
+  Siblings { start, end }
 }
 
 // Calls visit with each of the siblings that has children, and its number among the parents.
 internal inline fn Tree.each_parent(self, siblings: Siblings, visit: fn(Node, Size)) {
   if siblings.start == siblings.end { return }
 
-  var number = @parents_before(siblings.start)
-  @is_parent.bits.each_one(siblings.start, siblings.end, node => {
+  var number = @parents_before(siblings.start), node = @next_parent(siblings.start, siblings.end)
+  while node < siblings.end {
     visit(node, number)
     number += 1
-  })
+    node = @next_parent(node + 1, siblings.end)
+  }
 }
 
 // Calls visit with a node and all that's below it. Those are one run of nodes in each level.
 internal inline fn Tree.each_in_branch(self, top: Node, visit: fn(Node)) {
-  var start = top, end = top + 1
-  loop {
-    for node in start..end { visit(node) }
-
-    first_parent = @parents_before(start)
-    end_parent = @parents_before(end - 1) + Int(@has_children(end - 1))
-    if first_parent == end_parent { break }
-    (start, end) = (@family(first_parent).start, @family(end_parent - 1).end)
+  var run = Siblings { start: top, end: top + 1 }
+  while run.start < run.end {
+    for node in run.start..run.end { visit(node) }
+    run = @children_of_run(run.start, run.end)
   }
+}
+
+// Returns all the children of the nodes `first..end`, which are one run of the next level.
+internal inline fn Tree.children_of_run(self, first: Node, end: Node) -> Siblings {
+  proved require @has_a_shape() and first < end <= @size()
+  claim never panics
+  claim terminates
+  claim @are_children_of_run(first, end, result)
+
+  proof {
+    @is_parent.bits.counts_rise(end - 1, @size())
+    @is_parent.bits.counts_rise(first, end)
+  }
+
+  first_parent = @parents_before(first)
+  end_parent = @parents_before(end - 1) + Int(@has_children(end - 1))
+  proof @runs_have_runs_of_children(first, end)
+  if first_parent == end_parent { return Siblings { start: 0, end: 0 } }
+  Siblings { start: @family(first_parent).start, end: @family(end_parent - 1).end }
+}
+
+internal spec fn Tree.are_children_of_run(self, first: Int, end: Int, run: Siblings) -> Bool {
+  run.start <= run.end <= @size()
+    and (run.start == run.end
+      or (run.start != root and run.start == @family_of(@parent_number(first)).start))
+    and every node in root + 1..@size() {
+      (first <= @parent_of(node) < end) == (run.start <= node < run.end)
+    }
 }
 
 // Returns the first of the siblings whose item isn't rarer than `rank`, or else their end.

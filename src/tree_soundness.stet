@@ -5,7 +5,16 @@ part of tree
 internal spec fn Tree.is_sound(self) -> Bool {
   opaque
 
-  @has_matching_parts() and every node in 0..@size() { @is_sound_at(node) }
+  @has_a_shape() and every node in 0..@size() {
+    @is_sound_at(node) and (node == root or @parent_of(node) < node)
+  }
+}
+
+// Each node but the root is in a family, and each family has a parent.
+internal spec fn Tree.has_a_shape(self) -> Bool {
+  @has_matching_parts()
+    and not @starts_family.bits.has(root)
+    and (@size() == 1 or @starts_family.bits.has(root + 1))
 }
 
 // A node's children come after it, ranks fall along every path and in every family, and no count is
@@ -40,32 +49,53 @@ internal proof fn Tree.sound_at(self, node: Int) {
 
 internal proof fn Tree.has_a_root(self) {
   require @is_sound()
-  claim @has_matching_parts()
+  claim @has_a_shape()
 
   unfold @is_sound()
 }
 
-// Whether the tree is sound, each node but the root has a parent, and no rank or count is too high.
+// Each node but the root is the child of just one node, which comes before it.
+internal proof fn Tree.has_a_parent(self, node: Int) {
+  require @is_sound(), root < node < @size()
+
+  spec parent = @parent_of(node)
+  claim parent < node and @is_child(parent, node) and @is_sound_at(parent)
+  claim @is_a_parent(parent) and @parent_number(parent) == @family_number(node) < @parent_count()
+
+  unfold @is_sound()
+  @is_in_a_family(node)
+}
+
+internal proof fn Tree.is_the_parent(self, node: Int, child: Int) {
+  require @is_sound(), @is_child(node, child)
+  claim @parent_of(child) == node < child < @size() and @is_a_parent(node)
+
+  unfold @is_sound()
+  @is_in_one_family(node, child)
+}
+
+// Whether the tree is sound, and no rank or count is too high.
 internal fn Tree.is_well_formed(self, item_count: Size, order_count: u32) -> Bool {
   claim never panics
   claim terminates
   claim if result { @is_sound() and @has_ranks_under(item_count) }
 
-  if not @has_matching_parts() or @starts_family.bits.next_one(root) != root + 1 { return false }
+  if not @has_matching_parts() or @starts_family.bits.next_one(root, @size()) != root + 1 {
+    return false
+  }
 
+  top = Limit { rank: item_count, excess: order_count - @threshold, parent: root }
   jobs = parallel.filled_by(@size().ceil_div(nodes_per_job), job => {
-    end = min((job + 1) * nodes_per_job, @size())
-    @has_sound_nodes(job * nodes_per_job, end, item_count, order_count)
+    @has_sound_families(job * nodes_per_job, min((job + 1) * nodes_per_job, @size()), top)
   })
 
   if jobs.has(false) { return false }
-  prove every node in 0..@size() {
-    jobs[node / nodes_per_job]
-      and @is_sound_at(node)
-      and (node == root or @rank_of(node) < item_count)
+  prove every node in root + 1..@size() { @is_under_its_parent(node, top) } by {
+    @is_in_a_family(node)
+    prove jobs[@parent_of(node) / nodes_per_job]
   }
 
-  proof unfold @is_sound()
+  proof @is_sound_throughout(top)
   true
 }
 
@@ -76,64 +106,119 @@ internal fn Tree.has_matching_parts(self) -> Bool {
     and @starts_family.one_count == @parent_count()
 }
 
-simd fn Tree.has_sound_nodes(
-  self,
-  first: Node,
-  end: Node,
-  item_count: Size,
-  order_count: u32,
-) -> Bool {
-  require first <= end <= @size()
-  proved require @has_matching_parts()
+// What a family has to be under.
+data Limit { rank: Int, excess: Int, parent: Node }
+
+// Whether a limit is a parent's. `top` is the root's.
+spec fn Tree.is_limit_for(self, limit: Limit, parent: Int, top: Limit) -> Bool {
+  limit.parent == parent
+    and limit.rank == (if parent == root { top.rank } else { Int(@rank_of(parent)) })
+    and limit.excess == (if parent == root { top.excess } else { @count_of(parent) - @threshold })
+}
+
+spec fn Tree.is_under_its_parent(self, node: Int, top: Limit) -> Bool {
+  opaque
+
+  parent = @parent_of(node)
+  rank_above = if parent == root { top.rank } else { Int(@rank_of(parent)) }
+  parent < node
+    and @rank_of(node)
+      < (if @starts_family.bits.has(node) { rank_above } else { Int(@rank_of(node - 1)) })
+    and @count_of(node)
+      <= (if parent == root { @threshold + top.excess } else { @count_of(parent) })
+}
+
+// Checks the children of the nodes `first..end`.
+simd fn Tree.has_sound_families(self, first: Node, end: Node, top: Limit) -> Bool {
+  proved require @has_a_shape() and first < end <= @size() and top.parent == root
   claim never panics
   claim terminates
   claim if result {
-    every node in first..end {
-      @is_sound_at(node) and (node == root or @rank_of(node) < item_count)
+    every node in root + 1..@size() {
+      not (first <= @parent_of(node) < end) or @is_under_its_parent(node, top)
     }
   }
 
-  for node in first..end {
-    invariant every done in first..node {
-      @is_sound_at(done) and (done == root or @rank_of(done) < item_count)
+  limits = @limits_of(first, end, top)
+  children = @children_of_run(first, end)
+  var ranks = List<u32>(), excesses = List<u32>()
+  @ranks.unpack(children.start, children.end, edit ranks)
+  @excess_counts.unpack(children.start, children.end, edit excesses)
+
+  var family = -1, rank_before = 0, is_sound = true
+  for i, rank in ranks {
+    spec node = children.start + i
+
+    invariant if i == 0 {
+      family == -1
+    } else {
+      family == @family_number(node - 1) - @parent_number(first)
     }
 
-    if node != root and (@rank(node) >= item_count or @excess(node) > order_count - @threshold) {
-      return false
+    invariant i == 0 or rank_before == @rank_of(node - 1)
+    invariant if is_sound {
+      every done in children.start..node { @is_under_its_parent(done, top) }
     }
 
-    if not @has_sound_family(node) { return false }
-  }
-
-  true
-}
-
-inline fn Tree.has_sound_family(self, node: Node) -> Bool {
-  proved require @has_matching_parts() and node < @size()
-  proved require node == root or @count_of(node) <= u32.max_value()
-  claim never panics
-  claim terminates
-  claim if result { @is_sound_at(node) }
-
-  children = @children(node)
-  if children.end == 0 and children.start == 0 { return true }
-  if not (node < children.start < children.end <= @size()) { return false }
-
-  var rank_before = if node == root { 1 << 32 } else { Int(@rank(node)) }
-  most = if node == root { u32.max_value() } else { @excess(node) }
-  for child in children.start..children.end {
-    invariant @has_falling_ranks(children.start, child)
-    invariant node == root or rank_before <= @rank_of(node)
-    invariant every done in children.start..child {
-      rank_before <= @rank_of(done)
-        and (node == root
-          or (@rank_of(done) < @rank_of(node) and @count_of(done) <= @count_of(node)))
+    proof {
+      @is_in_a_run(first, end, children, node)
+      unfold @is_under_its_parent(node, top)
     }
 
-    rank = @rank(child)
-    if rank >= rank_before or @excess(child) > most { return false }
+    prove rank == @rank_of(node) and @threshold + excesses[i] == @count_of(node) by {
+      unfold @rank_of(node)
+      unfold @count_of(node)
+    }
+
+    is_first = @starts_family.bits.get(children.start + i)
+    family += Int(is_first)
+    limit = limits[family]
+    rank_before = if is_first { limit.rank } else { rank_before }
+    is_sound &= (rank < rank_before)
+      & (excesses[i] <= limit.excess)
+      & (limit.parent < children.start + i)
     rank_before = rank
   }
 
-  true
+  is_sound
+}
+
+// Returns the limit of each parent among the nodes `first..end`.
+inline fn Tree.limits_of(self, first: Node, end: Node, top: Limit) -> List<Limit> {
+  proved require @has_matching_parts() and first < end <= @size() and top.parent == root
+  claim never panics
+  claim terminates
+  claim result.size == @parent_number(end) - @parent_number(first)
+  claim every i, limit in result {
+    @is_limit_for(limit, @is_parent.bits.position_of(@parent_number(first) + i), top)
+  }
+
+  var ranks = List<u32>(), excesses = List<u32>(), limits = List<Limit>()
+  @ranks.unpack(first, end, edit ranks)
+  @excess_counts.unpack(first, end, edit excesses)
+  var parent = @next_parent(first, end)
+  while parent < end {
+    invariant first <= parent <= end and (parent == end or @is_a_parent(parent))
+    invariant limits.size == @parent_number(parent) - @parent_number(first)
+    invariant every i, limit in limits {
+      @is_limit_for(limit, @is_parent.bits.position_of(@parent_number(first) + i), top)
+    }
+
+    proof {
+      @is_parent.bits.is_at_its_position(parent)
+      @is_parent.bits.counts_rise(parent, end)
+    }
+
+    prove ranks[parent - first] == @rank_of(parent)
+        and @threshold + excesses[parent - first] == @count_of(parent) by {
+      unfold @rank_of(parent)
+      unfold @count_of(parent)
+    }
+
+    own = Limit { rank: ranks[parent - first], excess: excesses[parent - first], parent }
+    limits.push(if parent == root { top } else { own })
+    parent = @next_parent(parent + 1, end)
+  }
+
+  limits
 }

@@ -1,0 +1,104 @@
+// Ties the words of a list of bits to its single bits and their counts.
+part of bits
+
+// The word has all of another's bits from its own lowest one on.
+spec fn is_top_of(top: u64, word: u64) -> Bool {
+  top == 0 or top == word & ~ones_below(top.trailing_zeros())
+}
+
+proof fn clearing_keeps_the_top(top: u64, word: u64) {
+  require is_top_of(top, word)
+  claim is_top_of(masks.clear_first_set_bit(top), word) by bits
+}
+
+proof fn zeros_stay_above(word: u64, used: masks.Lane64, more: u64, taken: Int) {
+  require word >> used == 0, 0 < taken <= 64 - used
+
+  spec filled = word | ((more & (u64.max_value() >> (64 - taken))) << used)
+  claim used + taken == 64 or filled >> (used + taken) == 0 by bits
+}
+
+proof fn clearing_takes_one(word: u64) {
+  require word != 0
+  claim masks.clear_first_set_bit(word).count_ones() == word.count_ones() - 1
+}
+
+proof fn one_more_bit(word: u64, bit: masks.Lane64) {
+  spec with_bit = if bit == 63 { word } else { word & ones_below(bit + 1) }
+  claim with_bit.count_ones()
+      == (word & ones_below(bit)).count_ones() + Int((word >> bit) & 1 == 1) by {
+    cases bit
+  }
+}
+
+proof fn halves_add_up(word: u64, bit: masks.Lane64) {
+  claim (word & ones_below(bit)).count_ones() + (word & ~ones_below(bit)).count_ones()
+      == word.count_ones() by {
+    cases bit
+  }
+}
+
+proof fn Bits.count_steps(self, at: Int) {
+  claim @ones_before(at + 1) == @ones_before(at) + Int(@has(at))
+
+  unfold @ones_before(at)
+  unfold @ones_before(at + 1)
+  unfold @has(at)
+  if 0 <= at < 64 * @words.size {
+    one_more_bit(@words[at / 64], at % 64)
+    prove ones_in(@words[..at / 64 + 1])
+      == ones_in(@words[..at / 64]) + @words[at / 64].count_ones()
+    prove @words[..@words.size] == @words
+  }
+}
+
+proof fn Bits.has_no_ones_past_its_end(self) {
+  claim every at in @size..64 * @words.size { not @has(at) }
+  claim @ones_before(@size) == ones_in(@words)
+
+  prove every at in @size..64 * @words.size { not @has(at) } by { unfold @has(at) }
+
+  @zeros_add_nothing(@size, 64 * @words.size)
+  unfold @ones_before(64 * @words.size)
+}
+
+proof fn Bits.lowest_one_is_next(self, at: Int) {
+  require 0 <= at < @size
+
+  spec word = @words[at / 64] >> (at % 64)
+  spec zeros = if word == 0 { 64 - at % 64 } else { word.trailing_zeros() }
+  claim word == 0 or @has(at + zeros)
+  claim every passed in at..at + zeros { not @has(passed) }
+
+  prove at % 64 + zeros + Int(word != 0) <= 64
+  prove every passed in at..at + zeros { not @has(passed) } by {
+    unfold @has(passed)
+    prove passed / 64 == at / 64 and passed % 64 == at % 64 + (passed - at)
+    zeros_below_the_lowest(@words[at / 64], at % 64, passed % 64)
+  }
+
+  if word != 0 {
+    zeros_below_the_lowest(@words[at / 64], at % 64, at % 64 + zeros)
+  }
+
+  unfold @has(at + zeros)
+}
+
+proof fn zeros_below_the_lowest(word: u64, from: masks.Lane64, bit: masks.Lane64) {
+  require from <= bit <= from + (word >> from).trailing_zeros()
+  claim ((word >> bit) & 1 == 1) == (bit == from + (word >> from).trailing_zeros())
+}
+
+proof fn Bits.lowest_of_top(self, index: Int, top: u64) {
+  require 0 <= index < @words.size, top != 0, is_top_of(top, @words[index])
+
+  spec at = 64 * index + top.trailing_zeros()
+  claim @position_of(ones_in(@words[..index + 1]) - top.count_ones()) == at < @size
+
+  prove at / 64 == index and at % 64 == top.trailing_zeros()
+  unfold @has(at)
+  unfold @ones_before(at)
+  halves_add_up(@words[index], top.trailing_zeros())
+  prove @ones_before(at) == ones_in(@words[..index + 1]) - top.count_ones()
+  @is_at_its_position(at)
+}
