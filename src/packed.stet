@@ -6,6 +6,8 @@ import cursor { Cursor }
 const block_size = 64
 const max_width = 32
 
+type Width = Int where 0 <= it <= max_width
+
 // `bytes` ends with spare zeros, so that any number can be read with one 64-bit load.
 const padding = 8
 
@@ -112,8 +114,8 @@ internal simd fn PackedList.unpack(self, start: Size, end: Size, edit out: List<
     invariant out.size == offset + done
       and every at in start..done { out[offset + at] == @number_at(at) }
 
-    width = @block_starts[block + 1] - @block_starts[block]
-    bytes = @bytes[@block_starts[block] * 8..]
+    width: Width = @block_starts[block + 1] - @block_starts[block]
+    bytes = @bytes[@block_starts[block] * 8..][..8 * width + padding]
     mask = (u64(1) << width) - 1
     var numbers = [u32(0); block_size]
     for i in 0..block_size {

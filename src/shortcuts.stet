@@ -5,6 +5,8 @@
 // and their additions listed. A larger cart walks on down the tree from its rarest pair.
 part large_carts, walks
 
+import parallel
+
 import ./addition {
   Addition, addition, are_additions, count_with_item, is_addition, item_in, suggestion_for,
 }
@@ -109,10 +111,18 @@ internal fn Shortcuts.new(tree: Tree, take links: Links, ranks: Numbering) -> Sh
 
   var sets = try SmallSets.of(tree, links, ranks.items.size)
   spec whole = sets
-  summaries = summaries_of(sets, tree, links)
-  best = best_sellers(sets, tree, links, ranks)
-  singles = try AdditionLists.new(:singles, sets, tree, links, ranks)
-  pairs = try AdditionLists.new(:pairs, sets, tree, links, ranks)
+
+  // The pairs' lists take as long as all the rest, and much of that is on one core.
+  (for_pairs, (for_singles, best, summaries)) = parallel.both_complete(
+    () => AdditionLists.new(:pairs, sets, tree, links, ranks),
+    () => {
+      lists = AdditionLists.new(:singles, sets, tree, links, ranks)
+      (lists, best_sellers(sets, tree, links, ranks), summaries_of(sets, tree, links))
+    },
+  )
+
+  singles = try for_singles
+  pairs = try for_pairs
   prove best.is_sorted() by { unfold are_additions(best, tree, links, ranks, []) }
 
   shortcuts = Shortcuts {
