@@ -93,7 +93,7 @@ pub fn Index.suggest(self, cart: [Item], limit: Size) -> List<Suggestion> {
       var best = Shortlist.new(limit)
       signposts.each_addition(@tree, ranks_of(@ranks, cart) else return [], (rank, count) => {
         best.offer(@ranks.items[rank], u32(count))
-        best.floor
+        best.floor()
       })
 
       best.finish()

@@ -33,7 +33,13 @@ internal type Links { is_source: RankedBits, starts: List<Size>, all: List<Link>
 spec fn Links.links_of(self, node: Int) -> [Link] {
   opaque
 
-  if @has_matching_parts() and 0 <= node < @is_source.bits.size { @find_links(node) } else { [] }
+  number = @is_source.bits.ones_before(node)
+  if not @is_source.bits.has(node) or number + 1 >= @starts.size { return [] }
+  if @starts[number] <= @starts[number + 1] <= @all.size {
+    @all[@starts[number]..@starts[number + 1]]
+  } else {
+    []
+  }
 }
 
 spec fn Links.target_of(self, node: Int, rank: Rank) -> Int? {
@@ -243,13 +249,10 @@ inline fn Links.from(self, source: Node) -> [Link] {
   claim never panics
   claim result == @links_of(source)
 
-  proof unfold @links_of(source)
-  @find_links(source)
-}
-
-fn Links.find_links(self, source: Node) -> [Link] {
-  proved require @has_matching_parts() and source < @is_source.bits.size
-  claim never panics
+  proof {
+    unfold @links_of(source)
+    @is_source.bits.counts_rise(source, @is_source.bits.size)
+  }
 
   if not @is_source.bits.get(source) { return @all[..0] }
 

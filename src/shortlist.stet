@@ -1,7 +1,10 @@
 // Keeps the best few of the additions that a search comes across.
 import sorted/numbers
 
+import ./addition { Addition, addition, count_in, is_rising, item_in }
+import ./best { no_addition }
 import ./numbering { Item }
+import ./suggestions { suggestions_for }
 
 // `count` orders contain both this item and all of the cart.
 pub data Suggestion { item: Item, count: Int }
@@ -29,59 +32,241 @@ internal spec fn is_shut_out(
   suggestions.size == limit and every each in suggestions { beats(each, item, count) }
 }
 
-// An offer is packed into one word, so that sorting plain numbers does all the work. Its high half
-// is the item, and its low half is the count with its bits flipped, which sorts the highest first.
-// An offer with a count under `floor` can't make the list.
-internal type Shortlist {
-  internal readonly limit: Size,
-  offers: List<u64>,
-  internal readonly floor: u32,
-} where limit > 0
+internal spec fn has_no_repeats(suggestions: [Suggestion]) -> Bool {
+  every later in 0..suggestions.size {
+    every earlier in 0..later { suggestions[earlier].item != suggestions[later].item }
+  }
+}
+
+// An offer that's over `cutoff` can't make the list, since the first `limit` offers are better.
+internal type Shortlist { internal readonly limit: Size, offers: List<Addition>, cutoff: Addition }
+  claim @limit > 0
+  claim @cutoff == no_addition
+    or (@limit <= @offers.size and are_leaders(@offers[..@limit], @cutoff))
+
+spec fn are_leaders(offers: [Addition], cutoff: Addition) -> Bool {
+  are_for_different_items(offers) and every offer in offers { offer <= cutoff }
+}
+
+spec fn are_for_different_items(offers: [Addition]) -> Bool {
+  every later in 0..offers.size {
+    every earlier in 0..later { item_in(offers[earlier]) != item_in(offers[later]) }
+  }
+}
+
+// There's an offer for the same item that's at least as good.
+spec fn can_match(offers: [Addition], packed: Addition) -> Bool {
+  any offer in offers { item_in(offer) == item_in(packed) and offer <= packed }
+}
+
+internal spec fn Shortlist.has(self, packed: Addition) -> Bool {
+  opaque
+
+  @offers.has(packed)
+}
+
+// An offer would make no difference.
+internal spec fn Shortlist.covers(self, packed: Addition) -> Bool {
+  opaque
+
+  packed > @cutoff or can_match(@offers, packed)
+}
 
 internal fn Shortlist.new(limit: Size) -> Shortlist {
   require limit > 0
+  claim never panics
+  claim result.limit == limit and every packed: Addition { not result.has(packed) }
 
-  Shortlist { limit, offers: [], floor: 0 }
+  Shortlist { limit, offers: [], cutoff: no_addition }
+}
+
+// An offer with a lower count than this can't make the list.
+internal inline fn Shortlist.floor(self) -> u32 {
+  claim never panics
+  claim every packed: Addition { count_in(packed) >= result or @covers(packed) }
+
+  ~u32(@cutoff >> 32)
 }
 
 // An item may be offered several times, and keeps its highest count.
 internal fn Shortlist.offer(edit self, item: Item, count: u32) {
-  if count < @floor { return }
-  @offers.push((u64(item) << 32) | u64(~count))
+  spec offered = addition(item, count)
+  claim never panics
+  claim terminates
+  claim @limit == old @limit
+  claim every packed: Addition {
+    not @has(packed) or packed == offered or (old self).has(packed)
+  }
+
+  claim every packed: Addition {
+    if (old self).covers(packed) or (item_in(packed) == item and count_in(packed) <= count) {
+      @covers(packed)
+    }
+  }
+
+  spec before = self
+  packed = addition(item, count)
+  if packed <= @cutoff { @offers.push(packed) }
+  prove packed > @cutoff or @offers[@offers.size - 1] == packed
+  prove every other: Addition { not @has(other) or other == packed or before.has(other) }
+  prove every other: Addition {
+    if before.covers(other) or (item_in(other) == item and count_in(other) <= count) {
+      @covers(other)
+    }
+  } by {
+    unfold before.covers(other)
+    unfold @covers(other)
+  }
+
   if @offers.size >= 2 * @limit { @trim() }
 }
 
 // Leaves the best offer for each of the best items, best first.
 fn Shortlist.trim(edit self) {
+  claim never panics
+  claim terminates
+  claim @limit == old @limit and is_rising(@offers) and are_for_different_items(@offers)
   claim @offers.size <= @limit
-  claim every i in 1..@offers.size { @offers[i - 1].rotate_left(32) <= @offers[i].rotate_left(32) }
+  claim @cutoff == no_addition or (@offers.size == @limit and @cutoff == @offers[@limit - 1])
+  claim every packed: Addition { not @has(packed) or (old self).has(packed) }
+  claim every packed: Addition { @covers(packed) or not (old self).covers(packed) }
 
-  numbers.sort_u64s(edit @offers)
-  @offers.dedup_by(item_of)
-
-  swap_halves(edit @offers)
-  numbers.sort_u64s(edit @offers)
+  spec before = self
+  keep_the_best_for_each_item(edit @offers)
+  spec all = @offers
+  proof if @cutoff != no_addition { leaders_stay_ahead(before.offers[..@limit], @cutoff, all) }
   @offers.truncate(@limit)
-  swap_halves(edit @offers)
+  if @offers.size == @limit { @cutoff = @offers[@limit - 1] }
+  prove every packed: Addition { not @has(packed) or before.has(packed) } by {
+    unfold before.has(packed)
+    unfold @has(packed)
+  }
 
-  if @offers.get(@limit - 1) is some(last) { @floor = count_of(last) }
+  prove every packed: Addition { @covers(packed) or not before.covers(packed) } by {
+    unfold before.covers(packed)
+    unfold @covers(packed)
+    prove can_match(all, packed) or not can_match(before.offers, packed)
+  }
+}
+
+// Leaves one offer for each item, best first. With their halves swapped, they sort by item.
+fn keep_the_best_for_each_item(edit offers: List<Addition>) {
+  claim never panics
+  claim terminates
+  claim is_rising(offers) and are_for_different_items(offers)
+  claim every kept in offers { (old offers).has(kept) }
+  claim every offer in old offers { can_match(offers, offer) }
+
+  spec given = offers
+  swap_halves(edit offers)
+  spec swapped = offers
+  numbers.sort_u64s(edit offers)
+  spec by_item = offers
+  offers.dedup_by(offer => high_half(offer))
+  spec firsts = offers
+  proof firsts_are_least(by_item)
+  swap_halves(edit offers)
+  spec unsorted = offers
+  prove are_for_different_items(unsorted)
+  prove every i, kept in unsorted { swapped.has(firsts[i]) and given.has(kept) }
+  prove every i, offer in given { by_item.has(swapped[i]) and can_match(unsorted, offer) } by {
+    if firsts.find_where(first => first <= swapped[i] and high_half(first) == high_half(swapped[i]))
+        is some(at) {
+      prove item_in(unsorted[at]) == item_in(offer) and unsorted[at] <= offer
+    }
+  }
+
+  numbers.sort_u64s(edit offers)
+  proof permutation_distinct(offers, unsorted, offer => item_in(offer))
+  prove every kept in unsorted { offers.has(kept) }
+  prove every kept in offers { unsorted.has(kept) }
 }
 
 // Returns the highest counts first. Of two items with the same count, the lower number comes first.
 internal fn Shortlist.finish(take self) -> List<Suggestion> {
+  claim never panics
+  claim terminates
   claim result.size <= old @limit
-  claim is_best_first(result)
+  claim is_best_first(result) and has_no_repeats(result)
+  claim every each in result {
+    0 <= each.count <= u32.max_value() and (old self).has(addition(each.item, u32(each.count)))
+  }
+
+  claim every packed: Addition {
+    if (old self).covers(packed) {
+      result.any(each => each.item == item_in(packed) and each.count >= count_in(packed))
+        or is_shut_out(result, old @limit, item_in(packed), count_in(packed))
+    }
+  }
 
   @trim()
-  @offers.map(offer => Suggestion { item: item_of(offer), count: count_of(offer) })
+  suggestions = suggestions_for(@offers)
+  prove every i, each in suggestions {
+    addition(each.item, u32(each.count)) == @offers[i] and @has(@offers[i])
+  } by {
+    unfold @has(@offers[i])
+  }
+
+  prove every packed: Addition {
+    if @covers(packed) {
+      suggestions.any(each => each.item == item_in(packed) and each.count >= count_in(packed))
+        or is_shut_out(suggestions, @limit, item_in(packed), count_in(packed))
+    }
+  } by {
+    unfold @covers(packed)
+    if @offers.find_where(offer => item_in(offer) == item_in(packed) and offer <= packed)
+        is some(at) {
+      prove suggestions[at].item == item_in(packed) and suggestions[at].count >= count_in(packed)
+    }
+  }
+
+  suggestions
 }
 
-fn item_of(offer: u64) -> Item { u32(offer >> 32) }
+fn high_half(word: u64) -> u32 {
+  claim result == word / (1 << 32)
 
-fn count_of(offer: u64) -> u32 { ~u32.wrap(offer) }
+  u32(word >> 32)
+}
 
 fn swap_halves(edit offers: [u64]) {
-  claim every i in 0..offers.size { offers[i] == (old offers)[i].rotate_left(32) }
+  claim never panics
+  claim every i in 0..offers.size { are_swapped(offers[i], (old offers)[i]) }
 
   for edit offer in offers { offer = offer.rotate_left(32) }
+}
+
+spec fn are_swapped(one: u64, other: u64) -> Bool {
+  one / (1 << 32) == other % (1 << 32) and one % (1 << 32) == other / (1 << 32)
+}
+
+proof fn firsts_are_least(sorted: [u64]) {
+  require every i in 1..sorted.size { sorted[i - 1] <= sorted[i] }
+  decreases sorted.size
+
+  spec firsts = sorted.deduped_by(offer => high_half(offer))
+  claim every first in firsts { sorted.has(first) and first <= sorted[sorted.size - 1] }
+  claim every later in 0..firsts.size {
+    every earlier in 0..later { high_half(firsts[earlier]) < high_half(firsts[later]) }
+  }
+
+  claim every offer in sorted {
+    any first in firsts { first <= offer and high_half(first) == high_half(offer) }
+  }
+
+  if sorted.size > 0 { firsts_are_least(sorted[..sorted.size - 1]) }
+}
+
+// Each of the items that were at least as good as the cutoff still is.
+proof fn leaders_stay_ahead(leaders: [Addition], cutoff: Addition, all: [Addition]) {
+  require leaders.size > 0, are_leaders(leaders, cutoff), is_rising(all)
+  require every leader in leaders { can_match(all, leader) }
+  claim leaders.size <= all.size and all[leaders.size - 1] <= cutoff
+
+  ahead = all.find_where(offer => offer > cutoff) else all.size
+  pigeonhole_in_range(leaders, leader => place_of_item(all, item_in(leader)), 0, ahead)
+}
+
+spec fn place_of_item(offers: [Addition], item: Item) -> Int {
+  offers.find_where(offer => item_in(offer) == item) else -1
 }

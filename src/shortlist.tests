@@ -26,8 +26,8 @@ test "the best are kept, whatever the numbers" (offers: List<(Item, u32)>, limit
 test "the floor rises once the list is full" {
   var shortlist = Shortlist.new(2)
   for count in [5, 6, 7, 8] { shortlist.offer(1, u32(count)) }
-  expect shortlist.floor == 0
+  expect shortlist.floor() == 0
 
   for item in [2, 3, 4] { shortlist.offer(u32(item), u32(item)) }
-  expect shortlist.floor == 4
+  expect shortlist.floor() == 4
 }
