@@ -1,5 +1,8 @@
 // A list of numbers, each of which takes only as many bits as the largest of its block needs.
+part proofs/packed
+
 import cursor { Cursor }
+import lemmas
 
 // With 64 numbers, a block takes 8 bytes for each bit of its width. So the width needn't be stored:
 // it's the distance to the next block.
@@ -39,39 +42,123 @@ internal spec fn PackedList.number_at(self, at: Int) -> u32 {
   )
 }
 
+spec fn word_at(bytes: [u8], at: Int) -> u64 {
+  if 0 <= at <= bytes.size - 8 { bytes[at..at + 8].load_le64(0) } else { 0 }
+}
+
 // The ith number of a block that starts at a word.
 spec fn field(bytes: [u8], start: Int, width: Int, i: Int) -> u32 {
   at = start * 8 + i * width / 8
   if not (0 <= width <= max_width and i >= 0 and 0 <= at <= bytes.size - 8) { return 0 }
-  u32((bytes[at..at + 8].load_le64(0) >> (i * width % 8)) & ((u64(1) << width) - 1))
+  u32((word_at(bytes, at) >> (i * width % 8)) & ((u64(1) << width) - 1))
 }
 
 internal fn PackedList.of(numbers: [u32]) -> PackedList {
   claim never panics
+  claim terminates
   claim result.size == numbers.size
+    and every at, number in numbers { result.number_at(at) == number }
 
   var block_starts: List<Size> = [0], bytes = List<u8>()
   for index in 0..numbers.size.ceil_div(block_size) {
     invariant block_starts.size == index + 1 and are_block_starts(block_starts, bytes.size)
-
-    block = numbers[index * block_size..].first_items(block_size)
-    var all_bits = u32(0)
-    for number in block { all_bits |= number }
-
-    width = all_bits.bit_width()
-    var words = [u64(0); max_width + 1]
-    for i, number in block {
-      (word, shift) = (i * width / 64, i * width % 64)
-      words[word] |= u64(number) <<% shift
-      words[word + 1] |= (u64(number) >> 1) >> (63 - shift)
+    invariant every done in 0..index {
+      holds_block(
+        bytes[8 * block_starts[done]..8 * block_starts[done + 1]],
+        block_at(numbers, done),
+      )
     }
 
-    bytes.put_le64s(words[..width], word => word)
+    spec before = bytes
+    put_block(edit bytes, block_at(numbers, index))
+    prove every done in 0..index {
+      bytes[8 * block_starts[done]..8 * block_starts[done + 1]]
+        == before[8 * block_starts[done]..8 * block_starts[done + 1]]
+    }
+
     block_starts.push(bytes.size / 8)
   }
 
+  spec unpadded = bytes
   bytes.grow_by(padding, 0)
-  PackedList { size: numbers.size, block_starts, bytes }
+  list = PackedList { size: numbers.size, block_starts, bytes }
+  prove every at, number in numbers { list.number_at(at) == number } by {
+    (start, end) = (list.block_starts[at / block_size], list.block_starts[at / block_size + 1])
+    prove list.bytes[8 * start..8 * end] == unpadded[8 * start..8 * end]
+    field_is_the_number(
+      list.bytes,
+      start,
+      end - start,
+      block_at(numbers, at / block_size),
+      at % block_size,
+    )
+    unfold list.number_at(at)
+  }
+
+  list
+}
+
+inline fn block_at(numbers: [u32], index: Size) -> [u32] {
+  require index * block_size < numbers.size
+
+  numbers[index * block_size..].first_items(block_size)
+}
+
+inline fn put_block(edit bytes: List<u8>, block: [u32]) {
+  proved require block.size <= block_size
+  claim never panics
+  claim terminates
+  claim old bytes.size <= bytes.size <= old bytes.size + 8 * max_width
+    and (bytes.size - old bytes.size) % 8 == 0
+  claim bytes[..old bytes.size] == old bytes and holds_block(bytes[old bytes.size..], block)
+
+  var all_bits = u32(0)
+  for i, number in block {
+    invariant every j in 0..i { block[j] & all_bits == block[j] }
+
+    all_bits |= number
+  }
+
+  width: Width = all_bits.bit_width()
+  var words = [u64(0); max_width + 1]
+  for i, number in block {
+    invariant every k in i * width..64 * words.size { not has_word_bit(words, k) }
+    invariant every j in 0..i { are_word_bits(words, j * width, width, block[j]) }
+
+    spec before = words
+    proof fits_its_width(number, all_bits)
+    put_number(edit words, i * width, number)
+    prove every j in 0..i { are_word_bits(words, j * width, width, block[j]) } by {
+      prove j * width + width <= i * width
+      prove are_word_bits(before, j * width, width, block[j])
+    }
+  }
+
+  spec start = bytes.size
+  bytes.put_le64s(words[..width], word => word)
+  prove every number in block { is_narrow(number, width) } by { fits_its_width(number, all_bits) }
+
+  proof bytes_hold_the_block(bytes[start..], words, width, block)
+}
+
+inline fn put_number(edit words: [u64; max_width + 1], at: Size, number: u32) {
+  proved require at < 64 * max_width
+  claim never panics
+  claim every k in 0..64 * words.size {
+    has_word_bit(words, k) == (has_word_bit(old words, k) or has_bit(number, k - at))
+  }
+
+  spec before = words
+  (word, shift) = (at / 64, at % 64)
+  words[word] |= u64(number) <<% shift
+  words[word + 1] |= (u64(number) >> 1) >> (63 - shift)
+  prove every k in 0..64 * words.size {
+    has_word_bit(words, k) == (has_word_bit(before, k) or has_bit(number, k - at))
+  } by {
+    bits_are_put(before[k / 64], number, shift, k % 64)
+    unfold has_word_bit(words, k)
+    unfold has_word_bit(before, k)
+  }
 }
 
 internal inline fn PackedList.get(self, at: Size) -> u32 {
