@@ -1,10 +1,14 @@
 // Lists, for each item, the branches that have it. A branch here is a child of the root, with all
 // that's below it. There's one for nearly every item, and they're too large for a summary to rule
 // many out, so they're worth listing exactly.
+import ./ancestry {
+  adds_its_rank, inherits, is_under, is_under_a_child, is_under_the_root, way_down,
+}
+import ./jobs { are_starts }
 import ./packed { PackedList }
 import ./ranking { Rank }
-import ./summaries { Summaries, Summary }
-import ./tree { Node, Tree, root }
+import ./summaries { Summaries, Summary, may_have, more_bits_keep_the_others }
+import ./tree { Node, Siblings, Tree, root }
 
 // `count` is the highest that the item has anywhere in the branch.
 internal data Branch { top: Node, count: Int }
@@ -18,45 +22,354 @@ internal type BranchLists {
   summaries: List<Summary>,
 }
 
-type Entry { top: u32, count: u32 = 0, below: Summary = 0 }
+internal data Entry { top: u32, count: u32 = 0, below: Summary = 0 }
+
+// What proofs know of an item's list.
+internal spec fn BranchLists.list_of(self, rank: Rank) -> [Entry] {
+  opaque
+
+  if rank + 1 >= @starts.size { return [] }
+  range_list(@starts[rank], @starts[rank + 1]).map(at => {
+    Entry {
+      top: @tops.number_at(at),
+      count: @counts.number_at(at),
+      below: @summaries.get(at) else 0,
+    }
+  })
+}
+
+internal spec fn BranchLists.fit(self, tree: Tree, summaries: Summaries, item_count: Int) -> Bool {
+  opaque
+
+  @starts.size == item_count + 1
+    and are_starts(@starts, @summaries.size)
+    and @tops.size == @counts.size == @summaries.size
+    and every rank: Rank {
+      rank >= item_count or is_list_for(@list_of(rank), tree, summaries, rank)
+    }
+}
+
+// The list leads to each node that has the rank, and is in order.
+internal spec fn is_list_for(list: [Entry], tree: Tree, summaries: Summaries, rank: Rank) -> Bool {
+  opaque
+
+  has_branches(list, tree, rank)
+    and (every node in root + 1..tree.size() {
+      tree.rank_of(node) != rank or leads_to(list, tree, summaries, node)
+    })
+    and every later in 0..list.size {
+      every earlier in 0..later { list[earlier].count >= list[later].count }
+    }
+}
+
+internal spec fn has_branches(list: [Entry], tree: Tree, rank: Int) -> Bool {
+  every entry in list {
+    tree.is_child(root, entry.top) and tree.rank_of(entry.top) >= rank
+  }
+}
+
+internal spec fn leads_to(list: [Entry], tree: Tree, summaries: Summaries, node: Int) -> Bool {
+  opaque
+
+  any entry in list { entry.covers(tree, summaries, node) }
+}
+
+internal spec fn Entry.covers(self, tree: Tree, summaries: Summaries, node: Int) -> Bool {
+  is_under(tree, node, @top)
+    and @count >= tree.count_of(node)
+    and may_have(@below, summaries.below_of(tree, node))
+}
 
 internal fn BranchLists.new(tree: Tree, summaries: Summaries, item_count: Size) -> BranchLists {
-  var starts: List<Size> = [0], lists = unsorted_lists(tree, summaries, item_count)
-  lists.parallel_each((_, edit list) => list.sort_by_int(entry => -Int(entry.count)))
-  for list in lists { starts.push(starts[starts.size - 1] + list.size) }
+  proved require summaries.fit(tree)
+    and tree.has_ranks_under(item_count)
+    and item_count <= u32.max_value()
+  claim never panics
+  claim terminates
+  claim result.fit(tree, summaries, item_count)
 
-  entries = lists.flatten()
-  BranchLists {
+  var lists = unsorted_lists(tree, summaries, item_count)
+  spec unsorted = lists
+  lists.parallel_each((rank, edit list) => {
+    invariant lists.size == item_count
+      and every later in rank..item_count { lists[later] == unsorted[later] }
+    invariant every done in 0..rank { is_list_for(lists[done], tree, summaries, u32(done)) }
+
+    prove list == unsorted[rank]
+    sort_by_count(edit list, tree, summaries, u32(rank))
+  })
+
+  var starts: List<Size> = [0], entries = List<Entry>()
+  entries.reserve(tree.size())
+  for rank, list in lists {
+    invariant starts.size == rank + 1 and are_starts(starts, entries.size)
+    invariant every done in 0..rank { entries[starts[done]..starts[done + 1]] == lists[done] }
+
+    entries.extend(list)
+    starts.push(entries.size)
+  }
+
+  branches = BranchLists {
     starts,
     tops: PackedList.of(entries.map(entry => entry.top)),
     counts: PackedList.of(entries.map(entry => entry.count)),
     summaries: entries.map(entry => entry.below),
   }
+
+  prove every rank: Rank { rank >= item_count or branches.list_of(rank) == lists[rank] } by {
+    branches.has_the_entries(entries, rank)
+  }
+
+  proof unfold branches.fit(tree, summaries, item_count)
+  branches
+}
+
+proof fn BranchLists.has_the_entries(self, entries: [Entry], rank: Rank) {
+  require @has_a_list(rank), entries.size == @summaries.size
+  require every at, entry in entries {
+    @tops.number_at(at) == entry.top
+      and @counts.number_at(at) == entry.count
+      and @summaries[at] == entry.below
+  }
+
+  claim @list_of(rank) == entries[@starts[rank]..@starts[rank + 1]]
+
+  unfold @list_of(rank)
+}
+
+inline fn sort_by_count(edit list: [Entry], tree: Tree, summaries: Summaries, rank: Rank) {
+  proved require has_branches(list, tree, rank)
+  proved require every node in root + 1..tree.size() {
+    tree.rank_of(node) != rank or leads_to(list, tree, summaries, node)
+  }
+
+  claim never panics
+  claim terminates
+  claim is_list_for(list, tree, summaries, rank)
+
+  spec before = list
+  list.sort_by_int(entry => -Int(entry.count))
+  prove every entry in before { list.has(entry) }
+  prove every node in root + 1..tree.size() {
+    tree.rank_of(node) != rank or leads_to(list, tree, summaries, node)
+  } by {
+    unfold leads_to(before, tree, summaries, node)
+    unfold leads_to(list, tree, summaries, node)
+  }
+
+  proof unfold is_list_for(list, tree, summaries, rank)
+}
+
+spec fn is_listed(lists: [List<Entry>], tree: Tree, summaries: Summaries, node: Int) -> Bool {
+  lists.get(tree.rank_of(node)) is some(list) and leads_to(list, tree, summaries, node)
+}
+
+spec fn can_list(lists: [List<Entry>], tree: Tree, summaries: Summaries) -> Bool {
+  summaries.fit(tree)
+    and tree.has_ranks_under(lists.size)
+    and lists.size <= u32.max_value()
+    and every rank, list in lists { has_branches(list, tree, rank) }
+}
+
+spec fn are_grown(
+  lists: [List<Entry>],
+  before: [List<Entry>],
+  tree: Tree,
+  summaries: Summaries,
+) -> Bool {
+  lists.size == before.size
+    and can_list(lists, tree, summaries)
+    and every node in root + 1..tree.size() {
+      is_listed(lists, tree, summaries, node) or not is_listed(before, tree, summaries, node)
+    }
 }
 
 fn unsorted_lists(tree: Tree, summaries: Summaries, item_count: Size) -> List<List<Entry>> {
+  proved require summaries.fit(tree)
+    and tree.has_ranks_under(item_count)
+    and item_count <= u32.max_value()
+  claim never panics
+  claim terminates
+  claim result.size == item_count and can_list(result, tree, summaries)
+  claim every node in root + 1..tree.size() { is_listed(result, tree, summaries, node) }
+
+  proof summaries.fit_a_sound_tree(tree)
   var lists = List.filled(item_count, List<Entry>())
   tops = tree.children(root)
-  for top in tops.start..tops.end {
-    tree.each_in_branch(top, node => {
-      edit list = lists[tree.rank(node)]
-      if list.last()?.top != u32(top) { list.push(Entry { top: u32(top) }) }
+  prove every node in root + 1..tree.size() {
+    tree.is_child(root, way_down(tree, root, node))
+      and is_under(tree, node, way_down(tree, root, node))
+  } by {
+    is_under_the_root(tree, node)
+    is_under_a_child(tree, node, root)
+  }
 
-      edit entry = list[list.size - 1]
-      entry.count = max(entry.count, u32(tree.count(node)))
-      entry.below |= summaries.below(tree, node)
-    })
+  for top in tops.start..tops.end {
+    invariant lists.size == item_count and can_list(lists, tree, summaries)
+    invariant every node in root + 1..tree.size() {
+      way_down(tree, root, node) >= top or is_listed(lists, tree, summaries, node)
+    }
+
+    add_branch(edit lists, tree, summaries, top)
   }
 
   lists
 }
 
+// A branch is one run of nodes in each level.
+inline fn add_branch(edit lists: [List<Entry>], tree: Tree, summaries: Summaries, top: Node) {
+  proved require can_list(lists, tree, summaries) and tree.is_child(root, top)
+  claim never panics
+  claim terminates
+  claim are_grown(lists, old lists, tree, summaries)
+  claim every node in root + 1..tree.size() {
+    is_listed(lists, tree, summaries, node) or not is_under(tree, node, top)
+  }
+
+  spec before = lists
+  proof {
+    summaries.fit_a_sound_tree(tree)
+    tree.is_the_parent(root, top)
+  }
+
+  var run = Siblings { start: top, end: top + 1 }
+  loop {
+    invariant root < run.start < run.end <= tree.size()
+      and are_grown(lists, before, tree, summaries)
+    invariant every node in run.start..run.end { is_under(tree, node, top) }
+    invariant every node in root + 1..tree.size() {
+      is_listed(lists, tree, summaries, node)
+        or not is_under(tree, node, top)
+        or is_under_run(tree, node, run)
+    }
+
+    decreases tree.size() - run.start
+
+    spec so_far = lists
+    for node in run.start..run.end {
+      invariant are_grown(lists, so_far, tree, summaries)
+      invariant every done in run.start..node { is_listed(lists, tree, summaries, done) }
+
+      add_node(edit lists, tree, summaries, top, node)
+    }
+
+    next = tree.children_of_run(run.start, run.end)
+    proof goes_down_a_level(tree, top, run, next)
+    if next.start == next.end { return }
+    run = next
+  }
+}
+
+spec fn is_under_run(tree: Tree, node: Int, run: Siblings) -> Bool {
+  opaque
+
+  claim if result { run.start < run.end }
+
+  any top in run.start..run.end { is_under(tree, node, top) }
+}
+
+proof fn goes_down_a_level(tree: Tree, top: Int, run: Siblings, next: Siblings) {
+  require tree.is_sound(), root < run.start < run.end <= tree.size()
+  require tree.are_children_of_run(run.start, run.end, next)
+  require every node in run.start..run.end { is_under(tree, node, top) }
+  claim next.start == next.end or next.start > run.start
+  claim every node in next.start..next.end { is_under(tree, node, top) } by {
+    adds_its_rank(tree, node)
+  }
+
+  claim every node in root + 1..tree.size() {
+    run.start <= node < run.end
+      or is_under_run(tree, node, next)
+      or not is_under_run(tree, node, run)
+  } by {
+    unfold is_under_run(tree, node, run)
+    unfold is_under_run(tree, node, next)
+    prove every above in run.start..run.end {
+      not is_under(tree, node, above) or is_under_run(tree, node, next)
+    } by {
+      is_under_a_child(tree, node, above)
+      prove next.start <= way_down(tree, above, node) < next.end
+    }
+  }
+
+  if next.start < next.end { tree.has_a_parent(next.start) }
+}
+
+inline fn add_node(
+  edit lists: [List<Entry>],
+  tree: Tree,
+  summaries: Summaries,
+  top: Node,
+  node: Node,
+) {
+  proved require can_list(lists, tree, summaries) and tree.is_child(root, top)
+  proved require node < tree.size() and is_under(tree, node, top)
+  claim never panics
+  claim are_grown(lists, old lists, tree, summaries) and is_listed(lists, tree, summaries, node)
+
+  proof {
+    summaries.fit_a_sound_tree(tree)
+    tree.has_few_branches(lists.size, top)
+    inherits(tree, node, top)
+  }
+
+  edit list = lists[tree.rank(node)]
+  spec before = list
+  if list.last()?.top != u32(top) { list.push(Entry { top: u32(top) }) }
+
+  edit entry = list[list.size - 1]
+  proof more_bits_keep_the_others(entry.below, summaries.below_of(tree, node))
+  entry.count = max(entry.count, u32(tree.count(node)))
+  entry.below |= summaries.below(tree, node)
+  prove list[list.size - 1].covers(tree, summaries, node)
+  prove leads_to(list, tree, summaries, node) by { unfold leads_to(list, tree, summaries, node) }
+  prove every other in root + 1..tree.size() {
+    leads_to(list, tree, summaries, other) or not leads_to(before, tree, summaries, other)
+  } by {
+    unfold leads_to(before, tree, summaries, other)
+    unfold leads_to(list, tree, summaries, other)
+    prove every at, earlier in before {
+      list[at].covers(tree, summaries, other) or not earlier.covers(tree, summaries, other)
+    }
+  }
+}
+
 // Returns a summary of what's below an item in each of its branches.
 internal fn BranchLists.summaries_for(self, rank: Rank) -> [Summary] {
-  @summaries[@starts[rank]..@starts[rank + 1]]
+  proved require @has_a_list(rank)
+  claim never panics
+  claim result.size == @list_of(rank).size
+    and every at, below in result { below == @list_of(rank)[at].below }
+
+  proof unfold @list_of(rank)
+  @summaries[@starts[rank]..@starts[Int(rank) + 1]]
 }
 
 internal inline fn BranchLists.get(self, rank: Rank, place: Size) -> Branch {
+  proved require @has_a_list(rank) and place < @list_of(rank).size
+  claim never panics
+  claim result.top == @list_of(rank)[place].top and result.count == @list_of(rank)[place].count
+
+  proof unfold @list_of(rank)
   at = @starts[rank] + place
   Branch { top: @tops.get(at), count: @counts.get(at) }
+}
+
+internal spec fn BranchLists.has_a_list(self, rank: Rank) -> Bool {
+  rank + 1 < @starts.size
+    and @starts[rank] <= @starts[rank + 1] <= @summaries.size == @tops.size
+    and @counts.size == @tops.size
+}
+
+internal proof fn BranchLists.fit_at(
+  self,
+  tree: Tree,
+  summaries: Summaries,
+  item_count: Int,
+  rank: Rank,
+) {
+  require @fit(tree, summaries, item_count), rank < item_count
+  claim @has_a_list(rank) and is_list_for(@list_of(rank), tree, summaries, rank)
+
+  unfold @fit(tree, summaries, item_count)
 }

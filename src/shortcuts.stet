@@ -25,7 +25,7 @@ import ./ranking { Rank }
 import ./shortlist { Suggestion, is_best_first, is_shut_out }
 import ./small_sets { SmallSets }
 import ./suggestions { are_stored, are_the_best, suggestions_for, top_of }
-import ./summaries { Summary, may_have }
+import ./summaries { Summary, may_have, may_have_both, more_bits_keep_the_others }
 import ./tree { Node, Siblings, Tree, root }
 
 // A pair is a place in `partners` and in `pairs`. An item's summary has itself and its partners.
@@ -168,13 +168,6 @@ spec fn summarize(summaries: [Summary], sets: SmallSets, pair_count: Int) -> Boo
     and every at, pair in sets.pairs {
       at >= pair_count or is_summarized(summaries, pair.leader, pair.rank)
     }
-}
-
-proof fn more_bits_keep_the_others(summary: Summary, more: Summary) {
-  claim may_have(summary | more, more)
-  claim every wanted: Summary {
-    may_have(summary | more, wanted) or not may_have(summary, wanted)
-  }
 }
 
 proof fn Shortcuts.fit_their_sets(self, sets: SmallSets, tree: Tree, ranks: Numbering) {
@@ -327,10 +320,6 @@ proof fn Shortcuts.summary_has_all_or_lacks_a_pair(
     if rank != path[0] { pair_bounds_cart(tree, @links, path, rank) }
     may_have_both(@summaries[path[0]], wanted_for(ranks, items, size - 1), bits_for(rank))
   }
-}
-
-proof fn may_have_both(summary: Summary, one: Summary, other: Summary) {
-  claim may_have(summary, one | other) == (may_have(summary, one) and may_have(summary, other))
 }
 
 fn Shortcuts.pair_of(self, rarer: Rank, commoner: Rank) -> Size? {

@@ -209,15 +209,6 @@ internal inline fn Tree.each_parent(self, siblings: Siblings, visit: fn(Node, Si
   }
 }
 
-// Calls visit with a node and all that's below it. Those are one run of nodes in each level.
-internal inline fn Tree.each_in_branch(self, top: Node, visit: fn(Node)) {
-  var run = Siblings { start: top, end: top + 1 }
-  while run.start < run.end {
-    for node in run.start..run.end { visit(node) }
-    run = @children_of_run(run.start, run.end)
-  }
-}
-
 // Returns all the children of the nodes `first..end`, which are one run of the next level.
 internal inline fn Tree.children_of_run(self, first: Node, end: Node) -> Siblings {
   proved require @has_a_shape() and first < end <= @size()

@@ -74,6 +74,45 @@ internal proof fn Tree.is_the_parent(self, node: Int, child: Int) {
   @is_in_one_family(node, child)
 }
 
+// A parent's own family comes after the one that it's in.
+internal proof fn Tree.has_families_in_order(self) {
+  require @is_sound()
+  claim every node in root + 1..@size() {
+    0 <= @family_number(node) < min(@parent_number(node), @parent_count())
+  } by {
+    @has_a_parent(node)
+    @numbers_divide_parents(@parent_of(node), node)
+  }
+}
+
+internal proof fn Tree.has_its_family(self, number: Int) {
+  require @has_a_shape(), number >= 0
+  claim every node in root..@size() {
+    (@family_of(number).start <= node < @family_of(number).end) == (@family_number(node) == number)
+  } by {
+    @starts_divide_families(number, node)
+    @starts_divide_families(number + 1, node)
+  }
+}
+
+internal proof fn Tree.has_a_number(self, node: Int) {
+  require @has_matching_parts(), node < @size()
+  claim if @is_a_parent(node) { @parent_number(node) < @parent_count() }
+
+  @is_parent.bits.counts_rise(node, @size())
+}
+
+// The root has no more children than there are items, and they come first.
+internal proof fn Tree.has_few_branches(self, item_count: Int, top: Int) {
+  require @is_sound(), @has_ranks_under(item_count), @is_child(root, top)
+  claim root < top <= item_count
+
+  @is_the_parent(root, top)
+  @has_a_parent(root + 1)
+  @ranks_have_room(@children_of(root).start, @children_of(root).end)
+  prove @rank_of(root + 1) >= @children_of(root).end - 2
+}
+
 // Whether the tree is sound, and no rank or count is too high.
 internal fn Tree.is_well_formed(self, item_count: Size, order_count: u32) -> Bool {
   claim never panics
