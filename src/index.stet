@@ -71,7 +71,11 @@ pub fn Index.count(self, items: [Item]) -> Count {
   found = match @guide {
     :shortcuts(shortcuts) => shortcuts.count(@tree, @ranks, items)
     :signposts(signposts) => {
-      signposts.count(@tree, ranks_of(@ranks, items) else return :below_threshold)
+      signposts.count(
+        @tree,
+        @ranks.items.size,
+        ranks_of(@ranks, items) else return :below_threshold,
+      )
     }
   }
 
@@ -89,14 +93,7 @@ pub fn Index.suggest(self, cart: [Item], limit: Size) -> List<Suggestion> {
 
   match @guide {
     :shortcuts(shortcuts) => shortcuts.suggest(@tree, @ranks, cart, limit)
-    :signposts(signposts) => {
-      var best = Shortlist.new(limit)
-      signposts.each_addition(@tree, ranks_of(@ranks, cart) else return [], (rank, count) => {
-        best.offer(@ranks.items[rank], u32(count))
-        best.floor()
-      })
-
-      best.finish()
-    }
+    :signposts(signposts) =>
+      signposts.suggest(@tree, @ranks, ranks_of(@ranks, cart) else return [], limit)
   }
 }

@@ -9,7 +9,25 @@ import ./ranking { Rank }
 import ./shortlist { Suggestion, is_best_first, is_shut_out }
 import ./tree { Tree }
 
-// Each is for an item that isn't in the cart, and has the count that's stored for the two together.
+// `count_with` gives the count of a cart with an item, or 0 if the item isn't to be suggested.
+internal spec fn have_counts(suggestions: [Suggestion], count_with: fn(Item) -> Int) -> Bool {
+  every each in suggestions { 0 < each.count == count_with(each.item) }
+}
+
+// An item that could be suggested is only left out for `limit` better ones.
+internal spec fn leave_out_none_better(
+  suggestions: [Suggestion],
+  limit: Int,
+  count_with: fn(Item) -> Int,
+) -> Bool {
+  every item: Item {
+    count_with(item) == 0
+      or suggestions.any(each => each.item == item)
+      or is_shut_out(suggestions, limit, item, count_with(item))
+  }
+}
+
+// The same two, with the counts that a walk down the tree gives.
 internal spec fn are_stored(
   suggestions: [Suggestion],
   tree: Tree,
@@ -17,12 +35,9 @@ internal spec fn are_stored(
   ranks: Numbering,
   cart: [Rank],
 ) -> Bool {
-  every each in suggestions {
-    0 < each.count == count_with_item(tree, links, ranks, cart, each.item)
-  }
+  have_counts(suggestions, item => count_with_item(tree, links, ranks, cart, item))
 }
 
-// An item that has a stored count with the cart is only left out for `limit` better ones.
 internal spec fn are_the_best(
   suggestions: [Suggestion],
   limit: Int,
@@ -31,12 +46,7 @@ internal spec fn are_the_best(
   ranks: Numbering,
   cart: [Rank],
 ) -> Bool {
-  every item: Item {
-    count = count_with_item(tree, links, ranks, cart, item)
-    count == 0
-      or suggestions.any(each => each.item == item)
-      or is_shut_out(suggestions, limit, item, count)
-  }
+  leave_out_none_better(suggestions, limit, item => count_with_item(tree, links, ranks, cart, item))
 }
 
 internal fn suggestions_for(additions: [Addition]) -> List<Suggestion> {

@@ -9,6 +9,7 @@ part tree_building, tree_soundness, proofs/tree
 import cursor { Cursor }
 import parallel
 
+import ./ancestry { adds_its_rank, has_just, has_rank }
 import ./bits { Bits, RankedBits, SampledBits }
 import ./findings { MinedNode }
 import ./jobs { starts_of }
@@ -197,18 +198,6 @@ internal inline fn Tree.family(self, number: Size) -> Siblings {
   Siblings { start, end }
 }
 
-// Calls visit with each of the siblings that has children, and its number among the parents.
-internal inline fn Tree.each_parent(self, siblings: Siblings, visit: fn(Node, Size)) {
-  if siblings.start == siblings.end { return }
-
-  var number = @parents_before(siblings.start), node = @next_parent(siblings.start, siblings.end)
-  while node < siblings.end {
-    visit(node, number)
-    number += 1
-    node = @next_parent(node + 1, siblings.end)
-  }
-}
-
 // Returns all the children of the nodes `first..end`, which are one run of the next level.
 internal inline fn Tree.children_of_run(self, first: Node, end: Node) -> Siblings {
   proved require @has_a_shape() and first < end <= @size()
@@ -280,18 +269,26 @@ internal fn Tree.node_for(self, path: [Rank]) -> Node? {
   claim never panics
   claim terminates
   claim if result is some(found) { found < @size() and (found != root or path.is_empty()) }
+  claim if result is some(found) { has_just(self, found, path) }
 
   proof @has_a_root()
   var node = root
   for depth, rank in path {
     invariant depth <= node < @size()
+    invariant every each: Rank { has_rank(self, node, each) == path[..depth].has(each) }
 
     proof @sound_at(node)
+    spec parent = node
     children = @children(node)
     node = @seek(children, rank)
     if node == children.end or @rank(node) != rank { return none }
+    proof {
+      @is_the_parent(parent, node)
+      adds_its_rank(self, node)
+    }
   }
 
+  proof unfold has_just(self, node, path)
   node
 }
 
