@@ -179,3 +179,11 @@ internal proof fn is_on_one_path(tree: Tree, node: Int, one: Int, other: Int) {
   unfold is_under(tree, node, other)
   if node != one { is_on_one_path(tree, tree.parent_of(node), one, other) }
 }
+
+internal proof fn same_ranks_same_count(tree: Tree, one: [Rank], other: [Rank]) {
+  require every rank: Rank { one.has(rank) == other.has(rank) }
+  claim highest_count(tree, one) == highest_count(tree, other)
+
+  if commonest_superset(tree, one) is some(node) { prove contains(tree, node, other) }
+  if commonest_superset(tree, other) is some(node) { prove contains(tree, node, one) }
+}

@@ -1,15 +1,25 @@
 // Answers questions about the shop's items, by putting them to the tree in terms of ranks.
-import ./carts { ranks_of }
+part exactness
+
+import ./addition { count_with_item }
+import ./ancestry { has_just, highest_count, same_ranks_same_count }
+import ./carts { has_rare_item, is_path_for, path_for, ranks_of }
+import ./history { count_if_added, more_items_fewer_orders, orders_with, popular_count }
 import ./links { Links }
 import ./miner { Mined }
 import ./numbering { Item, Numbering }
 import ./orders { Orders }
-import ./ranking { Threshold }
+import ./paths {
+  Path, count_for, count_with, dead_end, ends_in_the_tree, is_consistent, is_part_of, with_rank,
+  with_rank_has_them_all,
+}
+import ./ranking { Rank, Threshold }
 import ./saving { LoadError, Loaded }
-import ./search { Signposts }
+import ./search { Signposts, highest_with, is_cart }
 import ./shortcuts { Shortcuts }
-import ./shortlist { Shortlist, Suggestion, is_best_first }
-import ./tree { Tree }
+import ./shortlist { Suggestion, has_no_repeats, is_best_first }
+import ./suggestions { have_counts, leave_out_none_better }
+import ./tree { Tree, root }
 
 // How many orders contain a combination. One that's below the threshold may be in some, or in none.
 pub type Count = exactly(Int) | below_threshold
@@ -19,16 +29,23 @@ pub type Count = exactly(Int) | below_threshold
 type Guide = shortcuts(Shortcuts) | signposts(Signposts)
 
 pub type Index { pub readonly order_count: Size, ranks: Numbering, tree: Tree, guide: Guide }
+  claim match @guide {
+    :shortcuts(shortcuts) => shortcuts.fit(@tree, @ranks)
+    :signposts(signposts) => signposts.fit(@tree, @ranks.items.size)
+  }
 
 // Mines the orders, on all cores and in their own memory. A caller that still uses them afterward
 // pays for a copy.
 pub fn Index.build(take orders: Orders, threshold: Threshold) -> Index {
   order_count = orders.size()
   Mined { items, tree, drops } = miner.mine(orders, threshold)
-  if not tree.is_well_formed(items.size, u32(order_count)) { panic("the miner's tree is sound") }
+  ranks = Numbering.of(items)
+  if not tree.is_well_formed(ranks.items.size, u32(order_count)) {
+    panic("the miner's tree is sound")
+  }
 
   links = Links.new(tree, drops)
-  Index.of_parts(order_count, Numbering.of(items), tree, links)
+  Index.of_parts(order_count, ranks, tree, links)
 }
 
 // Returns bytes for `from_bytes`. They're the same for the same orders, in whatever sequence.
@@ -41,6 +58,9 @@ pub fn Index.to_bytes(self) -> List<u8> {
 
 // A checksum catches damage. Bytes that were forged to pass it can give false counts, but no panic.
 pub fn Index.from_bytes(bytes: [u8]) -> Index fails LoadError {
+  claim never panics
+  claim terminates
+
   Loaded { order_count, ranks, tree, links } = saving.decode(bytes)
   Index.of_parts(order_count, ranks, tree, links)
 }
@@ -51,6 +71,12 @@ fn Index.of_parts(
   take tree: Tree,
   take links: Links?,
 ) -> Index {
+  proved require tree.is_sound() and tree.has_ranks_under(ranks.items.size)
+  proved require if links is some(known) { known.fit(tree) }
+  claim never panics
+  claim terminates
+
+  proof ranks.has_no_repeats()
   if take links is some(known) and Shortcuts.new(tree, known, ranks) is some(shortcuts) {
     return Index { order_count, ranks, tree, guide: :shortcuts(shortcuts) }
   }
@@ -63,8 +89,21 @@ pub fn Index.threshold(self) -> Threshold { @tree.threshold }
 // Counts the orders that contain all of the items, which may be repeated or in any sequence. Every
 // order contains the empty combination.
 pub fn Index.count(self, items: [Item]) -> Count {
+  claim never panics
+  claim terminates
   claim if result is :exactly(count) { count >= @threshold() }
+  claim every orders: List<List<Item>> {
+    if @is_mined_from(orders) {
+      match result {
+        :exactly(count) => count == orders_with(orders, items)
+        :below_threshold => orders_with(orders, items) < @threshold()
+      }
+    }
+  } by {
+    @knows_the_count(orders, items)
+  }
 
+  proof @has_its_path(items)
   if @order_count < @threshold() { return :below_threshold }
   if items.is_empty() { return :exactly(@order_count) }
 
@@ -86,14 +125,50 @@ pub fn Index.count(self, items: [Item]) -> Count {
 // and lowest item number first in a tie. Only additions that leave the cart popular are known, so
 // there may be fewer, and there are none for a cart that's below the threshold.
 pub fn Index.suggest(self, cart: [Item], limit: Size) -> List<Suggestion> {
-  claim result.size <= limit
-  tested claim is_best_first(result)
+  claim never panics
+  claim terminates
+  claim result.size <= limit and is_best_first(result) and has_no_repeats(result)
+  claim every each in result { not cart.has(each.item) and each.count >= @threshold() } by {
+    @adds_nothing_from_the_cart(cart, each.item)
+  }
+
+  claim every orders: List<List<Item>> {
+    if @is_mined_from(orders) {
+      (every each in result { each.count == orders_with(orders, cart + [each.item]) })
+        and leave_out_none_better(
+          result,
+          limit,
+          item => count_if_added(orders, @threshold(), cart, item),
+        )
+    }
+  } by {
+    @mined_counts_are_consistent(orders)
+    prove every item: Item {
+      @stored_with(cart, item) == count_if_added(orders, @threshold(), cart, item)
+    } by {
+      @knows_the_addition(orders, cart, item)
+    }
+  }
+
+  @best_stored(cart, limit)
+}
+
+inline fn Index.best_stored(self, cart: [Item], limit: Size) -> List<Suggestion> {
+  claim never panics
+  claim terminates
+  claim result.size <= limit and is_best_first(result) and has_no_repeats(result)
+  claim have_counts(result, item => @stored_with(cart, item))
+  claim if @has_consistent_counts() {
+    leave_out_none_better(result, limit, item => @stored_with(cart, item))
+  }
 
   if limit == 0 { return [] }
 
+  proof @has_its_path(cart)
   match @guide {
     :shortcuts(shortcuts) => shortcuts.suggest(@tree, @ranks, cart, limit)
-    :signposts(signposts) =>
+    :signposts(signposts) => {
       signposts.suggest(@tree, @ranks, ranks_of(@ranks, cart) else return [], limit)
+    }
   }
 }

@@ -43,6 +43,12 @@ LoadError is Shown {
 
 internal data Loaded { order_count: u32, ranks: Numbering, tree: Tree, links: Links? }
 
+internal spec fn Loaded.is_sound(self) -> Bool {
+  @tree.is_sound()
+    and @tree.has_ranks_under(@ranks.items.size)
+    and if @links is some(links) { links.fit(@tree) }
+}
+
 internal fn encode(order_count: u32, items: [Item], tree: Tree, links: read Links?) -> List<u8> {
   var out = copy magic.bytes
   out.put_le32(if links is none { unlinked_version } else { linked_version })
@@ -56,6 +62,10 @@ internal fn encode(order_count: u32, items: [Item], tree: Tree, links: read Link
 }
 
 internal fn decode(bytes: [u8]) -> Loaded fails LoadError {
+  claim never panics
+  claim terminates
+  claim if succeeds { result.is_sound() }
+
   if not bytes.starts_with(magic) { fail :not_an_index }
   if bytes.size < header_size + checksum_size { fail :damaged }
 
@@ -68,6 +78,10 @@ internal fn decode(bytes: [u8]) -> Loaded fails LoadError {
 }
 
 fn read_body(body: [u8], version: u32) -> Loaded? {
+  claim never panics
+  claim terminates
+  claim if result is some(loaded) { loaded.is_sound() }
+
   var input = cursor.new(body)
   order_count = input.le32() catch _ { return none }
   item_count = Int(input.le32() catch _ { return none })

@@ -1,0 +1,30 @@
+// The promises of SPEC.md, in terms of the orders alone. Only claims use these.
+import ./numbering { Item }
+
+// How many of the orders contain all of the items.
+pub spec fn orders_with(orders: [List<Item>], items: [Item]) -> Int {
+  opaque
+
+  claim 0 <= result <= orders.size and (items.size > 0 or result == orders.size)
+
+  orders.count(order => items.all(item => order.has(item)))
+}
+
+// The same, or 0 if that's below the threshold.
+pub spec fn popular_count(orders: [List<Item>], threshold: Int, items: [Item]) -> Int {
+  if orders_with(orders, items) >= threshold { orders_with(orders, items) } else { 0 }
+}
+
+// The count that an item would be suggested with, or 0 if it mustn't be.
+pub spec fn count_if_added(orders: [List<Item>], threshold: Int, cart: [Item], item: Item) -> Int {
+  if cart.has(item) { 0 } else { popular_count(orders, threshold, cart + [item]) }
+}
+
+internal proof fn more_items_fewer_orders(orders: [List<Item>], some_items: [Item], items: [Item]) {
+  require every item in some_items { items.has(item) }
+  decreases orders.size
+  claim orders_with(orders, items) <= orders_with(orders, some_items)
+
+  unfold orders_with(orders, items)
+  unfold orders_with(orders, some_items)
+}
