@@ -1,4 +1,7 @@
 // An item that can be added to a cart, with the count of the two together.
+
+must only panic explicitly
+
 import ./links { Links }
 import ./numbering { Item, Numbering }
 import ./paths { count_with }

@@ -1,4 +1,7 @@
 // Lists what can be added to the empty cart, to each item and to each popular pair, best first.
+
+must only panic explicitly
+
 part addition_entries
 
 import parallel

@@ -1,4 +1,7 @@
 // Keeps the best few additions to a cart.
+
+must only panic explicitly
+
 import ./addition { Addition, is_rising }
 
 // Up to this many of the best are kept in order as they come. For a higher limit, all are kept.

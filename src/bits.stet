@@ -1,4 +1,7 @@
 // A list of bits that can quickly count its ones (rank) and find the nth of them (select).
+
+must only panic explicitly
+
 part proofs/bits
 
 import cursor { Cursor }

@@ -1,6 +1,9 @@
 // Lists, for each item, the branches that have it. A branch here is a child of the root, with all
 // that's below it. There's one for nearly every item, and they're too large for a summary to rule
 // many out, so they're worth listing exactly.
+
+must only panic explicitly
+
 import ./ancestry {
   adds_its_rank, inherits, is_under, is_under_a_child, is_under_the_root, way_down,
 }

@@ -1,4 +1,7 @@
 // Puts a cart in terms of ranks.
+
+must only panic explicitly
+
 import ./numbering { Item, Numbering }
 import ./paths { is_falling }
 import ./ranking { Rank }

@@ -1,4 +1,7 @@
 // Deals out positions to their owners, by a counting sort.
+
+must only panic explicitly
+
 import ./jobs { are_starts }
 
 // An owner's hand runs from its start to the next.

@@ -1,4 +1,7 @@
 // Lists the followers of each of a list of sets, which are the popular sets with one more item.
+
+must only panic explicitly
+
 import parallel
 
 import ./jobs { are_starts }

@@ -1,5 +1,7 @@
 // Gives items consecutive numbers from 0, so that other code can use arrays in place of maps.
 
+must only panic explicitly
+
 // The shop's own number for a product. The numbers needn't be small or consecutive.
 pub type Item = u32
 
@@ -104,7 +106,11 @@ inline fn Numbering.find(self, item: Item) -> u32? {
 }
 
 // Returns an item's number, and gives it the next one if it's new.
-internal inline fn Numbering.number_for(edit self, item: Item) -> u32 { @get(item) else @add(item) }
+internal inline fn Numbering.number_for(edit self, item: Item) -> u32 {
+  require @items.size < u32.max_value()
+
+  @get(item) else @add(item)
+}
 
 fn Numbering.add(edit self, item: Item) -> u32 {
   require @items.size < u32.max_value()

@@ -1,4 +1,7 @@
 // A list of numbers, each of which takes only as many bits as the largest of its block needs.
+
+must only panic explicitly
+
 part proofs/packed
 
 import cursor { Cursor }
@@ -226,8 +229,12 @@ internal simd fn PackedList.unpack(self, start: Size, end: Size, edit out: List<
 internal fn PackedList.join(lists: [PackedList]) -> PackedList {
   require every i in 0..lists.size - 1 { lists[i].size % block_size == 0 }
 
-  var block_starts: List<Size> = [0], bytes = List<u8>(), size = 0
-  bytes.reserve(lists.sum(list => list.bytes.size))
+  var block_starts: List<Size> = [0], bytes = List<u8>(), size = 0, room: Size = 0
+  for list in lists {
+    room = Size.of(room + list.bytes.size) else panic("the lists are all in memory")
+  }
+
+  bytes.reserve(room)
   for i, list in lists {
     invariant size >= 0 and (i == lists.size or size % block_size == 0)
     invariant block_starts.size == size.ceil_div(block_size) + 1

@@ -1,4 +1,7 @@
 // Finds a popular pair's place among them all.
+
+must only panic explicitly
+
 import ./ranking { Rank }
 
 // An item's partners are the commoner items that it's popular with, in rising ranks from

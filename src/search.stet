@@ -1,5 +1,8 @@
 // Answers a cart from the stored sets that contain it, in a tree that has no shortcuts. A cart here
 // is a list of ranks, rarest first.
+
+must only panic explicitly
+
 part matches, searched_additions
 
 import ./addition { Addition, addition, count_in, item_in }

@@ -3,6 +3,9 @@
 // A cart's items can only be together in its rarest item's branch, or where that branch's links
 // lead. Most carts are turned away by a summary of what's there. One or two items have their count
 // and their additions listed. A larger cart walks on down the tree from its rarest pair.
+
+must only panic explicitly
+
 part large_carts, walks
 
 import parallel

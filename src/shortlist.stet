@@ -1,4 +1,7 @@
 // Keeps the best few of the additions that a search comes across.
+
+must only panic explicitly
+
 import sorted/numbers
 
 import ./addition { Addition, addition, count_in, is_rising, item_in }

@@ -1,4 +1,7 @@
 // Lists the popular sets of one, two and three items, by following the tree and its links.
+
+must only panic explicitly
+
 import ./levels { Level }
 import ./links { Follower, Links }
 import ./partners { Partners, are_partners }

@@ -1,4 +1,7 @@
 // Says what a list of suggestions has to be, and makes one from the best additions.
+
+must only panic explicitly
+
 import ./addition {
   Addition, are_additions, count_in, count_with_item, is_addition, is_rising, item_in,
   suggestion_for,

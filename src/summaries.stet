@@ -1,5 +1,8 @@
 // A word for each parent in the tree that says which items may be below it, so that a search can
 // skip the branches that lack one.
+
+must only panic explicitly
+
 import ./ancestry { adds_its_rank, has_rank, inherits, is_under, is_under_a_child, way_down }
 import ./ranking { Rank }
 import ./tree { Node, Tree, root }
