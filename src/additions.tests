@@ -1,6 +1,7 @@
 import ./addition { suggestion_for }
+import ./dropped { Drops }
+import ./findings { MinedNode }
 import ./mining { linked }
-import ./partners { Partners }
 import ./plain { Basket, SmallThreshold }
 import ./shortlist { Suggestion }
 
@@ -37,11 +38,21 @@ test "each list is the plain one" (drawn: List<Basket>, threshold: SmallThreshol
   }
 }
 
+fn node(depth: u32, rank: Rank, count: u32) -> MinedNode { MinedNode { depth, rank, count } }
+
+fn has_lists_for_pairs(mined: [MinedNode]) -> Bool {
+  tree = Tree.new(mined, 1)
+  links = Links.new(tree, Drops.new()) else panic("it's small")
+  sets = SmallSets.of(tree, links, 3) else panic("it's small")
+  AdditionLists.new(:pairs, sets, tree, links, Numbering.of([7, 8, 9])) is not none
+}
+
 test "a triple that lacks a pair is noticed" {
-  (whole, tree, links, ranks) = small_sets_of([[1, 2, 3]], 1)
-  expect AdditionLists.new(:pairs, whole, tree, links, ranks) is not none
+  rarest = [node(0, 2, 3), node(1, 1, 2), node(2, 0, 1), node(1, 0, 2)]
+  others = [node(0, 1, 3), node(1, 0, 2), node(0, 0, 3)]
+  expect has_lists_for_pairs(rarest[..] + others)
 
   // One lacks the middle item's pair, and the other the rarest one's with the commonest.
-  partners = each(Partners.new([0, 0, 0, 2], [0, 1]), Partners.new([0, 0, 1, 2], [0, 1]))
-  expect AdditionLists.new(:pairs, SmallSets { ..whole, partners }, tree, links, ranks) is none
+  expect not has_lists_for_pairs(rarest[..] + [others[0], others[2]])
+  expect not has_lists_for_pairs(rarest[..3] + others)
 }

@@ -36,7 +36,9 @@ internal spec fn contains(tree: Tree, node: Int, ranks: [Rank]) -> Bool {
 internal spec fn has_just(tree: Tree, node: Int, ranks: [Rank]) -> Bool {
   opaque
 
-  every rank: Rank { has_rank(tree, node, rank) == ranks.has(rank) }
+  contains(tree, node, ranks) and every other in root + 1..tree.size() {
+    ranks.has(tree.rank_of(other)) or not has_rank(tree, node, tree.rank_of(other))
+  }
 }
 
 // The count of the commonest stored set that has all of these ranks, or else 0.

@@ -27,6 +27,29 @@ fn expect_plain_answers(index: Index, baskets: [List<Item>], cart: [Item]) {
   }
 }
 
+// This is `is_mined_from` for one combination. Here the proofs' own terms are worked out and
+// tested.
+fn expect_right_about(index: Index, baskets: [List<Item>], items: [Item]) {
+  tested claim index.order_count == baskets.size
+  tested claim if path_for(index.ranks, items) is some(path) {
+    index.is_right_about(baskets, path)
+  } else {
+    orders_with(baskets, items) < index.threshold()
+  }
+}
+
+test "a build leaves what the proofs take on trust" (
+  drawn: List<Basket>,
+  threshold: SmallThreshold,
+  asked: Basket,
+) {
+  baskets = drawn.first_items(12).map(basket => plain.items_in(basket))
+  index = index_of(baskets, threshold)
+  for each in [index, Index.from_bytes(index.to_bytes()), unlinked(index)] {
+    expect_right_about(each, baskets, plain.items_in(asked))
+  }
+}
+
 test "signposts give the plain answers too" (drawn: List<Basket>, threshold: SmallThreshold) {
   baskets = drawn.map(basket => plain.items_in(basket))
   index = index_of(baskets, threshold)

@@ -122,12 +122,12 @@ internal inline fn Tree.rank(self, node: Node) -> Rank {
 // How many orders have all the items on the path to a node.
 internal inline fn Tree.count(self, node: Node) -> Int {
   require node < @size()
-  proved require @is_sound() and node != root
+  proved require @count_of(node) <= u32.max_value() or (@is_sound() and node != root)
   claim never panics
   claim result == @count_of(node) and result <= u32.max_value()
 
   proof {
-    @sound_at(node)
+    if @is_sound() { @sound_at(node) }
     unfold @count_of(node)
   }
 
