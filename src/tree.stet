@@ -122,7 +122,8 @@ internal inline fn Tree.rank(self, node: Node) -> Rank {
 // How many orders have all the items on the path to a node.
 internal inline fn Tree.count(self, node: Node) -> Int {
   require node < @size()
-  proved require @count_of(node) <= u32.max_value() or (@is_sound() and node != root)
+  proved require (@is_sound() and node != root)
+    or (@has_matching_parts() and @count_of(node) <= u32.max_value())
   claim never panics
   claim result == @count_of(node) and result <= u32.max_value()
 
