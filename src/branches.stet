@@ -4,6 +4,8 @@
 
 must only panic explicitly
 
+part proofs/branches
+
 import ./ancestry {
   adds_its_rank, inherits, is_under, is_under_a_child, is_under_the_root, way_down,
 }
@@ -125,19 +127,6 @@ internal fn BranchLists.new(tree: Tree, summaries: Summaries, item_count: Size) 
 
   proof unfold branches.fit(tree, summaries, item_count)
   branches
-}
-
-proof fn BranchLists.has_the_entries(self, entries: [Entry], rank: Rank) {
-  require @has_a_list(rank), entries.size == @summaries.size
-  require every at, entry in entries {
-    @tops.number_at(at) == entry.top
-      and @counts.number_at(at) == entry.count
-      and @summaries[at] == entry.below
-  }
-
-  claim @list_of(rank) == entries[@starts[rank]..@starts[rank + 1]]
-
-  unfold @list_of(rank)
 }
 
 inline fn sort_by_count(edit list: [Entry], tree: Tree, summaries: Summaries, rank: Rank) {
@@ -269,33 +258,6 @@ spec fn is_under_run(tree: Tree, node: Int, run: Siblings) -> Bool {
   claim if result { run.start < run.end }
 
   any top in run.start..run.end { is_under(tree, node, top) }
-}
-
-proof fn goes_down_a_level(tree: Tree, top: Int, run: Siblings, next: Siblings) {
-  require tree.is_sound(), root < run.start < run.end <= tree.size()
-  require tree.are_children_of_run(run.start, run.end, next)
-  require every node in run.start..run.end { is_under(tree, node, top) }
-  claim next.start == next.end or next.start > run.start
-  claim every node in next.start..next.end { is_under(tree, node, top) } by {
-    adds_its_rank(tree, node)
-  }
-
-  claim every node in root + 1..tree.size() {
-    run.start <= node < run.end
-      or is_under_run(tree, node, next)
-      or not is_under_run(tree, node, run)
-  } by {
-    unfold is_under_run(tree, node, run)
-    unfold is_under_run(tree, node, next)
-    prove every above in run.start..run.end {
-      not is_under(tree, node, above) or is_under_run(tree, node, next)
-    } by {
-      is_under_a_child(tree, node, above)
-      prove next.start <= way_down(tree, above, node) < next.end
-    }
-  }
-
-  if next.start < next.end { tree.has_a_parent(next.start) }
 }
 
 inline fn add_node(

@@ -4,7 +4,7 @@
 // that's in all of the node's orders, then it's below that child. Otherwise it's either unpopular
 // with the node's items, or always comes with a rarer item that isn't one of them. For that last
 // case the node has a link, to the place in the tree where the rarer items have been filled in.
-part followers
+part followers, proofs/followers
 
 import cursor { Cursor }
 import parallel

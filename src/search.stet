@@ -3,7 +3,7 @@
 
 must only panic explicitly
 
-part matches, searched_additions
+part matches, searched_additions, proofs/matches, proofs/searched_additions
 
 import ./addition { Addition, addition, count_in, item_in }
 import ./ancestry {
