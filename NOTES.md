@@ -8,7 +8,7 @@
 ## Rules that must always hold
 1. A combination that's in at least `threshold` orders gets its exact count, without the orders.
 2. Any other combination is only said to be below the threshold. It never gets a number.
-3. A buyer is never offered something that's already in the cart, or the same thing twice.
+3. A buyer is never offered something that's already in the cart, or the same thing twice, even by an index whose bytes were forged.
 4. Suggestions come in order of their exact counts, and none that was left out beats one that was given.
 5. The index holds the popular closed sets, all of them and no others.
 6. A saved index gives the same answers when it's loaded, and a damaged one is refused.
@@ -20,3 +20,4 @@
 - An index can't be added to. New orders need a new build, from all of the orders.
 - The same orders and threshold are saved as the same bytes, in whatever sequence they were added.
 - An index with links is saved as version 2 of the format, which the first release can't open. One without is saved as version 1, as is one that was loaded from version 1. Only a new build gives it links.
+- Bytes that were forged to pass the checksum may load and give false counts. They're refused as damaged if they have a link to an item that the tree already leads to from there. They never cause a panic or an endless loop.

@@ -64,14 +64,29 @@ Orders take two bytes an item until there are over 65,535 different ones, and th
 The number of closed sets can grow exponentially as the threshold falls, most of all when large orders share few products. Nothing limits it but memory, so start with a high threshold.
 
 ## What's proved and what's tested
-Proved, for calls that return:
-- `count` never gives a number that's under the threshold.
-- `suggest` returns at most `limit` suggestions.
+**Proved of every index, even one that was loaded from forged bytes:**
+- `from_bytes`, `count` and `suggest` always end and never panic, whatever the bytes or the cart, unless memory runs out. How long they take isn't proved.
+- A buyer is never offered something that's in the cart, or the same thing twice.
+- Suggestions come highest count first, and in a tie, lowest item number first. There are at most `limit`.
+- No count that `count` or `suggest` gives is under the threshold.
 
-The rest is only tested, mostly against a plain version that keeps the orders (src/plain.tests). That's done for every combination of seven items on generated orders, and for samples from shops of up to a million orders. Shortcuts are also compared with the search, and two million carts' answers with the first release's (test/day.sh).
-- Popular combinations get their exact counts, and all others are below the threshold.
-- Suggestions are the best ones, come in order, carry exact counts, and never repeat each other or the cart.
+**Proved of an index whose tree holds the right counts for its orders,** with shortcuts or without:
+- `count` gives the exact number of orders for every popular combination, and says that every other is below the threshold.
+- Each suggestion has the exact count of the cart with that item.
+- An item that would leave the cart popular is only left out if `limit` better ones are given.
+
+`Index.is_mined_from` (src/exactness.stet) says what "the right counts" are, and that's where these three proofs stop. They cover all that's worked out from a tree and its links, and every way of answering a cart. **That a build makes such a tree, and that saving and loading keep it, are only tested.** Forged bytes can give false counts.
+
+The claims are on `Index`'s methods in src/index.stet. They assume those of Stet's own libraries, and that parallel work gives a plain loop's result.
+
+**Only tested,** mostly against a plain version that keeps the orders (src/plain.tests):
+- A build stores the right counts. That's tried for every combination of seven items on generated orders, for every popular combination of four shops of up to 300,000 orders (test/audit.sh), and for samples from shops of up to a million (test/large.sh). Two million carts' answers are also compared with the first release's (test/day.sh).
 - The tree holds just the popular closed sets.
-- A loaded index gives the same answers. Its checksum and its shape are checked on every load. Bytes that were forged to pass can give false counts, and it's only tested that they can't cause a panic.
+- A saved index loads, and gives the same answers. Damaged bytes are refused.
+- The same orders are saved as the same bytes.
 
-Indexes and sums that aren't proved safe are checked at run time.
+**Checked at run time:**
+- Each load checks the checksum, and the shape of the tree and its links. Each build checks the shape too, and panics if it's wrong. It's proved that these checks give what the proofs above rely on. test/forged.sh also tries them on 200,000 forgeries.
+- Adding orders, building and saving have indexes and sums that aren't proved safe, and would panic if one failed. The miner's recursion and two of a build's loops aren't proved to end. No file or cart reaches any of those.
+
+`stet review --guards` still lists guards in the code that loads and answers, and four of the search's loops. The claims above prove that those guards can't fail, and that those loops end.
