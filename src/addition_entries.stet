@@ -56,7 +56,6 @@ inline fn Carts.owner(self, sets: SmallSets, i: Size) -> Size? {
   claim result == @owner_of(sets, i)
   claim if result is some(place) { place <= u32.max_value() }
 
-  proof unfold @owner_of(sets, i)
   if self is :singles {
     return if i % 2 == 0 { sets.pairs[i / 2].leader } else { sets.pairs[i / 2].rank }
   }
@@ -86,11 +85,6 @@ inline fn Carts.added(self, sets: SmallSets, i: Size) -> (Rank, u32) {
   proved require @has_entry(sets, i)
   claim never panics
   claim result.0 == @rank_of(sets, i) < sets.singles.size and result.1 == @count_of(sets, i)
-
-  proof {
-    unfold @rank_of(sets, i)
-    unfold @count_of(sets, i)
-  }
 
   @find_added(sets, i)
 }

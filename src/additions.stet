@@ -141,12 +141,9 @@ fn owners_of_entries(carts: Carts, sets: SmallSets, tree: Tree, links: Links) ->
   claim terminates
   claim if result is some(owners) { are_owners(owners, carts, sets) }
 
-  proof sets.sizes(tree, links)
   missing = u32(carts.among(sets).size)
-  owners = parallel.filled_by(carts.entry_count(sets), i => {
-    proof entry_is_in_range(carts, sets, tree, links, i)
-    u32(carts.owner(sets, i) else missing)
-  })
+  owners =
+    parallel.filled_by(carts.entry_count(sets), i => { u32(carts.owner(sets, i) else missing) })
 
   if owners.any(owner => owner >= missing) { none } else { owners }
 }
@@ -177,13 +174,11 @@ inline fn look_up_and_sort(
   claim are_additions(list, tree, links, ranks, cart)
 
   spec entries = list
-  proof unfold is_hand(entries, owners, set)
   for at in 0..list.size {
-    invariant list.size == entries.size
+    // The list turns from entries' numbers into additions, in place.
     invariant every done in 0..at { is_entry(list[done], carts, sets, ranks, Int(entries[done])) }
     invariant every later in at..list.size { list[later] == entries[later] }
 
-    proof entry_is_in_range(carts, sets, tree, links, Int(entries[at]))
     (rank, count) = carts.added(sets, Int(list[at]))
     list[at] = addition(ranks.items[rank], count)
   }
@@ -238,10 +233,7 @@ internal fn best_sellers(
 
   var list =
     List.filled_by(ranks.items.size, rank => addition(ranks.items[rank], sets.singles[rank].count))
-  proof {
-    sets.sizes(tree, links)
-    ranks.has_no_repeats()
-  }
+  proof { ranks.has_no_repeats() }
 
   prove every rank in 0..list.size { is_addition(list[rank], tree, links, ranks, []) } by {
     sets.single_at(tree, links, rank)
@@ -255,6 +247,5 @@ internal fn best_sellers(
   spec unsorted = list
   proof unfold are_unsorted_additions(unsorted, tree, links, ranks, [])
   numbers.sort_u64s(edit list)
-  proof sorted_additions(list, unsorted, tree, links, ranks, [])
   list
 }

@@ -95,9 +95,6 @@ internal proof fn is_under_a_child(tree: Tree, node: Int, top: Int) {
     and tree.parent_of(child) == top < child
 
   tree.has_a_parent(node)
-  unfold is_under(tree, node, top)
-  unfold way_down(tree, top, node)
-  unfold is_under(tree, node, child)
   if tree.parent_of(node) != top { is_under_a_child(tree, tree.parent_of(node), top) }
 }
 
@@ -106,11 +103,7 @@ internal proof fn is_under_the_root(tree: Tree, node: Int) {
   decreases node
   claim is_under(tree, node, root)
 
-  unfold is_under(tree, node, root)
-  if node != root {
-    tree.has_a_parent(node)
-    is_under_the_root(tree, tree.parent_of(node))
-  }
+  if node != root { is_under_the_root(tree, tree.parent_of(node)) }
 }
 
 // A node has what its parent has, and one commoner item.
@@ -121,15 +114,9 @@ internal proof fn adds_its_rank(tree: Tree, node: Int) {
   claim parent < node and (parent == root or tree.rank_of(node) < tree.rank_of(parent))
   claim every rank: Rank {
     has_rank(tree, node, rank) == (rank == tree.rank_of(node) or has_rank(tree, parent, rank))
-  } by {
-    tree.has_a_parent(node)
-    unfold node_with(tree, node, rank)
   }
 
-  claim every top: Int { is_under(tree, node, top) or not is_under(tree, parent, top) } by {
-    tree.has_a_parent(node)
-    unfold is_under(tree, node, top)
-  }
+  claim every top: Int { is_under(tree, node, top) or not is_under(tree, parent, top) }
 
   tree.has_a_parent(node)
 }
@@ -141,11 +128,9 @@ internal proof fn has_only_rarer_ranks(tree: Tree, node: Int, rank: Rank) {
     rank >= tree.rank_of(node) and is_under(tree, node, node_with(tree, node, rank))
   }
 
-  unfold node_with(tree, node, rank)
   if node != root {
     adds_its_rank(tree, node)
     has_only_rarer_ranks(tree, tree.parent_of(node), rank)
-    unfold is_under(tree, node, node_with(tree, node, rank))
   }
 }
 
@@ -159,14 +144,12 @@ internal proof fn inherits(tree: Tree, node: Int, top: Int) {
     has_rank(tree, top, rank) == (has_rank(tree, node, rank) and rank >= tree.rank_of(top))
   }
 
-  unfold is_under(tree, node, top)
   if node == top {
     prove every rank: Rank { not has_rank(tree, top, rank) or rank >= tree.rank_of(top) } by {
       has_only_rarer_ranks(tree, top, rank)
     }
   } else {
     tree.has_a_parent(node)
-    adds_its_rank(tree, node)
     inherits(tree, tree.parent_of(node), top)
   }
 }
@@ -177,8 +160,6 @@ internal proof fn is_on_one_path(tree: Tree, node: Int, one: Int, other: Int) {
   decreases max(node, 0)
   claim is_under(tree, node, other) == is_under(tree, one, other)
 
-  unfold is_under(tree, node, one)
-  unfold is_under(tree, node, other)
   if node != one { is_on_one_path(tree, tree.parent_of(node), one, other) }
 }
 

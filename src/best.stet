@@ -80,16 +80,9 @@ inline fn insert(edit list: [Addition], packed: Addition) {
   for at in 0..list.size {
     invariant worse == arriving(before, packed, at)
     invariant every i in 0..at { list[i] == min(before[i], arriving(before, packed, i)) }
-    invariant every i in at..list.size { list[i] == before[i] }
 
     (list[at], worse) = (min(list[at], worse), max(list[at], worse))
   }
-
-  prove every i, offered in before {
-    list[i] == offered or if i + 1 < list.size { list[i + 1] == offered } else { offered > list[i] }
-  }
-
-  proof if before.find_where(offered => offered > packed) is some(at) { prove list[at] == packed }
 }
 
 // What's on its way down the list when it comes to a place.

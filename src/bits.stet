@@ -89,7 +89,6 @@ internal fn Bits.get(self, at: Size) -> Bool {
   claim never panics
   claim result == @has(at)
 
-  proof unfold @has(at)
   (@words[at / 64] >> (at % 64)) & 1 == 1
 }
 
@@ -104,8 +103,6 @@ internal inline fn Bits.next_one(self, start: Size, end: Size) -> Size {
 
   var at = start
   while at < end {
-    invariant at >= start and every passed in start..at { not @has(passed) }
-
     word = @words[at / 64] >> (at % 64)
     proof @lowest_one_is_next(at)
     if word != 0 { return min(at + word.trailing_zeros(), end) }
@@ -148,10 +145,7 @@ internal fn RankedBits.new(take bits: Bits) -> RankedBits {
   claim result.bits == old bits
 
   var ones_before_word = List<Size>(), total = 0
-  for index, word in bits.words {
-    invariant total == ones_in(bits.words[..index]) and ones_before_word.size == index
-    invariant every i, ones in ones_before_word { ones == ones_in(bits.words[..i]) }
-
+  for word in bits.words {
     ones_before_word.push(total)
     total += word.count_ones()
   }
@@ -166,7 +160,6 @@ internal fn RankedBits.rank(self, at: Size) -> Size {
   claim never panics
   claim result == @bits.ones_before(at)
 
-  proof unfold @bits.ones_before(at)
   @ones_before_word[at / 64] + (@bits.words[at / 64] & ones_below(at % 64)).count_ones()
 }
 
@@ -200,12 +193,10 @@ internal fn SampledBits.new(take bits: Bits) -> SampledBits {
   for index, word in bits.words {
     invariant total == ones_in(bits.words[..index])
     invariant samples.size == total.ceil_div(ones_per_sample)
-    invariant every i, at in samples { is_sample(bits.words, i, at) }
 
     var rest = word
     while rest != 0 {
       invariant 0 <= total == ones_in(bits.words[..index + 1]) - rest.count_ones()
-      invariant is_top_of(rest, word)
       invariant samples.size == total.ceil_div(ones_per_sample)
       invariant every i, at in samples { is_sample(bits.words, i, at) }
 

@@ -94,13 +94,9 @@ internal fn BranchLists.new(tree: Tree, summaries: Summaries, item_count: Size) 
   claim result.fit(tree, summaries, item_count)
 
   var lists = unsorted_lists(tree, summaries, item_count)
-  spec unsorted = lists
   lists.parallel_each((rank, edit list) => {
-    invariant lists.size == item_count
-      and every later in rank..item_count { lists[later] == unsorted[later] }
     invariant every done in 0..rank { is_list_for(lists[done], tree, summaries, u32(done)) }
 
-    prove list == unsorted[rank]
     sort_by_count(edit list, tree, summaries, u32(rank))
   })
 
@@ -108,7 +104,6 @@ internal fn BranchLists.new(tree: Tree, summaries: Summaries, item_count: Size) 
   entries.reserve(tree.size())
   for rank, list in lists {
     invariant starts.size == rank + 1 and are_starts(starts, entries.size)
-    invariant every done in 0..rank { entries[starts[done]..starts[done + 1]] == lists[done] }
 
     entries.extend(list)
     starts.push(entries.size)
@@ -125,7 +120,6 @@ internal fn BranchLists.new(tree: Tree, summaries: Summaries, item_count: Size) 
     branches.has_the_entries(entries, rank)
   }
 
-  proof unfold branches.fit(tree, summaries, item_count)
   branches
 }
 
@@ -139,17 +133,7 @@ inline fn sort_by_count(edit list: [Entry], tree: Tree, summaries: Summaries, ra
   claim terminates
   claim is_list_for(list, tree, summaries, rank)
 
-  spec before = list
   list.sort_by_int(entry => -Int(entry.count))
-  prove every entry in before { list.has(entry) }
-  prove every node in root + 1..tree.size() {
-    tree.rank_of(node) != rank or leads_to(list, tree, summaries, node)
-  } by {
-    unfold leads_to(before, tree, summaries, node)
-    unfold leads_to(list, tree, summaries, node)
-  }
-
-  proof unfold is_list_for(list, tree, summaries, rank)
 }
 
 spec fn is_listed(lists: [List<Entry>], tree: Tree, summaries: Summaries, node: Int) -> Bool {
@@ -185,7 +169,6 @@ fn unsorted_lists(tree: Tree, summaries: Summaries, item_count: Size) -> List<Li
   claim result.size == item_count and can_list(result, tree, summaries)
   claim every node in root + 1..tree.size() { is_listed(result, tree, summaries, node) }
 
-  proof summaries.fit_a_sound_tree(tree)
   var lists = List.filled(item_count, List<Entry>())
   tops = tree.children(root)
   prove every node in root + 1..tree.size() {
@@ -197,7 +180,6 @@ fn unsorted_lists(tree: Tree, summaries: Summaries, item_count: Size) -> List<Li
   }
 
   for top in tops.start..tops.end {
-    invariant lists.size == item_count and can_list(lists, tree, summaries)
     invariant every node in root + 1..tree.size() {
       way_down(tree, root, node) >= top or is_listed(lists, tree, summaries, node)
     }
@@ -219,10 +201,6 @@ inline fn add_branch(edit lists: [List<Entry>], tree: Tree, summaries: Summaries
   }
 
   spec before = lists
-  proof {
-    summaries.fit_a_sound_tree(tree)
-    tree.is_the_parent(root, top)
-  }
 
   var run = Siblings { start: top, end: top + 1 }
   loop {
@@ -273,7 +251,6 @@ inline fn add_node(
   claim are_grown(lists, old lists, tree, summaries) and is_listed(lists, tree, summaries, node)
 
   proof {
-    summaries.fit_a_sound_tree(tree)
     tree.has_few_branches(lists.size, top)
     inherits(tree, node, top)
   }
@@ -286,16 +263,10 @@ inline fn add_node(
   proof more_bits_keep_the_others(entry.below, summaries.below_of(tree, node))
   entry.count = max(entry.count, u32(tree.count(node)))
   entry.below |= summaries.below(tree, node)
-  prove list[list.size - 1].covers(tree, summaries, node)
-  prove leads_to(list, tree, summaries, node) by { unfold leads_to(list, tree, summaries, node) }
   prove every other in root + 1..tree.size() {
     leads_to(list, tree, summaries, other) or not leads_to(before, tree, summaries, other)
   } by {
     unfold leads_to(before, tree, summaries, other)
-    unfold leads_to(list, tree, summaries, other)
-    prove every at, earlier in before {
-      list[at].covers(tree, summaries, other) or not earlier.covers(tree, summaries, other)
-    }
   }
 }
 
@@ -335,6 +306,4 @@ internal proof fn BranchLists.fit_at(
 ) {
   require @fit(tree, summaries, item_count), rank < item_count
   claim @has_a_list(rank) and is_list_for(@list_of(rank), tree, summaries, rank)
-
-  unfold @fit(tree, summaries, item_count)
 }

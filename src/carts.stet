@@ -12,7 +12,6 @@ internal inline fn ranks_of(ranks: Numbering, items: [Item]) -> List<Rank>? {
   claim terminates
   claim result == path_for(ranks, items)
 
-  proof unfold path_for(ranks, items)
   sorted_ranks(ranks, items)
 }
 
@@ -43,9 +42,7 @@ fn sorted_ranks(ranks: Numbering, items: [Item]) -> List<Rank>? {
   cart.sort_with((a, b) => a > b)
   spec sorted = cart
   cart.dedup()
-  prove is_falling(cart)
   prove every rank in given { sorted.has(rank) and cart.has(rank) }
-  prove every rank in cart { sorted.has(rank) and given.has(rank) }
   cart
 }
 

@@ -36,7 +36,6 @@ internal fn deal(owners: [u32], owner_count: Size) -> Hands {
   starts = hand_starts(owners, owner_count)
   var all = List.filled(owners.size, u64(0)), next = starts.map(start => u32(start))
   for at, owner in owners {
-    invariant all.size == owners.size and next.size == starts.size
     invariant every each in 0..owner_count {
       next[each] == starts[each] + hand_of(owners, each, at).size <= starts[each + 1]
         and every i in 0..hand_of(owners, each, at).size {
@@ -45,14 +44,6 @@ internal fn deal(owners: [u32], owner_count: Size) -> Hands {
     }
 
     proof hands_grow(owners, owner, at + 1, owners.size)
-    prove every each in 0..owner_count {
-      hand_of(owners, each, at + 1)
-        == if each == owner { hand_of(owners, each, at) + [at] } else { hand_of(owners, each, at) }
-    } by {
-      unfold hand_of(owners, each, at + 1)
-    }
-
-    prove next[owner] < starts[Int(owner) + 1]
 
     all[next[owner]] = u64(at)
     next[owner] += 1
@@ -82,12 +73,6 @@ fn hand_starts(owners: [u32], owner_count: Size) -> List<Int> {
     invariant sizes.size == owner_count and sizes.sum() == at
     invariant every each, size in sizes { size == hand_of(owners, each, at).size <= at }
 
-    prove every each in 0..owner_count {
-      hand_of(owners, each, at + 1).size == hand_of(owners, each, at).size + Int(each == owner)
-    } by {
-      unfold hand_of(owners, each, at + 1)
-    }
-
     sizes[owner] += 1
   }
 
@@ -96,9 +81,7 @@ fn hand_starts(owners: [u32], owner_count: Size) -> List<Int> {
   for owner, size in sizes {
     invariant starts.size == owner + 1 and are_starts(starts, starts[owner])
     invariant starts[owner] == sizes[..owner].sum()
-    invariant every done in 0..owner { starts[done + 1] - starts[done] == sizes[done] }
 
-    prove sizes[..owner + 1].sum() <= sizes.sum()
     starts.push(starts[owner] + size)
   }
 

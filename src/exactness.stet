@@ -52,21 +52,15 @@ proof fn Index.has_its_path(self, items: [Item]) {
   }
 
   if path_for(@ranks, items) is some(path) {
-    unfold is_path_for(path, @ranks, items)
     if items.size > 0 {
       prove @ranks.number_of(items[0]) is some(rank) and path.has(rank)
     }
-
-    if path.size > 0 { prove items.has(@ranks.items[path[0]]) }
   }
 }
 
 proof fn Index.knows_a_path(self, orders: [List<Item>], path: [Rank]) {
   require @is_mined_from(orders)
   claim @order_count == orders.size and @is_right_about(orders, path)
-
-  unfold @is_mined_from(orders)
-  prove @is_right_about(orders, Path { ranks: path }.ranks)
 }
 
 // A set's ranks are in the same orders as its items.
@@ -74,25 +68,11 @@ proof fn Index.path_has_the_count(self, orders: [List<Item>], path: [Rank], item
   require is_path_for(path, @ranks, items)
   claim orders_with(orders, @items_on(path)) == orders_with(orders, items)
 
-  unfold is_path_for(path, @ranks, items)
-  prove every item in items { @items_on(path).has(item) } by {
-    if @ranks.number_of(item) is some(rank) and path.find(rank) is some(at) {
-      prove @items_on(path)[at] == item
-    }
-  }
+  prove every item in items { @items_on(path).has(item) }
 
+  // Each has all of the other's items, so neither is in more orders.
   more_items_fewer_orders(orders, items, @items_on(path))
   more_items_fewer_orders(orders, @items_on(path), items)
-}
-
-proof fn Index.rare_item_is_rare(self, orders: [List<Item>], items: [Item]) {
-  require @is_mined_from(orders), has_rare_item(@ranks, items)
-  claim orders_with(orders, items) < @threshold()
-
-  unfold @is_mined_from(orders)
-  if items.first_where(item => @ranks.number_of(item) is none) is some(rare) {
-    more_items_fewer_orders(orders, [rare], items)
-  }
 }
 
 proof fn Index.mined_counts_are_consistent(self, orders: [List<Item>]) {
@@ -108,8 +88,6 @@ proof fn Index.mined_counts_are_consistent(self, orders: [List<Item>]) {
     } by {
       @part_has_more_orders(orders, shortcuts, part.ranks, whole.ranks)
     }
-
-    unfold is_consistent(@tree, shortcuts.links)
   }
 }
 
@@ -125,14 +103,11 @@ proof fn Index.part_has_more_orders(
     is_part_of(part, whole)
   claim count_for(@tree, shortcuts.links, part) >= count_for(@tree, shortcuts.links, whole)
 
-  shortcuts.fit_the_tree(@tree, @ranks)
   prove whole.has(part[0])
+
   if whole[0] < @ranks.items.size {
     @knows_a_path(orders, part)
     @knows_a_path(orders, whole)
-    prove every i, item in @items_on(part) { @items_on(whole).has(item) } by {
-      if whole.find(part[i]) is some(at) { prove @items_on(whole)[at] == item }
-    }
 
     more_items_fewer_orders(orders, @items_on(part), @items_on(whole))
   } else {
@@ -152,23 +127,13 @@ proof fn Index.knows_the_count(self, orders: [List<Item>], items: [Item]) {
   }
 
   @mined_counts_are_consistent(orders)
-  @knows_a_path(orders, path_for(@ranks, items) else [])
-  if path_for(@ranks, items) is some(path) {
-    @path_has_the_count(orders, path, items)
-  } else {
-    @rare_item_is_rare(orders, items)
-  }
+  if path_for(@ranks, items) is some(path) { @path_has_the_count(orders, path, items) }
 }
 
 // This holds of any index, even a forged one.
 proof fn Index.adds_nothing_from_the_cart(self, cart: [Item], item: Item) {
   claim @stored_with(cart, item) == 0
     or (@stored_with(cart, item) >= @threshold() and not cart.has(item))
-
-  if path_for(@ranks, cart) is some(path) and @ranks.number_of(item) is some(rank) {
-    unfold is_path_for(path, @ranks, cart)
-    if @guide is :shortcuts(shortcuts) { unfold count_with(@tree, shortcuts.links, path, rank) }
-  }
 }
 
 proof fn Index.knows_the_addition(self, orders: [List<Item>], cart: [Item], item: Item) {
@@ -176,21 +141,14 @@ proof fn Index.knows_the_addition(self, orders: [List<Item>], cart: [Item], item
   claim @stored_with(cart, item) == count_if_added(orders, @threshold(), cart, item)
 
   longer = cart + [item]
-  prove longer[cart.size] == item and every i, each in cart { longer[i] == each }
   @adds_nothing_from_the_cart(cart, item)
-  if has_rare_item(@ranks, longer) { @rare_item_is_rare(orders, longer) }
   if not cart.has(item)
       and path_for(@ranks, cart) is some(path)
       and @ranks.number_of(item) is some(rank) {
     added = with_rank(path, rank)
-    unfold is_path_for(path, @ranks, cart)
     with_rank_has_them_all(path, rank)
-    prove is_path_for(added, @ranks, longer) by { unfold is_path_for(added, @ranks, longer) }
-    @knows_a_path(orders, added)
     @path_has_the_count(orders, added, longer)
-    if @guide is :shortcuts(shortcuts) {
-      unfold count_with(@tree, shortcuts.links, path, rank)
-    } else {
+    if @guide is :shortcuts(shortcuts) {} else {
       same_ranks_same_count(@tree, path + [rank], added)
     }
   }

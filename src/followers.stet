@@ -49,14 +49,8 @@ internal fn Links.follower_count(self, tree: Tree, from: Node) -> Size {
   proof @followers_are_few(tree, from)
   var node = from, total = 0
   loop {
-    invariant 0 <= node < tree.size() and total >= 0
     invariant total + @followers_of(tree, node).size == @followers_of(tree, from).size
     decreases tree.size() - node
-
-    proof {
-      @fit_at(tree, node)
-      unfold @followers_of(tree, node)
-    }
 
     children = tree.children(node)
     total += children.end - children.start + @from(node).size
@@ -81,26 +75,17 @@ internal inline fn Links.list_followers(
   proof @followers_are_steps(tree, from)
   var node = from, size = 0
   loop {
-    invariant 0 <= node < tree.size() and 0 <= size <= all.size
     invariant all[size..] == @followers_of(tree, node)
-    invariant every i in 0..size { stands_for(list[i], tree, leader, all[i]) }
     decreases tree.size() - node
 
-    proof {
-      @fit_at(tree, node)
-      unfold @followers_of(tree, node)
-    }
+    proof { @fit_at(tree, node) }
 
     children = tree.children(node)
     links = @from(node)
     spec start = size
-    spec own = @own_followers(tree, node)
-    prove start + own.size <= all.size and every i in 0..own.size { all[start + i] == own[i] }
     for child in children.start..children.end {
-      invariant size == start + child - children.start
       invariant every i in 0..size { stands_for(list[i], tree, leader, all[i]) }
 
-      prove all[size] == own[child - children.start] == child
       list[size] = follower_at(tree, child, leader, tree.rank(child))
       size += 1
     }
@@ -109,7 +94,6 @@ internal inline fn Links.list_followers(
       invariant size == start + children.end - children.start + at
       invariant every i in 0..size { stands_for(list[i], tree, leader, all[i]) }
 
-      prove all[size] == own[children.end - children.start + at] == link.target
       list[size] = follower_at(tree, link.target, leader, link.rank)
       size += 1
     }
@@ -122,7 +106,6 @@ internal inline fn Links.list_followers(
     @next(tree, from, rank) is none or any each in list { each.rank == rank }
   } by {
     @step_is_a_follower(tree, from, rank)
-    if all.find_where(each => tree.rank_of(each) == rank) is some(i) { prove list[i].rank == rank }
   }
 }
 

@@ -24,7 +24,4 @@ internal proof fn more_items_fewer_orders(orders: [List<Item>], some_items: [Ite
   require every item in some_items { items.has(item) }
   decreases orders.size
   claim orders_with(orders, items) <= orders_with(orders, some_items)
-
-  unfold orders_with(orders, items)
-  unfold orders_with(orders, some_items)
 }

@@ -56,7 +56,8 @@ pub fn Index.to_bytes(self) -> List<u8> {
   }
 }
 
-// A checksum catches damage. Bytes that were forged to pass it can give false counts, but no panic.
+// A checksum catches damage. Bytes that were forged to pass it can give false counts, but no panic,
+// and no suggestion that's repeated, out of order or in the cart.
 pub fn Index.from_bytes(bytes: [u8]) -> Index fails LoadError {
   claim never panics
   claim terminates
@@ -76,7 +77,6 @@ fn Index.of_parts(
   claim never panics
   claim terminates
 
-  proof ranks.has_no_repeats()
   if take links is some(known) and Shortcuts.new(tree, known, ranks) is some(shortcuts) {
     return Index { order_count, ranks, tree, guide: :shortcuts(shortcuts) }
   }
@@ -129,6 +129,7 @@ pub fn Index.suggest(self, cart: [Item], limit: Size) -> List<Suggestion> {
   claim terminates
   claim result.size <= limit and is_best_first(result) and has_no_repeats(result)
   claim every each in result { not cart.has(each.item) and each.count >= @threshold() } by {
+    // An item in the cart has no count with it, and each suggestion has one.
     @adds_nothing_from_the_cart(cart, each.item)
   }
 
@@ -153,6 +154,7 @@ pub fn Index.suggest(self, cart: [Item], limit: Size) -> List<Suggestion> {
   @best_stored(cart, limit)
 }
 
+// Returns the best suggestions by the tree's counts, whether or not those are true.
 inline fn Index.best_stored(self, cart: [Item], limit: Size) -> List<Suggestion> {
   claim never panics
   claim terminates
@@ -164,7 +166,6 @@ inline fn Index.best_stored(self, cart: [Item], limit: Size) -> List<Suggestion>
 
   if limit == 0 { return [] }
 
-  proof @has_its_path(cart)
   match @guide {
     :shortcuts(shortcuts) => shortcuts.suggest(@tree, @ranks, cart, limit)
     :signposts(signposts) => {

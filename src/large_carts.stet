@@ -71,7 +71,6 @@ fn Shortcuts.suggest_for_large(
 
   proof unpopular_has_no_additions(tree, @links, ranks, path, limit)
   bounds = @scarcest_pair(tree, ranks, path) else return []
-  proof @fit_at(tree, ranks, path[0], bounds.partner)
   list = @pairs.of(bounds.pair)
   list.prefetch(0)
   list.prefetch(8)
@@ -79,9 +78,7 @@ fn Shortcuts.suggest_for_large(
   nodes = @nodes_along(tree, ranks, path) else return []
   cart = LargeCart { shortcuts: self, tree, ranks, path, nodes }
   var best = Best.new(limit)
-  proof unfold cart.fits(best)
   cart.offer_commoner(edit best)
-  proof pair_bounds_cart(tree, @links, path, bounds.partner)
   cart.offer_rarer(list, bounds.partner, edit best)
   cart.suggestions(best)
 }
@@ -96,19 +93,13 @@ fn Shortcuts.scarcest_pair(self, tree: Tree, ranks: Numbering, path: [Rank]) -> 
   claim if result is some(found) { @is_pair_in(path, found) }
   claim if result is none and is_consistent(tree, @links) { count_for(tree, @links, path) == 0 }
 
-  proof {
-    @fit_at(tree, ranks, path[0], path[1])
-    pair_bounds_cart(tree, @links, path, path[1])
-  }
+  proof { pair_bounds_cart(tree, @links, path, path[1]) }
 
   var scarcest = Pair { pair: try @pair_of(path[0], path[1]), partner: path[1] }
   for partner in path[2..] {
     invariant @is_pair_in(path, scarcest) and scarcest.pair < @pairs.sets.size
 
-    proof {
-      @fit_at(tree, ranks, path[0], partner)
-      pair_bounds_cart(tree, @links, path, partner)
-    }
+    proof { @fit_at(tree, ranks, path[0], partner) }
 
     pair = try @pair_of(path[0], partner)
     if @pairs.sets[pair].excess < @pairs.sets[scarcest.pair].excess {
@@ -135,7 +126,6 @@ inline fn Shortcuts.nodes_along(self, tree: Tree, ranks: Numbering, path: [Rank]
 
   claim if result is none { end_of(tree, @links, path) is none }
 
-  proof @fit_the_tree(tree, ranks)
   var nodes = List<Node>()
   nodes.reserve(path.size)
   nodes.push(try @pair_node(tree, ranks, path))
@@ -145,7 +135,6 @@ inline fn Shortcuts.nodes_along(self, tree: Tree, ranks: Numbering, path: [Rank]
       node < tree.size() and end_of(tree, @links, path[..i + 2]) == Int(node)
     }
 
-    proof next_end(tree, @links, path, depth)
     proof if end_of(tree, @links, path[..depth + 1]) is none {
       dead_end(tree, @links, path, depth + 1)
     }
@@ -153,7 +142,6 @@ inline fn Shortcuts.nodes_along(self, tree: Tree, ranks: Numbering, path: [Rank]
     nodes.push(try @links.follow(tree, nodes[depth - 2], path[depth]))
   }
 
-  proof unfold are_ends(nodes, tree, @links, path)
   nodes
 }
 
@@ -162,19 +150,8 @@ inline fn LargeCart.offer(self, item: Item, rank: Rank, count: u32, edit best: B
   claim never panics
   claim @improves(old best, best) and @is_settled(best, rank)
 
-  spec before = best
   packed = addition(item, count)
   if packed <= best.cutoff { best.offer(packed) }
-  proof {
-    unfold @fits(before)
-    unfold @fits(best)
-    unfold @is_settled(best, rank)
-  }
-
-  prove every other: Rank { @is_settled(best, other) or not @is_settled(before, other) } by {
-    unfold @is_settled(best, other)
-    unfold @is_settled(before, other)
-  }
 }
 
 // Offers the items that are commoner than all of the cart's, which come after it in the tree.
@@ -188,14 +165,9 @@ simd fn LargeCart.offer_commoner(self, edit best: Best) {
   }
 
   last = @nodes[@nodes.size - 1]
-  proof {
-    @shortcuts.fit_the_tree(@tree, @ranks)
-    @node_at(@path.size)
-  }
 
   var followers = List.filled(@shortcuts.links.follower_count(@tree, last), Follower {})
   @shortcuts.links.list_followers(@tree, last, 0, edit followers)
-  proof unfold @shortcuts.links.are_followers(@tree, last, followers)
 
   spec before = best
   for at, each in followers {
@@ -209,7 +181,6 @@ simd fn LargeCart.offer_commoner(self, edit best: Best) {
     @is_settled(best, rank) or place_in(@path, rank) < @path.size
   } by {
     @commoner_comes_last(rank)
-    unfold @is_settled(best, rank)
   }
 }
 
@@ -229,7 +200,6 @@ simd fn LargeCart.offer_rarer(self, bounds: [Addition], partner: Rank, edit best
   claim @improves(old best, best) and every rank: Rank { @is_settled(best, rank) }
 
   spec before = best
-  proof unfold are_additions(bounds, @tree, @shortcuts.links, @ranks, pair)
   var walks = [Walk {}; walks_at_once], size = 0, tried = 0
   while tried < bounds.size and bounds[tried] <= best.cutoff {
     invariant 0 <= tried <= bounds.size and 0 <= size < walks_at_once and @improves(before, best)
@@ -248,7 +218,6 @@ simd fn LargeCart.offer_rarer(self, bounds: [Addition], partner: Rank, edit best
 
     if place == 0 { @shortcuts.partners.starts.prefetch(rank) }
     walks[size] = Walk { item, rank, place }
-    prove walks[size].rank == @rank_in(bounds[tried - 1])
     size += 1
     if size == walks_at_once {
       @finish_walks(edit walks, edit best)
@@ -261,7 +230,6 @@ simd fn LargeCart.offer_rarer(self, bounds: [Addition], partner: Rank, edit best
   }
 
   @finish_walks(edit walks[..size], edit best)
-  prove every packed in bounds { @is_settled(best, @rank_in(packed)) }
   prove every rank: Rank { @is_settled(best, rank) } by {
     @all_are_among_the_bounds(best, pair, bounds, rank)
   }
@@ -277,11 +245,7 @@ inline fn find_place(path: [Rank], rank: Rank) -> Size {
   claim result == place_in(path, rank)
 
   var place = 0
-  for at, other in path {
-    invariant place == min(at, place_in(path, rank))
-
-    place += Int(other > rank)
-  }
+  for other in path { place += Int(other > rank) }
 
   place
 }
@@ -300,7 +264,6 @@ inline fn LargeCart.suggestions(self, take best: Best) -> List<Suggestion> {
   spec kept = best
   additions = best.finish()
   suggestions = suggestions_for(additions)
-  proof unfold @fits(kept)
   prove every item: Item {
     count = count_with_item(@tree, links, @ranks, @path, item)
     count == 0
@@ -309,12 +272,9 @@ inline fn LargeCart.suggestions(self, take best: Best) -> List<Suggestion> {
       or is_shut_out(suggestions, kept.limit, item, count)
   } by {
     if @ranks.number_of(item) is some(rank) {
-      @shortcuts.fit_the_tree(@tree, @ranks)
       counts_fit(@tree, links, @path, rank)
       prove @is_settled(kept, rank)
       unfold @is_settled(kept, rank)
-      packed = addition(item, u32(@count_with(rank)))
-      if additions.find(packed) is some(at) { prove suggestions[at].item == item }
     }
   }
 

@@ -144,7 +144,6 @@ fn follower_starts(tree: Tree, links: Links, sets: [Follower], budget: Int) -> L
 
     var total = 0
     for i in 0..chunk.size {
-      invariant 0 <= total <= budget + (1 << 32)
       invariant every done in 0..i {
         chunk[done] > budget
           or chunk[done] == links.followers_of(tree, sets[first + done].node).size
@@ -181,15 +180,11 @@ internal proof fn Level.is_grouped(self) {
   claim every leader in 0..@starts.size - 1 {
     every at in @starts[leader]..@starts[leader + 1] { @sets[at].leader == leader }
   }
-
-  unfold are_groups(@sets, @starts)
 }
 
 internal proof fn Level.set_at(self, tree: Tree, links: Links, leaders: [Follower], at: Int) {
   require @follows(tree, links, leaders), 0 <= at < @sets.size
   claim is_led(@sets[at], tree, links, leaders)
-
-  unfold @follows(tree, links, leaders)
 }
 
 internal proof fn Level.has_step(
@@ -203,6 +198,4 @@ internal proof fn Level.has_step(
   require @follows(tree, links, leaders), 0 <= leader < leaders.size
   claim links.next(tree, leaders[leader].node, rank) is none
     or any set in @sets { set.leader == leader and set.rank == rank }
-
-  unfold @follows(tree, links, leaders)
 }

@@ -83,9 +83,6 @@ spec fn is_sound_link(tree: Tree, source: Int, link: Link) -> Bool {
 internal proof fn Links.fit_a_sound_tree(self, tree: Tree) {
   require @fit(tree)
   claim tree.is_sound() and tree.has_matching_parts() and tree.size() <= largest_linked_tree
-
-  unfold @fit(tree)
-  tree.has_a_root()
 }
 
 internal proof fn Links.fit_at(self, tree: Tree, node: Int) {
@@ -93,9 +90,6 @@ internal proof fn Links.fit_at(self, tree: Tree, node: Int) {
   claim tree.is_sound() and tree.has_matching_parts() and tree.is_sound_at(node)
   claim @has_matching_parts() and @is_source.bits.size == tree.size() <= largest_linked_tree
   claim are_sound_links(tree, node, @links_of(node))
-
-  unfold @fit(tree)
-  tree.sound_at(node)
 }
 
 // Each step of a walk stays in the tree, and goes to a commoner item.
@@ -112,7 +106,6 @@ internal proof fn Links.next_is_commoner(self, tree: Tree, node: Int, rank: Rank
   @fit_at(tree, node)
   @next_by_cases(tree, node, rank)
   if tree.constant_of(node) is some(constant) { @next_is_commoner(tree, constant, rank) }
-  if @next(tree, node, rank) is some(next) { tree.sound_at(next) }
 }
 
 proof fn Links.next_by_cases(self, tree: Tree, node: Int, rank: Rank) {
@@ -123,10 +116,6 @@ proof fn Links.next_by_cases(self, tree: Tree, node: Int, rank: Rank) {
     tree.parent_for(node, rank) == node
       and @next(tree, node, rank) == (tree.child_of(node, rank) else @target_of(node, rank))
   }
-
-  unfold tree.parent_for(node, rank)
-  unfold @next(tree, node, rank)
-  if tree.constant_of(node) is some(constant) { unfold @next(tree, constant, rank) }
 }
 
 // Returns none if the tree is better off without links.
@@ -175,7 +164,6 @@ type Trail { ranks: List<Rank> = [], nodes: List<Node> = [root] }
 fn Trail.walk(edit self, tree: Tree, ranks: [Rank]) -> Descent {
   proved require tree.is_sound()
 
-  proof tree.has_a_root()
   shared = @ranks.common_prefix(ranks).size
   @ranks.truncate(shared)
   @nodes.truncate(shared + 1)
@@ -249,10 +237,7 @@ inline fn Links.from(self, source: Node) -> [Link] {
   claim never panics
   claim result == @links_of(source)
 
-  proof {
-    unfold @links_of(source)
-    @is_source.bits.counts_rise(source, @is_source.bits.size)
-  }
+  proof { @is_source.bits.counts_rise(source, @is_source.bits.size) }
 
   if not @is_source.bits.get(source) { return @all[..0] }
 
@@ -268,7 +253,6 @@ internal fn Links.follow(self, tree: Tree, node: Node, rank: Rank) -> Node? {
   claim result == @next(tree, node, rank)
   claim if result is some(next) { root < next < tree.size() }
 
-  proof @fit_at(tree, node)
   children = tree.children(node)
   tree.prefetch_search(children, rank)
   @follow_from(tree, node, children, rank)
@@ -288,18 +272,9 @@ internal inline fn Links.follow_from(
   claim result == @next(tree, node, rank)
   claim if result is some(next) { root < next < tree.size() }
 
-  proof {
-    @fit_at(tree, node)
-    @next_is_commoner(tree, node, rank)
-    unfold @next(tree, node, rank)
-  }
-
   match tree.descend(node, children, rank) {
     :found(child) => child
-    :missing(parent) => {
-      proof @fit_at(tree, parent)
-      @target(parent, rank)
-    }
+    :missing(parent) => { @target(parent, rank) }
   }
 }
 
@@ -324,8 +299,6 @@ internal fn Links.read(edit input: Cursor, tree: Tree) -> Links? {
 
   var all = List<Link>()
   for at in 0..size {
-    invariant every link in all { link.source < tree.size() }
-
     (source, target) = (sources.get(at), targets.get(at))
     if source >= tree.size() or target >= tree.size() { return none }
 
@@ -362,7 +335,6 @@ fn Links.are_well_formed(self, tree: Tree) -> Bool {
     jobs[node / sources_per_job] and are_sound_links(tree, node, @links_of(node))
   }
 
-  proof unfold @fit(tree)
   true
 }
 
@@ -376,12 +348,10 @@ simd fn Links.has_sound_sources(self, tree: Tree, first: Node, end: Node) -> Boo
   }
 
   for node in first..end {
-    invariant every done in first..node { are_sound_links(tree, done, @links_of(done)) }
-
     if @is_source.bits.get(node) {
       if not check_links(tree, node, @from(node)) { return false }
     } else {
-      prove @links_of(node).size == 0 by { unfold @links_of(node) }
+      prove @links_of(node).size == 0
     }
   }
 
@@ -394,11 +364,8 @@ fn check_links(tree: Tree, source: Node, links: [Link]) -> Bool {
   claim terminates
   claim if result { are_sound_links(tree, source, links) }
 
-  proof tree.has_a_root()
   children = tree.children(source)
   for at, link in links {
-    invariant are_sound_links(tree, source, links[..at])
-
     if at > 0 and links[at - 1].rank >= link.rank { return false }
     if not (root < link.target < tree.size()) or tree.rank(link.target) != link.rank {
       return false

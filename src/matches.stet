@@ -115,10 +115,8 @@ inline fn Query.new(signposts: Signposts, tree: Tree, item_count: Size, cart: [R
 
   var still_wanted = List.filled(cart.size + 1, u64(0))
   for i, rank in reverse cart {
-    invariant still_wanted.size == cart.size + 1
     invariant every done in i..cart.size + 1 { still_wanted[done] == summary_from(cart, done) }
 
-    proof unfold summary_from(cart, i)
     still_wanted[i] = still_wanted[i + 1] | bit_for(rank)
   }
 
@@ -178,19 +176,11 @@ fn Query.next_match(self, edit progress: Progress, floor: Int) -> Node? {
       top = try @next_branch(edit progress.place, floor)
       proof @top_is_a_lead(top, progress.detours)
       progress.leads.push(Lead { node: top, matched: 0, detour_count: 0 })
-      prove progress.leads[0].node == top
       continue
     }
 
     prove @is_lead(lead, progress.detours) and stack == progress.leads + [lead]
-    prove load_of(@tree, stack) == load_of(@tree, progress.leads) + weight_of(@tree, lead.node)
-    prove every node in root + 1..@tree.size() {
-      is_under_a_lead(@tree, progress.leads, node)
-        or is_under(@tree, node, lead.node)
-        or not is_under_a_lead(@tree, stack, node)
-    }
 
-    proof unfold @is_on_course(lead.node, lead.matched)
     if @tree.count(lead.node) < floor {
       prove every node in root + 1..@tree.size() {
         @tree.count_of(node) < floor or not is_under(@tree, node, lead.node)
@@ -224,7 +214,6 @@ inline fn Query.next_branch(self, edit place: Size, floor: Int) -> Node? {
   spec first = place
   proof {
     @signposts.branches.fit_at(@tree, @signposts.summaries, @item_count, @cart[0])
-    unfold is_list_for(@branches(), @tree, @signposts.summaries, @cart[0])
   }
 
   summaries = @signposts.branches.summaries_for(@cart[0])
@@ -245,7 +234,6 @@ inline fn Query.next_branch(self, edit place: Size, floor: Int) -> Node? {
     }
   } by {
     unfold @is_in_a_branch(first, node)
-    unfold @is_in_a_branch(at + 1, node)
   }
 
   if at == summaries.size { return none }
@@ -274,16 +262,12 @@ inline fn Query.follow(self, lead: Lead, edit leads: List<Lead>, edit detours: L
   }
 
   spec earlier = detours
-  proof unfold @is_on_course(lead.node, lead.matched)
   rank = @tree.rank(lead.node)
   matched = lead.matched + Int(rank == @cart[lead.matched])
   detours.truncate(lead.detour_count)
   if matched == lead.matched { detours.push(rank) }
 
   proof @passes_a_node(lead, earlier, matched, detours)
-  prove every other in leads {
-    detours[..other.detour_count] == earlier[..other.detour_count]
-  }
 
   if matched == @cart.size {
     prove every node in root + 1..@tree.size() {
@@ -322,10 +306,7 @@ inline fn Query.add_ways_on(
   }
 
   spec before = leads
-  proof {
-    @signposts.summaries.fit_a_sound_tree(@tree)
-    @tree.sound_at(parent)
-  }
+  proof { @signposts.summaries.fit_a_sound_tree(@tree) }
 
   children = @tree.children(parent)
   prove every node in root + 1..@tree.size() {
@@ -352,7 +333,6 @@ inline fn Query.add_ways_on(
     invariant child == place
       or (@tree.is_a_parent(child)
         and @tree.parent_number(child + 1) == number + 1 <= @tree.parent_count())
-    invariant @are_leads(leads, detours) and before.is_prefix_of(leads)
     invariant load_of(@tree, leads) + weight_of(@tree, last)
       <= load_of(@tree, before) + weight_of(@tree, parent)
     invariant every done in children.start..child {
@@ -373,12 +353,6 @@ inline fn Query.add_ways_on(
     proof later_is_lighter(@tree, last, place)
     @add_lead(parent, place, matched, edit leads, detours)
   }
-
-  prove every way in children.start..children.end {
-    not @is_a_way_on(way, matched) or any lead in leads { lead.node == way }
-  }
-
-  prove every i, lead in before { leads[i] == lead }
 }
 
 inline fn Query.add_lead(
@@ -398,14 +372,9 @@ inline fn Query.add_lead(
   claim load_of(@tree, leads) == load_of(@tree, old leads) + weight_of(@tree, child)
   claim (any lead in leads { lead.node == child }) and every lead in old leads { leads.has(lead) }
 
-  proof {
-    @tree.is_the_parent(parent, child)
-    unfold @is_on_course(child, matched)
-  }
+  proof { @tree.is_the_parent(parent, child) }
 
-  prove detours[..detours.size] == detours
   leads.push(Lead { node: child, matched, detour_count: detours.size })
-  prove leads[leads.size - 1].node == child
 }
 
 // A node's path has just the first few of the cart's items.

@@ -46,11 +46,7 @@ internal fn Numbering.of(items: [Item]) -> Numbering {
   claim never panics
 
   var numbering = Numbering { items: [], slots: Slots.with_room(items.size) }
-  for at, item in items {
-    invariant numbering.items.size <= at
-
-    _ = numbering.number_for(item)
-  }
+  for item in items { _ = numbering.number_for(item) }
 
   numbering
 }
@@ -85,7 +81,6 @@ internal inline fn Numbering.get(self, item: Item) -> u32? {
   claim never panics
   claim result == @number_of(item)
 
-  proof unfold @number_of(item)
   @find(item)
 }
 
@@ -94,7 +89,6 @@ inline fn Numbering.find(self, item: Item) -> u32? {
   claim if result is some(number) { number < @items.size and @items[number] == item }
   claim every number, each in @items { each != item or (result is some(found) and found == number) }
 
-  proof unfold @slots.are_for(@items)
   if @slots.is_direct {
     slot = try @slots.all.get(item)
     return if slot == 0 { none } else { slot - 1 }
@@ -129,13 +123,7 @@ fn Numbering.more_slots(self) -> Slots {
   claim result.are_for(@items)
 
   var larger = Slots.with_room(@items.size)
-  for number, item in @items {
-    invariant larger.are_for(@items[..number])
-
-    proof @has_no_repeats()
-    larger.place(item, @items[..number])
-    prove @items[..number] + [item] == @items[..number + 1]
-  }
+  for number, item in @items { larger.place(item, @items[..number]) }
 
   larger
 }
@@ -156,6 +144,4 @@ internal proof fn Numbering.has_no_repeats(self) {
   claim every j in 0..@items.size {
     every i in 0..j { @items[i] != @items[j] }
   }
-
-  unfold @slots.are_for(@items)
 }

@@ -5,7 +5,6 @@ must only panic explicitly
 part proofs/packed
 
 import cursor { Cursor }
-import lemmas
 
 // With 64 numbers, a block takes 8 bytes for each bit of its width. So the width needn't be stored:
 // it's the distance to the next block.
@@ -72,22 +71,15 @@ internal fn PackedList.of(numbers: [u32]) -> PackedList {
       )
     }
 
-    spec before = bytes
     put_block(edit bytes, block_at(numbers, index))
-    prove every done in 0..index {
-      bytes[8 * block_starts[done]..8 * block_starts[done + 1]]
-        == before[8 * block_starts[done]..8 * block_starts[done + 1]]
-    }
 
     block_starts.push(bytes.size / 8)
   }
 
-  spec unpadded = bytes
   bytes.grow_by(padding, 0)
   list = PackedList { size: numbers.size, block_starts, bytes }
   prove every at, number in numbers { list.number_at(at) == number } by {
     (start, end) = (list.block_starts[at / block_size], list.block_starts[at / block_size + 1])
-    prove list.bytes[8 * start..8 * end] == unpadded[8 * start..8 * end]
     field_is_the_number(
       list.bytes,
       start,
@@ -95,7 +87,6 @@ internal fn PackedList.of(numbers: [u32]) -> PackedList {
       block_at(numbers, at / block_size),
       at % block_size,
     )
-    unfold list.number_at(at)
   }
 
   list
@@ -116,11 +107,7 @@ inline fn put_block(edit bytes: List<u8>, block: [u32]) {
   claim bytes[..old bytes.size] == old bytes and holds_block(bytes[old bytes.size..], block)
 
   var all_bits = u32(0)
-  for i, number in block {
-    invariant every j in 0..i { block[j] & all_bits == block[j] }
-
-    all_bits |= number
-  }
+  for number in block { all_bits |= number }
 
   width: Width = all_bits.bit_width()
   var words = [u64(0); max_width + 1]
@@ -128,18 +115,12 @@ inline fn put_block(edit bytes: List<u8>, block: [u32]) {
     invariant every k in i * width..64 * words.size { not has_word_bit(words, k) }
     invariant every j in 0..i { are_word_bits(words, j * width, width, block[j]) }
 
-    spec before = words
     proof fits_its_width(number, all_bits)
     put_number(edit words, i * width, number)
-    prove every j in 0..i { are_word_bits(words, j * width, width, block[j]) } by {
-      prove j * width + width <= i * width
-      prove are_word_bits(before, j * width, width, block[j])
-    }
   }
 
   spec start = bytes.size
   bytes.put_le64s(words[..width], word => word)
-  prove every number in block { is_narrow(number, width) } by { fits_its_width(number, all_bits) }
 
   proof bytes_hold_the_block(bytes[start..], words, width, block)
 }
@@ -151,17 +132,9 @@ inline fn put_number(edit words: [u64; max_width + 1], at: Size, number: u32) {
     has_word_bit(words, k) == (has_word_bit(old words, k) or has_bit(number, k - at))
   }
 
-  spec before = words
   (word, shift) = (at / 64, at % 64)
   words[word] |= u64(number) <<% shift
   words[word + 1] |= (u64(number) >> 1) >> (63 - shift)
-  prove every k in 0..64 * words.size {
-    has_word_bit(words, k) == (has_word_bit(before, k) or has_bit(number, k - at))
-  } by {
-    bits_are_put(before[k / 64], number, shift, k % 64)
-    unfold has_word_bit(words, k)
-    unfold has_word_bit(before, k)
-  }
 }
 
 internal inline fn PackedList.get(self, at: Size) -> u32 {
@@ -169,7 +142,6 @@ internal inline fn PackedList.get(self, at: Size) -> u32 {
   claim never panics
   claim result == @number_at(at)
 
-  proof unfold @number_at(at)
   start = @block_starts[at / block_size]
   width = @block_starts[at / block_size + 1] - start
   bit = at % block_size * width
@@ -215,11 +187,6 @@ internal simd fn PackedList.unpack(self, start: Size, end: Size, edit out: List<
     }
 
     first = block * block_size
-    prove every at in first..min(first + block_size, end) {
-      numbers[at - first] == @number_at(at)
-    } by {
-      unfold @number_at(at)
-    }
 
     out.extend(numbers[max(start - first, 0)..min(end - first, block_size)])
   }
@@ -237,13 +204,8 @@ internal fn PackedList.join(lists: [PackedList]) -> PackedList {
   bytes.reserve(room)
   for i, list in lists {
     invariant size >= 0 and (i == lists.size or size % block_size == 0)
-    invariant block_starts.size == size.ceil_div(block_size) + 1
-    invariant are_block_starts(block_starts, bytes.size)
 
     for block in 1..list.block_starts.size {
-      invariant block_starts.size == size / block_size + block
-      invariant are_block_starts(block_starts, bytes.size + 8 * list.block_starts[block - 1])
-
       block_starts.push(bytes.size / 8 + list.block_starts[block])
     }
 

@@ -57,7 +57,6 @@ internal inline fn Partners.find(self, rarer: Rank, commoner: Rank, prefetch: fn
   proved require rarer < @starts.size - 1
   claim result == @place_of(rarer, commoner)
 
-  proof { unfold are_partners(@starts, @ranks) }
   start = Int(@starts[rarer])
   all = @ranks[start..@starts[Int(rarer) + 1]]
 
@@ -69,9 +68,6 @@ internal inline fn Partners.find(self, rarer: Rank, commoner: Rank, prefetch: fn
   if partners.last() == commoner { return start + partners.size - 1 }
 
   place = partners.partition_point(partner => partner < commoner)
-  prove if @place_of(rarer, commoner) is some(pair) {
-    all[pair - start] == commoner and pair == start + place
-  }
 
   if partners.get(place) == commoner { start + place } else { none }
 }

@@ -22,11 +22,6 @@ internal proof fn short_ends(tree: Tree, links: Links, a: Rank, b: Rank, c: Rank
   claim end_of(tree, links, [a]) == links.next(tree, root, a)
   claim end_of(tree, links, [a, b]) == step(tree, links, end_of(tree, links, [a]), b)
   claim end_of(tree, links, [a, b, c]) == step(tree, links, end_of(tree, links, [a, b]), c)
-
-  unfold end_of(tree, links, [])
-  one_step(tree, links, [], a)
-  one_step(tree, links, [a], b)
-  one_step(tree, links, [a, b], c)
 }
 
 internal spec fn step(tree: Tree, links: Links, from: Int?, rank: Rank) -> Int? {
@@ -35,9 +30,6 @@ internal spec fn step(tree: Tree, links: Links, from: Int?, rank: Rank) -> Int? 
 
 internal proof fn one_step(tree: Tree, links: Links, path: [Rank], rank: Rank) {
   claim end_of(tree, links, path + [rank]) == step(tree, links, end_of(tree, links, path), rank)
-
-  unfold end_of(tree, links, path + [rank])
-  prove (path + [rank])[..path.size] == path
 }
 
 internal spec fn is_falling(path: [Rank]) -> Bool {
@@ -85,14 +77,6 @@ internal proof fn short_counts(tree: Tree, links: Links, a: Rank, b: Rank, rank:
         count_for(tree, links, [a, max(b, rank), min(b, rank)])
       }
   }
-
-  unfold count_with(tree, links, [], rank)
-  unfold count_with(tree, links, [a], rank)
-  unfold count_with(tree, links, [a, b], rank)
-  prove with_rank([], rank) == [rank]
-  prove with_rank([a], rank) == [max(a, rank), min(a, rank)]
-  prove if a > b and rank > a { with_rank([a, b], rank) == [rank, a, b] }
-  prove if a > b and rank < a { with_rank([a, b], rank) == [a, max(b, rank), min(b, rank)] }
 }
 
 internal spec data Path { ranks: List<Rank> }
@@ -121,12 +105,6 @@ internal proof fn part_is_commoner(tree: Tree, links: Links, part: [Rank], whole
   claim if is_consistent(tree, links) {
     count_for(tree, links, part) >= count_for(tree, links, whole)
   }
-
-  unfold is_consistent(tree, links)
-  prove if is_consistent(tree, links) {
-    count_for(tree, links, Path { ranks: part }.ranks)
-      >= count_for(tree, links, Path { ranks: whole }.ranks)
-  }
 }
 
 internal proof fn with_rank_has_them_all(path: [Rank], rank: Rank) {
@@ -136,10 +114,6 @@ internal proof fn with_rank_has_them_all(path: [Rank], rank: Rank) {
   claim is_falling(longer) and longer.has(rank) and longer.size == path.size + 1
   claim every other in path { longer.has(other) }
   claim every other in longer { other == rank or path.has(other) }
-
-  place = place_in(path, rank)
-  prove longer[place] == rank
-  prove every i, other in path { longer[i + Int(i >= place)] == other }
 }
 
 // Whatever is added to a cart, the count is no higher than the cart's, or than that of a part of
@@ -155,13 +129,9 @@ internal proof fn additions_are_bounded(
   claim count_with(tree, links, cart, rank) <= count_with(tree, links, part, rank)
   claim count_with(tree, links, cart, rank) <= count_for(tree, links, part)
 
-  unfold count_with(tree, links, cart, rank)
-  unfold count_with(tree, links, part, rank)
   if not cart.has(rank) {
     with_rank_has_them_all(part, rank)
-    with_rank_has_them_all(cart, rank)
     part_is_commoner(tree, links, with_rank(part, rank), with_rank(cart, rank))
-    part_is_commoner(tree, links, part, with_rank(cart, rank))
   }
 }
 
@@ -169,9 +139,6 @@ internal proof fn next_end(tree: Tree, links: Links, path: [Rank], size: Int) {
   require 0 <= size < path.size
   claim end_of(tree, links, path[..size + 1])
     == step(tree, links, end_of(tree, links, path[..size]), path[size])
-
-  one_step(tree, links, path[..size], path[size])
-  prove path[..size] + [path[size]] == path[..size + 1]
 }
 
 // A walk that has lost its way doesn't find it again.
@@ -180,10 +147,7 @@ internal proof fn dead_end(tree: Tree, links: Links, path: [Rank], size: Int) {
   decreases path.size - size
   claim end_of(tree, links, path) is none
 
-  if size < path.size {
-    next_end(tree, links, path, size)
-    dead_end(tree, links, path, size + 1)
-  }
+  if size < path.size { dead_end(tree, links, path, size + 1) }
 }
 
 internal proof fn ends_in_the_tree(tree: Tree, links: Links, path: [Rank]) {
@@ -198,8 +162,6 @@ internal proof fn ends_in_the_tree(tree: Tree, links: Links, path: [Rank]) {
       }
   }
 
-  links.fit_a_sound_tree(tree)
-  unfold end_of(tree, links, path)
   if path.size > 0 {
     ends_in_the_tree(tree, links, path[..path.size - 1])
     if end_of(tree, links, path[..path.size - 1]) is some(node) {
@@ -212,6 +174,5 @@ internal proof fn counts_fit(tree: Tree, links: Links, path: [Rank], rank: Rank)
   require links.fit(tree)
   claim count_with(tree, links, path, rank) <= u32.max_value()
 
-  unfold count_with(tree, links, path, rank)
   ends_in_the_tree(tree, links, with_rank(path, rank))
 }

@@ -65,7 +65,6 @@ internal fn Signposts.count(self, tree: Tree, item_count: Size, cart: [Rank]) ->
   query = Query.new(self, tree, item_count, cart)
   var progress = query.start(), best = 0
   loop {
-    invariant query.is_valid(progress) and (best == 0 or tree.threshold <= best <= u32.max_value())
     invariant best <= highest_count(tree, cart)
     invariant every node in root + 1..tree.size() {
       not query.is_match(node) or tree.count_of(node) <= best or query.is_ahead(progress, node)

@@ -26,7 +26,6 @@ internal fn Signposts.suggest(
 
   offers = Offers { tree, ranks, cart }
   var best = Shortlist.new(limit), parents = List<Node>()
-  proof unfold offers.fit(best)
   if cart.is_empty() {
     offers.offer_below(root, edit parents, edit best)
     prove every node in root + 1..tree.size() { offers.has_seen(best, node) } by {
@@ -98,20 +97,8 @@ inline fn Offers.offer(self, rank: Rank, node: Node, edit best: Shortlist) {
     @is_settled(best, other, count) or not @is_settled(old best, other, count)
   }
 
-  spec before = best
   prove contains(@tree, node, @cart + [rank]) and rank < @ranks.items.size
   best.offer(@ranks.items[rank], u32(@tree.count(node)))
-  proof {
-    unfold @fit(before)
-    unfold @fit(best)
-    unfold @is_settled(best, rank, @tree.count_of(node))
-  }
-
-  prove every other: Rank, count: u32 {
-    @is_settled(best, other, count) or not @is_settled(before, other, count)
-  } by {
-    @stays_settled(before, best, other, count)
-  }
 }
 
 fn Offers.offer_from_matches(self, query: Query, edit best: Shortlist) {
@@ -123,10 +110,8 @@ fn Offers.offer_from_matches(self, query: Query, edit best: Shortlist) {
     @has_seen(best, node) or not contains(@tree, node, @cart)
   }
 
-  spec before = best
   var progress = query.start(), parents = List<Node>()
   loop {
-    invariant query.is_valid(progress) and @improves(before, best) and parents.is_empty()
     invariant every node in root + 1..@tree.size() {
       not query.is_match(node) or @has_seen_branch(best, node) or query.is_ahead(progress, node)
     }
@@ -154,7 +139,6 @@ fn Offers.offer_from_matches(self, query: Query, edit best: Shortlist) {
     @has_seen(best, node) or not contains(@tree, node, @cart)
   } by {
     query.is_under_a_match(node)
-    unfold @has_seen_branch(best, node_with(@tree, node, @cart[@cart.size - 1]))
   }
 }
 
@@ -179,10 +163,6 @@ inline fn Offers.offer_branch(
   claim @improves(old best, best) and @has_seen_branch(best, found) and parents.is_empty()
 
   spec before = best
-  proof {
-    unfold are_detours(detours, @tree, found, @cart)
-    @tree.sound_at(found)
-  }
 
   for at, rank in detours {
     invariant @improves(before, best)
@@ -192,7 +172,6 @@ inline fn Offers.offer_branch(
   }
 
   spec with_detours = best
-  prove @has_seen(best, found) by { unfold @has_seen(best, found) }
   @offer_below(found, edit parents, edit best)
   proof @stays_seen(with_detours, best, found)
   prove every node in root + 1..@tree.size() {
@@ -200,8 +179,6 @@ inline fn Offers.offer_branch(
   } by {
     @sees_all_below(best, found, node)
   }
-
-  proof unfold @has_seen_branch(best, found)
 }
 
 // Offers the item of each node that's below `top`. `parents` is only scratch space.
@@ -216,7 +193,6 @@ fn Offers.offer_below(self, top: Node, edit parents: List<Node>, edit best: Shor
 
   spec before = best
   parents.push(top)
-  prove parents[0] == top
   loop {
     invariant @improves(before, best) and @are_offered_below(best, top, parents)
     invariant every parent in parents { parent < @tree.size() and contains(@tree, parent, @cart) }
@@ -295,27 +271,19 @@ inline fn Offers.offer_children(
   }
 
   for child in reverse children.start..children.end {
-    invariant @improves(before, best) and waiting.is_prefix_of(parents)
-    invariant every other in parents { other < @tree.size() and contains(@tree, other, @cart) }
     invariant weight_of_all(@tree, parents)
       < weight_of_all(@tree, waiting) + weight_of(@tree, child - 1)
     invariant every done in child..children.end { @is_dealt_with(best, done, parents) }
 
     spec earlier = best
     spec stack = parents
-    proof {
-      later_is_lighter(@tree, child - 1, child)
-      @child_adds_an_item(parent, child)
-    }
+    proof { @child_adds_an_item(parent, child) }
 
     if @tree.count(child) < best.floor() {
       proof @poor_branch_is_offered(best, child)
-      prove @is_dealt_with(best, child, parents) by { unfold @is_dealt_with(best, child, parents) }
     } else {
       @offer(@tree.rank(child), child, edit best)
       parents.push(child)
-      prove parents[parents.size - 1] == child
-      prove @is_dealt_with(best, child, parents) by { unfold @is_dealt_with(best, child, parents) }
       prove every done in child + 1..children.end { @is_dealt_with(best, done, parents) } by {
         @stays_dealt_with(earlier, best, done, stack, parents)
       }
@@ -323,11 +291,8 @@ inline fn Offers.offer_children(
   }
 
   proof if parent < children.start - 1 { later_is_lighter(@tree, parent, children.start - 1) }
-  prove every i, other in waiting { parents[i] == other }
   prove every node in root + 1..@tree.size() {
     @is_offered(best, node) or not @is_offered(before, node)
-  } by {
-    @stays_settled(before, best, @tree.rank_of(node), @tree.count_of(node))
   }
 
   prove every node in root + 1..@tree.size() {
@@ -365,7 +330,6 @@ inline fn Offers.suggestions(self, take best: Shortlist) -> List<Suggestion> {
 
   spec kept = best
   suggestions = best.finish()
-  proof unfold @fit(kept)
   prove every item: Item {
     count = highest_with(@tree, @ranks, @cart, item)
     count == 0
@@ -373,10 +337,6 @@ inline fn Offers.suggestions(self, take best: Shortlist) -> List<Suggestion> {
       or is_shut_out(suggestions, kept.limit, item, count)
   } by {
     @highest_is_covered(kept, item)
-  }
-
-  prove every each in suggestions {
-    0 < each.count <= highest_with(@tree, @ranks, @cart, each.item)
   }
 
   suggestions

@@ -86,9 +86,6 @@ internal proof fn Shortcuts.fit_the_tree(self, tree: Tree, ranks: Numbering) {
     and tree.has_matching_parts()
     and @have_sizes(tree, ranks)
   claim are_additions(@best_sellers, tree, @links, ranks, [])
-
-  unfold @fit(tree, ranks)
-  @links.fit_a_sound_tree(tree)
 }
 
 // Two bits for each item turn away more carts than one, since most items have few partners.
@@ -105,7 +102,6 @@ internal fn Shortcuts.new(tree: Tree, take links: Links, ranks: Numbering) -> Sh
   claim if result is some(shortcuts) { shortcuts.fit(tree, ranks) and shortcuts.links == old links }
 
   var sets = try SmallSets.of(tree, links, ranks.items.size)
-  spec whole = sets
 
   // The pairs' lists take as long as all the rest, and much of that is on one core.
   (for_pairs, (for_singles, best, summaries)) = parallel.both_complete(
@@ -118,7 +114,6 @@ internal fn Shortcuts.new(tree: Tree, take links: Links, ranks: Numbering) -> Sh
 
   singles = try for_singles
   pairs = try for_pairs
-  prove best.is_sorted() by { unfold are_additions(best, tree, links, ranks, []) }
 
   shortcuts = Shortcuts {
     links,
@@ -129,7 +124,6 @@ internal fn Shortcuts.new(tree: Tree, take links: Links, ranks: Numbering) -> Sh
     pairs,
   }
 
-  proof shortcuts.fit_their_sets(whole, tree, ranks)
   shortcuts
 }
 
@@ -139,13 +133,11 @@ fn summaries_of(sets: SmallSets, tree: Tree, links: Links) -> List<Summary> {
   claim terminates
   claim summarize(result, sets, sets.pairs.size)
 
-  proof sets.sizes(tree, links)
   var summaries = List.filled_by(sets.singles.size, rank => bits_for(u32(rank)))
   for at, pair in sets.pairs {
     invariant summarize(summaries, sets, at)
 
     proof {
-      sets.pair_at(tree, links, at)
       more_bits_keep_the_others(summaries[pair.leader], bits_for(pair.rank))
     }
 
@@ -175,7 +167,6 @@ inline fn Shortcuts.glance(self, tree: Tree, ranks: Numbering, items: [Item]) ->
   claim result is :unpopular or not has_rare_item(ranks, items)
   claim if path_for(ranks, items) is some(path) { @is_glance_at(result, tree, path) }
 
-  proof @fit_the_tree(tree, ranks)
   var rarest = u32(0), commonest = u32.max_value(), wanted = u64(0)
   for at, item in items {
     invariant every i in 0..at {
@@ -254,24 +245,16 @@ internal fn Shortcuts.count(self, tree: Tree, ranks: Numbering, items: [Item]) -
     count_for(tree, @links, path) == 0
   }
 
-  proof @fit_the_tree(tree, ranks)
-  spec path = path_for(ranks, items) else []
   match @glance(tree, ranks, items) {
     :unpopular => none
     :single(rank) => {
       proof @fit_at(tree, ranks, rank, rank)
       tree.threshold + @singles.sets[rank].excess
     }
-    :pair(pair) => {
-      proof @fit_at(tree, ranks, path[0], path[1])
-      tree.threshold + @pairs.sets[pair].excess
-    }
+    :pair(pair) => { tree.threshold + @pairs.sets[pair].excess }
     :larger => {
       cart = try ranks_of(ranks, items)
-      proof {
-        unfold is_path_for(cart, ranks, items)
-        ends_in_the_tree(tree, @links, cart)
-      }
+      proof { ends_in_the_tree(tree, @links, cart) }
 
       tree.count(try @walk(tree, ranks, cart))
     }
@@ -290,8 +273,6 @@ fn Shortcuts.pair_node(self, tree: Tree, ranks: Numbering, cart: [Rank]) -> Node
     end_of(tree, @links, cart) is none
   }
 
-  proof @fit_at(tree, ranks, cart[0], cart[1])
-  prove cart[..2] == [cart[0], cart[1]]
   proof if end_of(tree, @links, cart[..2]) is none { dead_end(tree, @links, cart, 2) }
   @pairs.sets[try @pair_of(cart[0], cart[1])].node
 }
@@ -302,12 +283,10 @@ fn Shortcuts.walk(self, tree: Tree, ranks: Numbering, cart: [Rank]) -> Node? {
   claim terminates
   claim result == end_of(tree, @links, cart)
 
-  proof @fit_the_tree(tree, ranks)
   var node = try @pair_node(tree, ranks, cart)
   for depth in 2..cart.size {
     invariant 0 <= node < tree.size() and end_of(tree, @links, cart[..depth]) == node
 
-    proof next_end(tree, @links, cart, depth)
     proof if end_of(tree, @links, cart[..depth + 1]) is none {
       dead_end(tree, @links, cart, depth + 1)
     }
@@ -337,10 +316,6 @@ internal fn Shortcuts.suggest(
   }
 
   spec path = path_for(ranks, items) else []
-  proof {
-    @fit_the_tree(tree, ranks)
-    unfold is_path_for(path, ranks, items)
-  }
 
   if items.is_empty() {
     prove path == []
@@ -360,7 +335,6 @@ internal fn Shortcuts.suggest(
       top_of(@singles.of(rank), limit, tree, @links, ranks, proof_only(path))
     }
     :pair(pair) => {
-      proof @fit_at(tree, ranks, path[0], path[1])
       top_of(@pairs.of(pair), limit, tree, @links, ranks, proof_only(path))
     }
     :larger => @suggest_for_large(tree, ranks, ranks_of(ranks, items) else return [], limit)

@@ -109,19 +109,8 @@ internal fn Shortlist.offer(edit self, item: Item, count: u32) {
     }
   }
 
-  spec before = self
   packed = addition(item, count)
   if packed <= @cutoff { @offers.push(packed) }
-  prove packed > @cutoff or @offers[@offers.size - 1] == packed
-  prove every other: Addition { not @has(other) or other == packed or before.has(other) }
-  prove every other: Addition {
-    if before.covers(other) or (item_in(other) == item and count_in(other) <= count) {
-      @covers(other)
-    }
-  } by {
-    unfold before.covers(other)
-    unfold @covers(other)
-  }
 
   if @offers.size >= 2 * @limit { @trim() }
 }
@@ -142,16 +131,6 @@ fn Shortlist.trim(edit self) {
   proof if @cutoff != no_addition { leaders_stay_ahead(before.offers[..@limit], @cutoff, all) }
   @offers.truncate(@limit)
   if @offers.size == @limit { @cutoff = @offers[@limit - 1] }
-  prove every packed: Addition { not @has(packed) or before.has(packed) } by {
-    unfold before.has(packed)
-    unfold @has(packed)
-  }
-
-  prove every packed: Addition { @covers(packed) or not before.covers(packed) } by {
-    unfold before.covers(packed)
-    unfold @covers(packed)
-    prove can_match(all, packed) or not can_match(before.offers, packed)
-  }
 }
 
 // Leaves one offer for each item, best first. With their halves swapped, they sort by item.
@@ -206,24 +185,6 @@ internal fn Shortlist.finish(take self) -> List<Suggestion> {
 
   @trim()
   suggestions = suggestions_for(@offers)
-  prove every i, each in suggestions {
-    addition(each.item, u32(each.count)) == @offers[i] and @has(@offers[i])
-  } by {
-    unfold @has(@offers[i])
-  }
-
-  prove every packed: Addition {
-    if @covers(packed) {
-      suggestions.any(each => each.item == item_in(packed) and each.count >= count_in(packed))
-        or is_shut_out(suggestions, @limit, item_in(packed), count_in(packed))
-    }
-  } by {
-    unfold @covers(packed)
-    if @offers.find_where(offer => item_in(offer) == item_in(packed) and offer <= packed)
-        is some(at) {
-      prove suggestions[at].item == item_in(packed) and suggestions[at].count >= count_in(packed)
-    }
-  }
 
   suggestions
 }

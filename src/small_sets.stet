@@ -109,36 +109,26 @@ internal spec fn SmallSets.place_of_triple(self, a: Rank, b: Rank, c: Rank) -> I
 internal proof fn SmallSets.sizes(self, tree: Tree, links: Links) {
   require @are_from(tree, links)
   claim @have_sizes()
-
-  unfold @are_from(tree, links)
 }
 
 internal proof fn SmallSets.single_at(self, tree: Tree, links: Links, rank: Int) {
   require @are_from(tree, links), 0 <= rank < @singles.size
   claim @is_single(tree, links, rank)
-
-  unfold @are_from(tree, links)
 }
 
 internal proof fn SmallSets.pair_at(self, tree: Tree, links: Links, place: Int) {
   require @are_from(tree, links), 0 <= place < @pairs.size
   claim @is_pair(tree, links, place)
-
-  unfold @are_from(tree, links)
 }
 
 internal proof fn SmallSets.triple_at(self, tree: Tree, links: Links, place: Int) {
   require @are_from(tree, links), 0 <= place < @triples.size
   claim @is_triple(tree, links, place) and @is_pair(tree, links, @triples[place].leader)
-
-  unfold @are_from(tree, links)
 }
 
 internal proof fn SmallSets.finds_pair(self, tree: Tree, links: Links, a: Rank, b: Rank) {
   require @are_from(tree, links)
   claim @has_pair(tree, links, a, b)
-
-  unfold @are_from(tree, links)
 }
 
 internal proof fn SmallSets.finds_triple(
@@ -159,16 +149,12 @@ internal proof fn SmallSets.finds_triple(
       and triple.rank == c
   }
 
-  @finds_pair(tree, links, a, b)
-  prove @has_triple(tree, links, a, b, c) by { unfold @are_from(tree, links) }
-  unfold @place_of_triple(a, b, c)
+  prove @has_triple(tree, links, a, b, c)
 }
 
 internal proof fn SmallSets.triples_differ(self, tree: Tree, links: Links, i: Int, j: Int) {
   require @are_from(tree, links), 0 <= i <= j < @triples.size
   claim i == j or @triples[i].leader != @triples[j].leader or @triples[i].rank != @triples[j].rank
-
-  unfold @are_from(tree, links)
 }
 
 // Returns none if there are too many, or if a forged tree lacks an item.
@@ -183,7 +169,6 @@ internal fn SmallSets.of(tree: Tree, links: Links, item_count: Size) -> SmallSet
   if tree.size() > most_sets { return none }
   budget = min(sets_per_node * tree.size() + spare_sets, most_sets)
 
-  proof links.fit_at(tree, root)
   singles = try Level.after(tree, links, [Follower { node: u32(root) }], budget)
   if singles.sets.size != item_count { return none }
   if not every rank, single in singles.sets { single.rank == rank } { return none }
@@ -211,13 +196,8 @@ fn partners_in(pairs: Level) -> Partners {
 
   starts = pairs.starts.map(start => u32(start))
   ranks = pairs.sets.map(pair => pair.rank)
-  proof {
-    pairs.is_grouped()
-    unfold are_partners(starts, ranks)
-  }
 
   partners = Partners.new(starts, ranks)
-  prove every place, pair in pairs.sets { partners.is_pair(place, pair.leader, pair.rank) }
   partners
 }
 

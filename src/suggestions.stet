@@ -83,15 +83,7 @@ internal inline fn top_of(
   claim are_stored(result, tree, links, ranks, cart)
   claim are_the_best(result, limit, tree, links, ranks, cart)
 
-  proof unfold are_additions(list, tree, links, ranks, cart)
   top = suggestions_for(list.first_items(limit))
-  prove every at, packed in list {
-    if at < limit {
-      top[at].item == item_in(packed)
-    } else {
-      is_shut_out(top, limit, item_in(packed), count_in(packed))
-    }
-  }
 
   top
 }

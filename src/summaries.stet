@@ -63,18 +63,10 @@ internal fn Summaries.new(tree: Tree) -> Summaries {
   for parent in reverse 0..words.size {
     invariant words.size == tree.parent_count() and are_done_from(words, tree, parent)
 
-    spec before = words
     words[parent] = summary_of_family(words, tree, parent)
-    prove every node in root + 1..tree.size() {
-      tree.family_number(node) < parent
-        or word_for(words, tree, node) == word_for(before, tree, node)
-    } by {
-      tree.has_families_in_order()
-    }
   }
 
   summaries = Summaries { words }
-  proof unfold summaries.fit(tree)
   summaries
 }
 
@@ -86,10 +78,7 @@ inline fn summary_of_family(words: [Summary], tree: Tree, number: Size) -> Summa
     tree.family_number(node) != number or is_in(result, words, tree, node)
   }
 
-  proof {
-    tree.has_a_root()
-    tree.has_its_family(number)
-  }
+  proof { tree.has_its_family(number) }
 
   children = tree.family(number)
   var summary = u64(0)
@@ -128,10 +117,7 @@ internal fn Summaries.below(self, tree: Tree, node: Node) -> Summary {
   claim never panics
   claim result == @below_of(tree, node)
 
-  proof {
-    @fit_a_sound_tree(tree)
-    tree.has_a_number(node)
-  }
+  proof { tree.has_a_number(node) }
 
   if tree.has_children(node) { @words[tree.parents_before(node)] } else { 0 }
 }
@@ -139,9 +125,6 @@ internal fn Summaries.below(self, tree: Tree, node: Node) -> Summary {
 internal proof fn Summaries.fit_a_sound_tree(self, tree: Tree) {
   require @fit(tree)
   claim tree.is_sound() and tree.has_a_shape() and @words.size == tree.parent_count()
-
-  unfold @fit(tree)
-  tree.has_a_root()
 }
 
 // A clear bit is certain: a summary has each item that's anywhere below.
@@ -151,19 +134,13 @@ internal proof fn Summaries.have_all_below(self, tree: Tree, node: Int, top: Int
   decreases node - top
   claim may_have(@below_of(tree, top), bit_for(rank)) and tree.is_a_parent(top)
 
-  unfold @fit(tree)
   inherits(tree, node, top)
-  if node == top { prove has_rank(tree, top, rank) }
   is_under_a_child(tree, node, top)
   child = way_down(tree, top, node)
-  tree.has_a_parent(child)
   adds_its_rank(tree, child)
   inherits(tree, node, child)
   prove is_in(@below_of(tree, top), @words, tree, child)
-  if rank < tree.rank_of(child) {
-    @have_all_below(tree, node, child, rank)
-    has_what_its_parts_have(@below_of(tree, top), @below_of(tree, child), bit_for(rank))
-  }
+  if rank < tree.rank_of(child) { @have_all_below(tree, node, child, rank) }
 }
 
 internal proof fn has_what_its_parts_have(summary: Summary, part: Summary, wanted: Summary) {

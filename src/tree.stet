@@ -115,7 +115,6 @@ internal inline fn Tree.rank(self, node: Node) -> Rank {
   claim never panics
   claim result == @rank_of(node)
 
-  proof unfold @rank_of(node)
   @ranks.get(node)
 }
 
@@ -129,7 +128,6 @@ internal inline fn Tree.count(self, node: Node) -> Int {
 
   proof {
     if @is_sound() { @sound_at(node) }
-    unfold @count_of(node)
   }
 
   @threshold + @excess_counts.get(node)
@@ -140,7 +138,6 @@ inline fn Tree.excess(self, node: Node) -> u32 {
   claim never panics
   claim @threshold + result == @count_of(node)
 
-  proof unfold @count_of(node)
   @excess_counts.get(node)
 }
 
@@ -154,10 +151,7 @@ internal inline fn Tree.children(self, node: Node) -> Siblings {
   claim terminates
   claim result == @children_of(node)
 
-  proof {
-    unfold @children_of(node)
-    @is_parent.bits.counts_rise(node, @size())
-  }
+  proof { @is_parent.bits.counts_rise(node, @size()) }
 
   if @has_children(node) { @family(@parents_before(node)) } else { Siblings { start: 0, end: 0 } }
 }
@@ -257,10 +251,7 @@ proof fn Tree.ranks_have_room(self, start: Int, end: Int) {
   decreases end - start
   claim every node in start..end { @rank_of(node) >= end - 1 - node }
 
-  if start < end {
-    @ranks_have_room(start + 1, end)
-    prove start + 1 == end or @rank_of(start + 1) < @rank_of(start)
-  }
+  if start < end { @ranks_have_room(start + 1, end) }
 }
 
 // Returns the node whose path is just these ranks, rarest first. A popular set has one, unless it
@@ -272,13 +263,10 @@ internal fn Tree.node_for(self, path: [Rank]) -> Node? {
   claim if result is some(found) { found < @size() and (found != root or path.is_empty()) }
   claim if result is some(found) { has_just(self, found, path) }
 
-  proof @has_a_root()
   var node = root
   for depth, rank in path {
-    invariant depth <= node < @size()
     invariant every each: Rank { has_rank(self, node, each) == path[..depth].has(each) }
 
-    proof @sound_at(node)
     spec parent = node
     children = @children(node)
     node = @seek(children, rank)
@@ -289,7 +277,6 @@ internal fn Tree.node_for(self, path: [Rank]) -> Node? {
     }
   }
 
-  proof unfold has_just(self, node, path)
   node
 }
 
@@ -327,11 +314,6 @@ internal inline fn Tree.descend(self, from: Node, its_children: Siblings, rank: 
     invariant @parent_for(node, rank) == @parent_for(from, rank)
     decreases @size() - node
 
-    proof {
-      @sound_at(node)
-      unfold @parent_for(node, rank)
-    }
-
     place = @seek(children, rank)
     if place < children.end {
       return if @rank(place) == rank { :found(place) } else { :missing(node) }
@@ -348,7 +330,6 @@ internal fn Tree.constant_child(self, node: Node, children: Siblings) -> Node? {
   claim if result is some(child) { @constant_of(node) == Int(child) and child < @size() }
   claim if result is none { @constant_of(node) is none }
 
-  proof @sound_at(node)
   if node == root or children.start == children.end { return none }
 
   last = children.end - 1

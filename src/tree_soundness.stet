@@ -43,15 +43,11 @@ internal spec fn Tree.has_ranks_under(self, item_count: Int) -> Bool {
 internal proof fn Tree.sound_at(self, node: Int) {
   require @is_sound(), 0 <= node < @size()
   claim @has_matching_parts() and @is_sound_at(node)
-
-  unfold @is_sound()
 }
 
 internal proof fn Tree.has_a_root(self) {
   require @is_sound()
   claim @has_a_shape()
-
-  unfold @is_sound()
 }
 
 // Each node but the root is the child of just one node, which comes before it.
@@ -62,7 +58,6 @@ internal proof fn Tree.has_a_parent(self, node: Int) {
   claim parent < node and @is_child(parent, node) and @is_sound_at(parent)
   claim @is_a_parent(parent) and @parent_number(parent) == @family_number(node) < @parent_count()
 
-  unfold @is_sound()
   @is_in_a_family(node)
 }
 
@@ -70,7 +65,6 @@ internal proof fn Tree.is_the_parent(self, node: Int, child: Int) {
   require @is_sound(), @is_child(node, child)
   claim @parent_of(child) == node < child < @size() and @is_a_parent(node)
 
-  unfold @is_sound()
   @is_in_one_family(node, child)
 }
 
@@ -107,7 +101,6 @@ internal proof fn Tree.has_few_branches(self, item_count: Int, top: Int) {
   require @is_sound(), @has_ranks_under(item_count), @is_child(root, top)
   claim root < top <= item_count
 
-  @is_the_parent(root, top)
   @has_a_parent(root + 1)
   @ranks_have_room(@children_of(root).start, @children_of(root).end)
   prove @rank_of(root + 1) >= @children_of(root).end - 2
@@ -199,15 +192,9 @@ simd fn Tree.has_sound_families(self, first: Node, end: Node, top: Limit) -> Boo
       every done in children.start..node { @is_under_its_parent(done, top) }
     }
 
-    proof {
-      @is_in_a_run(first, end, children, node)
-      unfold @is_under_its_parent(node, top)
-    }
+    proof { @is_in_a_run(first, end, children, node) }
 
-    prove rank == @rank_of(node) and @threshold + excesses[i] == @count_of(node) by {
-      unfold @rank_of(node)
-      unfold @count_of(node)
-    }
+    prove rank == @rank_of(node) and @threshold + excesses[i] == @count_of(node)
 
     is_first = @starts_family.bits.get(children.start + i)
     family += Int(is_first)
@@ -237,22 +224,10 @@ inline fn Tree.limits_of(self, first: Node, end: Node, top: Limit) -> List<Limit
   @excess_counts.unpack(first, end, edit excesses)
   var parent = @next_parent(first, end)
   while parent < end {
-    invariant first <= parent <= end and (parent == end or @is_a_parent(parent))
-    invariant limits.size == @parent_number(parent) - @parent_number(first)
-    invariant every i, limit in limits {
-      @is_limit_for(limit, @is_parent.bits.position_of(@parent_number(first) + i), top)
-    }
-
-    proof {
-      @is_parent.bits.is_at_its_position(parent)
-      @is_parent.bits.counts_rise(parent, end)
-    }
+    proof { @is_parent.bits.is_at_its_position(parent) }
 
     prove ranks[parent - first] == @rank_of(parent)
-        and @threshold + excesses[parent - first] == @count_of(parent) by {
-      unfold @rank_of(parent)
-      unfold @count_of(parent)
-    }
+      and @threshold + excesses[parent - first] == @count_of(parent)
 
     own = Limit { rank: ranks[parent - first], excess: excesses[parent - first], parent }
     limits.push(if parent == root { top } else { own })

@@ -68,10 +68,8 @@ simd fn LargeCart.finish_walks(self, edit walks: [Walk], edit best: Best) {
   var depth = 2
   while size > 0 {
     invariant 0 <= size and @carry_on(best, given, walks, size) and @improves(before, best)
-    invariant every i in 0..size { @is_under_way(walks[i], depth) }
     decreases @path.size + 1 - depth
 
-    prove @is_under_way(walks[0], depth)
     @find_children(edit walks, size)
     size = @take_a_step(edit walks, size, depth, edit best)
     depth += 1
@@ -88,7 +86,6 @@ inline fn LargeCart.start_walks(self, edit walks: [Walk], best: Best) -> Size {
     and every i in 0..result { @is_under_way(walks[i], 2) }
 
   spec given = walks
-  proof @shortcuts.fit_the_tree(@tree, @ranks)
   for walk in walks {
     if walk.place == 0 { @shortcuts.partners.prefetch(walk.rank) }
   }
@@ -103,14 +100,12 @@ inline fn LargeCart.start_walks(self, edit walks: [Walk], best: Best) -> Size {
 
     var walk = walks[at]
     if walk.place < 2 {
-      proof @starts_at_a_pair(best, walk)
       walk.pair =
         @shortcuts.pair_of(max(walk.rank, @path[0]), min(walk.rank, @path[0])) else continue
       @shortcuts.pairs.sets.prefetch(walk.pair)
     }
 
     walks[size] = walk
-    prove walks[size].rank == given[at].rank
     size += 1
   }
 
@@ -119,8 +114,6 @@ inline fn LargeCart.start_walks(self, edit walks: [Walk], best: Best) -> Size {
     invariant every i in 0..at {
       @is_under_way(walks[i], 2) and walks[i].rank == paired[i].rank
     }
-
-    invariant every i in at..size { walks[i] == paired[i] }
 
     edit walk = walks[at]
     proof if walk.place < 2 { @starts_at_a_pair(best, walk) } else { @starts_on_the_path(walk) }
@@ -134,7 +127,6 @@ inline fn LargeCart.start_walks(self, edit walks: [Walk], best: Best) -> Size {
     @tree.prefetch_shape(walk.node)
   }
 
-  prove every i in 0..size { paired[i].rank == walks[i].rank }
   size
 }
 
@@ -197,20 +189,14 @@ inline fn LargeCart.take_a_step(
 
   claim every i in 0..result { @is_under_way(walks[i], depth + 1) }
 
-  spec before = best
   spec given = walks
   var kept = 0
   for at in 0..size {
     invariant 0 <= kept <= at and every i in at..size { walks[i] == given[i] }
-    invariant @improves(before, best) and every i in 0..kept { @is_under_way(walks[i], depth + 1) }
-    invariant every done in 0..at {
-      @is_settled(best, given[done].rank) or any i in 0..kept { walks[i].rank == given[done].rank }
-    }
 
     if @stepped(walks[at], edit best) is some(walk) {
       @tree.prefetch_shape(walk.node)
       walks[kept] = walk
-      prove walks[kept].rank == given[at].rank
       kept += 1
     }
   }
@@ -232,10 +218,7 @@ inline fn LargeCart.stepped(self, walk: Walk, edit best: Best) -> Walk? {
     @is_settled(best, walk.rank)
   }
 
-  proof {
-    @shortcuts.fit_the_tree(@tree, @ranks)
-    @after_a_step(best, walk)
-  }
+  proof { @after_a_step(best, walk) }
 
   node = try @shortcuts.links.follow_from(@tree, walk.node, walk.children, walk.next_rank(@path))
   count = u32(@tree.count(node))

@@ -4,24 +4,11 @@ part of additions
 proof fn Carts.stands_at(self, sets: SmallSets, tree: Tree, links: Links, place: Int) {
   require sets.are_from(tree, links), 0 <= place < @among(sets).size
   claim small_sets.stands_for(@among(sets)[place], tree, links, @path_at(sets, place))
-
-  if self is :singles {
-    sets.single_at(tree, links, place)
-  } else {
-    sets.pair_at(tree, links, place)
-  }
 }
 
 proof fn entry_is_in_range(carts: Carts, sets: SmallSets, tree: Tree, links: Links, i: Int) {
   require sets.are_from(tree, links), 0 <= i < carts.entry_count_of(sets)
   claim carts.has_entry(sets, i)
-
-  sets.sizes(tree, links)
-  if carts is :singles {
-    sets.pair_at(tree, links, i / 2)
-  } else {
-    sets.triple_at(tree, links, i / 3)
-  }
 }
 
 // An entry has the count that the tree gives for its cart and its item.
@@ -38,21 +25,15 @@ proof fn entry_is_an_addition(
     < carts.count_of(sets, i)
     == count_with(tree, links, carts.path_at(sets, cart), carts.rank_of(sets, i))
 
-  unfold carts.owner_of(sets, i)
-  unfold carts.rank_of(sets, i)
-  unfold carts.count_of(sets, i)
   rank = carts.rank_of(sets, i)
   if carts is :singles {
     sets.pair_at(tree, links, i / 2)
     sets.single_at(tree, links, cart)
     short_counts(tree, links, sets.singles[cart].rank, 0, rank)
   } else {
-    sets.triple_at(tree, links, i / 3)
     triple = sets.triples[i / 3]
     pair = sets.pairs[triple.leader]
-    sets.finds_pair(tree, links, pair.leader, triple.rank)
     sets.finds_pair(tree, links, pair.rank, triple.rank)
-    short_counts(tree, links, sets.pairs[cart].leader, sets.pairs[cart].rank, rank)
   }
 }
 
@@ -70,15 +51,7 @@ proof fn entries_differ(
   require carts.owner_of(sets, i) == cart, carts.owner_of(sets, j) == cart
   claim carts.rank_of(sets, i) != carts.rank_of(sets, j)
 
-  unfold carts.owner_of(sets, i)
-  unfold carts.owner_of(sets, j)
-  unfold carts.rank_of(sets, i)
-  unfold carts.rank_of(sets, j)
-  if carts is :singles {
-    sets.pair_at(tree, links, i / 2)
-    sets.pair_at(tree, links, j / 2)
-  } else {
-    sets.triples_differ(tree, links, i / 3, j / 3)
+  if carts is :singles {} else {
     entry_splits_its_triple(sets, tree, links, i, cart)
     entry_splits_its_triple(sets, tree, links, j, cart)
   }
@@ -94,13 +67,6 @@ proof fn entry_splits_its_triple(sets: SmallSets, tree: Tree, links: Links, i: I
       and sets.pairs[cart].leader == (if i % 3 == 2 { pair.rank } else { pair.leader })
       and sets.pairs[cart].rank == (if i % 3 == 0 { pair.rank } else { triple.rank })
   }
-
-  unfold Carts.pairs.owner_of(sets, i)
-  sets.triple_at(tree, links, i / 3)
-  triple = sets.triples[i / 3]
-  pair = sets.pairs[triple.leader]
-  sets.finds_pair(tree, links, pair.leader, triple.rank)
-  sets.finds_pair(tree, links, pair.rank, triple.rank)
 }
 
 // All that the tree can add to a cart has an entry.
@@ -126,12 +92,9 @@ proof fn addition_has_an_entry(
     sets.finds_pair(tree, links, max(set.rank, rank), min(set.rank, rank))
   } else {
     sets.pair_at(tree, links, cart)
-    short_counts(tree, links, set.leader, set.rank, rank)
     sets.finds_triple(tree, links, rank, set.leader, set.rank)
     sets.finds_triple(tree, links, set.leader, max(set.rank, rank), min(set.rank, rank))
   }
 
   entry_is_in_range(carts, sets, tree, links, i)
-  unfold carts.owner_of(sets, i)
-  unfold carts.rank_of(sets, i)
 }

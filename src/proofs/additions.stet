@@ -21,7 +21,6 @@ proof fn entries_are_the_additions(
 
   claim are_unsorted_additions(list, tree, links, ranks, cart)
 
-  unfold is_hand(entries, owners, set)
   prove every at in 0..list.size { is_addition(list[at], tree, links, ranks, cart) } by {
     entry_is_an_addition(carts, sets, tree, links, Int(entries[at]), set)
   }
@@ -37,14 +36,9 @@ proof fn entries_are_the_additions(
       or any packed in list { item_in(packed) == item }
   } by {
     if ranks.number_of(item) is some(rank) {
-      i = entry_for(carts, sets, set, rank)
       addition_has_an_entry(carts, sets, tree, links, set, rank)
-      prove owners[i] == set
-      if entries.find_where(entry => entry == i) is some(at) { prove item_in(list[at]) == item }
     }
   }
-
-  unfold are_unsorted_additions(list, tree, links, ranks, cart)
 }
 
 proof fn sorted_additions(
@@ -58,11 +52,4 @@ proof fn sorted_additions(
   require are_unsorted_additions(unsorted, tree, links, ranks, cart)
   require is_permutation(list, unsorted), every i in 1..list.size { list[i - 1] <= list[i] }
   claim are_additions(list, tree, links, ranks, cart)
-
-  unfold are_unsorted_additions(unsorted, tree, links, ranks, cart)
-  permutation_distinct(list, unsorted, packed => packed)
-  prove is_rising(list)
-  prove every packed in list { unsorted.has(packed) }
-  prove every packed in unsorted { list.has(packed) }
-  unfold are_additions(list, tree, links, ranks, cart)
 }

@@ -25,30 +25,21 @@ proof fn clearing_takes_one(word: u64) {
 
 proof fn one_more_bit(word: u64, bit: masks.Lane64) {
   spec with_bit = if bit == 63 { word } else { word & ones_below(bit + 1) }
-  claim with_bit.count_ones()
-      == (word & ones_below(bit)).count_ones() + Int((word >> bit) & 1 == 1) by {
-    cases bit
-  }
+  claim with_bit.count_ones() == (word & ones_below(bit)).count_ones() + Int((word >> bit) & 1 == 1)
 }
 
 proof fn halves_add_up(word: u64, bit: masks.Lane64) {
   claim (word & ones_below(bit)).count_ones() + (word & ~ones_below(bit)).count_ones()
-      == word.count_ones() by {
-    cases bit
-  }
+    == word.count_ones()
 }
 
 proof fn Bits.count_steps(self, at: Int) {
   claim @ones_before(at + 1) == @ones_before(at) + Int(@has(at))
 
-  unfold @ones_before(at)
-  unfold @ones_before(at + 1)
-  unfold @has(at)
   if 0 <= at < 64 * @words.size {
     one_more_bit(@words[at / 64], at % 64)
     prove ones_in(@words[..at / 64 + 1])
       == ones_in(@words[..at / 64]) + @words[at / 64].count_ones()
-    prove @words[..@words.size] == @words
   }
 }
 
@@ -56,10 +47,7 @@ proof fn Bits.has_no_ones_past_its_end(self) {
   claim every at in @size..64 * @words.size { not @has(at) }
   claim @ones_before(@size) == ones_in(@words)
 
-  prove every at in @size..64 * @words.size { not @has(at) } by { unfold @has(at) }
-
   @zeros_add_nothing(@size, 64 * @words.size)
-  unfold @ones_before(64 * @words.size)
 }
 
 proof fn Bits.lowest_one_is_next(self, at: Int) {
@@ -71,22 +59,6 @@ proof fn Bits.lowest_one_is_next(self, at: Int) {
   claim every passed in at..at + zeros { not @has(passed) }
 
   prove at % 64 + zeros + Int(word != 0) <= 64
-  prove every passed in at..at + zeros { not @has(passed) } by {
-    unfold @has(passed)
-    prove passed / 64 == at / 64 and passed % 64 == at % 64 + (passed - at)
-    zeros_below_the_lowest(@words[at / 64], at % 64, passed % 64)
-  }
-
-  if word != 0 {
-    zeros_below_the_lowest(@words[at / 64], at % 64, at % 64 + zeros)
-  }
-
-  unfold @has(at + zeros)
-}
-
-proof fn zeros_below_the_lowest(word: u64, from: masks.Lane64, bit: masks.Lane64) {
-  require from <= bit <= from + (word >> from).trailing_zeros()
-  claim ((word >> bit) & 1 == 1) == (bit == from + (word >> from).trailing_zeros())
 }
 
 proof fn Bits.lowest_of_top(self, index: Int, top: u64) {

@@ -19,24 +19,17 @@ proof fn goes_down_a_level(tree: Tree, top: Int, run: Siblings, next: Siblings) 
   require tree.are_children_of_run(run.start, run.end, next)
   require every node in run.start..run.end { is_under(tree, node, top) }
   claim next.start == next.end or next.start > run.start
-  claim every node in next.start..next.end { is_under(tree, node, top) } by {
-    adds_its_rank(tree, node)
-  }
+  claim every node in next.start..next.end { is_under(tree, node, top) }
 
   claim every node in root + 1..tree.size() {
     run.start <= node < run.end
       or is_under_run(tree, node, next)
       or not is_under_run(tree, node, run)
   } by {
-    unfold is_under_run(tree, node, run)
-    unfold is_under_run(tree, node, next)
     prove every above in run.start..run.end {
       not is_under(tree, node, above) or is_under_run(tree, node, next)
     } by {
       is_under_a_child(tree, node, above)
-      prove next.start <= way_down(tree, above, node) < next.end
     }
   }
-
-  if next.start < next.end { tree.has_a_parent(next.start) }
 }

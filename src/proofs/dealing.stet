@@ -6,7 +6,6 @@ proof fn hands_grow(owners: [u32], owner: Int, dealt: Int, later: Int) {
   decreases later
   claim hand_of(owners, owner, dealt).size <= hand_of(owners, owner, later).size
 
-  unfold hand_of(owners, owner, later)
   if dealt < later { hands_grow(owners, owner, dealt, later - 1) }
 }
 
@@ -21,7 +20,6 @@ proof fn hand_has_its_positions(owners: [u32], owner: Int, dealt: Int) {
     every earlier in 0..later { hand[earlier] < hand[later] }
   }
 
-  unfold hand_of(owners, owner, dealt)
   if dealt > 0 { hand_has_its_positions(owners, owner, dealt - 1) }
 }
 
@@ -33,11 +31,4 @@ proof fn is_the_whole_hand(hand: [u64], owners: [u32], owner: Int) {
   claim is_hand(hand, owners, owner)
 
   hand_has_its_positions(owners, owner, owners.size)
-  prove every at, each in owners {
-    each != owner or any dealt in hand { dealt == at }
-  } by {
-    if whole.find(at) is some(i) { prove hand[i] == at }
-  }
-
-  unfold is_hand(hand, owners, owner)
 }

@@ -15,19 +15,14 @@ proof fn Links.own_followers_are_steps(self, tree: Tree, node: Int) {
   links = @links_of(node)
   prove every child in children.start..children.end {
     @next(tree, node, tree.rank_of(child)) == child
-  } by {
-    @next_by_cases(tree, node, tree.rank_of(child))
   }
 
   prove every link in links {
     @next(tree, node, link.rank) == Int(link.target)
       and if tree.constant_of(node) is some(constant) { link.rank >= tree.rank_of(constant) }
-  } by {
-    @next_by_cases(tree, node, link.rank)
   }
 
   size = children.end - children.start
-  prove every i in 0..size { own[i] == children.start + i }
   prove every i in size..own.size { own[i] == links[i - size].target }
 }
 
@@ -36,16 +31,13 @@ proof fn Links.followers_are_steps(self, tree: Tree, node: Int) {
   decreases tree.size() - node
   claim @are_steps(tree, node, @followers_of(tree, node))
 
-  @fit_at(tree, node)
   @own_followers_are_steps(tree, node)
-  unfold @followers_of(tree, node)
   if tree.constant_of(node) is some(constant) {
     @followers_are_steps(tree, constant)
     prove every each in @followers_of(tree, constant) {
       tree.rank_of(each) < tree.rank_of(constant) and @next(tree, node, tree.rank_of(each)) == each
     } by {
       @next_is_commoner(tree, constant, tree.rank_of(each))
-      @next_by_cases(tree, node, tree.rank_of(each))
     }
   }
 }
@@ -58,15 +50,10 @@ proof fn Links.step_is_a_follower(self, tree: Tree, node: Int, rank: Rank) {
   }
 
   @fit_at(tree, node)
-  @next_is_commoner(tree, node, rank)
   @next_by_cases(tree, node, rank)
-  unfold @followers_of(tree, node)
   children = tree.children_of(node)
   own = @own_followers(tree, node)
   if tree.child_of(node, rank) is some(child) { prove own[child - children.start] == child }
-  if @links_of(node).find_where(link => link.rank == rank) is some(at) {
-    prove own[children.end - children.start + at] == @links_of(node)[at].target
-  }
 
   if tree.constant_of(node) is some(constant) { @step_is_a_follower(tree, constant, rank) }
 }

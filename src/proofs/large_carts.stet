@@ -12,20 +12,12 @@ proof fn unpopular_has_no_additions(
   claim if is_consistent(tree, links) and count_for(tree, links, path) == 0 {
     are_the_best([], limit, tree, links, ranks, path)
   }
-
-  if is_consistent(tree, links) and count_for(tree, links, path) == 0 {
-    prove every item: Item { count_with_item(tree, links, ranks, path, item) == 0 } by {
-      additions_are_bounded(tree, links, path, path, ranks.number_of(item) else 0)
-    }
-  }
 }
 
 proof fn LargeCart.node_at(self, size: Int) {
   require 2 <= size <= @path.size
   claim @nodes[size - 2] < @tree.size()
     and end_of(@tree, @shortcuts.links, @path[..size]) == Int(@nodes[size - 2])
-
-  unfold are_ends(@nodes, @tree, @shortcuts.links, @path)
 }
 
 proof fn LargeCart.commoner_comes_last(self, rank: Rank) {
@@ -37,24 +29,15 @@ proof fn LargeCart.commoner_comes_last(self, rank: Rank) {
   claim if next is none and place_in(@path, rank) == @path.size { @count_with(rank) == 0 }
 
   links = @shortcuts.links
-  @shortcuts.fit_the_tree(@tree, @ranks)
   @node_at(@path.size)
-  prove @path[..@path.size] == @path
   ends_in_the_tree(@tree, links, @path)
   links.next_is_commoner(@tree, @nodes[@nodes.size - 1], rank)
-  one_step(@tree, links, @path, rank)
-  prove if next is not none { place_in(@path, rank) == @path.size and not @path.has(rank) }
-  prove if place_in(@path, rank) == @path.size { with_rank(@path, rank) == @path + [rank] }
-  unfold paths.count_with(@tree, links, @path, rank)
 }
 
 proof fn LargeCart.own_item_is_settled(self, best: Best, rank: Rank) {
   claim if @path.has(rank) {
     @is_settled(best, rank) and @path.get(place_in(@path, rank)) == rank
   }
-
-  unfold paths.count_with(@tree, @shortcuts.links, @path, rank)
-  unfold @is_settled(best, rank)
 }
 
 proof fn LargeCart.poor_bound_settles(self, best: Best, pair: [Rank], bound: Addition) {
@@ -65,8 +48,6 @@ proof fn LargeCart.poor_bound_settles(self, best: Best, pair: [Rank], bound: Add
   if is_consistent(@tree, @shortcuts.links) {
     additions_are_bounded(@tree, @shortcuts.links, pair, @path, @rank_in(bound))
   }
-
-  unfold @is_settled(best, @rank_in(bound))
 }
 
 proof fn LargeCart.all_are_among_the_bounds(
@@ -80,10 +61,8 @@ proof fn LargeCart.all_are_among_the_bounds(
   require every packed in bounds { @is_settled(best, @rank_in(packed)) }
   claim @is_settled(best, rank)
 
-  unfold @is_settled(best, rank)
   if is_consistent(@tree, @shortcuts.links) and rank < @ranks.items.size {
     additions_are_bounded(@tree, @shortcuts.links, pair, @path, rank)
-    unfold are_additions(bounds, @tree, @shortcuts.links, @ranks, pair)
     item = @ranks.items[rank]
     prove count_with_item(@tree, @shortcuts.links, @ranks, pair, item) >= @count_with(rank)
   }

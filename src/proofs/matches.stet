@@ -6,7 +6,6 @@ proof fn later_is_lighter(tree: Tree, node: Int, later: Int) {
   decreases later - node
   claim 2 * weight_of(tree, later) <= weight_of(tree, node)
 
-  unfold weight_of(tree, node)
   if node + 1 < later { later_is_lighter(tree, node + 1, later) }
 }
 
@@ -15,8 +14,6 @@ proof fn Query.top_is_a_lead(self, top: Node, detours: [Rank]) {
   claim @is_lead(Lead { node: top, matched: 0, detour_count: 0 }, detours)
 
   @tree.is_the_parent(root, top)
-  unfold @is_on_course(top, 0)
-  unfold are_detours(detours[..0], @tree, root, @cart)
 }
 
 proof fn Query.passes_a_node(self, lead: Lead, earlier: [Rank], matched: Int, detours: [Rank]) {
@@ -35,15 +32,10 @@ proof fn Query.passes_a_node(self, lead: Lead, earlier: [Rank], matched: Int, de
   claim if matched == @cart.size { @is_match(lead.node) } else { @has_matched(lead.node, matched) }
 
   parent = @tree.parent_of(lead.node)
-  unfold @is_on_course(lead.node, lead.matched)
   adds_its_rank(@tree, lead.node)
   prove every i in 0..lead.matched { @cart[i] > rank } by {
     has_only_rarer_ranks(@tree, parent, @cart[i])
   }
-
-  prove @cart.has(rank) == (matched > lead.matched)
-  unfold are_detours(earlier[..lead.detour_count], @tree, parent, @cart)
-  unfold are_detours(detours, @tree, lead.node, @cart)
 }
 
 // A summary has all of the cart's items that are below it.
@@ -56,7 +48,6 @@ proof fn Query.rest_is_below(self, node: Int, top: Int, start: Int) {
   claim may_have(below, summary_from(@cart, start))
     and (start == @cart.size or @tree.is_a_parent(top))
 
-  unfold summary_from(@cart, start)
   if start < @cart.size {
     @rest_is_below(node, top, start + 1)
     @signposts.summaries.have_all_below(@tree, node, top, @cart[start])
@@ -76,8 +67,6 @@ proof fn Query.match_is_on_a_way(self, parent: Int, matched: Int, node: Int) {
   inherits(@tree, node, parent)
   inherits(@tree, node, child)
   adds_its_rank(@tree, child)
-  prove has_rank(@tree, node, @cart[matched]) and not has_rank(@tree, parent, @cart[matched])
-  prove @tree.rank_of(child) >= @cart[matched]
   if @tree.rank_of(child) > @cart[matched] { @rest_is_below(node, child, matched) }
 }
 
@@ -90,12 +79,8 @@ proof fn Query.match_is_in_a_branch(self, node: Int) {
   has_only_rarer_ranks(@tree, node, @cart[0])
   inherits(@tree, node, rarest)
   @rest_is_below(node, rarest, 1)
-  @signposts.branches.fit_at(@tree, summaries, @item_count, @cart[0])
-  prove leads_to(@branches(), @tree, summaries, rarest) by {
-    unfold is_list_for(@branches(), @tree, summaries, @cart[0])
-  }
+  prove leads_to(@branches(), @tree, summaries, rarest)
 
-  unfold leads_to(@branches(), @tree, summaries, rarest)
   if @branches().find_where(entry => entry.covers(@tree, summaries, rarest)) is some(at) {
     is_on_one_path(@tree, node, rarest, @branches()[at].top)
     has_what_its_parts_have(
@@ -103,10 +88,7 @@ proof fn Query.match_is_in_a_branch(self, node: Int) {
       summaries.below_of(@tree, rarest),
       @still_wanted[1],
     )
-    prove @may_be_in(@branches()[at], node)
   }
-
-  unfold @is_in_a_branch(0, node)
 }
 
 // Each stored superset of the cart is at a match or below one, whose count is no lower.

@@ -40,14 +40,6 @@ proof fn fits_its_width(number: u32, all_bits: u32) {
   claim is_narrow(number, all_bits.bit_width())
 }
 
-proof fn bits_are_put(word: u64, number: u32, shift: Int, bit: Int) {
-  require 0 <= shift < 64, 0 <= bit < 64
-  claim has_bit(word | (u64(number) <<% shift), bit)
-    == (has_bit(word, bit) or has_bit(number, bit - shift)) by bits
-  claim has_bit(word | ((u64(number) >> 1) >> (63 - shift)), bit)
-    == (has_bit(word, bit) or has_bit(number, 64 + bit - shift)) by bits
-}
-
 proof fn bytes_have_the_bits(word: u64, bit: Int) {
   require 0 <= bit < 64
   claim has_bit(word, bit) == has_bit(byte_of(word, bit / 8), bit % 8) by bits
@@ -57,9 +49,7 @@ proof fn loaded_word_has_bit(bytes: [u8], at: Int, bit: Int) {
   require 0 <= at <= bytes.size - 8, 0 <= bit < 64
   claim has_bit(word_at(bytes, at), bit) == has_byte_bit(bytes, 8 * at + bit)
 
-  loaded_word_has_bytes(bytes[at..at + 8], 0)
   bytes_have_the_bits(word_at(bytes, at), bit)
-  unfold has_byte_bit(bytes, 8 * at + bit)
 }
 
 proof fn bytes_hold_the_block(bytes: [u8], words: [u64], width: Int, block: [u32]) {
@@ -73,21 +63,7 @@ proof fn bytes_hold_the_block(bytes: [u8], words: [u64], width: Int, block: [u32
 
   prove every k in 0..64 * width { has_byte_bit(bytes, k) == has_word_bit(words, k) } by {
     loaded_word_has_bit(bytes, 8 * (k / 64), k % 64)
-    unfold has_word_bit(words, k)
   }
-
-  prove every i, number in block { are_byte_bits(bytes, i * width, width, number) } by {
-    prove 0 <= i * width and i * width + width <= 64 * width
-    unfold are_byte_bits(bytes, i * width, width, number)
-  }
-
-  unfold holds_block(bytes, block)
-}
-
-proof fn field_has_bits(word: u64, shift: Int, width: Int, bit: Int) {
-  require 0 <= shift < 8, 0 <= width <= max_width, 0 <= bit < 64
-  claim has_bit((word >> shift) & ((u64(1) << width) - 1), bit)
-    == (bit < width and has_bit(word, shift + bit)) by bits
 }
 
 proof fn field_is_the_number(bytes: [u8], start: Int, width: Int, block: [u32], i: Int) {
@@ -98,22 +74,11 @@ proof fn field_is_the_number(bytes: [u8], start: Int, width: Int, block: [u32], 
 
   own = bytes[8 * start..8 * (start + width)]
   first = i * width
-  prove 0 <= first and first + width <= 64 * width
-  unfold holds_block(own, block)
   prove are_byte_bits(own, first, width, block[i])
-  unfold are_byte_bits(own, first, width, block[i])
   at = 8 * start + first / 8
   prove every bit in 0..64 {
     has_bit(field(bytes, start, width, i), bit) == has_bit(block[i], bit)
   } by {
-    field_has_bits(word_at(bytes, at), first % 8, width, bit)
-    if bit < width {
-      loaded_word_has_bit(bytes, at, first % 8 + bit)
-      prove has_byte_bit(own, first + bit) == has_bit(block[i], bit)
-      unfold has_byte_bit(own, first + bit)
-      unfold has_byte_bit(bytes, 8 * at + first % 8 + bit)
-    }
+    if bit < width { loaded_word_has_bit(bytes, at, first % 8 + bit) }
   }
-
-  lemmas.same_bits_are_equal(field(bytes, start, width, i), block[i])
 }

@@ -12,11 +12,6 @@ proof fn Offers.highest_is_covered(self, best: Shortlist, item: Item) {
   if @ranks.number_of(item) is some(rank)
       and commonest_superset(@tree, @cart + [rank]) is some(node) {
     @tree.sound_at(node)
-    prove (@cart + [rank])[@cart.size] == rank
-      and every i, other in @cart { (@cart + [rank])[i] == other }
-    prove @has_seen(best, node) and has_rank(@tree, node, rank)
-    unfold @has_seen(best, node)
-    unfold @is_settled(best, rank, @tree.count_of(node))
   }
 }
 
@@ -26,31 +21,17 @@ proof fn Offers.child_adds_an_item(self, parent: Int, child: Int) {
   claim has_rank(@tree, child, @tree.rank_of(child)) and not @cart.has(@tree.rank_of(child))
 
   @tree.is_the_parent(parent, child)
-  adds_its_rank(@tree, child)
   has_only_rarer_ranks(@tree, parent, @tree.rank_of(child))
 }
 
 proof fn Offers.stays_settled(self, before: Shortlist, after: Shortlist, rank: Rank, count: Int) {
   require grows(before, after)
   claim @is_settled(after, rank, count) or not @is_settled(before, rank, count)
-
-  unfold @is_settled(before, rank, count)
-  unfold @is_settled(after, rank, count)
 }
 
 proof fn Offers.stays_seen(self, before: Shortlist, after: Shortlist, node: Int) {
   require grows(before, after)
   claim @has_seen(after, node) or not @has_seen(before, node)
-
-  prove every rank: Rank {
-    @is_settled(after, rank, @tree.count_of(node))
-      or not @is_settled(before, rank, @tree.count_of(node))
-  } by {
-    @stays_settled(before, after, rank, @tree.count_of(node))
-  }
-
-  unfold @has_seen(before, node)
-  unfold @has_seen(after, node)
 }
 
 proof fn Offers.branch_stays_seen(self, before: Shortlist, after: Shortlist, top: Int) {
@@ -59,12 +40,7 @@ proof fn Offers.branch_stays_seen(self, before: Shortlist, after: Shortlist, top
 
   prove every node in root + 1..@tree.size() {
     @has_seen(after, node) or not @has_seen(before, node)
-  } by {
-    @stays_seen(before, after, node)
   }
-
-  unfold @has_seen_branch(before, top)
-  unfold @has_seen_branch(after, top)
 }
 
 proof fn Offers.stays_dealt_with(
@@ -79,15 +55,6 @@ proof fn Offers.stays_dealt_with(
   claim @is_dealt_with(after, top, more)
 
   @stays_settled(before, after, @tree.rank_of(top), @tree.count_of(top))
-  prove every node in root + 1..@tree.size() {
-    @is_offered(after, node) or not @is_offered(before, node)
-  } by {
-    @stays_settled(before, after, @tree.rank_of(node), @tree.count_of(node))
-  }
-
-  prove every i, other in waiting { more[i] == other }
-  unfold @is_dealt_with(before, top, waiting)
-  unfold @is_dealt_with(after, top, more)
 }
 
 proof fn Offers.poor_branch_is_offered(self, best: Shortlist, top: Int) {
@@ -96,7 +63,6 @@ proof fn Offers.poor_branch_is_offered(self, best: Shortlist, top: Int) {
     @is_offered(best, node) or not is_under(@tree, node, top)
   } by {
     inherits(@tree, node, top)
-    unfold @is_settled(best, @tree.rank_of(node), @tree.count_of(node))
   }
 }
 
@@ -108,14 +74,7 @@ proof fn Offers.poor_branch_is_seen(self, best: Shortlist, top: Int, floor: Int)
     @has_seen(best, node) or not is_under(@tree, node, top)
   } by {
     inherits(@tree, node, top)
-    prove every rank: Rank { @is_settled(best, rank, @tree.count_of(node)) } by {
-      unfold @is_settled(best, rank, @tree.count_of(node))
-    }
-
-    unfold @has_seen(best, node)
   }
-
-  unfold @has_seen_branch(best, top)
 }
 
 // Each item of a node was offered where it joined the path, with no lower a count.
@@ -125,22 +84,9 @@ proof fn Offers.sees_all_below(self, best: Shortlist, top: Int, node: Int) {
   decreases node
   claim @has_seen(best, node)
 
-  unfold @has_seen(best, node)
   if node != top {
     parent = @tree.parent_of(node)
-    unfold is_under(@tree, node, top)
     @tree.has_a_parent(node)
-    adds_its_rank(@tree, node)
     @sees_all_below(best, top, parent)
-    unfold @has_seen(best, parent)
-    prove @is_offered(best, node)
-    prove every rank: Rank {
-      parent == root
-        or @is_settled(best, rank, @tree.count_of(node))
-        or not @is_settled(best, rank, @tree.count_of(parent))
-    } by {
-      unfold @is_settled(best, rank, @tree.count_of(node))
-      unfold @is_settled(best, rank, @tree.count_of(parent))
-    }
   }
 }

@@ -28,8 +28,6 @@ proof fn Tree.is_in_a_family(self, node: Int) {
   @starts_family.bits.counts_rise(root + 1, node + 1)
   @starts_family.bits.counts_rise(node, @size())
   @is_parent.bits.has_a_position(@family_number(node), @size())
-  unfold @parent_of(node)
-  unfold @children_of(parent)
   @starts_divide_families(@family_number(node), node)
   @starts_divide_families(@family_number(node) + 1, node)
 }
@@ -39,12 +37,9 @@ proof fn Tree.is_in_one_family(self, node: Int, child: Int) {
   claim @parent_of(child) == node < @size() and @is_a_parent(node) and root < child < @size()
   claim @starts_family.bits.has(child) == (child == @children_of(node).start)
 
-  unfold @children_of(node)
-  unfold @parent_of(child)
   @is_parent.bits.is_at_its_position(node)
   @starts_divide_families(@parent_number(node), child)
   @starts_divide_families(@parent_number(node) + 1, child)
-  @starts_family.bits.counts_rise(child, child + 1)
 }
 
 // A parent is before a node just if it has a lower number.
@@ -80,10 +75,7 @@ proof fn Tree.runs_have_runs_of_children(self, first: Int, end: Int) {
     @starts_divide_families(high, node)
   }
 
-  if @family_of(high).start < @size() {
-    @starts_divide_families(low, @family_of(high).start)
-    @starts_divide_families(high, @family_of(high).start)
-  }
+  if @family_of(high).start < @size() { @starts_divide_families(low, @family_of(high).start) }
 }
 
 proof fn Tree.is_in_a_run(self, first: Int, end: Int, run: Siblings, node: Int) {
@@ -97,8 +89,6 @@ proof fn Tree.is_in_a_run(self, first: Int, end: Int, run: Siblings, node: Int) 
 
   @is_in_a_family(node)
   @numbers_divide_parents(@parent_of(node), first)
-  @numbers_divide_parents(@parent_of(node), end)
-  @starts_family.bits.counts_rise(node, node + 1)
 }
 
 spec fn Tree.all_are_under_their_parents(self, top: Limit) -> Bool {
@@ -113,7 +103,6 @@ proof fn Tree.ranks_fall_along_a_family(self, top: Limit, parent: Int, child: In
 
   @is_in_one_family(parent, child)
   prove @is_under_its_parent(child, top)
-  unfold @is_under_its_parent(child, top)
   if child > @children_of(parent).start { @ranks_fall_along_a_family(top, parent, child - 1) }
 }
 
@@ -125,7 +114,6 @@ proof fn Tree.is_under_the_top(self, top: Limit, node: Int) {
 
   @is_in_a_family(node)
   prove @is_under_its_parent(node, top)
-  unfold @is_under_its_parent(node, top)
   @ranks_fall_along_a_family(top, @parent_of(node), node)
   if @parent_of(node) != root { @is_under_the_top(top, @parent_of(node)) }
 }
@@ -138,11 +126,7 @@ proof fn Tree.is_sound_at_each(self, top: Limit, node: Int) {
   children = @children_of(node)
   if node != root { @is_under_the_top(top, node) }
   prove children.start <= children.end <= @size() by {
-    unfold @children_of(node)
-    if children.end < @size() {
-      @starts_divide_families(@parent_number(node), children.end)
-      @starts_divide_families(@parent_number(node) + 1, children.end)
-    }
+    if children.end < @size() { @starts_divide_families(@parent_number(node), children.end) }
   }
 
   prove every child in children.start..children.end {
@@ -154,11 +138,6 @@ proof fn Tree.is_sound_at_each(self, top: Limit, node: Int) {
     @is_in_one_family(node, child)
     @ranks_fall_along_a_family(top, node, child)
     prove @is_under_its_parent(child, top)
-    unfold @is_under_its_parent(child, top)
-  }
-
-  if children.start < children.end {
-    prove @rank_of(children.start) >= 0 and node < children.start
   }
 }
 
@@ -167,11 +146,5 @@ proof fn Tree.is_sound_throughout(self, top: Limit) {
   claim @is_sound() and @has_ranks_under(top.rank)
 
   prove every node in 0..@size() { @is_sound_at(node) } by { @is_sound_at_each(top, node) }
-  prove every node in root + 1..@size() {
-    @parent_of(node) < node and @rank_of(node) < top.rank
-  } by {
-    @is_under_the_top(top, node)
-  }
-
-  unfold @is_sound()
+  prove every node in root + 1..@size() { @parent_of(node) < node and @rank_of(node) < top.rank }
 }

@@ -11,25 +11,15 @@ proof fn LargeCart.starts_at_a_pair(self, best: Best, walk: Walk) {
     @is_settled(best, walk.rank)
   }
 
-  longer = with_rank(@path, walk.rank)
   (rarer, commoner) = (max(walk.rank, @path[0]), min(walk.rank, @path[0]))
-  prove longer[..2] == [rarer, commoner]
   @shortcuts.fit_at(@tree, @ranks, rarer, commoner)
-  if @pair_for(walk.rank) is some(pair) {
-    unfold @reaches(walk.rank, 2, @shortcuts.pairs.sets[pair].node)
-  } else {
-    @lost_walk_is_settled(best, walk.rank, 2)
-  }
+  if @pair_for(walk.rank) is some(pair) {} else { @lost_walk_is_settled(best, walk.rank, 2) }
 }
 
 proof fn LargeCart.starts_on_the_path(self, walk: Walk) {
   require @is_candidate(walk), walk.place >= 2
   claim @nodes[walk.place - 2] < @tree.size()
     and @reaches(walk.rank, walk.place, @nodes[walk.place - 2])
-
-  @node_at(walk.place)
-  prove with_rank(@path, walk.rank)[..walk.place] == @path[..walk.place]
-  unfold @reaches(walk.rank, walk.place, @nodes[walk.place - 2])
 }
 
 proof fn LargeCart.lost_walk_is_settled(self, best: Best, rank: Rank, depth: Int) {
@@ -38,8 +28,6 @@ proof fn LargeCart.lost_walk_is_settled(self, best: Best, rank: Rank, depth: Int
   claim @is_settled(best, rank)
 
   dead_end(@tree, @shortcuts.links, with_rank(@path, rank), depth)
-  unfold paths.count_with(@tree, @shortcuts.links, @path, rank)
-  unfold @is_settled(best, rank)
 }
 
 // A walk's count only falls as it goes on.
@@ -58,17 +46,9 @@ proof fn LargeCart.after_a_step(self, best: Best, walk: Walk) {
   }
 
   links = @shortcuts.links
-  @shortcuts.fit_the_tree(@tree, @ranks)
-  unfold @reaches(walk.rank, walk.depth, walk.node)
-  next_end(@tree, links, longer, walk.depth)
   links.next_is_commoner(@tree, walk.node, longer[walk.depth])
   if links.next(@tree, walk.node, longer[walk.depth]) is some(node) {
-    unfold @reaches(walk.rank, walk.depth + 1, node)
-    with_rank_has_them_all(@path, walk.rank)
     part_is_commoner(@tree, links, longer[..walk.depth + 1], longer)
-    prove longer[..@path.size + 1] == longer
-    unfold paths.count_with(@tree, links, @path, walk.rank)
-    unfold @is_settled(best, walk.rank)
   } else {
     @lost_walk_is_settled(best, walk.rank, walk.depth + 1)
   }
