@@ -52,9 +52,9 @@ These are from a shared machine with four cores, where times vary by up to twice
 
 | Orders | Products | Threshold | Add | Build | Saved | Load | A cart | Peak memory |
 |-|-|-|-|-|-|-|-|-|
-| 1 million | 20,000 | 50 | 0.05 s | 0.2 s | 1.4 MB | 12 ms | 0.3 µs | 45 MB |
-| 1 million | 20,000 | 5 | 0.05 s | 3.5 s | 50 MB | 330 ms | 1.5 µs | 415 MB |
-| 5 million | 50,000 | 50 | 0.2 s | 1.2 s | 9.5 MB | 55 ms | 0.45 µs | 195 MB |
+| 1 million | 20,000 | 50 | 0.05 s | 0.2 s | 1.4 MB | 13 ms | 0.3 µs | 45 MB |
+| 1 million | 20,000 | 5 | 0.05 s | 3.5 s | 50 MB | 440 ms | 1.5 µs | 435 MB |
+| 5 million | 50,000 | 50 | 0.2 s | 1.2 s | 9.5 MB | 65 ms | 0.45 µs | 195 MB |
 | 10 million | 100,000 | 100 | 1 s | 2.5 s | 8.1 MB | 50 ms | 0.45 µs | 565 MB |
 
 To repeat the third row, run `stet build bench/day.stet -o tmp/day && tmp/day`. For another, add its orders, products and threshold, and a number of carts.

@@ -24,7 +24,9 @@ fn Link.key(self) -> Int { (Int(@source) << 32) | Int(@rank) }
 const largest_linked_tree = 1 << 31
 
 const drops_per_job = 1024
-const sources_per_job = 1 << 15
+
+// Most links are from the first nodes, so larger jobs would leave cores idle.
+const sources_per_job = 1 << 10
 
 // The nth source's links run from `starts[n]` to the next start.
 internal type Links { is_source: RankedBits, starts: List<Size>, all: List<Link> }
