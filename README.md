@@ -53,7 +53,7 @@ These are from a shared machine with four cores, where times vary by up to twice
 | Orders | Products | Threshold | Add | Build | Saved | Load | A cart | Peak memory |
 |-|-|-|-|-|-|-|-|-|
 | 1 million | 20,000 | 50 | 0.05 s | 0.2 s | 1.4 MB | 13 ms | 0.3 µs | 45 MB |
-| 1 million | 20,000 | 5 | 0.05 s | 3.5 s | 50 MB | 440 ms | 1.5 µs | 435 MB |
+| 1 million | 20,000 | 5 | 0.05 s | 3.5 s | 50 MB | 465 ms | 1.5 µs | 435 MB |
 | 5 million | 50,000 | 50 | 0.2 s | 1.2 s | 9.5 MB | 65 ms | 0.45 µs | 195 MB |
 | 10 million | 100,000 | 100 | 1 s | 2.5 s | 8.1 MB | 50 ms | 0.45 µs | 565 MB |
 
@@ -65,7 +65,7 @@ The number of closed sets can grow exponentially as the threshold falls, most of
 
 ## What's proved and what's tested
 **Proved of every index, even one that was loaded from forged bytes:**
-- `from_bytes`, `count` and `suggest` always end and never panic, whatever the bytes or the cart, unless memory runs out. How long they take isn't proved.
+- `from_bytes`, `to_bytes`, `count` and `suggest` always end and never panic, whatever the bytes or the cart, unless memory runs out. How long they take isn't proved.
 - A buyer is never offered something that's in the cart, or the same thing twice.
 - Suggestions come highest count first, and in a tie, lowest item number first. There are at most `limit`.
 - No count that `count` or `suggest` gives is under the threshold.
@@ -87,6 +87,6 @@ The claims are on `Index`'s methods in src/index.stet. They assume those of Stet
 
 **Checked at run time:**
 - Each load checks the checksum, and the shape of the tree and its links. Each build checks the shape too, and panics if it's wrong. It's proved that these checks give what the proofs above rely on. test/forged.sh also tries them on 200,000 forgeries.
-- Adding orders, building and saving have indexes and sums that aren't proved safe, and would panic if one failed. The miner's recursion and two of a build's loops aren't proved to end. No file or cart reaches any of those.
+- Adding orders and building have indexes and sums that aren't proved safe, and would panic if one failed. The miner's recursion and two of a build's loops aren't proved to end. No file or cart reaches any of those.
 
 `stet review --guards` still lists guards in the code that loads and answers, and four of the search's loops. The claims above prove that those guards can't fail, and that those loops end.

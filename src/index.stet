@@ -29,6 +29,7 @@ pub type Count = exactly(Int) | below_threshold
 type Guide = shortcuts(Shortcuts) | signposts(Signposts)
 
 pub type Index { pub readonly order_count: Size, ranks: Numbering, tree: Tree, guide: Guide }
+  claim @order_count <= u32.max_value()
   claim match @guide {
     :shortcuts(shortcuts) => shortcuts.fit(@tree, @ranks)
     :signposts(signposts) => signposts.fit(@tree, @ranks.items.size)
@@ -37,12 +38,10 @@ pub type Index { pub readonly order_count: Size, ranks: Numbering, tree: Tree, g
 // Mines the orders, on all cores and in their own memory. A caller that still uses them afterward
 // pays for a copy.
 pub fn Index.build(take orders: Orders, threshold: Threshold) -> Index {
-  order_count = orders.size()
+  order_count = u32(orders.size())
   Mined { items, tree, drops } = miner.mine(orders, threshold)
   ranks = Numbering.of(items)
-  if not tree.is_well_formed(ranks.items.size, u32(order_count)) {
-    panic("the miner's tree is sound")
-  }
+  if not tree.is_well_formed(ranks.items.size, order_count) { panic("the miner's tree is sound") }
 
   links = Links.new(tree, drops)
   Index.of_parts(order_count, ranks, tree, links)
@@ -50,6 +49,10 @@ pub fn Index.build(take orders: Orders, threshold: Threshold) -> Index {
 
 // Returns bytes for `from_bytes`. They're the same for the same orders, in whatever sequence.
 pub fn Index.to_bytes(self) -> List<u8> {
+  claim never panics
+  claim terminates
+
+  proof @ranks.has_no_repeats()
   match @guide {
     :shortcuts(shortcuts) => saving.encode(u32(@order_count), @ranks.items, @tree, shortcuts.links)
     :signposts(_) => saving.encode(u32(@order_count), @ranks.items, @tree, none)
@@ -67,7 +70,7 @@ pub fn Index.from_bytes(bytes: [u8]) -> Index fails LoadError {
 }
 
 fn Index.of_parts(
-  order_count: Size,
+  order_count: u32,
   take ranks: Numbering,
   take tree: Tree,
   take links: Links?,
