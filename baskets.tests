@@ -1,5 +1,6 @@
 import codec
 import crc
+import tasks
 
 import ./made_up { Shop }
 import ./src/plain { Basket, SmallThreshold }
@@ -197,6 +198,16 @@ test "a cart of thousands of items is searched to the end of its chain" {
   expect index.count([3, 4]) == :exactly(3)
   expect suggested(index, long[1..], 5) == [(0, 2)]
   expect suggested(index, [0], 10).last() == (10, 2)
+}
+
+// The cart has 256 stored supersets, and each of them has the whole kit.
+test "asking for every suggestion takes little memory" {
+  kit = List.filled_by(200, i => u32(100 + i))
+  extras = List.filled_by(9, i => u32(i))
+  baskets = List.filled_by(512, bits => kit + extras.filter(item => (bits >> item) & 1 == 1))
+  index = index_of(baskets + List.filled(512, extras), 1)
+  all = tasks.isolated(limits: tasks.Limits { memory: 100_000 }, () => index.suggest([0], 1 << 48))
+  expect all.size == 208 and all == index.suggest([0], 208)
 }
 
 test "more items than fit in narrow cells give the same answers" {
