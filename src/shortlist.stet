@@ -43,6 +43,9 @@ internal spec fn has_no_repeats(suggestions: [Suggestion]) -> Bool {
   }
 }
 
+// This many repeated offers are too few to be worth weeding out.
+const spare_offers = 1024
+
 // An offer that's over `cutoff` can't make the list, since the first `limit` offers are better.
 internal type Shortlist { internal readonly limit: Size, offers: List<Addition>, cutoff: Addition }
   claim @limit > 0
@@ -57,6 +60,12 @@ spec fn are_for_different_items(offers: [Addition]) -> Bool {
   every later in 0..offers.size {
     every earlier in 0..later { item_in(offers[earlier]) != item_in(offers[later]) }
   }
+}
+
+// Apart from the spare ones, there are no more than two offers for each different item. So they
+// take memory in proportion to the answer, whatever the limit and however often an item is offered.
+spec fn are_few(offers: [Addition]) -> Bool {
+  are_for_different_items(offers[..max(offers.size - spare_offers, 0).ceil_div(2)])
 }
 
 // There's an offer for the same item that's at least as good.
@@ -98,7 +107,7 @@ internal fn Shortlist.offer(edit self, item: Item, count: u32) {
   spec offered = addition(item, count)
   claim never panics
   claim terminates
-  claim @limit == old @limit
+  claim @limit == old @limit and are_few(@offers)
   claim every packed: Addition {
     not @has(packed) or packed == offered or (old self).has(packed)
   }
