@@ -46,9 +46,16 @@ internal spec fn has_no_repeats(suggestions: [Suggestion]) -> Bool {
 // This many repeated offers are too few to be worth weeding out.
 const spare_offers = 1024
 
-// An offer that's over `cutoff` can't make the list, since the first `limit` offers are better.
-internal type Shortlist { internal readonly limit: Size, offers: List<Addition>, cutoff: Addition }
+// The first `kept` offers were left by the last trim. An offer that's over `cutoff` can't make the
+// list, since the first `limit` offers are better.
+internal type Shortlist {
+  internal readonly limit: Size,
+  offers: List<Addition>,
+  kept: Size,
+  cutoff: Addition,
+}
   claim @limit > 0
+  claim @kept <= @offers.size and are_for_different_items(@offers[..@kept])
   claim @cutoff == no_addition
     or (@limit <= @offers.size and are_leaders(@offers[..@limit], @cutoff))
 
@@ -91,7 +98,7 @@ internal fn Shortlist.new(limit: Size) -> Shortlist {
   claim never panics
   claim result.limit == limit and every packed: Addition { not result.has(packed) }
 
-  Shortlist { limit, offers: [], cutoff: no_addition }
+  Shortlist { limit, offers: [], kept: 0, cutoff: no_addition }
 }
 
 // An offer with a lower count than this can't make the list.
@@ -121,7 +128,7 @@ internal fn Shortlist.offer(edit self, item: Item, count: u32) {
   packed = addition(item, count)
   if packed <= @cutoff { @offers.push(packed) }
 
-  if @offers.size >= 2 * @limit { @trim() }
+  if @offers.size >= min(2 * @limit, 2 * @kept + spare_offers) { @trim() }
 }
 
 // Leaves the best offer for each of the best items, best first.
@@ -139,6 +146,7 @@ fn Shortlist.trim(edit self) {
   spec all = @offers
   proof if @cutoff != no_addition { leaders_stay_ahead(before.offers[..@limit], @cutoff, all) }
   @offers.truncate(@limit)
+  @kept = @offers.size
   if @offers.size == @limit { @cutoff = @offers[@limit - 1] }
 }
 

@@ -1,7 +1,7 @@
 type Few = u32 where it < 12
 type Limit = Size where 1 <= it <= 8
 
-fn expect_best_are_kept(offers: [(Item, u32)], limit: Limit) {
+fn expect_best_are_kept(offers: [(Item, u32)], limit: Size) {
   var shortlist = Shortlist.new(limit), best = Map<Item, u32>()
   for (item, count) in offers {
     shortlist.offer(item, count)
@@ -21,6 +21,11 @@ test "the best are kept, among repeats and ties" (offers: List<(Few, Few)>, limi
 
 test "the best are kept, whatever the numbers" (offers: List<(Item, u32)>, limit: Limit) {
   expect_best_are_kept(offers, limit)
+}
+
+test "the best are kept when repeats are weeded out before the list is full" {
+  offers = List.filled_by(5 * spare_offers, i => (u32(i * i % 1999), u32(i * 7 % 101)))
+  expect_best_are_kept(offers, each(600, 1000, 1 << 48))
 }
 
 test "the floor rises once the list is full" {
