@@ -1,3 +1,5 @@
+import tasks
+
 import ../made_up { Shop }
 import ./links { Links }
 import ./plain { Basket, SmallThreshold }
@@ -82,4 +84,20 @@ test "places and tables give the same links" (baskets: List<Basket>, threshold: 
 test "one very long order is one chain" {
   tree = mine(orders_of([List.filled_by(100_000, item => u32(item))]), 1).tree
   expect tree.size() == 100_001 and tree.height() == 100_000
+}
+
+// Each order has one more item than the last, and the older items are the rarer. So the miner goes
+// a level deeper for each order, with nearly all of the cells each time.
+test "a growing standing order is mined in little memory" {
+  var orders = Orders.new()
+  for newest in 0..200 {
+    orders.add(List.filled_by(newest + 1, item => u32(item)))
+    for _ in 0..2 * newest { orders.add([u32(newest)]) }
+  }
+
+  node_count = tasks.isolated(limits: tasks.Limits { memory: 4_000_000 }, () => {
+    mine(orders, 1, Tuning { widest_table: 0 }).tree.size()
+  })
+
+  expect node_count == 400
 }
