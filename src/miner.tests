@@ -1,3 +1,4 @@
+import random
 import tasks
 
 import ../made_up { Shop }
@@ -100,4 +101,25 @@ test "a growing standing order is mined in little memory" {
   })
 
   expect node_count == 400
+}
+
+type Disorder = Int where 0 <= it <= 12
+
+// The orders are nested, so they have few closed sets, but they can be mined very deep. `disorder`
+// is how far an item's rank strays from its age, which varies where in each family that happens.
+test "mining takes memory in proportion to the orders and the tree" (
+  seed: Int,
+  disorder: Disorder,
+) {
+  var rng = random.new(seed), baskets = List<List<u32>>()
+  for newest in 0..rng.between(200, 240) {
+    baskets.push(List.filled_by(newest + 1, item => u32(item)))
+    baskets.extend(List.filled(2 * newest + rng.between(0, disorder), [u32(newest)]))
+  }
+
+  orders = orders_of(baskets)
+  tuning = Tuning { widest_table: rng.below(30) }
+  cell_count = baskets.sum(items => items.size + 1)
+  memory = 48 * (cell_count + mine(orders, 1, tuning).tree.size())
+  _ = tasks.isolated(limits: tasks.Limits { memory }, () => mine(orders, 1, tuning).tree.size())
 }
