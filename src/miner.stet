@@ -150,7 +150,7 @@ fn Miner.extend(edit self, rank: Rank, upcoming: [Place], count: u32) {
 }
 
 fn Miner.extend_by_places(edit self, places: [Place], followers: [Follower]) {
-  next_places = @tails.places_of(followers, places)
+  var next_places = @tails.places_of(followers, places)
 
   // An item that's in every order here has all of the commoner ones below it.
   for follower in reverse followers {
@@ -163,6 +163,13 @@ fn Miner.extend_by_places(edit self, places: [Place], followers: [Follower]) {
       @found.path.pop()
       @found.add(follower.rank, follower.count)
     } else {
+      // The levels below only have places of commoner items, which this one is done with. Letting
+      // those go keeps all the levels together within twice the cells, however deep they get.
+      if start > next_places.size / 2 {
+        next_places = next_places.split_off(start)
+        start = 0
+      }
+
       // allow(may-not-terminate): each call has fewer orders and a commoner item than the last.
       @extend(follower.rank, next_places[start..], follower.count)
     }
