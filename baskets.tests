@@ -210,6 +210,18 @@ test "asking for every suggestion takes little memory" {
   expect all.size == 208 and all == index.suggest([0], 208)
 }
 
+// Each kit needs a link, which is found by a walk from the root, and the root has a child for each.
+test "a huge catalog of kits is built in good time" {
+  set_time_limit(120s)
+  var history = Orders.new()
+  for kit in 0..200_000 { history.add([u32(2 * kit), u32(2 * kit + 1)]) }
+  suggestions = tasks.isolated(limits: tasks.Limits { cpu: :total(5s) }, () => {
+    suggested(Index.build(history, 1), [6], 5)
+  })
+
+  expect suggestions == [(7, 1)]
+}
+
 test "more items than fit in narrow cells give the same answers" {
   var shop = Shop.new(300, 1)
   baskets = List.filled_by(500, _ => shop.next_order())
