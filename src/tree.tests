@@ -1,4 +1,5 @@
 import cursor
+import tasks
 
 fn node(depth: u32, rank: Rank, count: u32) -> MinedNode { MinedNode { depth, rank, count } }
 
@@ -50,6 +51,29 @@ test "a tree of any shape reads back" (drawn: List<(u8, u32, u16)>) {
   var found = List<MinedNode>()
   add_depth_first(edit found, Tree.new(mined, 7), root, 0)
   expect found == mined
+}
+
+type FamilySize = Size where 1 <= it <= 600
+type FamilySizes = List<FamilySize> where it.size <= 12
+
+// Builds, loads and carts all look up families, and some do so for every item or link.
+test "a family is found in a few steps, however large it or its neighbors are" (
+  drawn: FamilySizes,
+  huge_at: Size,
+) {
+  var sizes = drawn.map(size => Int(size))
+  sizes.insert(huge_at % (sizes.size + 1), 50_000)
+  tree =
+    Tree.new(sizes.flat_map(size => List.filled_by(size + 1, i => node(u32(min(i, 1)), 0, 7))), 7)
+  var start = root + 1 + sizes.size
+  for i, size in sizes {
+    found = tasks.isolated(limits: tasks.Limits { cpu: :total(2ms) }, () => {
+      List.filled_by(500, _ => tree.children(root + 1 + i))
+    })
+
+    expect found[0] == Siblings { start, end: start + size }
+    start += size
+  }
 }
 
 test "trees are joined as if they had been mined together" (drawn: List<List<(u8, u32, u16)>>) {
