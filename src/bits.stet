@@ -10,6 +10,9 @@ import masks
 // `select` starts from the known position of every so many ones.
 const ones_per_sample = 8
 
+// Up to this far, reading on to the next one is quicker than `select`.
+const near_bits = 256
+
 // The lowest bit of each word comes first. The last word's unused bits are zeros.
 internal type Bits { words: List<u64>, internal readonly size: Size }
   claim @words.size == @size.ceil_div(64) and are_zeros_from(@words, @size)
@@ -168,20 +171,48 @@ internal inline fn RankedBits.prefetch(self, at: Size) {
   @bits.words.prefetch(at / 64)
 }
 
+// `next_filled` has the next word after each that isn't all zeros, or else the end. So a long run
+// of zeros is crossed in one step.
 internal type SampledBits {
   internal readonly bits: Bits,
   internal readonly one_count: Size,
   samples: List<Size>,
+  next_filled: List<Size>,
 }
   claim @one_count == @bits.ones_before(@bits.size) == ones_in(@bits.words)
   claim @samples.size == @one_count.ceil_div(ones_per_sample)
   claim every i, at in @samples { is_sample(@bits.words, i, at) }
+  claim @next_filled.size == @bits.words.size
+  claim every index, next in @next_filled { skips_no_ones(@bits.words, index, next) }
 
 // All but the ones of the first `number` samples are at this position or after it.
 spec fn is_sample(words: [u64], number: Int, at: Int) -> Bool {
   0 <= at < 64 * words.size
     and ones_in(words[..at / 64 + 1]) - (words[at / 64] & ~ones_below(at % 64)).count_ones()
       == number * ones_per_sample
+}
+
+spec fn skips_no_ones(words: [u64], index: Int, next: Int) -> Bool {
+  0 <= index < next <= words.size and ones_in(words[..next]) == ones_in(words[..index + 1])
+}
+
+fn next_filled_words(words: [u64]) -> List<Size> {
+  claim never panics
+  claim terminates
+  claim result.size == words.size
+    and every index, next in result { skips_no_ones(words, index, next) }
+
+  var all = List<Size>.filled(words.size, 0), next = words.size
+  for index in reverse 0..words.size {
+    invariant all.size == words.size and index <= next <= words.size
+    invariant ones_in(words[..next]) == ones_in(words[..index])
+    invariant every done in index..words.size { skips_no_ones(words, done, all[done]) }
+
+    all[index] = next
+    if words[index] != 0 { next = index }
+  }
+
+  all
 }
 
 internal fn SampledBits.new(take bits: Bits) -> SampledBits {
@@ -212,7 +243,7 @@ internal fn SampledBits.new(take bits: Bits) -> SampledBits {
   }
 
   proof bits.has_no_ones_past_its_end()
-  SampledBits { bits, one_count: total, samples }
+  SampledBits { next_filled: next_filled_words(bits.words), bits, one_count: total, samples }
 }
 
 internal inline fn SampledBits.prefetch(self, rank: Size) {
@@ -236,7 +267,7 @@ internal inline fn SampledBits.select(self, rank: Size) -> Size {
     decreases @bits.words.size - index
 
     to_skip -= word.count_ones()
-    index += 1
+    index = if word == 0 { @next_filled[index] } else { index + 1 }
     word = @bits.words[index]
   }
 
@@ -254,6 +285,36 @@ internal inline fn SampledBits.select(self, rank: Size) -> Size {
 
   proof @bits.lowest_of_top(index, word)
   index * 64 + word.trailing_zeros()
+}
+
+// Returns the position of the next one after that of `rank`, which is at `at`, or else the size.
+internal inline fn SampledBits.next_after(self, rank: Size, at: Size) -> Size {
+  proved require at == @bits.position_of(rank) < @bits.size
+  claim never panics
+  claim terminates
+  claim at < result == @bits.position_of(rank + 1)
+
+  near = min(at + near_bits, @bits.size)
+  next = @bits.next_one(at + 1, near)
+  if next < near or next == @bits.size {
+    proof @bits.next_one_is_at_its_position(at, next)
+    return next
+  }
+
+  proof @bits.positions_rise(rank)
+  @select_or_end(rank + 1)
+}
+
+fn SampledBits.select_or_end(self, rank: Size) -> Size {
+  claim never panics
+  claim terminates
+  claim result == @bits.position_of(rank)
+
+  proof if @bits.position_of(rank) < @bits.size {
+    @bits.counts_rise(@bits.position_of(rank), @bits.size)
+  }
+
+  if rank < @one_count { @select(rank) } else { @bits.size }
 }
 
 // Counts never fall, and rise at each one.
@@ -298,15 +359,4 @@ internal proof fn Bits.has_a_position(self, rank: Int, end: Int) {
   } else {
     @is_at_its_position(end - 1)
   }
-}
-
-internal proof fn Bits.next_one_is_at_its_position(self, one: Int, next: Int) {
-  require @has(one), one < next <= @size, next == @size or @has(next)
-  require every at in one + 1..next { not @has(at) }
-  claim next == @position_of(@ones_before(one) + 1)
-
-  @count_steps(one)
-  @zeros_add_nothing(one + 1, next)
-  found = @position_of(@ones_before(one) + 1)
-  if next < @size { @is_at_its_position(next) } else if found < @size { @counts_rise(found, @size) }
 }

@@ -18,7 +18,10 @@ fn from_gaps(gaps: [u8], last_gap: u8) -> (Bits, List<Int>) {
 fn expect_agreement(bits: Bits, ones: [Int]) {
   ranked = RankedBits.new(bits)
   sampled = SampledBits.new(bits)
-  for rank, at in ones { expect sampled.select(rank) == at }
+  for rank, at in ones {
+    expect sampled.select(rank) == at
+    expect sampled.next_after(rank, at) == (ones.get(rank + 1) else bits.size)
+  }
 
   var passed = 0
   for at in 0..bits.size {

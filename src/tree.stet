@@ -188,9 +188,7 @@ internal inline fn Tree.family(self, number: Size) -> Siblings {
   claim result == @family_of(number) and result.start < result.end <= @starts_family.bits.size
 
   start = @starts_family.select(number)
-  end = @starts_family.bits.next_one(start + 1, @starts_family.bits.size)
-  proof @starts_family.bits.next_one_is_at_its_position(start, end)
-  Siblings { start, end }
+  Siblings { start, end: @starts_family.next_after(number, start) }
 }
 
 // Returns all the children of the nodes `first..end`, which are one run of the next level.

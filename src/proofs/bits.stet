@@ -74,3 +74,23 @@ proof fn Bits.lowest_of_top(self, index: Int, top: u64) {
   prove @ones_before(at) == ones_in(@words[..index + 1]) - top.count_ones()
   @is_at_its_position(at)
 }
+
+proof fn Bits.next_one_is_at_its_position(self, one: Int, next: Int) {
+  require @has(one), one < next <= @size, next == @size or @has(next)
+  require every at in one + 1..next { not @has(at) }
+  claim next == @position_of(@ones_before(one) + 1)
+
+  @count_steps(one)
+  @zeros_add_nothing(one + 1, next)
+  found = @position_of(@ones_before(one) + 1)
+  if next < @size { @is_at_its_position(next) } else if found < @size { @counts_rise(found, @size) }
+}
+
+proof fn Bits.positions_rise(self, rank: Int) {
+  require @position_of(rank) < @size
+  claim @position_of(rank) < @position_of(rank + 1)
+
+  if @position_of(rank + 1) < @position_of(rank) {
+    @counts_rise(@position_of(rank + 1), @position_of(rank))
+  }
+}
