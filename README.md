@@ -70,6 +70,8 @@ The number of closed sets can grow exponentially as the threshold falls, most of
 - Suggestions come highest count first, and in a tie, lowest item number first. There are at most `limit`.
 - No count that `count` or `suggest` gives is under the threshold.
 
+**Proved of every build that returns:** the index has the threshold that you asked for.
+
 **Proved of an index whose tree holds the right counts for its orders,** with shortcuts or without:
 - `count` gives the exact number of orders for every popular combination, and says that every other is below the threshold.
 - Each suggestion has the exact count of the cart with that item.

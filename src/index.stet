@@ -38,6 +38,9 @@ pub type Index { pub readonly order_count: Size, ranks: Numbering, tree: Tree, g
 // Mines the orders, on all cores and in their own memory. A caller that still uses them afterward
 // pays for a copy.
 pub fn Index.build(take orders: Orders, threshold: Threshold) -> Index {
+  // The other claims speak of the index's own threshold, so it has to be the caller's.
+  claim result.threshold() == threshold and result.order_count == (old orders).size()
+
   order_count = u32(orders.size())
   Mined { items, tree, drops } = miner.mine(orders, threshold)
   ranks = Numbering.of(items)
@@ -79,6 +82,7 @@ fn Index.of_parts(
   proved require if links is some(known) { known.fit(tree) }
   claim never panics
   claim terminates
+  claim result.order_count == order_count and result.threshold() == old tree.threshold
 
   if take links is some(known) and Shortcuts.new(tree, known, ranks) is some(shortcuts) {
     return Index { order_count, ranks, tree, guide: :shortcuts(shortcuts) }

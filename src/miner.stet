@@ -41,6 +41,8 @@ internal data Tuning {
 internal data Mined { items: List<Item>, tree: Tree, drops: Drops }
 
 internal fn mine(take orders: Orders, threshold: Threshold, tuning: Tuning = Tuning {}) -> Mined {
+  claim result.tree.threshold == threshold
+
   (cells, items) = orders.into_parts()
   (popular, trees, drops) = match take cells {
     :narrow(narrow) => mine_cells(narrow, items, threshold, tuning)

@@ -53,6 +53,8 @@ data Run { tree: Size, start: Node, end: Node }
 
 // Joins trees into one that has all of their branches, in the same sequence.
 internal fn Tree.join(trees: [Tree], threshold: Threshold) -> Tree {
+  claim result.threshold == threshold
+
   var levels = List<List<Run>>()
   for i, tree in trees {
     ends = tree.level_ends()
