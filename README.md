@@ -61,7 +61,7 @@ To repeat the third row, run `stet build bench/day.stet -o tmp/day && tmp/day`. 
 
 Orders take two bytes an item until there are over 65,535 different ones, and then four. Adding them is quickest while every item number is below 65,535. With its shortcuts, the third row's index takes about 50 MB once it's loaded.
 
-The number of closed sets can grow exponentially as the threshold falls, most of all when large orders share few products. Nothing limits it but memory, so start with a high threshold.
+The number of closed sets can grow exponentially as the threshold falls, most of all when large orders share few products. Nothing limits it but memory, so start with a high threshold. An order also costs a build time that grows with the square of its number of popular items, so one with 100,000 of them adds seconds.
 
 ## What's proved and what's tested
 **Proved of every index, even one that was loaded from forged bytes:**
@@ -72,12 +72,12 @@ The number of closed sets can grow exponentially as the threshold falls, most of
 
 **Proved of every build that returns:** the index has the threshold that you asked for.
 
-**Proved of an index whose tree holds the right counts for its orders,** with shortcuts or without:
+**Proved of an index whose tree and links give the right counts for its orders,** with shortcuts or without:
 - `count` gives the exact number of orders for every popular combination, and says that every other is below the threshold.
 - Each suggestion has the exact count of the cart with that item.
 - An item that would leave the cart popular is only left out if `limit` better ones are given.
 
-`Index.is_mined_from` (src/exactness.stet) says what "the right counts" are, and that's where these three proofs stop. They cover all that's worked out from a tree and its links, and every way of answering a cart. **That a build makes such a tree, and that saving and loading keep it, are only tested.** Forged bytes can give false counts.
+`Index.is_mined_from` (src/exactness.stet) says what "the right counts" are, and that's where these three proofs stop. They cover all that's worked out from a tree and its links, and every way of answering a cart. **That a build finds the popular items and makes such a tree and links, and that saving and loading keep them, are only tested.** Forged bytes can give false counts, or make each cart take seconds or worse, so only load a file that you trust.
 
 The claims are on `Index`'s methods in src/index.stet. They assume those of Stet's own libraries, and that parallel work gives a plain loop's result.
 
@@ -86,6 +86,7 @@ The claims are on `Index`'s methods in src/index.stet. They assume those of Stet
 - The tree holds just the popular closed sets.
 - A saved index loads, and gives the same answers. Damaged bytes are refused.
 - The same orders are saved as the same bytes.
+- Deeply nested orders are mined in little memory, a huge `limit` doesn't make a search take much, and a node's children are found in a few steps however many there are.
 
 **Checked at run time:**
 - Each load checks the checksum, and the shape of the tree and its links. Each build checks the shape too, and panics if it's wrong. It's proved that these checks give what the proofs above rely on. test/forged.sh also tries them on 200,000 forgeries.
