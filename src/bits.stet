@@ -206,6 +206,8 @@ fn next_filled_words(words: [u64]) -> List<Size> {
   for index in reverse 0..words.size {
     invariant all.size == words.size and index <= next <= words.size
     invariant ones_in(words[..next]) == ones_in(words[..index])
+
+    // The words that have been passed have their answers.
     invariant every done in index..words.size { skips_no_ones(words, done, all[done]) }
 
     all[index] = next
