@@ -10,6 +10,7 @@ import ./src/index
 import ./src/numbering
 import ./src/orders
 import ./src/ranking
+import ./src/recommendation
 import ./src/saving
 import ./src/shortlist
 
@@ -21,4 +22,5 @@ pub type Threshold = ranking.Threshold
 pub type Index = index.Index
 pub type Count = index.Count
 pub type Suggestion = shortlist.Suggestion
+pub type Recommendation = recommendation.Recommendation
 pub type LoadError = saving.LoadError

@@ -240,6 +240,7 @@ test "an index that was saved without links still opens" {
   for cart in carts {
     expect index.count(cart) == breakfast().count(cart)
     expect index.suggest(cart, 5) == breakfast().suggest(cart, 5)
+    expect index.recommend(cart, 5) == breakfast().recommend(cart, 5)
   }
 }
 

@@ -1,9 +1,10 @@
 // Answers questions about the shop's items, by putting them to the tree in terms of ranks.
-part exactness
+part exactness, recommending
 
 import ./addition { count_with_item }
 import ./ancestry { has_just, highest_count, same_ranks_same_count }
 import ./carts { has_rare_item, is_path_for, path_for, ranks_of }
+import ./contenders { Contenders }
 import ./history { count_if_added, more_items_fewer_orders, orders_with, popular_count }
 import ./links { Links }
 import ./miner { Mined }
@@ -14,6 +15,7 @@ import ./paths {
   with_rank_has_them_all,
 }
 import ./ranking { Rank, Threshold }
+import ./recommendation { Recommendation }
 import ./saving { LoadError, Loaded }
 import ./search { Signposts, highest_with, is_cart }
 import ./shortcuts { Shortcuts }

@@ -59,6 +59,22 @@ test "signposts give the plain answers too" (drawn: List<Basket>, threshold: Sma
   for cart in plain.every_combination() { expect_plain_answers(searched, baskets, cart) }
 }
 
+test "an index from the first release gives the plain recommendations" (
+  drawn: List<Basket>,
+  threshold: SmallThreshold,
+  carts: [Basket; 8],
+) {
+  baskets = drawn.map(basket => plain.items_in(basket))
+  index = unlinked(index_of(baskets, threshold))
+  for cart in carts.map(basket => plain.items_in(basket)) {
+    expected = plain.recommendations(baskets, cart, threshold)
+    for limit in [1, 2, 1000] {
+      found = index.recommend(cart, limit).map(r => (r.item, r.reason, r.count, r.base))
+      expect found == expected.first_items(limit)
+    }
+  }
+}
+
 test "shortcuts and signposts agree on a made-up shop" {
   (seed, threshold) = each((1, 4), (2, 6), (3, 12))
   var shop = Shop.new(300, seed)
@@ -68,6 +84,7 @@ test "shortcuts and signposts agree on a made-up shop" {
   searched = unlinked(index)
   for _ in 0..100 {
     order = shop.next_order()
+    expect index.recommend(order, 10) == searched.recommend(order, 10)
     for size in 1..=6 {
       for cart in [order.first_items(size), order.last_items(size)] {
         expect index.count(cart) == searched.count(cart)

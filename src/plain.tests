@@ -1,5 +1,5 @@
-// A slow and obvious version of the package, written from SPEC.md. It keeps the orders, and calls
-// none of the package's code.
+// A slow and obvious version of the package, written from SPEC.md and NOTES.md. It keeps the
+// orders, and calls none of the package's code.
 
 // With so few items, generated orders overlap a lot, and every combination can be tried.
 const catalog: [u32; 7] = [40, 0, 7, 4_294_967_295, 3, 1000, 12]
@@ -47,4 +47,37 @@ pub fn additions(orders: [List<u32>], cart: [u32], threshold: Int) -> List<(u32,
   }
 
   found.sorted_by(((item, total)) => (-total, item))
+}
+
+// An item, its reason, its count and its base.
+pub type Recommended = (u32, List<u32>, Int, Int)
+
+// Returns each item that has a reason and isn't in the cart, with its best reason, best first.
+pub fn recommendations(orders: [List<u32>], cart: [u32], threshold: Int) -> List<Recommended> {
+  // These are in order of size, and then of item numbers, so the first of any tie is the best.
+  items = Set.of(cart).keys().sorted()
+  var reasons: List<List<u32>> = [[]]
+  for item in items { reasons.push([item]) }
+  for at, low in items {
+    for high in items[at + 1..] { reasons.push([low, high]) }
+  }
+
+  var best = Map<u32, Recommended>()
+  for reason in reasons {
+    base = count(orders, reason)
+    for (item, total) in additions(orders, reason, threshold) {
+      found: Recommended = (item, reason, total, base)
+      if cart.has(item) { continue }
+      if best.get(item) is some(earlier) and standing(found) >= standing(earlier) { continue }
+      best[item] = found
+    }
+  }
+
+  best.values().sorted_by(found => (standing(found), found.0))
+}
+
+// The lower, the better. With under 2^20 orders, different shares differ within 40 binary places.
+fn standing(found: Recommended) -> (Int, Int) {
+  (_, _, total, base) = found
+  (-((total << 40) / base), -total)
 }

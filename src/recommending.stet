@@ -1,0 +1,61 @@
+// Recommends items for any cart, from the counts and suggestions of its parts.
+//
+// For one reason, suggestions come in the same order as recommendations do. So only the top of each
+// reason's list is read, down to the first that can't make the answer.
+part of index
+
+// A reason's suggestions are asked for again, this many times as many, until there are enough.
+const first_batch = 32
+const batch_growth = 4
+
+// Returns the `limit` best items that aren't in the cart, each with its best reason. The highest
+// share comes first, then the highest count, and then the lowest item number. Of an item's reasons,
+// the best has the highest share, then the highest count, the fewest items and the lowest numbers.
+pub fn Index.recommend(self, cart: [Item], limit: Size) -> List<Recommendation> {
+  if limit == 0 { return [] }
+
+  request = Request { cart: Set.of(cart) }
+  singles = @counts_with([], request.cart.keys().sorted())
+  var best = Contenders.new(limit)
+  if @count([]) is :exactly(base) { @offer_for([], base, request, edit best) }
+  for single in singles { @offer_for([single.item], single.count, request, edit best) }
+
+  items = singles.map(single => single.item)
+  for at, first in singles {
+    for second in @counts_with([first.item], items[at + 1..]) {
+      @offer_for([first.item, second.item], second.count, request, edit best)
+    }
+  }
+
+  best.finish()
+}
+
+type Request { cart: Set<Item> }
+
+// Returns each of the items that's popular together with a reason, with the count of the two.
+fn Index.counts_with(self, reason: [Item], items: [Item]) -> List<Suggestion> {
+  var found = List<Suggestion>(), together = reason + [u32(0)]
+  for item in items {
+    together[reason.size] = item
+    if @count(together) is :exactly(count) { found.push(Suggestion { item, count }) }
+  }
+
+  found
+}
+
+// Offers all that could be recommended for one reason, and could still be among the best.
+fn Index.offer_for(self, reason: [Item], base: Int, request: Request, edit best: Contenders) {
+  var batch = first_batch
+  var candidate = Recommendation { item: 0, reason: copy reason, count: 0, base }
+  loop {
+    top = @suggest(reason, batch)
+    for each in top {
+      (candidate.item, candidate.count) = (each.item, each.count)
+      if best.shut_out(candidate) { return }
+      if not request.cart.has(each.item) { best.offer(candidate) }
+    }
+
+    if top.size < batch { return }
+    batch *= batch_growth
+  }
+}

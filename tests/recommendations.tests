@@ -1,0 +1,103 @@
+import baskets { Index, Item, Orders, Recommendation, Threshold }
+
+import ../made_up { Shop }
+import ../src/plain { Basket, SmallThreshold }
+
+fn index_of(history: [List<Item>], threshold: Threshold) -> Index {
+  var orders = Orders.new()
+  for items in history { orders.add(items) }
+  Index.build(orders, threshold)
+}
+
+// The test runs once with the index as it was built, and once after saving and loading it.
+fn built_or_loaded(repeated: [(List<Item>, Size)], threshold: Threshold) -> Index {
+  index = index_of(repeated.flat_map(((order, times)) => List.filled(times, order)), threshold)
+  if each(false, true) { Index.from_bytes(index.to_bytes()) } else { index }
+}
+
+fn twenty_orders() -> Index {
+  built_or_loaded(
+    [
+      ([1, 2, 3], 3),
+      ([1, 2], 2),
+      ([1, 7], 4),
+      ([2, 7], 2),
+      ([4, 5, 6], 3),
+      ([4, 7], 2),
+      ([4, 5], 1),
+      ([7], 1),
+      ([3, 9], 1),
+      ([], 1),
+    ],
+    3,
+  )
+}
+
+fn said(recommendations: [Recommendation]) -> Text {
+  recommendations.map(r => "{r.item} for {r.reason}, {r.count} of {r.base}").join("; ")
+}
+
+test "a cart that gets no suggestions gets recommendations from its parts" {
+  index = twenty_orders()
+  cart = each([u32(1), 2, 4].list(), [u32(4), 2, 9, 1, 2, 1000].list())
+  expect index.suggest(cart, 10).is_empty() and index.recommend(cart, 0).is_empty()
+  expect said(index.recommend(cart, each(10, 1 << 56)))
+    == "5 for [4], 4 of 6; 3 for [1, 2], 3 of 5; 6 for [4], 3 of 6; 7 for [], 9 of 20"
+}
+
+test "best sellers fill in for a cart that's empty or rare" {
+  index = twenty_orders()
+  best_sellers = "1 for [], 9 of 20; 7 for [], 9 of 20; 2 for [], 7 of 20"
+  expect said(index.recommend([], 3)) == best_sellers
+  expect said(index.recommend([9], 3)) == best_sellers
+}
+
+test "of reasons with the same share, the best has the highest count, and then the fewest items" {
+  index = twenty_orders()
+  expect said(index.recommend([5, 6], 1)) == "4 for [5], 4 of 4"
+  expect said(index.recommend([4, 5], 1)) == "6 for [5], 3 of 4"
+}
+
+test "a reason has at most two items, and the lowest numbers in a tie" {
+  index = built_or_loaded([([1, 2, 3, 4], 3), ([1, 2], 1), ([1, 3], 1), ([2, 3], 1)], 3)
+  expect said(index.recommend([3, 2, 1], 10)) == "4 for [1, 2], 3 of 4"
+}
+
+test "nothing is recommended from fewer orders than the threshold" {
+  index = built_or_loaded([([1, 2, 3, 4], 3), ([1, 2], 1), ([1, 3], 1), ([2, 3], 1)], 7)
+  expect index.recommend([3, 2, 1], 10).is_empty() and index.recommend([], 10).is_empty()
+}
+
+test "of items with the same share, the one with the highest count comes first" {
+  index = built_or_loaded([([1, 3], 3), ([1], 3), ([2, 4], 4), ([2], 4)], 3)
+  expect said(index.recommend([1, 2], 10)) == "4 for [2], 4 of 8; 3 for [1], 3 of 6"
+}
+
+fn expect_plain(index: Index, history: [List<Item>], cart: [Item]) {
+  expected = plain.recommendations(history, cart, index.threshold())
+  for limit in [1, 2, 5, 50, 1000] {
+    found = index.recommend(cart, limit).map(r => (r.item, r.reason, r.count, r.base))
+    expect found == expected.first_items(limit)
+  }
+}
+
+test "a cart gets the plain recommendations" (
+  drawn: List<Basket>,
+  threshold: SmallThreshold,
+  carts: [Basket; 8],
+) {
+  history = drawn.map(basket => plain.items_in(basket))
+  index = index_of(history, threshold)
+  for cart in carts { expect_plain(index, history, plain.items_in(cart)) }
+}
+
+// Here a reason has more suggestions than are asked for at first.
+test "a made-up shop gets the plain recommendations" {
+  (seed, threshold) = each((1, 1), (2, 3), (3, 8))
+  var shop = Shop.new(300, seed)
+  history = List.filled_by(300, _ => shop.next_order())
+  index = index_of(history, threshold)
+  for cart in history[..5] + List.filled_by(5, _ => shop.next_order()) {
+    expect_plain(index, history, cart)
+  }
+}
