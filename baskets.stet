@@ -8,6 +8,7 @@ pub module
 
 import ./src/index
 import ./src/numbering
+import ./src/on_offer
 import ./src/orders
 import ./src/ranking
 import ./src/recommendation
@@ -23,4 +24,5 @@ pub type Index = index.Index
 pub type Count = index.Count
 pub type Suggestion = shortlist.Suggestion
 pub type Recommendation = recommendation.Recommendation
+pub type OnOffer = on_offer.OnOffer
 pub type LoadError = saving.LoadError

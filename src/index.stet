@@ -9,6 +9,7 @@ import ./history { count_if_added, more_items_fewer_orders, orders_with, popular
 import ./links { Links }
 import ./miner { Mined }
 import ./numbering { Item, Numbering }
+import ./on_offer { OnOffer }
 import ./orders { Orders }
 import ./paths {
   Path, count_for, count_with, dead_end, ends_in_the_tree, is_consistent, is_part_of, with_rank,

@@ -8,13 +8,19 @@ part of index
 const first_batch = 32
 const batch_growth = 4
 
-// Returns the `limit` best items that aren't in the cart, each with its best reason. The highest
-// share comes first, then the highest count, and then the lowest item number. Of an item's reasons,
-// the best has the highest share, then the highest count, the fewest items and the lowest numbers.
-pub fn Index.recommend(self, cart: [Item], limit: Size) -> List<Recommendation> {
+// Returns the `limit` best items that are on offer and aren't in the cart, each with its best
+// reason. The highest share comes first, then the highest count, and then the lowest item number.
+// Of an item's reasons, the best has the highest share, then the highest count, then the fewest
+// items, and then the lowest item numbers.
+pub fn Index.recommend(
+  self,
+  cart: [Item],
+  limit: Size,
+  on_offer: OnOffer = OnOffer.everything(),
+) -> List<Recommendation> {
   if limit == 0 { return [] }
 
-  request = Request { cart: Set.of(cart) }
+  request = Request { cart: Set.of(cart), on_offer }
   singles = @counts_with([], request.cart.keys().sorted())
   var best = Contenders.new(limit)
   if @count([]) is :exactly(base) { @offer_for([], base, request, edit best) }
@@ -30,7 +36,9 @@ pub fn Index.recommend(self, cart: [Item], limit: Size) -> List<Recommendation> 
   best.finish()
 }
 
-type Request { cart: Set<Item> }
+type Request { cart: Set<Item>, on_offer: read OnOffer }
+
+fn Request.allows(self, item: Item) -> Bool { not @cart.has(item) and @on_offer.has(item) }
 
 // Returns each of the items that's popular together with a reason, with the count of the two.
 fn Index.counts_with(self, reason: [Item], items: [Item]) -> List<Suggestion> {
@@ -52,7 +60,7 @@ fn Index.offer_for(self, reason: [Item], base: Int, request: Request, edit best:
     for each in top {
       (candidate.item, candidate.count) = (each.item, each.count)
       if best.shut_out(candidate) { return }
-      if not request.cart.has(each.item) { best.offer(candidate) }
+      if request.allows(each.item) { best.offer(candidate) }
     }
 
     if top.size < batch { return }

@@ -1,4 +1,5 @@
-import baskets { Index, Item, Orders, Recommendation, Threshold }
+import baskets { Index, Item, OnOffer, Orders, Recommendation, Threshold }
+import random
 
 import ../made_up { Shop }
 import ../src/plain { Basket, SmallThreshold }
@@ -58,6 +59,18 @@ test "of reasons with the same share, the best has the highest count, and then t
   expect said(index.recommend([4, 5], 1)) == "6 for [5], 3 of 4"
 }
 
+test "an item that isn't on offer takes no place, and still serves in reasons" {
+  expect said(twenty_orders().recommend([1, 2, 4], 2, OnOffer.all_but([5, 1, 5, 1000])))
+    == "3 for [1, 2], 3 of 5; 6 for [4], 3 of 6"
+}
+
+test "a promotion has only its own items" {
+  index = twenty_orders()
+  expect said(index.recommend([1, 2, 4], 10, OnOffer.only([1, 6, 7, 9])))
+    == "6 for [4], 3 of 6; 7 for [], 9 of 20"
+  expect index.recommend([1, 2, 4], 10, OnOffer.only([])).is_empty()
+}
+
 test "a reason has at most two items, and the lowest numbers in a tie" {
   index = built_or_loaded([([1, 2, 3, 4], 3), ([1, 2], 1), ([1, 3], 1), ([2, 3], 1)], 3)
   expect said(index.recommend([3, 2, 1], 10)) == "4 for [1, 2], 3 of 4"
@@ -73,11 +86,19 @@ test "of items with the same share, the one with the highest count comes first" 
   expect said(index.recommend([1, 2], 10)) == "4 for [2], 4 of 8; 3 for [1], 3 of 6"
 }
 
-fn expect_plain(index: Index, history: [List<Item>], cart: [Item]) {
-  expected = plain.recommendations(history, cart, index.threshold())
-  for limit in [1, 2, 5, 50, 1000] {
-    found = index.recommend(cart, limit).map(r => (r.item, r.reason, r.count, r.base))
-    expect found == expected.first_items(limit)
+fn expect_plain(index: Index, history: [List<Item>], cart: [Item], listed: [Item]) {
+  all = plain.recommendations(history, cart, index.threshold())
+  choices = [
+    (OnOffer.everything(), all),
+    (OnOffer.all_but(listed), all.filter(found => not listed.has(found.0))),
+    (OnOffer.only(listed), all.filter(found => listed.has(found.0))),
+  ]
+
+  for (on_offer, expected) in choices {
+    for limit in [1, 2, 5, 50, 1000] {
+      found = index.recommend(cart, limit, on_offer).map(r => (r.item, r.reason, r.count, r.base))
+      expect found == expected.first_items(limit)
+    }
   }
 }
 
@@ -85,19 +106,24 @@ test "a cart gets the plain recommendations" (
   drawn: List<Basket>,
   threshold: SmallThreshold,
   carts: [Basket; 8],
+  listed: Basket,
 ) {
   history = drawn.map(basket => plain.items_in(basket))
   index = index_of(history, threshold)
-  for cart in carts { expect_plain(index, history, plain.items_in(cart)) }
+  for cart in carts {
+    expect_plain(index, history, plain.items_in(cart), plain.items_in(listed))
+  }
 }
 
 // Here a reason has more suggestions than are asked for at first.
 test "a made-up shop gets the plain recommendations" {
   (seed, threshold) = each((1, 1), (2, 3), (3, 8))
+  var rng = random.new(seed)
+  listed = rng.sample(List.filled_by(400, item => u32(item)), each(10, 100, 390))
   var shop = Shop.new(300, seed)
   history = List.filled_by(300, _ => shop.next_order())
   index = index_of(history, threshold)
   for cart in history[..5] + List.filled_by(5, _ => shop.next_order()) {
-    expect_plain(index, history, cart)
+    expect_plain(index, history, cart, listed)
   }
 }

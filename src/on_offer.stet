@@ -1,0 +1,23 @@
+// Says which items may be recommended.
+
+must only panic explicitly
+
+import ./numbering { Item }
+
+// It's made once, and then serves any number of carts and indexes. Repeats in its list don't
+// matter, and nor do items that were never ordered.
+pub type OnOffer { listed: Set<Item>, is_only_listed: Bool }
+
+pub fn OnOffer.everything() -> OnOffer { OnOffer.all_but([]) }
+
+// Leaves some items out, such as those that are out of stock.
+pub fn OnOffer.all_but(items: [Item]) -> OnOffer {
+  OnOffer { listed: Set.of(items), is_only_listed: false }
+}
+
+// Offers nothing else, as in a promotion.
+pub fn OnOffer.only(items: [Item]) -> OnOffer {
+  OnOffer { listed: Set.of(items), is_only_listed: true }
+}
+
+pub fn OnOffer.has(self, item: Item) -> Bool { @listed.has(item) == @is_only_listed }
