@@ -25,4 +25,5 @@ pub type Count = index.Count
 pub type Suggestion = shortlist.Suggestion
 pub type Recommendation = recommendation.Recommendation
 pub type OnOffer = on_offer.OnOffer
+pub type Percent = recommendation.Percent
 pub type LoadError = saving.LoadError

@@ -169,6 +169,12 @@ fn expect_harmless_suggestions(index: Index, cart: [Item], limit: Size) {
   expect suggestions.all(each => not cart.has(each.item) and each.count >= index.threshold())
 }
 
+fn expect_harmless_recommendations(index: Index, cart: [Item]) {
+  items = index.recommend(cart, 3, OnOffer.all_but([butter])).map(each => each.item)
+  expect Set.of(items).size == items.size <= 3
+  expect items.all(item => item != butter and not cart.has(item))
+}
+
 test "forged bytes are refused, or can be searched without a panic" {
   saved = breakfast().to_bytes()
   end = saved.size - 4
@@ -184,6 +190,7 @@ test "forged bytes are refused, or can be searched without a panic" {
       for cart in carts {
         _ = index.count(cart)
         expect_harmless_suggestions(index, cart, 3)
+        expect_harmless_recommendations(index, cart)
       }
     }
   }

@@ -16,7 +16,7 @@ import ./paths {
   with_rank_has_them_all,
 }
 import ./ranking { Rank, Threshold }
-import ./recommendation { Recommendation }
+import ./recommendation { Percent, Recommendation, has_share }
 import ./saving { LoadError, Loaded }
 import ./search { Signposts, highest_with, is_cart }
 import ./shortcuts { Shortcuts }

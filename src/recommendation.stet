@@ -8,6 +8,8 @@ import ./numbering { Item }
 // to two of the cart's items, lowest number first. The share is the count over the base.
 pub data Recommendation { item: Item, reason: List<Item>, count: Int, base: Int }
 
+pub type Percent = Int where 0 <= it <= 100
+
 // This ranks different items, and also different reasons for the same item.
 internal fn is_better(one: Recommendation, other: Recommendation) -> Bool {
   // Shares are cross-multiplied, so nothing is rounded.
@@ -18,4 +20,8 @@ internal fn is_better(one: Recommendation, other: Recommendation) -> Bool {
   if one.item != other.item { return one.item < other.item }
   if one.reason.size != other.reason.size { return one.reason.size < other.reason.size }
   one.reason < other.reason
+}
+
+internal fn has_share(candidate: Recommendation, least: Percent) -> Bool {
+  100 * i128(candidate.count) >= i128(least) * i128(candidate.base)
 }

@@ -11,16 +11,18 @@ const batch_growth = 4
 // Returns the `limit` best items that are on offer and aren't in the cart, each with its best
 // reason. The highest share comes first, then the highest count, and then the lowest item number.
 // Of an item's reasons, the best has the highest share, then the highest count, then the fewest
-// items, and then the lowest item numbers.
+// items, and then the lowest item numbers. An item is left out if its best share is under
+// `least_share`.
 pub fn Index.recommend(
   self,
   cart: [Item],
   limit: Size,
   on_offer: OnOffer = OnOffer.everything(),
+  least_share: Percent = 0,
 ) -> List<Recommendation> {
   if limit == 0 { return [] }
 
-  request = Request { cart: Set.of(cart), on_offer }
+  request = Request { cart: Set.of(cart), on_offer, least_share }
   singles = @counts_with([], request.cart.keys().sorted())
   var best = Contenders.new(limit)
   if @count([]) is :exactly(base) { @offer_for([], base, request, edit best) }
@@ -36,7 +38,7 @@ pub fn Index.recommend(
   best.finish()
 }
 
-type Request { cart: Set<Item>, on_offer: read OnOffer }
+type Request { cart: Set<Item>, on_offer: read OnOffer, least_share: Percent }
 
 fn Request.allows(self, item: Item) -> Bool { not @cart.has(item) and @on_offer.has(item) }
 
@@ -59,7 +61,7 @@ fn Index.offer_for(self, reason: [Item], base: Int, request: Request, edit best:
     top = @suggest(reason, batch)
     for each in top {
       (candidate.item, candidate.count) = (each.item, each.count)
-      if best.shut_out(candidate) { return }
+      if not has_share(candidate, request.least_share) or best.shut_out(candidate) { return }
       if request.allows(each.item) { best.offer(candidate) }
     }
 

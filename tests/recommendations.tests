@@ -1,4 +1,4 @@
-import baskets { Index, Item, OnOffer, Orders, Recommendation, Threshold }
+import baskets { Index, Item, OnOffer, Orders, Percent, Recommendation, Threshold }
 import random
 
 import ../made_up { Shop }
@@ -71,6 +71,18 @@ test "a promotion has only its own items" {
   expect index.recommend([1, 2, 4], 10, OnOffer.only([])).is_empty()
 }
 
+test "an item under the least share is left out, and one exactly at it stays" {
+  index = twenty_orders()
+  expect items_at(index, 50) == [5, 3, 6]
+  expect items_at(index, 51) == [5, 3] and items_at(index, 60) == [5, 3]
+  expect items_at(index, 61) == [5] and items_at(index, 100).is_empty()
+  expect said(index.recommend([1, 2, 4], 10, OnOffer.only([1, 6, 7, 9]), 50)) == "6 for [4], 3 of 6"
+}
+
+fn items_at(index: Index, least_share: Percent) -> List<Item> {
+  index.recommend([1, 2, 4], 10, least_share: least_share).map(each => each.item)
+}
+
 test "a reason has at most two items, and the lowest numbers in a tie" {
   index = built_or_loaded([([1, 2, 3, 4], 3), ([1, 2], 1), ([1, 3], 1), ([2, 3], 1)], 3)
   expect said(index.recommend([3, 2, 1], 10)) == "4 for [1, 2], 3 of 4"
@@ -86,8 +98,15 @@ test "of items with the same share, the one with the highest count comes first" 
   expect said(index.recommend([1, 2], 10)) == "4 for [2], 4 of 8; 3 for [1], 3 of 6"
 }
 
-fn expect_plain(index: Index, history: [List<Item>], cart: [Item], listed: [Item]) {
+fn expect_plain(
+  index: Index,
+  history: [List<Item>],
+  cart: [Item],
+  listed: [Item],
+  least_share: Percent,
+) {
   all = plain.recommendations(history, cart, index.threshold())
+    .filter(((_, _, count, base)) => 100 * count >= least_share * base)
   choices = [
     (OnOffer.everything(), all),
     (OnOffer.all_but(listed), all.filter(found => not listed.has(found.0))),
@@ -96,8 +115,8 @@ fn expect_plain(index: Index, history: [List<Item>], cart: [Item], listed: [Item
 
   for (on_offer, expected) in choices {
     for limit in [1, 2, 5, 50, 1000] {
-      found = index.recommend(cart, limit, on_offer).map(r => (r.item, r.reason, r.count, r.base))
-      expect found == expected.first_items(limit)
+      found = index.recommend(cart, limit, on_offer, least_share)
+      expect found.map(r => (r.item, r.reason, r.count, r.base)) == expected.first_items(limit)
     }
   }
 }
@@ -107,11 +126,14 @@ test "a cart gets the plain recommendations" (
   threshold: SmallThreshold,
   carts: [Basket; 8],
   listed: Basket,
+  least_share: Percent,
 ) {
   history = drawn.map(basket => plain.items_in(basket))
   index = index_of(history, threshold)
   for cart in carts {
-    expect_plain(index, history, plain.items_in(cart), plain.items_in(listed))
+    for least in [0, least_share] {
+      expect_plain(index, history, plain.items_in(cart), plain.items_in(listed), least)
+    }
   }
 }
 
@@ -124,6 +146,25 @@ test "a made-up shop gets the plain recommendations" {
   history = List.filled_by(300, _ => shop.next_order())
   index = index_of(history, threshold)
   for cart in history[..5] + List.filled_by(5, _ => shop.next_order()) {
-    expect_plain(index, history, cart, listed)
+    for least in [0, 20] { expect_plain(index, history, cart, listed, least) }
+  }
+}
+
+// This doesn't go through the plain version, so that a mistake there can't hide the harm.
+test "a buyer is never recommended what they have or can't buy, or told of a rare combination" (
+  drawn: List<Basket>,
+  threshold: SmallThreshold,
+  sold_out: Basket,
+) {
+  index = index_of(drawn.map(basket => plain.items_in(basket)), threshold)
+  on_offer = OnOffer.all_but(plain.items_in(sold_out))
+  for cart in plain.every_combination() {
+    found = index.recommend(cart + cart, 7, on_offer)
+    expect Set.of(found.map(r => r.item)).size == found.size
+    for r in found {
+      expect not cart.has(r.item) and not plain.items_in(sold_out).has(r.item)
+      expect r.reason.all(item => cart.has(item)) and index.count(r.reason) == :exactly(r.base)
+      expect index.count(r.reason + [r.item]) == :exactly(r.count)
+    }
   }
 }
