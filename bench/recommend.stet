@@ -1,0 +1,74 @@
+// Times recommendations in a shop of 5 million orders, with a fifth of its products out of stock.
+//
+// Each load has a time limit, and the exit code is 1 if any is missed. It's also 1 if the same
+// index in the first release's format gives other answers.
+import crc
+import random
+
+import ../baskets { Index, Item, OnOffer, Orders, Recommendation }
+import ../made_up { Shop }
+
+const order_count = 5_000_000
+const product_count = 50_000
+const threshold = 50
+const limit = 10
+
+// This counts the kits, which follow the ordinary products.
+const catalog_size = 60_000
+
+type Load { name: Text, carts: List<List<Item>>, on_offer: OnOffer }
+type Missed { what: Text }
+
+Missed is Shown {
+  fn text(self) -> Text { "expected {@what}" }
+}
+
+fn main() {
+  var shop = Shop.new(product_count, 1), orders = Orders.new(), rng = random.new(2)
+  for _ in 0..order_count { orders.add(shop.next_order()) }
+  index = Index.build(orders, threshold)
+  first_release = Index.from_bytes(without_links(index.to_bytes()))
+
+  catalog = List.filled_by(catalog_size, item => u32(item))
+  in_stock = OnOffer.all_but(rng.sample(catalog, catalog_size / 5))
+  carts = List.filled_by(100_000, _ => shop.next_order())
+  best_sellers = index.suggest([], 300).map(each => each.item)
+  _ = served(index, "built", Load { name: "ordinary", carts, on_offer: in_stock }, 30s)
+
+  loads = [
+    Load { name: "ordinary", carts: copy carts[..1000], on_offer: in_stock },
+    Load { name: "best sellers", carts: [best_sellers], on_offer: in_stock },
+  ]
+
+  for load in loads {
+    // A search is far slower than shortcuts.
+    if served(index, "built", load, 1s) != served(first_release, "first release", load, 60s) {
+      fail Missed { what: "the same answers for {load.name}" }
+    }
+  }
+}
+
+fn served(index: Index, kind: Str, load: Load, time_limit: Duration) -> List<List<Recommendation>> {
+  start = Clock.monotonic()
+  answers = load.carts.map(cart => index.recommend(cart, limit, load.on_offer))
+  time = Clock.monotonic() - start
+  given = answers.sum(answer => answer.size)
+  Console.print("{load.name}, {kind}: {given} recommendations for {answers.size} carts in {time}")
+  if time > time_limit { fail Missed { what: "under {time_limit} for {load.name}" } }
+  answers
+}
+
+// Turns a save into version 1 of the format, which src/saving.stet describes.
+fn without_links(saved: [u8]) -> List<u8> {
+  size_at = 16 + 4 * Int(saved.load_le32(12)) + 8
+  blocks = Int(saved.load_le64(size_at)).ceil_div(64)
+  var end = size_at + 8 + 2 * 8 * blocks
+  for _ in 0..2 {
+    end += blocks + 8 * saved[end..end + blocks].sum(width => Int(width))
+  }
+
+  var bytes = copy saved[..end]
+  bytes[4] = 1
+  bytes.put_le32(crc.crc32(0, bytes))
+  bytes
+}
