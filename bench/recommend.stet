@@ -38,6 +38,8 @@ fn main() {
   loads = [
     Load { name: "ordinary", carts: copy carts[..1000], on_offer: in_stock },
     Load { name: "best sellers", carts: [best_sellers], on_offer: in_stock },
+    Load { name: "promotion of 5", carts: copy carts[..1000], on_offer: promotion(catalog, 5) },
+    Load { name: "promotion of 500", carts: copy carts[..100], on_offer: promotion(catalog, 500) },
   ]
 
   for load in loads {
@@ -46,6 +48,11 @@ fn main() {
       fail Missed { what: "the same answers for {load.name}" }
     }
   }
+}
+
+fn promotion(catalog: [Item], size: Size) -> OnOffer {
+  var rng = random.new(size)
+  OnOffer.only(rng.sample(catalog, size))
 }
 
 fn served(index: Index, kind: Str, load: Load, time_limit: Duration) -> List<List<Recommendation>> {

@@ -21,3 +21,8 @@ pub fn OnOffer.only(items: [Item]) -> OnOffer {
 }
 
 pub fn OnOffer.has(self, item: Item) -> Bool { @listed.has(item) == @is_only_listed }
+
+// Returns all that's on offer, if that's a list of no more than `most` items.
+internal fn OnOffer.few_items(self, most: Size) -> List<Item>? {
+  if @is_only_listed and @listed.size <= most { @listed.keys() } else { none }
+}

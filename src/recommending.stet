@@ -40,7 +40,14 @@ pub fn Index.recommend(
 
 type Request { cart: Set<Item>, on_offer: read OnOffer, least_share: Percent }
 
-fn Request.allows(self, item: Item) -> Bool { not @cart.has(item) and @on_offer.has(item) }
+// Offers a candidate if it qualifies. Returns false if it's too poor to matter, as any worse one
+// is.
+fn Request.consider(self, take candidate: Recommendation, edit best: Contenders) -> Bool {
+  if not has_share(candidate, @least_share) or best.shut_out(candidate) { return false }
+
+  if not @cart.has(candidate.item) and @on_offer.has(candidate.item) { best.offer(candidate) }
+  true
+}
 
 // Returns each of the items that's popular together with a reason, with the count of the two.
 fn Index.counts_with(self, reason: [Item], items: [Item]) -> List<Suggestion> {
@@ -56,16 +63,26 @@ fn Index.counts_with(self, reason: [Item], items: [Item]) -> List<Suggestion> {
 // Offers all that could be recommended for one reason, and could still be among the best.
 fn Index.offer_for(self, reason: [Item], base: Int, request: Request, edit best: Contenders) {
   var batch = first_batch
-  var candidate = Recommendation { item: 0, reason: copy reason, count: 0, base }
   loop {
+    // A small promotion's items may be far down the list, so it's quicker to count each of them.
+    if request.on_offer.few_items(batch) is some(items) {
+      for each in @counts_with(reason, items) {
+        _ = request.consider(with_reason(each, reason, base), edit best)
+      }
+
+      return
+    }
+
     top = @suggest(reason, batch)
     for each in top {
-      (candidate.item, candidate.count) = (each.item, each.count)
-      if not has_share(candidate, request.least_share) or best.shut_out(candidate) { return }
-      if request.allows(each.item) { best.offer(candidate) }
+      if not request.consider(with_reason(each, reason, base), edit best) { return }
     }
 
     if top.size < batch { return }
     batch *= batch_growth
   }
+}
+
+fn with_reason(added: Suggestion, reason: [Item], base: Int) -> Recommendation {
+  Recommendation { item: added.item, reason: copy reason, count: added.count, base }
 }
