@@ -38,6 +38,7 @@ fn main() {
   loads = [
     Load { name: "ordinary", carts: copy carts[..1000], on_offer: in_stock },
     Load { name: "best sellers", carts: [best_sellers], on_offer: in_stock },
+    Load { name: "most of the shop", carts: [copy catalog[20..]], on_offer: in_stock },
     Load { name: "promotion of 5", carts: copy carts[..1000], on_offer: promotion(catalog, 5) },
     Load { name: "promotion of 500", carts: copy carts[..100], on_offer: promotion(catalog, 500) },
   ]

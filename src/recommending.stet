@@ -8,6 +8,10 @@ part of index
 const first_batch = 32
 const batch_growth = 4
 
+// Counting every pair in a larger cart than this would take too long, and most of them are rare.
+const most_counted = 1000
+const no_limit = 1 << 56
+
 // Returns the `limit` best items that are on offer and aren't in the cart, each with its best
 // reason. The highest share comes first, then the highest count, and then the lowest item number.
 // Of an item's reasons, the best has the highest share, then the highest count, then the fewest
@@ -30,7 +34,9 @@ pub fn Index.recommend(
 
   items = singles.map(single => single.item)
   for at, first in singles {
-    for second in @counts_with([first.item], items[at + 1..]) {
+    for second in @partners_of(first.item, items[at + 1..], request.cart) {
+      // If the first item never comes without the second, it's a better reason by itself.
+      if second.count == first.count { continue }
       @offer_for([first.item, second.item], second.count, request, edit best)
     }
   }
@@ -58,6 +64,12 @@ fn Index.counts_with(self, reason: [Item], items: [Item]) -> List<Suggestion> {
   }
 
   found
+}
+
+// Does the same for an item and `later`, which are the cart's popular items with higher numbers.
+fn Index.partners_of(self, item: Item, later: [Item], cart: Set<Item>) -> List<Suggestion> {
+  if later.size <= most_counted { return @counts_with([item], later) }
+  @suggest([item], no_limit).filter(each => each.item > item and cart.has(each.item))
 }
 
 // Offers all that could be recommended for one reason, and could still be among the best.

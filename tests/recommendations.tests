@@ -1,5 +1,6 @@
 import baskets { Index, Item, OnOffer, Orders, Percent, Recommendation, Threshold }
 import random
+import tasks
 
 import ../made_up { Shop }
 import ../src/plain { Basket, SmallThreshold }
@@ -167,4 +168,31 @@ test "a buyer is never recommended what they have or can't buy, or told of a rar
       expect index.count(r.reason + [r.item]) == :exactly(r.count)
     }
   }
+}
+
+// Each order is a pair that often leads to one more item. All of the pairs make a cart that's too
+// large to count every pair of.
+test "a cart of thousands of items gets reasons from its pairs" {
+  var history = List<List<Item>>()
+  for low in 0..1500 {
+    (a, b, added) = (u32(low), u32(2999 - low), u32(5000 + low))
+    history.extend([[a, b, added], [a, b, added], [a, b], [a], [b]])
+  }
+
+  found = index_of(history, 2).recommend(List.filled_by(3000, item => u32(item)), 2000)
+  expect found == List.filled_by(1500, low => {
+    Recommendation { item: u32(5000 + low), reason: [u32(low), u32(2999 - low)], count: 2, base: 3 }
+  })
+}
+
+// Every pair in the cart is popular, and has the rest of the kit as suggestions.
+test "half of a large kit is answered in good time and little memory" {
+  set_time_limit(120s)
+  kit = List.filled_by(300, item => u32(item))
+  index = index_of([kit, kit], 2)
+  found = tasks.isolated(limits: tasks.Limits { cpu: :total(5s), memory: 200_000 }, () => {
+    index.recommend(kit[..150], 1 << 48)
+  })
+
+  expect found == kit[150..].map(item => Recommendation { item, reason: [], count: 2, base: 2 })
 }
