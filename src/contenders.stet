@@ -14,9 +14,14 @@ internal fn Contenders.new(limit: Size) -> Contenders {
   Contenders { limit, offers: [], kept: 0 }
 }
 
+// Returns the worst of the `limit` best, once that many are known.
+internal fn Contenders.last_place(self) -> read Recommendation? {
+  if @kept == @limit { @offers[@limit - 1] } else { none }
+}
+
 // Returns true if `limit` items are known to be better.
 internal fn Contenders.shut_out(self, candidate: Recommendation) -> Bool {
-  @kept == @limit and is_better(@offers[@limit - 1], candidate)
+  @last_place() is some(last) and is_better(last, candidate)
 }
 
 // Repeats are weeded out whenever they may have doubled the list, so that it takes memory in

@@ -16,7 +16,7 @@ import ./paths {
   with_rank_has_them_all,
 }
 import ./ranking { Rank, Threshold }
-import ./recommendation { Percent, Recommendation, has_share }
+import ./recommendation { Percent, Recommendation, count_at_share, has_share }
 import ./saving { LoadError, Loaded }
 import ./search { Signposts, highest_with, is_cart }
 import ./shortcuts { Shortcuts }
@@ -161,11 +161,12 @@ pub fn Index.suggest(self, cart: [Item], limit: Size) -> List<Suggestion> {
     }
   }
 
-  @best_stored(cart, limit)
+  @best_stored(cart, limit, 0)
 }
 
-// Returns the best suggestions by the tree's counts, whether or not those are true.
-inline fn Index.best_stored(self, cart: [Item], limit: Size) -> List<Suggestion> {
+// Returns the best suggestions by the tree's counts, whether or not those are true. Any whose count
+// is under `least` may be left out, which saves a search much of its work.
+inline fn Index.best_stored(self, cart: [Item], limit: Size, least: u32) -> List<Suggestion> {
   claim never panics
   claim terminates
   claim result.size <= limit and is_best_first(result) and has_no_repeats(result)
@@ -179,7 +180,7 @@ inline fn Index.best_stored(self, cart: [Item], limit: Size) -> List<Suggestion>
   match @guide {
     :shortcuts(shortcuts) => shortcuts.suggest(@tree, @ranks, cart, limit)
     :signposts(signposts) => {
-      signposts.suggest(@tree, @ranks, ranks_of(@ranks, cart) else return [], limit)
+      signposts.suggest(@tree, @ranks, ranks_of(@ranks, cart) else return [], limit, least)
     }
   }
 }

@@ -63,6 +63,7 @@ test "an index from the first release gives the plain recommendations" (
   drawn: List<Basket>,
   threshold: SmallThreshold,
   carts: [Basket; 8],
+  least_share: Percent,
 ) {
   baskets = drawn.map(basket => plain.items_in(basket))
   index = unlinked(index_of(baskets, threshold))
@@ -72,6 +73,10 @@ test "an index from the first release gives the plain recommendations" (
       found = index.recommend(cart, limit).map(r => (r.item, r.reason, r.count, r.base))
       expect found == expected.first_items(limit)
     }
+
+    kept = expected.filter(((_, _, count, base)) => 100 * count >= least_share * base)
+    found = index.recommend(cart, 3, least_share: least_share)
+    expect found.map(r => (r.item, r.reason, r.count, r.base)) == kept.first_items(3)
   }
 }
 

@@ -25,3 +25,11 @@ internal fn is_better(one: Recommendation, other: Recommendation) -> Bool {
 internal fn has_share(candidate: Recommendation, least: Percent) -> Bool {
   100 * i128(candidate.count) >= i128(least) * i128(candidate.base)
 }
+
+// Any lower count than the result, over `base`, has a lower share than `part` of `whole`. Only a
+// forged index has a share over 1, and so a result that wouldn't fit.
+internal fn count_at_share(part: Int, whole: Int, base: Int) -> u32 {
+  require part >= 0, whole > 0, base >= 0
+
+  u32(min(i128(part) * i128(base) / i128(whole), i128(u32.max_value())))
+}

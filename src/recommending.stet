@@ -46,6 +46,13 @@ pub fn Index.recommend(
 
 type Request { cart: Set<Item>, on_offer: read OnOffer, least_share: Percent }
 
+// With this base, a candidate whose count is lower than the result is too poor to matter.
+fn Request.least_count(self, base: Int, best: Contenders) -> u32 {
+  for_least_share = count_at_share(@least_share, 100, base)
+  last = best.last_place() else return for_least_share
+  max(for_least_share, count_at_share(last.count, last.base, base))
+}
+
 // Offers a candidate if it qualifies. Returns false if it's too poor to matter, as any worse one
 // is.
 fn Request.consider(self, take candidate: Recommendation, edit best: Contenders) -> Bool {
@@ -85,7 +92,7 @@ fn Index.offer_for(self, reason: [Item], base: Int, request: Request, edit best:
       return
     }
 
-    top = @suggest(reason, batch)
+    top = @best_stored(reason, batch, request.least_count(base, best))
     for each in top {
       if not request.consider(with_reason(each, reason, base), edit best) { return }
     }

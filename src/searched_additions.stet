@@ -9,13 +9,14 @@ internal spec fn highest_with(tree: Tree, ranks: Numbering, cart: [Rank], item: 
 }
 
 // An item is offered with the count of each superset that it's in. The highest of those is that of
-// the cart and the item together.
+// the cart and the item together. An item is left out if that's under `least`.
 internal fn Signposts.suggest(
   self,
   tree: Tree,
   ranks: Numbering,
   cart: [Rank],
   limit: Size,
+  least: u32,
 ) -> List<Suggestion> {
   proved require @fit(tree, ranks.items.size) and is_cart(cart, ranks.items.size) and limit > 0
   claim never panics
@@ -25,7 +26,7 @@ internal fn Signposts.suggest(
   claim leave_out_none_better(result, limit, item => highest_with(tree, ranks, cart, item))
 
   offers = Offers { tree, ranks, cart }
-  var best = Shortlist.new(limit), parents = List<Node>()
+  var best = Shortlist.new(limit, least), parents = List<Node>()
   if cart.is_empty() {
     offers.offer_below(root, edit parents, edit best)
     prove every node in root + 1..tree.size() { offers.has_seen(best, node) } by {

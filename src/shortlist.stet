@@ -47,9 +47,10 @@ internal spec fn has_no_repeats(suggestions: [Suggestion]) -> Bool {
 const spare_offers = 1024
 
 // The first `kept` offers were left by the last trim. An offer that's over `cutoff` can't make the
-// list, since the first `limit` offers are better.
+// list, since the first `limit` offers are better. Nor can one whose count is under `least`.
 internal type Shortlist {
   internal readonly limit: Size,
+  internal readonly least: u32,
   offers: List<Addition>,
   kept: Size,
   cutoff: Addition,
@@ -93,12 +94,12 @@ internal spec fn Shortlist.covers(self, packed: Addition) -> Bool {
   packed > @cutoff or can_match(@offers, packed)
 }
 
-internal fn Shortlist.new(limit: Size) -> Shortlist {
+internal fn Shortlist.new(limit: Size, least: u32) -> Shortlist {
   require limit > 0
   claim never panics
   claim result.limit == limit and every packed: Addition { not result.has(packed) }
 
-  Shortlist { limit, offers: [], kept: 0, cutoff: no_addition }
+  Shortlist { limit, least, offers: [], kept: 0, cutoff: no_addition }
 }
 
 // An offer with a lower count than this can't make the list.
@@ -106,7 +107,7 @@ internal inline fn Shortlist.floor(self) -> u32 {
   claim never panics
   claim every packed: Addition { count_in(packed) >= result or @covers(packed) }
 
-  ~u32(@cutoff >> 32)
+  max(~u32(@cutoff >> 32), @least)
 }
 
 // An item may be offered several times, and keeps its highest count.
@@ -126,7 +127,7 @@ internal fn Shortlist.offer(edit self, item: Item, count: u32) {
   }
 
   packed = addition(item, count)
-  if packed <= @cutoff { @offers.push(packed) }
+  if packed <= @cutoff and count >= @least { @offers.push(packed) }
 
   if @offers.size >= min(2 * @limit, 2 * @kept + spare_offers) { @trim() }
 }
