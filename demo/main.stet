@@ -1,7 +1,7 @@
 // A grocer mines its orders, throws them away, and helps a returning buyer fill a cart.
 import random
 
-import ../baskets { Index, Item, Orders }
+import ../baskets { Index, Item, OnOffer, Orders }
 
 const order_count = 50_000
 const threshold = 100
@@ -41,9 +41,20 @@ fn advise(index: Index, cart: [Grocery]) {
   }
 
   for suggestion in index.suggest(items, 3) {
-    Console.print("  add {Grocery.all[suggestion.item].name}? {suggestion.count} of those did")
+    Console.print("  add {name_of(suggestion.item)}? {suggestion.count} of those did")
   }
 }
+
+fn recommend(index: Index, cart: [Grocery], on_offer: OnOffer) {
+  Console.print("{cart.map(grocery => grocery.name).join(" + ")}:")
+  for each in index.recommend(items_for(cart), 3, on_offer, least_share: 25) {
+    bought = each.reason.map(name_of).join(" and ")
+    buyers = if each.reason.is_empty() { "shopped here" } else { "bought {bought}" }
+    Console.print("  {each.count} of the {each.base} who {buyers} took {name_of(each.item)}")
+  }
+}
+
+fn name_of(item: Item) -> Str { Grocery.all[item].name }
 
 fn main() {
   saved = Index.build(made_up_orders(), threshold).to_bytes()
@@ -54,4 +65,12 @@ fn main() {
   advise(index, [:pasta, :basil])
   advise(index, [:tea, :jam])
   advise(index, [:bread, :caviar])
+
+  Console.print("Any cart gets recommendations, even one that's rare.")
+  recommend(index, [:bread, :butter, :caviar], OnOffer.everything())
+
+  Console.print("Now jam is out of stock.")
+  in_stock = OnOffer.all_but(items_for([:jam]))
+  recommend(index, [:bread, :butter, :caviar], in_stock)
+  recommend(index, [:caviar], in_stock)
 }

@@ -1,6 +1,6 @@
 import system { FakeLog, FakeStdout }
 
-test "the demo advises on four carts" {
+test "the demo advises on four carts, and recommends for three" {
   var stdout = FakeStdout.new()
   code = with Console = edit stdout, Log = FakeLog.new() { main() }
   expect code == 0
@@ -19,6 +19,20 @@ test "the demo advises on four carts" {
       add butter? 1285 of those did
       add milk? 1283 of those did
     bread + caviar: in fewer than 100 orders
+    Any cart gets recommendations, even one that's rare.
+    bread + butter + caviar:
+      8145 of the 11792 who bought bread and butter took jam
+      11751 of the 22175 who bought bread took milk
+      11877 of the 22490 who bought butter took parmesan
+    Now jam is out of stock.
+    bread + butter + caviar:
+      11751 of the 22175 who bought bread took milk
+      11877 of the 22490 who bought butter took parmesan
+      11815 of the 22490 who bought butter took pasta
+    caviar:
+      22490 of the 50000 who shopped here took butter
+      22426 of the 50000 who shopped here took parmesan
+      22378 of the 50000 who shopped here took milk
 
     """
 }
