@@ -21,7 +21,7 @@ import ./saving { LoadError, Loaded }
 import ./search { Signposts, highest_with, is_cart }
 import ./shortcuts { Shortcuts }
 import ./shortlist { Suggestion, has_no_repeats, is_best_first }
-import ./suggestions { have_counts, leave_out_none_better }
+import ./suggestions { at_least, have_counts, leave_out_none_better }
 import ./tree { Tree, root }
 
 // How many orders contain a combination. One that's below the threshold may be in some, or in none.
@@ -172,7 +172,7 @@ inline fn Index.best_stored(self, cart: [Item], limit: Size, least: u32) -> List
   claim result.size <= limit and is_best_first(result) and has_no_repeats(result)
   claim have_counts(result, item => @stored_with(cart, item))
   claim if @has_consistent_counts() {
-    leave_out_none_better(result, limit, item => @stored_with(cart, item))
+    leave_out_none_better(result, limit, item => at_least(least, @stored_with(cart, item)))
   }
 
   if limit == 0 { return [] }

@@ -23,7 +23,11 @@ internal fn Signposts.suggest(
   claim terminates
   claim result.size <= limit and is_best_first(result) and has_no_repeats(result)
   claim have_counts(result, item => highest_with(tree, ranks, cart, item))
-  claim leave_out_none_better(result, limit, item => highest_with(tree, ranks, cart, item))
+  claim leave_out_none_better(
+    result,
+    limit,
+    item => at_least(least, highest_with(tree, ranks, cart, item)),
+  )
 
   offers = Offers { tree, ranks, cart }
   var best = Shortlist.new(limit, least), parents = List<Node>()
@@ -76,7 +80,10 @@ spec fn Offers.has_seen(self, best: Shortlist, node: Int) -> Bool {
 }
 
 spec fn Offers.improves(self, before: Shortlist, after: Shortlist) -> Bool {
-  @fit(after) and after.limit == before.limit and grows(before, after)
+  @fit(after)
+    and after.limit == before.limit
+    and after.least == before.least
+    and grows(before, after)
 }
 
 spec fn grows(before: Shortlist, after: Shortlist) -> Bool {
@@ -326,14 +333,14 @@ inline fn Offers.suggestions(self, take best: Shortlist) -> List<Suggestion> {
   claim leave_out_none_better(
     result,
     (old best).limit,
-    item => highest_with(@tree, @ranks, @cart, item),
+    item => at_least((old best).least, highest_with(@tree, @ranks, @cart, item)),
   )
 
   spec kept = best
   suggestions = best.finish()
   prove every item: Item {
     count = highest_with(@tree, @ranks, @cart, item)
-    count == 0
+    at_least(kept.least, count) == 0
       or suggestions.any(each => each.item == item and each.count >= count)
       or is_shut_out(suggestions, kept.limit, item, count)
   } by {

@@ -55,7 +55,7 @@ internal type Shortlist {
   kept: Size,
   cutoff: Addition,
 }
-  claim @limit > 0
+  claim @limit > 0 and every offer in @offers { count_in(offer) >= @least }
   claim @kept <= @offers.size and are_for_different_items(@offers[..@kept])
   claim @cutoff == no_addition
     or (@limit <= @offers.size and are_leaders(@offers[..@limit], @cutoff))
@@ -91,13 +91,14 @@ internal spec fn Shortlist.has(self, packed: Addition) -> Bool {
 internal spec fn Shortlist.covers(self, packed: Addition) -> Bool {
   opaque
 
-  packed > @cutoff or can_match(@offers, packed)
+  count_in(packed) < @least or packed > @cutoff or can_match(@offers, packed)
 }
 
 internal fn Shortlist.new(limit: Size, least: u32) -> Shortlist {
   require limit > 0
   claim never panics
-  claim result.limit == limit and every packed: Addition { not result.has(packed) }
+  claim result.limit == limit and result.least == least
+  claim every packed: Addition { not result.has(packed) }
 
   Shortlist { limit, least, offers: [], kept: 0, cutoff: no_addition }
 }
@@ -115,7 +116,7 @@ internal fn Shortlist.offer(edit self, item: Item, count: u32) {
   spec offered = addition(item, count)
   claim never panics
   claim terminates
-  claim @limit == old @limit and are_few(@offers)
+  claim @limit == old @limit and @least == old @least and are_few(@offers)
   claim every packed: Addition {
     not @has(packed) or packed == offered or (old self).has(packed)
   }
@@ -136,7 +137,8 @@ internal fn Shortlist.offer(edit self, item: Item, count: u32) {
 fn Shortlist.trim(edit self) {
   claim never panics
   claim terminates
-  claim @limit == old @limit and is_rising(@offers) and are_for_different_items(@offers)
+  claim @limit == old @limit and @least == old @least
+  claim is_rising(@offers) and are_for_different_items(@offers)
   claim @offers.size <= @limit
   claim @cutoff == no_addition or (@offers.size == @limit and @cutoff == @offers[@limit - 1])
   claim every packed: Addition { not @has(packed) or (old self).has(packed) }
@@ -191,11 +193,12 @@ internal fn Shortlist.finish(take self) -> List<Suggestion> {
   claim result.size <= old @limit
   claim is_best_first(result) and has_no_repeats(result)
   claim every each in result {
-    0 <= each.count <= u32.max_value() and (old self).has(addition(each.item, u32(each.count)))
+    old @least <= each.count <= u32.max_value()
+      and (old self).has(addition(each.item, u32(each.count)))
   }
 
   claim every packed: Addition {
-    if (old self).covers(packed) {
+    if (old self).covers(packed) and count_in(packed) >= old @least {
       result.any(each => each.item == item_in(packed) and each.count >= count_in(packed))
         or is_shut_out(result, old @limit, item_in(packed), count_in(packed))
     }

@@ -52,6 +52,11 @@ internal spec fn are_the_best(
   leave_out_none_better(suggestions, limit, item => count_with_item(tree, links, ranks, cart, item))
 }
 
+// A count, or 0 if it's too low to be wanted.
+internal spec fn at_least(least: Int, count: Int) -> Int {
+  if count >= least { count } else { 0 }
+}
+
 internal fn suggestions_for(additions: [Addition]) -> List<Suggestion> {
   proved require is_rising(additions)
   claim never panics
