@@ -2,16 +2,66 @@
 
 must only panic explicitly
 
+part proofs/recommendation
+
 import ./numbering { Item }
 
 // `base` orders have the items of `reason`, and `count` of those also have `item`. The reason is up
 // to two of the cart's items, lowest number first. The share is the count over the base.
-pub data Recommendation { item: Item, reason: List<Item>, count: Int, base: Int }
+pub data Recommendation { item: Item, reason: List<Item>, count: Int, base: Int } where base > 0
 
 pub type Percent = Int where 0 <= it <= 100
 
+internal spec fn has_higher_share(one: Recommendation, other: Recommendation) -> Bool {
+  one.count * other.base > other.count * one.base
+}
+
 // This ranks different items, and also different reasons for the same item.
+internal spec fn outranks(one: Recommendation, other: Recommendation) -> Bool {
+  opaque
+
+  has_higher_share(one, other) or (not has_higher_share(other, one) and wins_a_tie(one, other))
+}
+
+spec fn wins_a_tie(one: Recommendation, other: Recommendation) -> Bool {
+  (-one.count, one.item, one.reason.size, one.reason)
+    < (-other.count, other.item, other.reason.size, other.reason)
+}
+
+internal spec fn reaches(candidate: Recommendation, least: Percent) -> Bool {
+  opaque
+
+  100 * candidate.count >= least * candidate.base
+}
+
+// The list is best first, and has no item twice.
+internal spec fn is_ranked(list: [Recommendation]) -> Bool {
+  every later in 0..list.size {
+    every earlier in 0..later {
+      outranks(list[earlier], list[later]) and list[earlier].item != list[later].item
+    }
+  }
+}
+
+// The list has the same item, with a reason that's at least as good.
+internal spec fn can_match(list: [Recommendation], candidate: Recommendation) -> Bool {
+  any each in list {
+    each.item == candidate.item and not outranks(candidate, each)
+  }
+}
+
+internal spec fn is_full_of_better(
+  list: [Recommendation],
+  limit: Int,
+  candidate: Recommendation,
+) -> Bool {
+  list.size == limit and every each in list { outranks(each, candidate) }
+}
+
 internal fn is_better(one: Recommendation, other: Recommendation) -> Bool {
+  claim never panics
+  claim result == outranks(one, other)
+
   // Shares are cross-multiplied, so nothing is rounded.
   share = i128(one.count) * i128(other.base)
   other_share = i128(other.count) * i128(one.base)
@@ -23,6 +73,9 @@ internal fn is_better(one: Recommendation, other: Recommendation) -> Bool {
 }
 
 internal fn has_share(candidate: Recommendation, least: Percent) -> Bool {
+  claim never panics
+  claim result == reaches(candidate, least)
+
   100 * i128(candidate.count) >= i128(least) * i128(candidate.base)
 }
 
@@ -30,6 +83,8 @@ internal fn has_share(candidate: Recommendation, least: Percent) -> Bool {
 // forged index has a share over 1, and so a result that wouldn't fit.
 internal fn count_at_share(part: Int, whole: Int, base: Int) -> u32 {
   require part >= 0, whole > 0, base >= 0
+  claim never panics
+  claim result * whole <= part * base
 
   u32(min(i128(part) * i128(base) / i128(whole), i128(u32.max_value())))
 }

@@ -1,0 +1,25 @@
+// Shows that recommendations are ranked in a consistent order.
+part of recommendation
+
+internal proof fn is_an_order(a: Recommendation, b: Recommendation, c: Recommendation) {
+  claim not (outranks(a, b) and outranks(b, a))
+  claim not outranks(a, c) or outranks(a, b) or outranks(b, c)
+  claim a.item == b.item or outranks(a, b) or outranks(b, a)
+
+  shares_are_ordered(a, b, c)
+  shares_are_ordered(b, c, a)
+  shares_are_ordered(c, a, b)
+  shares_are_ordered(c, b, a)
+  shares_are_ordered(b, a, c)
+  shares_are_ordered(a, c, b)
+}
+
+proof fn shares_are_ordered(a: Recommendation, b: Recommendation, c: Recommendation) {
+  claim not has_higher_share(a, c) or has_higher_share(a, b) or has_higher_share(b, c)
+
+  if not has_higher_share(a, b) and not has_higher_share(b, c) {
+    mul_monotonic(a.count * b.base, b.count * a.base, c.base)
+    mul_monotonic(b.count * c.base, c.count * b.base, a.base)
+    prove a.count * c.base * b.base <= c.count * a.base * b.base
+  }
+}
