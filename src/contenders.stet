@@ -49,6 +49,21 @@ internal fn Contenders.last_place(self) -> read Recommendation? {
 
 // Returns true if `limit` items are known to be better.
 internal fn Contenders.shut_out(self, candidate: Recommendation) -> Bool {
+  claim never panics
+  claim if result {
+    @covers(candidate)
+      and every other: Recommendation { @covers(other) or not outranks(candidate, other) }
+  }
+
+  proof if @last_place() is some(last) {
+    prove every other: Recommendation {
+      outranks(last, other) or not (outranks(last, candidate) and outranks(candidate, other))
+    } by {
+      is_an_order(last, other, candidate)
+      is_an_order(candidate, other, other)
+    }
+  }
+
   @last_place() is some(last) and is_better(last, candidate)
 }
 

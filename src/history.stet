@@ -1,5 +1,6 @@
-// The promises of SPEC.md, in terms of the orders alone. Only claims use these.
+// The promises of SPEC.md and NOTES.md, in terms of the orders alone. Only claims use these.
 import ./numbering { Item }
+import ./recommendation { Recommendation }
 
 // How many of the orders contain all of the items.
 pub spec fn orders_with(orders: [List<Item>], items: [Item]) -> Int {
@@ -18,6 +19,11 @@ pub spec fn popular_count(orders: [List<Item>], threshold: Int, items: [Item]) -
 // The count that an item would be suggested with, or 0 if it mustn't be.
 pub spec fn count_if_added(orders: [List<Item>], threshold: Int, cart: [Item], item: Item) -> Int {
   if cart.has(item) { 0 } else { popular_count(orders, threshold, cart + [item]) }
+}
+
+pub spec fn is_exact(recommended: Recommendation, orders: [List<Item>]) -> Bool {
+  recommended.base == orders_with(orders, recommended.reason)
+    and recommended.count == orders_with(orders, recommended.reason + [recommended.item])
 }
 
 internal proof fn more_items_fewer_orders(orders: [List<Item>], some_items: [Item], items: [Item]) {

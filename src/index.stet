@@ -1,11 +1,11 @@
 // Answers questions about the shop's items, by putting them to the tree in terms of ranks.
-part exactness, recommending
+part exactness, recommending, proofs/recommending
 
 import ./addition { count_with_item }
 import ./ancestry { has_just, highest_count, same_ranks_same_count }
 import ./carts { has_rare_item, is_path_for, path_for, ranks_of }
 import ./contenders { Contenders }
-import ./history { count_if_added, more_items_fewer_orders, orders_with, popular_count }
+import ./history { count_if_added, is_exact, more_items_fewer_orders, orders_with, popular_count }
 import ./links { Links }
 import ./miner { Mined }
 import ./numbering { Item, Numbering }
@@ -16,11 +16,15 @@ import ./paths {
   with_rank_has_them_all,
 }
 import ./ranking { Rank, Threshold }
-import ./recommendation { Percent, Recommendation, count_at_share, has_share }
+import ./recommendation {
+  Percent, Recommendation, can_match, count_at_share, has_higher_share, has_share, is_an_order,
+  is_full_of_better, is_ranked, outranks, reaches, same_base_ranks_by_count,
+  worse_has_no_more_share,
+}
 import ./saving { LoadError, Loaded }
 import ./search { Signposts, highest_with, is_cart }
 import ./shortcuts { Shortcuts }
-import ./shortlist { Suggestion, has_no_repeats, is_best_first }
+import ./shortlist { Suggestion, has_no_repeats, is_best_first, is_shut_out }
 import ./suggestions { at_least, have_counts, leave_out_none_better }
 import ./tree { Tree, root }
 

@@ -8,7 +8,8 @@ import ./numbering { Item }
 
 // `base` orders have the items of `reason`, and `count` of those also have `item`. The reason is up
 // to two of the cart's items, lowest number first. The share is the count over the base.
-pub data Recommendation { item: Item, reason: List<Item>, count: Int, base: Int } where base > 0
+pub data Recommendation { item: Item, reason: List<Item>, count: Int, base: Int }
+  where count >= 0 and base > 0
 
 pub type Percent = Int where 0 <= it <= 100
 

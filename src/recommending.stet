@@ -24,30 +24,341 @@ pub fn Index.recommend(
   on_offer: OnOffer = OnOffer.everything(),
   least_share: Percent = 0,
 ) -> List<Recommendation> {
+  claim never panics
+  claim terminates
+  claim result.size <= limit and is_ranked(result)
+  claim every each in result { not cart.has(each.item) and on_offer.has(each.item) }
+  claim every each in result { qualifies(each, @threshold(), cart, on_offer, least_share) }
+  claim every orders: List<List<Item>> {
+    if @is_mined_from(orders) {
+      every each in result { is_exact(each, orders) }
+    }
+  } by {
+    prove @was_mined()
+    prove every each in result { is_exact(each, orders) } by { @knows_what_is_exact(orders, each) }
+  }
+
+  // No item has a better reason than it's given with, or is left out for a worse item.
+  claim every orders: List<List<Item>>, other: Recommendation {
+    if @is_mined_from(orders)
+        and is_exact(other, orders)
+        and qualifies(other, @threshold(), cart, on_offer, least_share) {
+      can_match(result, other) or is_full_of_better(result, limit, other)
+    }
+  } by {
+    prove @was_mined()
+    @knows_what_is_exact(orders, other)
+  }
+
   if limit == 0 { return [] }
 
-  request = Request { cart: Set.of(cart), on_offer, least_share }
-  singles = @counts_with([], request.cart.keys().sorted())
+  request = Request { cart, in_cart: Set.of(cart), on_offer, least_share }
+  @contenders_for(request, limit).finish()
+}
+
+// All that's asked of a recommendation, apart from being exact and among the best.
+spec fn qualifies(
+  candidate: Recommendation,
+  threshold: Int,
+  cart: [Item],
+  on_offer: OnOffer,
+  least_share: Percent,
+) -> Bool {
+  is_reason_in(cart, candidate.reason)
+    and not cart.has(candidate.item)
+    and on_offer.has(candidate.item)
+    and min(candidate.count, candidate.base) >= threshold
+    and reaches(candidate, least_share)
+}
+
+spec fn is_reason_in(cart: [Item], reason: [Item]) -> Bool {
+  (reason.size < 2 or (reason.size == 2 and reason[0] < reason[1]))
+    and every item in reason { cart.has(item) }
+}
+
+type Request { cart: [Item], in_cart: Set<Item>, on_offer: read OnOffer, least_share: Percent }
+  claim every item: Item { @in_cart.has(item) == @cart.has(item) }
+
+// Goes through the cart's popular parts. The smaller ones come first, so that most of the many
+// pairs have to beat a full list.
+fn Index.contenders_for(self, request: Request, limit: Size) -> Contenders {
+  proved require limit > 0
+  claim never panics
+  claim terminates
+  claim result.limit == limit and @are_sound(result, request)
+  claim every other: Recommendation {
+    @is_dealt_with(other, request, result) or not is_reason_in(request.cart, other.reason)
+  }
+
   var best = Contenders.new(limit)
-  if @count([]) is :exactly(base) { @offer_for([], base, request, edit best) }
-  for single in singles { @offer_for([single.item], single.count, request, edit best) }
+  if @popular_count([]) is some(base) { @offer_for([], base, request, edit best) }
+  prove @is_done([], request, best)
+
+  singles = @counts_with([], in_order(request.cart))
+  for at, single in singles {
+    invariant best.limit == limit and @are_sound(best, request) and @is_done([], request, best)
+    invariant every done in 0..at { @is_done([singles[done].item], request, best) }
+
+    spec earlier = best
+    @offer_for([single.item], single.count, request, edit best)
+    proof @all_stay_done(request, earlier, best)
+  }
 
   items = singles.map(single => single.item)
-  for at, first in singles {
-    for second in @partners_of(first.item, items[at + 1..], request.cart) {
-      // If the first item never comes without the second, it's a better reason by itself.
-      if second.count == first.count { continue }
-      @offer_for([first.item, second.item], second.count, request, edit best)
+  for at, single in singles {
+    invariant best.limit == limit and @are_sound(best, request) and @is_done([], request, best)
+    invariant every item in items { @is_done([item], request, best) }
+    invariant every done in 0..at {
+      every later in done + 1..items.size { @is_done([items[done], items[later]], request, best) }
+    }
+
+    spec earlier = best
+    @offer_for_pairs(single, items[at + 1..], request, edit best)
+    proof @all_stay_done(request, earlier, best)
+  }
+
+  prove every other: Recommendation {
+    @is_dealt_with(other, request, best) or not is_reason_in(request.cart, other.reason)
+  } by {
+    @popular_parts_are_enough(items, other, request, best)
+  }
+
+  best
+}
+
+fn in_order(cart: [Item]) -> List<Item> {
+  claim never panics
+  claim terminates
+  claim is_rising(result) and every item: Item { result.has(item) == cart.has(item) }
+
+  var items = cart.sorted()
+  spec sorted = items
+  items.dedup()
+  prove every item in cart { sorted.has(item) and items.has(item) }
+  items
+}
+
+fn Index.popular_count(self, items: [Item]) -> Int? {
+  proved require items.size <= 3
+  claim never panics
+  claim terminates
+  claim if result is some(count) {
+    @has_count(items, count)
+  } else {
+    not @was_mined() or @known(items) == 0
+  }
+
+  found = @count(items)
+  prove every orders: List<List<Item>> {
+    if @is_mined_from(orders) {
+      @known(items) == if found is :exactly(count) { count } else { 0 }
+    }
+  } by {
+    @knows_the_orders(orders, items)
+  }
+
+  if found is :exactly(count) { count } else { none }
+}
+
+// Returns each of the items that's popular together with a reason, with the count of the two.
+fn Index.counts_with(self, reason: [Item], items: [Item]) -> List<Suggestion> {
+  proved require reason.size <= 2
+  claim never panics
+  claim terminates
+  claim @have_known_counts(result, reason) and @leave_none_out(result, reason, items)
+  claim every each in result { items.has(each.item) }
+  claim if is_rising(items) { is_rising(result.map(each => each.item)) }
+
+  var found = List<Suggestion>(), together = reason + [u32(0)]
+  for at, item in items {
+    invariant together.size == reason.size + 1 and together[..reason.size] == reason
+    invariant found.size <= at and every each in found { items[..at].has(each.item) }
+    invariant @have_known_counts(found, reason) and @leave_none_out(found, reason, items[..at])
+    invariant if is_rising(items) { is_rising(found.map(each => each.item)) }
+
+    together[reason.size] = item
+    prove together == reason + [item]
+    if @popular_count(together) is some(count) { found.push(Suggestion { item, count }) }
+  }
+
+  found
+}
+
+// Returns the top of a reason's suggestions. Those whose count is under `least` may be left out.
+fn Index.top_for(self, reason: [Item], limit: Size, least: u32) -> List<Suggestion> {
+  proved require reason.size <= 2
+  claim never panics
+  claim terminates
+  claim result.size <= limit and is_best_first(result) and @have_known_counts(result, reason)
+  claim if @was_mined() {
+    leave_out_none_better(result, limit, item => at_least(least, @known_with(reason, item)))
+  }
+
+  proof @stores_what_is_known(reason)
+  @best_stored(reason, limit, least)
+}
+
+// `later` has the cart's popular items whose numbers are higher than the first's.
+fn Index.offer_for_pairs(
+  self,
+  first: Suggestion,
+  later: [Item],
+  request: Request,
+  edit best: Contenders,
+) {
+  proved require @are_sound(best, request) and @is_done([first.item], request, best)
+  proved require request.cart.has(first.item) and @has_count([first.item], first.count)
+  proved require every item in later { item > first.item and request.cart.has(item) }
+  claim never panics
+  claim terminates
+  claim @improves(old best, best, request)
+  claim every item in later { @is_done([first.item, item], request, best) }
+
+  seconds = @partners_of(first.item, later, request)
+  spec before = best
+  for at, second in seconds {
+    invariant @improves(before, best, request) and @is_done([first.item], request, best)
+    invariant every done in 0..at { @is_done([first.item, seconds[done].item], request, best) }
+
+    prove [first.item] + [second.item] == [first.item, second.item]
+
+    // If the first item never comes without the second, it's a better reason by itself.
+    if second.count == first.count {
+      proof @needless_pair_is_done(first.item, second.item, request, best)
+      continue
+    }
+
+    spec earlier = best
+    @offer_for([first.item, second.item], second.count, request, edit best)
+    proof @all_stay_done(request, earlier, best)
+  }
+
+  prove every item in later { @is_done([first.item, item], request, best) } by {
+    prove [first.item] + [item] == [first.item, item]
+  }
+}
+
+fn Index.partners_of(self, item: Item, later: [Item], request: Request) -> List<Suggestion> {
+  proved require every other in later { other > item and request.cart.has(other) }
+  claim never panics
+  claim terminates
+  claim @have_known_counts(result, [item])
+  claim @leave_none_out(result, [item], later)
+  claim every each in result { each.item > item and request.cart.has(each.item) }
+
+  if later.size <= most_counted { return @counts_with([item], later) }
+
+  all = @top_for([item], no_limit, 0)
+  prove @leave_none_out(all, [item], later)
+  found = all.filter(each => each.item > item and request.in_cart.has(each.item))
+  prove every each in all { found.has(each) or not later.has(each.item) }
+  found
+}
+
+// Offers all that could be recommended for one reason, and could still be among the best.
+fn Index.offer_for(self, reason: [Item], base: Int, request: Request, edit best: Contenders) {
+  proved require @are_sound(best, request)
+  proved require is_reason_in(request.cart, reason) and @has_count(reason, base)
+  claim never panics
+  claim terminates
+  claim @improves(old best, best, request) and @is_done(reason, request, best)
+
+  spec before = best
+  var batch = first_batch
+  loop {
+    invariant @improves(before, best, request) and 0 < batch <= no_limit
+    decreases no_limit - batch
+
+    // A small promotion's items may be far down the list, so it's quicker to count each of them.
+    if request.on_offer.few_items(batch) is some(items) {
+      return @offer_each(reason, base, items, request, edit best)
+    }
+
+    if @offer_top(reason, base, batch, request, edit best) { return }
+    batch *= batch_growth
+  }
+}
+
+fn Index.offer_each(
+  self,
+  reason: [Item],
+  base: Int,
+  items: [Item],
+  request: Request,
+  edit best: Contenders,
+) {
+  proved require @are_sound(best, request)
+  proved require is_reason_in(request.cart, reason) and @has_count(reason, base)
+  proved require every item: Item { items.has(item) == request.on_offer.has(item) }
+  claim never panics
+  claim terminates
+  claim @improves(old best, best, request) and @is_done(reason, request, best)
+
+  spec before = best
+  found = @counts_with(reason, items)
+  for at, each in found {
+    invariant @improves(before, best, request)
+    invariant every done in 0..at {
+      request.is_settled(best, with_reason(found[done], reason, base))
+    }
+
+    _ = @consider(with_reason(each, reason, base), request, edit best)
+  }
+}
+
+// Returns false if there may be more worth offering after this batch.
+fn Index.offer_top(
+  self,
+  reason: [Item],
+  base: Int,
+  batch: Size,
+  request: Request,
+  edit best: Contenders,
+) -> Bool {
+  proved require @are_sound(best, request)
+  proved require is_reason_in(request.cart, reason) and @has_count(reason, base)
+  claim never panics
+  claim terminates
+  claim @improves(old best, best, request)
+  claim if result { @is_done(reason, request, best) } else { batch <= 1 << 48 }
+
+  spec before = best
+  least = request.least_count(base, best)
+  top = @top_for(reason, batch, least)
+  for at, each in top {
+    invariant @improves(before, best, request)
+    invariant every done in 0..at {
+      request.is_settled(best, with_reason(top[done], reason, base))
+    }
+
+    if not @consider(with_reason(each, reason, base), request, edit best) {
+      prove every other: Recommendation {
+        other.reason != reason or @is_dealt_with(other, request, best)
+      } by {
+        same_base_ranks_by_count(with_reason(each, reason, base), other)
+      }
+
+      return true
     }
   }
 
-  best.finish()
+  top.size < batch
 }
 
-type Request { cart: Set<Item>, on_offer: read OnOffer, least_share: Percent }
+fn with_reason(added: Suggestion, reason: [Item], base: Int) -> Recommendation {
+  require added.count >= 0, base > 0
+
+  Recommendation { item: added.item, reason: copy reason, count: added.count, base }
+}
 
 // With this base, a candidate whose count is lower than the result is too poor to matter.
 fn Request.least_count(self, base: Int, best: Contenders) -> u32 {
+  proved require base > 0
+  claim never panics
+  claim every other: Recommendation {
+    if other.base == base and other.count < result { @is_settled(best, other) }
+  }
+
   for_least_share = count_at_share(@least_share, 100, base)
   last = best.last_place() else return for_least_share
   max(for_least_share, count_at_share(last.count, last.base, base))
@@ -55,53 +366,35 @@ fn Request.least_count(self, base: Int, best: Contenders) -> u32 {
 
 // Offers a candidate if it qualifies. Returns false if it's too poor to matter, as any worse one
 // is.
-fn Request.consider(self, take candidate: Recommendation, edit best: Contenders) -> Bool {
-  if not has_share(candidate, @least_share) or best.shut_out(candidate) { return false }
+fn Index.consider(
+  self,
+  take candidate: Recommendation,
+  request: Request,
+  edit best: Contenders,
+) -> Bool {
+  proved require @are_sound(best, request) and @has_known_counts(candidate)
+  proved require is_reason_in(request.cart, candidate.reason)
+  claim never panics
+  claim terminates
+  claim @improves(old best, best, request) and request.is_settled(best, old candidate)
+  claim result or every other: Recommendation {
+    request.is_settled(best, other) or not outranks(old candidate, other)
+  }
 
-  if not @cart.has(candidate.item) and @on_offer.has(candidate.item) { best.offer(candidate) }
+  if not has_share(candidate, request.least_share) or best.shut_out(candidate) {
+    prove every other: Recommendation {
+      request.is_settled(best, other) or not outranks(candidate, other)
+    } by {
+      is_an_order(candidate, other, other)
+      worse_has_no_more_share(candidate, other, request.least_share)
+    }
+
+    return false
+  }
+
+  if not request.in_cart.has(candidate.item) and request.on_offer.has(candidate.item) {
+    best.offer(candidate)
+  }
+
   true
-}
-
-// Returns each of the items that's popular together with a reason, with the count of the two.
-fn Index.counts_with(self, reason: [Item], items: [Item]) -> List<Suggestion> {
-  var found = List<Suggestion>(), together = reason + [u32(0)]
-  for item in items {
-    together[reason.size] = item
-    if @count(together) is :exactly(count) { found.push(Suggestion { item, count }) }
-  }
-
-  found
-}
-
-// Does the same for an item and `later`, which are the cart's popular items with higher numbers.
-fn Index.partners_of(self, item: Item, later: [Item], cart: Set<Item>) -> List<Suggestion> {
-  if later.size <= most_counted { return @counts_with([item], later) }
-  @suggest([item], no_limit).filter(each => each.item > item and cart.has(each.item))
-}
-
-// Offers all that could be recommended for one reason, and could still be among the best.
-fn Index.offer_for(self, reason: [Item], base: Int, request: Request, edit best: Contenders) {
-  var batch = first_batch
-  loop {
-    // A small promotion's items may be far down the list, so it's quicker to count each of them.
-    if request.on_offer.few_items(batch) is some(items) {
-      for each in @counts_with(reason, items) {
-        _ = request.consider(with_reason(each, reason, base), edit best)
-      }
-
-      return
-    }
-
-    top = @best_stored(reason, batch, request.least_count(base, best))
-    for each in top {
-      if not request.consider(with_reason(each, reason, base), edit best) { return }
-    }
-
-    if top.size < batch { return }
-    batch *= batch_growth
-  }
-}
-
-fn with_reason(added: Suggestion, reason: [Item], base: Int) -> Recommendation {
-  Recommendation { item: added.item, reason: copy reason, count: added.count, base }
 }

@@ -91,3 +91,20 @@ proof fn leaders_stay_ahead(
 
   pigeonhole_in_range(leaders, leader => place_of_match(all, leader), 0, ahead)
 }
+
+internal proof fn Contenders.covers_worse_reasons(
+  self,
+  better: Recommendation,
+  worse: Recommendation,
+) {
+  require better.item == worse.item, not outranks(worse, better), @covers(better)
+  claim @covers(worse)
+
+  prove every each in @offers {
+    (outranks(better, each) or not outranks(worse, each))
+      and (outranks(each, worse) or not outranks(each, better))
+  } by {
+    is_an_order(worse, better, each)
+    is_an_order(each, worse, better)
+  }
+}

@@ -23,3 +23,21 @@ proof fn shares_are_ordered(a: Recommendation, b: Recommendation, c: Recommendat
     prove a.count * c.base * b.base <= c.count * a.base * b.base
   }
 }
+
+internal proof fn worse_has_no_more_share(
+  better: Recommendation,
+  worse: Recommendation,
+  least: Percent,
+) {
+  claim if reaches(worse, least) and not outranks(worse, better) { reaches(better, least) }
+
+  shares_are_ordered(Recommendation { item: 0, reason: [], count: least, base: 100 }, worse, better)
+}
+
+// So one reason's recommendations are in the same order as its suggestions.
+internal proof fn same_base_ranks_by_count(one: Recommendation, other: Recommendation) {
+  claim if one.base == other.base
+      and (one.count > other.count or (one.count == other.count and one.item < other.item)) {
+    outranks(one, other)
+  }
+}
