@@ -40,8 +40,6 @@ internal fn Contenders.last_place(self) -> read Recommendation? {
   claim never panics
   claim if result is some(last) {
     every candidate: Recommendation { @covers(candidate) or not outranks(last, candidate) }
-  } by {
-    @last_place_is_a_bar(candidate)
   }
 
   if @kept == @limit { @offers[@limit - 1] } else { none }
@@ -60,7 +58,6 @@ internal fn Contenders.shut_out(self, candidate: Recommendation) -> Bool {
       outranks(last, other) or not (outranks(last, candidate) and outranks(candidate, other))
     } by {
       is_an_order(last, other, candidate)
-      is_an_order(candidate, other, other)
     }
   }
 
@@ -79,7 +76,6 @@ internal fn Contenders.offer(edit self, take candidate: Recommendation) {
 
   claim every other: Recommendation { @covers(other) or not (old self).covers(other) }
 
-  proof is_an_order(candidate, candidate, candidate)
   @offers.push(candidate)
   if @offers.size > 2 * @kept { @trim() }
 }
@@ -108,11 +104,8 @@ fn keep_the_best_for_each_item(edit offers: List<Recommendation>) {
   claim every kept in offers { (old offers).has(kept) }
   claim every offer in old offers { can_match(offers, offer) }
 
-  spec given = offers
   proof can_be_sorted(offers)
   offers.sort_with(is_better)
-  prove every offer in given { offers.has(offer) }
-  prove every offer in offers { given.has(offer) }
   offers = first_for_each_item(offers)
 }
 

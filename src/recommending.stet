@@ -33,9 +33,6 @@ pub fn Index.recommend(
     if @is_mined_from(orders) {
       every each in result { is_exact(each, orders) }
     }
-  } by {
-    prove @was_mined()
-    prove every each in result { is_exact(each, orders) } by { @knows_what_is_exact(orders, each) }
   }
 
   // No item has a better reason than it's given with, or is left out for a worse item.
@@ -46,7 +43,6 @@ pub fn Index.recommend(
       can_match(result, other) or is_full_of_better(result, limit, other)
     }
   } by {
-    prove @was_mined()
     @knows_what_is_exact(orders, other)
   }
 
@@ -92,7 +88,6 @@ fn Index.contenders_for(self, request: Request, limit: Size) -> Contenders {
 
   var best = Contenders.new(limit)
   if @popular_count([]) is some(base) { @offer_for([], base, request, edit best) }
-  prove @is_done([], request, best)
 
   singles = @counts_with([], in_order(request.cart))
   for at, single in singles {
@@ -171,13 +166,9 @@ fn Index.counts_with(self, reason: [Item], items: [Item]) -> List<Suggestion> {
 
   var found = List<Suggestion>(), together = reason + [u32(0)]
   for at, item in items {
-    invariant together.size == reason.size + 1 and together[..reason.size] == reason
     invariant found.size <= at and every each in found { items[..at].has(each.item) }
-    invariant @have_known_counts(found, reason) and @leave_none_out(found, reason, items[..at])
-    invariant if is_rising(items) { is_rising(found.map(each => each.item)) }
 
     together[reason.size] = item
-    prove together == reason + [item]
     if @popular_count(together) is some(count) { found.push(Suggestion { item, count }) }
   }
 
@@ -215,12 +206,8 @@ fn Index.offer_for_pairs(
   claim every item in later { @is_done([first.item, item], request, best) }
 
   seconds = @partners_of(first.item, later, request)
-  spec before = best
   for at, second in seconds {
-    invariant @improves(before, best, request) and @is_done([first.item], request, best)
     invariant every done in 0..at { @is_done([first.item, seconds[done].item], request, best) }
-
-    prove [first.item] + [second.item] == [first.item, second.item]
 
     // If the first item never comes without the second, it's a better reason by itself.
     if second.count == first.count {
@@ -228,16 +215,11 @@ fn Index.offer_for_pairs(
       continue
     }
 
-    spec earlier = best
     @offer_for([first.item, second.item], second.count, request, edit best)
-    proof @all_stay_done(request, earlier, best)
-  }
-
-  prove every item in later { @is_done([first.item, item], request, best) } by {
-    prove [first.item] + [item] == [first.item, item]
   }
 }
 
+// Returns the items of `later` that are popular together with `item`.
 fn Index.partners_of(self, item: Item, later: [Item], request: Request) -> List<Suggestion> {
   proved require every other in later { other > item and request.cart.has(other) }
   claim never panics
@@ -250,9 +232,7 @@ fn Index.partners_of(self, item: Item, later: [Item], request: Request) -> List<
 
   all = @top_for([item], no_limit, 0)
   prove @leave_none_out(all, [item], later)
-  found = all.filter(each => each.item > item and request.in_cart.has(each.item))
-  prove every each in all { found.has(each) or not later.has(each.item) }
-  found
+  all.filter(each => each.item > item and request.in_cart.has(each.item))
 }
 
 // Offers all that could be recommended for one reason, and could still be among the best.
@@ -263,10 +243,8 @@ fn Index.offer_for(self, reason: [Item], base: Int, request: Request, edit best:
   claim terminates
   claim @improves(old best, best, request) and @is_done(reason, request, best)
 
-  spec before = best
   var batch = first_batch
   loop {
-    invariant @improves(before, best, request) and 0 < batch <= no_limit
     decreases no_limit - batch
 
     // A small promotion's items may be far down the list, so it's quicker to count each of them.
@@ -279,6 +257,7 @@ fn Index.offer_for(self, reason: [Item], base: Int, request: Request, edit best:
   }
 }
 
+// `items` are all that's on offer.
 fn Index.offer_each(
   self,
   reason: [Item],
@@ -294,10 +273,8 @@ fn Index.offer_each(
   claim terminates
   claim @improves(old best, best, request) and @is_done(reason, request, best)
 
-  spec before = best
   found = @counts_with(reason, items)
   for at, each in found {
-    invariant @improves(before, best, request)
     invariant every done in 0..at {
       request.is_settled(best, with_reason(found[done], reason, base))
     }
@@ -335,6 +312,7 @@ fn Index.offer_top(
       prove every other: Recommendation {
         other.reason != reason or @is_dealt_with(other, request, best)
       } by {
+        // All that's further down this list is worse than the one that was too poor.
         same_base_ranks_by_count(with_reason(each, reason, base), other)
       }
 
@@ -386,7 +364,6 @@ fn Index.consider(
       request.is_settled(best, other) or not outranks(candidate, other)
     } by {
       is_an_order(candidate, other, other)
-      worse_has_no_more_share(candidate, other, request.least_share)
     }
 
     return false

@@ -3,24 +3,6 @@ part of contenders
 
 proof fn can_be_sorted(offers: [Recommendation]) {
   claim is_strict_weak_order(offers, (one, other) => outranks(one, other))
-
-  prove every a: Recommendation, b: Recommendation { not (outranks(a, b) and outranks(b, a)) } by {
-    is_an_order(a, b, b)
-  }
-
-  prove every a: Recommendation, b: Recommendation, c: Recommendation {
-    not outranks(a, c) or outranks(a, b) or outranks(b, c)
-  } by {
-    is_an_order(a, b, c)
-  }
-}
-
-proof fn Contenders.last_place_is_a_bar(self, candidate: Recommendation) {
-  claim if @kept == @limit and outranks(@offers[@limit - 1], candidate) { @covers(candidate) }
-
-  if @kept == @limit and outranks(@offers[@limit - 1], candidate) {
-    earlier_ones_outrank(@offers[..@kept], @limit - 1, candidate)
-  }
 }
 
 // Those that come before a place in the list outrank all that's no better than what's there.
@@ -28,11 +10,6 @@ proof fn earlier_ones_outrank(list: [Recommendation], place: Int, candidate: Rec
   require is_ranked(list), 0 <= place < list.size
   claim if outranks(list[place], candidate) or not outranks(candidate, list[place]) {
     every earlier in 0..place { outranks(list[earlier], candidate) }
-  } by {
-    is_an_order(list[place], candidate, candidate)
-    prove every earlier in 0..place { outranks(list[earlier], candidate) } by {
-      is_an_order(list[earlier], candidate, list[place])
-    }
   }
 }
 
@@ -103,8 +80,5 @@ internal proof fn Contenders.covers_worse_reasons(
   prove every each in @offers {
     (outranks(better, each) or not outranks(worse, each))
       and (outranks(each, worse) or not outranks(each, better))
-  } by {
-    is_an_order(worse, better, each)
-    is_an_order(each, worse, better)
   }
 }

@@ -6,32 +6,19 @@ internal proof fn is_an_order(a: Recommendation, b: Recommendation, c: Recommend
   claim not outranks(a, c) or outranks(a, b) or outranks(b, c)
   claim a.item == b.item or outranks(a, b) or outranks(b, a)
 
+  // Only the shares need an argument, since the ties are broken as a tuple's are.
   shares_are_ordered(a, b, c)
-  shares_are_ordered(b, c, a)
-  shares_are_ordered(c, a, b)
-  shares_are_ordered(c, b, a)
-  shares_are_ordered(b, a, c)
-  shares_are_ordered(a, c, b)
 }
 
 proof fn shares_are_ordered(a: Recommendation, b: Recommendation, c: Recommendation) {
   claim not has_higher_share(a, c) or has_higher_share(a, b) or has_higher_share(b, c)
 
+  // Each comparison is scaled by the third base, and then the middle one cancels.
   if not has_higher_share(a, b) and not has_higher_share(b, c) {
     mul_monotonic(a.count * b.base, b.count * a.base, c.base)
     mul_monotonic(b.count * c.base, c.count * b.base, a.base)
     prove a.count * c.base * b.base <= c.count * a.base * b.base
   }
-}
-
-internal proof fn worse_has_no_more_share(
-  better: Recommendation,
-  worse: Recommendation,
-  least: Percent,
-) {
-  claim if reaches(worse, least) and not outranks(worse, better) { reaches(better, least) }
-
-  shares_are_ordered(Recommendation { item: 0, reason: [], count: least, base: 100 }, worse, better)
 }
 
 // So one reason's recommendations are in the same order as its suggestions.

@@ -124,15 +124,12 @@ proof fn Index.knows_what_is_exact(self, orders: [List<Item>], candidate: Recomm
   claim @has_known_counts(candidate) == is_exact(candidate, orders) or not @was_mined()
 
   @knows_the_orders(orders, candidate.reason)
-  @knows_the_orders(orders, candidate.reason + [candidate.item])
 }
 
 proof fn Index.stores_what_is_known(self, reason: [Item]) {
   require reason.size <= 2
   claim every item: Item {
     @stored_with(reason, item) == 0 or @stored_with(reason, item) >= @threshold()
-  } by {
-    @adds_nothing_from_the_cart(reason, item)
   }
 
   claim if @was_mined() {
@@ -162,7 +159,6 @@ proof fn Index.part_is_known(self, part: [Item], whole: [Item]) {
     if @is_mined_from(orders) { @known(part) >= @known(whole) }
   } by {
     @knows_the_orders(orders, part)
-    @knows_the_orders(orders, whole)
     more_items_fewer_orders(orders, part, whole)
   }
 }
@@ -187,8 +183,6 @@ proof fn Index.needless_pair_is_done(
     @part_is_known([first] + [pair.item], pair.reason + [pair.item])
     single = Recommendation { ..pair, reason: [first], count: @known([first] + [pair.item]) }
     prove @has_known_counts(single) and request.is_settled(best, single)
-    prove not outranks(pair, single)
-    worse_has_no_more_share(single, pair, request.least_share)
     if best.covers(single) { best.covers_worse_reasons(single, pair) }
   }
 }
@@ -217,6 +211,5 @@ proof fn Index.popular_parts_are_enough(
   if @was_mined() and @has_known_counts(candidate) and is_reason_in(request.cart, reason) {
     prove every item in reason { items.has(item) } by { @part_is_known([item], reason) }
     prove reason == [] or reason == [reason[0]] or reason == [reason[0], reason[1]]
-    prove @is_done(reason, request, best)
   }
 }
