@@ -8,8 +8,9 @@ part of index
 const first_batch = 32
 const batch_growth = 4
 
-// Counting every pair in a larger cart than this would take too long, and most of them are rare.
-const most_counted = 1000
+// An item is counted with up to this many others in the cart. With more, it's quicker to look for
+// them in its own suggestions.
+const most_counted = 300
 const no_limit = 1 << 56
 
 // Returns the `limit` best items that are on offer and aren't in the cart, each with its best
