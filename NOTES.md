@@ -1,7 +1,7 @@
 # Notes
 
 ## Open questions about the spec
-None.
+- Do the times for recommendations also apply to a file that the first release saved? The package assumes that only the answers do. At 5 million orders, 100,000 carts take about 80 s from such a file, and 2.5 s from a new build. The alternative is to list its pairs and triples as it's loaded, which would make loading it much slower.
 
 ## Rules that must always hold
 1. A combination that's in at least `threshold` orders gets its exact count, without the orders.
@@ -24,7 +24,3 @@ None.
 - The same orders and threshold are saved as the same bytes, in whatever sequence they were added.
 - An index with links is saved as version 2 of the format, which the first release can't open. One without is saved as version 1, as is one that was loaded from version 1. Only a new build gives it links.
 - Saved files are the shop's own, and have no signature. Bytes that were forged to pass the checksum may load and give false counts. They're refused as damaged if they have a link to an item that the tree already leads to from there. They never cause a panic or an endless loop.
-- A recommendation's reason is a part of the cart, of two items, one or none, that's popular together with the item. Its share is its count over its base, and shares are compared exactly.
-- An item's best reason has the highest share, then the highest count, the fewest items and the lowest item numbers. Recommendations come by share, then by count, and then by lowest item number.
-- An item that isn't on offer takes no place in the limit, and still serves in reasons if it's in the cart.
-- An item whose best share is exactly the least share is recommended.

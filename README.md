@@ -1,12 +1,12 @@
 # baskets
-Counts the orders that contain a combination of items, and suggests what to add to a cart, after the orders themselves are gone.
+Counts the orders that contain a combination of items, and suggests or recommends what to add to a cart, after the orders themselves are gone.
 
 You choose a threshold. A combination that's in at least that many orders is *popular*, and gets its exact count. Any other is only reported as below the threshold.
 
 Add the package with `stet add PATH shop/baskets`, where PATH is this folder.
 
 ```stet
-import shop/baskets { Index, Orders }
+import shop/baskets { Index, OnOffer, Orders }
 
 fn main() {
   var orders = Orders.new()  // An item is any u32, such as a product number.
@@ -23,6 +23,12 @@ fn main() {
   for each in index.suggest([2], 5) {
     Console.print("item {each.item}: {each.count}")  // item 1: 3, and then item 3: 2
   }
+
+  in_stock = OnOffer.all_but([4])  // Make this once, and use it for any number of carts.
+  for each in index.recommend([1, 2, 99], 5, in_stock) {
+    // 2 of the 3 who bought [2] took 3
+    Console.print("{each.count} of the {each.base} who bought {each.reason} took {each.item}")
+  }
 }
 ```
 
@@ -32,10 +38,20 @@ fn main() {
 | `Index.build(orders, threshold)` | Mines the orders, on all cores and in their own memory, so they're copied if you use them again. The threshold is a number of orders, 1 or more. |
 | `index.count(items)` | Returns `:exactly(n)` or `:below_threshold`. |
 | `index.suggest(cart, limit)` | Returns up to `limit` items that aren't in the cart and leave it popular, each with the count of the cart plus that item. The highest count comes first, and in a tie, the lowest item number. |
+| `index.recommend(cart, limit, on_offer, least_share)` | Returns up to `limit` items for any cart, each with a reason, a count and a base. The last two arguments can be left out. |
+| `OnOffer.all_but(items)`, `OnOffer.only(items)` | Prepare a list of what's out of stock, or of a promotion. It works with any index. The default is `OnOffer.everything()`. |
 | `index.to_bytes()`, `Index.from_bytes(bytes)` | Save and load. Loading fails with a `LoadError` if the bytes are damaged or aren't an index. Indexes that the first release saved still open. |
 | `made_up.Shop.new(products, seed).next_order()` | Makes up orders to try it on. Import `shop/baskets/made_up`. |
 
 The sequence of items never matters, and nor do repeats. A cart that's below the threshold gets no suggestions, and an empty one gets the best sellers.
+
+### Recommendations
+Suggestions need the whole cart to be popular, which few real carts are. Recommendations only need a part of it to be.
+- A *reason* for an item is a part of the cart, of two items, one or none, that's popular together with that item. Its *count* is the number of orders with the reason and the item, its *base* is the number with the reason, and its *share* is the count over the base. The empty reason's base is all orders, so best sellers fill in.
+- Each item comes once, with its best reason, lowest item number first. That reason has the highest share, then the highest count, then the fewest items, and then the lowest item numbers. Shares are compared exactly.
+- The highest share comes first, then the highest count, and then the lowest item number.
+- An item that's in the cart or isn't on offer is never recommended, and takes no place in the limit. One that's in the cart serves in reasons whether or not it's on offer.
+- `least_share` is a `Percent`, from 0 to 100, and is 0 by default. An item whose best share is under it is left out. For a number from outside, `Percent.of(n)` returns none if it's out of range.
 
 demo/main.stet is a grocer's use of it: `stet build demo/main.stet -o tmp/demo && tmp/demo`.
 
@@ -46,6 +62,7 @@ The index keeps only the popular *closed* sets, which can't be enlarged without 
 - **Links** (src/links.stet) lead a combination that has no node of its own to its commonest stored superset, so a count is one walk down the tree.
 - **Shortcuts** (src/shortcuts.stet) are worked out from the tree after each build or load. A 64-bit summary of each item's branch turns most unpopular carts away. Each item and each popular pair has its node, its count and its additions listed, best first. A larger cart walks on from its rarest pair, and only into the branches that a pair's list names.
 - **A search** (src/search.stet) answers for an index that has no links, or whose shortcuts would be far larger than its tree. It opens only the branches that have the cart's rarest item, and skips any whose summary lacks another of its items, or whose count is too low to matter. The answers are the same, at some 10 to 20 µs a cart. It's used for the first release's files, at thresholds as low as 1 or 2, and when dozens of items always come together.
+- **Recommendations** (src/recommending.stet) go through the cart's popular items and pairs, and read each one's suggestions down to the first that can't make the answer. A small promotion's items are counted one by one instead. They need nothing more in the index.
 
 ## Speed and size
 These are from a shared machine with four cores, where times vary by up to twice. The orders are made up, with about ten items each. A cart has one to six items, and is counted and given up to ten suggestions.
@@ -59,16 +76,30 @@ These are from a shared machine with four cores, where times vary by up to twice
 
 To repeat the third row, run `stet build bench/day.stet -o tmp/day && tmp/day`. For another, add its orders, products and threshold, and a number of carts.
 
+These are the times for ten recommendations a cart from the third row's index, on one core. test/recommend.sh repeats them.
+
+| Cart | On offer | As it's built now | From the first release's file |
+|-|-|-|-|
+| About ten items | Four fifths of the products | 25 µs | 0.8 ms |
+| About ten items | A promotion of 5 | 6 µs | 70 µs |
+| About ten items | A promotion of 500 | 0.1 ms | 12 ms |
+| 300 best sellers | Four fifths of the products | 6 ms | 0.6 s |
+| Nearly every product | Four fifths of the products | 0.13 s | 4 s |
+
+So 100,000 ordinary carts take 2.5 s, or about 80 s from the first release's file, which has to be searched. If almost nothing is on offer, `OnOffer.only` is far quicker than a long `OnOffer.all_but`.
+
 Orders take two bytes an item until there are over 65,535 different ones, and then four. Adding them is quickest while every item number is below 65,535. With its shortcuts, the third row's index takes about 50 MB once it's loaded.
 
 The number of closed sets can grow exponentially as the threshold falls, most of all when large orders share few products. Nothing limits it but memory, so start with a high threshold. An order also costs a build time that grows with the square of its number of popular items, so one with 100,000 of them adds seconds.
 
 ## What's proved and what's tested
 **Proved of every index, even one that was loaded from forged bytes:**
-- `from_bytes`, `to_bytes`, `count` and `suggest` always end and never panic, whatever the bytes or the cart, unless memory runs out. How long they take isn't proved.
+- `from_bytes`, `to_bytes`, `count`, `suggest` and `recommend` always end and never panic, whatever the bytes or the cart, unless memory runs out. How long they take isn't proved.
 - A buyer is never offered something that's in the cart, or the same thing twice.
 - Suggestions come highest count first, and in a tie, lowest item number first. There are at most `limit`.
 - No count that `count` or `suggest` gives is under the threshold.
+- A buyer is never recommended something that's in the cart or isn't on offer, or the same thing twice. Each reason is up to two of the cart's items.
+- Recommendations come best first, and there are at most `limit`. None has a count or a base under the threshold, or a share under the least share.
 
 **Proved of every build that returns:** the index has the threshold that you asked for.
 
@@ -76,16 +107,19 @@ The number of closed sets can grow exponentially as the threshold falls, most of
 - `count` gives the exact number of orders for every popular combination, and says that every other is below the threshold.
 - Each suggestion has the exact count of the cart with that item.
 - An item that would leave the cart popular is only left out if `limit` better ones are given.
+- Each recommendation has its exact count and base, and its item's best reason.
+- An item that qualifies is only left out of the recommendations if `limit` better ones are given.
 
-`Index.is_mined_from` (src/exactness.stet) says what "the right counts" are, and that's where these three proofs stop. They cover all that's worked out from a tree and its links, and every way of answering a cart. **That a build finds the popular items and makes such a tree and links, and that saving and loading keep them, are only tested.** Forged bytes can give false counts, or make each cart take seconds or worse, so only load a file that you trust.
+`Index.is_mined_from` (src/exactness.stet) says what "the right counts" are, and that's where these five proofs stop. They cover all that's worked out from a tree and its links, and every way of answering a cart. **That a build finds the popular items and makes such a tree and links, and that saving and loading keep them, are only tested.** Forged bytes can give false counts, or make each cart take seconds or worse, so only load a file that you trust.
 
-The claims are on `Index`'s methods in src/index.stet. They assume those of Stet's own libraries, and that parallel work gives a plain loop's result.
+The claims are on `Index`'s methods in src/index.stet and src/recommending.stet. They assume those of Stet's own libraries, and that parallel work gives a plain loop's result.
 
 **Only tested,** mostly against a plain version that keeps the orders (src/plain.tests):
 - A build stores the right counts. That's tried for every combination of seven items on generated orders, for every popular combination of four shops of up to 300,000 orders (test/audit.sh), and for samples from shops of up to a million (test/large.sh). Two million carts' answers are also compared with the first release's (test/day.sh).
 - The tree holds just the popular closed sets.
 - A saved index loads, and gives the same answers. Damaged bytes are refused.
 - The same orders are saved as the same bytes.
+- Recommendations take good time and little memory, even with a huge cart or `limit`.
 - Deeply nested orders are mined in little memory, a huge `limit` doesn't make a search take much, and a node's children are found in a few steps however many there are.
 
 **Checked at run time:**
