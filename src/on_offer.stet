@@ -1,4 +1,4 @@
-// Says which items may be recommended.
+// Says which items may be recommended, and what stands in for those that may not.
 
 must only panic explicitly
 
@@ -6,7 +6,7 @@ import ./numbering { Item }
 
 // It's made once, and then serves any number of carts and indexes. Repeats in its list don't
 // matter, and nor do items that were never ordered.
-pub type OnOffer { listed: Set<Item>, is_only_listed: Bool }
+pub type OnOffer { listed: Set<Item>, is_only_listed: Bool, stand_ins: Map<Item, Item> }
 
 pub fn OnOffer.everything() -> OnOffer {
   claim every item: Item { result.has(item) }
@@ -14,21 +14,32 @@ pub fn OnOffer.everything() -> OnOffer {
   OnOffer.all_but([])
 }
 
-// Leaves some items out, such as those that are out of stock.
-pub fn OnOffer.all_but(items: [Item]) -> OnOffer {
+// Leaves some items out, such as those that are out of stock. `substitutes` are pairs of an item
+// and its substitute. If an item is given several, the last one counts.
+pub fn OnOffer.all_but(items: [Item], substitutes: [(Item, Item)] = []) -> OnOffer {
   claim every item: Item { result.has(item) == not items.has(item) }
 
-  OnOffer { listed: Set.of(items), is_only_listed: false }
+  OnOffer.prepared(items, false, substitutes)
 }
 
-// Offers nothing else, as in a promotion.
-pub fn OnOffer.only(items: [Item]) -> OnOffer {
+// Offers nothing else, as in a promotion. So a substitute has to be among the items to stand in.
+pub fn OnOffer.only(items: [Item], substitutes: [(Item, Item)] = []) -> OnOffer {
   claim every item: Item { result.has(item) == items.has(item) }
 
-  OnOffer { listed: Set.of(items), is_only_listed: true }
+  OnOffer.prepared(items, true, substitutes)
+}
+
+fn OnOffer.prepared(items: [Item], is_only_listed: Bool, substitutes: [(Item, Item)]) -> OnOffer {
+  plain = OnOffer { listed: Set.of(items), is_only_listed, stand_ins: Map() }
+  stand_ins = Map.of_pairs(substitutes)
+    .filter((item, substitute) => not plain.has(item) and plain.has(substitute))
+  OnOffer { ..plain, stand_ins }
 }
 
 pub fn OnOffer.has(self, item: Item) -> Bool { @listed.has(item) == @is_only_listed }
+
+// Returns an item's substitute, if that's on offer and the item isn't.
+internal fn OnOffer.stand_in_for(self, item: Item) -> Item? { @stand_ins.get(item) }
 
 // Returns all that's on offer, if that's a list of no more than `most` items.
 internal fn OnOffer.few_items(self, most: Size) -> List<Item>? {

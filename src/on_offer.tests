@@ -1,0 +1,17 @@
+// Of the items from 1 to 6, the first three are on offer. The test runs with each kind of list.
+fn stand_ins(substitutes: [(Item, Item)]) -> List<Item?> {
+  on_offer = each(OnOffer.all_but([4, 5, 6], substitutes), OnOffer.only([1, 2, 3], substitutes))
+  List.filled_by(6, at => on_offer.stand_in_for(u32(at + 1)))
+}
+
+test "only an item that isn't on offer has a stand-in" {
+  expect stand_ins([(1, 2), (4, 2), (5, 2)]) == [none, none, none, 2, 2, none]
+}
+
+test "an item's last substitute counts, even if it isn't on offer" {
+  expect stand_ins([(4, 1), (5, 1), (4, 2), (5, 6)]) == [none, none, none, 2, none, none]
+}
+
+test "a substitute that isn't on offer doesn't stand in, and nor does its own substitute" {
+  expect stand_ins([(4, 5), (5, 1), (6, 6)]) == [none, none, none, none, 1, none]
+}
