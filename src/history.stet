@@ -23,7 +23,7 @@ pub spec fn count_if_added(orders: [List<Item>], threshold: Int, cart: [Item], i
 
 pub spec fn is_exact(recommended: Recommendation, orders: [List<Item>]) -> Bool {
   recommended.base == orders_with(orders, recommended.reason)
-    and recommended.count == orders_with(orders, recommended.reason + [recommended.item])
+    and recommended.count == orders_with(orders, recommended.reason + [recommended.counted_item()])
 }
 
 internal proof fn more_items_fewer_orders(orders: [List<Item>], some_items: [Item], items: [Item]) {

@@ -6,10 +6,19 @@ part proofs/recommendation
 
 import ./numbering { Item }
 
-// `base` orders have the items of `reason`, and `count` of those also have `item`. The reason is up
-// to two of the cart's items, lowest number first. The share is the count over the base.
-pub data Recommendation { item: Item, reason: List<Item>, count: Int, base: Int }
-  where count >= 0 and base > 0
+// `base` orders have the items of `reason`, and `count` of those also have `counted_item()`. The
+// reason is up to two of the cart's items, lowest number first. The share is the count over the
+// base. `item` is what to offer. If it's a stand-in, `in_place_of` is the item that isn't on offer.
+pub data Recommendation {
+  item: Item,
+  reason: List<Item>,
+  count: Int,
+  base: Int,
+  in_place_of: Item? = none,
+} where count >= 0 and base > 0
+
+// Returns the item whose sales the count is of.
+pub fn Recommendation.counted_item(self) -> Item { @in_place_of else @item }
 
 pub type Percent = Int where 0 <= it <= 100
 
@@ -24,9 +33,10 @@ internal spec fn outranks(one: Recommendation, other: Recommendation) -> Bool {
   has_higher_share(one, other) or (not has_higher_share(other, one) and wins_a_tie(one, other))
 }
 
+// A stand-in has its item's place. Its own number comes last, only so that no two items are level.
 spec fn wins_a_tie(one: Recommendation, other: Recommendation) -> Bool {
-  (-one.count, one.item, one.reason.size, one.reason)
-    < (-other.count, other.item, other.reason.size, other.reason)
+  (-one.count, one.counted_item(), one.reason.size, one.reason, one.item)
+    < (-other.count, other.counted_item(), other.reason.size, other.reason, other.item)
 }
 
 internal spec fn reaches(candidate: Recommendation, least: Percent) -> Bool {
@@ -68,9 +78,10 @@ internal fn is_better(one: Recommendation, other: Recommendation) -> Bool {
   other_share = i128(other.count) * i128(one.base)
   if share != other_share { return share > other_share }
   if one.count != other.count { return one.count > other.count }
-  if one.item != other.item { return one.item < other.item }
+  if one.counted_item() != other.counted_item() { return one.counted_item() < other.counted_item() }
   if one.reason.size != other.reason.size { return one.reason.size < other.reason.size }
-  one.reason < other.reason
+  if one.reason != other.reason { return one.reason < other.reason }
+  one.item < other.item
 }
 
 internal fn has_share(candidate: Recommendation, least: Percent) -> Bool {

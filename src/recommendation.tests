@@ -28,3 +28,9 @@ test "shares are compared exactly at the most orders that there can be" {
   expect is_better(higher, lower) and not is_better(lower, higher)
   expect is_better(for_reason(2, [], most - 2, most - 2), for_reason(1, [], most - 1, most))
 }
+
+test "a stand-in has its item's place in a tie, whatever its own number" {
+  stand_in = Recommendation { ..for_reason(each(1, 50), [8], 3, 6), in_place_of: 5 }
+  expect is_better(for_reason(4, [8], 3, 6), stand_in)
+  expect is_better(stand_in, for_reason(6, [], 3, 6))
+}

@@ -24,7 +24,7 @@ proof fn shares_are_ordered(a: Recommendation, b: Recommendation, c: Recommendat
 // So one reason's recommendations are in the same order as its suggestions.
 internal proof fn same_base_ranks_by_count(one: Recommendation, other: Recommendation) {
   claim if one.base == other.base
-      and (one.count > other.count or (one.count == other.count and one.item < other.item)) {
+      and (-one.count, one.counted_item()) < (-other.count, other.counted_item()) {
     outranks(one, other)
   }
 }
