@@ -41,11 +41,14 @@ pub fn OnOffer.has(self, item: Item) -> Bool { @listed.has(item) == @is_only_lis
 // Returns an item's substitute, if that's on offer and the item isn't.
 internal fn OnOffer.stand_in_for(self, item: Item) -> Item? { @stand_ins.get(item) }
 
-// Returns all that's on offer, if that's a list of no more than `most` items.
+// Returns all that's on offer or has a stand-in, if that's a list of no more than `most` items.
 internal fn OnOffer.few_items(self, most: Size) -> List<Item>? {
   claim if result is some(items) {
-    every item: Item { items.has(item) == @has(item) }
+    every item: Item {
+      items.has(item) == (@has(item) or @stand_in_for(item) is not none)
+    }
   }
 
-  if @is_only_listed and @listed.size <= most { @listed.keys() } else { none }
+  if not @is_only_listed or @listed.size + @stand_ins.size > most { return none }
+  @listed.keys() + @stand_ins.keys()
 }

@@ -18,6 +18,9 @@ const no_limit = 1 << 56
 // Of an item's reasons, the best has the highest share, then the highest count, then the fewest
 // items, and then the lowest item numbers. An item is left out if its best share is under
 // `least_share`.
+//
+// An item that isn't on offer gives its place, reason and counts to its substitute, if that's on
+// offer and isn't in the cart. A substitute that could have several places only has the best one.
 pub fn Index.recommend(
   self,
   cart: [Item],
@@ -62,10 +65,17 @@ spec fn qualifies(
   least_share: Percent,
 ) -> Bool {
   is_reason_in(cart, candidate.reason)
-    and not cart.has(candidate.item)
-    and on_offer.has(candidate.item)
+    and may_be_offered(candidate, cart, on_offer)
     and min(candidate.count, candidate.base) >= threshold
     and reaches(candidate, least_share)
+}
+
+spec fn may_be_offered(candidate: Recommendation, cart: [Item], on_offer: OnOffer) -> Bool {
+  not cart.has(candidate.item)
+    and on_offer.has(candidate.item)
+    and if candidate.in_place_of is some(missing) {
+      not cart.has(missing) and on_offer.stand_in_for(missing) == candidate.item
+    }
 }
 
 spec fn is_reason_in(cart: [Item], reason: [Item]) -> Bool {
@@ -258,7 +268,7 @@ fn Index.offer_for(self, reason: [Item], base: Int, request: Request, edit best:
   }
 }
 
-// `items` are all that's on offer.
+// `items` are all that's on offer or has a stand-in.
 fn Index.offer_each(
   self,
   reason: [Item],
@@ -269,7 +279,11 @@ fn Index.offer_each(
 ) {
   proved require @are_sound(best, request)
   proved require is_reason_in(request.cart, reason) and @has_count(reason, base)
-  proved require every item: Item { items.has(item) == request.on_offer.has(item) }
+  proved require every item: Item {
+    items.has(item)
+      == (request.on_offer.has(item) or request.on_offer.stand_in_for(item) is not none)
+  }
+
   claim never panics
   claim terminates
   claim @improves(old best, best, request) and @is_done(reason, request, best)
@@ -277,10 +291,10 @@ fn Index.offer_each(
   found = @counts_with(reason, items)
   for at, each in found {
     invariant every done in 0..at {
-      request.is_settled(best, with_reason(found[done], reason, base))
+      request.is_settled(best, request.with_reason(found[done], reason, base))
     }
 
-    _ = @consider(with_reason(each, reason, base), request, edit best)
+    _ = @consider(request.with_reason(each, reason, base), request, edit best)
   }
 }
 
@@ -306,15 +320,15 @@ fn Index.offer_top(
   for at, each in top {
     invariant @improves(before, best, request)
     invariant every done in 0..at {
-      request.is_settled(best, with_reason(top[done], reason, base))
+      request.is_settled(best, request.with_reason(top[done], reason, base))
     }
 
-    if not @consider(with_reason(each, reason, base), request, edit best) {
+    if not @consider(request.with_reason(each, reason, base), request, edit best) {
       prove every other: Recommendation {
         other.reason != reason or @is_dealt_with(other, request, best)
       } by {
         // All that's further down this list is worse than the one that was too poor.
-        same_base_ranks_by_count(with_reason(each, reason, base), other)
+        same_base_ranks_by_count(request.with_reason(each, reason, base), other)
       }
 
       return true
@@ -324,10 +338,13 @@ fn Index.offer_top(
   top.size < batch
 }
 
-fn with_reason(added: Suggestion, reason: [Item], base: Int) -> Recommendation {
+// Makes a candidate of a suggestion's item, or of its stand-in if it has one.
+fn Request.with_reason(self, added: Suggestion, reason: [Item], base: Int) -> Recommendation {
   require added.count >= 0, base > 0
 
-  Recommendation { item: added.item, reason: copy reason, count: added.count, base }
+  itself = Recommendation { item: added.item, reason: copy reason, count: added.count, base }
+  substitute = @on_offer.stand_in_for(added.item) else return itself
+  Recommendation { ..itself, item: substitute, in_place_of: added.item }
 }
 
 // With this base, a candidate whose count is lower than the result is too poor to matter.
@@ -353,6 +370,10 @@ fn Index.consider(
 ) -> Bool {
   proved require @are_sound(best, request) and @has_known_counts(candidate)
   proved require is_reason_in(request.cart, candidate.reason)
+  proved require if candidate.in_place_of is some(missing) {
+    request.on_offer.stand_in_for(missing) == candidate.item
+  }
+
   claim never panics
   claim terminates
   claim @improves(old best, best, request) and request.is_settled(best, old candidate)
@@ -370,9 +391,9 @@ fn Index.consider(
     return false
   }
 
-  if not request.in_cart.has(candidate.item) and request.on_offer.has(candidate.item) {
-    best.offer(candidate)
-  }
+  is_in_cart = request.in_cart.has(candidate.item)
+    or (candidate.in_place_of is some(missing) and request.in_cart.has(missing))
+  if not is_in_cart and request.on_offer.has(candidate.item) { best.offer(candidate) }
 
   true
 }

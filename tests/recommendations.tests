@@ -36,7 +36,12 @@ fn twenty_orders() -> Index {
 }
 
 fn said(recommendations: [Recommendation]) -> Text {
-  recommendations.map(r => "{r.item} for {r.reason}, {r.count} of {r.base}").join("; ")
+  lines = recommendations.map(r => {
+    in_place = if r.in_place_of is some(missing) { " in place of {missing}" } else { "" }
+    "{r.item}{in_place} for {r.reason}, {r.count} of {r.base}"
+  })
+
+  lines.join("; ")
 }
 
 test "a cart that gets no suggestions gets recommendations from its parts" {
@@ -97,6 +102,66 @@ test "nothing is recommended from fewer orders than the threshold" {
 test "of items with the same share, the one with the highest count comes first" {
   index = built_or_loaded([([1, 3], 3), ([1], 3), ([2, 4], 4), ([2], 4)], 3)
   expect said(index.recommend([1, 2], 10)) == "4 for [2], 4 of 8; 3 for [1], 3 of 6"
+}
+
+test "a substitute stands in for what's sold out, and uses up a place" {
+  index = twenty_orders()
+  on_offer = OnOffer.all_but([5], [(5, 50)])
+  expect said(index.recommend([1, 2, 4], 10, on_offer))
+    == "50 in place of 5 for [4], 4 of 6; 3 for [1, 2], 3 of 5; 6 for [4], 3 of 6; 7 for [], 9 of 20"
+  expect said(index.recommend([1, 2, 4], 1, on_offer)) == "50 in place of 5 for [4], 4 of 6"
+}
+
+test "a rare product can stand in, and an item with no substitute is left out" {
+  expect said(twenty_orders().recommend([1, 2, 4], 2, OnOffer.all_but([3, 5], [(3, 9)])))
+    == "9 in place of 3 for [1, 2], 3 of 5; 6 for [4], 3 of 6"
+}
+
+test "nothing stands in for an item that's on offer, or has no reason" {
+  expect said(twenty_orders().recommend([1, 2, 4], 10, OnOffer.all_but([9], [(5, 50), (9, 90)])))
+    == "5 for [4], 4 of 6; 3 for [1, 2], 3 of 5; 6 for [4], 3 of 6; 7 for [], 9 of 20"
+}
+
+test "a stand-in wins the tie that its item would have won" {
+  expect said(twenty_orders().recommend([], 3, OnOffer.all_but([1], [(1, 100)])))
+    == "100 in place of 1 for [], 9 of 20; 7 for [], 9 of 20; 2 for [], 7 of 20"
+}
+
+test "a promotion's item can stand in, and the least share applies to it" {
+  index = twenty_orders()
+  on_offer = OnOffer.only([7, 60], [(6, 60)])
+  expect said(index.recommend([1, 2, 4], 10, on_offer))
+    == "60 in place of 6 for [4], 3 of 6; 7 for [], 9 of 20"
+  expect said(index.recommend([1, 2, 4], 10, on_offer, 50)) == "60 in place of 6 for [4], 3 of 6"
+  expect index.recommend([1, 2, 4], 10, on_offer, 51).is_empty()
+}
+
+test "an item's last substitute stands in for it" {
+  on_offer = OnOffer.all_but([3, 5, 6, 7], [(7, 70), (5, 52), (3, 30), (5, 51)])
+  expect said(twenty_orders().recommend([1, 2, 4], 10, on_offer))
+    == "51 in place of 5 for [4], 4 of 6; 30 in place of 3 for [1, 2], 3 of 5; "
+      + "70 in place of 7 for [], 9 of 20"
+}
+
+test "a substitute that's in the cart or isn't on offer takes no place" {
+  on_offer = OnOffer.all_but([5, 50], [(5, 51), (5, each(2, 5, 50)), (50, 52)])
+  expect said(twenty_orders().recommend([1, 2, 4], 2, on_offer))
+    == "3 for [1, 2], 3 of 5; 6 for [4], 3 of 6"
+}
+
+test "nothing stands in for an item that's in the cart" {
+  on_offer = each(OnOffer.all_but([1], [(1, 100)]), OnOffer.only([2, 7, 100], [(1, 100)]))
+  expect said(twenty_orders().recommend([1], 2, on_offer)) == "2 for [1], 5 of 9; 7 for [], 9 of 20"
+}
+
+test "a substitute that could have several places has just the best one" {
+  index = twenty_orders()
+  expect said(index.recommend([1, 2, 4], 2, OnOffer.all_but([3, 5], [(3, 50), (5, 50)])))
+    == "50 in place of 5 for [4], 4 of 6; 6 for [4], 3 of 6"
+  expect said(index.recommend([1, 2, 4], 2, OnOffer.all_but([5], [(5, 3)])))
+    == "3 in place of 5 for [4], 4 of 6; 6 for [4], 3 of 6"
+  expect said(index.recommend([1, 2, 4], 2, OnOffer.all_but([3], [(3, 5)])))
+    == "5 for [4], 4 of 6; 6 for [4], 3 of 6"
 }
 
 fn expect_plain(

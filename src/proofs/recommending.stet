@@ -32,7 +32,7 @@ spec fn Index.has_count(self, items: [Item], count: Int) -> Bool {
 
 spec fn Index.has_known_counts(self, candidate: Recommendation) -> Bool {
   @has_count(candidate.reason, candidate.base)
-    and @has_count(candidate.reason + [candidate.item], candidate.count)
+    and @has_count(candidate.reason + [candidate.counted_item()], candidate.count)
 }
 
 spec fn Index.have_known_counts(self, additions: [Suggestion], reason: [Item]) -> Bool {
@@ -75,8 +75,7 @@ spec fn Index.improves(self, before: Contenders, after: Contenders, request: Req
 // Nothing more has to be done about a candidate.
 spec fn Request.is_settled(self, best: Contenders, candidate: Recommendation) -> Bool {
   best.covers(candidate)
-    or @cart.has(candidate.item)
-    or not @on_offer.has(candidate.item)
+    or not may_be_offered(candidate, @cart, @on_offer)
     or not reaches(candidate, @least_share)
 }
 
@@ -180,8 +179,9 @@ proof fn Index.needless_pair_is_done(
       request.is_settled(best, pair)
     }
   } by {
-    @part_is_known([first] + [pair.item], pair.reason + [pair.item])
-    single = Recommendation { ..pair, reason: [first], count: @known([first] + [pair.item]) }
+    counted = pair.counted_item()
+    @part_is_known([first] + [counted], pair.reason + [counted])
+    single = Recommendation { ..pair, reason: [first], count: @known([first] + [counted]) }
     prove @has_known_counts(single) and request.is_settled(best, single)
     if best.covers(single) { best.covers_worse_reasons(single, pair) }
   }
