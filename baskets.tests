@@ -170,9 +170,11 @@ fn expect_harmless_suggestions(index: Index, cart: [Item], limit: Size) {
 }
 
 fn expect_harmless_recommendations(index: Index, cart: [Item]) {
-  items = index.recommend(cart, 3, OnOffer.all_but([butter])).map(each => each.item)
-  expect Set.of(items).size == items.size <= 3
-  expect items.all(item => item != butter and not cart.has(item))
+  for on_offer in [OnOffer.all_but([butter]), OnOffer.all_but([butter], [(butter, jam)])] {
+    items = index.recommend(cart, 3, on_offer).map(each => each.item)
+    expect Set.of(items).size == items.size <= 3
+    expect items.all(item => item != butter and not cart.has(item))
+  }
 }
 
 test "forged bytes are refused, or can be searched without a panic" {

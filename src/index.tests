@@ -87,9 +87,12 @@ test "shortcuts and signposts agree on a made-up shop" {
   expect index.guide is :shortcuts(_)
 
   searched = unlinked(index)
+  sold_out = List.filled_by(60, at => u32(5 * at))
+  in_stock = OnOffer.all_but(sold_out, sold_out.map(item => (item, item / 2)))
   for _ in 0..100 {
     order = shop.next_order()
     expect index.recommend(order, 10) == searched.recommend(order, 10)
+    expect index.recommend(order, 10, in_stock) == searched.recommend(order, 10, in_stock)
     for size in 1..=6 {
       for cart in [order.first_items(size), order.last_items(size)] {
         expect index.count(cart) == searched.count(cart)

@@ -18,6 +18,14 @@ pub fn items_in(basket: Int) -> List<u32> {
   items
 }
 
+// A position in the catalog, or one of two new products that were never ordered.
+pub type Product = Int where 0 <= it < 9
+
+pub fn substitutes_in(pairs: [(Product, Product)]) -> List<(u32, u32)> {
+  products = catalog[..] + [u32(1), 500]
+  pairs.map(((item, substitute)) => (products[item], products[substitute]))
+}
+
 pub fn every_combination() -> List<List<u32>> { List.filled_by(1 << catalog.size, items_in) }
 
 pub fn count(orders: [List<u32>], items: [u32]) -> Int {
@@ -74,6 +82,36 @@ pub fn recommendations(orders: [List<u32>], cart: [u32], threshold: Int) -> List
   }
 
   best.values().sorted_by(found => (standing(found), found.0))
+}
+
+// What's recommended, and the item that it stands in for.
+pub type Offered = (Recommended, u32?)
+
+// Goes down a cart's recommendations, and keeps those that can be offered, as themselves or by
+// their last substitute.
+pub fn offers(
+  all: [Recommended],
+  cart: [u32],
+  is_on_offer: fn(u32) -> Bool,
+  substitutes: [(u32, u32)],
+) -> List<Offered> {
+  var kept = List<Offered>()
+  for (item, reason, total, base) in all {
+    var offered = item, in_place_of: u32? = none
+    for (original, substitute) in substitutes {
+      if original == item and not is_on_offer(item) {
+        offered = substitute
+        in_place_of = item
+      }
+    }
+
+    is_repeat = kept.any(((earlier, _)) => earlier.0 == offered)
+    if is_on_offer(offered) and not cart.has(offered) and not is_repeat {
+      kept.push(((offered, reason, total, base), in_place_of))
+    }
+  }
+
+  kept
 }
 
 // The lower, the better. With under 2^20 orders, different shares differ within 40 binary places.

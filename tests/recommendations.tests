@@ -3,7 +3,7 @@ import random
 import tasks
 
 import ../made_up { Shop }
-import ../src/plain { Basket, SmallThreshold }
+import ../src/plain { Basket, Product, SmallThreshold }
 
 fn index_of(history: [List<Item>], threshold: Threshold) -> Index {
   var orders = Orders.new()
@@ -169,22 +169,36 @@ fn expect_plain(
   history: [List<Item>],
   cart: [Item],
   listed: [Item],
+  substitutes: [(Item, Item)],
   least_share: Percent,
 ) {
   all = plain.recommendations(history, cart, index.threshold())
     .filter(((_, _, count, base)) => 100 * count >= least_share * base)
   choices = [
-    (OnOffer.everything(), all),
-    (OnOffer.all_but(listed), all.filter(found => not listed.has(found.0))),
-    (OnOffer.only(listed), all.filter(found => listed.has(found.0))),
+    (OnOffer.everything(), as_themselves(all)),
+    (OnOffer.all_but(listed), as_themselves(all.filter(found => not listed.has(found.0)))),
+    (OnOffer.only(listed), as_themselves(all.filter(found => listed.has(found.0)))),
+    (
+      OnOffer.all_but(listed, substitutes),
+      plain.offers(all, cart, item => not listed.has(item), substitutes),
+    ),
+    (
+      OnOffer.only(listed, substitutes),
+      plain.offers(all, cart, item => listed.has(item), substitutes),
+    ),
   ]
 
   for (on_offer, expected) in choices {
     for limit in [1, 2, 5, 50, 1000] {
       found = index.recommend(cart, limit, on_offer, least_share)
-      expect found.map(r => (r.item, r.reason, r.count, r.base)) == expected.first_items(limit)
+      expect found.map(r => ((r.item, r.reason, r.count, r.base), r.in_place_of))
+        == expected.first_items(limit)
     }
   }
+}
+
+fn as_themselves(all: [plain.Recommended]) -> List<plain.Offered> {
+  all.map(found => (found, none))
 }
 
 test "a cart gets the plain recommendations" (
@@ -192,13 +206,15 @@ test "a cart gets the plain recommendations" (
   threshold: SmallThreshold,
   carts: [Basket; 8],
   listed: Basket,
+  pairs: List<(Product, Product)>,
   least_share: Percent,
 ) {
+  substitutes = plain.substitutes_in(pairs)
   history = drawn.map(basket => plain.items_in(basket))
   index = index_of(history, threshold)
   for cart in carts {
     for least in [0, least_share] {
-      expect_plain(index, history, plain.items_in(cart), plain.items_in(listed), least)
+      expect_plain(index, history, plain.items_in(cart), plain.items_in(listed), substitutes, least)
     }
   }
 }
@@ -208,11 +224,14 @@ test "a made-up shop gets the plain recommendations" {
   (seed, threshold) = each((1, 1), (2, 3), (3, 8))
   var rng = random.new(seed)
   listed = rng.sample(List.filled_by(400, item => u32(item)), each(10, 100, 390))
+  substitutes = List.filled_by(400, _ => (u32(rng.below(400)), u32(rng.below(400))))
   var shop = Shop.new(300, seed)
   history = List.filled_by(300, _ => shop.next_order())
   index = index_of(history, threshold)
   for cart in history[..5] + List.filled_by(5, _ => shop.next_order()) {
-    for least in [0, 20] { expect_plain(index, history, cart, listed, least) }
+    for least in [0, 20] {
+      expect_plain(index, history, cart, listed, substitutes, least)
+    }
   }
 }
 
@@ -221,16 +240,21 @@ test "a buyer is never recommended what they have or can't buy, or told of a rar
   drawn: List<Basket>,
   threshold: SmallThreshold,
   sold_out: Basket,
+  pairs: List<(Product, Product)>,
 ) {
   index = index_of(drawn.map(basket => plain.items_in(basket)), threshold)
-  on_offer = OnOffer.all_but(plain.items_in(sold_out))
+  substitutes = plain.substitutes_in(pairs.first_items(each(0, pairs.size)))
+  on_offer = OnOffer.all_but(plain.items_in(sold_out), substitutes)
   for cart in plain.every_combination() {
     found = index.recommend(cart + cart, 7, on_offer)
     expect Set.of(found.map(r => r.item)).size == found.size
     for r in found {
       expect not cart.has(r.item) and not plain.items_in(sold_out).has(r.item)
       expect r.reason.all(item => cart.has(item)) and index.count(r.reason) == :exactly(r.base)
-      expect index.count(r.reason + [r.item]) == :exactly(r.count)
+      expect index.count(r.reason + [r.in_place_of else r.item]) == :exactly(r.count)
+      if r.in_place_of is some(missing) {
+        expect plain.items_in(sold_out).has(missing) and substitutes.has((missing, r.item))
+      }
     }
   }
 }
