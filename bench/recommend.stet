@@ -30,13 +30,34 @@ fn main() {
   first_release = Index.from_bytes(without_links(index.to_bytes()))
 
   catalog = List.filled_by(catalog_size, item => u32(item))
-  in_stock = OnOffer.all_but(rng.sample(catalog, catalog_size / 5))
+  sold_out = rng.sample(catalog, catalog_size / 5)
+  in_stock = OnOffer.all_but(sold_out)
   carts = List.filled_by(100_000, _ => shop.next_order())
   best_sellers = index.suggest([], 300).map(each => each.item)
   _ = served(index, "built", Load { name: "ordinary", carts, on_offer: in_stock }, 30s)
 
+  on_shelves = Set.of(catalog).difference(Set.of(sold_out)).keys()
+  substitutes = substitutes_among(on_shelves, sold_out)
+  with_stand_ins = OnOffer.all_but(sold_out, substitutes)
+  full_loads = [
+    Load { name: "stand-ins", carts, on_offer: with_stand_ins },
+    Load {
+      name: "stand-ins, listing the stock",
+      carts,
+      on_offer: OnOffer.only(on_shelves, substitutes),
+    },
+    Load {
+      name: "one stand-in for all",
+      carts,
+      on_offer: OnOffer.all_but(sold_out, substitutes_among([1000], sold_out)),
+    },
+  ]
+
+  for load in full_loads { _ = served(index, "built", load, 30s) }
+
   loads = [
     Load { name: "ordinary", carts: copy carts[..1000], on_offer: in_stock },
+    Load { name: "stand-ins", carts: copy carts[..1000], on_offer: with_stand_ins },
     Load { name: "best sellers", carts: [best_sellers], on_offer: in_stock },
     Load { name: "most of the shop", carts: [copy catalog[20..]], on_offer: in_stock },
     Load { name: "promotion of 5", carts: copy carts[..1000], on_offer: promotion(catalog, 5) },
@@ -54,6 +75,11 @@ fn main() {
 fn promotion(catalog: [Item], size: Size) -> OnOffer {
   var rng = random.new(size)
   OnOffer.only(rng.sample(catalog, size))
+}
+
+fn substitutes_among(choices: [Item], items: [Item]) -> List<(Item, Item)> {
+  var rng = random.new(3)
+  items.map(item => (item, choices[rng.below(choices.size)]))
 }
 
 fn served(index: Index, kind: Str, load: Load, time_limit: Duration) -> List<List<Recommendation>> {
