@@ -39,6 +39,7 @@ fn main() {
   on_shelves = Set.of(catalog).difference(Set.of(sold_out)).keys()
   substitutes = substitutes_among(on_shelves, sold_out)
   with_stand_ins = OnOffer.all_but(sold_out, substitutes)
+  few: List<Item> = [10, 100, 1000, 10_000, 50_000]
   full_loads = [
     Load { name: "stand-ins", carts, on_offer: with_stand_ins },
     Load {
@@ -50,6 +51,11 @@ fn main() {
       name: "one stand-in for all",
       carts,
       on_offer: OnOffer.all_but(sold_out, substitutes_among([1000], sold_out)),
+    },
+    Load {
+      name: "five stand-ins and nothing else",
+      carts,
+      on_offer: OnOffer.only(few, substitutes_among(few, catalog)),
     },
   ]
 

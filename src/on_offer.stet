@@ -52,3 +52,9 @@ internal fn OnOffer.few_items(self, most: Size) -> List<Item>? {
   if not @is_only_listed or @listed.size + @stand_ins.size > most { return none }
   @listed.keys() + @stand_ins.keys()
 }
+
+// Returns how many of `limit` places could be filled with what's on offer and isn't in the cart.
+internal fn OnOffer.places_to_fill(self, limit: Size, cart: Set<Item>) -> Size {
+  if not @is_only_listed { return limit }
+  min(limit, @listed.size - cart.count(item => @listed.has(item)))
+}

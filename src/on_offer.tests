@@ -15,3 +15,10 @@ test "an item's last substitute counts, even if it isn't on offer" {
 test "a substitute that isn't on offer doesn't stand in, and nor does its own substitute" {
   expect stand_ins([(4, 5), (5, 1), (6, 6)]) == [none, none, none, none, 1, none]
 }
+
+test "a promotion can only fill as many places as it has items that aren't in the cart" {
+  cart = Set.of([u32(2), 9])
+  expect OnOffer.only([1, 2, 3, 3], [(4, 1), (5, 1)]).places_to_fill(10, cart) == 2
+  expect OnOffer.only([1, 2, 3]).places_to_fill(1, cart) == 1
+  expect OnOffer.all_but([1]).places_to_fill(10, cart) == 10
+}

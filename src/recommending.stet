@@ -50,10 +50,14 @@ pub fn Index.recommend(
     @knows_what_is_exact(orders, other)
   }
 
-  if limit == 0 { return [] }
-
   request = Request { cart, in_cart: Set.of(cart), on_offer, least_share }
-  @contenders_for(request, limit).finish()
+
+  // A reason's list is only cut short once every place is filled, and a few items may stand in for
+  // thousands. So there are no more places than they can fill.
+  places = on_offer.places_to_fill(limit, request.in_cart)
+  if places == 0 { return [] }
+
+  @contenders_for(request, places).finish()
 }
 
 // All that's asked of a recommendation, apart from being exact and among the best.
