@@ -346,9 +346,14 @@ fn Index.offer_top(
 fn Request.with_reason(self, added: Suggestion, reason: [Item], base: Int) -> Recommendation {
   require added.count >= 0, base > 0
 
-  itself = Recommendation { item: added.item, reason: copy reason, count: added.count, base }
-  substitute = @on_offer.stand_in_for(added.item) else return itself
-  Recommendation { ..itself, item: substitute, in_place_of: added.item }
+  stand_in = @on_offer.stand_in_for(added.item)
+  Recommendation {
+    item: stand_in else added.item,
+    reason: copy reason,
+    count: added.count,
+    base,
+    in_place_of: stand_in.map(_ => added.item),
+  }
 }
 
 // With this base, a candidate whose count is lower than the result is too poor to matter.
