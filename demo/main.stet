@@ -7,7 +7,18 @@ const order_count = 50_000
 const threshold = 100
 
 // An item's number is its position here.
-type Grocery = bread | butter | jam | milk | tea | pasta | tomatoes | basil | parmesan | caviar
+type Grocery =
+  | bread
+  | butter
+  | jam
+  | milk
+  | tea
+  | pasta
+  | tomatoes
+  | basil
+  | parmesan
+  | caviar
+  | honey
 
 // Each order is for one or two meals, with something forgotten now and then.
 fn made_up_orders() -> Orders {
@@ -30,7 +41,9 @@ fn made_up_orders() -> Orders {
   orders
 }
 
-fn items_for(groceries: [Grocery]) -> List<Item> { groceries.map(grocery => u32(Int(grocery))) }
+fn item_for(grocery: Grocery) -> Item { u32(Int(grocery)) }
+
+fn items_for(groceries: [Grocery]) -> List<Item> { groceries.map(item_for) }
 
 fn advise(index: Index, cart: [Grocery]) {
   names = cart.map(grocery => grocery.name).join(" + ")
@@ -50,7 +63,11 @@ fn recommend(index: Index, cart: [Grocery], on_offer: OnOffer) {
   for each in index.recommend(items_for(cart), 3, on_offer, least_share: 25) {
     bought = each.reason.map(name_of).join(" and ")
     buyers = if each.reason.is_empty() { "shopped here" } else { "bought {bought}" }
-    Console.print("  {each.count} of the {each.base} who {buyers} took {name_of(each.item)}")
+    taken = name_of(each.counted_item())
+    Console.print("  {each.count} of the {each.base} who {buyers} took {taken}")
+    if each.in_place_of is not none {
+      Console.print("    We're out of that, so try {name_of(each.item)}.")
+    }
   }
 }
 
@@ -73,4 +90,8 @@ fn main() {
   in_stock = OnOffer.all_but(items_for([:jam]))
   recommend(index, [:bread, :butter, :caviar], in_stock)
   recommend(index, [:caviar], in_stock)
+
+  Console.print("Honey is new, and can stand in for jam.")
+  with_honey = OnOffer.all_but(items_for([:jam]), [(item_for(:jam), item_for(:honey))])
+  recommend(index, [:bread, :butter, :caviar], with_honey)
 }

@@ -1,6 +1,6 @@
 import system { FakeLog, FakeStdout }
 
-test "the demo advises on four carts, and recommends for three" {
+test "the demo advises on four carts, and recommends for four" {
   var stdout = FakeStdout.new()
   code = with Console = edit stdout, Log = FakeLog.new() { main() }
   expect code == 0
@@ -33,6 +33,12 @@ test "the demo advises on four carts, and recommends for three" {
       22490 of the 50000 who shopped here took butter
       22426 of the 50000 who shopped here took parmesan
       22378 of the 50000 who shopped here took milk
+    Honey is new, and can stand in for jam.
+    bread + butter + caviar:
+      8145 of the 11792 who bought bread and butter took jam
+        We're out of that, so try honey.
+      11751 of the 22175 who bought bread took milk
+      11877 of the 22490 who bought butter took parmesan
 
     """
 }
