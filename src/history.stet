@@ -22,8 +22,10 @@ pub spec fn count_if_added(orders: [List<Item>], threshold: Int, cart: [Item], i
 }
 
 pub spec fn is_exact(recommended: Recommendation, orders: [List<Item>]) -> Bool {
+  // A stand-in has the sales of the item that it names, and any other has its own.
+  sold = recommended.in_place_of else recommended.item
   recommended.base == orders_with(orders, recommended.reason)
-    and recommended.count == orders_with(orders, recommended.reason + [recommended.counted_item()])
+    and recommended.count == orders_with(orders, recommended.reason + [sold])
 }
 
 internal proof fn more_items_fewer_orders(orders: [List<Item>], some_items: [Item], items: [Item]) {

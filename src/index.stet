@@ -17,8 +17,8 @@ import ./paths {
 }
 import ./ranking { Rank, Threshold }
 import ./recommendation {
-  Percent, Recommendation, can_match, count_at_share, has_higher_share, has_share, is_an_order,
-  is_full_of_better, is_ranked, outranks, reaches, same_base_ranks_by_count,
+  Percent, Recommendation, can_match, count_at_share, has_higher_share, has_room_for_all, has_share,
+  is_an_order, is_full_of_better, is_ranked, outranks, reaches, same_base_ranks_by_count,
 }
 import ./saving { LoadError, Loaded }
 import ./search { Signposts, highest_with, is_cart }

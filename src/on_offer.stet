@@ -7,9 +7,12 @@ import ./numbering { Item }
 // It's made once, and then serves any number of carts and indexes. Repeats in its list don't
 // matter, and nor do items that were never ordered.
 pub type OnOffer { listed: Set<Item>, is_only_listed: Bool, stand_ins: Map<Item, Item> }
+  claim every item, substitute in @stand_ins {
+    @listed.has(item) != @is_only_listed and @listed.has(substitute) == @is_only_listed
+  }
 
 pub fn OnOffer.everything() -> OnOffer {
-  claim every item: Item { result.has(item) }
+  claim every item: Item { result.has(item) and result.stand_in_for(item) is none }
 
   OnOffer.all_but([])
 }
@@ -18,6 +21,7 @@ pub fn OnOffer.everything() -> OnOffer {
 // and its substitute. If an item is given several, the last one counts.
 pub fn OnOffer.all_but(items: [Item], substitutes: [(Item, Item)] = []) -> OnOffer {
   claim every item: Item { result.has(item) == not items.has(item) }
+  claim result.has_stand_ins_from(substitutes)
 
   OnOffer.prepared(items, false, substitutes)
 }
@@ -25,14 +29,42 @@ pub fn OnOffer.all_but(items: [Item], substitutes: [(Item, Item)] = []) -> OnOff
 // Offers nothing else, as in a promotion. So a substitute has to be among the items to stand in.
 pub fn OnOffer.only(items: [Item], substitutes: [(Item, Item)] = []) -> OnOffer {
   claim every item: Item { result.has(item) == items.has(item) }
+  claim result.has_stand_ins_from(substitutes)
 
   OnOffer.prepared(items, true, substitutes)
 }
 
+spec fn OnOffer.has_stand_ins_from(self, substitutes: [(Item, Item)]) -> Bool {
+  every item: Item, substitute: Item {
+    (@stand_in_for(item) == substitute)
+      == (not @has(item) and @has(substitute) and last_substitute(substitutes, item) == substitute)
+  }
+}
+
+spec fn last_substitute(substitutes: [(Item, Item)], item: Item) -> Item? {
+  (original, substitute) = try substitutes.last()
+  if original == item {
+    substitute
+  } else {
+    last_substitute(substitutes[..substitutes.size - 1], item)
+  }
+}
+
 fn OnOffer.prepared(items: [Item], is_only_listed: Bool, substitutes: [(Item, Item)]) -> OnOffer {
+  claim every item: Item { result.has(item) == (items.has(item) == is_only_listed) }
+  claim result.has_stand_ins_from(substitutes)
+
+  var stand_ins = Map<Item, Item>()
+  for at, pair in substitutes {
+    invariant every item: Item {
+      stand_ins.get(item) == last_substitute(substitutes[..at], item)
+    }
+
+    stand_ins[pair.0] = pair.1
+  }
+
   plain = OnOffer { listed: Set.of(items), is_only_listed, stand_ins: Map() }
-  stand_ins = Map.of_pairs(substitutes)
-    .filter((item, substitute) => not plain.has(item) and plain.has(substitute))
+  stand_ins.retain((item, substitute) => not plain.has(item) and plain.has(substitute))
   OnOffer { ..plain, stand_ins }
 }
 
@@ -55,6 +87,18 @@ internal fn OnOffer.few_items(self, most: Size) -> List<Item>? {
 
 // Returns how many of `limit` places could be filled with what's on offer and isn't in the cart.
 internal fn OnOffer.places_to_fill(self, limit: Size, cart: Set<Item>) -> Size {
+  claim never panics
+  claim result == limit or (result < limit and result == @left_for(cart).size)
+  claim result == limit or every item: Item {
+    @left_for(cart).has(item) == (@has(item) and not cart.has(item))
+  }
+
   if not @is_only_listed { return limit }
-  min(limit, @listed.size - cart.count(item => @listed.has(item)))
+  min(limit, @listed.size - @listed.intersection(cart).size)
+}
+
+internal spec fn OnOffer.left_for(self, cart: Set<Item>) -> [Item] {
+  opaque
+
+  @listed.keys().filter(item => not cart.has(item))
 }

@@ -18,7 +18,11 @@ pub data Recommendation {
 } where count >= 0 and base > 0
 
 // Returns the item whose sales the count is of.
-pub fn Recommendation.counted_item(self) -> Item { @in_place_of else @item }
+pub fn Recommendation.counted_item(self) -> Item {
+  claim if @in_place_of is some(missing) { result == missing } else { result == @item }
+
+  @in_place_of else @item
+}
 
 pub type Percent = Int where 0 <= it <= 100
 

@@ -57,7 +57,16 @@ pub fn Index.recommend(
   places = on_offer.places_to_fill(limit, request.in_cart)
   if places == 0 { return [] }
 
-  @contenders_for(request, places).finish()
+  found = @contenders_for(request, places).finish()
+  prove every other: Recommendation {
+    if places < limit and may_be_offered(other, cart, on_offer) {
+      can_match(found, other) or not is_full_of_better(found, places, other)
+    }
+  } by {
+    has_room_for_all(found, on_offer.left_for(request.in_cart), other)
+  }
+
+  found
 }
 
 // All that's asked of a recommendation, apart from being exact and among the best.

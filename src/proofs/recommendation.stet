@@ -28,3 +28,15 @@ internal proof fn same_base_ranks_by_count(one: Recommendation, other: Recommend
     outranks(one, other)
   }
 }
+
+// A list that's as long as all of the items that it could have has every one of them.
+internal proof fn has_room_for_all(list: [Recommendation], items: [Item], other: Recommendation) {
+  require is_ranked(list), every each in list { items.has(each.item) }
+  require items.has(other.item)
+  claim can_match(list, other) or not is_full_of_better(list, items.size, other)
+
+  pigeonhole(list, each => each.item, items)
+  prove every each in list { not (outranks(each, other) and outranks(other, each)) } by {
+    is_an_order(each, other, other)
+  }
+}
