@@ -36,7 +36,4 @@ internal proof fn has_room_for_all(list: [Recommendation], items: [Item], other:
   claim can_match(list, other) or not is_full_of_better(list, items.size, other)
 
   pigeonhole(list, each => each.item, items)
-  prove every each in list { not (outranks(each, other) and outranks(other, each)) } by {
-    is_an_order(each, other, other)
-  }
 }
