@@ -341,7 +341,17 @@ fn Index.offer_top(
         other.reason != reason or @is_dealt_with(other, request, best)
       } by {
         // All that's further down this list is worse than the one that was too poor.
-        same_base_ranks_by_count(request.with_reason(each, reason, base), other)
+        too_poor = request.with_reason(each, reason, base)
+        same_base_ranks_by_count(too_poor, other)
+        if other.reason == reason
+            and @was_mined()
+            and @has_known_counts(other)
+            and may_be_offered(other, request.cart, request.on_offer) {
+          added = Suggestion { item: other.counted_item(), count: other.count }
+          prove other == request.with_reason(added, reason, base)
+          prove added.count == @known_with(reason, added.item)
+          prove added.count < least or top[..at + 1].has(added) or outranks(too_poor, other)
+        }
       }
 
       return true
