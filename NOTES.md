@@ -28,5 +28,3 @@
 - An index with links is saved as version 2 of the format, which the first release can't open. One without is saved as version 1, as is one that was loaded from version 1. Only a new build gives it links.
 - Saved files are the shop's own, and have no signature. Bytes that were forged to pass the checksum may load and give false counts. They're refused as damaged if they have a link to an item that the tree already leads to from there. They never cause a panic or an endless loop.
 - A file that the first release saved gives the same recommendations as a new build, but needn't meet the times.
-- Substitutes are pairs of an item and its substitute, given with either kind of list. An item's last one counts, and a substitute needs no orders of its own.
-- A substitute only stands in for an item that would qualify but for not being on offer, so never for one that's in the cart. It takes one place in the limit, and has that item's best reason, count and base, to which the least share applies.

@@ -24,10 +24,13 @@ fn main() {
     Console.print("item {each.item}: {each.count}")  // item 1: 3, and then item 3: 2
   }
 
-  in_stock = OnOffer.all_but([4])  // Make this once, and use it for any number of carts.
+  // Make this once, and use it for any number of carts. 3 and 4 are sold out, and 30 can replace 3.
+  in_stock = OnOffer.all_but([3, 4], [(3, 30)])
   for each in index.recommend([1, 2, 99], 5, in_stock) {
     // 2 of the 3 who bought [2] took 3
-    Console.print("{each.count} of the {each.base} who bought {each.reason} took {each.item}")
+    taken = each.counted_item()
+    Console.print("{each.count} of the {each.base} who bought {each.reason} took {taken}")
+    if each.in_place_of is not none { Console.print("We're out of that, so try {each.item}.") }
   }
 }
 ```
@@ -40,6 +43,7 @@ fn main() {
 | `index.suggest(cart, limit)` | Returns up to `limit` items that aren't in the cart and leave it popular, each with the count of the cart plus that item. The highest count comes first, and in a tie, the lowest item number. |
 | `index.recommend(cart, limit, on_offer, least_share)` | Returns up to `limit` items for any cart, each with a reason, a count and a base. The last two arguments can be left out. |
 | `OnOffer.all_but(items)`, `OnOffer.only(items)` | Prepare a list of what's out of stock, or of a promotion. It works with any index. The default is `OnOffer.everything()`. |
+| `OnOffer.all_but(items, substitutes)`, `OnOffer.only(items, substitutes)` | The same, with pairs of an item and its substitute, such as `[(3, 30), (4, 40)]`. |
 | `index.to_bytes()`, `Index.from_bytes(bytes)` | Save and load. Loading fails with a `LoadError` if the bytes are damaged or aren't an index. Indexes that the first release saved still open. |
 | `made_up.Shop.new(products, seed).next_order()` | Makes up orders to try it on. Import `shop/baskets/made_up`. |
 
@@ -50,8 +54,15 @@ Suggestions need the whole cart to be popular, which few real carts are. Recomme
 - A *reason* for an item is a part of the cart, of two items, one or none, that's popular together with that item. Its *count* is the number of orders with the reason and the item, its *base* is the number with the reason, and its *share* is the count over the base. The empty reason's base is all orders, so best sellers fill in.
 - Each item comes once, with its best reason, lowest item number first. That reason has the highest share, then the highest count, then the fewest items, and then the lowest item numbers. Shares are compared exactly.
 - The highest share comes first, then the highest count, and then the lowest item number.
-- An item that's in the cart or isn't on offer is never recommended, and takes no place in the limit. One that's in the cart serves in reasons whether or not it's on offer.
+- An item that's in the cart or isn't on offer is never recommended, and takes no place in the limit unless something stands in for it. One that's in the cart serves in reasons whether or not it's on offer.
 - `least_share` is a `Percent`, from 0 to 100, and is 0 by default. An item whose best share is under it is left out. For a number from outside, `Percent.of(n)` returns none if it's out of range.
+
+### Stand-ins
+When an item would qualify but for not being on offer, its substitute can *stand in* for it. If it was given several, the last one counts. A substitute needs no orders of its own.
+- The stand-in has the place that the item would have had, even in a tie, and uses up one place in the limit. It has that item's best reason, count and base, and the least share applies to those.
+- A recommendation's `item` is what to offer. Its `in_place_of` is the item that it stands in for, or none. **A page should credit the count to `counted_item()`,** which is right for both kinds.
+- A substitute that's in the cart or isn't on offer doesn't stand in, and nor does that substitute's own. So with `OnOffer.only`, list the substitutes among the items too.
+- Nothing comes twice. A substitute that could have several places, as itself or for other items, has just the best one, and the others take no place in the limit.
 
 demo/main.stet is a grocer's use of it: `stet build demo/main.stet -o tmp/demo && tmp/demo`.
 
@@ -81,12 +92,13 @@ These are the times for ten recommendations a cart from the third row's index, o
 | Cart | On offer | As it's built now | From the first release's file |
 |-|-|-|-|
 | About ten items | Four fifths of the products | 25 µs | 0.8 ms |
+| About ten items | The same, with a substitute for each of the rest | 27 µs | 0.8 ms |
 | About ten items | A promotion of 5 | 6 µs | 70 µs |
 | About ten items | A promotion of 500 | 0.1 ms | 12 ms |
 | 300 best sellers | Four fifths of the products | 6 ms | 0.6 s |
 | Nearly every product | Four fifths of the products | 0.13 s | 4 s |
 
-So 100,000 ordinary carts take 2.5 s, or about 80 s from the first release's file, which has to be searched. If almost nothing is on offer, `OnOffer.only` is far quicker than a long `OnOffer.all_but`.
+So 100,000 ordinary carts take under 3 s, with substitutes or without, or about 80 s from the first release's file, which has to be searched. If almost nothing is on offer, `OnOffer.only` is far quicker than a long `OnOffer.all_but`. A small promotion can also be slow, if some of its items stand in for thousands of products and its last place is empty or goes to a poor seller. A cart then takes milliseconds.
 
 Orders take two bytes an item until there are over 65,535 different ones, and then four. Adding them is quickest while every item number is below 65,535. With its shortcuts, the third row's index takes about 50 MB once it's loaded.
 
@@ -98,7 +110,8 @@ The number of closed sets can grow exponentially as the threshold falls, most of
 - A buyer is never offered something that's in the cart, or the same thing twice.
 - Suggestions come highest count first, and in a tie, lowest item number first. There are at most `limit`.
 - No count that `count` or `suggest` gives is under the threshold.
-- A buyer is never recommended something that's in the cart or isn't on offer, or the same thing twice. Each reason is up to two of the cart's items.
+- A buyer is never recommended something that's in the cart or isn't on offer, or the same thing twice, even as a stand-in. Each reason is up to two of the cart's items.
+- A stand-in is the last substitute that was given for the item that it names, and that item isn't on offer or in the cart. So without substitutes there are no stand-ins.
 - Recommendations come best first, and there are at most `limit`. None has a count or a base under the threshold, or a share under the least share.
 
 **Proved of every build that returns:** the index has the threshold that you asked for.
@@ -107,12 +120,12 @@ The number of closed sets can grow exponentially as the threshold falls, most of
 - `count` gives the exact number of orders for every popular combination, and says that every other is below the threshold.
 - Each suggestion has the exact count of the cart with that item.
 - An item that would leave the cart popular is only left out if `limit` better ones are given.
-- Each recommendation has its exact count and base, and its item's best reason.
-- An item that qualifies is only left out of the recommendations if `limit` better ones are given.
+- Each recommendation has its exact count and base, and its item's best reason. A stand-in has those of the item that it names, and any other has its own.
+- An item that qualifies, as itself or as a stand-in, is only left out of the recommendations if `limit` better ones are given. Otherwise it has the best of its places.
 
 `Index.is_mined_from` (src/exactness.stet) says what "the right counts" are, and that's where these five proofs stop. They cover all that's worked out from a tree and its links, and every way of answering a cart. **That a build finds the popular items and makes such a tree and links, and that saving and loading keep them, are only tested.** Forged bytes can give false counts, or make each cart take seconds or worse, so only load a file that you trust.
 
-The claims are on `Index`'s methods in src/index.stet and src/recommending.stet. They assume those of Stet's own libraries, and that parallel work gives a plain loop's result.
+The claims are on `Index`'s methods in src/index.stet and src/recommending.stet, and on `OnOffer`'s in src/on_offer.stet. They assume those of Stet's own libraries, and that parallel work gives a plain loop's result.
 
 **Only tested,** mostly against a plain version that keeps the orders (src/plain.tests):
 - A build stores the right counts. That's tried for every combination of seven items on generated orders, for every popular combination of four shops of up to 300,000 orders (test/audit.sh), and for samples from shops of up to a million (test/large.sh). Two million carts' answers are also compared with the first release's (test/day.sh).
