@@ -118,6 +118,8 @@ fn first_for_each_item(offers: [Recommendation]) -> List<Recommendation> {
   claim every offer in offers { can_match(result, offer) }
 
   var seen = Set<Item>(), firsts = List<Recommendation>()
+  seen.reserve(offers.size)
+  firsts.reserve(offers.size)
   for at, offer in offers {
     invariant is_ranked(firsts) and every first in firsts { offers[..at].has(first) }
     invariant every item: Item {

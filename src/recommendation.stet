@@ -73,7 +73,7 @@ internal spec fn is_full_of_better(
   list.size == limit and every each in list { outranks(each, candidate) }
 }
 
-internal fn is_better(one: Recommendation, other: Recommendation) -> Bool {
+internal inline fn is_better(one: Recommendation, other: Recommendation) -> Bool {
   claim never panics
   claim result == outranks(one, other)
 
