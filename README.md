@@ -107,23 +107,23 @@ The number of closed sets can grow exponentially as the threshold falls, most of
 ## What's proved and what's tested
 **Proved of every index, even one that was loaded from forged bytes:**
 - `from_bytes`, `to_bytes`, `count`, `suggest` and `recommend` always end and never panic, whatever the bytes or the cart, unless memory runs out. How long they take isn't proved.
-- A buyer is never offered something that's in the cart, or the same thing twice.
-- Suggestions come highest count first, and in a tie, lowest item number first. There are at most `limit`.
-- No count that `count` or `suggest` gives is under the threshold.
-- A buyer is never recommended something that's in the cart or isn't on offer, or the same thing twice, even as a stand-in. Each reason is up to two of the cart's items.
-- A stand-in is the last substitute that was given for the item that it names, and that item isn't on offer or in the cart. So without substitutes there are no stand-ins.
-- Recommendations come best first, and there are at most `limit`. None has a count or a base under the threshold, or a share under the least share.
+- Nothing that's in the cart is suggested or recommended, and nothing comes twice in one answer, even as a stand-in.
+- Only what's on offer is recommended, even as a stand-in.
+- Suggestions and recommendations come in the order that's described above, and there are at most `limit`.
+- No count or base is under the index's threshold, and no recommendation's share is under the least share.
+- A recommendation's reason is up to two of the cart's items.
+- A stand-in names an item that isn't on offer or in the cart, and is the last substitute that was given for it. So without substitutes there are no stand-ins.
 
 **Proved of every build that returns:** the index has the threshold that you asked for.
 
-**Proved of an index whose tree and links give the right counts for its orders,** with shortcuts or without:
+**Proved only if the index stores the right counts for your orders:**
 - `count` gives the exact number of orders for every popular combination, and says that every other is below the threshold.
 - Each suggestion has the exact count of the cart with that item.
-- An item that would leave the cart popular is only left out if `limit` better ones are given.
-- Each recommendation has its exact count and base, and its item's best reason. A stand-in has those of the item that it names, and any other has its own.
-- An item that qualifies, as itself or as a stand-in, is only left out of the recommendations if `limit` better ones are given. Otherwise it has the best of its places.
+- An item that would leave the cart popular is suggested, unless `limit` better ones are.
+- Each recommendation has the best reason for its `counted_item()`, with that item's exact count and base. So a stand-in has the sales of the item that it names, and any other has its own.
+- A product that qualifies, by its own sales or as a stand-in, is recommended unless `limit` better ones are. If it qualifies in several ways, it comes once, in the best of those places.
 
-`Index.is_mined_from` (src/exactness.stet) says what "the right counts" are, and that's where these five proofs stop. They cover all that's worked out from a tree and its links, and every way of answering a cart. **That a build finds the popular items and makes such a tree and links, and that saving and loading keep them, are only tested.** Forged bytes can give false counts, or make each cart take seconds or worse, so only load a file that you trust.
+**That an index does store the right counts is only tested.** No proof covers adding the orders, mining them, or keeping the counts and the threshold through a save and a load. So these five proofs say that answering a cart adds no mistake, with shortcuts or by a search. `Index.is_mined_from` (src/exactness.stet) says exactly what they assume. Forged bytes can give false counts, or make each cart take seconds or worse, so only load a file that you trust.
 
 The claims are on `Index`'s methods in src/index.stet and src/recommending.stet, and on `OnOffer`'s in src/on_offer.stet. They assume those of Stet's own libraries, and that parallel work gives a plain loop's result.
 
@@ -132,7 +132,7 @@ The claims are on `Index`'s methods in src/index.stet and src/recommending.stet,
 - The tree holds just the popular closed sets.
 - A saved index loads, and gives the same answers. Damaged bytes are refused.
 - The same orders are saved as the same bytes.
-- Recommendations take good time and little memory, even with a huge cart or `limit`.
+- Recommendations take good time and little memory in the made-up shops, even with a huge cart or `limit`. They can be far slower once an order of over 64 products is popular (REVIEWS.md).
 - Deeply nested orders are mined in little memory, a huge `limit` doesn't make a search take much, and a node's children are found in a few steps however many there are.
 
 **Checked at run time:**
