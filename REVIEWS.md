@@ -41,3 +41,51 @@ README.md or NOTES.md names each of these. I tried them, and each could hurt a u
 - Every cut and every flipped bit of a 7,694-byte file was refused, and so was the file twice over.
 - README.md's example, in a new project that adds the package.
 - Times in the ticket's shop, changing one thing at a time: the limit, the threshold, the size of a promotion, the substitutes, the item numbers, and up to five orders of the whole catalog.
+
+## 2027-01-09, a second review, of commit 77b113d
+The code is the same as above, so I looked where that review didn't. I found no wrong answer, panic or lost data. I found two more cases of minutes where seconds would do. Times are of optimized code, and those marked "about" are scaled up from a few seconds' carts.
+
+### Bugs
+Both start from the ticket's shop. The carts are its next 100,000 orders, with a limit of 10.
+
+```stet
+var shop = Shop.new(50_000, 1), orders = Orders.new(), rng = random.new(2)
+for _ in 0..5_000_000 { orders.add(shop.next_order()) }
+```
+
+**1. Subscribers with ordinary weekly orders make every buyer's recommendations nearly 30 times slower.** It looks like the first bug above, but no order is anywhere near 65 products.
+- *Input:* 2,000 customers each order the same 15 products for a year, which adds 2% to the orders. Every fifth item below 60,000 is sold out, and has the next number as its substitute.
+  ```stet
+  for _ in 0..2000 {
+    standing = List.filled_by(15, _ => u32(rng.below(50_000)))
+    for _ in 0..52 { orders.add(standing) }
+  }
+  index = Index.build(orders, 50)
+  ```
+- *Right:* about 3 s. The ticket asks for seconds in this shop, and lets off only the first release's files. README.md warns of "dozens of items" that always come together, and of a popular order of "over 64 products". Neither is so here.
+- *Seen:* **97 s**, with no warning from the build. It's 3.4 s with 49 weeks in place of 52, so a nightly build turns slow from one day to the next. It's also about 90 s with 1,000 customers of 20 products, 200 of 30 or 50 of 60. It's about 110 s with 10,000 customers who each repeat one of the shop's own made-up orders.
+
+**2. When the best sellers are what's sold out, 100,000 carts take minutes, and a few shared substitutes make it worse.**
+- *Input:* a fifth of the products are out of stock, as in the ticket, but they're the ones that sell best. Each has one of five new products as its substitute.
+  ```stet
+  index = Index.build(orders, 50)
+  sold_out = index.suggest([], 12_000).map(each => each.item)
+  on_offer = OnOffer.all_but(sold_out, sold_out.map(item => (item, 100_000 + item % 5)))
+  ```
+- *Right:* seconds. The ticket says so of this shop "with a substitute for every product that's out of stock", and doesn't say which those are. README.md gives under 3 s for four fifths of the products on offer, "with substitutes or without". It warns only of a small promotion, or of almost nothing on offer, and here 48,000 products are.
+- *Seen:* **286 s.** It's 212 s with nine substitutes, and 3.9 s with ten. With no substitutes it's **69 s**, against the earlier ticket's "seconds, not minutes". With just the top 1,000 sold out, it's about 39 s with the five substitutes, and about 13 s with none.
+
+### For the owner to decide
+README.md names both gaps, but a reader wouldn't expect to meet them so soon.
+- **One regular customer can stop the nightly build.** You've settled that a build has no limit. In the ticket's shop, a café has 30 usual products, `50 * i + 49`, and leaves each out of an order at random.
+  - With 104 weekly orders, and a 5% chance of leaving each out, the build goes from under a second to 40 s, and the saved index from 9.5 MB to 325 MB.
+  - With 365 daily orders and a 10% chance, the build passed 12 GB in a minute, and I stopped it.
+- **A threshold of 3 is searched too, and recommendations pay far more for that than README.md's 10 to 20 µs.** It names thresholds of 1 or 2. With just the first 100,000 of the shop's orders, 100,000 carts take about 43 s at a threshold of 3, and about 3 s at 5.
+
+### Tried, and right
+- 11,110 generated shops of up to 14 million orders, with 1.6 million carts' counts and suggestions compared with a plain count of the orders, as built and after loading. They had subscriptions that change over time, fees and deposits that come with other products, an item in every order, the same history twice, sorted histories, and scattered item numbers.
+- Each of those was saved as the same bytes from its orders reversed, and again after a load. 300 of them gave the same bytes on one core as on four.
+- Eight builds at once, a build in a canceled task, more orders added after a build, and one index and list serving carts on all cores. Each matched the same work done plainly.
+- No orders at all, and thresholds on each side of the number of orders, at 2^32 and at the largest Int.
+- 3,000 loads in one process, with no rise in its peak memory.
+- Times with other seeds, catalogs of 1,000 to 500,000 products, least shares, and promotions of new or slow products. The slowest was a promotion of 8,000 slow sellers, at about 48 s for 100,000 carts. A cart of 300 best sellers took under 40 ms with each promotion of slow sellers.
