@@ -1,0 +1,93 @@
+// Times a day's carts in a shop of 5 million orders, on days that are harder than the plain one.
+//
+//     hard_days DAY...
+//
+// The exit code is 1 if a day takes too long, or if any of its answers has changed.
+import ../baskets { Index, Item, OnOffer, Orders, Recommendation }
+import ../made_up { Shop }
+
+const order_count = 5_000_000
+const product_count = 50_000
+const threshold = 50
+const cart_count = 100_000
+const limit = 10
+const weeks = 52
+
+// Each digest is of the answers that an earlier release gave, which found them in another way.
+table Day       | time_limit: Duration | digest: Str {
+  plain         | 15s                  | "b12256b3455ab79d"
+  subscribers   | 15s                  | "3b162a1a769e913b"
+  repeaters     | 15s                  | "98d16d20667965e4"
+  standing_65   | 15s                  | "694a553a3cf86415"
+  standing_1000 | 15s                  | "f3c7290030d0d102"
+}
+
+type Missed { what: Text }
+
+Missed is Shown {
+  fn text(self) -> Text { "expected {@what}" }
+}
+
+fn main() {
+  for name in Env.args() {
+    day = Day.from_name("{name}") else fail Missed { what: "a day's name, and not {name}" }
+    var shop = Shop.new(product_count, 1), orders = Orders.new()
+    for _ in 0..order_count { orders.add(shop.next_order()) }
+    carts = List.filled_by(cart_count, _ => shop.next_order())
+    for order in regular_orders(day, edit shop) {
+      for _ in 0..weeks { orders.add(order) }
+    }
+
+    start = Clock.monotonic()
+    index = Index.build(orders, threshold)
+    Console.print("{day.name}: built in {Clock.monotonic() - start}")
+    serve(day, index, carts)
+  }
+}
+
+// Returns the order that each regular customer makes every week.
+fn regular_orders(day: Day, edit shop: Shop) -> List<List<Item>> {
+  match day {
+    :plain => []
+    :subscribers => {
+      List.filled_by(2000, customer => List.filled_by(15, i => u32(customer + 3001 * i)))
+    }
+    :repeaters => List.filled_by(10_000, _ => shop.next_order())
+    :standing_65 => [standing_order(65)]
+    :standing_1000 => [standing_order(1000)]
+  }
+}
+
+fn standing_order(size: Size) -> List<Item> { List.filled_by(size, i => u32(50 * i + 49)) }
+
+fn usual_stock() -> OnOffer {
+  fifths = List.filled_by(12_000, i => u32(5 * i))
+  OnOffer.all_but(fifths, fifths.map(item => (item, item + 1)))
+}
+
+// The index serves the first half of the day as it was built, and the rest after a save and a load.
+fn serve(day: Day, built: Index, carts: [List<Item>]) {
+  loaded = Index.from_bytes(built.to_bytes())
+  on_offer = usual_stock()
+  var digest = u64(0)
+  start = Clock.monotonic()
+  for at, cart in carts {
+    index = if at < carts.size / 2 { built } else { loaded }
+    for each in index.recommend(cart, limit, on_offer) { digest = mixed(digest, each) }
+  }
+
+  time = Clock.monotonic() - start
+  Console.print("{day.name}: {carts.size} carts in {time}, with the digest {digest.hex(16)}")
+  if digest.hex(16) != day.digest { fail Missed { what: "the digest {day.digest}" } }
+  if time > day.time_limit { fail Missed { what: "under {day.time_limit}" } }
+}
+
+fn mixed(digest: u64, each: Recommendation) -> u64 {
+  var sum = digest
+  for number in [each.item, each.counted_item(), each.count, each.base, each.reason.size] {
+    sum = (sum +% u64(number)) *% 0x100_0000_01b3
+  }
+
+  for item in each.reason { sum = (sum +% u64(item)) *% 0x100_0000_01b3 }
+  sum
+}
