@@ -1,3 +1,5 @@
+import random
+
 import ../made_up { Shop }
 import ./plain { Basket, SmallThreshold }
 
@@ -110,4 +112,43 @@ test "an index goes without shortcuts if many items always come together" {
   index = Index.from_bytes(index_of(baskets, 2).to_bytes())
   expect index.guide is :signposts(_)
   for size in 0..5 { expect_plain_answers(index, baskets, together[1..1 + size]) }
+}
+
+// How many customers repeat an order, and how many products each of those has.
+type CustomerCount = Int where 1 <= it <= 60
+type OrderSize = Int where 1 <= it <= 120
+
+// Each of them leaves out a product now and then, and picks up something else.
+fn regular_orders(
+  edit rng: random.Rng,
+  customers: Size,
+  size: Size,
+  weeks: Size,
+) -> List<List<Item>> {
+  catalog = List.filled_by(6000, item => u32(item))
+  var orders = List<List<Item>>()
+  for _ in 0..customers {
+    usual = rng.sample(catalog, size)
+    orders.extend(List.filled(weeks, usual))
+    if rng.chance(0.5) { orders.push(usual[1..] + [u32(rng.below(6000))]) }
+  }
+
+  orders
+}
+
+// Without shortcuts, every cart in the shop takes some 25 times as long.
+test "regular customers never cost the other buyers their shortcuts" (
+  seed: Int,
+  customers: CustomerCount,
+  size: OrderSize,
+) {
+  set_time_limit(120s)
+  var rng = random.new(seed), shop = Shop.new(300, seed)
+  regulars = regular_orders(edit rng, customers, size, 8)
+  baskets = List.filled_by(200, _ => shop.next_order()) + regulars
+  built = index_of(baskets, 8)
+  for index in [built, Index.from_bytes(built.to_bytes())] {
+    expect index.guide is :shortcuts(_)
+    expect_plain_answers(index, baskets, rng.sample(regulars[0], min(rng.between(1, 3), size)))
+  }
 }
