@@ -1,34 +1,60 @@
 // The miner's note of the branches that it drops, from which the tree's links are made.
+//
+// A closed set of n items has about n^2 / 2 drops, so they can far outnumber the nodes. Those of
+// the longest sets are the first to be given up.
 import ./ranking { Rank }
 
-// Links only make a search faster, so an index goes without them if they'd cost more than its tree.
-// That happens at very low thresholds, and when very many items always come together.
-internal const longest_linked_path = 64
+// Sets of more than this many items never have links.
+internal const longest_linked_set = 64
+
+// The miner counts each drop's items as far as the cut. So a tree that has to be cut is cut well
+// under the longest, which keeps that quick.
+const longest_cut = 24
+
+// If even sets this short would cost too much, as at very low thresholds, a tree goes without
+// links.
+const shortest_cut = 6
+
 const spare_drops = 4096
 
 // The path is popular with `rank`, but the two have no node, because all of their orders also have
-// `implied`, which is rarer than `rank` and isn't on the path.
-internal data Drop { path: List<Rank>, rank: Rank, implied: Rank }
+// `implied`, which is rarer than `rank` and isn't on the path. Those orders have `closed_size`
+// items in common. Only a size that's within the cut has to be exact.
+internal data Drop { path: List<Rank>, rank: Rank, implied: Rank, closed_size: u32 }
 
-// `all` is none once there are too many to keep.
-internal type Drops { internal readonly all: List<Drop>? }
+// `all` has each drop whose closed set has up to `cut` items. It's empty if `cut` is none.
+internal type Drops {
+  internal readonly all: List<Drop> = [],
+  internal readonly cut: Size? = longest_linked_set,
+}
 
-internal fn Drops.new() -> Drops { Drops { all: [] } }
+internal fn Drops.new() -> Drops { Drops {} }
 
-// `node_count` is the number of nodes that have been mined along with these drops.
-internal fn Drops.add(edit self, path: [Rank], rank: Rank, implied: Rank, node_count: Size) {
-  edit all = @all else return
-  if path.size < longest_linked_path and all.size < node_count + spare_drops {
-    all.push(Drop { path, rank, implied })
-  } else {
-    @all = none
+// Returns the next cut to try, when linking the sets of up to `size` items costs too much.
+internal fn cut_under(size: Size) -> Size? {
+  claim if result is some(cut) { cut < size }
+
+  if size > shortest_cut { (size * 3 / 4).clamp(shortest_cut, longest_cut) } else { none }
+}
+
+// `room` is about how many drops the work that they came from is worth.
+internal fn Drops.add(edit self, take drop: Drop, room: Size) {
+  if drop.closed_size > longest_linked_set { @cut_to(longest_cut) }
+  if @cut is some(cut) and drop.closed_size <= cut { @all.push(drop) }
+  while @all.size > room + spare_drops {
+    @cut_to(cut_under(@all.map(each => each.closed_size).max() else 0))
   }
 }
 
+fn Drops.cut_to(edit self, cut: Size?) {
+  if (cut else 0) >= (@cut else 0) { return }
+
+  @cut = cut
+  @all.retain(drop => drop.closed_size <= (cut else 0))
+}
+
 internal fn Drops.append(edit self, take more: Drops) {
-  edit all = @all else return
-  match take more.all {
-    some(drops) => all.append(drops)
-    none => @all = none
-  }
+  @cut_to(more.cut)
+  more.cut_to(@cut)
+  @all.append(take more.all)
 }

@@ -1,15 +1,20 @@
 // Collects what one of the miner's jobs finds, and tests whether a branch has any closed sets.
 import ./cells { Cell, Place }
-import ./dropped { Drops }
+import ./dropped { Drop, Drops }
 import ./ranking { Rank }
 
 // A node stands for the items on the path to it, and `count` orders have all of those. They're a
 // closed set unless a child has the same count. The nodes at depth 0 have one item each.
 internal data MinedNode { depth: u32, rank: Rank, count: u32 }
 
+// A job may keep a drop for each of its nodes, and one more for this many of its places. A job of
+// rare items has few nodes, and would otherwise have no room for a subscriber's drops.
+const places_per_drop = 4
+
 // `path` is rarest first. A node is added after all that's below it, and after its commoner
 // siblings, so `nodes` is depth first when it's read backward.
 internal data Findings {
+  place_count: Size = 0,
   path: List<Rank> = [],
   nodes: List<MinedNode> = [],
   drops: Drops = Drops.new(),
@@ -41,7 +46,44 @@ internal fn Findings.drop_if_implied<T: Cell>(
     false
   })
 
-  @drops.add(@path, rank, implied else return false, @nodes.size)
+  rarer = implied else return false
+  if @drops.cut is some(cut) {
+    size = if @path.size < cut { shared_item_count(cells, places, cut + 1) } else { cut + 1 }
+    drop = Drop { path: @path, rank, implied: rarer, closed_size: u32(size) }
+    @drops.add(drop, @nodes.size + @place_count / places_per_drop)
+  }
+
+  true
+}
+
+// Counts the items that are in all of the orders, as far as `most`. `places` has the cell with the
+// same item in each of them.
+fn shared_item_count<T: Cell>(cells: [T], places: [Place], most: Size) -> Size {
+  var size = 1, at = places[0], cursors = copy places[1..]
+  while size < most and at > 0 and cells[at - 1].number() != 0 {
+    at -= 1
+    size += Int(
+      all_pass(edit cursors, (edit cursor) => reaches(cells, edit cursor, cells[at].number()))
+    )
+  }
+
+  at = places[0]
+  cursors.copy_from(places[1..])
+  while size < most and cells[at + 1].number() != 0 {
+    at += 1
+    size += Int(
+      all_pass(edit cursors, (edit cursor) => goes_on_to(cells, edit cursor, cells[at].number()))
+    )
+  }
+
+  size
+}
+
+inline fn all_pass(edit cursors: [Place], test: fn(edit Place) -> Bool) -> Bool {
+  for edit cursor in cursors {
+    if not test(edit cursor) { return false }
+  }
+
   true
 }
 
@@ -69,5 +111,11 @@ internal inline fn Findings.each_passed_over<T: Cell>(
 // Moves back through a row as far as a number, and returns whether the row has it.
 inline fn reaches<T: Cell>(cells: [T], edit at: Place, number: u32) -> Bool {
   while at > 0 and 0 < cells[at - 1].number() <= number { at -= 1 }
+  cells[at].number() == number
+}
+
+// The same, moving forward.
+inline fn goes_on_to<T: Cell>(cells: [T], edit at: Place, number: u32) -> Bool {
+  while cells[at].number() > number { at += 1 }
   cells[at].number() == number
 }

@@ -10,7 +10,7 @@ import cursor { Cursor }
 import parallel
 
 import ./bits { Bits, RankedBits }
-import ./dropped { Drop, Drops, longest_linked_path }
+import ./dropped { Drop, Drops, longest_linked_set }
 import ./packed { PackedList }
 import ./ranking { Rank }
 import ./tree { Descent, Node, Siblings, Tree, root }
@@ -120,13 +120,13 @@ proof fn Links.next_by_cases(self, tree: Tree, node: Int, rank: Rank) {
   }
 }
 
-// Returns none if the tree is better off without links.
+// Returns none if the tree is too large, or has a set that's too long for its drops to be there.
 internal fn Links.new(tree: Tree, drops: Drops) -> Links? {
   proved require tree.is_sound()
   claim if result is some(links) { links.fit(tree) }
 
-  dropped = try drops.all
-  if tree.size() > largest_linked_tree or tree.height() > longest_linked_path { return none }
+  dropped = drops.all
+  if tree.size() > largest_linked_tree or tree.height() > try drops.cut { return none }
 
   // In the draft, a link's target is its place among the drops.
   sources = map_drops(dropped, (edit trail, drop) => {
@@ -186,7 +186,7 @@ fn Links.target_for(self, drop: Drop, edit trail: Trail, tree: Tree, dropped: [D
   proved require tree.is_sound() and @has_matching_parts()
 
   var ranks = drop.path + [drop.rank], implied = drop.implied
-  for _ in 0..longest_linked_path {
+  for _ in 0..longest_linked_set {
     ranks.insert(ranks.partition_point(rank => rank > implied), implied)
     match trail.walk(tree, ranks) {
       :found(node) => return node

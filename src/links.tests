@@ -49,8 +49,8 @@ test "an item that always comes with a rarer one is linked to it" {
 }
 
 test "a tree goes without links if it's very high" {
-  expect linked([List.filled_by(longest_linked_path, item => u32(item))], 1).2 is not none
-  expect linked([List.filled_by(longest_linked_path + 1, item => u32(item))], 1).2 is none
+  expect linked([List.filled_by(longest_linked_set, item => u32(item))], 1).2 is not none
+  expect linked([List.filled_by(longest_linked_set + 1, item => u32(item))], 1).2 is none
 }
 
 fn read_back(tree: Tree, ends: [(u32, u32)]) -> Links? {

@@ -111,6 +111,7 @@ fn mine_ranks<T: Cell>(
     widest_table,
     tails: Tails<T>.new(end),
     tables: TableMiner.new(end),
+    found: Findings { place_count: places.size },
   }
 
   var start = 0
@@ -128,7 +129,7 @@ type Miner<T: Cell> {
   widest_table: Size,
   tails: Tails<T>,
   tables: TableMiner,
-  found: Findings = Findings {},
+  found: Findings,
 }
 
 // Adds the branch in which `rank` follows the path, if any closed set begins that way. Its orders

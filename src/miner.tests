@@ -123,3 +123,16 @@ test "mining takes memory in proportion to the orders and the tree" (
   memory = 48 * (cell_count + mine(orders, 1, tuning).tree.size())
   _ = tasks.isolated(limits: tasks.Limits { memory }, () => mine(orders, 1, tuning).tree.size())
 }
+
+test "a drop has the size of its closed set" (drawn: List<Basket>, threshold: SmallThreshold) {
+  baskets = drawn.map(basket => plain.items_in(basket))
+  for widest_table in [0, most_followers] {
+    mined = mine(orders_of(baskets), threshold, Tuning { widest_table })
+    for drop in mined.drops.all {
+      items = (drop.path + [drop.rank]).map(rank => mined.items[rank])
+      total = plain.count(baskets, items)
+      expect drop.closed_size
+        == mined.items.count(item => plain.count(baskets, items + [item]) == total)
+    }
+  }
+}

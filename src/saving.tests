@@ -1,4 +1,4 @@
-import ./dropped { Drops }
+import ./dropped { Drop, Drops }
 import ./findings { MinedNode }
 
 // Five orders have item 7, and four of them have item 9 too. The threshold is 2.
@@ -32,7 +32,7 @@ test "the format with links, worked by hand" {
   mined = [MinedNode { depth: 0, rank: 1, count: 2 }, MinedNode { depth: 1, rank: 0, count: 2 }]
   tree = Tree.new(mined, 2)
   var drops = Drops.new()
-  drops.add([], 0, 1, 2)
+  drops.add(Drop { path: [], rank: 0, implied: 1, closed_size: 2 }, 2)
   links = Links.new(tree, drops)
 
   start = concat(["BSKT", [2, 0, 0, 0], [2, 0, 0, 0], [2, 0, 0, 0], [7, 0, 0, 0], [9, 0, 0, 0]])
