@@ -58,3 +58,20 @@ internal fn Drops.append(edit self, take more: Drops) {
   more.cut_to(@cut)
   @all.append(take more.all)
 }
+
+// Returns the drops of the sets of up to `cut` items, in terms of new ranks.
+internal fn Drops.within(self, cut: Size, new_ranks: [Rank]) -> Drops {
+  require cut <= (@cut else 0)
+
+  all = @all.filter_map(drop => {
+    if drop.closed_size > cut { return none }
+    Drop {
+      path: drop.path.map(rank => new_ranks[rank]),
+      rank: new_ranks[drop.rank],
+      implied: new_ranks[drop.implied],
+      closed_size: drop.closed_size,
+    }
+  })
+
+  Drops { all, cut }
+}

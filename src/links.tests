@@ -1,18 +1,7 @@
 import cursor
 
-import ./mining { linked }
+import ./mining { linked, walked_count }
 import ./plain { Basket, SmallThreshold }
-
-fn walked_count(items: [u32], tree: Tree, links: Links, cart: [u32]) -> Int? {
-  if not cart.all(item => items.has(item)) { return none }
-
-  var node = root
-  for rank, item in reverse items {
-    if cart.has(item) { node = try links.follow(tree, node, u32(rank)) }
-  }
-
-  tree.count(node)
-}
 
 test "a walk finds every popular combination" (drawn: List<Basket>, threshold: SmallThreshold) {
   baskets = drawn.map(basket => plain.items_in(basket))

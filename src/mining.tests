@@ -3,7 +3,7 @@ import ./links { Links }
 import ./miner
 import ./orders { Orders }
 import ./ranking { Threshold }
-import ./tree { Tree }
+import ./tree { Tree, root }
 
 // Returns the popular items by rank, their tree and its links.
 internal fn linked(baskets: [List<u32>], threshold: Threshold) -> (List<u32>, Tree, Links?) {
@@ -11,4 +11,15 @@ internal fn linked(baskets: [List<u32>], threshold: Threshold) -> (List<u32>, Tr
   for items in baskets { orders.add(items) }
   mined = miner.mine(orders, threshold)
   (mined.items, mined.tree, Links.new(mined.tree, mined.drops))
+}
+
+internal fn walked_count(items: [u32], tree: Tree, links: Links, cart: [u32]) -> Int? {
+  if not cart.all(item => items.has(item)) { return none }
+
+  var node = root
+  for rank, item in reverse items {
+    if cart.has(item) { node = try links.follow(tree, node, u32(rank)) }
+  }
+
+  tree.count(node)
 }
