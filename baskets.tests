@@ -256,6 +256,6 @@ test "an index that was saved without links still opens" {
 test "failures say what's wrong" {
   expect "{Full {}}" == "there can be at most 4294967295 orders and items in orders, taken together"
   expect "{LoadError.not_an_index}" == "the data isn't a basket index"
-  expect "{LoadError.unknown_version(3)}" == "the basket index has version 3, and not 1 or 2"
+  expect "{LoadError.unknown_version(4)}" == "the basket index has version 4, and not 1, 2 or 3"
   expect "{LoadError.damaged}" == "the basket index is damaged or incomplete"
 }

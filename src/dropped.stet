@@ -37,6 +37,11 @@ internal fn cut_under(size: Size) -> Size? {
   if size > shortest_cut { (size * 3 / 4).clamp(shortest_cut, longest_cut) } else { none }
 }
 
+// Returns the first cut to try, for a tree that can't have shortcuts as it is.
+internal fn Drops.first_cut(self, tree_height: Size) -> Size? {
+  if tree_height > try @cut { @cut } else { cut_under(tree_height) }
+}
+
 // `room` is about how many drops the work that they came from is worth.
 internal fn Drops.add(edit self, take drop: Drop, room: Size) {
   if drop.closed_size > longest_linked_set { @cut_to(longest_cut) }

@@ -20,7 +20,7 @@ spec fn Index.is_right_about(self, orders: [List<Item>], path: [Rank]) -> Bool {
 
   count = popular_count(orders, @threshold(), @items_on(path))
   match @guide {
-    :shortcuts(shortcuts) => count_for(@tree, shortcuts.links, path) == count
+    :shortcuts(shortcuts, _) => count_for(@tree, shortcuts.links, path) == count
     :signposts(_) => {
       highest_count(@tree, path) == count and every node in root + 1..@tree.size() {
         not has_just(@tree, node, path) or @tree.count_of(node) == count
@@ -37,13 +37,13 @@ spec fn Index.items_on(self, path: [Rank]) -> [Item] {
 spec fn Index.stored_with(self, cart: [Item], item: Item) -> Int {
   path = path_for(@ranks, cart) else return 0
   match @guide {
-    :shortcuts(shortcuts) => count_with_item(@tree, shortcuts.links, @ranks, path, item)
+    :shortcuts(shortcuts, _) => count_with_item(@tree, shortcuts.links, @ranks, path, item)
     :signposts(_) => highest_with(@tree, @ranks, path, item)
   }
 }
 
 spec fn Index.has_consistent_counts(self) -> Bool {
-  if @guide is :shortcuts(shortcuts) { is_consistent(@tree, shortcuts.links) } else { true }
+  if @guide is :shortcuts(shortcuts, _) { is_consistent(@tree, shortcuts.links) } else { true }
 }
 
 proof fn Index.has_its_path(self, items: [Item]) {
@@ -79,7 +79,7 @@ proof fn Index.mined_counts_are_consistent(self, orders: [List<Item>]) {
   require @is_mined_from(orders)
   claim @has_consistent_counts()
 
-  if @guide is :shortcuts(shortcuts) {
+  if @guide is :shortcuts(shortcuts, _) {
     prove every part: Path, whole: Path {
       if is_part_of(part.ranks, whole.ranks) {
         count_for(@tree, shortcuts.links, part.ranks)
@@ -99,7 +99,7 @@ proof fn Index.part_has_more_orders(
   whole: [Rank],
 ) {
   require @is_mined_from(orders),
-    @guide is :shortcuts(own) and own == shortcuts,
+    @guide is :shortcuts(own, _) and own == shortcuts,
     is_part_of(part, whole)
   claim count_for(@tree, shortcuts.links, part) >= count_for(@tree, shortcuts.links, whole)
 
@@ -148,7 +148,7 @@ proof fn Index.knows_the_addition(self, orders: [List<Item>], cart: [Item], item
     added = with_rank(path, rank)
     with_rank_has_them_all(path, rank)
     @path_has_the_count(orders, added, longer)
-    if @guide is :shortcuts(shortcuts) {} else {
+    if @guide is :shortcuts(shortcuts, _) {} else {
       same_ranks_same_count(@tree, path + [rank], added)
     }
   }

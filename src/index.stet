@@ -5,8 +5,10 @@ import ./addition { count_with_item }
 import ./ancestry { has_just, highest_count, same_ranks_same_count }
 import ./carts { has_rare_item, is_path_for, path_for, ranks_of }
 import ./contenders { Contenders }
+import ./dropped { cut_under }
 import ./history { count_if_added, is_exact, more_items_fewer_orders, orders_with, popular_count }
 import ./links { Links }
+import ./long_sets { LongSets }
 import ./miner { Mined }
 import ./numbering { Item, Numbering }
 import ./on_offer { OnOffer }
@@ -24,6 +26,7 @@ import ./saving { LoadError, Loaded }
 import ./search { Signposts, highest_with, is_cart }
 import ./shortcuts { Shortcuts }
 import ./shortlist { Suggestion, has_no_repeats, is_best_first, is_shut_out }
+import ./splitting
 import ./suggestions { at_least, have_counts, leave_out_none_better }
 import ./tree { Tree, root }
 
@@ -31,13 +34,14 @@ import ./tree { Tree, root }
 pub type Count = exactly(Int) | below_threshold
 
 // How a cart's supersets are found. Shortcuts are far faster, but they need the tree's links, and
-// are left out where they'd be much larger than the tree. Signposts work for any tree.
-type Guide = shortcuts(Shortcuts) | signposts(Signposts)
+// would be far larger than a tree with long sets in it, so those are kept apart. Signposts work for
+// any tree, and theirs has all of the sets.
+type Guide = shortcuts(Shortcuts, LongSets) | signposts(Signposts)
 
 pub type Index { pub readonly order_count: Size, ranks: Numbering, tree: Tree, guide: Guide }
   claim @order_count <= u32.max_value()
   claim match @guide {
-    :shortcuts(shortcuts) => shortcuts.fit(@tree, @ranks)
+    :shortcuts(shortcuts, long) => shortcuts.fit(@tree, @ranks) and long.reach(@tree.threshold)
     :signposts(signposts) => signposts.fit(@tree, @ranks.items.size)
   }
 
@@ -48,12 +52,55 @@ pub fn Index.build(take orders: Orders, threshold: Threshold) -> Index {
   claim result.threshold() == threshold and result.order_count == (old orders).size()
 
   order_count = u32(orders.size())
-  Mined { items, tree, drops } = miner.mine(orders, threshold)
-  ranks = Numbering.of(items)
-  if not tree.is_well_formed(ranks.items.size, order_count) { panic("the miner's tree is sound") }
+  Index.of_mined(order_count, miner.mine(orders, threshold))
+}
 
-  links = Links.new(tree, drops)
-  Index.of_parts(order_count, ranks, tree, links)
+// Leaves as many sets in the tree as can have shortcuts.
+fn Index.of_mined(order_count: u32, take whole: Mined) -> Index {
+  claim result.order_count == order_count and result.threshold() == old whole.tree.threshold
+
+  ranks = checked_ranks(whole, order_count)
+  if shortcuts_for(whole, ranks) is some(shortcuts) {
+    guide = Guide.shortcuts(shortcuts, LongSets.new([]))
+    return Index { order_count, ranks, tree: take whole.tree, guide }
+  }
+
+  var next_cut = whole.drops.first_cut(whole.tree.height())
+  while next_cut is some(cut) and splitting.split(whole, cut) is some((short, long)) {
+    short_ranks = checked_ranks(short, order_count)
+    if shortcuts_for(short, short_ranks) is some(shortcuts) {
+      guide = Guide.shortcuts(shortcuts, long)
+      return Index { order_count, ranks: short_ranks, tree: short.tree, guide }
+    }
+
+    next_cut = cut_under(min(cut, short.tree.height()))
+  }
+
+  Index.searched(order_count, ranks, take whole.tree)
+}
+
+fn checked_ranks(mined: Mined, order_count: u32) -> Numbering {
+  claim mined.tree.is_sound() and mined.tree.has_ranks_under(result.items.size)
+
+  ranks = Numbering.of(mined.items)
+  if not mined.tree.is_well_formed(ranks.items.size, order_count) { panic("a mined tree is sound") }
+  ranks
+}
+
+fn shortcuts_for(mined: Mined, ranks: Numbering) -> Shortcuts? {
+  proved require mined.tree.is_sound() and mined.tree.has_ranks_under(ranks.items.size)
+  claim if result is some(shortcuts) { shortcuts.fit(mined.tree, ranks) }
+
+  Shortcuts.new(mined.tree, try Links.new(mined.tree, mined.drops), ranks)
+}
+
+fn Index.searched(order_count: u32, take ranks: Numbering, take tree: Tree) -> Index {
+  proved require tree.is_sound() and tree.has_ranks_under(ranks.items.size)
+  claim never panics
+  claim terminates
+  claim result.order_count == order_count and result.threshold() == old tree.threshold
+
+  Index { order_count, guide: :signposts(Signposts.new(tree, ranks.items.size)), ranks, tree }
 }
 
 // Returns bytes for `from_bytes`. They're the same for the same orders, in whatever sequence.
@@ -63,7 +110,9 @@ pub fn Index.to_bytes(self) -> List<u8> {
 
   proof @ranks.has_no_repeats()
   match @guide {
-    :shortcuts(shortcuts) => saving.encode(u32(@order_count), @ranks.items, @tree, shortcuts.links)
+    :shortcuts(shortcuts, long) => {
+      saving.encode(u32(@order_count), @ranks.items, @tree, shortcuts.links, long.all)
+    }
     :signposts(_) => saving.encode(u32(@order_count), @ranks.items, @tree, none)
   }
 }
@@ -74,27 +123,14 @@ pub fn Index.from_bytes(bytes: [u8]) -> Index fails LoadError {
   claim never panics
   claim terminates
 
-  Loaded { order_count, ranks, tree, links } = saving.decode(bytes)
-  Index.of_parts(order_count, ranks, tree, links)
-}
-
-fn Index.of_parts(
-  order_count: u32,
-  take ranks: Numbering,
-  take tree: Tree,
-  take links: Links?,
-) -> Index {
-  proved require tree.is_sound() and tree.has_ranks_under(ranks.items.size)
-  proved require if links is some(known) { known.fit(tree) }
-  claim never panics
-  claim terminates
-  claim result.order_count == order_count and result.threshold() == old tree.threshold
-
+  Loaded { order_count, ranks, tree, links, long } = saving.decode(bytes)
   if take links is some(known) and Shortcuts.new(tree, known, ranks) is some(shortcuts) {
-    return Index { order_count, ranks, tree, guide: :shortcuts(shortcuts) }
+    return Index { order_count, ranks, tree, guide: :shortcuts(shortcuts, long) }
   }
 
-  Index { order_count, guide: :signposts(Signposts.new(tree, ranks.items.size)), ranks, tree }
+  // A build only takes sets out of a tree that then has shortcuts.
+  if not long.all.is_empty() { fail :damaged }
+  Index.searched(order_count, ranks, tree)
 }
 
 pub fn Index.threshold(self) -> Threshold { @tree.threshold }
@@ -121,7 +157,7 @@ pub fn Index.count(self, items: [Item]) -> Count {
   if items.is_empty() { return :exactly(@order_count) }
 
   found = match @guide {
-    :shortcuts(shortcuts) => shortcuts.count(@tree, @ranks, items)
+    :shortcuts(shortcuts, long) => shortcuts.count(@tree, @ranks, items) else long.count(items)
     :signposts(signposts) => {
       signposts.count(
         @tree,
@@ -181,7 +217,9 @@ inline fn Index.best_stored(self, cart: [Item], limit: Size, least: u32) -> List
   if limit == 0 { return [] }
 
   match @guide {
-    :shortcuts(shortcuts) => shortcuts.suggest(@tree, @ranks, cart, limit)
+    :shortcuts(shortcuts, long) => {
+      long.suggest(cart, shortcuts.suggest(@tree, @ranks, cart, limit), limit, least)
+    }
     :signposts(signposts) => {
       signposts.suggest(@tree, @ranks, ranks_of(@ranks, cart) else return [], limit, least)
     }

@@ -3,15 +3,31 @@ import random
 import ../made_up { Shop }
 import ./plain { Basket, SmallThreshold }
 
-fn index_of(baskets: [List<Item>], threshold: Threshold) -> Index {
+fn orders_of(baskets: [List<Item>]) -> Orders {
   var history = Orders.new()
   for items in baskets { history.add(items) }
-  Index.build(history, threshold)
+  history
+}
+
+fn index_of(baskets: [List<Item>], threshold: Threshold) -> Index {
+  Index.build(orders_of(baskets), threshold)
+}
+
+// A build never cuts this low, but so few items have no longer sets.
+type Cut = Int where 0 <= it <= 4
+
+// Loads an index whose sets of over `cut` items are kept apart from its tree.
+fn split_at(cut: Cut, baskets: [List<Item>], threshold: Threshold) -> Index {
+  whole = miner.mine(orders_of(baskets), threshold)
+  (short, long) = splitting.split(whole, cut) else panic("they're few")
+  links = Links.new(short.tree, short.drops)
+  Index.from_bytes(saving.encode(u32(baskets.size), short.items, short.tree, links, long.all))
 }
 
 // Loads an index from version 1 of the format, which is all that earlier releases wrote.
-fn unlinked(index: Index) -> Index {
-  old_bytes = saving.encode(u32(index.order_count), index.ranks.items, index.tree, none)
+fn unlinked(baskets: [List<Item>], threshold: Threshold) -> Index {
+  mined = miner.mine(orders_of(baskets), threshold)
+  old_bytes = saving.encode(u32(baskets.size), mined.items, mined.tree, none)
   loaded = Index.from_bytes(old_bytes)
   expect loaded.guide is :signposts(_) and loaded.to_bytes() == old_bytes
   loaded
@@ -47,7 +63,7 @@ test "a build leaves what the proofs take on trust" (
 ) {
   baskets = drawn.first_items(12).map(basket => plain.items_in(basket))
   index = index_of(baskets, threshold)
-  for each in [index, Index.from_bytes(index.to_bytes()), unlinked(index)] {
+  for each in [index, Index.from_bytes(index.to_bytes()), unlinked(baskets, threshold)] {
     expect_right_about(each, baskets, plain.items_in(asked))
   }
 }
@@ -55,20 +71,31 @@ test "a build leaves what the proofs take on trust" (
 test "signposts give the plain answers too" (drawn: List<Basket>, threshold: SmallThreshold) {
   baskets = drawn.map(basket => plain.items_in(basket))
   index = index_of(baskets, threshold)
-  expect index.guide is :shortcuts(_)
+  expect index.guide is :shortcuts(_, _)
 
-  searched = unlinked(index)
+  searched = unlinked(baskets, threshold)
   for cart in plain.every_combination() { expect_plain_answers(searched, baskets, cart) }
 }
 
-test "an index from the first release gives the plain recommendations" (
+test "long sets give the plain answers too" (
   drawn: List<Basket>,
   threshold: SmallThreshold,
+  cut: Cut,
+) {
+  baskets = drawn.map(basket => plain.items_in(basket))
+  index = split_at(cut, baskets, threshold)
+  for cart in plain.every_combination() { expect_plain_answers(index, baskets, cart) }
+}
+
+test "an index from the first release, or with long sets, gives the plain recommendations" (
+  drawn: List<Basket>,
+  threshold: SmallThreshold,
+  cut: Cut,
   carts: [Basket; 8],
   least_share: Percent,
 ) {
   baskets = drawn.map(basket => plain.items_in(basket))
-  index = unlinked(index_of(baskets, threshold))
+  index = each(unlinked(baskets, threshold), split_at(cut, baskets, threshold))
   for cart in carts.map(basket => plain.items_in(basket)) {
     expected = plain.recommendations(baskets, cart, threshold)
     for limit in [1, 2, 1000] {
@@ -85,10 +112,11 @@ test "an index from the first release gives the plain recommendations" (
 test "shortcuts and signposts agree on a made-up shop" {
   (seed, threshold) = each((1, 4), (2, 6), (3, 12))
   var shop = Shop.new(300, seed)
-  index = index_of(List.filled_by(800, _ => shop.next_order()), threshold)
-  expect index.guide is :shortcuts(_)
+  baskets = List.filled_by(800, _ => shop.next_order())
+  index = index_of(baskets, threshold)
+  expect index.guide is :shortcuts(_, _)
 
-  searched = unlinked(index)
+  searched = unlinked(baskets, threshold)
   sold_out = List.filled_by(60, at => u32(5 * at))
   in_stock = OnOffer.all_but(sold_out, sold_out.map(item => (item, item / 2)))
   for _ in 0..100 {
@@ -106,12 +134,29 @@ test "shortcuts and signposts agree on a made-up shop" {
   }
 }
 
-test "an index goes without shortcuts if many items always come together" {
+test "many items that always come together are kept apart from the tree" {
   together = List.filled_by(each(40, 70), item => u32(item))
   baskets: List<List<Item>> = [together, together, [1, 2], [2, 3]]
   index = Index.from_bytes(index_of(baskets, 2).to_bytes())
-  expect index.guide is :signposts(_)
-  for size in 0..5 { expect_plain_answers(index, baskets, together[1..1 + size]) }
+  expect index.guide is :shortcuts(_, long) and long.all.map(set => set.items) == [together]
+  for size in 0..5 {
+    expect_plain_answers(index, baskets, together[1..1 + size])
+    expect_plain_answers(unlinked(baskets, 2), baskets, together[1..1 + size])
+  }
+}
+
+test "a cart of thousands of items is searched to the end of its chain, in the first release's file" {
+  long = List.filled_by(20_000, item => u32(item))
+  index = unlinked([long, long, long[..10].list()], 2)
+  expect index.count(long) == :exactly(2) and index.count([3, 15_000]) == :exactly(2)
+  expect index.suggest(long[1..], 5) == [Suggestion { item: 0, count: 2 }]
+}
+
+test "long sets are refused beside a tree that can't have shortcuts" {
+  mined = miner.mine(orders_of([List.filled_by(40, item => u32(item))]), 1)
+  long = [long_sets.LongSet { count: 1, items: [100, 101] }]
+  bytes = saving.encode(1, mined.items, mined.tree, Links.new(mined.tree, mined.drops), long)
+  expect Index.from_bytes(bytes) fails :damaged
 }
 
 // How many customers repeat an order, and how many products each of those has.
@@ -148,7 +193,7 @@ test "regular customers never cost the other buyers their shortcuts" (
   baskets = List.filled_by(200, _ => shop.next_order()) + regulars
   built = index_of(baskets, 8)
   for index in [built, Index.from_bytes(built.to_bytes())] {
-    expect index.guide is :shortcuts(_)
+    expect index.guide is :shortcuts(_, _)
     expect_plain_answers(index, baskets, rng.sample(regulars[0], min(rng.between(1, 3), size)))
   }
 }

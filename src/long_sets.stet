@@ -18,6 +18,10 @@ internal data LongSet { count: u32, items: List<Item> }
 // rising order.
 internal type LongSets { internal readonly all: List<LongSet>, holders: Map<Item, List<Size>> }
 
+internal spec fn LongSets.reach(self, threshold: Int) -> Bool {
+  every set in @all { set.count >= threshold }
+}
+
 internal fn LongSets.new(take all: List<LongSet>) -> LongSets {
   var holders = Map<Item, List<Size>>()
   for place, set in all {
@@ -33,7 +37,7 @@ fn LongSet.has_all(self, cart: [Item]) -> Bool {
 
 // Returns the first place, from `from` on, of a set that has all of a cart and is in at least
 // `least` orders.
-internal fn LongSets.next_with(self, cart: [Item], from: Size, least: u32) -> Size? {
+internal inline fn LongSets.next_with(self, cart: [Item], from: Size, least: u32) -> Size? {
   if @all.get(from) is not some(first) or first.count < least { return none }
   if cart.is_empty() { return from }
 
@@ -89,9 +93,9 @@ internal fn LongSets.suggest(
 }
 
 // Writes the number of sets, and then each one's count, size and items.
-internal fn LongSets.write(self, edit out: List<u8>) {
-  out.put_le64(u64(@all.size))
-  for set in @all {
+internal fn write(sets: [LongSet], edit out: List<u8>) {
+  out.put_le64(u64(sets.size))
+  for set in sets {
     out.put_le32(set.count)
     out.put_le64(u64(set.items.size))
     out.put_le32s(set.items, item => item)

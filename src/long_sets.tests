@@ -39,7 +39,7 @@ test "suggestions from the tree and from the sets are merged, each with its high
 
 fn read_back(all: [LongSet], threshold: Threshold, order_count: u32) -> LongSets? {
   var bytes = List<u8>()
-  LongSets { all, holders: Map() }.write(edit bytes)
+  write(all, edit bytes)
   var input = cursor.new(bytes)
   LongSets.read(edit input, threshold, order_count)
 }

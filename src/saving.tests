@@ -23,8 +23,13 @@ test "the format, worked by hand" {
   shape = concat([word(2), word(4), word(0b0011), word(0b1010)])
   numbers = concat([[1], word(0b0010), [2], word(0b10_11_10_00), word(0)])
   expect sample() == with_checksum(concat([start, shape, numbers]))
-  expect decode(sample())
-    == Loaded { order_count: 6, ranks: Numbering.of([7, 9]), tree: sample_tree(), links: none }
+  expect decode(sample()) == Loaded {
+    order_count: 6,
+    ranks: Numbering.of([7, 9]),
+    tree: sample_tree(),
+    links: none,
+    long: LongSets.new([]),
+  }
 }
 
 // Both of the two orders have items 7 and 9, so the root has a link for the commoner one.
@@ -41,7 +46,23 @@ test "the format with links, worked by hand" {
   ends = concat([word(1), [0], [2], word(2), word(0)])
   bytes = encode(2, [7, 9], tree, links)
   expect bytes == with_checksum(concat([start, shape, numbers, ends]))
-  expect decode(bytes) == Loaded { order_count: 2, ranks: Numbering.of([7, 9]), tree, links }
+  expect decode(bytes)
+    == Loaded { order_count: 2, ranks: Numbering.of([7, 9]), tree, links, long: LongSets.new([]) }
+}
+
+test "the format with long sets, worked by hand" {
+  links = Links.new(sample_tree(), Drops.new())
+  long = [LongSet { count: 3, items: [7, 8] }]
+  var start = encode(6, [7, 9], sample_tree(), links)
+  start.truncate(start.size - checksum_size)
+  start[4] = 3
+
+  bytes = encode(6, [7, 9], sample_tree(), links, long)
+  sets = concat([word(1), [3, 0, 0, 0], word(2), [7, 0, 0, 0], [8, 0, 0, 0]])
+  expect bytes == with_checksum(start + sets) and decode(bytes).long.all == long
+  for size in 0..sets.size {
+    expect decode(with_checksum(start + sets[..size])) fails :damaged
+  }
 }
 
 test "other data and other versions are told apart from damage" {
@@ -49,8 +70,8 @@ test "other data and other versions are told apart from damage" {
   expect decode("order,item\n1,7\n") fails :not_an_index
 
   var later = sample()
-  later[4] = 3
-  expect decode(later) fails :unknown_version(3)
+  later[4] = 4
+  expect decode(later) fails :unknown_version(4)
 }
 
 test "any flipped bit is noticed" {

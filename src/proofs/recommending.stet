@@ -16,7 +16,7 @@ spec fn Index.known(self, items: [Item]) -> Int {
 
   path = path_for(@ranks, items) else return 0
   match @guide {
-    :shortcuts(shortcuts) => count_for(@tree, shortcuts.links, path)
+    :shortcuts(shortcuts, _) => count_for(@tree, shortcuts.links, path)
     :signposts(_) => highest_count(@tree, path)
   }
 }
