@@ -11,9 +11,12 @@ internal const longest_linked_set = 64
 // under the longest, which keeps that quick.
 const longest_cut = 24
 
-// If even sets this short would cost too much, as at very low thresholds, a tree goes without
-// links.
+// If even sets this short would cost too much, a tree goes without shortcuts.
 const shortest_cut = 6
+
+// Where sets this short have too many drops, the threshold is very low. To cut lower would take
+// several times the memory that a search does.
+const shortest_cut_for_room = 9
 
 const spare_drops = 4096
 
@@ -23,18 +26,15 @@ const spare_drops = 4096
 internal data Drop { path: List<Rank>, rank: Rank, implied: Rank, closed_size: u32 }
 
 // `all` has each drop whose closed set has up to `cut` items. It's empty if `cut` is none.
-internal type Drops {
-  internal readonly all: List<Drop> = [],
-  internal readonly cut: Size? = longest_linked_set,
-}
+internal type Drops { internal readonly all: List<Drop>, internal readonly cut: Size? }
 
-internal fn Drops.new() -> Drops { Drops {} }
+internal fn Drops.new(cut: Size? = longest_linked_set) -> Drops { Drops { all: [], cut } }
 
 // Returns the next cut to try, when linking the sets of up to `size` items costs too much.
-internal fn cut_under(size: Size) -> Size? {
+internal fn cut_under(size: Size, shortest: Size = shortest_cut) -> Size? {
   claim if result is some(cut) { cut < size }
 
-  if size > shortest_cut { (size * 3 / 4).clamp(shortest_cut, longest_cut) } else { none }
+  if size > shortest { max(min(size * 3 / 4, longest_cut), shortest) } else { none }
 }
 
 // Returns the first cut to try, for a tree that can't have shortcuts as it is.
@@ -47,7 +47,8 @@ internal fn Drops.add(edit self, take drop: Drop, room: Size) {
   if drop.closed_size > longest_linked_set { @cut_to(longest_cut) }
   if @cut is some(cut) and drop.closed_size <= cut { @all.push(drop) }
   while @all.size > room + spare_drops {
-    @cut_to(cut_under(@all.map(each => each.closed_size).max() else 0))
+    longest = @all.map(each => each.closed_size).max() else 0
+    @cut_to(cut_under(longest, shortest_cut_for_room))
   }
 }
 

@@ -22,8 +22,8 @@ test "when room runs out, the longest sets' drops go first" {
   expect drops_of([(15, 10), (20, 5000)], 1000).all.size == 5010
 }
 
-test "none are kept if the shortest have no room" {
-  drops = drops_of([(2, 5000), (2, 1)], 0)
+test "none are kept if short sets have no room" {
+  drops = drops_of([(each(2, 9), 5000), (2, 1)], 0)
   expect drops.cut is none and drops.all.is_empty()
 }
 

@@ -5,11 +5,10 @@ import ./addition { count_with_item }
 import ./ancestry { has_just, highest_count, same_ranks_same_count }
 import ./carts { has_rare_item, is_path_for, path_for, ranks_of }
 import ./contenders { Contenders }
-import ./dropped { cut_under }
 import ./history { count_if_added, is_exact, more_items_fewer_orders, orders_with, popular_count }
-import ./links { Links }
+import ./layout { Layout, Linked }
 import ./long_sets { LongSets }
-import ./miner { Mined }
+import ./miner
 import ./numbering { Item, Numbering }
 import ./on_offer { OnOffer }
 import ./orders { Orders }
@@ -26,7 +25,6 @@ import ./saving { LoadError, Loaded }
 import ./search { Signposts, highest_with, is_cart }
 import ./shortcuts { Shortcuts }
 import ./shortlist { Suggestion, has_no_repeats, is_best_first, is_shut_out }
-import ./splitting
 import ./suggestions { at_least, have_counts, leave_out_none_better }
 import ./tree { Tree, root }
 
@@ -52,55 +50,8 @@ pub fn Index.build(take orders: Orders, threshold: Threshold) -> Index {
   claim result.threshold() == threshold and result.order_count == (old orders).size()
 
   order_count = u32(orders.size())
-  Index.of_mined(order_count, miner.mine(orders, threshold))
-}
-
-// Leaves as many sets in the tree as can have shortcuts.
-fn Index.of_mined(order_count: u32, take whole: Mined) -> Index {
-  claim result.order_count == order_count and result.threshold() == old whole.tree.threshold
-
-  ranks = checked_ranks(whole, order_count)
-  if shortcuts_for(whole, ranks) is some(shortcuts) {
-    guide = Guide.shortcuts(shortcuts, LongSets.new([]))
-    return Index { order_count, ranks, tree: take whole.tree, guide }
-  }
-
-  var next_cut = whole.drops.first_cut(whole.tree.height())
-  while next_cut is some(cut) and splitting.split(whole, cut) is some((short, long)) {
-    short_ranks = checked_ranks(short, order_count)
-    if shortcuts_for(short, short_ranks) is some(shortcuts) {
-      guide = Guide.shortcuts(shortcuts, long)
-      return Index { order_count, ranks: short_ranks, tree: short.tree, guide }
-    }
-
-    next_cut = cut_under(min(cut, short.tree.height()))
-  }
-
-  Index.searched(order_count, ranks, take whole.tree)
-}
-
-fn checked_ranks(mined: Mined, order_count: u32) -> Numbering {
-  claim mined.tree.is_sound() and mined.tree.has_ranks_under(result.items.size)
-
-  ranks = Numbering.of(mined.items)
-  if not mined.tree.is_well_formed(ranks.items.size, order_count) { panic("a mined tree is sound") }
-  ranks
-}
-
-fn shortcuts_for(mined: Mined, ranks: Numbering) -> Shortcuts? {
-  proved require mined.tree.is_sound() and mined.tree.has_ranks_under(ranks.items.size)
-  claim if result is some(shortcuts) { shortcuts.fit(mined.tree, ranks) }
-
-  Shortcuts.new(mined.tree, try Links.new(mined.tree, mined.drops), ranks)
-}
-
-fn Index.searched(order_count: u32, take ranks: Numbering, take tree: Tree) -> Index {
-  proved require tree.is_sound() and tree.has_ranks_under(ranks.items.size)
-  claim never panics
-  claim terminates
-  claim result.order_count == order_count and result.threshold() == old tree.threshold
-
-  Index { order_count, guide: :signposts(Signposts.new(tree, ranks.items.size)), ranks, tree }
+  layout = Layout.of(miner.mine(orders, threshold), order_count)
+  Index.of_layout(order_count, layout) else panic("a mined triple has all of its pairs")
 }
 
 // Returns bytes for `from_bytes`. They're the same for the same orders, in whatever sequence.
@@ -124,13 +75,27 @@ pub fn Index.from_bytes(bytes: [u8]) -> Index fails LoadError {
   claim terminates
 
   Loaded { order_count, ranks, tree, links, long } = saving.decode(bytes)
-  if take links is some(known) and Shortcuts.new(tree, known, ranks) is some(shortcuts) {
+  linked = Linked.of(tree, ranks, links)
+  Index.of_layout(order_count, Layout { ranks, tree, long, linked }) else fail :damaged
+}
+
+// Returns none if there are long sets beside a tree that can't have shortcuts, as no build leaves.
+fn Index.of_layout(order_count: u32, take layout: Layout) -> Index? {
+  proved require layout.is_sound()
+  claim never panics
+  claim terminates
+  claim if result is some(index) {
+    index.order_count == order_count and index.threshold() == old layout.tree.threshold
+  }
+
+  Layout { ranks, tree, long, linked } = take layout
+  if take linked is some(Linked { links, sets })
+      and Shortcuts.new(tree, links, sets, ranks) is some(shortcuts) {
     return Index { order_count, ranks, tree, guide: :shortcuts(shortcuts, long) }
   }
 
-  // A build only takes sets out of a tree that then has shortcuts.
-  if not long.all.is_empty() { fail :damaged }
-  Index.searched(order_count, ranks, tree)
+  if not long.all.is_empty() { return none }
+  Index { order_count, guide: :signposts(Signposts.new(tree, ranks.items.size)), ranks, tree }
 }
 
 pub fn Index.threshold(self) -> Threshold { @tree.threshold }

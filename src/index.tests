@@ -1,7 +1,9 @@
 import random
 
 import ../made_up { Shop }
+import ./links { Links }
 import ./plain { Basket, SmallThreshold }
+import ./splitting
 
 fn orders_of(baskets: [List<Item>]) -> Orders {
   var history = Orders.new()

@@ -75,6 +75,7 @@ fn mine_cells<T: Cell>(
         bounds[job + 1],
         u32(threshold),
         tuning.widest_table,
+        drops.cut,
       )
       found.nodes.reverse()
       (Tree.new(found.nodes, threshold), take found.drops)
@@ -91,6 +92,7 @@ fn mine_cells<T: Cell>(
 }
 
 // Mines the branches of the ranks `first..end`, given their places in each part of the orders.
+// `cut` is what the earlier waves have left, which saves noting drops that would be given up.
 fn mine_ranks<T: Cell>(
   orders: RankedOrders<T>,
   by_part: [Places],
@@ -98,6 +100,7 @@ fn mine_ranks<T: Cell>(
   end: Size,
   threshold: u32,
   widest_table: Size,
+  cut: Size?,
 ) -> Findings {
   var places = List<Place>()
   places.reserve(orders.counts[first..end].sum(count => Int(count)))
@@ -111,7 +114,7 @@ fn mine_ranks<T: Cell>(
     widest_table,
     tails: Tails<T>.new(end),
     tables: TableMiner.new(end),
-    found: Findings { place_count: places.size },
+    found: Findings { place_count: places.size, drops: Drops.new(cut) },
   }
 
   var start = 0

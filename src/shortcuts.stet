@@ -94,14 +94,18 @@ inline fn bits_for(rank: Rank) -> Summary {
   (u64(1) << (scrambled >> 26)) | (u64(1) << ((scrambled >> 20) & 63))
 }
 
-// Returns none if the lists would be too large.
-internal fn Shortcuts.new(tree: Tree, take links: Links, ranks: Numbering) -> Shortcuts? {
+// Returns none if a forged tree has a triple without one of its pairs.
+internal fn Shortcuts.new(
+  tree: Tree,
+  take links: Links,
+  take sets: SmallSets,
+  ranks: Numbering,
+) -> Shortcuts? {
   proved require links.fit(tree) and tree.has_ranks_under(ranks.items.size)
+  proved require sets.are_from(tree, links) and sets.singles.size == ranks.items.size
   claim never panics
   claim terminates
   claim if result is some(shortcuts) { shortcuts.fit(tree, ranks) and shortcuts.links == old links }
-
-  var sets = try SmallSets.of(tree, links, ranks.items.size)
 
   // The pairs' lists take as long as all the rest, and much of that is on one core.
   (for_pairs, (for_singles, best, summaries)) = parallel.both_complete(
