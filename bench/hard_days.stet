@@ -20,6 +20,8 @@ table Day       | time_limit: Duration | digest: Str {
   repeaters     | 15s                  | "98d16d20667965e4"
   standing_65   | 15s                  | "694a553a3cf86415"
   standing_1000 | 15s                  | "f3c7290030d0d102"
+  sold_out      | 15s                  | "38bb948b67fcde74"
+  stand_ins     | 15s                  | "2290c232a571a3b5"
 }
 
 type Missed { what: Text }
@@ -48,7 +50,7 @@ fn main() {
 // Returns the order that each regular customer makes every week.
 fn regular_orders(day: Day, edit shop: Shop) -> List<List<Item>> {
   match day {
-    :plain => []
+    :plain | :sold_out | :stand_ins => []
     :subscribers => {
       List.filled_by(2000, customer => List.filled_by(15, i => u32(customer + 3001 * i)))
     }
@@ -60,15 +62,23 @@ fn regular_orders(day: Day, edit shop: Shop) -> List<List<Item>> {
 
 fn standing_order(size: Size) -> List<Item> { List.filled_by(size, i => u32(50 * i + 49)) }
 
-fn usual_stock() -> OnOffer {
+fn stock(day: Day, index: Index) -> OnOffer {
   fifths = List.filled_by(12_000, i => u32(5 * i))
-  OnOffer.all_but(fifths, fifths.map(item => (item, item + 1)))
+  best = index.suggest([], 12_000).map(each => each.item)
+  match day {
+    :sold_out => OnOffer.all_but(best)
+    :stand_ins => OnOffer.all_but(best, best.map(item => (item, 100_000 + item % 5)))
+    else => OnOffer.all_but(fifths, fifths.map(item => (item, item + 1)))
+  }
 }
 
 // The index serves the first half of the day as it was built, and the rest after a save and a load.
 fn serve(day: Day, built: Index, carts: [List<Item>]) {
   loaded = Index.from_bytes(built.to_bytes())
-  on_offer = usual_stock()
+  on_offer = stock(day, built)
+  check_examples(day, built, on_offer)
+  check_examples(day, loaded, on_offer)
+
   var digest = u64(0)
   start = Clock.monotonic()
   for at, cart in carts {
@@ -80,6 +90,28 @@ fn serve(day: Day, built: Index, carts: [List<Item>]) {
   Console.print("{day.name}: {carts.size} carts in {time}, with the digest {digest.hex(16)}")
   if digest.hex(16) != day.digest { fail Missed { what: "the digest {day.digest}" } }
   if time > day.time_limit { fail Missed { what: "under {day.time_limit}" } }
+}
+
+fn check_examples(day: Day, index: Index, on_offer: OnOffer) {
+  if day is :stand_ins {
+    expect_answer(index.recommend([], 6, on_offer), [
+      "100000 in place of 0 for [], 555313 of 5000000",
+      "100001 in place of 1 for [], 459850 of 5000000",
+      "100002 in place of 2 for [], 391214 of 5000000",
+      "100003 in place of 3 for [], 341775 of 5000000",
+      "100004 in place of 4 for [], 302476 of 5000000",
+      "49896 for [], 612 of 5000000",
+    ])
+  }
+}
+
+fn expect_answer(answer: [Recommendation], expected: [Text]) {
+  lines = answer.map(each => {
+    in_place = if each.in_place_of is some(missing) { " in place of {missing}" } else { "" }
+    "{each.item}{in_place} for {each.reason}, {each.count} of {each.base}"
+  })
+
+  if lines != expected { fail Missed { what: "{expected}, and not {lines}" } }
 }
 
 fn mixed(digest: u64, each: Recommendation) -> u64 {
