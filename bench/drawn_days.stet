@@ -1,0 +1,53 @@
+// Times carts in a shop of 5 million orders, under conditions that are drawn at random.
+//
+// Whatever can't be offered should cost next to nothing to pass over. The exit code is 1 if it
+// doesn't.
+import random
+
+import ../baskets { Index, Item, OnOffer, Orders }
+import ../made_up { Shop }
+
+const limit = 10
+const draws = 20
+
+// An ordinary cart takes about 25 µs when little is sold out.
+const most_per_cart = 300us
+
+type TooSlow { what: Text }
+
+TooSlow is Shown {
+  fn text(self) -> Text { "too slow: {@what}" }
+}
+
+fn main() {
+  var shop = Shop.new(50_000, 1), orders = Orders.new(), rng = random.new(1)
+  for _ in 0..5_000_000 { orders.add(shop.next_order()) }
+  index = Index.build(orders, 50)
+  for _ in 0..draws {
+    (name, on_offer) = drawn_stock(edit rng, index)
+    carts = List.filled_by(2000, _ => shop.next_order())
+    serve(name, index, carts, on_offer, most_per_cart)
+  }
+}
+
+// Some of the best sellers are sold out, and have no substitutes, a few or many.
+fn drawn_stock(edit rng: random.Rng, index: Index) -> (Text, OnOffer) {
+  by_sales = index.suggest([], 1 << 20).map(each => each.item)
+  sold_out = by_sales[..rng.below(20_000)]
+  choices = [0, rng.between(1, 9), rng.between(1, 9), rng.between(10, 5000)]
+  new_products = List.filled_by(choices[rng.below(4)], _ => u32(100_000 + rng.below(1 << 30)))
+  substitutes = sold_out.filter_map(item => (item, try rng.choice(new_products)))
+  name = "{sold_out.size} sold out, with {new_products.size} substitutes"
+  if rng.chance(0.5) { return (name, OnOffer.all_but(sold_out, substitutes)) }
+
+  in_stock = by_sales[sold_out.size..] + new_products
+  ("{name}, listing the stock", OnOffer.only(in_stock, substitutes))
+}
+
+fn serve(name: Str, index: Index, carts: [List<Item>], on_offer: OnOffer, most: Duration) {
+  start = Clock.monotonic()
+  given = carts.sum(cart => index.recommend(cart, limit, on_offer).size)
+  time = (Clock.monotonic() - start) / carts.size
+  Console.print("{name}: {given} recommendations, at {time} a cart")
+  if time > most { fail TooSlow { what: "{name}, at {time} a cart" } }
+}
