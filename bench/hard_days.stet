@@ -22,6 +22,7 @@ table Day       | time_limit: Duration | digest: Str {
   standing_1000 | 15s                  | "f3c7290030d0d102"
   sold_out      | 15s                  | "38bb948b67fcde74"
   stand_ins     | 15s                  | "2290c232a571a3b5"
+  wholesale     | 5s                   | "6e587a89409fad1e"
 }
 
 type Missed { what: Text }
@@ -43,7 +44,7 @@ fn main() {
     start = Clock.monotonic()
     index = Index.build(orders, threshold)
     Console.print("{day.name}: built in {Clock.monotonic() - start}")
-    serve(day, index, carts)
+    serve(day, index, if day is :wholesale { List.filled(2, standing_order(1000)) } else { carts })
   }
 }
 
@@ -56,7 +57,7 @@ fn regular_orders(day: Day, edit shop: Shop) -> List<List<Item>> {
     }
     :repeaters => List.filled_by(10_000, _ => shop.next_order())
     :standing_65 => [standing_order(65)]
-    :standing_1000 => [standing_order(1000)]
+    :standing_1000 | :wholesale => [standing_order(1000)]
   }
 }
 
@@ -68,6 +69,7 @@ fn stock(day: Day, index: Index) -> OnOffer {
   match day {
     :sold_out => OnOffer.all_but(best)
     :stand_ins => OnOffer.all_but(best, best.map(item => (item, 100_000 + item % 5)))
+    :wholesale => OnOffer.everything()
     else => OnOffer.all_but(fifths, fifths.map(item => (item, item + 1)))
   }
 }
@@ -101,6 +103,13 @@ fn check_examples(day: Day, index: Index, on_offer: OnOffer) {
       "100003 in place of 3 for [], 341775 of 5000000",
       "100004 in place of 4 for [], 302476 of 5000000",
       "49896 for [], 612 of 5000000",
+    ])
+  } else if day is :wholesale {
+    expect_answer(index.recommend(standing_order(1000), limit).first_items(4), [
+      "1029 for [29749, 41749], 10425 of 13543",
+      "30048 for [42799], 5304 of 6968",
+      "15728 for [34499], 9375 of 12326",
+      "38860 for [3899, 32649], 1258 of 1656",
     ])
   }
 }

@@ -5,4 +5,4 @@ set -e
 
 bench=tmp/test-regulars
 stet build bench/hard_days.stet -o "$bench"
-"$bench" subscribers repeaters standing_65 standing_1000
+"$bench" subscribers repeaters standing_65 standing_1000 wholesale
