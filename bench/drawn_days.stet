@@ -1,7 +1,7 @@
 // Times carts in a shop of 5 million orders, under conditions that are drawn at random.
 //
-// Whatever can't be offered should cost next to nothing to pass over. The exit code is 1 if it
-// doesn't.
+// Whatever can't be offered, because it's sold out or in the cart, should cost next to nothing to
+// pass over. The exit code is 1 if it doesn't.
 import random
 
 import ../baskets { Index, Item, OnOffer, Orders }
@@ -12,6 +12,7 @@ const draws = 20
 
 // An ordinary cart takes about 25 µs when little is sold out.
 const most_per_cart = 300us
+const most_per_wholesale_cart = 5s
 
 type TooSlow { what: Text }
 
@@ -22,11 +23,26 @@ TooSlow is Shown {
 fn main() {
   var shop = Shop.new(50_000, 1), orders = Orders.new(), rng = random.new(1)
   for _ in 0..5_000_000 { orders.add(shop.next_order()) }
+  catalog = List.filled_by(50_000, item => u32(item))
+  standing = rng.sample(catalog, rng.between(1000, 1100))
+  for week in 0..52 {
+    // Now and then the buyer goes without something, or takes more.
+    orders.add(
+      if week % 20 == 0 { standing[week / 20 + 1..] + shop.next_order() } else { standing }
+    )
+  }
+
   index = Index.build(orders, 50)
   for _ in 0..draws {
     (name, on_offer) = drawn_stock(edit rng, index)
     carts = List.filled_by(2000, _ => shop.next_order())
     serve(name, index, carts, on_offer, most_per_cart)
+  }
+
+  for _ in 0..3 {
+    (name, on_offer) = drawn_stock(edit rng, index)
+    cart = rng.sample(standing, standing.size - rng.below(2) * rng.below(500)) + shop.next_order()
+    serve("a cart of {cart.size}, and {name}", index, [cart], on_offer, most_per_wholesale_cart)
   }
 }
 
