@@ -1,7 +1,7 @@
 // Answers questions about the shop's items, by putting them to the tree in terms of ranks.
 part exactness, recommending, proofs/recommending
 
-import ./addition { count_with_item }
+import ./addition { Addition, count_with_item, suggestion_for }
 import ./ancestry { has_just, highest_count, same_ranks_same_count }
 import ./carts { has_rare_item, is_path_for, path_for, ranks_of }
 import ./contenders { Contenders }
@@ -25,6 +25,7 @@ import ./saving { LoadError, Loaded }
 import ./search { Signposts, highest_with, is_cart }
 import ./shortcuts { Shortcuts }
 import ./shortlist { Suggestion, has_no_repeats, is_best_first, is_shut_out }
+import ./sieve { Sieve }
 import ./suggestions { at_least, have_counts, leave_out_none_better }
 import ./tree { Tree, root }
 

@@ -111,6 +111,28 @@ test "an index from the first release, or with long sets, gives the plain recomm
   }
 }
 
+test "long sets give the plain stand-ins" (
+  drawn: List<Basket>,
+  threshold: SmallThreshold,
+  cut: Cut,
+  carts: [Basket; 8],
+  listed: Basket,
+  pairs: List<(plain.Product, plain.Product)>,
+) {
+  baskets = drawn.map(basket => plain.items_in(basket))
+  (sold_out, substitutes) = (plain.items_in(listed), plain.substitutes_in(pairs))
+  (index, on_offer) = (split_at(cut, baskets, threshold), OnOffer.all_but(sold_out, substitutes))
+  for cart in carts.map(basket => plain.items_in(basket)) {
+    all = plain.recommendations(baskets, cart, threshold)
+    expected = plain.offers(all, cart, item => not sold_out.has(item), substitutes)
+    for limit in [1, 2, 1000] {
+      found = index.recommend(cart, limit, on_offer)
+      expect found.map(r => ((r.item, r.reason, r.count, r.base), r.in_place_of))
+        == expected.first_items(limit)
+    }
+  }
+}
+
 test "shortcuts and signposts agree on a made-up shop" {
   (seed, threshold) = each((1, 4), (2, 6), (3, 12))
   var shop = Shop.new(300, seed)

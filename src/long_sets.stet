@@ -7,6 +7,7 @@ must only panic explicitly
 
 import cursor { Cursor }
 
+import ./addition { Addition, addition }
 import ./numbering { Item }
 import ./ranking { Threshold }
 import ./shortlist { Shortlist, Suggestion }
@@ -34,6 +35,9 @@ internal fn LongSets.new(take all: List<LongSet>) -> LongSets {
 fn LongSet.has_all(self, cart: [Item]) -> Bool {
   cart.all(item => @items.get(@items.partition_point(other => other < item)) == item)
 }
+
+// Returns all of the items, each with the set's count.
+internal fn LongSet.additions(self) -> List<Addition> { @items.map(item => addition(item, @count)) }
 
 // Returns the first place, from `from` on, of a set that has all of a cart and is in at least
 // `least` orders.

@@ -2,11 +2,24 @@
 
 must only panic explicitly
 
-import ./numbering { Item }
+import ./numbering { Item, Numbering }
+
+// What's offered in an item's place, which is itself or its stand-in. Different stand-ins mostly
+// have different slots, so that a small array can tell which of them have been seen.
+internal data Offer { item: Item?, slot: u8 = 0 }
+
+internal const slot_count = 256
 
 // It's made once, and then serves any number of carts and indexes. Repeats in its list don't
 // matter, and nor do items that were never ordered.
-pub type OnOffer { listed: Set<Item>, is_only_listed: Bool, stand_ins: Map<Item, Item> }
+pub type OnOffer {
+  listed: Set<Item>,
+  is_only_listed: Bool,
+  stand_ins: Map<Item, Item>,
+  // A cart may ask about 20,000 items, so those that the lists name have their answers ready.
+  named: Numbering,
+  offers: List<Offer>,
+}
   claim every item, substitute in @stand_ins {
     @listed.has(item) != @is_only_listed and @listed.has(substitute) == @is_only_listed
   }
@@ -63,15 +76,35 @@ fn OnOffer.prepared(items: [Item], is_only_listed: Bool, substitutes: [(Item, It
     stand_ins[pair.0] = pair.1
   }
 
-  plain = OnOffer { listed: Set.of(items), is_only_listed, stand_ins: Map() }
-  stand_ins.retain((item, substitute) => not plain.has(item) and plain.has(substitute))
-  OnOffer { ..plain, stand_ins }
+  listed = Set.of(items)
+  stand_ins.retain((item, substitute) => {
+    listed.has(item) != is_only_listed and listed.has(substitute) == is_only_listed
+  })
+
+  all = listed.keys() + stand_ins.keys()
+  if all.size > u32.max_value() { panic("the lists have fewer than 2^32 items") }
+
+  named = Numbering.of(all)
+  slots = Numbering.of(stand_ins.values())
+  offers = named.items.map(item => {
+    stand_in = stand_ins.get(item)
+      else return Offer { item: if listed.has(item) == is_only_listed { item } else { none } }
+
+    Offer { item: stand_in, slot: u8.wrap(slots.get(stand_in) else 0) }
+  })
+
+  OnOffer { listed, is_only_listed, stand_ins, named, offers }
 }
 
 pub fn OnOffer.has(self, item: Item) -> Bool { @listed.has(item) == @is_only_listed }
 
 // Returns an item's substitute, if that's on offer and the item isn't.
 internal fn OnOffer.stand_in_for(self, item: Item) -> Item? { @stand_ins.get(item) }
+
+internal inline fn OnOffer.offer_for(self, item: Item) -> Offer {
+  number = @named.get(item) else return Offer { item: if @is_only_listed { none } else { item } }
+  @offers[number]
+}
 
 // Returns all that's on offer or has a stand-in, if that's a list of no more than `most` items.
 internal fn OnOffer.few_items(self, most: Size) -> List<Item>? {

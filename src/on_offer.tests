@@ -22,3 +22,18 @@ test "a promotion can only fill as many places as it has items that aren't in th
   expect OnOffer.only([1, 2, 3]).places_to_fill(1, cart) == 1
   expect OnOffer.all_but([1]).places_to_fill(10, cart) == 10
 }
+
+test "an item's offer is itself, its stand-in or nothing" (
+  listed: List<u8>,
+  pairs: List<(u8, u8)>,
+  spacing: u16,
+) {
+  // Small item numbers are looked up in another way than large ones.
+  items = listed.map(number => u32(number % 16) * spacing)
+  substitutes = pairs.map(((a, b)) => (u32(a % 16) * spacing, u32(b % 16) * spacing))
+  on_offer = each(OnOffer.all_but(items, substitutes), OnOffer.only(items, substitutes))
+  for item in List.filled_by(17, number => u32(number) * spacing) {
+    expect on_offer.offer_for(item).item
+      == if on_offer.has(item) { item } else { on_offer.stand_in_for(item) }
+  }
+}

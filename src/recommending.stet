@@ -4,13 +4,17 @@
 // reason's list is read, down to the first that can't make the answer.
 part of index
 
-// A reason's suggestions are asked for again, this many times as many, until there are enough.
+// A search is asked for a reason's suggestions again, this many times as many, until there are
+// enough.
 const first_batch = 32
 const batch_growth = 4
 
 // An item is counted with up to this many others in the cart. With more, it's quicker to look for
 // them in its own suggestions.
 const most_counted = 300
+
+// A sieve passes over about this many items in the time that it takes to count one.
+const skips_per_count = 16
 const no_limit = 1 << 56
 
 // Returns the `limit` best items that are on offer and aren't in the cart, each with its best
@@ -267,11 +271,61 @@ fn Index.offer_for(self, reason: [Item], base: Int, request: Request, edit best:
   claim terminates
   claim @improves(old best, best, request) and @is_done(reason, request, best)
 
+  :shortcuts(shortcuts, long) =
+    @guide else return @offer_by_search(reason, base, request, edit best)
+
+  list = shortcuts.list_for(@tree, @ranks, reason)
+
+  // A small promotion's items may be far down the list, so it's quicker to count each of them.
+  if request.on_offer.few_items(list.size / skips_per_count) is some(items) {
+    return @offer_each(reason, base, items, request, edit best)
+  }
+
+  @offer_list(reason, base, list, :exact, request, edit best)
+
+  var from = 0
+  while long.next_with(reason, from, request.least_count(base, best)) is some(place) {
+    @offer_list(reason, base, long.all[place].additions(), :at_least, request, edit best)
+    from = place + 1
+  }
+}
+
+// An item in a long set may have a higher count in the tree, or in another set.
+type Counts = exact | at_least
+
+// Offers the top of a list of a reason's additions, which is best first.
+fn Index.offer_list(
+  self,
+  reason: [Item],
+  base: Int,
+  list: [Addition],
+  counts: Counts,
+  request: Request,
+  edit best: Contenders,
+) {
+  var sieve = Sieve.new(request.on_offer, request.in_cart, request.least_count(base, best))
+  var from = 0
+  while sieve.next(list, from) is some(at) {
+    each = suggestion_for(list[at])
+    from = at + 1
+    if counts is :at_least and @popular_count(reason + [each.item]) != each.count { continue }
+    if not @consider(request.with_reason(each, reason, base), request, edit best) { return }
+    sieve.note(each.item)
+  }
+}
+
+// An index that's searched has no lists to read.
+fn Index.offer_by_search(self, reason: [Item], base: Int, request: Request, edit best: Contenders) {
+  proved require @are_sound(best, request)
+  proved require is_reason_in(request.cart, reason) and @has_count(reason, base)
+  claim never panics
+  claim terminates
+  claim @improves(old best, best, request) and @is_done(reason, request, best)
+
   var batch = first_batch
   loop {
     decreases no_limit - batch
 
-    // A small promotion's items may be far down the list, so it's quicker to count each of them.
     if request.on_offer.few_items(batch) is some(items) {
       return @offer_each(reason, base, items, request, edit best)
     }

@@ -301,6 +301,19 @@ fn Shortcuts.walk(self, tree: Tree, ranks: Numbering, cart: [Rank]) -> Node? {
   node
 }
 
+// Returns all that can be added to a cart of up to two items, best first.
+internal fn Shortcuts.list_for(self, tree: Tree, ranks: Numbering, items: [Item]) -> [Addition] {
+  proved require @fit(tree, ranks) and items.size <= 2
+
+  if items.is_empty() { return @best_sellers }
+
+  match @glance(tree, ranks, items) {
+    :single(rank) => @singles.of(rank)
+    :pair(pair) => @pairs.of(pair)
+    :unpopular | :larger => @best_sellers[..0]
+  }
+}
+
 internal fn Shortcuts.suggest(
   self,
   tree: Tree,
