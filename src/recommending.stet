@@ -243,8 +243,19 @@ fn Index.offer_for_pairs(
       continue
     }
 
+    // Most pairs in a standing order are in just the same orders, and the lowest is the best
+    // reason.
+    if at > 0 and @are_twins(first.item, seconds[at - 1], second) { continue }
+
     @offer_for([first.item, second.item], second.count, request, edit best)
   }
+}
+
+// Whether an item is in the same orders with one partner as with another, whose number is higher.
+fn Index.are_twins(self, item: Item, lower: Suggestion, higher: Suggestion) -> Bool {
+  lower.item < higher.item
+    and lower.count == higher.count
+    and @popular_count([item, lower.item, higher.item]) == higher.count
 }
 
 // Returns the items of `later` that are popular together with `item`.

@@ -285,3 +285,9 @@ test "half of a large kit is answered in good time and little memory" {
 
   expect found == kit[150..].map(item => Recommendation { item, reason: [], count: 2, base: 2 })
 }
+
+// The orders have 1 with 2, 3 and 4 three times each, but only with 2 and 3 in the same three.
+test "pairs with the same count are each a reason, unless they're in the same orders" {
+  index = built_or_loaded([([1, 2, 3, 8], 3), ([1, 4, 9], 3), ([1], 1), ([2, 3, 4], 1)], 3)
+  expect said(index.recommend([1, 2, 3, 4], 10)) == "8 for [1, 2], 3 of 3; 9 for [1, 4], 3 of 3"
+}
