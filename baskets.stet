@@ -6,6 +6,7 @@
 
 pub module
 
+import ./src/ceiling
 import ./src/index
 import ./src/numbering
 import ./src/on_offer
@@ -20,6 +21,8 @@ pub type Orders = orders.Orders
 pub type Full = orders.Full
 
 pub type Threshold = ranking.Threshold
+pub type Ceiling = ceiling.Ceiling
+pub type OverCeiling = ceiling.OverCeiling
 pub type Index = index.Index
 pub type Count = index.Count
 pub type Suggestion = shortlist.Suggestion

@@ -255,6 +255,8 @@ test "an index that was saved without links still opens" {
 
 test "failures say what's wrong" {
   expect "{Full {}}" == "there can be at most 4294967295 orders and items in orders, taken together"
+  expect "{OverCeiling { ceiling: 9 }}"
+    == "the orders have more popular closed sets than the ceiling of 9"
   expect "{LoadError.not_an_index}" == "the data isn't a basket index"
   expect "{LoadError.unknown_version(4)}" == "the basket index has version 4, and not 1, 2 or 3"
   expect "{LoadError.damaged}" == "the basket index is damaged or incomplete"

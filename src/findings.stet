@@ -1,4 +1,5 @@
 // Collects what one of the miner's jobs finds, and tests whether a branch has any closed sets.
+import ./ceiling { OverAllowance }
 import ./cells { Cell, Place }
 import ./dropped { Drop, Drops }
 import ./ranking { Rank }
@@ -15,6 +16,8 @@ const places_per_drop = 4
 // siblings, so `nodes` is depth first when it's read backward.
 internal data Findings {
   place_count: Size = 0,
+  allowance: Int = Int.max_value(),
+  set_count: Int = 0,
   path: List<Rank> = [],
   nodes: List<MinedNode> = [],
   drops: Drops = Drops.new(),
@@ -23,6 +26,14 @@ internal data Findings {
 // Adds a node below the path.
 internal inline fn Findings.add(edit self, rank: Rank, count: u32) {
   @nodes.push(MinedNode { depth: u32(@path.size), rank, count })
+}
+
+// The same, for an item that isn't in all of the path's orders. Each such node begins one closed
+// set, which ends where its count does.
+internal inline fn Findings.add_set(edit self, rank: Rank, count: u32) fails OverAllowance {
+  if @set_count >= @allowance { fail OverAllowance {} }
+  @set_count += 1
+  @add(rank, count)
 }
 
 // Drops the branch in which `rank` follows the path, if all of its orders have some item that's

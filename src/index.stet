@@ -4,6 +4,7 @@ part exactness, recommending, proofs/recommending
 import ./addition { Addition, count_with_item, suggestion_for }
 import ./ancestry { has_just, highest_count, same_ranks_same_count }
 import ./carts { has_rare_item, is_path_for, path_for, ranks_of }
+import ./ceiling { Ceiling, OverCeiling, no_ceiling }
 import ./contenders { Contenders }
 import ./history { count_if_added, is_exact, more_items_fewer_orders, orders_with, popular_count }
 import ./layout { Layout, Linked }
@@ -50,8 +51,18 @@ pub fn Index.build(take orders: Orders, threshold: Threshold) -> Index {
   // The other claims speak of the index's own threshold, so it has to be the caller's.
   claim result.threshold() == threshold and result.order_count == (old orders).size()
 
+  Index.build_within(orders, threshold, no_ceiling) catch _ { panic("memory runs out first") }
+}
+
+// The same, but fails as soon as it's known that there are more than `ceiling` popular closed sets.
+pub fn Index.build_within(take orders: Orders, threshold: Threshold, ceiling: Ceiling) -> Index
+    fails OverCeiling {
+  claim if succeeds {
+    result.threshold() == threshold and result.order_count == (old orders).size()
+  }
+
   order_count = u32(orders.size())
-  layout = Layout.of(miner.mine(orders, threshold), order_count)
+  layout = Layout.of(miner.mine(orders, threshold, ceiling: ceiling), order_count)
   Index.of_layout(order_count, layout) else panic("a mined triple has all of its pairs")
 }
 

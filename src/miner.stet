@@ -9,6 +9,7 @@
 // usually after its first, the rest of its branch is mined in a table of bits.
 import parallel
 
+import ./ceiling { Ceiling, Headroom, OverAllowance, OverCeiling, no_ceiling }
 import ./cells { Cell, Place }
 import ./dropped { Drops }
 import ./findings { Findings }
@@ -40,13 +41,18 @@ internal data Tuning {
 // `items` is by rank.
 internal data Mined { items: List<Item>, tree: Tree, drops: Drops }
 
-internal fn mine(take orders: Orders, threshold: Threshold, tuning: Tuning = Tuning {}) -> Mined {
-  claim result.tree.threshold == threshold
+internal fn mine(
+  take orders: Orders,
+  threshold: Threshold,
+  tuning: Tuning = Tuning {},
+  ceiling: Ceiling = no_ceiling,
+) -> Mined fails OverCeiling {
+  claim if succeeds { result.tree.threshold == threshold }
 
   (cells, items) = orders.into_parts()
   (popular, trees, drops) = match take cells {
-    :narrow(narrow) => mine_cells(narrow, items, threshold, tuning)
-    :wide(wide) => mine_cells(wide, items, threshold, tuning)
+    :narrow(narrow) => mine_cells(narrow, items, threshold, tuning, ceiling)
+    :wide(wide) => mine_cells(wide, items, threshold, tuning, ceiling)
   }
 
   Mined { items: popular, tree: Tree.join(trees, threshold), drops }
@@ -58,16 +64,18 @@ fn mine_cells<T: Cell>(
   items: read List<Item>?,
   threshold: Threshold,
   tuning: Tuning,
-) -> (List<Item>, List<Tree>, Drops) {
+  ceiling: Ceiling,
+) -> (List<Item>, List<Tree>, Drops) fails OverCeiling {
   orders = ranked_orders(cells, items, threshold, tuning.least_part)
   starts = starts_of(orders.items.size, rank => orders.counts[rank])
   waves = divide(starts, 0, orders.items.size, wave_count, tuning.least_wave)
-  var trees = List<Tree>(), drops = Drops.new()
+  var trees = List<Tree>(), drops = Drops.new(), headroom = Headroom.new(ceiling)
   for wave in 1..waves.size {
     (first, end) = (waves[wave - 1], waves[wave])
     places = parallel.map(orders.parts, part => Places.find(orders.cells, part, first, end))
     bounds = divide(starts, first, end, jobs_per_wave, least_job)
-    jobs = parallel.filled_by(bounds.size - 1, job => {
+    jobs = headroom.spend(bounds.size - 1, (job, allowance) => {
+      // There's no use in noting drops that an earlier wave has given up.
       var found = mine_ranks(
         orders,
         places,
@@ -75,10 +83,10 @@ fn mine_cells<T: Cell>(
         bounds[job + 1],
         u32(threshold),
         tuning.widest_table,
-        drops.cut,
+        Findings { allowance, drops: Drops.new(drops.cut) },
       )
       found.nodes.reverse()
-      (Tree.new(found.nodes, threshold), take found.drops)
+      ((Tree.new(found.nodes, threshold), take found.drops), found.set_count)
     })
 
     for (tree, more) in take jobs {
@@ -92,7 +100,6 @@ fn mine_cells<T: Cell>(
 }
 
 // Mines the branches of the ranks `first..end`, given their places in each part of the orders.
-// `cut` is what the earlier waves have left, which saves noting drops that would be given up.
 fn mine_ranks<T: Cell>(
   orders: RankedOrders<T>,
   by_part: [Places],
@@ -100,8 +107,8 @@ fn mine_ranks<T: Cell>(
   end: Size,
   threshold: u32,
   widest_table: Size,
-  cut: Size?,
-) -> Findings {
+  take found: Findings,
+) -> Findings fails OverAllowance {
   var places = List<Place>()
   places.reserve(orders.counts[first..end].sum(count => Int(count)))
   for rank in first..end {
@@ -114,7 +121,7 @@ fn mine_ranks<T: Cell>(
     widest_table,
     tails: Tails<T>.new(end),
     tables: TableMiner.new(end),
-    found: Findings { place_count: places.size, drops: Drops.new(cut) },
+    found: Findings { ..found, place_count: places.size },
   }
 
   var start = 0
@@ -152,7 +159,7 @@ fn Miner.extend(edit self, rank: Rank, upcoming: [Place], count: u32) {
   }
 
   @found.path.pop()
-  @found.add(rank, count)
+  @found.add_set(rank, count)
 }
 
 fn Miner.extend_by_places(edit self, places: [Place], followers: [Follower]) {

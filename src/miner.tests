@@ -136,3 +136,17 @@ test "a drop has the size of its closed set" (drawn: List<Basket>, threshold: Sm
     }
   }
 }
+
+test "places and tables count the same closed sets, in any number of jobs" (
+  drawn: List<Basket>,
+  threshold: SmallThreshold,
+) {
+  baskets = drawn.map(basket => plain.items_in(basket))
+  total = plain.closed_sets(baskets, threshold).count((items, _) => not items.is_empty())
+  tuning = Tuning { widest_table: each(0, 2, most_followers), least_wave: 1, least_part: 1 }
+  expect mine(orders_of(baskets), threshold, tuning, total)
+    == mine(orders_of(baskets), threshold, tuning)
+  if total > 0 {
+    expect mine(orders_of(baskets), threshold, tuning, total - 1) fails _
+  }
+}

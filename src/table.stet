@@ -159,7 +159,7 @@ simd fn TableMiner.grow<T: Cell>(
     }
 
     entries[i].partners = partners
-    found.add(branch.rank(entry), entry.count)
+    found.add_set(branch.rank(entry), entry.count)
   }
 }
 
