@@ -33,3 +33,18 @@ internal proof fn more_items_fewer_orders(orders: [List<Item>], some_items: [Ite
   decreases orders.size
   claim orders_with(orders, items) <= orders_with(orders, some_items)
 }
+
+// Adding some items loses no more orders from a larger set than it does from a part of that set.
+internal proof fn loses_no_more(
+  orders: [List<Item>],
+  part: [Item],
+  part_with_more: [Item],
+  whole: [Item],
+  whole_with_more: [Item],
+) {
+  require every item in part { whole.has(item) and part_with_more.has(item) }
+  require every item in whole_with_more { whole.has(item) or part_with_more.has(item) }
+  decreases orders.size
+  claim orders_with(orders, whole) - orders_with(orders, whole_with_more)
+    <= orders_with(orders, part) - orders_with(orders, part_with_more)
+}

@@ -1,21 +1,23 @@
 // Answers questions about the shop's items, by putting them to the tree in terms of ranks.
 part exactness, recommending, proofs/recommending
 
-import ./addition { Addition, count_with_item, suggestion_for }
+import ./addition { Addition, are_additions, count_in, count_with_item, item_in, suggestion_for }
 import ./ancestry { has_just, highest_count, same_ranks_same_count }
 import ./carts { has_rare_item, is_path_for, path_for, ranks_of }
 import ./ceiling { Ceiling, OverCeiling, no_ceiling }
 import ./contenders { Contenders }
-import ./history { count_if_added, is_exact, more_items_fewer_orders, orders_with, popular_count }
+import ./history {
+  count_if_added, is_exact, loses_no_more, more_items_fewer_orders, orders_with, popular_count,
+}
 import ./layout { Layout, Linked }
-import ./long_sets { LongSets }
+import ./long_sets { LongSet, LongSets }
 import ./miner
 import ./numbering { Item, Numbering }
 import ./on_offer { OnOffer }
 import ./orders { Orders }
 import ./paths {
-  Path, count_for, count_with, dead_end, ends_in_the_tree, is_consistent, is_part_of, with_rank,
-  with_rank_has_them_all,
+  Path, count_for, count_with, counts_fit, dead_end, ends_in_the_tree, is_consistent, is_part_of,
+  with_rank, with_rank_has_them_all,
 }
 import ./ranking { Rank, Threshold }
 import ./recommendation {
@@ -27,7 +29,7 @@ import ./search { Signposts, highest_with, is_cart }
 import ./shortcuts { Shortcuts }
 import ./shortlist { Suggestion, has_no_repeats, is_best_first, is_shut_out }
 import ./sieve { Sieve }
-import ./suggestions { at_least, have_counts, leave_out_none_better }
+import ./suggestions { at_least, have_counts, is_matched, leave_out_none_better, stays_shut_out }
 import ./tree { Tree, root }
 
 // How many orders contain a combination. One that's below the threshold may be in some, or in none.
@@ -154,11 +156,7 @@ pub fn Index.suggest(self, cart: [Item], limit: Size) -> List<Suggestion> {
   claim never panics
   claim terminates
   claim result.size <= limit and is_best_first(result) and has_no_repeats(result)
-  claim every each in result { not cart.has(each.item) and each.count >= @threshold() } by {
-    // An item in the cart has no count with it, and each suggestion has one.
-    @adds_nothing_from_the_cart(cart, each.item)
-  }
-
+  claim every each in result { not cart.has(each.item) and each.count >= @threshold() }
   claim every orders: List<List<Item>> {
     if @is_mined_from(orders) {
       (every each in result { each.count == orders_with(orders, cart + [each.item]) })
@@ -186,16 +184,22 @@ inline fn Index.best_stored(self, cart: [Item], limit: Size, least: u32) -> List
   claim never panics
   claim terminates
   claim result.size <= limit and is_best_first(result) and has_no_repeats(result)
-  claim have_counts(result, item => @stored_with(cart, item))
+  claim every each in result { not cart.has(each.item) and each.count >= @threshold() }
   claim if @has_consistent_counts() {
-    leave_out_none_better(result, limit, item => at_least(least, @stored_with(cart, item)))
+    have_counts(result, item => @stored_with(cart, item))
+      and leave_out_none_better(result, limit, item => at_least(least, @stored_with(cart, item)))
   }
 
   if limit == 0 { return [] }
 
   match @guide {
     :shortcuts(shortcuts, long) => {
-      long.suggest(cart, shortcuts.suggest(@tree, @ranks, cart, limit), limit, least)
+      from_tree = shortcuts.suggest(@tree, @ranks, cart, limit)
+      spec given = from_tree
+      proof @are_fit_to_merge(cart, given)
+      merged = long.suggest(cart, from_tree, limit)
+      proof @merged_are_the_best(cart, given, merged, limit)
+      merged
     }
     :signposts(signposts) => {
       signposts.suggest(@tree, @ranks, ranks_of(@ranks, cart) else return [], limit, least)

@@ -51,21 +51,25 @@ fn expect_plain_answers(index: Index, baskets: [List<Item>], cart: [Item]) {
 // tested.
 fn expect_right_about(index: Index, baskets: [List<Item>], items: [Item]) {
   tested claim index.order_count == baskets.size
-  tested claim if path_for(index.ranks, items) is some(path) {
-    index.is_right_about(baskets, path)
-  } else {
-    orders_with(baskets, items) < index.threshold()
+  tested claim index.is_right_in_long_sets(baskets, items)
+  tested claim if path_for(index.ranks, items) is some(path) { index.is_right_about(baskets, path) }
+  tested claim if path_for(index.ranks, items) is some(path) and path.size > 1 {
+    every at in 0..path.size {
+      index.tree_count(path[..at] + path[at + 1..]) >= index.tree_count(path)
+    }
   }
 }
 
 test "a build leaves what the proofs take on trust" (
   drawn: List<Basket>,
   threshold: SmallThreshold,
+  cut: Cut,
   asked: Basket,
 ) {
   baskets = drawn.first_items(12).map(basket => plain.items_in(basket))
   index = index_of(baskets, threshold)
-  for each in [index, Index.from_bytes(index.to_bytes()), unlinked(baskets, threshold)] {
+  loaded = Index.from_bytes(index.to_bytes())
+  for each in [index, loaded, unlinked(baskets, threshold), split_at(cut, baskets, threshold)] {
     expect_right_about(each, baskets, plain.items_in(asked))
   }
 }

@@ -51,7 +51,7 @@ internal fn Layout.of(take whole: Mined, order_count: u32) -> Layout {
     next_cut = cut_under(min(cut, short.tree.height()))
   }
 
-  Layout { ranks, tree: take whole.tree, long: LongSets.new([]), linked }
+  Layout { ranks, tree: take whole.tree, long: LongSets.empty(), linked }
 }
 
 fn checked(mined: Mined, order_count: u32) -> (Numbering, Linked?) {

@@ -2,8 +2,10 @@ import cursor
 
 import ./plain { Basket }
 
+fn sets_of(all: [LongSet]) -> LongSets { LongSets.of(all, 1) else panic("they're in order") }
+
 fn sample() -> LongSets {
-  LongSets.new([
+  sets_of([
     LongSet { count: 9, items: [1, 2, 3] },
     LongSet { count: 7, items: [2, 4, 5] },
     LongSet { count: 5, items: [1, 2, 3, 4, 6] },
@@ -21,9 +23,12 @@ test "the next set with a cart is the one that a plain search finds" (
   least: u8,
 ) {
   all = drawn
-    .map(((basket, count)) => LongSet { count, items: plain.items_in(basket).sorted() })
+    .map(((basket, count)) => LongSet {
+      count: u32(count) + 1,
+      items: plain.items_in(basket).sorted(),
+    })
     .sorted_by(set => -Int(set.count))
-  (sets, cart) = (LongSets.new(all), plain.items_in(asked))
+  (sets, cart) = (sets_of(all), plain.items_in(asked))
   for from in 0..=all.size {
     found = all[from..].find_where(set => set.count >= least and cart.all(i => set.items.has(i)))
     expect sets.next_with(cart, from, least) == found.map(place => from + place)
@@ -32,9 +37,9 @@ test "the next set with a cart is the one that a plain search finds" (
 
 test "suggestions from the tree and from the sets are merged, each with its highest count" {
   from_tree = [Suggestion { item: 2, count: 8 }, Suggestion { item: 9, count: 6 }]
-  merged = sample().suggest([4], from_tree, 5, 0).map(each => (each.item, each.count))
+  merged = sample().suggest([4], from_tree, 5).map(each => (each.item, each.count))
   expect merged == [(2, 8), (5, 7), (9, 6), (1, 5), (3, 5)]
-  expect sample().suggest([7], from_tree, 5, 0) == from_tree
+  expect sample().suggest([7], from_tree, 5) == from_tree
 }
 
 fn read_back(all: [LongSet], threshold: Threshold, order_count: u32) -> LongSets? {

@@ -44,9 +44,15 @@ spec fn Slots.are_for(self, items: [Item]) -> Bool {
 internal fn Numbering.of(items: [Item]) -> Numbering {
   require items.size <= u32.max_value()
   claim never panics
+  claim every item in items { result.items.has(item) }
 
   var numbering = Numbering { items: [], slots: Slots.with_room(items.size) }
-  for item in items { _ = numbering.number_for(item) }
+  for at, item in items {
+    invariant numbering.items.size <= at
+    invariant every done in 0..at { numbering.items.has(items[done]) }
+
+    _ = numbering.number_for(item)
+  }
 
   numbering
 }

@@ -24,6 +24,15 @@ pub type OnOffer {
     @listed.has(item) != @is_only_listed and @listed.has(substitute) == @is_only_listed
   }
 
+  claim every item: Item {
+    @named.items.has(item) or not (@listed.has(item) or @stand_ins.has(item))
+  }
+
+  claim @offers.size == @named.items.size and every number, item in @named.items {
+    @offers[number].item
+      == if @listed.has(item) == @is_only_listed { item } else { @stand_ins.get(item) }
+  }
+
 pub fn OnOffer.everything() -> OnOffer {
   claim every item: Item { result.has(item) and result.stand_in_for(item) is none }
 
@@ -101,7 +110,14 @@ pub fn OnOffer.has(self, item: Item) -> Bool { @listed.has(item) == @is_only_lis
 // Returns an item's substitute, if that's on offer and the item isn't.
 internal fn OnOffer.stand_in_for(self, item: Item) -> Item? { @stand_ins.get(item) }
 
+internal spec fn OnOffer.offered_for(self, item: Item) -> Item? {
+  if @has(item) { item } else { @stand_in_for(item) }
+}
+
 internal inline fn OnOffer.offer_for(self, item: Item) -> Offer {
+  claim never panics
+  claim result.item == @offered_for(item)
+
   number = @named.get(item) else return Offer { item: if @is_only_listed { none } else { item } }
   @offers[number]
 }

@@ -245,7 +245,10 @@ fn Index.offer_for_pairs(
 
     // Most pairs in a standing order are in just the same orders, and the lowest is the best
     // reason.
-    if at > 0 and @are_twins(first.item, seconds[at - 1], second) { continue }
+    if at > 0 and @are_twins(first.item, seconds[at - 1], second) {
+      proof @twin_is_done(first.item, seconds[at - 1].item, second.item, request, best)
+      continue
+    }
 
     @offer_for([first.item, second.item], second.count, request, edit best)
   }
@@ -253,6 +256,14 @@ fn Index.offer_for_pairs(
 
 // Whether an item is in the same orders with one partner as with another, whose number is higher.
 fn Index.are_twins(self, item: Item, lower: Suggestion, higher: Suggestion) -> Bool {
+  claim never panics
+  claim terminates
+  claim if result {
+    lower.item < higher.item
+      and lower.count == higher.count
+      and @has_count([item, lower.item, higher.item], higher.count)
+  }
+
   lower.item < higher.item
     and lower.count == higher.count
     and @popular_count([item, lower.item, higher.item]) == higher.count
@@ -285,18 +296,44 @@ fn Index.offer_for(self, reason: [Item], base: Int, request: Request, edit best:
   :shortcuts(shortcuts, long) =
     @guide else return @offer_by_search(reason, base, request, edit best)
 
-  list = shortcuts.list_for(@tree, @ranks, reason)
-
   // A small promotion's items may be far down the list, so it's quicker to count each of them.
+  list = shortcuts.list_for(@tree, @ranks, reason)
   if request.on_offer.few_items(list.size / skips_per_count) is some(items) {
     return @offer_each(reason, base, items, request, edit best)
   }
 
+  proof @list_has_known_counts(reason, list)
   @offer_list(reason, base, list, :exact, request, edit best)
 
+  spec after_tree = best
+  @offer_long_sets(reason, base, long, request, edit best)
+  proof @tree_and_long_sets_are_enough(reason, list, request, after_tree, best)
+}
+
+fn Index.offer_long_sets(
+  self,
+  reason: [Item],
+  base: Int,
+  long: LongSets,
+  request: Request,
+  edit best: Contenders,
+) {
+  proved require @are_sound(best, request)
+  proved require is_reason_in(request.cart, reason) and @has_count(reason, base)
+  claim never panics
+  claim terminates
+  claim @improves(old best, best, request)
+  claim every set in long.all { @is_set_done(set, reason, request, best) }
+
+  spec before = best
   var from = 0
-  while long.next_with(reason, from, request.least_count(base, best)) is some(place) {
-    @offer_list(reason, base, long.all[place].additions(), :at_least, request, edit best)
+  loop {
+    invariant 0 <= from <= long.all.size and @improves(before, best, request)
+    invariant every done in 0..from { @is_set_done(long.all[done], reason, request, best) }
+    decreases long.all.size - from
+
+    place = long.next_with(reason, from, request.least_count(base, best)) else return
+    @offer_list(reason, base, long.additions_at(place), :at_least, request, edit best)
     from = place + 1
   }
 }
@@ -314,15 +351,51 @@ fn Index.offer_list(
   request: Request,
   edit best: Contenders,
 ) {
+  proved require @are_sound(best, request) and addition.is_rising(list)
+  proved require is_reason_in(request.cart, reason) and @has_count(reason, base)
+  proved require counts is :at_least
+    or every packed in list { @has_count(reason + [item_in(packed)], count_in(packed)) }
+
+  claim never panics
+  claim terminates
+  claim @improves(old best, best, request) and @is_list_done(list, reason, request, best)
+
+  spec before = best
   var sieve = Sieve.new(request.on_offer, request.in_cart, request.least_count(base, best))
   var from = 0
-  while sieve.next(list, from) is some(at) {
+  loop {
+    invariant 0 <= from <= list.size and @improves(before, best, request)
+    invariant identical(sieve.on_offer, request.on_offer)
+      and identical(sieve.in_cart, request.in_cart)
+    invariant every done in 0..from {
+      @is_dealt_with(request.for_entry(list[done], reason, base), request, best)
+    }
+
+    invariant every later in from..list.size {
+      request.is_settled(best, request.for_entry(list[later], reason, base))
+        or not sieve.passes_over(list[later])
+    }
+
+    decreases list.size - from
+
+    at = sieve.next(list, from) else break
     each = suggestion_for(list[at])
     from = at + 1
     if counts is :at_least and @popular_count(reason + [each.item]) != each.count { continue }
-    if not @consider(request.with_reason(each, reason, base), request, edit best) { return }
+
+    is_good_enough = @consider(request.with_reason(each, reason, base), request, edit best)
+    prove every later in from..list.size {
+      request.is_settled(best, request.for_entry(list[later], reason, base))
+        or (is_good_enough and not request.have_one_stand_in(list[at], list[later]))
+    } by {
+      request.later_entry_is_worse(list[at], list[later], reason, base, best)
+    }
+
+    if not is_good_enough { break }
     sieve.note(each.item)
   }
+
+  proof @entries_are_enough(list, reason, base, request, best)
 }
 
 // An index that's searched has no lists to read.

@@ -123,7 +123,7 @@ fn read_body(body: [u8], version: u32) -> Loaded? {
   long = if version == split_version {
     try LongSets.read(edit input, tree.threshold, order_count)
   } else {
-    LongSets.new([])
+    LongSets.empty()
   }
 
   if input.is_at_end() { Loaded { order_count, ranks, tree, links, long } } else { none }

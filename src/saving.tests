@@ -28,7 +28,7 @@ test "the format, worked by hand" {
     ranks: Numbering.of([7, 9]),
     tree: sample_tree(),
     links: none,
-    long: LongSets.new([]),
+    long: LongSets.empty(),
   }
 }
 
@@ -47,7 +47,7 @@ test "the format with links, worked by hand" {
   bytes = encode(2, [7, 9], tree, links)
   expect bytes == with_checksum(concat([start, shape, numbers, ends]))
   expect decode(bytes)
-    == Loaded { order_count: 2, ranks: Numbering.of([7, 9]), tree, links, long: LongSets.new([]) }
+    == Loaded { order_count: 2, ranks: Numbering.of([7, 9]), tree, links, long: LongSets.empty() }
 }
 
 test "the format with long sets, worked by hand" {

@@ -169,6 +169,7 @@ inline fn Shortcuts.glance(self, tree: Tree, ranks: Numbering, items: [Item]) ->
   claim never panics
   claim terminates
   claim result is :unpopular or not has_rare_item(ranks, items)
+  claim result is not :larger or items.size > 2
   claim if path_for(ranks, items) is some(path) { @is_glance_at(result, tree, path) }
 
   var rarest = u32(0), commonest = u32.max_value(), wanted = u64(0)
@@ -304,13 +305,38 @@ fn Shortcuts.walk(self, tree: Tree, ranks: Numbering, cart: [Rank]) -> Node? {
 // Returns all that can be added to a cart of up to two items, best first.
 internal fn Shortcuts.list_for(self, tree: Tree, ranks: Numbering, items: [Item]) -> [Addition] {
   proved require @fit(tree, ranks) and items.size <= 2
+  claim never panics
+  claim terminates
+  claim if path_for(ranks, items) is some(path) {
+    are_additions(result, tree, @links, ranks, path)
+      or (result.is_empty() and not is_consistent(tree, @links))
+  } else {
+    result.is_empty()
+  }
 
-  if items.is_empty() { return @best_sellers }
+  spec path = path_for(ranks, items) else []
+  if items.is_empty() {
+    prove path == []
+    return @best_sellers
+  }
 
   match @glance(tree, ranks, items) {
-    :single(rank) => @singles.of(rank)
-    :pair(pair) => @pairs.of(pair)
-    :unpopular | :larger => @best_sellers[..0]
+    :single(rank) => {
+      proof @fit_at(tree, ranks, rank, rank)
+      @singles.of(rank)
+    }
+    :pair(pair) => {
+      proof @fit_at(tree, ranks, path[0], path[1])
+      @pairs.of(pair)
+    }
+    :unpopular | :larger => {
+      proof if path_for(ranks, items) is not none {
+        unpopular_has_no_additions(tree, @links, ranks, path, 1)
+        unfold are_additions([], tree, @links, ranks, path)
+      }
+
+      @best_sellers[..0]
+    }
   }
 }
 

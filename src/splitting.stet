@@ -17,6 +17,11 @@ const spare_items = 4096
 // Returns a tree of the sets of up to `cut` items, and the others. Returns none if those are too
 // many.
 internal fn split(mined: Mined, cut: Size) -> (Mined, LongSets)? {
+  proved require mined.tree.is_sound()
+  claim if result is some((short, long)) {
+    short.tree.threshold == mined.tree.threshold and long.reach(mined.tree.threshold)
+  }
+
   tree = mined.tree
   lacking = items_lacking(tree)
   var short = List<MinedNode>(), long = List<LongSet>()
@@ -24,6 +29,8 @@ internal fn split(mined: Mined, cut: Size) -> (Mined, LongSets)? {
   var path = List<Item>(), waiting = List<(Node, Size)>()
   add_children(edit waiting, tree, root, 0)
   for _ in root + 1..tree.size() {
+    invariant every each in waiting { each.0 != root }
+
     (node, depth) = waiting.pop() else panic("each node has a parent")
     (rank, count) = (tree.rank(node), u32(tree.count(node)))
     path.truncate(depth)
@@ -40,11 +47,15 @@ internal fn split(mined: Mined, cut: Size) -> (Mined, LongSets)? {
   }
 
   long.sort_by(set => -Int(set.count))
-  (ranked_again(short, mined, cut), LongSets.new(long))
+  sets =
+    LongSets.of(long, tree.threshold) else panic("mined sets are popular, and these are sorted")
+  (ranked_again(short, mined, cut), sets)
 }
 
 // Returns how many items each node's path lacks of being a closed set.
 fn items_lacking(tree: Tree) -> List<u32> {
+  proved require tree.is_sound()
+
   var lacking = List.filled(tree.size(), u32(0))
   for node in reverse root + 1..tree.size() {
     if tree.constant_child(node, tree.children(node)) is some(child) {
@@ -56,12 +67,18 @@ fn items_lacking(tree: Tree) -> List<u32> {
 }
 
 fn add_children(edit waiting: List<(Node, Size)>, tree: Tree, parent: Node, depth: Size) {
+  proved require tree.is_sound() and every each in waiting { each.0 != root }
+  claim every each in waiting { each.0 != root }
+
+  proof if parent < tree.size() { tree.sound_at(parent) }
   children = tree.children(parent)
   for child in reverse children.start..children.end { waiting.push((child, depth)) }
 }
 
 // An item that's only in long sets has no place in the short tree, so the others close ranks.
 fn ranked_again(take short: List<MinedNode>, mined: Mined, cut: Size) -> Mined {
+  claim result.tree.threshold == mined.tree.threshold
+
   var is_kept = List.filled(mined.items.size, false)
   for node in short { is_kept[node.rank] = true }
 

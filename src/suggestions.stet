@@ -9,7 +9,7 @@ import ./addition {
 import ./links { Links }
 import ./numbering { Item, Numbering }
 import ./ranking { Rank }
-import ./shortlist { Suggestion, is_best_first, is_shut_out }
+import ./shortlist { Suggestion, beats, has_no_repeats, is_best_first, is_shut_out }
 import ./tree { Tree }
 
 // `count_with` gives the count of a cart with an item, or 0 if the item isn't to be suggested.
@@ -30,7 +30,45 @@ internal spec fn leave_out_none_better(
   }
 }
 
-// The same two, with the counts that a walk down the tree gives.
+// The list has an item with at least this count, or is full of better ones.
+internal spec fn is_matched(suggestions: [Suggestion], limit: Int, item: Item, count: Int) -> Bool {
+  suggestions.any(each => each.item == item and each.count >= count)
+    or is_shut_out(suggestions, limit, item, count)
+}
+
+// What one list is too full for, so is any that matches all of that list.
+internal proof fn stays_shut_out(
+  part: [Suggestion],
+  merged: [Suggestion],
+  limit: Int,
+  item: Item,
+  count: Int,
+) {
+  require has_no_repeats(part), is_shut_out(part, limit, item, count)
+  require merged.size <= limit, is_best_first(merged)
+  require every each in part { is_matched(merged, limit, each.item, each.count) }
+  claim is_shut_out(merged, limit, item, count)
+
+  if every each in part { not is_shut_out(merged, limit, each.item, each.count) } {
+    ahead = merged.find_where(each => not beats(each, item, count)) else merged.size
+    prove every each in part { 0 <= place_of_match(merged, each) < ahead }
+    pigeonhole_in_range(part, each => place_of_match(merged, each), 0, ahead)
+  }
+}
+
+spec fn place_of_match(list: [Suggestion], wanted: Suggestion) -> Int {
+  opaque
+
+  claim if list.any(each => each.item == wanted.item and each.count >= wanted.count) {
+    0 <= result < list.size
+      and list[result].item == wanted.item
+      and list[result].count >= wanted.count
+  }
+
+  list.find_where(each => each.item == wanted.item and each.count >= wanted.count) else -1
+}
+
+// `have_counts` and `leave_out_none_better`, with the counts that a walk down the tree gives.
 internal spec fn are_stored(
   suggestions: [Suggestion],
   tree: Tree,

@@ -3,6 +3,8 @@ part of tree
 
 // The nodes have to be depth first, as the miner returns them.
 internal fn Tree.new(mined: [MinedNode], threshold: Threshold) -> Tree {
+  claim result.threshold == threshold
+
   size = mined.size + 1
   var is_parent = Bits.zeros(size), starts_family = Bits.zeros(size)
   var ranks = List.filled(size, u32(0)), excess_counts = List.filled(size, u32(0))

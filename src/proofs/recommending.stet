@@ -14,11 +14,8 @@ spec fn Index.known(self, items: [Item]) -> Int {
   if items.size > 3 { return 0 }
   if items.size == 0 { return at_least(@threshold(), @order_count) }
 
-  path = path_for(@ranks, items) else return 0
-  match @guide {
-    :shortcuts(shortcuts, _) => count_for(@tree, shortcuts.links, path)
-    :signposts(_) => highest_count(@tree, path)
-  }
+  path = path_for(@ranks, items) else return @long_count(items)
+  max(@tree_count(path), @long_count(items))
 }
 
 spec fn Index.known_with(self, reason: [Item], item: Item) -> Int {
@@ -97,6 +94,174 @@ spec fn Index.is_done(self, reason: [Item], request: Request, best: Contenders) 
   }
 }
 
+// The same, for the candidates that have an item and its count from a list.
+spec fn Index.is_list_done(
+  self,
+  list: [Addition],
+  reason: [Item],
+  request: Request,
+  best: Contenders,
+) -> Bool {
+  every candidate: Recommendation {
+    candidate.reason != reason
+      or @is_dealt_with(candidate, request, best)
+      or not any packed in list {
+        item_in(packed) == candidate.counted_item() and count_in(packed) == candidate.count
+      }
+  }
+}
+
+// The same, from a long set.
+spec fn Index.is_set_done(
+  self,
+  set: LongSet,
+  reason: [Item],
+  request: Request,
+  best: Contenders,
+) -> Bool {
+  not set.contains(reason) or every candidate: Recommendation {
+    candidate.reason != reason
+      or @is_dealt_with(candidate, request, best)
+      or not (set.items.has(candidate.counted_item()) and set.count == candidate.count)
+  }
+}
+
+spec fn Request.for_entry(self, packed: Addition, reason: [Item], base: Int) -> Recommendation {
+  require base > 0, reason.size <= 2
+
+  @with_reason(suggestion_for(packed), reason, base)
+}
+
+spec fn Request.have_one_stand_in(self, first: Addition, later: Addition) -> Bool {
+  @on_offer.stand_in_for(item_in(first)) is some(stand_in)
+    and @on_offer.offered_for(item_in(later)) == stand_in
+}
+
+proof fn Request.later_entry_is_worse(
+  self,
+  first: Addition,
+  later: Addition,
+  reason: [Item],
+  base: Int,
+  best: Contenders,
+) {
+  require first < later, base > 0, reason.size <= 2, not @cart.has(item_in(first))
+
+  spec better = @for_entry(first, reason, base)
+  spec worse = @for_entry(later, reason, base)
+  claim outranks(better, worse)
+  claim if @have_one_stand_in(first, later) and @is_settled(best, better) {
+    @is_settled(best, worse)
+  }
+
+  same_base_ranks_by_count(better, worse)
+  is_an_order(better, worse, worse)
+  if @have_one_stand_in(first, later) and best.covers(better) {
+    best.covers_worse_reasons(better, worse)
+  }
+
+  unfold reaches(better, @least_share)
+  unfold reaches(worse, @least_share)
+}
+
+// A candidate that may be offered is the one that its entry makes.
+proof fn Index.entries_are_enough(
+  self,
+  list: [Addition],
+  reason: [Item],
+  base: Int,
+  request: Request,
+  best: Contenders,
+) {
+  require @has_count(reason, base), reason.size <= 2
+  require every packed in list {
+    @is_dealt_with(request.for_entry(packed, reason, base), request, best)
+  }
+
+  claim @is_list_done(list, reason, request, best)
+
+  prove every packed in list {
+    every candidate: Recommendation {
+      candidate.reason != reason
+        or item_in(packed) != candidate.counted_item()
+        or count_in(packed) != candidate.count
+        or @is_dealt_with(candidate, request, best)
+    }
+  } by {
+    if candidate.reason == reason
+        and item_in(packed) == candidate.counted_item()
+        and count_in(packed) == candidate.count
+        and @was_mined()
+        and @has_known_counts(candidate)
+        and may_be_offered(candidate, request.cart, request.on_offer) {
+      prove candidate == request.for_entry(packed, reason, base)
+    }
+  }
+}
+
+spec fn Index.is_list_for(self, reason: [Item], list: [Addition]) -> Bool {
+  :shortcuts(shortcuts, _) = @guide else return false
+  path = path_for(@ranks, reason) else return list.size == 0
+  are_additions(list, @tree, shortcuts.links, @ranks, path)
+    or (list.size == 0 and not @has_consistent_counts())
+}
+
+proof fn Index.list_has_known_counts(self, reason: [Item], list: [Addition]) {
+  require reason.size <= 2, @is_list_for(reason, list)
+  claim addition.is_rising(list)
+  claim every packed in list { @has_count(reason + [item_in(packed)], count_in(packed)) }
+  claim if @has_consistent_counts() {
+    every item: Item {
+      @tree_with(reason, item) == 0 or any packed in list {
+        item_in(packed) == item and count_in(packed) == @tree_with(reason, item)
+      }
+    }
+  }
+
+  if @guide is :shortcuts(shortcuts, _) and path_for(@ranks, reason) is some(path) {
+    unfold are_additions(list, @tree, shortcuts.links, @ranks, path)
+  }
+
+  @stores_what_is_known(reason)
+  prove every packed in list { @has_count(reason + [item_in(packed)], count_in(packed)) } by {
+    @adds_nothing_from_the_cart(reason, item_in(packed))
+  }
+}
+
+proof fn Index.tree_and_long_sets_are_enough(
+  self,
+  reason: [Item],
+  list: [Addition],
+  request: Request,
+  earlier: Contenders,
+  best: Contenders,
+) {
+  require is_reason_in(request.cart, reason), @is_list_for(reason, list)
+  require @is_list_done(list, reason, request, earlier), grows(earlier, best)
+  require @guide is :shortcuts(_, long)
+    and every set in long.all { @is_set_done(set, reason, request, best) }
+  claim @is_done(reason, request, best)
+
+  @stores_what_is_known(reason)
+  @list_has_known_counts(reason, list)
+  prove every candidate: Recommendation {
+    candidate.reason != reason or @is_dealt_with(candidate, request, best)
+  } by {
+    item = candidate.counted_item()
+    if candidate.reason == reason
+        and @was_mined()
+        and @has_known_counts(candidate)
+        and may_be_offered(candidate, request.cart, request.on_offer) {
+      prove candidate.count == @stored_with(reason, item)
+      if candidate.count == @tree_with(reason, item) {
+        prove @is_dealt_with(candidate, request, earlier)
+      } else {
+        prove candidate.count == @long_count(reason + [item])
+      }
+    }
+  }
+}
+
 proof fn Index.all_stay_done(self, request: Request, before: Contenders, after: Contenders) {
   require grows(before, after)
   claim @is_done([], request, after) or not @is_done([], request, before)
@@ -125,25 +290,24 @@ proof fn Index.knows_what_is_exact(self, orders: [List<Item>], candidate: Recomm
   @knows_the_orders(orders, candidate.reason)
 }
 
+spec fn Index.stores_the_known_count(self, reason: [Item], item: Item) -> Bool {
+  @stored_with(reason, item) == @known_with(reason, item)
+    and (@tree_with(reason, item) == 0 or @tree_with(reason, item) == @known_with(reason, item))
+}
+
 proof fn Index.stores_what_is_known(self, reason: [Item]) {
   require reason.size <= 2
-  claim every item: Item {
-    @stored_with(reason, item) == 0 or @stored_with(reason, item) >= @threshold()
-  }
-
   claim if @was_mined() {
-    @has_consistent_counts()
-      and every item: Item { @stored_with(reason, item) == @known_with(reason, item) }
+    @has_consistent_counts() and every item: Item { @stores_the_known_count(reason, item) }
   }
 
   prove every orders: List<List<Item>> {
     if @is_mined_from(orders) {
-      @has_consistent_counts()
-        and every item: Item { @stored_with(reason, item) == @known_with(reason, item) }
+      @has_consistent_counts() and every item: Item { @stores_the_known_count(reason, item) }
     }
   } by {
     @mined_counts_are_consistent(orders)
-    prove every item: Item { @stored_with(reason, item) == @known_with(reason, item) } by {
+    prove every item: Item { @stores_the_known_count(reason, item) } by {
       @knows_the_addition(orders, reason, item)
       @knows_the_orders(orders, reason + [item])
     }
@@ -185,6 +349,71 @@ proof fn Index.needless_pair_is_done(
     prove @has_known_counts(single) and request.is_settled(best, single)
     if best.covers(single) { best.covers_worse_reasons(single, pair) }
   }
+}
+
+// Two pairs that are in the same orders have the same counts, and the lower one wins the tie.
+proof fn Index.twin_is_done(
+  self,
+  first: Item,
+  lower: Item,
+  higher: Item,
+  request: Request,
+  best: Contenders,
+) {
+  require lower < higher, @is_done([first, lower], request, best)
+  require if @was_mined() {
+    @known([first, lower]) == @known([first, higher]) == @known([first, lower, higher])
+  }
+
+  claim @is_done([first, higher], request, best)
+
+  prove every pair: Recommendation {
+    if pair.reason == [first, higher] and @was_mined() and @has_known_counts(pair) {
+      request.is_settled(best, pair)
+    }
+  } by {
+    counted = pair.counted_item()
+    @twins_have_one_count(first, lower, higher, counted)
+    twin = Recommendation { ..pair, reason: [first, lower] }
+    prove @has_known_counts(twin) and request.is_settled(best, twin)
+    if best.covers(twin) { best.covers_worse_reasons(twin, pair) }
+  }
+}
+
+proof fn Index.twins_have_one_count(self, first: Item, one: Item, other: Item, added: Item) {
+  spec all = [first, one, other]
+
+  require @was_mined(), @known(all) > 0
+  require @known([first, one]) == @known([first, other]) == @known(all)
+
+  claim @known([first, one] + [added]) == @known([first, other] + [added])
+
+  prove every orders: List<List<Item>> {
+    if @is_mined_from(orders) {
+      @known([first, one] + [added]) == @known([first, other] + [added])
+    }
+  } by {
+    @knows_the_orders(orders, all)
+    @twin_has_all_of_the_orders(orders, [first, one], all, added)
+    @twin_has_all_of_the_orders(orders, [first, other], all, added)
+  }
+}
+
+proof fn Index.twin_has_all_of_the_orders(
+  self,
+  orders: [List<Item>],
+  pair: [Item],
+  all: [Item],
+  added: Item,
+) {
+  require @is_mined_from(orders), pair.size == 2, every item in pair { all.has(item) }
+  require 0 < @known(pair) == orders_with(orders, all)
+  claim @known(pair + [added]) == popular_count(orders, @threshold(), all + [added])
+
+  @knows_the_orders(orders, pair)
+  @knows_the_orders(orders, pair + [added])
+  loses_no_more(orders, pair, all, pair + [added], all + [added])
+  more_items_fewer_orders(orders, pair + [added], all + [added])
 }
 
 // `items` are the cart's popular ones.
