@@ -143,7 +143,26 @@ internal fn OnOffer.places_to_fill(self, limit: Size, cart: Set<Item>) -> Size {
   }
 
   if not @is_only_listed { return limit }
-  min(limit, @listed.size - @listed.intersection(cart).size)
+  min(limit, size_without(@listed, cart))
+}
+
+// It takes time by the smaller of the two.
+fn size_without(items: Set<Item>, cart: Set<Item>) -> Size {
+  claim never panics
+  claim result == items.keys().filter(item => not cart.has(item)).size
+
+  shared = items.intersection(cart).size
+  prove shared == items.keys().count(item => cart.has(item))
+  proof is_in_or_out(items.keys(), cart)
+  items.size - shared
+}
+
+proof fn is_in_or_out(items: [Item], cart: Set<Item>) {
+  decreases items.size
+  claim items.count(item => cart.has(item)) + items.filter(item => not cart.has(item)).size
+    == items.size
+
+  if items.size > 0 { is_in_or_out(items[..items.size - 1], cart) }
 }
 
 internal spec fn OnOffer.left_for(self, cart: Set<Item>) -> [Item] {
