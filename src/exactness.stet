@@ -81,17 +81,6 @@ proof fn Index.has_its_path(self, items: [Item]) {
   claim if path_for(@ranks, items) is some(path) {
     is_cart(path, @ranks.items.size) and (path.size == 0) == (items.size == 0)
   }
-
-  if path_for(@ranks, items) is some(path) {
-    if items.size > 0 {
-      prove @ranks.number_of(items[0]) is some(rank) and path.has(rank)
-    }
-  }
-}
-
-proof fn Index.knows_the_long_sets(self, orders: [List<Item>], items: [Item]) {
-  require @is_mined_from(orders)
-  claim @is_right_in_long_sets(orders, items) and @has_consistent_counts()
 }
 
 // A set's ranks are in the same orders as its items.
@@ -104,12 +93,6 @@ proof fn Index.path_has_the_count(self, orders: [List<Item>], path: [Rank], item
 
   // Each has all of the other's items, so neither is in more orders.
   more_items_fewer_orders(orders, items, @items_on(path))
-  more_items_fewer_orders(orders, @items_on(path), items)
-}
-
-proof fn Index.mined_counts_are_consistent(self, orders: [List<Item>]) {
-  require @is_mined_from(orders)
-  claim @has_consistent_counts()
 }
 
 proof fn Index.knows_the_count(self, orders: [List<Item>], items: [Item]) {
@@ -125,7 +108,6 @@ proof fn Index.knows_the_count(self, orders: [List<Item>], items: [Item]) {
     @long_count(items) == popular_count(orders, @threshold(), items)
   }
 
-  @knows_the_long_sets(orders, items)
   if path_for(@ranks, items) is some(path) { @path_has_the_count(orders, path, items) }
 }
 
@@ -143,11 +125,9 @@ proof fn Index.are_fit_to_merge(self, cart: [Item], from_tree: [Suggestion]) {
   }
 
   if @guide is :shortcuts(shortcuts, _) and path_for(@ranks, cart) is some(path) {
-    shortcuts.fit_the_tree(@tree, @ranks)
     prove every each in from_tree {
       @threshold() <= each.count <= u32.max_value() and not cart.has(each.item)
     } by {
-      @adds_nothing_from_the_cart(cart, each.item)
       if @ranks.number_of(each.item) is some(rank) {
         counts_fit(@tree, shortcuts.links, path, rank)
       }
@@ -178,8 +158,6 @@ proof fn Index.merged_are_the_best(
         stays_shut_out(from_tree, merged, limit, item, @tree_with(cart, item))
       }
     }
-
-    prove every each in merged { 0 < each.count <= @stored_with(cart, each.item) }
   }
 }
 
@@ -190,7 +168,6 @@ proof fn Index.knows_the_addition(self, orders: [List<Item>], cart: [Item], item
 
   longer = cart + [item]
   @adds_nothing_from_the_cart(cart, item)
-  @knows_the_long_sets(orders, longer)
   if not cart.has(item)
       and path_for(@ranks, cart) is some(path)
       and @ranks.number_of(item) is some(rank) {

@@ -73,7 +73,6 @@ pub fn Index.to_bytes(self) -> List<u8> {
   claim never panics
   claim terminates
 
-  proof @ranks.has_no_repeats()
   match @guide {
     :shortcuts(shortcuts, long) => {
       saving.encode(u32(@order_count), @ranks.items, @tree, shortcuts.links, long.all)
@@ -167,7 +166,6 @@ pub fn Index.suggest(self, cart: [Item], limit: Size) -> List<Suggestion> {
         )
     }
   } by {
-    @mined_counts_are_consistent(orders)
     prove every item: Item {
       @stored_with(cart, item) == count_if_added(orders, @threshold(), cart, item)
     } by {

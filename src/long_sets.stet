@@ -92,11 +92,7 @@ internal fn LongSets.of(take all: List<LongSet>, threshold: Threshold) -> LongSe
   if not all.all(set => set.count >= threshold and set.is_in_order()) { return none }
 
   var holders = Map<Item, List<Size>>()
-  for place, set in all {
-    invariant are_holders(holders, all, place)
-
-    add_holder(edit holders, set.items, place)
-  }
+  for place, set in all { add_holder(edit holders, set.items, place) }
 
   LongSets { all, holders }
 }
@@ -161,7 +157,6 @@ internal fn LongSets.additions_at(self, place: Size) -> List<Addition> {
   }
 
   set = @all[place]
-  proof unfold set.has_rising_items()
   set.items.map(item => addition(item, set.count))
 }
 
@@ -198,8 +193,6 @@ fn LongSets.next_holder(self, cart: [Item], from: Size, least: u32) -> Size? {
   places = try @fewest_holders(cart)
   start = places.partition_point(place => place < from)
   for at in start..places.size {
-    invariant every done in start..at { not @all[places[done]].contains(cart) }
-
     set = @all[places[at]]
     if set.count < least { return none }
     if set.has_all(cart) { return places[at] }
@@ -220,11 +213,6 @@ fn LongSets.fewest_holders(self, cart: [Item]) -> [Size]? {
 
   var fewest = (try @holders.get(cart[0]))[..]
   for item in cart[1..] {
-    invariant are_places(fewest, @all.size)
-    invariant every place, set in @all {
-      not set.contains(cart) or any each in fewest { each == place }
-    }
-
     places = try @holders.get(item)
     if places.size < fewest.size { fewest = places[..] }
   }
@@ -352,15 +340,7 @@ fn LongSet.offer_items(self, in_cart: Set<Item>, edit best: Shortlist) {
   claim every item in @items { in_cart.has(item) or is_covered(best, item, @count) }
   claim @only_adds_its_own(old best, best, in_cart)
 
-  spec before = best
-  for at, item in @items {
-    invariant best.limit == before.limit and best.least == before.least
-    invariant every done in 0..at {
-      in_cart.has(@items[done]) or is_covered(best, @items[done], @count)
-    }
-
-    invariant @only_adds_its_own(before, best, in_cart)
-
+  for item in @items {
     if not in_cart.has(item) { best.offer(item, @count) }
   }
 }

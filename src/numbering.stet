@@ -47,12 +47,7 @@ internal fn Numbering.of(items: [Item]) -> Numbering {
   claim every item in items { result.items.has(item) }
 
   var numbering = Numbering { items: [], slots: Slots.with_room(items.size) }
-  for at, item in items {
-    invariant numbering.items.size <= at
-    invariant every done in 0..at { numbering.items.has(items[done]) }
-
-    _ = numbering.number_for(item)
-  }
+  for item in items { _ = numbering.number_for(item) }
 
   numbering
 }

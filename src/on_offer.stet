@@ -153,16 +153,7 @@ fn size_without(items: Set<Item>, cart: Set<Item>) -> Size {
 
   shared = items.intersection(cart).size
   prove shared == items.keys().count(item => cart.has(item))
-  proof is_in_or_out(items.keys(), cart)
   items.size - shared
-}
-
-proof fn is_in_or_out(items: [Item], cart: Set<Item>) {
-  decreases items.size
-  claim items.count(item => cart.has(item)) + items.filter(item => not cart.has(item)).size
-    == items.size
-
-  if items.size > 0 { is_in_or_out(items[..items.size - 1], cart) }
 }
 
 internal spec fn OnOffer.left_for(self, cart: Set<Item>) -> [Item] {

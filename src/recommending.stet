@@ -325,10 +325,8 @@ fn Index.offer_long_sets(
   claim @improves(old best, best, request)
   claim every set in long.all { @is_set_done(set, reason, request, best) }
 
-  spec before = best
   var from = 0
   loop {
-    invariant 0 <= from <= long.all.size and @improves(before, best, request)
     invariant every done in 0..from { @is_set_done(long.all[done], reason, request, best) }
     decreases long.all.size - from
 

@@ -199,10 +199,7 @@ inline fn Shortcuts.glance(self, tree: Tree, ranks: Numbering, items: [Item]) ->
   proof @summary_has_all_or_lacks_a_pair(tree, ranks, items, path, items.size)
   if not may_have(@summaries[rarest], wanted) { return :unpopular }
 
-  proof {
-    @fit_at(tree, ranks, rarest, commonest)
-    pair_bounds_cart(tree, @links, path, commonest)
-  }
+  proof { @fit_at(tree, ranks, rarest, commonest) }
 
   pair = @pair_of(rarest, commonest) else return :unpopular
   if items.size == 2 { :pair(pair) } else { :larger }
@@ -252,10 +249,7 @@ internal fn Shortcuts.count(self, tree: Tree, ranks: Numbering, items: [Item]) -
 
   match @glance(tree, ranks, items) {
     :unpopular => none
-    :single(rank) => {
-      proof @fit_at(tree, ranks, rank, rank)
-      tree.threshold + @singles.sets[rank].excess
-    }
+    :single(rank) => { tree.threshold + @singles.sets[rank].excess }
     :pair(pair) => { tree.threshold + @pairs.sets[pair].excess }
     :larger => {
       cart = try ranks_of(ranks, items)
@@ -325,14 +319,10 @@ internal fn Shortcuts.list_for(self, tree: Tree, ranks: Numbering, items: [Item]
       proof @fit_at(tree, ranks, rank, rank)
       @singles.of(rank)
     }
-    :pair(pair) => {
-      proof @fit_at(tree, ranks, path[0], path[1])
-      @pairs.of(pair)
-    }
+    :pair(pair) => @pairs.of(pair)
     :unpopular | :larger => {
       proof if path_for(ranks, items) is not none {
         unpopular_has_no_additions(tree, @links, ranks, path, 1)
-        unfold are_additions([], tree, @links, ranks, path)
       }
 
       @best_sellers[..0]
@@ -374,7 +364,6 @@ internal fn Shortcuts.suggest(
       []
     }
     :single(rank) => {
-      proof @fit_at(tree, ranks, rank, rank)
       top_of(@singles.of(rank), limit, tree, @links, ranks, proof_only(path))
     }
     :pair(pair) => {

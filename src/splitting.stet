@@ -70,7 +70,6 @@ fn add_children(edit waiting: List<(Node, Size)>, tree: Tree, parent: Node, dept
   proved require tree.is_sound() and every each in waiting { each.0 != root }
   claim every each in waiting { each.0 != root }
 
-  proof if parent < tree.size() { tree.sound_at(parent) }
   children = tree.children(parent)
   for child in reverse children.start..children.end { waiting.push((child, depth)) }
 }

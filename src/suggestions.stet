@@ -51,7 +51,6 @@ internal proof fn stays_shut_out(
 
   if every each in part { not is_shut_out(merged, limit, each.item, each.count) } {
     ahead = merged.find_where(each => not beats(each, item, count)) else merged.size
-    prove every each in part { 0 <= place_of_match(merged, each) < ahead }
     pigeonhole_in_range(part, each => place_of_match(merged, each), 0, ahead)
   }
 }

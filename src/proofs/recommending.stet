@@ -154,17 +154,12 @@ proof fn Request.later_entry_is_worse(
     @is_settled(best, worse)
   }
 
-  same_base_ranks_by_count(better, worse)
-  is_an_order(better, worse, worse)
   if @have_one_stand_in(first, later) and best.covers(better) {
     best.covers_worse_reasons(better, worse)
   }
-
-  unfold reaches(better, @least_share)
-  unfold reaches(worse, @least_share)
 }
 
-// A candidate that may be offered is the one that its entry makes.
+// A candidate that may be offered, and has the right counts, is the one that its entry makes.
 proof fn Index.entries_are_enough(
   self,
   list: [Addition],
@@ -186,15 +181,6 @@ proof fn Index.entries_are_enough(
         or item_in(packed) != candidate.counted_item()
         or count_in(packed) != candidate.count
         or @is_dealt_with(candidate, request, best)
-    }
-  } by {
-    if candidate.reason == reason
-        and item_in(packed) == candidate.counted_item()
-        and count_in(packed) == candidate.count
-        and @was_mined()
-        and @has_known_counts(candidate)
-        and may_be_offered(candidate, request.cart, request.on_offer) {
-      prove candidate == request.for_entry(packed, reason, base)
     }
   }
 }
@@ -218,14 +204,7 @@ proof fn Index.list_has_known_counts(self, reason: [Item], list: [Addition]) {
     }
   }
 
-  if @guide is :shortcuts(shortcuts, _) and path_for(@ranks, reason) is some(path) {
-    unfold are_additions(list, @tree, shortcuts.links, @ranks, path)
-  }
-
   @stores_what_is_known(reason)
-  prove every packed in list { @has_count(reason + [item_in(packed)], count_in(packed)) } by {
-    @adds_nothing_from_the_cart(reason, item_in(packed))
-  }
 }
 
 proof fn Index.tree_and_long_sets_are_enough(
@@ -306,7 +285,6 @@ proof fn Index.stores_what_is_known(self, reason: [Item]) {
       @has_consistent_counts() and every item: Item { @stores_the_known_count(reason, item) }
     }
   } by {
-    @mined_counts_are_consistent(orders)
     prove every item: Item { @stores_the_known_count(reason, item) } by {
       @knows_the_addition(orders, reason, item)
       @knows_the_orders(orders, reason + [item])
