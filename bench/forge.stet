@@ -2,8 +2,9 @@
 //
 //     forge SHOPS
 //
-// Each forgery has one to three bits flipped and its checksum mended. It may give false counts, but
-// it mustn't panic, or suggest an item twice, out of order or from the cart.
+// A quarter as many again have a large kit, which makes long sets. Each forgery has one to three
+// bits flipped and its checksum mended. It may give false counts, but it mustn't panic, or suggest
+// an item twice, out of order or from the cart.
 import crc
 import random
 
@@ -19,10 +20,10 @@ fn main() -> u8 {
   }
 
   var loaded = 0, harmful = 0
-  for seed in 0..shop_count {
+  for seed in 0..shop_count + shop_count / 4 {
     var rng = random.new(seed)
     product_count = rng.between(5, 10)
-    saved = small_index(edit rng, product_count).to_bytes()
+    saved = small_index(edit rng, product_count, seed >= shop_count).to_bytes()
     for _ in 0..forgeries_per_shop {
       index = Index.from_bytes(forged(edit rng, saved)) catch _ { continue }
       loaded += 1
@@ -40,10 +41,17 @@ fn items_in(bits: Int, product_count: Int) -> List<Item> {
   List.filled_by(product_count, item => u32(item)).filter(item => (bits >> item) & 1 == 1)
 }
 
-fn small_index(edit rng: random.Rng, product_count: Int) -> Index {
+fn small_index(edit rng: random.Rng, product_count: Int, has_long_sets: Bool) -> Index {
   var orders = Orders.new()
   for _ in 0..rng.between(4, 14) {
     orders.add(items_in(rng.below(1 << product_count), product_count))
+  }
+
+  if has_long_sets {
+    for _ in 0..rng.between(3, 5) {
+      kit = List.filled_by(40, at => u32(100 + at))
+      orders.add(kit + items_in(rng.below(1 << product_count), product_count))
+    }
   }
 
   Index.build(orders, rng.between(1, 3))

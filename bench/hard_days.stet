@@ -2,7 +2,9 @@
 //
 //     hard_days DAY...
 //
-// The exit code is 1 if a day takes too long, or if any of its answers has changed.
+// The exit code is 1 if a day takes too long, or if any of its answers has changed. The time limits
+// are for a machine that serves the plain day in 3 s, and are stretched to fit a slower or busier
+// one.
 import ../baskets { Index, Item, OnOffer, Orders, Recommendation }
 import ../made_up { Shop }
 
@@ -12,6 +14,10 @@ const threshold = 50
 const cart_count = 100_000
 const limit = 10
 const weeks = 52
+const plain_time = 3s
+
+// After each batch of carts, the plain shop serves a tenth of them, to show the machine's speed.
+const batch_size = 10_000
 
 // Each digest is of the answers that an earlier release gave, which found them in another way.
 table Day       | time_limit: Duration | digest: Str {
@@ -32,10 +38,11 @@ Missed is Shown {
 }
 
 fn main() {
+  var first_shop = Shop.new(product_count, 1)
+  plain = Index.build(orders_of(edit first_shop), threshold)
   for name in Env.args() {
     day = Day.from_name("{name}") else fail Missed { what: "a day's name, and not {name}" }
-    var shop = Shop.new(product_count, 1), orders = Orders.new()
-    for _ in 0..order_count { orders.add(shop.next_order()) }
+    var shop = Shop.new(product_count, 1), orders = orders_of(edit shop)
     carts = List.filled_by(cart_count, _ => shop.next_order())
     for order in regular_orders(day, edit shop) {
       for _ in 0..weeks { orders.add(order) }
@@ -44,8 +51,14 @@ fn main() {
     start = Clock.monotonic()
     index = Index.build(orders, threshold)
     Console.print("{day.name}: built in {Clock.monotonic() - start}")
-    serve(day, index, if day is :wholesale { List.filled(2, standing_order(1000)) } else { carts })
+    serve(day, index, plain, carts)
   }
+}
+
+fn orders_of(edit shop: Shop) -> Orders {
+  var orders = Orders.new()
+  for _ in 0..order_count { orders.add(shop.next_order()) }
+  orders
 }
 
 // Returns the order that each regular customer makes every week.
@@ -75,23 +88,37 @@ fn stock(day: Day, index: Index) -> OnOffer {
 }
 
 // The index serves the first half of the day as it was built, and the rest after a save and a load.
-fn serve(day: Day, built: Index, carts: [List<Item>]) {
+fn serve(day: Day, built: Index, plain: Index, ordinary: [List<Item>]) {
   loaded = Index.from_bytes(built.to_bytes())
-  on_offer = stock(day, built)
+  (on_offer, usual_stock) = (stock(day, built), stock(:plain, plain))
   check_examples(day, built, on_offer)
   check_examples(day, loaded, on_offer)
 
-  var digest = u64(0)
-  start = Clock.monotonic()
-  for at, cart in carts {
-    index = if at < carts.size / 2 { built } else { loaded }
-    for each in index.recommend(cart, limit, on_offer) { digest = mixed(digest, each) }
+  carts = if day is :wholesale { List.filled(2, standing_order(1000)) } else { copy ordinary }
+  var digest = u64(0), time = 0s, sample_time = 0s
+  for first in 0..carts.size by batch_size {
+    start = Clock.monotonic()
+    for at in first..min(first + batch_size, carts.size) {
+      index = if at < carts.size / 2 { built } else { loaded }
+      for each in index.recommend(carts[at], limit, on_offer) { digest = mixed(digest, each) }
+    }
+
+    served = Clock.monotonic()
+    for cart in ordinary[first..][..batch_size / 10] {
+      _ = plain.recommend(cart, limit, usual_stock)
+    }
+
+    time += served - start
+    sample_time += Clock.monotonic() - served
   }
 
-  time = Clock.monotonic() - start
-  Console.print("{day.name}: {carts.size} carts in {time}, with the digest {digest.hex(16)}")
-  if digest.hex(16) != day.digest { fail Missed { what: "the digest {day.digest}" } }
-  if time > day.time_limit { fail Missed { what: "under {day.time_limit}" } }
+  allowed = day.time_limit * max(10 * sample_time.ms(), plain_time.ms()) / plain_time.ms()
+  Console.print("{day.name}: {carts.size} carts in {time}, of the {allowed} that's allowed")
+  if digest.hex(16) != day.digest {
+    fail Missed { what: "the digest {day.digest}, and not {digest.hex(16)}" }
+  }
+
+  if time > allowed { fail Missed { what: "under {allowed} for {day.name}" } }
 }
 
 fn check_examples(day: Day, index: Index, on_offer: OnOffer) {

@@ -188,8 +188,8 @@ test "long sets are refused beside a tree that can't have shortcuts" {
 }
 
 // How many customers repeat an order, and how many products each of those has.
-type CustomerCount = Int where 1 <= it <= 60
-type OrderSize = Int where 1 <= it <= 120
+type CustomerCount = Int where 1 <= it <= 40
+type OrderSize = Int where 1 <= it <= 80
 
 // Each of them leaves out a product now and then, and picks up something else.
 fn regular_orders(

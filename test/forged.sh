@@ -1,5 +1,5 @@
 #!/bin/sh
-# Forges 200,000 saves of small shops, and asks each one that loads about every cart.
+# Forges 250,000 saves of small shops, and asks each one that loads about every cart.
 set -e
 
 forge=tmp/test-forge
