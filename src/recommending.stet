@@ -298,7 +298,7 @@ fn Index.offer_for(self, reason: [Item], base: Int, request: Request, edit best:
 
   // A small promotion's items may be far down the list, so it's quicker to count each of them.
   list = shortcuts.list_for(@tree, @ranks, reason)
-  if request.on_offer.few_items(list.size / skips_per_count) is some(items) {
+  if request.on_offer.few_items(max(list.size / skips_per_count, first_batch)) is some(items) {
     return @offer_each(reason, base, items, request, edit best)
   }
 
