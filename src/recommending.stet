@@ -494,6 +494,22 @@ fn Index.offer_top(
     }
   }
 
+  // A batch that isn't full has all that's good enough. This is spelled out to steady the proof.
+  prove every other: Recommendation {
+    top.size == batch or other.reason != reason or @is_dealt_with(other, request, best)
+  } by {
+    if top.size < batch
+        and other.reason == reason
+        and @was_mined()
+        and @has_known_counts(other)
+        and may_be_offered(other, request.cart, request.on_offer) {
+      added = Suggestion { item: other.counted_item(), count: other.count }
+      prove other == request.with_reason(added, reason, base)
+      prove added.count == @known_with(reason, added.item)
+      prove added.count < least or top.has(added)
+    }
+  }
+
   top.size < batch
 }
 
