@@ -137,7 +137,7 @@ That order of 1,000 products takes 0.2 s as a cart.
   - with the first release's files, and with later ones from before long sets if the shop had regular customers. Build those again.
   - at a very low threshold, such as 2 for 100,000 orders, or 3 for a million.
   - when a large order varies enough to make a great many long sets. One of 100 products does, if any one of 18 may be left out.
-- **A large order that varies less** slows only the carts that have its products. If any one of 14 may be left out, that order takes 8 s as a cart. Part of it can take far longer if there's no limit on the answer.
+- **A large order that varies less** slows only the carts that have its products. If any one of 14 may be left out, that order takes 8 s as a cart. Part of it can take far longer if there's no limit on the answer. If the best sellers are also sold out and share a few substitutes, ordinary carts average 3 ms.
 - **A large standing order** adds to the build by the cube of its size: 3 s for 1,000 products, 20 s for 2,000 and a minute for 3,000. A ceiling doesn't stop that, since it has few sets. As a cart, one of 2,000 takes a second, and half of it takes 6 s with no limit on the answer.
 - **What's sold out** still costs a cart about 2 ns for each item that's passed over. With almost nothing on offer that's 0.1 ms, and `OnOffer.only` is far quicker than a long `OnOffer.all_but`. It's also 0.1 to 0.2 ms for a small promotion whose items stand in for thousands of products.
 
@@ -173,7 +173,7 @@ The claims are on `Index`'s methods in src/index.stet and src/recommending.stet,
 **Only tested,** mostly against a plain version that keeps the orders (src/plain.tests):
 - A build stores the right counts. That's tried for every combination of seven items on generated orders, for every popular combination of four shops of up to 300,000 orders (test/audit.sh), and for samples from shops of up to a million (test/large.sh). Two million carts' answers are also compared with the first release's (test/day.sh).
 - The tree and the long sets hold just the popular closed sets.
-- A build is refused just when it passes its ceiling, and otherwise gives the same bytes as with none. A refusal takes little time and memory (test/cafe.sh).
+- A build is refused just when it passes its ceiling, and otherwise gives the same bytes as with none. The café of 30 products is refused in little time and memory (test/cafe.sh).
 - A saved index loads, and gives the same answers. Damaged bytes are refused.
 - The same orders are saved as the same bytes.
 - Recommendations take good time and little memory in the made-up shops, even with a huge cart or `limit`. On the harder days above, they're also the same as an earlier release's.
