@@ -4,18 +4,13 @@ import tasks
 
 import ./made_up { Shop }
 import ./src/plain { Basket, SmallThreshold }
+import ./test/helpers { expect_plain_answers, index_of, orders_of, suggested }
 
 const bread: Item = 1
 const butter: Item = 2
 const jam: Item = 3
 const tea: Item = 4
 const caviar: Item = 5
-
-fn index_of(baskets: [List<Item>], threshold: Threshold) -> Index {
-  var history = Orders.new()
-  for items in baskets { history.add(items) }
-  Index.build(history, threshold)
-}
 
 // Jam never comes without bread and butter.
 fn breakfast() -> Index {
@@ -56,23 +51,6 @@ test "the empty combination is in every order, if there are enough of them" {
   expect index_of([], 1).count([]) == :below_threshold
 }
 
-fn expect_plain_count(index: Index, baskets: [List<Item>], items: [Item]) {
-  total = plain.count(baskets, items)
-  expected: Count = if total >= index.threshold() { :exactly(total) } else { :below_threshold }
-  expect index.count(items) == expected
-}
-
-test "every combination gets the plain count" (drawn: List<Basket>, threshold: SmallThreshold) {
-  baskets = drawn.map(basket => plain.items_in(basket))
-  index = index_of(baskets, threshold)
-  expect index.threshold() == threshold and index.order_count == baskets.size
-  for items in plain.every_combination() { expect_plain_count(index, baskets, items) }
-}
-
-fn suggested(index: Index, cart: [Item], limit: Size) -> List<(Item, Int)> {
-  index.suggest(cart, limit).map(suggestion => (suggestion.item, suggestion.count))
-}
-
 test "suggestions come by count, and then by item number" {
   expect suggested(breakfast(), [bread], 10) == [(tea, 3), (butter, 2), (jam, 2)]
   expect suggested(breakfast(), [bread], 2) == [(tea, 3), (butter, 2)]
@@ -91,17 +69,14 @@ test "nothing is suggested for a cart that's unpopular or can't grow" {
   expect suggested(breakfast(), [bread, butter, jam], 5).is_empty()
 }
 
-fn expect_plain_suggestions(index: Index, baskets: [List<Item>], cart: [Item]) {
-  expected = plain.additions(baskets, cart, index.threshold())
-  for limit in [1, 2, 5, 1000] {
-    expect suggested(index, cart, limit) == expected.first_items(limit)
-  }
-}
-
-test "every cart gets the plain suggestions" (drawn: List<Basket>, threshold: SmallThreshold) {
+test "every combination gets the plain count and suggestions" (
+  drawn: List<Basket>,
+  threshold: SmallThreshold,
+) {
   baskets = drawn.map(basket => plain.items_in(basket))
   index = index_of(baskets, threshold)
-  for cart in plain.every_combination() { expect_plain_suggestions(index, baskets, cart) }
+  expect index.threshold() == threshold and index.order_count == baskets.size
+  for cart in plain.every_combination() { expect_plain_answers(index, baskets, cart) }
 }
 
 // This doesn't go through the plain version, so that a mistake there can't hide the harm.
@@ -132,8 +107,7 @@ test "a made-up shop gets the plain answers" {
   for order in baskets[..40] + List.filled_by(40, _ => shop.next_order()) {
     for size in 1..=4 {
       for cart in [order.first_items(size), order.last_items(size)] {
-        expect_plain_count(index, baskets, cart)
-        expect_plain_suggestions(index, baskets, cart)
+        expect_plain_answers(index, baskets, cart)
       }
     }
   }
@@ -143,10 +117,7 @@ test "a loaded index gives the plain answers" (drawn: List<Basket>, threshold: S
   baskets = drawn.map(basket => plain.items_in(basket))
   index = Index.from_bytes(index_of(baskets, threshold).to_bytes())
   expect index.threshold() == threshold and index.order_count == baskets.size
-  for cart in plain.every_combination() {
-    expect_plain_count(index, baskets, cart)
-    expect suggested(index, cart, 7) == plain.additions(baskets, cart, threshold)
-  }
+  for cart in plain.every_combination() { expect_plain_answers(index, baskets, cart) }
 }
 
 test "the bytes don't depend on the orders' sequence" (drawn: List<Basket>) {
@@ -222,8 +193,7 @@ test "asking for every suggestion takes little memory" {
 // Each kit needs a link, which is found by a walk from the root, and the root has a child for each.
 test "a huge catalog of kits is built in good time" {
   set_time_limit(120s)
-  var history = Orders.new()
-  for kit in 0..200_000 { history.add([u32(2 * kit), u32(2 * kit + 1)]) }
+  history = orders_of(List.filled_by(200_000, kit => [u32(2 * kit), u32(2 * kit + 1)].list()))
   suggestions = tasks.isolated(limits: tasks.Limits { cpu: :total(5s) }, () => {
     suggested(Index.build(history, 1), [6], 5)
   })

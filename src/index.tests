@@ -1,19 +1,10 @@
 import random
 
 import ../made_up { Shop }
+import ../test/helpers { expect_plain_answers, index_of, orders_of }
 import ./links { Links }
 import ./plain { Basket, SmallThreshold }
 import ./splitting
-
-fn orders_of(baskets: [List<Item>]) -> Orders {
-  var history = Orders.new()
-  for items in baskets { history.add(items) }
-  history
-}
-
-fn index_of(baskets: [List<Item>], threshold: Threshold) -> Index {
-  Index.build(orders_of(baskets), threshold)
-}
 
 // A build never cuts this low, but so few items have no longer sets.
 type Cut = Int where 0 <= it <= 4
@@ -33,18 +24,6 @@ fn unlinked(baskets: [List<Item>], threshold: Threshold) -> Index {
   loaded = Index.from_bytes(old_bytes)
   expect loaded.guide is :signposts(_) and loaded.to_bytes() == old_bytes
   loaded
-}
-
-fn expect_plain_answers(index: Index, baskets: [List<Item>], cart: [Item]) {
-  total = plain.count(baskets, cart)
-  expected: Count = if total >= index.threshold() { :exactly(total) } else { :below_threshold }
-  expect index.count(cart) == expected
-
-  additions = plain.additions(baskets, cart, index.threshold())
-  for limit in [1, 2, 5, 1000] {
-    suggested = index.suggest(cart, limit).map(each => (each.item, each.count))
-    expect suggested == additions.first_items(limit)
-  }
 }
 
 // This is `is_mined_from` for one combination. Here the proofs' own terms are worked out and

@@ -2,15 +2,10 @@ import random
 import tasks
 
 import ../made_up { Shop }
+import ../test/helpers { orders_of }
 import ./links { Links }
 import ./plain { Basket, SmallThreshold }
 import ./tree { root }
-
-fn orders_of(baskets: [List<u32>]) -> Orders {
-  var orders = Orders.new()
-  for items in baskets { orders.add(items) }
-  orders
-}
 
 // Returns each node's items, rarest first, and its count.
 fn paths(baskets: [List<u32>], threshold: Threshold) -> List<(List<u32>, Int)> {

@@ -1,3 +1,5 @@
+import ../test/helpers { orders_of }
+
 fn rows_of(orders: Orders) -> List<List<Item>> {
   (cells, items) = orders.into_parts()
   numbers = match cells {
@@ -18,8 +20,7 @@ fn rows_of(orders: Orders) -> List<List<Item>> {
 }
 
 fn expect_read_back(added: [List<Item>]) -> Orders {
-  var orders = Orders.new()
-  for items in added { orders.add(items) }
+  orders = orders_of(added)
   expect orders.size() == added.size and rows_of(orders) == added
   orders
 }

@@ -1,14 +1,12 @@
+import ../test/helpers { orders_of }
 import ./links { Links }
 import ./mining { walked_count }
-import ./orders { Orders }
 import ./plain { Basket, SmallThreshold }
 
 type Cut = Int where 0 <= it <= 7
 
 fn mined_from(baskets: [List<Item>], threshold: Int) -> Mined {
-  var orders = Orders.new()
-  for items in baskets { orders.add(items) }
-  miner.mine(orders, threshold)
+  miner.mine(orders_of(baskets), threshold)
 }
 
 // Adds the closed sets that are below a node.

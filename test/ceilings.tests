@@ -4,47 +4,23 @@ import tasks
 
 import ../made_up { Shop }
 import ../src/plain { Basket, SmallThreshold }
-
-fn orders_of(history: [List<Item>]) -> Orders {
-  var orders = Orders.new()
-  for items in history { orders.add(items) }
-  orders
-}
-
-fn repeated(orders: [(List<Item>, Size)]) -> Orders {
-  orders_of(orders.flat_map(((order, times)) => List.filled(times, order)))
-}
-
-fn twenty_orders() -> Orders {
-  repeated([
-    ([1, 2, 3], 3),
-    ([1, 2], 2),
-    ([1, 7], 4),
-    ([2, 7], 2),
-    ([4, 5, 6], 3),
-    ([4, 7], 2),
-    ([4, 5], 1),
-    ([7], 1),
-    ([3, 9], 1),
-    ([], 1),
-  ])
-}
+import ./helpers { orders_of, twenty_orders }
 
 test "a build at its ceiling is the same as with none, and one over it is refused" {
-  expect Index.build_within(twenty_orders(), 3, 10).to_bytes()
-    == Index.build(twenty_orders(), 3).to_bytes()
-  expect Index.build_within(twenty_orders(), 3, 9) fails OverCeiling { ceiling: 9 }
+  orders = orders_of(twenty_orders())
+  expect Index.build_within(orders, 3, 10).to_bytes() == Index.build(orders, 3).to_bytes()
+  expect Index.build_within(orders, 3, 9) fails OverCeiling { ceiling: 9 }
 }
 
 test "the empty set doesn't count" {
-  index = Index.build_within(twenty_orders(), 10, 0)
+  index = Index.build_within(orders_of(twenty_orders()), 10, 0)
   expect index.count([]) == :exactly(20)
   expect Index.from_bytes(index.to_bytes()).count([]) == :exactly(20)
   expect Index.build_within(Orders.new(), 1, 0).count([]) == :below_threshold
 }
 
 test "a closed set counts once, however long it is" {
-  orders = repeated([(List.filled_by(each(5, 100), at => u32(at + 1)), 3)])
+  orders = orders_of(List.filled(3, List.filled_by(each(5, 100), at => u32(at + 1))))
   index = Index.build_within(orders, 2, 1)
   expect index.count([2, 4]) == :exactly(3)
   expect Index.from_bytes(index.to_bytes()).count([2, 4]) == :exactly(3)

@@ -1,51 +1,15 @@
-import baskets { Index, Item, OnOffer, Orders, Percent, Recommendation, Threshold }
+import baskets { Index, Item, OnOffer, Percent, Recommendation }
 import random
 import tasks
 
 import ../made_up { Shop }
 import ../src/plain { Basket, Product, SmallThreshold }
+import ./helpers { built_or_loaded, index_of, repeated, said, twenty_orders }
 
-fn index_of(history: [List<Item>], threshold: Threshold) -> Index {
-  var orders = Orders.new()
-  for items in history { orders.add(items) }
-  Index.build(orders, threshold)
-}
-
-// The test runs once with the index as it was built, and once after saving and loading it.
-fn built_or_loaded(repeated: [(List<Item>, Size)], threshold: Threshold) -> Index {
-  index = index_of(repeated.flat_map(((order, times)) => List.filled(times, order)), threshold)
-  if each(false, true) { Index.from_bytes(index.to_bytes()) } else { index }
-}
-
-fn twenty_orders() -> Index {
-  built_or_loaded(
-    [
-      ([1, 2, 3], 3),
-      ([1, 2], 2),
-      ([1, 7], 4),
-      ([2, 7], 2),
-      ([4, 5, 6], 3),
-      ([4, 7], 2),
-      ([4, 5], 1),
-      ([7], 1),
-      ([3, 9], 1),
-      ([], 1),
-    ],
-    3,
-  )
-}
-
-fn said(recommendations: [Recommendation]) -> Text {
-  lines = recommendations.map(r => {
-    in_place = if r.in_place_of is some(missing) { " in place of {missing}" } else { "" }
-    "{r.item}{in_place} for {r.reason}, {r.count} of {r.base}"
-  })
-
-  lines.join("; ")
-}
+fn small_shop() -> Index { built_or_loaded(twenty_orders(), 3) }
 
 test "a cart that gets no suggestions gets recommendations from its parts" {
-  index = twenty_orders()
+  index = small_shop()
   cart = each([u32(1), 2, 4].list(), [u32(4), 2, 9, 1, 2, 1000].list())
   expect index.suggest(cart, 10).is_empty() and index.recommend(cart, 0).is_empty()
   expect said(index.recommend(cart, each(10, 1 << 56)))
@@ -53,32 +17,32 @@ test "a cart that gets no suggestions gets recommendations from its parts" {
 }
 
 test "best sellers fill in for a cart that's empty or rare" {
-  index = twenty_orders()
+  index = small_shop()
   best_sellers = "1 for [], 9 of 20; 7 for [], 9 of 20; 2 for [], 7 of 20"
   expect said(index.recommend([], 3)) == best_sellers
   expect said(index.recommend([9], 3)) == best_sellers
 }
 
 test "of reasons with the same share, the best has the highest count, and then the fewest items" {
-  index = twenty_orders()
+  index = small_shop()
   expect said(index.recommend([5, 6], 1)) == "4 for [5], 4 of 4"
   expect said(index.recommend([4, 5], 1)) == "6 for [5], 3 of 4"
 }
 
 test "an item that isn't on offer takes no place, and still serves in reasons" {
-  expect said(twenty_orders().recommend([1, 2, 4], 2, OnOffer.all_but([5, 1, 5, 1000])))
+  expect said(small_shop().recommend([1, 2, 4], 2, OnOffer.all_but([5, 1, 5, 1000])))
     == "3 for [1, 2], 3 of 5; 6 for [4], 3 of 6"
 }
 
 test "a promotion has only its own items" {
-  index = twenty_orders()
+  index = small_shop()
   expect said(index.recommend([1, 2, 4], 10, OnOffer.only([1, 6, 7, 9])))
     == "6 for [4], 3 of 6; 7 for [], 9 of 20"
   expect index.recommend([1, 2, 4], 10, OnOffer.only([])).is_empty()
 }
 
 test "an item under the least share is left out, and one exactly at it stays" {
-  index = twenty_orders()
+  index = small_shop()
   expect items_at(index, 50) == [5, 3, 6]
   expect items_at(index, 51) == [5, 3] and items_at(index, 60) == [5, 3]
   expect items_at(index, 61) == [5] and items_at(index, 100).is_empty()
@@ -90,22 +54,22 @@ fn items_at(index: Index, least_share: Percent) -> List<Item> {
 }
 
 test "a reason has at most two items, and the lowest numbers in a tie" {
-  index = built_or_loaded([([1, 2, 3, 4], 3), ([1, 2], 1), ([1, 3], 1), ([2, 3], 1)], 3)
+  index = built_or_loaded(repeated([([1, 2, 3, 4], 3), ([1, 2], 1), ([1, 3], 1), ([2, 3], 1)]), 3)
   expect said(index.recommend([3, 2, 1], 10)) == "4 for [1, 2], 3 of 4"
 }
 
 test "nothing is recommended from fewer orders than the threshold" {
-  index = built_or_loaded([([1, 2, 3, 4], 3), ([1, 2], 1), ([1, 3], 1), ([2, 3], 1)], 7)
+  index = built_or_loaded(repeated([([1, 2, 3, 4], 3), ([1, 2], 1), ([1, 3], 1), ([2, 3], 1)]), 7)
   expect index.recommend([3, 2, 1], 10).is_empty() and index.recommend([], 10).is_empty()
 }
 
 test "of items with the same share, the one with the highest count comes first" {
-  index = built_or_loaded([([1, 3], 3), ([1], 3), ([2, 4], 4), ([2], 4)], 3)
+  index = built_or_loaded(repeated([([1, 3], 3), ([1], 3), ([2, 4], 4), ([2], 4)]), 3)
   expect said(index.recommend([1, 2], 10)) == "4 for [2], 4 of 8; 3 for [1], 3 of 6"
 }
 
 test "a substitute stands in for what's sold out, and uses up a place" {
-  index = twenty_orders()
+  index = small_shop()
   on_offer = OnOffer.all_but([5], [(5, 50)])
   expect said(index.recommend([1, 2, 4], 10, on_offer))
     == "50 in place of 5 for [4], 4 of 6; 3 for [1, 2], 3 of 5; 6 for [4], 3 of 6; 7 for [], 9 of 20"
@@ -113,22 +77,22 @@ test "a substitute stands in for what's sold out, and uses up a place" {
 }
 
 test "a rare product can stand in, and an item with no substitute is left out" {
-  expect said(twenty_orders().recommend([1, 2, 4], 2, OnOffer.all_but([3, 5], [(3, 9)])))
+  expect said(small_shop().recommend([1, 2, 4], 2, OnOffer.all_but([3, 5], [(3, 9)])))
     == "9 in place of 3 for [1, 2], 3 of 5; 6 for [4], 3 of 6"
 }
 
 test "nothing stands in for an item that's on offer, or has no reason" {
-  expect said(twenty_orders().recommend([1, 2, 4], 10, OnOffer.all_but([9], [(5, 50), (9, 90)])))
+  expect said(small_shop().recommend([1, 2, 4], 10, OnOffer.all_but([9], [(5, 50), (9, 90)])))
     == "5 for [4], 4 of 6; 3 for [1, 2], 3 of 5; 6 for [4], 3 of 6; 7 for [], 9 of 20"
 }
 
 test "a stand-in wins the tie that its item would have won" {
-  expect said(twenty_orders().recommend([], 3, OnOffer.all_but([1], [(1, 100)])))
+  expect said(small_shop().recommend([], 3, OnOffer.all_but([1], [(1, 100)])))
     == "100 in place of 1 for [], 9 of 20; 7 for [], 9 of 20; 2 for [], 7 of 20"
 }
 
 test "a promotion's item can stand in, and the least share applies to it" {
-  index = twenty_orders()
+  index = small_shop()
   on_offer = OnOffer.only([7, 60], [(6, 60)])
   expect said(index.recommend([1, 2, 4], 10, on_offer))
     == "60 in place of 6 for [4], 3 of 6; 7 for [], 9 of 20"
@@ -138,24 +102,24 @@ test "a promotion's item can stand in, and the least share applies to it" {
 
 test "an item's last substitute stands in for it" {
   on_offer = OnOffer.all_but([3, 5, 6, 7], [(7, 70), (5, 52), (3, 30), (5, 51)])
-  expect said(twenty_orders().recommend([1, 2, 4], 10, on_offer))
+  expect said(small_shop().recommend([1, 2, 4], 10, on_offer))
     == "51 in place of 5 for [4], 4 of 6; 30 in place of 3 for [1, 2], 3 of 5; "
       + "70 in place of 7 for [], 9 of 20"
 }
 
 test "a substitute that's in the cart or isn't on offer takes no place" {
   on_offer = OnOffer.all_but([5, 50], [(5, 51), (5, each(2, 5, 50)), (50, 52)])
-  expect said(twenty_orders().recommend([1, 2, 4], 2, on_offer))
+  expect said(small_shop().recommend([1, 2, 4], 2, on_offer))
     == "3 for [1, 2], 3 of 5; 6 for [4], 3 of 6"
 }
 
 test "nothing stands in for an item that's in the cart" {
   on_offer = each(OnOffer.all_but([1], [(1, 100)]), OnOffer.only([2, 7, 100], [(1, 100)]))
-  expect said(twenty_orders().recommend([1], 2, on_offer)) == "2 for [1], 5 of 9; 7 for [], 9 of 20"
+  expect said(small_shop().recommend([1], 2, on_offer)) == "2 for [1], 5 of 9; 7 for [], 9 of 20"
 }
 
 test "a substitute that could have several places has just the best one" {
-  index = twenty_orders()
+  index = small_shop()
   expect said(index.recommend([1, 2, 4], 2, OnOffer.all_but([3, 5], [(3, 50), (5, 50)])))
     == "50 in place of 5 for [4], 4 of 6; 6 for [4], 3 of 6"
   expect said(index.recommend([1, 2, 4], 2, OnOffer.all_but([5], [(5, 3)])))
@@ -288,6 +252,7 @@ test "half of a large kit is answered in good time and little memory" {
 
 // The orders have 1 with 2, 3 and 4 three times each, but only with 2 and 3 in the same three.
 test "pairs with the same count are each a reason, unless they're in the same orders" {
-  index = built_or_loaded([([1, 2, 3, 8], 3), ([1, 4, 9], 3), ([1], 1), ([2, 3, 4], 1)], 3)
+  index =
+    built_or_loaded(repeated([([1, 2, 3, 8], 3), ([1, 4, 9], 3), ([1], 1), ([2, 3, 4], 1)]), 3)
   expect said(index.recommend([1, 2, 3, 4], 10)) == "8 for [1, 2], 3 of 3; 9 for [1, 4], 3 of 3"
 }
