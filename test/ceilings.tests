@@ -59,3 +59,15 @@ test "a café is refused in little time and memory, wherever its products are in
 
   expect is_refused
 }
+
+test "an item in every order counts, and refused orders can be used again and added to" {
+  var orders = orders_of([[1, 2], [1, 2], [1, 3], [1, 3]])
+  expect Index.build_within(orders, 2, 2) fails OverCeiling { ceiling: 2 }
+
+  first = Index.build_within(orders, 3, 2)
+  expect first.count([1]) == :exactly(4) and first.count([1, 2]) == :below_threshold
+
+  orders.add([1, 2])
+  second = Index.build_within(orders, 3, 2)
+  expect second.count([1]) == :exactly(5) and second.count([1, 2]) == :exactly(3)
+}

@@ -256,3 +256,17 @@ test "pairs with the same count are each a reason, unless they're in the same or
     built_or_loaded(repeated([([1, 2, 3, 8], 3), ([1, 4, 9], 3), ([1], 1), ([2, 3, 4], 1)]), 3)
   expect said(index.recommend([1, 2, 3, 4], 10)) == "8 for [1, 2], 3 of 3; 9 for [1, 4], 3 of 3"
 }
+
+// There are more stand-ins than a sieve has slots.
+test "hundreds of stand-ins each come once, in the place of their first item" {
+  sold_out = List.filled_by(600, at => u32(at + 1))
+  index = built_or_loaded(repeated(sold_out.map(item => ([u32(0), item].list(), 2))), 2)
+  on_offer = OnOffer.all_but(sold_out, sold_out.map(item => (item, 1000 + item % 300)))
+  found = index.recommend([0], 1000, on_offer)
+  expect found == sold_out[..300].map(item => {
+    Recommendation { item: 1000 + item % 300, reason: [], count: 2, base: 1200, in_place_of: item }
+  })
+
+  expect said(found[298..])
+    == "1299 in place of 299 for [], 2 of 1200; 1000 in place of 300 for [], 2 of 1200"
+}
