@@ -3,23 +3,17 @@
 // The exit code is 1 unless the first is refused within a minute, and the second is the whole
 // index.
 import ../baskets { Index, Orders }
-import ../made_up { Shop }
+import ./checks { Missed }
+import ./large_shop { past_orders, standing_order, threshold }
 
-const threshold = 50
 const ceiling = 10_000_000
 
 // This was counted in the plain shop's tree, and not by the miner.
 const plain_set_count = 3_771_874
 
-type Missed { what: Text }
-
-Missed is Shown {
-  fn text(self) -> Text { "expected {@what}" }
-}
-
 fn main() {
-  var with_cafe = plain_orders()
-  usual = List.filled_by(30, i => u32(50 * i + 49))
+  var with_cafe = past_orders()
+  usual = standing_order(30)
   for day in 0..120 { with_cafe.add(usual.filter(item => item != usual[day % 30])) }
 
   start = Clock.monotonic()
@@ -29,22 +23,16 @@ fn main() {
   Console.print("the café was refused in {time}")
   if time > 1m { fail Missed { what: "a refusal within a minute" } }
 
-  whole = Index.build(plain_orders(), threshold).to_bytes()
+  whole = Index.build(past_orders(), threshold).to_bytes()
   for enough in [ceiling, plain_set_count] {
-    if saved_within(plain_orders(), enough) != whole {
+    if saved_within(past_orders(), enough) != whole {
       fail Missed { what: "the whole index with a ceiling of {enough}" }
     }
   }
 
-  if saved_within(plain_orders(), plain_set_count - 1) is not none {
+  if saved_within(past_orders(), plain_set_count - 1) is not none {
     fail Missed { what: "a refusal for one set too many" }
   }
-}
-
-fn plain_orders() -> Orders {
-  var shop = Shop.new(50_000, 1), orders = Orders.new()
-  for _ in 0..5_000_000 { orders.add(shop.next_order()) }
-  orders
 }
 
 fn saved_within(take orders: Orders, most: Size) -> List<u8>? {

@@ -1,4 +1,5 @@
-// Times a large shop's nightly build and the next day's traffic, as TICKET.md describes them.
+// Times a large shop's nightly build and the next day's carts, which are counted and given
+// suggestions.
 //
 //     day [ORDERS PRODUCTS THRESHOLD CARTS]
 //
@@ -10,15 +11,17 @@ import random
 
 import ../baskets { Index, Item, Orders }
 import ../made_up { Shop }
+import ./checks { mixed }
+import ./large_shop
 
 const batch_size = 2000
 const largest_cart = 6
 const suggestion_limit = 10
 
 data Load {
-  order_count: Int = 5_000_000,
-  product_count: Int = 50_000,
-  threshold: Int = 50,
+  order_count: Int = large_shop.order_count,
+  product_count: Int = large_shop.product_count,
+  threshold: Int = large_shop.threshold,
   cart_count: Int = 2_000_000,
 }
 
@@ -105,8 +108,6 @@ fn new_cart(edit shop: Shop, edit rng: random.Rng) -> List<Item> {
   order = shop.next_order()
   rng.sample(order, min(rng.between(1, largest_cart), order.size))
 }
-
-fn mixed(digest: u64, number: Int) -> u64 { (digest +% u64(number)) *% 0x100_0000_01b3 }
 
 fn report(step: Str, time: Duration) {
   Log.line("time to {step}: {(F64(time.micros()) / 1000.0).to_fixed(2)} ms")

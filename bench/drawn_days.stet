@@ -4,8 +4,9 @@
 // pass over. The exit code is 1 if it doesn't.
 import random
 
-import ../baskets { Index, Item, OnOffer, Orders }
-import ../made_up { Shop }
+import ../baskets { Index, Item, OnOffer }
+import ./checks { Missed }
+import ./large_shop { product_count, threshold }
 
 const limit = 10
 const draws = 20
@@ -14,16 +15,10 @@ const draws = 20
 const most_per_cart = 300us
 const most_per_wholesale_cart = 5s
 
-type TooSlow { what: Text }
-
-TooSlow is Shown {
-  fn text(self) -> Text { "too slow: {@what}" }
-}
-
 fn main() {
-  var shop = Shop.new(50_000, 1), orders = Orders.new(), rng = random.new(1)
-  for _ in 0..5_000_000 { orders.add(shop.next_order()) }
-  catalog = List.filled_by(50_000, item => u32(item))
+  var (shop, orders) = large_shop.open()
+  var rng = random.new(1)
+  catalog = List.filled_by(product_count, item => u32(item))
   standing = rng.sample(catalog, rng.between(1000, 1100))
   for week in 0..52 {
     // Now and then the buyer goes without something, or takes more.
@@ -32,7 +27,7 @@ fn main() {
     )
   }
 
-  index = Index.build(orders, 50)
+  index = Index.build(orders, threshold)
   for _ in 0..draws {
     (name, on_offer) = drawn_stock(edit rng, index)
     carts = List.filled_by(2000, _ => shop.next_order())
@@ -65,5 +60,5 @@ fn serve(name: Str, index: Index, carts: [List<Item>], on_offer: OnOffer, most: 
   given = carts.sum(cart => index.recommend(cart, limit, on_offer).size)
   time = (Clock.monotonic() - start) / carts.size
   Console.print("{name}: {given} recommendations, at {time} a cart")
-  if time > most { fail TooSlow { what: "{name}, at {time} a cart" } }
+  if time > most { fail Missed { what: "under {most} a cart for {name}" } }
 }

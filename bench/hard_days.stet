@@ -5,12 +5,11 @@
 // The exit code is 1 if a day takes too long, or if any of its answers has changed. The time limits
 // are for a machine that serves the plain day in 3 s, and are stretched to fit a slower or busier
 // one.
-import ../baskets { Index, Item, OnOffer, Orders, Recommendation }
+import ../baskets { Index, Item, OnOffer, Recommendation }
 import ../made_up { Shop }
+import ./checks { Missed, mixed }
+import ./large_shop { past_orders, standing_order, threshold }
 
-const order_count = 5_000_000
-const product_count = 50_000
-const threshold = 50
 const cart_count = 100_000
 const limit = 10
 const weeks = 52
@@ -31,18 +30,11 @@ table Day       | time_limit: Duration | digest: Str {
   wholesale     | 5s                   | "6e587a89409fad1e"
 }
 
-type Missed { what: Text }
-
-Missed is Shown {
-  fn text(self) -> Text { "expected {@what}" }
-}
-
 fn main() {
-  var first_shop = Shop.new(product_count, 1)
-  plain = Index.build(orders_of(edit first_shop), threshold)
+  plain = Index.build(past_orders(), threshold)
   for name in Env.args() {
     day = Day.from_name("{name}") else fail Missed { what: "a day's name, and not {name}" }
-    var shop = Shop.new(product_count, 1), orders = orders_of(edit shop)
+    var (shop, orders) = large_shop.open()
     carts = List.filled_by(cart_count, _ => shop.next_order())
     for order in regular_orders(day, edit shop) {
       for _ in 0..weeks { orders.add(order) }
@@ -53,12 +45,6 @@ fn main() {
     Console.print("{day.name}: built in {Clock.monotonic() - start}")
     serve(day, index, plain, carts)
   }
-}
-
-fn orders_of(edit shop: Shop) -> Orders {
-  var orders = Orders.new()
-  for _ in 0..order_count { orders.add(shop.next_order()) }
-  orders
 }
 
 // Returns the order that each regular customer makes every week.
@@ -73,8 +59,6 @@ fn regular_orders(day: Day, edit shop: Shop) -> List<List<Item>> {
     :standing_1000 | :wholesale => [standing_order(1000)]
   }
 }
-
-fn standing_order(size: Size) -> List<Item> { List.filled_by(size, i => u32(50 * i + 49)) }
 
 fn stock(day: Day, index: Index) -> OnOffer {
   fifths = List.filled_by(12_000, i => u32(5 * i))
@@ -100,7 +84,7 @@ fn serve(day: Day, built: Index, plain: Index, ordinary: [List<Item>]) {
     start = Clock.monotonic()
     for at in first..min(first + batch_size, carts.size) {
       index = if at < carts.size / 2 { built } else { loaded }
-      for each in index.recommend(carts[at], limit, on_offer) { digest = mixed(digest, each) }
+      for each in index.recommend(carts[at], limit, on_offer) { digest = digest_with(digest, each) }
     }
 
     served = Clock.monotonic()
@@ -150,12 +134,12 @@ fn expect_answer(answer: [Recommendation], expected: [Text]) {
   if lines != expected { fail Missed { what: "{expected}, and not {lines}" } }
 }
 
-fn mixed(digest: u64, each: Recommendation) -> u64 {
+fn digest_with(digest: u64, each: Recommendation) -> u64 {
   var sum = digest
   for number in [each.item, each.counted_item(), each.count, each.base, each.reason.size] {
-    sum = (sum +% u64(number)) *% 0x100_0000_01b3
+    sum = mixed(sum, number)
   }
 
-  for item in each.reason { sum = (sum +% u64(item)) *% 0x100_0000_01b3 }
+  for item in each.reason { sum = mixed(sum, item) }
   sum
 }

@@ -5,27 +5,20 @@
 import crc
 import random
 
-import ../baskets { Index, Item, OnOffer, Orders, Recommendation }
-import ../made_up { Shop }
+import ../baskets { Index, Item, OnOffer, Recommendation }
+import ./checks { Missed }
+import ./large_shop { threshold }
 
-const order_count = 5_000_000
-const product_count = 50_000
-const threshold = 50
 const limit = 10
 
 // This counts the kits, which follow the ordinary products.
 const catalog_size = 60_000
 
 type Load { name: Text, carts: List<List<Item>>, on_offer: OnOffer }
-type Missed { what: Text }
-
-Missed is Shown {
-  fn text(self) -> Text { "expected {@what}" }
-}
 
 fn main() {
-  var shop = Shop.new(product_count, 1), orders = Orders.new(), rng = random.new(2)
-  for _ in 0..order_count { orders.add(shop.next_order()) }
+  var (shop, orders) = large_shop.open()
+  var rng = random.new(2)
   index = Index.build(orders, threshold)
   first_release = Index.from_bytes(without_links(index.to_bytes()))
 

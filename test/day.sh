@@ -14,7 +14,7 @@ expect() {
   fi
 }
 
-# The ticket's load, and then one with no shortcuts, many links, wide cells and few products.
+# The large shop, and then one with no shortcuts, many links, wide cells and few products.
 expect "5000000 50000 50 2000000" 625507 4880855 9f5855d991725915
 expect "100000 20000 2 20000" 6603 56069 5e9b90f884f12c07
 expect "300000 5000 6 20000" 7767 64859 58bd93ca7e5f0176

@@ -3,8 +3,8 @@
 # answer that it samples differs from a count of the orders.
 set -e
 
-bench=tmp/large-bench
-stet build bench/main.stet -o "$bench"
+bench=tmp/test-spot-check
+stet build bench/spot_check.stet -o "$bench"
 
 # Orders, products and the threshold: a large shop, one with few products, and one that keeps all.
 "$bench" 1000000 20000 50

@@ -1,6 +1,6 @@
 // Times the index on made-up orders, and checks a sample of its answers against those orders.
 //
-//     bench ORDERS PRODUCTS THRESHOLD
+//     spot_check ORDERS PRODUCTS THRESHOLD
 import random
 
 import ../baskets { Count, Index, Item, Orders, Suggestion, Threshold }
@@ -23,7 +23,7 @@ fn read_settings() -> Settings? {
 
 fn main() -> u8 {
   settings = read_settings() else {
-    Log.line("usage: bench ORDERS PRODUCTS THRESHOLD")
+    Log.line("usage: spot_check ORDERS PRODUCTS THRESHOLD")
     return 2
   }
 
