@@ -14,7 +14,7 @@ import ./src/orders
 import ./src/ranking
 import ./src/recommendation
 import ./src/saving
-import ./src/shortlist
+import ./src/suggestions
 
 pub type Item = numbering.Item
 pub type Orders = orders.Orders
@@ -25,7 +25,7 @@ pub type Ceiling = ceiling.Ceiling
 pub type OverCeiling = ceiling.OverCeiling
 pub type Index = index.Index
 pub type Count = index.Count
-pub type Suggestion = shortlist.Suggestion
+pub type Suggestion = suggestions.Suggestion
 pub type Recommendation = recommendation.Recommendation
 pub type OnOffer = on_offer.OnOffer
 pub type Percent = recommendation.Percent

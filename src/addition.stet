@@ -6,12 +6,14 @@ import ./links { Links }
 import ./numbering { Item, Numbering }
 import ./paths { count_with }
 import ./ranking { Rank }
-import ./shortlist { Suggestion }
 import ./tree { Tree }
 
 // The high half is the count with its bits flipped, and the low half is the item. So the best
 // addition is the least number.
 internal type Addition = u64
+
+// This stands for a count of 0, so no popular addition is like it.
+internal const no_addition = u64.max_value()
 
 internal spec fn item_in(packed: Addition) -> Item { u32(packed % (1 << 32)) }
 
@@ -23,10 +25,10 @@ internal fn addition(item: Item, count: u32) -> Addition {
   (u64(~count) << 32) | u64(item)
 }
 
-internal fn suggestion_for(packed: Addition) -> Suggestion {
-  claim result.item == item_in(packed) and result.count == count_in(packed)
+internal fn unpacked_count(packed: Addition) -> u32 {
+  claim result == count_in(packed)
 
-  Suggestion { item: u32.wrap(packed), count: ~u32(packed >> 32) }
+  ~u32(packed >> 32)
 }
 
 internal spec fn is_rising(list: [Addition]) -> Bool {

@@ -1,9 +1,8 @@
-import ./addition { suggestion_for }
 import ./dropped { Drops }
 import ./findings { MinedNode }
 import ./mining { linked }
 import ./plain { Basket, SmallThreshold }
-import ./shortlist { Suggestion }
+import ./suggestions { Suggestion, suggestion_for }
 
 fn unpacked(list: [Addition]) -> List<(Item, Int)> {
   list.map(suggestion_for).map(each => (each.item, each.count))

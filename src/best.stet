@@ -1,8 +1,11 @@
-// Keeps the best few additions to a cart.
+// Keeps the best few additions to a cart, when each item is offered with its one right count.
+//
+// That's so for shortcuts. No offer ever replaces another for the same item, as it may in a
+// `Shortlist`. So the best can be kept in order, and the cutoff falls with each one that's offered.
 
 must only panic explicitly
 
-import ./addition { Addition, is_rising }
+import ./addition { Addition, is_rising, no_addition }
 
 // Up to this many of the best are kept in order as they come. For a higher limit, all are kept.
 const most_in_order = 32
@@ -19,9 +22,6 @@ internal type Best {
   } else {
     @additions.size == @limit and @cutoff == @additions[@limit - 1] and are_in_order(@additions)
   }
-
-// This stands for a count of 0, so no popular addition is like it.
-internal const no_addition = u64.max_value()
 
 spec fn are_in_order(list: [Addition]) -> Bool {
   every later in 0..list.size {

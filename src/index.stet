@@ -1,7 +1,7 @@
 // Answers questions about the shop's items, by putting them to the tree in terms of ranks.
 part exactness, recommending, proofs/recommending
 
-import ./addition { Addition, are_additions, count_in, count_with_item, item_in, suggestion_for }
+import ./addition { Addition, are_additions, count_in, count_with_item, item_in }
 import ./ancestry { has_just, highest_count, same_ranks_same_count }
 import ./carts { has_rare_item, is_path_for, path_for, ranks_of }
 import ./ceiling { Ceiling, OverCeiling, no_ceiling }
@@ -27,9 +27,11 @@ import ./recommendation {
 import ./saving { LoadError, Loaded }
 import ./search { Signposts, highest_with, is_cart }
 import ./shortcuts { Shortcuts }
-import ./shortlist { Suggestion, has_no_repeats, is_best_first, is_shut_out }
 import ./sieve { Sieve }
-import ./suggestions { at_least, have_counts, is_matched, leave_out_none_better, stays_shut_out }
+import ./suggestions {
+  Suggestion, at_least, has_no_repeats, have_counts, is_best_first, is_matched, is_shut_out,
+  leave_out_none_better, stays_shut_out, suggestion_for,
+}
 import ./tree { Tree, root }
 
 // How many orders contain a combination. One that's below the threshold may be in some, or in none.

@@ -10,8 +10,8 @@ import cursor { Cursor }
 import ./addition { Addition, addition, count_in, is_rising, item_in }
 import ./numbering { Item }
 import ./ranking { Threshold }
-import ./shortlist { Shortlist, Suggestion, has_no_repeats, is_best_first }
-import ./suggestions { is_matched }
+import ./shortlist { Shortlist }
+import ./suggestions { Suggestion, has_no_repeats, is_best_first, is_matched }
 
 // `count` orders have all of the items, whose numbers rise.
 internal data LongSet { count: u32, items: List<Item> }

@@ -15,8 +15,11 @@ import ./branches { BranchLists, Entry, is_list_for, leads_to }
 import ./numbering { Item, Numbering }
 import ./paths { is_falling }
 import ./ranking { Rank }
-import ./shortlist { Shortlist, Suggestion, has_no_repeats, is_best_first, is_shut_out }
-import ./suggestions { at_least, have_counts, leave_out_none_better }
+import ./shortlist { Shortlist }
+import ./suggestions {
+  Suggestion, at_least, has_no_repeats, have_counts, is_best_first, is_shut_out,
+  leave_out_none_better,
+}
 import ./summaries { Summaries, Summary, bit_for, has_what_its_parts_have, may_have, may_have_both }
 import ./tree { Node, Tree, root }
 

@@ -10,9 +10,7 @@ part large_carts, walks, proofs/shortcuts, proofs/large_carts, proofs/walks
 
 import parallel
 
-import ./addition {
-  Addition, addition, are_additions, count_with_item, is_addition, item_in, suggestion_for,
-}
+import ./addition { Addition, addition, are_additions, count_with_item, is_addition, item_in }
 import ./additions { AdditionLists, Carts, best_sellers }
 import ./best { Best }
 import ./carts { has_rare_item, is_path_for, path_for, ranks_of }
@@ -25,9 +23,11 @@ import ./paths {
   with_rank_has_them_all,
 }
 import ./ranking { Rank }
-import ./shortlist { Suggestion, is_best_first, is_shut_out }
 import ./small_sets { SmallSets }
-import ./suggestions { are_stored, are_the_best, suggestions_for, top_of }
+import ./suggestions {
+  Suggestion, are_stored, are_the_best, is_best_first, is_shut_out, suggestion_for, suggestions_for,
+  top_of,
+}
 import ./summaries { Summary, may_have, may_have_both, more_bits_keep_the_others }
 import ./tree { Node, Siblings, Tree, root }
 

@@ -1,4 +1,8 @@
-// Keeps the best few of the additions that a search comes across.
+// Keeps the best few additions to a cart, when an item may be offered with several counts.
+//
+// A search and the long sets both come across an item once for each set that has it, and only its
+// highest count is right. So offers pile up, and are weeded by item now and then. Where each offer
+// has its item's right count, `Best` is quicker.
 
 must only panic explicitly
 
@@ -6,42 +10,9 @@ part proofs/shortlist
 
 import sorted/numbers
 
-import ./addition { Addition, addition, count_in, is_rising, item_in }
-import ./best { no_addition }
+import ./addition { Addition, addition, count_in, is_rising, item_in, no_addition, unpacked_count }
 import ./numbering { Item }
-import ./suggestions { suggestions_for }
-
-// `count` orders contain both this item and all of the cart.
-pub data Suggestion { item: Item, count: Int }
-
-// Counts never rise, and among equal counts item numbers always do.
-internal spec fn is_best_first(suggestions: [Suggestion]) -> Bool {
-  every later in 0..suggestions.size {
-    every earlier in 0..later {
-      beats(suggestions[earlier], suggestions[later].item, suggestions[later].count)
-    }
-  }
-}
-
-internal spec fn beats(suggestion: Suggestion, item: Item, count: Int) -> Bool {
-  suggestion.count > count or (suggestion.count == count and suggestion.item < item)
-}
-
-// The list is full of better suggestions than this one.
-internal spec fn is_shut_out(
-  suggestions: [Suggestion],
-  limit: Int,
-  item: Item,
-  count: Int,
-) -> Bool {
-  suggestions.size == limit and every each in suggestions { beats(each, item, count) }
-}
-
-internal spec fn has_no_repeats(suggestions: [Suggestion]) -> Bool {
-  every later in 0..suggestions.size {
-    every earlier in 0..later { suggestions[earlier].item != suggestions[later].item }
-  }
-}
+import ./suggestions { Suggestion, has_no_repeats, is_best_first, is_shut_out, suggestions_for }
 
 // This many repeated offers are too few to be worth weeding out.
 const spare_offers = 1024
@@ -108,7 +79,7 @@ internal inline fn Shortlist.floor(self) -> u32 {
   claim never panics
   claim every packed: Addition { count_in(packed) >= result or @covers(packed) }
 
-  max(~u32(@cutoff >> 32), @least)
+  max(unpacked_count(@cutoff), @least)
 }
 
 // An item may be offered several times, and keeps its highest count.

@@ -4,9 +4,10 @@
 
 must only panic explicitly
 
-import ./addition { Addition, count_in, is_rising, item_in, suggestion_for }
+import ./addition { Addition, count_in, is_rising, item_in }
 import ./numbering { Item }
 import ./on_offer { OnOffer, slot_count }
+import ./suggestions { suggestion_for }
 
 // `stood_in` has stand-ins that have had their turn. Further down, each could only do worse.
 internal type Sieve {

@@ -1,16 +1,47 @@
-// Says what a list of suggestions has to be, and makes one from the best additions.
+// Says what a suggestion is and what a list of them has to be, and makes one from additions.
 
 must only panic explicitly
 
 import ./addition {
   Addition, are_additions, count_in, count_with_item, is_addition, is_rising, item_in,
-  suggestion_for,
+  unpacked_count,
 }
 import ./links { Links }
 import ./numbering { Item, Numbering }
 import ./ranking { Rank }
-import ./shortlist { Suggestion, beats, has_no_repeats, is_best_first, is_shut_out }
 import ./tree { Tree }
+
+// `count` orders contain both this item and all of the cart.
+pub data Suggestion { item: Item, count: Int }
+
+// Counts never rise, and among equal counts item numbers always do.
+internal spec fn is_best_first(suggestions: [Suggestion]) -> Bool {
+  every later in 0..suggestions.size {
+    every earlier in 0..later {
+      beats(suggestions[earlier], suggestions[later].item, suggestions[later].count)
+    }
+  }
+}
+
+internal spec fn beats(suggestion: Suggestion, item: Item, count: Int) -> Bool {
+  suggestion.count > count or (suggestion.count == count and suggestion.item < item)
+}
+
+// The list is full of better suggestions than this one.
+internal spec fn is_shut_out(
+  suggestions: [Suggestion],
+  limit: Int,
+  item: Item,
+  count: Int,
+) -> Bool {
+  suggestions.size == limit and every each in suggestions { beats(each, item, count) }
+}
+
+internal spec fn has_no_repeats(suggestions: [Suggestion]) -> Bool {
+  every later in 0..suggestions.size {
+    every earlier in 0..later { suggestions[earlier].item != suggestions[later].item }
+  }
+}
 
 // `count_with` gives the count of a cart with an item, or 0 if the item isn't to be suggested.
 internal spec fn have_counts(suggestions: [Suggestion], count_with: fn(Item) -> Int) -> Bool {
@@ -92,6 +123,12 @@ internal spec fn are_the_best(
 // A count, or 0 if it's too low to be wanted.
 internal spec fn at_least(least: Int, count: Int) -> Int {
   if count >= least { count } else { 0 }
+}
+
+internal fn suggestion_for(packed: Addition) -> Suggestion {
+  claim result.item == item_in(packed) and result.count == count_in(packed)
+
+  Suggestion { item: u32.wrap(packed), count: unpacked_count(packed) }
 }
 
 internal fn suggestions_for(additions: [Addition]) -> List<Suggestion> {
