@@ -31,7 +31,8 @@ internal fn unpacked_count(packed: Addition) -> u32 {
   ~u32(packed >> 32)
 }
 
-internal spec fn is_rising(list: [Addition]) -> Bool {
+// The best comes first, and none comes twice.
+internal spec fn are_strictly_sorted(list: [Addition]) -> Bool {
   every later in 0..list.size {
     every earlier in 0..later { list[earlier] < list[later] }
   }
@@ -70,7 +71,7 @@ internal spec fn are_additions(
 ) -> Bool {
   opaque
 
-  is_rising(list)
+  are_strictly_sorted(list)
     and (every packed in list { is_addition(packed, tree, links, ranks, cart) })
     and every item: Item {
       count_with_item(tree, links, ranks, cart, item) == 0

@@ -1,6 +1,6 @@
 // A pair is an addition to each of its two items, and a triple to each of its three pairs. Each of
 // those is an entry, and a set's entries are numbered together, from its commonest item's.
-part of additions
+part of addition_lists
 
 // The carts that have lists.
 internal type Carts = singles | pairs

@@ -5,7 +5,7 @@
 
 must only panic explicitly
 
-import ./addition { Addition, is_rising, no_addition }
+import ./addition { Addition, are_strictly_sorted, no_addition }
 
 // Up to this many of the best are kept in order as they come. For a higher limit, all are kept.
 const most_in_order = 32
@@ -94,7 +94,7 @@ spec fn arriving(list: [Addition], packed: Addition, at: Int) -> Addition {
 internal fn Best.finish(take self) -> List<Addition> {
   claim never panics
   claim terminates
-  claim is_rising(result) and result.size <= old @limit
+  claim are_strictly_sorted(result) and result.size <= old @limit
   claim every packed in result { (old self).has(packed) }
   claim every packed: Addition {
     if (old self).covers(packed) {

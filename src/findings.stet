@@ -50,7 +50,7 @@ internal fn Findings.drop_if_implied<T: Cell>(
   @each_passed_over(cells, places[0], @path.size, candidate => {
     for i, place in places[1..] {
       if i == cursors.size { cursors.push(place) }
-      if not reaches(cells, edit cursors[i], candidate + 1) { return true }
+      if not goes_back_to(cells, edit cursors[i], candidate + 1) { return true }
     }
 
     implied = candidate
@@ -74,7 +74,7 @@ fn shared_item_count<T: Cell>(cells: [T], places: [Place], most: Size) -> Size {
   while size < most and at > 0 and cells[at - 1].number() != 0 {
     at -= 1
     size += Int(
-      all_pass(edit cursors, (edit cursor) => reaches(cells, edit cursor, cells[at].number()))
+      all_pass(edit cursors, (edit cursor) => goes_back_to(cells, edit cursor, cells[at].number()))
     )
   }
 
@@ -120,7 +120,7 @@ internal inline fn Findings.each_passed_over<T: Cell>(
 }
 
 // Moves back through a row as far as a number, and returns whether the row has it.
-inline fn reaches<T: Cell>(cells: [T], edit at: Place, number: u32) -> Bool {
+inline fn goes_back_to<T: Cell>(cells: [T], edit at: Place, number: u32) -> Bool {
   while at > 0 and 0 < cells[at - 1].number() <= number { at -= 1 }
   cells[at].number() == number
 }

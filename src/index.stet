@@ -1,7 +1,9 @@
 // Answers questions about the shop's items, by putting them to the tree in terms of ranks.
 part exactness, recommending, proofs/recommending
 
-import ./addition { Addition, are_additions, count_in, count_with_item, item_in }
+import ./addition {
+  Addition, are_additions, are_strictly_sorted, count_in, count_with_item, item_in,
+}
 import ./ancestry { has_just, highest_count, same_ranks_same_count }
 import ./carts { has_rare_item, is_path_for, path_for, ranks_of }
 import ./ceiling { Ceiling, OverCeiling, no_ceiling }
@@ -22,7 +24,7 @@ import ./paths {
 import ./ranking { Rank, Threshold }
 import ./recommendation {
   Percent, Recommendation, can_match, count_at_share, has_higher_share, has_room_for_all, has_share,
-  is_an_order, is_full_of_better, is_ranked, outranks, reaches, same_base_ranks_by_count,
+  is_an_order, is_full_of_better, is_ranked, outranks, meets_least_share, same_base_ranks_by_count,
 }
 import ./saving { LoadError, Loaded }
 import ./search { Signposts, highest_with, is_cart }
@@ -45,7 +47,8 @@ type Guide = shortcuts(Shortcuts, LongSets) | signposts(Signposts)
 pub type Index { pub readonly order_count: Size, ranks: Numbering, tree: Tree, guide: Guide }
   claim @order_count <= u32.max_value()
   claim match @guide {
-    :shortcuts(shortcuts, long) => shortcuts.fit(@tree, @ranks) and long.reach(@tree.threshold)
+    :shortcuts(shortcuts, long) =>
+      shortcuts.fit(@tree, @ranks) and long.are_popular(@tree.threshold)
     :signposts(signposts) => signposts.fit(@tree, @ranks.items.size)
   }
 

@@ -21,7 +21,7 @@ internal spec fn Linked.fit(self, tree: Tree, ranks: Numbering) -> Bool {
 internal spec fn Layout.is_sound(self) -> Bool {
   @tree.is_sound()
     and @tree.has_ranks_under(@ranks.items.size)
-    and @long.reach(@tree.threshold)
+    and @long.are_popular(@tree.threshold)
     and if @linked is some(linked) { linked.fit(@tree, @ranks) }
 }
 

@@ -7,7 +7,7 @@ must only panic explicitly
 
 import cursor { Cursor }
 
-import ./addition { Addition, addition, count_in, is_rising, item_in }
+import ./addition { Addition, addition, count_in, are_strictly_sorted, item_in }
 import ./numbering { Item }
 import ./ranking { Threshold }
 import ./shortlist { Shortlist }
@@ -55,7 +55,7 @@ internal spec fn LongSet.contains(self, cart: [Item]) -> Bool {
   every item in cart { @items.has(item) }
 }
 
-internal spec fn LongSets.reach(self, threshold: Int) -> Bool {
+internal spec fn LongSets.are_popular(self, threshold: Int) -> Bool {
   every set in @all { set.count >= threshold }
 }
 
@@ -86,7 +86,7 @@ internal fn LongSets.empty() -> LongSets {
 internal fn LongSets.of(take all: List<LongSet>, threshold: Threshold) -> LongSets? {
   claim never panics
   claim terminates
-  claim if result is some(long) { long.reach(threshold) }
+  claim if result is some(long) { long.are_popular(threshold) }
 
   if not all.is_sorted_by(set => -Int(set.count)) { return none }
   if not all.all(set => set.count >= threshold and set.is_in_order()) { return none }
@@ -150,7 +150,7 @@ internal fn LongSets.additions_at(self, place: Size) -> List<Addition> {
   proved require place < @all.size
   claim never panics
   claim terminates
-  claim is_rising(result) and every item in @all[place].items {
+  claim are_strictly_sorted(result) and every item in @all[place].items {
     any packed in result {
       item_in(packed) == item and count_in(packed) == @all[place].count
     }
@@ -375,7 +375,7 @@ internal fn write(sets: [LongSet], edit out: List<u8>) {
 internal fn LongSets.read(edit input: Cursor, threshold: Threshold, order_count: u32) -> LongSets? {
   claim never panics
   claim terminates
-  claim if result is some(long) { long.reach(threshold) }
+  claim if result is some(long) { long.are_popular(threshold) }
 
   var all = List<LongSet>()
   for _ in 0..try Size.of(input.le64() catch _ { return none }) {

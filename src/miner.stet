@@ -18,8 +18,8 @@ import ./numbering { Item }
 import ./orders { Orders }
 import ./places { Places }
 import ./ranking { Rank, RankedOrders, Threshold, ranked_orders }
-import ./table { Branch, TableMiner, most_followers }
-import ./tails { Follower, Tails }
+import ./table { Branch, TableMiner, most_extensions }
+import ./tails { Extension, Tails }
 import ./tree { Tree }
 
 // The items are mined in waves, so that only one wave's places are in memory. Each wave costs a
@@ -33,7 +33,7 @@ const least_job = 1000
 // These only affect the speed, and let tests reach every path with few orders. The weight of a wave
 // is its number of places.
 internal data Tuning {
-  widest_table: Size = most_followers,
+  widest_table: Size = most_extensions,
   least_wave: Int = 1_000_000,
   least_part: Size = 100_000,
 }
@@ -148,13 +148,13 @@ fn Miner.extend(edit self, rank: Rank, upcoming: [Place], count: u32) {
   places = upcoming[..count]
   if @found.drop_if_implied(@cells, rank, places) { return }
 
-  followers = @tails.gather(@cells, rank, upcoming, count, @threshold)
+  extensions = @tails.gather(@cells, rank, upcoming, count, @threshold)
   @found.path.push(rank)
-  if followers.size > @widest_table {
-    @extend_by_places(places, followers)
-  } else if not followers.is_empty() {
+  if extensions.size > @widest_table {
+    @extend_by_places(places, extensions)
+  } else if not extensions.is_empty() {
     depth = @found.path.size - 1
-    branch = Branch { cells: @cells, places, followers, threshold: @threshold, depth }
+    branch = Branch { cells: @cells, places, extensions, threshold: @threshold, depth }
     @tables.mine(edit @found, branch, @tails.cells())
   }
 
@@ -162,19 +162,19 @@ fn Miner.extend(edit self, rank: Rank, upcoming: [Place], count: u32) {
   @found.add_set(rank, count)
 }
 
-fn Miner.extend_by_places(edit self, places: [Place], followers: [Follower]) {
-  var next_places = @tails.places_of(followers, places)
+fn Miner.extend_by_places(edit self, places: [Place], extensions: [Extension]) {
+  var next_places = @tails.places_of(extensions, places)
 
   // An item that's in every order here has all of the commoner ones below it.
-  for follower in reverse followers {
-    if follower.count == places.size { @found.path.push(follower.rank) }
+  for extension in reverse extensions {
+    if extension.count == places.size { @found.path.push(extension.rank) }
   }
 
   var start = 0
-  for follower in followers {
-    if follower.count == places.size {
+  for extension in extensions {
+    if extension.count == places.size {
       @found.path.pop()
-      @found.add(follower.rank, follower.count)
+      @found.add(extension.rank, extension.count)
     } else {
       // The levels below only have places of commoner items, which this one is done with. Letting
       // those go keeps all the levels together within twice the cells, however deep they get.
@@ -184,9 +184,9 @@ fn Miner.extend_by_places(edit self, places: [Place], followers: [Follower]) {
       }
 
       // allow(may-not-terminate): each call has fewer orders and a commoner item than the last.
-      @extend(follower.rank, next_places[start..], follower.count)
+      @extend(extension.rank, next_places[start..], extension.count)
     }
 
-    start += follower.count
+    start += extension.count
   }
 }

@@ -66,7 +66,7 @@ test "places and tables give the same tree" (baskets: List<Basket>, threshold: S
 test "places and tables give the same tree for a made-up shop" {
   var shop = Shop.new(200, 1)
   orders = orders_of(List.filled_by(2000, _ => shop.next_order()))
-  tuning = Tuning { widest_table: each(5, 70, most_followers), least_wave: 1, least_part: 1 }
+  tuning = Tuning { widest_table: each(5, 70, most_extensions), least_wave: 1, least_part: 1 }
   expect mine(orders, 4, tuning).tree == mine(orders, 4, Tuning { widest_table: 0 }).tree
 }
 
@@ -121,7 +121,7 @@ test "mining takes memory in proportion to the orders and the tree" (
 
 test "a drop has the size of its closed set" (drawn: List<Basket>, threshold: SmallThreshold) {
   baskets = drawn.map(basket => plain.items_in(basket))
-  for widest_table in [0, most_followers] {
+  for widest_table in [0, most_extensions] {
     mined = mine(orders_of(baskets), threshold, Tuning { widest_table })
     for drop in mined.drops.all {
       items = (drop.path + [drop.rank]).map(rank => mined.items[rank])
@@ -138,7 +138,7 @@ test "places and tables count the same closed sets, in any number of jobs" (
 ) {
   baskets = drawn.map(basket => plain.items_in(basket))
   total = plain.closed_sets(baskets, threshold).count((items, _) => not items.is_empty())
-  tuning = Tuning { widest_table: each(0, 2, most_followers), least_wave: 1, least_part: 1 }
+  tuning = Tuning { widest_table: each(0, 2, most_extensions), least_wave: 1, least_part: 1 }
   expect mine(orders_of(baskets), threshold, tuning, total)
     == mine(orders_of(baskets), threshold, tuning)
   if total > 0 {

@@ -43,7 +43,7 @@ spec fn wins_a_tie(one: Recommendation, other: Recommendation) -> Bool {
     < (-other.count, other.counted_item(), other.reason.size, other.reason, other.item)
 }
 
-internal spec fn reaches(candidate: Recommendation, least: Percent) -> Bool {
+internal spec fn meets_least_share(candidate: Recommendation, least: Percent) -> Bool {
   opaque
 
   100 * candidate.count >= least * candidate.base
@@ -90,7 +90,7 @@ internal inline fn is_better(one: Recommendation, other: Recommendation) -> Bool
 
 internal fn has_share(candidate: Recommendation, least: Percent) -> Bool {
   claim never panics
-  claim result == reaches(candidate, least)
+  claim result == meets_least_share(candidate, least)
 
   100 * i128(candidate.count) >= i128(least) * i128(candidate.base)
 }

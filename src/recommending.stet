@@ -84,7 +84,7 @@ spec fn qualifies(
   is_reason_in(cart, candidate.reason)
     and may_be_offered(candidate, cart, on_offer)
     and min(candidate.count, candidate.base) >= threshold
-    and reaches(candidate, least_share)
+    and meets_least_share(candidate, least_share)
 }
 
 spec fn may_be_offered(candidate: Recommendation, cart: [Item], on_offer: OnOffer) -> Bool {
@@ -152,7 +152,7 @@ fn Index.contenders_for(self, request: Request, limit: Size) -> Contenders {
 fn in_order(cart: [Item]) -> List<Item> {
   claim never panics
   claim terminates
-  claim is_rising(result) and every item: Item { result.has(item) == cart.has(item) }
+  claim are_rising_items(result) and every item: Item { result.has(item) == cart.has(item) }
 
   var items = cart.sorted()
   spec sorted = items
@@ -190,7 +190,7 @@ fn Index.counts_with(self, reason: [Item], items: [Item]) -> List<Suggestion> {
   claim terminates
   claim @have_known_counts(result, reason) and @leave_none_out(result, reason, items)
   claim every each in result { items.has(each.item) }
-  claim if is_rising(items) { is_rising(result.map(each => each.item)) }
+  claim if are_rising_items(items) { are_rising_items(result.map(each => each.item)) }
 
   var found = List<Suggestion>(), together = reason + [u32(0)]
   for at, item in items {
@@ -303,7 +303,7 @@ fn Index.offer_for(self, reason: [Item], base: Int, request: Request, edit best:
   }
 
   proof @list_has_known_counts(reason, list)
-  @offer_list(reason, base, list, :exact, request, edit best)
+  @offer_list(reason, base, list, :tree, request, edit best)
 
   spec after_tree = best
   @offer_long_sets(reason, base, long, request, edit best)
@@ -331,13 +331,13 @@ fn Index.offer_long_sets(
     decreases long.all.size - from
 
     place = long.next_with(reason, from, request.least_count(base, best)) else return
-    @offer_list(reason, base, long.additions_at(place), :at_least, request, edit best)
+    @offer_list(reason, base, long.additions_at(place), :long_set, request, edit best)
     from = place + 1
   }
 }
 
 // An item in a long set may have a higher count in the tree, or in another set.
-type Counts = exact | at_least
+type ListSource = tree | long_set
 
 // Offers the top of a list of a reason's additions, which is best first.
 fn Index.offer_list(
@@ -345,13 +345,13 @@ fn Index.offer_list(
   reason: [Item],
   base: Int,
   list: [Addition],
-  counts: Counts,
+  source: ListSource,
   request: Request,
   edit best: Contenders,
 ) {
-  proved require @are_sound(best, request) and addition.is_rising(list)
+  proved require @are_sound(best, request) and are_strictly_sorted(list)
   proved require is_reason_in(request.cart, reason) and @has_count(reason, base)
-  proved require counts is :at_least
+  proved require source is :long_set
     or every packed in list { @has_count(reason + [item_in(packed)], count_in(packed)) }
 
   claim never panics
@@ -379,7 +379,7 @@ fn Index.offer_list(
     at = sieve.next(list, from) else break
     each = suggestion_for(list[at])
     from = at + 1
-    if counts is :at_least and @popular_count(reason + [each.item]) != each.count { continue }
+    if source is :long_set and @popular_count(reason + [each.item]) != each.count { continue }
 
     is_good_enough = @consider(request.with_reason(each, reason, base), request, edit best)
     prove every later in from..list.size {

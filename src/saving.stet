@@ -56,7 +56,7 @@ internal data Loaded {
 internal spec fn Loaded.is_sound(self) -> Bool {
   @tree.is_sound()
     and @tree.has_ranks_under(@ranks.items.size)
-    and @long.reach(@tree.threshold)
+    and @long.are_popular(@tree.threshold)
     and if @links is some(links) { links.fit(@tree) }
 }
 

@@ -11,7 +11,7 @@ part large_carts, walks, proofs/shortcuts, proofs/large_carts, proofs/walks
 import parallel
 
 import ./addition { Addition, addition, are_additions, count_with_item, is_addition, item_in }
-import ./additions { AdditionLists, Carts, best_sellers }
+import ./addition_lists { AdditionLists, Carts, best_sellers }
 import ./best { Best }
 import ./carts { has_rare_item, is_path_for, path_for, ranks_of }
 import ./links { Follower, Links }

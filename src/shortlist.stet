@@ -10,7 +10,9 @@ part proofs/shortlist
 
 import sorted/numbers
 
-import ./addition { Addition, addition, count_in, is_rising, item_in, no_addition, unpacked_count }
+import ./addition {
+  Addition, addition, count_in, are_strictly_sorted, item_in, no_addition, unpacked_count,
+}
 import ./numbering { Item }
 import ./suggestions { Suggestion, has_no_repeats, is_best_first, is_shut_out, suggestions_for }
 
@@ -109,7 +111,7 @@ fn Shortlist.trim(edit self) {
   claim never panics
   claim terminates
   claim @limit == old @limit and @least == old @least
-  claim is_rising(@offers) and are_for_different_items(@offers)
+  claim are_strictly_sorted(@offers) and are_for_different_items(@offers)
   claim @offers.size <= @limit
   claim @cutoff == no_addition or (@offers.size == @limit and @cutoff == @offers[@limit - 1])
   claim every packed: Addition { not @has(packed) or (old self).has(packed) }
@@ -128,7 +130,7 @@ fn Shortlist.trim(edit self) {
 fn keep_the_best_for_each_item(edit offers: List<Addition>) {
   claim never panics
   claim terminates
-  claim is_rising(offers) and are_for_different_items(offers)
+  claim are_strictly_sorted(offers) and are_for_different_items(offers)
   claim every kept in offers { (old offers).has(kept) }
   claim every offer in old offers { can_match(offers, offer) }
 

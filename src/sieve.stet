@@ -4,7 +4,7 @@
 
 must only panic explicitly
 
-import ./addition { Addition, count_in, is_rising, item_in }
+import ./addition { Addition, count_in, are_strictly_sorted, item_in }
 import ./numbering { Item }
 import ./on_offer { OnOffer, slot_count }
 import ./suggestions { suggestion_for }
@@ -39,7 +39,7 @@ internal fn Sieve.new(on_offer: OnOffer, in_cart: Set<Item>, least: u32) -> Siev
 
 // Returns the place of the first entry, from `from` on, that may be worth offering.
 internal fn Sieve.next(self, list: [Addition], from: Size) -> Size? {
-  proved require is_rising(list)
+  proved require are_strictly_sorted(list)
   claim never panics
   claim terminates
   claim if result is some(at) {

@@ -19,7 +19,7 @@ const spare_items = 4096
 internal fn split(mined: Mined, cut: Size) -> (Mined, LongSets)? {
   proved require mined.tree.is_sound()
   claim if result is some((short, long)) {
-    short.tree.threshold == mined.tree.threshold and long.reach(mined.tree.threshold)
+    short.tree.threshold == mined.tree.threshold and long.are_popular(mined.tree.threshold)
   }
 
   tree = mined.tree

@@ -3,7 +3,7 @@
 must only panic explicitly
 
 import ./addition {
-  Addition, are_additions, count_in, count_with_item, is_addition, is_rising, item_in,
+  Addition, are_additions, count_in, count_with_item, is_addition, are_strictly_sorted, item_in,
   unpacked_count,
 }
 import ./links { Links }
@@ -132,7 +132,7 @@ internal fn suggestion_for(packed: Addition) -> Suggestion {
 }
 
 internal fn suggestions_for(additions: [Addition]) -> List<Suggestion> {
-  proved require is_rising(additions)
+  proved require are_strictly_sorted(additions)
   claim never panics
   claim terminates
   claim are_unpacked(result, additions) and is_best_first(result)

@@ -1,18 +1,18 @@
-// Mines a branch that has no more than a few hundred followers, in a table of bits.
+// Mines a branch that has no more than a few hundred extensions, in a table of bits.
 //
-// Column 0 takes the items that aren't followers, which saves testing for them. The followers come
-// next, commonest first. As a path gets longer its rows thin out, and once that pays, the ones that
-// are left are copied into a shorter table.
+// Column 0 takes the items that aren't extensions, which saves testing for them. The extensions
+// come next, commonest first. As a path gets longer its rows thin out, and once that pays, the ones
+// that are left are copied into a shorter table.
 import ./cells { Cell, Place }
 import ./columns { Columns, Lanes, Rows, Strip, all_common, count_common, intersect, widest_row }
 import ./findings { Findings }
 import ./ranking { Rank }
-import ./tails { Follower }
+import ./tails { Extension }
 
-internal const most_followers = 64 * widest_row - 1
+internal const most_extensions = 64 * widest_row - 1
 
-// A follower of the path. Its bits are at `slot` in the current Columns. `partners` has the `bit`
-// of each commoner follower that may be popular with it. A longer path only has fewer of those, so
+// An extension of the path. Its bits are at `slot` in the current Columns. `partners` has the `bit`
+// of each commoner extension that may be popular with it. A longer path only has fewer of those, so
 // most pairs needn't be counted.
 data Entry { column: u16, slot: u16 = 0, count: u32, partners: u64 = u64.max_value() }
 
@@ -23,12 +23,12 @@ fn Entry.bit(self) -> u64 { u64(1) << (@column % 64) }
 internal data Branch<T: Cell> {
   cells: [T],
   places: [Place],
-  followers: [Follower],
+  extensions: [Extension],
   threshold: u32,
   depth: Size,
 }
 
-fn Branch.rank(self, entry: Entry) -> Rank { @followers[entry.column - 1].rank }
+fn Branch.rank(self, entry: Entry) -> Rank { @extensions[entry.column - 1].rank }
 
 // The `count` rows of a table that have all of the path.
 data Selection { table: read Columns, rows: [Lanes], count: u32 }
@@ -59,11 +59,11 @@ internal fn TableMiner.mine<T: Cell>(
   branch: Branch<T>,
   tails: [T],
 ) {
-  followers = branch.followers
-  for i, follower in followers { @columns[follower.rank + 1] = u16(i + 1) }
-  @rows.reset(followers.size + 1, branch.places.size)
+  extensions = branch.extensions
+  for i, extension in extensions { @columns[extension.rank + 1] = u16(i + 1) }
+  @rows.reset(extensions.size + 1, branch.places.size)
   @rows.fill(tails, @columns)
-  for follower in followers { @columns[follower.rank + 1] = 0 }
+  for extension in extensions { @columns[extension.rank + 1] = 0 }
 
   @signatures.clear()
   @signatures.grow_by(branch.places.size, 0)
@@ -72,7 +72,7 @@ internal fn TableMiner.mine<T: Cell>(
   }
 
   var entries =
-    List.filled_by(followers.size, i => Entry { column: u16(i + 1), count: followers[i].count })
+    List.filled_by(extensions.size, i => Entry { column: u16(i + 1), count: extensions[i].count })
   table = @tabulate(Columns.of_all(branch.places.size), edit entries, branch.threshold)
   rows = table.every_row()
   @grow(edit found, branch, Selection { table, rows, count: u32(branch.places.size) }, edit entries)

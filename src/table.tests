@@ -25,7 +25,7 @@ fn thin_rows() -> List<List<Rank>> {
 // an item that all of its rows have.
 fn plain_nodes(rows: [List<Rank>], path: [Rank], threshold: Int) -> List<MinedNode> {
   var nodes = List<MinedNode>()
-  for rank, with_it in by_follower(rows, path[path.size - 1]) {
+  for rank, with_it in by_extension(rows, path[path.size - 1]) {
     passes_over = with_it[0].any(other => {
       other > rank and not path.has(other) and with_it.all(row => row.has(other))
     })
@@ -38,7 +38,7 @@ fn plain_nodes(rows: [List<Rank>], path: [Rank], threshold: Int) -> List<MinedNo
   nodes
 }
 
-fn by_follower(rows: [List<Rank>], last: Rank) -> Map<Rank, List<List<Rank>>> {
+fn by_extension(rows: [List<Rank>], last: Rank) -> Map<Rank, List<List<Rank>>> {
   var groups = Map<Rank, List<List<Rank>>>()
   for rank in Set.of(rows.flatten()).keys().sorted().reversed() {
     if rank < last { groups[rank] = [] }
@@ -64,14 +64,14 @@ test "a tall, wide and thin table gives the plain nodes" {
   cells.grow_by(padding, 0)
   var tails = Tails<u32>.new(top + 1), tables = TableMiner.new(top + 1)
   var found = Findings { path: [top] }
-  followers = tails.gather(cells, top, places, places.size, 6)
+  extensions = tails.gather(cells, top, places, places.size, 6)
   tables.mine(
     edit found,
-    Branch { cells, places, followers, threshold: 6, depth: 0 },
+    Branch { cells, places, extensions, threshold: 6, depth: 0 },
     tails.cells(),
   )
 
-  thin = followers.first_where(follower => follower.rank == 145) else panic("it's popular")
-  expect followers.size > 64 and is_worth_a_new_table(12, thin.count, 64)
+  thin = extensions.first_where(extension => extension.rank == 145) else panic("it's popular")
+  expect extensions.size > 64 and is_worth_a_new_table(12, thin.count, 64)
   expect found.nodes.reversed() == plain_nodes(rows, [top], 6) and found.path == [top]
 }

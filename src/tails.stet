@@ -8,8 +8,8 @@ import ./ranking { Rank }
 // fetches is faster than one now and then, since their pages are then looked up together.
 const batch_size = 64
 
-// An item that can come next on the path, in `count` orders.
-internal data Follower { rank: Rank, count: u32 }
+// An item that the miner's path can be extended by, in `count` orders.
+internal data Extension { rank: Rank, count: u32 }
 
 // The tails are the first `size` of `copied`, each with the 0 that ends it. `tallies` is by a
 // cell's number, and is all zeros between calls.
@@ -31,7 +31,7 @@ internal simd fn Tails.gather(
   places: [Place],
   count: Int,
   threshold: u32,
-) -> List<Follower> {
+) -> List<Extension> {
   @size = 0
   for first in 0..count by batch_size {
     end = min(first + batch_size, count)
@@ -45,7 +45,7 @@ internal simd fn Tails.gather(
     tally(edit @tallies, @copied[start..@size])
   }
 
-  take_followers(edit @tallies[..(Int(rank) + 1).round_up(32)], @copied[..@size], threshold)
+  take_extensions(edit @tallies[..(Int(rank) + 1).round_up(32)], @copied[..@size], threshold)
 }
 
 // Copies sixteen cells at a time, whatever a tail's size, and returns where the last one ends.
@@ -88,17 +88,23 @@ inline fn tally<T: Cell>(edit tallies: [u32], cells: [T]) {
 }
 
 // Clears the tallies, by way of the tails if there are far fewer of those.
-simd fn take_followers<T: Cell>(edit tallies: [u32], tails: [T], threshold: u32) -> List<Follower> {
-  var followers = List<Follower>()
+simd fn take_extensions<T: Cell>(
+  edit tallies: [u32],
+  tails: [T],
+  threshold: u32,
+) -> List<Extension> {
+  var extensions = List<Extension>()
   tallies[0] = 0
   if 12 * tails.size < tallies.size {
     for cell in tails {
       count = replace(edit tallies[cell.number()], 0)
-      if count >= threshold { followers.push(Follower { rank: cell.number() - 1, count }) }
+      if count >= threshold {
+        extensions.push(Extension { rank: cell.number() - 1, count })
+      }
     }
 
-    followers.sort_by(follower => follower.rank)
-    return followers
+    extensions.sort_by(extension => extension.rank)
+    return extensions
   }
 
   for first in 0..tallies.size by 32 {
@@ -106,23 +112,23 @@ simd fn take_followers<T: Cell>(edit tallies: [u32], tails: [T], threshold: u32)
     var popular = u64(masks.bitmask_x32(k => block[k] >= threshold))
     while popular != 0 {
       k = popular.trailing_zeros()
-      followers.push(Follower { rank: u32(first + k - 1), count: block[k] })
+      extensions.push(Extension { rank: u32(first + k - 1), count: block[k] })
       popular = masks.clear_first_set_bit(popular)
     }
 
     for k in 0..32 { block[k] = 0 }
   }
 
-  followers
+  extensions
 }
 
-// Returns the places of each follower in turn, in the tails that were just gathered from `places`.
-internal fn Tails.places_of(edit self, followers: [Follower], places: [Place]) -> List<Place> {
-  // Here a follower's tally is one more than where its next place goes.
+// Returns the places of each extension in turn, in the tails that were just gathered from `places`.
+internal fn Tails.places_of(edit self, extensions: [Extension], places: [Place]) -> List<Place> {
+  // Here an extension's tally is one more than where its next place goes.
   var total = 0
-  for follower in followers {
-    @tallies[follower.rank + 1] = u32(total + 1)
-    total += follower.count
+  for extension in extensions {
+    @tallies[extension.rank + 1] = u32(total + 1)
+    total += extension.count
   }
 
   var found = List.filled(total, u32(0)), row = 0, offset = u32(0)
@@ -137,6 +143,6 @@ internal fn Tails.places_of(edit self, followers: [Follower], places: [Place]) -
     }
   }
 
-  for follower in followers { @tallies[follower.rank + 1] = 0 }
+  for extension in extensions { @tallies[extension.rank + 1] = 0 }
   found
 }

@@ -1,7 +1,7 @@
 import ./cells { padding }
 
 // Each row has the item of rank 999, and then as many of the commonest ones as its size says.
-fn expect_followers(sizes: [u8], threshold: u32) {
+fn expect_extensions(sizes: [u8], threshold: u32) {
   var cells = List<u16>(), places = List<Place>(), expected_tails = List<u16>()
   for size in sizes {
     tail = List.filled_by(Int(size) + 1, i => u16(size - i))
@@ -12,11 +12,11 @@ fn expect_followers(sizes: [u8], threshold: u32) {
 
   cells.grow_by(padding, 0)
   expected = List
-    .filled_by(256, rank => Follower {
+    .filled_by(256, rank => Extension {
       rank: u32(rank),
       count: u32(sizes.count(size => size > rank)),
     })
-    .filter(follower => follower.count >= threshold)
+    .filter(extension => extension.count >= threshold)
 
   // The second round sees whether the first left the tallies clear.
   var tails = Tails<u16>.new(1000)
@@ -30,8 +30,8 @@ fn expect_followers(sizes: [u8], threshold: u32) {
 }
 
 test "tails of any size are copied and counted" {
-  expect_followers([0], 1)
-  expect_followers([3, 0, 2], 2)
-  expect_followers([14, 15, 16, 17, 31, 32, 33, 255], 2)
-  expect_followers(List.filled_by(3 * batch_size + 1, i => u8(i % 20)), 50)
+  expect_extensions([0], 1)
+  expect_extensions([3, 0, 2], 2)
+  expect_extensions([14, 15, 16, 17, 31, 32, 33, 255], 2)
+  expect_extensions(List.filled_by(3 * batch_size + 1, i => u8(i % 20)), 50)
 }

@@ -22,7 +22,7 @@ spec fn LargeCart.is_candidate(self, walk: Walk) -> Bool {
 }
 
 // A walk with a rank has got to a node, with that many of its items.
-spec fn LargeCart.reaches(self, rank: Rank, depth: Int, node: Int) -> Bool {
+spec fn LargeCart.arrives_at(self, rank: Rank, depth: Int, node: Int) -> Bool {
   opaque
 
   2 <= depth <= @path.size + 1
@@ -33,7 +33,7 @@ spec fn LargeCart.is_under_way(self, walk: Walk, least_depth: Int) -> Bool {
   @is_candidate(walk)
     and least_depth <= walk.depth <= @path.size
     and walk.node < @tree.size()
-    and @reaches(walk.rank, walk.depth, walk.node)
+    and @arrives_at(walk.rank, walk.depth, walk.node)
 }
 
 // Each of the earlier walks is over, or is among the first `size` of these.

@@ -1,5 +1,5 @@
 // Shows that each addition that the tree gives has just one entry.
-part of additions
+part of addition_lists
 
 proof fn Carts.stands_at(self, sets: SmallSets, tree: Tree, links: Links, place: Int) {
   require sets.are_from(tree, links), 0 <= place < @among(sets).size

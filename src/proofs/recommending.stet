@@ -44,7 +44,7 @@ spec fn Index.leave_none_out(self, additions: [Suggestion], reason: [Item], item
   }
 }
 
-spec fn is_rising(items: [Item]) -> Bool {
+spec fn are_rising_items(items: [Item]) -> Bool {
   every later in 0..items.size {
     every earlier in 0..later { items[earlier] < items[later] }
   }
@@ -73,7 +73,7 @@ spec fn Index.improves(self, before: Contenders, after: Contenders, request: Req
 spec fn Request.is_settled(self, best: Contenders, candidate: Recommendation) -> Bool {
   best.covers(candidate)
     or not may_be_offered(candidate, @cart, @on_offer)
-    or not reaches(candidate, @least_share)
+    or not meets_least_share(candidate, @least_share)
 }
 
 // The same, unless its counts are false, or the index was forged.
@@ -194,7 +194,7 @@ spec fn Index.is_list_for(self, reason: [Item], list: [Addition]) -> Bool {
 
 proof fn Index.list_has_known_counts(self, reason: [Item], list: [Addition]) {
   require reason.size <= 2, @is_list_for(reason, list)
-  claim addition.is_rising(list)
+  claim addition.are_strictly_sorted(list)
   claim every packed in list { @has_count(reason + [item_in(packed)], count_in(packed)) }
   claim if @has_consistent_counts() {
     every item: Item {
@@ -402,7 +402,7 @@ proof fn Index.popular_parts_are_enough(
   request: Request,
   best: Contenders,
 ) {
-  require is_rising(items),
+  require are_rising_items(items),
     every item in request.cart {
       not @was_mined() or @known([item]) < @threshold() or items.has(item)
     }

@@ -20,7 +20,7 @@ proof fn firsts_are_least(sorted: [u64]) {
 
 // Each of the items that were at least as good as the cutoff still is.
 proof fn leaders_stay_ahead(leaders: [Addition], cutoff: Addition, all: [Addition]) {
-  require leaders.size > 0, are_leaders(leaders, cutoff), is_rising(all)
+  require leaders.size > 0, are_leaders(leaders, cutoff), are_strictly_sorted(all)
   require every leader in leaders { can_match(all, leader) }
   claim leaders.size <= all.size and all[leaders.size - 1] <= cutoff
 

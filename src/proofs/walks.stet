@@ -6,7 +6,7 @@ proof fn LargeCart.starts_at_a_pair(self, best: Best, walk: Walk) {
   claim if @pair_for(walk.rank) is some(pair) {
     @shortcuts.pairs.sets.get(pair) is some(set)
       and set.node < @tree.size()
-      and @reaches(walk.rank, 2, set.node)
+      and @arrives_at(walk.rank, 2, set.node)
   } else {
     @is_settled(best, walk.rank)
   }
@@ -19,7 +19,7 @@ proof fn LargeCart.starts_at_a_pair(self, best: Best, walk: Walk) {
 proof fn LargeCart.starts_on_the_path(self, walk: Walk) {
   require @is_candidate(walk), walk.place >= 2
   claim @nodes[walk.place - 2] < @tree.size()
-    and @reaches(walk.rank, walk.place, @nodes[walk.place - 2])
+    and @arrives_at(walk.rank, walk.place, @nodes[walk.place - 2])
 }
 
 proof fn LargeCart.lost_walk_is_settled(self, best: Best, rank: Rank, depth: Int) {
@@ -37,7 +37,7 @@ proof fn LargeCart.after_a_step(self, best: Best, walk: Walk) {
   spec longer = with_rank(@path, walk.rank)
   claim if @shortcuts.links.next(@tree, walk.node, longer[walk.depth]) is some(node) {
     count = @tree.count_of(node)
-    @reaches(walk.rank, walk.depth + 1, node)
+    @arrives_at(walk.rank, walk.depth + 1, node)
       and count <= u32.max_value()
       and (walk.depth < @path.size or count == @count_with(walk.rank))
       and (addition(walk.item, u32(count)) <= best.cutoff or @is_settled(best, walk.rank))

@@ -1,5 +1,5 @@
 // Shows that a cart's entries are its additions, before and after they're sorted.
-part of additions
+part of addition_lists
 
 proof fn entries_are_the_additions(
   list: [Addition],

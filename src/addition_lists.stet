@@ -2,13 +2,14 @@
 
 must only panic explicitly
 
-part addition_entries, proofs/additions, proofs/addition_entries
+part addition_entries, proofs/addition_lists, proofs/addition_entries
 
 import parallel
 import sorted/numbers
 
 import ./addition {
-  Addition, addition, are_additions, count_in, count_with_item, is_addition, is_rising, item_in,
+  Addition, addition, are_additions, count_in, count_with_item, is_addition, are_strictly_sorted,
+  item_in,
 }
 import ./dealing { Hands, deal, is_hand }
 import ./links { Follower, Links }
