@@ -44,7 +44,7 @@ spec fn Slots.are_for(self, items: [Item]) -> Bool {
 internal fn Numbering.of(items: [Item]) -> Numbering {
   require items.size <= u32.max_value()
   claim never panics
-  claim every item in items { result.items.has(item) }
+  claim every item: Item { result.items.has(item) == items.has(item) }
 
   var numbering = Numbering { items: [], slots: Slots.with_room(items.size) }
   for item in items { _ = numbering.number_for(item) }

@@ -4,34 +4,37 @@ must only panic explicitly
 
 import ./numbering { Item, Numbering }
 
-// What's offered in an item's place, which is itself or its stand-in. Different stand-ins mostly
-// have different slots, so that a small array can tell which of them have been seen.
-internal data Offer { item: Item?, slot: u8 = 0 }
+// What's offered in an item's place.
+internal type Offer = itself | stand_in(StandIn) | nothing
 
-internal const slot_count = 256
+// The different stand-ins are numbered from 0, so that an array can keep track of them.
+internal data StandIn { item: Item, number: u32 }
 
 // It's made once, and then serves any number of carts and indexes. Repeats in its list don't
 // matter, and nor do items that were never ordered.
 pub type OnOffer {
-  listed: Set<Item>,
-  is_only_listed: Bool,
-  stand_ins: Map<Item, Item>,
-  // A cart may ask about 20,000 items, so those that the lists name have their answers ready.
+  // A cart may ask about 20,000 items, so those that the lists name have their offers ready.
   named: Numbering,
   offers: List<Offer>,
+  // A promotion offers this many items, and they're all named. If this is none, every item that
+  // isn't named is on offer.
+  promotion_size: Size?,
 }
-  claim every item, substitute in @stand_ins {
-    @listed.has(item) != @is_only_listed and @listed.has(substitute) == @is_only_listed
+  claim @offers.size == @named.items.size
+  claim every offer in @offers {
+    if offer is :stand_in(stand_in) {
+      offer_in(@named, @offers, @promotion_size, stand_in.item) is :itself
+    }
   }
 
-  claim every item: Item {
-    @named.items.has(item) or not (@listed.has(item) or @stand_ins.has(item))
+  claim if @promotion_size is some(size) {
+    size == @offers.count(offer => offer is :itself) and not @offers.has(:nothing)
   }
 
-  claim @offers.size == @named.items.size and every number, item in @named.items {
-    @offers[number].item
-      == if @listed.has(item) == @is_only_listed { item } else { @stand_ins.get(item) }
-  }
+spec fn offer_in(named: Numbering, offers: [Offer], promotion_size: Size?, item: Item) -> Offer {
+  number = named.number_of(item) else return if promotion_size is none { :itself } else { :nothing }
+  offers.get(number) else :nothing
+}
 
 pub fn OnOffer.everything() -> OnOffer {
   claim every item: Item { result.has(item) and result.stand_in_for(item) is none }
@@ -45,7 +48,7 @@ pub fn OnOffer.all_but(items: [Item], substitutes: [(Item, Item)] = []) -> OnOff
   claim every item: Item { result.has(item) == not items.has(item) }
   claim result.has_stand_ins_from(substitutes)
 
-  OnOffer.prepared(items, false, substitutes)
+  OnOffer.prepared(Listing { items: Set.of(items), is_promotion: false }, substitutes)
 }
 
 // Offers nothing else, as in a promotion. So a substitute has to be among the items to stand in.
@@ -53,7 +56,7 @@ pub fn OnOffer.only(items: [Item], substitutes: [(Item, Item)] = []) -> OnOffer 
   claim every item: Item { result.has(item) == items.has(item) }
   claim result.has_stand_ins_from(substitutes)
 
-  OnOffer.prepared(items, true, substitutes)
+  OnOffer.prepared(Listing { items: Set.of(items), is_promotion: true }, substitutes)
 }
 
 spec fn OnOffer.has_stand_ins_from(self, substitutes: [(Item, Item)]) -> Bool {
@@ -72,66 +75,90 @@ spec fn last_substitute(substitutes: [(Item, Item)], item: Item) -> Item? {
   }
 }
 
-fn OnOffer.prepared(items: [Item], is_only_listed: Bool, substitutes: [(Item, Item)]) -> OnOffer {
-  claim every item: Item { result.has(item) == (items.has(item) == is_only_listed) }
+// A caller's list, which is only kept until the offers are ready.
+data Listing { items: Set<Item>, is_promotion: Bool }
+
+fn Listing.offers(self, item: Item) -> Bool { @items.has(item) == @is_promotion }
+
+fn OnOffer.prepared(listing: Listing, substitutes: [(Item, Item)]) -> OnOffer {
+  claim every item: Item { result.has(item) == listing.offers(item) }
   claim result.has_stand_ins_from(substitutes)
 
-  var stand_ins = Map<Item, Item>()
-  for at, pair in substitutes {
-    invariant every item: Item {
-      stand_ins.get(item) == last_substitute(substitutes[..at], item)
-    }
+  var stand_ins = last_substitutes(substitutes)
+  stand_ins.retain((item, substitute) => not listing.offers(item) and listing.offers(substitute))
+  OnOffer.with_stand_ins(listing, stand_ins)
+}
 
-    stand_ins[pair.0] = pair.1
+fn OnOffer.with_stand_ins(listing: Listing, stand_ins: Map<Item, Item>) -> OnOffer {
+  proved require every item, stand_in in stand_ins {
+    not listing.offers(item) and listing.offers(stand_in)
   }
 
-  listed = Set.of(items)
-  stand_ins.retain((item, substitute) => {
-    listed.has(item) != is_only_listed and listed.has(substitute) == is_only_listed
-  })
+  claim every item: Item {
+    result.has(item) == listing.offers(item) and result.stand_in_for(item) == stand_ins.get(item)
+  }
 
-  all = listed.keys() + stand_ins.keys()
+  all = listing.items.keys() + stand_ins.keys()
   if all.size > u32.max_value() { panic("the lists have fewer than 2^32 items") }
 
   named = Numbering.of(all)
-  slots = Numbering.of(stand_ins.values())
-  offers = named.items.map(item => {
-    stand_in = stand_ins.get(item)
-      else return Offer { item: if listed.has(item) == is_only_listed { item } else { none } }
-
-    Offer { item: stand_in, slot: u8.wrap(slots.get(stand_in) else 0) }
+  numbers = Numbering.of(stand_ins.values())
+  offers: List<Offer> = named.items.map(item => {
+    stand_in = stand_ins.get(item) else return if listing.offers(item) { :itself } else { :nothing }
+    number = numbers.get(stand_in) else panic("each stand-in has a number")
+    :stand_in(StandIn { item: stand_in, number })
   })
 
-  OnOffer { listed, is_only_listed, stand_ins, named, offers }
+  size = offers.count(offer => offer is :itself)
+  promotion_size: Size? = if listing.is_promotion { size } else { none }
+  prove every item: Item {
+    (offer_in(named, offers, promotion_size, item) is :itself) == listing.offers(item)
+  }
+
+  OnOffer { named, offers, promotion_size }
 }
 
-pub fn OnOffer.has(self, item: Item) -> Bool { @listed.has(item) == @is_only_listed }
+fn last_substitutes(substitutes: [(Item, Item)]) -> Map<Item, Item> {
+  claim every item: Item { result.get(item) == last_substitute(substitutes, item) }
+
+  var last = Map<Item, Item>()
+  for at, pair in substitutes {
+    invariant every item: Item { last.get(item) == last_substitute(substitutes[..at], item) }
+
+    last[pair.0] = pair.1
+  }
+
+  last
+}
+
+internal inline fn OnOffer.offer_for(self, item: Item) -> Offer {
+  claim never panics
+  claim result == offer_in(@named, @offers, @promotion_size, item)
+
+  number = @named.get(item) else return if @promotion_size is none { :itself } else { :nothing }
+  @offers[number]
+}
+
+pub fn OnOffer.has(self, item: Item) -> Bool { @offer_for(item) is :itself }
 
 // Returns an item's substitute, if that's on offer and the item isn't.
-internal fn OnOffer.stand_in_for(self, item: Item) -> Item? { @stand_ins.get(item) }
+internal fn OnOffer.stand_in_for(self, item: Item) -> Item? {
+  if @offer_for(item) is :stand_in(stand_in) { stand_in.item } else { none }
+}
 
 internal spec fn OnOffer.offered_for(self, item: Item) -> Item? {
   if @has(item) { item } else { @stand_in_for(item) }
 }
 
-internal inline fn OnOffer.offer_for(self, item: Item) -> Offer {
-  claim never panics
-  claim result.item == @offered_for(item)
-
-  number = @named.get(item) else return Offer { item: if @is_only_listed { none } else { item } }
-  @offers[number]
-}
-
 // Returns all that's on offer or has a stand-in, if that's a list of no more than `most` items.
-internal fn OnOffer.few_items(self, most: Size) -> List<Item>? {
+internal fn OnOffer.few_items(self, most: Size) -> [Item]? {
   claim if result is some(items) {
     every item: Item {
       items.has(item) == (@has(item) or @stand_in_for(item) is not none)
     }
   }
 
-  if not @is_only_listed or @listed.size + @stand_ins.size > most { return none }
-  @listed.keys() + @stand_ins.keys()
+  if @promotion_size is none or @named.items.size > most { none } else { @named.items[..] }
 }
 
 // Returns how many of `limit` places could be filled with what's on offer and isn't in the cart.
@@ -142,22 +169,38 @@ internal fn OnOffer.places_to_fill(self, limit: Size, cart: Set<Item>) -> Size {
     @left_for(cart).has(item) == (@has(item) and not cart.has(item))
   }
 
-  if not @is_only_listed { return limit }
-  min(limit, size_without(@listed, cart))
-}
-
-// It takes time by the smaller of the two.
-fn size_without(items: Set<Item>, cart: Set<Item>) -> Size {
-  claim never panics
-  claim result == items.keys().filter(item => not cart.has(item)).size
-
-  shared = items.intersection(cart).size
-  prove shared == items.keys().count(item => cart.has(item))
-  items.size - shared
+  size = @promotion_size else return limit
+  proof @each_in_the_cart_takes_a_place(cart.keys())
+  min(limit, size - cart.count(item => @has(item)))
 }
 
 internal spec fn OnOffer.left_for(self, cart: Set<Item>) -> [Item] {
   opaque
 
-  @listed.keys().filter(item => not cart.has(item))
+  @left_without(cart.keys())
+}
+
+spec fn OnOffer.left_without(self, cart: [Item]) -> [Item] {
+  @named.items.filter(item => @has(item) and not cart.has(item))
+}
+
+proof fn OnOffer.each_in_the_cart_takes_a_place(self, cart: [Item]) {
+  require every later in 0..cart.size { not cart[..later].has(cart[later]) }
+  decreases cart.size
+  claim if @promotion_size is some(size) {
+    @left_without(cart).size == size - cart.count(item => @has(item))
+  }
+
+  if cart.last() is some(last) {
+    earlier = cart[..cart.size - 1]
+    @each_in_the_cart_takes_a_place(earlier)
+    if @named.number_of(last) is some(number) {
+      count_differs_at(
+        @named.items,
+        number,
+        item => @has(item) and not cart.has(item),
+        item => @has(item) and not earlier.has(item),
+      )
+    }
+  }
 }

@@ -31,9 +31,13 @@ test "an item's offer is itself, its stand-in or nothing" (
   // Small item numbers are looked up in another way than large ones.
   items = listed.map(number => u32(number % 16) * spacing)
   substitutes = pairs.map(((a, b)) => (u32(a % 16) * spacing, u32(b % 16) * spacing))
-  on_offer = each(OnOffer.all_but(items, substitutes), OnOffer.only(items, substitutes))
+  (on_offer, is_only) =
+    each((OnOffer.all_but(items, substitutes), false), (OnOffer.only(items, substitutes), true))
   for item in List.filled_by(17, number => u32(number) * spacing) {
-    expect on_offer.offer_for(item).item
-      == if on_offer.has(item) { item } else { on_offer.stand_in_for(item) }
+    is_offered = items.has(item) == is_only
+    last = substitutes.last_where(pair => pair.0 == item).map(pair => pair.1)
+    can_stand_in = last is some(substitute) and not is_offered and items.has(substitute) == is_only
+    expect on_offer.has(item) == is_offered
+    expect on_offer.stand_in_for(item) == if can_stand_in { last } else { none }
   }
 }

@@ -6,8 +6,14 @@ must only panic explicitly
 
 import ./addition { Addition, count_in, are_strictly_sorted, item_in }
 import ./numbering { Item }
-import ./on_offer { OnOffer, slot_count }
+import ./on_offer { OnOffer, StandIn }
 import ./suggestions { suggestion_for }
+
+// Stand-ins share slots if there are more than this. One that loses its slot just gets another
+// turn, so this only affects the speed.
+const slot_count = 256
+
+inline fn slot_for(stand_in: StandIn) -> Size { stand_in.number % slot_count }
 
 // `stood_in` has stand-ins that have had their turn. Further down, each could only do worse.
 internal type Sieve {
@@ -54,9 +60,13 @@ internal fn Sieve.next(self, list: [Addition], from: Size) -> Size? {
     each = suggestion_for(list[at])
     if each.count < @least { return none }
 
-    offer = @on_offer.offer_for(each.item)
-    if offer.item is none or offer.item == @stood_in[offer.slot] { continue }
-    if not @in_cart.has(each.item) { return at }
+    is_wanted = match @on_offer.offer_for(each.item) {
+      :itself => true
+      :stand_in(stand_in) => @stood_in[slot_for(stand_in)] != stand_in.item
+      :nothing => false
+    }
+
+    if is_wanted and not @in_cart.has(each.item) { return at }
   }
 
   none
@@ -72,6 +82,7 @@ internal fn Sieve.note(edit self, item: Item) {
       or @on_offer.stand_in_for(item) == other
   }
 
-  offer = @on_offer.offer_for(item)
-  if offer.item != item { @stood_in[offer.slot] = offer.item }
+  if @on_offer.offer_for(item) is :stand_in(stand_in) {
+    @stood_in[slot_for(stand_in)] = stand_in.item
+  }
 }
