@@ -1,24 +1,8 @@
 // The miner's note of the branches that it drops, from which the tree's links are made.
 //
-// A closed set of n items has about n^2 / 2 drops, so they can far outnumber the nodes. Those of
-// the longest sets are the first to be given up.
+// Drops can far outnumber the nodes, so only those within a cut are kept (src/cutting.stet).
+import ./cutting { cut_for_room, longest_cut, longest_linked_set }
 import ./ranking { Rank }
-
-// Sets of more than this many items never have links.
-internal const longest_linked_set = 64
-
-// The miner counts each drop's items as far as the cut. So a tree that has to be cut is cut well
-// under the longest, which keeps that quick.
-const longest_cut = 24
-
-// If even sets this short would cost too much, a tree goes without shortcuts.
-const shortest_cut = 6
-
-// Where sets this short have too many drops, the threshold is very low. To cut lower would take
-// several times the memory that a search does.
-const shortest_cut_for_room = 9
-
-const spare_drops = 4096
 
 // The path is popular with `rank`, but the two have no node, because all of their orders also have
 // `implied`, which is rarer than `rank` and isn't on the path. Those orders have `closed_size`
@@ -30,25 +14,13 @@ internal type Drops { internal readonly all: List<Drop>, internal readonly cut: 
 
 internal fn Drops.new(cut: Size? = longest_linked_set) -> Drops { Drops { all: [], cut } }
 
-// Returns the next cut to try, when linking the sets of up to `size` items costs too much.
-internal fn cut_under(size: Size, shortest: Size = shortest_cut) -> Size? {
-  claim if result is some(cut) { cut < size }
-
-  if size > shortest { max(min(size * 3 / 4, longest_cut), shortest) } else { none }
-}
-
-// Returns the first cut to try, for a tree that can't have shortcuts as it is.
-internal fn Drops.first_cut(self, tree_height: Size) -> Size? {
-  if tree_height > try @cut { @cut } else { cut_under(tree_height) }
-}
-
-// `room` is about how many drops the work that they came from is worth.
-internal fn Drops.add(edit self, take drop: Drop, room: Size) {
+// Lowers the cut until there are no more than `room` drops.
+internal fn Drops.add(edit self, take drop: Drop, room: Int) {
   if drop.closed_size > longest_linked_set { @cut_to(longest_cut) }
   if @cut is some(cut) and drop.closed_size <= cut { @all.push(drop) }
-  while @all.size > room + spare_drops {
+  while @all.size > room {
     longest = @all.map(each => each.closed_size).max() else 0
-    @cut_to(cut_under(longest, shortest_cut_for_room))
+    @cut_to(cut_for_room(longest))
   }
 }
 

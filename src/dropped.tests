@@ -1,4 +1,7 @@
-fn drops_of(sizes: [(u32, Size)], room: Size) -> Drops {
+import ./cutting { room_for_drops }
+
+fn drops_of(sizes: [(u32, Size)], node_count: Size) -> Drops {
+  room = room_for_drops(node_count, 0)
   var drops = Drops.new()
   for (closed_size, times) in sizes {
     for _ in 0..times {

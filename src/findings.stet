@@ -1,16 +1,13 @@
 // Collects what one of the miner's jobs finds, and tests whether a branch has any closed sets.
 import ./ceiling { OverAllowance }
 import ./cells { Cell, Place }
+import ./cutting { room_for_drops }
 import ./dropped { Drop, Drops }
 import ./ranking { Rank }
 
 // A node stands for the items on the path to it, and `count` orders have all of those. They're a
 // closed set unless a child has the same count. The nodes at depth 0 have one item each.
 internal data MinedNode { depth: u32, rank: Rank, count: u32 }
-
-// A job may keep a drop for each of its nodes, and one more for this many of its places. A job of
-// rare items has few nodes, and would otherwise have no room for a subscriber's drops.
-const places_per_drop = 4
 
 // `path` is rarest first. A node is added after all that's below it, and after its commoner
 // siblings, so `nodes` is depth first when it's read backward.
@@ -61,7 +58,7 @@ internal fn Findings.drop_if_implied<T: Cell>(
   if @drops.cut is some(cut) {
     size = if @path.size < cut { shared_item_count(cells, places, cut + 1) } else { cut + 1 }
     drop = Drop { path: @path, rank, implied: rarer, closed_size: u32(size) }
-    @drops.add(drop, @nodes.size + @place_count / places_per_drop)
+    @drops.add(drop, room_for_drops(@nodes.size, @place_count))
   }
 
   true

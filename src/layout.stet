@@ -1,5 +1,5 @@
 // Chooses which of the mined sets stay in the tree. That's as many as can have shortcuts.
-import ./dropped { cut_under }
+import ./cutting { first_cut, next_cut }
 import ./links { Links }
 import ./long_sets { LongSets }
 import ./miner { Mined }
@@ -42,13 +42,13 @@ internal fn Layout.of(take whole: Mined, order_count: u32) -> Layout {
   claim result.is_sound() and result.tree.threshold == old whole.tree.threshold
 
   (ranks, linked) = checked(whole, order_count)
-  var next_cut = if linked is none { whole.drops.first_cut(whole.tree.height()) } else { none }
-  while next_cut is some(cut) and split(whole, cut) is some((short, long)) {
+  var to_try = if linked is none { first_cut(whole.drops.cut, whole.tree.height()) } else { none }
+  while to_try is some(cut) and split(whole, cut) is some((short, long)) {
     if checked(short, order_count) is (short_ranks, some(short_linked)) {
       return Layout { ranks: short_ranks, tree: short.tree, long, linked: short_linked }
     }
 
-    next_cut = cut_under(min(cut, short.tree.height()))
+    to_try = next_cut(cut, short.tree.height())
   }
 
   Layout { ranks, tree: take whole.tree, long: LongSets.empty(), linked }

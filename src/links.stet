@@ -10,7 +10,8 @@ import cursor { Cursor }
 import parallel
 
 import ./bits { Bits, RankedBits }
-import ./dropped { Drop, Drops, longest_linked_set }
+import ./cutting { longest_linked_set }
+import ./dropped { Drop, Drops }
 import ./packed { PackedList }
 import ./ranking { Rank }
 import ./tree { Descent, Node, Siblings, Tree, root }

@@ -2,17 +2,13 @@
 //
 // Each part of a short set has a short closed set too. So what's left is a whole tree, which has
 // the right count for a combination or else has none.
+import ./cutting { room_for_long_sets }
 import ./findings { MinedNode }
 import ./long_sets { LongSet, LongSets }
 import ./miner { Mined }
 import ./numbering { Item }
 import ./ranking { Rank }
 import ./tree { Node, Tree, root }
-
-// Sets that begin alike share their nodes in a tree, and can take far more room as lists. They're
-// only moved if they have no more than this many items in all.
-const items_per_node = 2
-const spare_items = 4096
 
 // Returns a tree of the sets of up to `cut` items, and the others. Returns none if those are too
 // many.
@@ -25,7 +21,7 @@ internal fn split(mined: Mined, cut: Size) -> (Mined, LongSets)? {
   tree = mined.tree
   lacking = items_lacking(tree)
   var short = List<MinedNode>(), long = List<LongSet>()
-  var room = items_per_node * tree.size() + spare_items
+  var room = room_for_long_sets(tree.size())
   var path = List<Item>(), waiting = List<(Node, Size)>()
   add_children(edit waiting, tree, root, 0)
   for _ in root + 1..tree.size() {
