@@ -18,6 +18,16 @@ OverCeiling is Shown {
 // A job has found more sets than it was allowed.
 internal data OverAllowance {}
 
+// Counts the sets that one job finds.
+internal type Allowance { most: Int, internal readonly set_count: Int }
+
+internal fn Allowance.new(most: Int) -> Allowance { Allowance { most, set_count: 0 } }
+
+internal inline fn Allowance.count_set(edit self) fails OverAllowance {
+  if @set_count >= @most { fail OverAllowance {} }
+  @set_count += 1
+}
+
 // `left` is what the sets that have been found leave of the ceiling.
 internal type Headroom { ceiling: Ceiling, left: Int }
 

@@ -70,23 +70,21 @@ fn mine_cells<T: Cell>(
   starts = starts_of(orders.items.size, rank => orders.counts[rank])
   waves = divide(starts, 0, orders.items.size, wave_count, tuning.least_wave)
   var trees = List<Tree>(), drops = Drops.new(), headroom = Headroom.new(ceiling)
-  for wave in 1..waves.size {
-    (first, end) = (waves[wave - 1], waves[wave])
-    places = parallel.map(orders.parts, part => Places.find(orders.cells, part, first, end))
+  for number in 1..waves.size {
+    (first, end) = (waves[number - 1], waves[number])
+    wave = Wave {
+      orders,
+      by_part: parallel.map(orders.parts, part => Places.find(orders.cells, part, first, end)),
+      threshold: u32(threshold),
+      widest_table: tuning.widest_table,
+      cut: drops.cut,
+    }
+
     bounds = divide(starts, first, end, jobs_per_wave, least_job)
     jobs = headroom.spend(bounds.size - 1, (job, allowance) => {
-      // There's no use in noting drops that an earlier wave has given up.
-      var found = mine_ranks(
-        orders,
-        places,
-        bounds[job],
-        bounds[job + 1],
-        u32(threshold),
-        tuning.widest_table,
-        Findings { allowance, drops: Drops.new(drops.cut) },
-      )
+      var found = wave.mine_ranks(bounds[job], bounds[job + 1], allowance)
       found.nodes.reverse()
-      ((Tree.new(found.nodes, threshold), take found.drops), found.set_count)
+      ((Tree.new(found.nodes, threshold), take found.drops), found.allowance.set_count)
     })
 
     for (tree, more) in take jobs {
@@ -99,35 +97,37 @@ fn mine_cells<T: Cell>(
   (take orders.items, trees, drops)
 }
 
-// Mines the branches of the ranks `first..end`, given their places in each part of the orders.
-fn mine_ranks<T: Cell>(
-  orders: RankedOrders<T>,
-  by_part: [Places],
-  first: Size,
-  end: Size,
+// What a wave's jobs share. `by_part` has its items' places in each part of the orders. `cut` is
+// the earlier waves', since there's no use in noting drops that they've given up.
+type Wave<T: Cell> {
+  orders: read RankedOrders<T>,
+  by_part: List<Places>,
   threshold: u32,
   widest_table: Size,
-  take found: Findings,
-) -> Findings fails OverAllowance {
+  cut: Size?,
+}
+
+// Mines the branches of the ranks `first..end`, unless they have more sets than the allowance.
+fn Wave.mine_ranks(self, first: Size, end: Size, allowance: Int) -> Findings fails OverAllowance {
   var places = List<Place>()
-  places.reserve(orders.counts[first..end].sum(count => Int(count)))
+  places.reserve(@orders.counts[first..end].sum(count => Int(count)))
   for rank in first..end {
-    for part in by_part { places.extend(part.of(rank)) }
+    for part in @by_part { places.extend(part.of(rank)) }
   }
 
   var miner = Miner {
-    cells: orders.cells,
-    threshold,
-    widest_table,
+    cells: @orders.cells,
+    threshold: @threshold,
+    widest_table: @widest_table,
     tails: Tails<T>.new(end),
     tables: TableMiner.new(end),
-    found: Findings { ..found, place_count: places.size },
+    found: Findings.new(places.size, allowance, @cut),
   }
 
   var start = 0
   for rank in first..end {
-    miner.extend(u32(rank), places[start..], orders.counts[rank])
-    start += orders.counts[rank]
+    miner.extend(u32(rank), places[start..], @orders.counts[rank])
+    start += @orders.counts[rank]
   }
 
   take miner.found

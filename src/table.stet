@@ -6,6 +6,7 @@
 import ./cells { Cell, Place }
 import ./columns { Columns, Lanes, Rows, Strip, all_common, count_common, intersect, widest_row }
 import ./findings { Findings }
+import ./implied { each_passed_over }
 import ./ranking { Rank }
 import ./tails { Extension }
 
@@ -248,7 +249,7 @@ inline fn TableMiner.drop_if_implied<T: Cell>(
 
 inline fn signature<T: Cell>(found: Findings, branch: Branch<T>, row: u32) -> u32 {
   var bits = known
-  found.each_passed_over(branch.cells, branch.places[row], branch.depth, rank => {
+  each_passed_over(branch.cells, branch.places[row], found.path[..branch.depth], rank => {
     bits |= u32(1) << (rank % 31)
     true
   })

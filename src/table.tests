@@ -1,6 +1,7 @@
 import random
 
 import ./cells { padding }
+import ./cutting { longest_linked_set }
 import ./findings { MinedNode }
 import ./tails { Tails }
 
@@ -63,7 +64,8 @@ test "a tall, wide and thin table gives the plain nodes" {
 
   cells.grow_by(padding, 0)
   var tails = Tails<u32>.new(top + 1), tables = TableMiner.new(top + 1)
-  var found = Findings { path: [top] }
+  var found = Findings.new(0, Int.max_value(), longest_linked_set)
+  found.path.push(top)
   extensions = tails.gather(cells, top, places, places.size, 6)
   tables.mine(
     edit found,
