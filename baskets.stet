@@ -13,7 +13,6 @@ import ./src/on_offer
 import ./src/orders
 import ./src/ranking
 import ./src/recommendation
-import ./src/saving
 import ./src/suggestions
 
 pub type Item = numbering.Item
@@ -29,4 +28,4 @@ pub type Suggestion = suggestions.Suggestion
 pub type Recommendation = recommendation.Recommendation
 pub type OnOffer = on_offer.OnOffer
 pub type Percent = recommendation.Percent
-pub type LoadError = saving.LoadError
+pub type LoadError = index.LoadError

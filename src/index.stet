@@ -1,5 +1,8 @@
 // Answers questions about the shop's items, by putting them to the tree in terms of ranks.
-part exactness, recommending, proofs/recommending
+part exactness, recommending, saving, proofs/recommending
+
+import crc
+import cursor
 
 import ./addition {
   Addition, are_additions, are_strictly_sorted, count_in, count_with_item, item_in,
@@ -12,6 +15,7 @@ import ./history {
   count_if_added, is_exact, loses_no_more, more_items_fewer_orders, orders_with, popular_count,
 }
 import ./layout { Layout, Linked }
+import ./links { Links }
 import ./long_sets { LongSet, LongSets }
 import ./miner
 import ./numbering { Item, Numbering }
@@ -26,7 +30,6 @@ import ./recommendation {
   Percent, Recommendation, can_match, count_at_share, has_higher_share, has_room_for_all, has_share,
   is_an_order, is_full_of_better, is_ranked, outranks, meets_least_share, same_base_ranks_by_count,
 }
-import ./saving { LoadError, Loaded }
 import ./search { Signposts, highest_with, is_cart }
 import ./shortcuts { Shortcuts }
 import ./sieve { Sieve }
@@ -70,43 +73,19 @@ pub fn Index.build_within(take orders: Orders, threshold: Threshold, ceiling: Ce
 
   order_count = u32(orders.size())
   layout = Layout.of(miner.mine(orders, threshold, ceiling: ceiling), order_count)
-  Index.of_layout(order_count, layout) else panic("a mined triple has all of its pairs")
-}
-
-// Returns bytes for `from_bytes`. They're the same for the same orders, in whatever sequence.
-pub fn Index.to_bytes(self) -> List<u8> {
-  claim never panics
-  claim terminates
-
-  match @guide {
-    :shortcuts(shortcuts, long) => {
-      saving.encode(u32(@order_count), @ranks.items, @tree, shortcuts.links, long.all)
-    }
-    :signposts(_) => saving.encode(u32(@order_count), @ranks.items, @tree, none)
-  }
-}
-
-// A checksum catches damage. Bytes that were forged to pass it can give false counts, but no panic,
-// and no suggestion that's repeated, out of order or in the cart.
-pub fn Index.from_bytes(bytes: [u8]) -> Index fails LoadError {
-  claim never panics
-  claim terminates
-
-  Loaded { order_count, ranks, tree, links, long } = saving.decode(bytes)
-  linked = Linked.of(tree, ranks, links)
-  Index.of_layout(order_count, Layout { ranks, tree, long, linked }) else fail :damaged
+  Index.of_layout(layout) else panic("a mined triple has all of its pairs")
 }
 
 // Returns none if there are long sets beside a tree that can't have shortcuts, as no build leaves.
-fn Index.of_layout(order_count: u32, take layout: Layout) -> Index? {
+fn Index.of_layout(take layout: Layout) -> Index? {
   proved require layout.is_sound()
   claim never panics
   claim terminates
   claim if result is some(index) {
-    index.order_count == order_count and index.threshold() == old layout.tree.threshold
+    index.order_count == old layout.order_count and index.threshold() == old layout.tree.threshold
   }
 
-  Layout { ranks, tree, long, linked } = take layout
+  Layout { order_count, ranks, tree, long, linked } = take layout
   if take linked is some(Linked { links, sets })
       and Shortcuts.new(tree, links, sets, ranks) is some(shortcuts) {
     return Index { order_count, ranks, tree, guide: :shortcuts(shortcuts, long) }

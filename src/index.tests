@@ -2,9 +2,16 @@ import random
 
 import ../made_up { Shop }
 import ../test/helpers { expect_plain_answers, index_of, orders_of }
-import ./links { Links }
+import ./miner { Mined }
 import ./plain { Basket, SmallThreshold }
 import ./splitting
+
+fn bytes_from(order_count: Size, mined: Mined, links: Links?, long: LongSets) -> List<u8> {
+  (ranks, tree) = (Numbering.of(mined.items), mined.tree)
+  linked = Linked.of(tree, ranks, links)
+  layout = Layout { order_count: u32(order_count), ranks, tree, long, linked }
+  (Index.of_layout(layout) else panic("it makes an index")).to_bytes()
+}
 
 // A build never cuts this low, but so few items have no longer sets.
 type Cut = Int where 0 <= it <= 4
@@ -14,13 +21,13 @@ fn split_at(cut: Cut, baskets: [List<Item>], threshold: Threshold) -> Index {
   whole = miner.mine(orders_of(baskets), threshold)
   (short, long) = splitting.split(whole, cut) else panic("they're few")
   links = Links.new(short.tree, short.drops)
-  Index.from_bytes(saving.encode(u32(baskets.size), short.items, short.tree, links, long.all))
+  Index.from_bytes(bytes_from(baskets.size, short, links, long))
 }
 
 // Loads an index from version 1 of the format, which is all that earlier releases wrote.
 fn unlinked(baskets: [List<Item>], threshold: Threshold) -> Index {
   mined = miner.mine(orders_of(baskets), threshold)
-  old_bytes = saving.encode(u32(baskets.size), mined.items, mined.tree, none)
+  old_bytes = bytes_from(baskets.size, mined, none, LongSets.empty())
   loaded = Index.from_bytes(old_bytes)
   expect loaded.guide is :signposts(_) and loaded.to_bytes() == old_bytes
   loaded
@@ -157,13 +164,6 @@ test "a cart of thousands of items is searched to the end of its chain, in the f
   index = unlinked([long, long, long[..10].list()], 2)
   expect index.count(long) == :exactly(2) and index.count([3, 15_000]) == :exactly(2)
   expect index.suggest(long[1..], 5) == [Suggestion { item: 0, count: 2 }]
-}
-
-test "long sets are refused beside a tree that can't have shortcuts" {
-  mined = miner.mine(orders_of([List.filled_by(40, item => u32(item))]), 1)
-  long = [long_sets.LongSet { count: 1, items: [100, 101] }]
-  bytes = saving.encode(1, mined.items, mined.tree, Links.new(mined.tree, mined.drops), long)
-  expect Index.from_bytes(bytes) fails :damaged
 }
 
 // How many customers repeat an order, and how many products each of those has.

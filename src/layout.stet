@@ -1,4 +1,4 @@
-// Chooses which of the mined sets stay in the tree. That's as many as can have shortcuts.
+// The parts of an index, as a build or a load leaves them.
 import ./cutting { first_cut, next_cut }
 import ./links { Links }
 import ./long_sets { LongSets }
@@ -12,7 +12,13 @@ import ./tree { Tree }
 internal data Linked { links: Links, sets: SmallSets }
 
 // All that an index is made from. `linked` is none if its tree has to be searched.
-internal data Layout { ranks: Numbering, tree: Tree, long: LongSets, linked: Linked? }
+internal data Layout {
+  order_count: u32,
+  ranks: Numbering,
+  tree: Tree,
+  long: LongSets,
+  linked: Linked?,
+}
 
 internal spec fn Linked.fit(self, tree: Tree, ranks: Numbering) -> Bool {
   @links.fit(tree) and @sets.are_from(tree, @links) and @sets.singles.size == ranks.items.size
@@ -37,21 +43,29 @@ internal fn Linked.of(tree: Tree, ranks: Numbering, take found: Links?) -> Linke
   Linked { sets: try SmallSets.of(tree, links, ranks.items.size), links }
 }
 
-// The drops are used up here, so that they're gone before the shortcuts need their memory.
+// Leaves as many of the mined sets in the tree as can have shortcuts (src/cutting.stet). The drops
+// are used up here, so that they're gone before the shortcuts need their memory.
 internal fn Layout.of(take whole: Mined, order_count: u32) -> Layout {
   claim result.is_sound() and result.tree.threshold == old whole.tree.threshold
+  claim result.order_count == order_count
 
   (ranks, linked) = checked(whole, order_count)
   var to_try = if linked is none { first_cut(whole.drops.cut, whole.tree.height()) } else { none }
   while to_try is some(cut) and split(whole, cut) is some((short, long)) {
     if checked(short, order_count) is (short_ranks, some(short_linked)) {
-      return Layout { ranks: short_ranks, tree: short.tree, long, linked: short_linked }
+      return Layout {
+        order_count,
+        ranks: short_ranks,
+        tree: short.tree,
+        long,
+        linked: short_linked,
+      }
     }
 
     to_try = next_cut(cut, short.tree.height())
   }
 
-  Layout { ranks, tree: take whole.tree, long: LongSets.empty(), linked }
+  Layout { order_count, ranks, tree: take whole.tree, long: LongSets.empty(), linked }
 }
 
 fn checked(mined: Mined, order_count: u32) -> (Numbering, Linked?) {

@@ -18,13 +18,7 @@
 //   4 bytes   the CRC-32 of all of the above
 //
 // Only the miner can find the links. All else that speeds up a search is worked out after loading.
-import crc
-import cursor
-
-import ./links { Links }
-import ./long_sets { LongSet, LongSets }
-import ./numbering { Item, Numbering }
-import ./tree { Tree }
+part of index
 
 const magic = "BSKT"
 const unlinked_version: u32 = 1
@@ -45,52 +39,44 @@ LoadError is Shown {
   }
 }
 
-internal data Loaded {
-  order_count: u32,
-  ranks: Numbering,
-  tree: Tree,
-  links: Links?,
-  long: LongSets,
-}
+// Returns bytes for `from_bytes`. They're the same for the same orders, in whatever sequence.
+pub fn Index.to_bytes(self) -> List<u8> {
+  claim never panics
+  claim terminates
 
-internal spec fn Loaded.is_sound(self) -> Bool {
-  @tree.is_sound()
-    and @tree.has_ranks_under(@ranks.items.size)
-    and @long.are_popular(@tree.threshold)
-    and if @links is some(links) { links.fit(@tree) }
-}
-
-internal fn encode(
-  order_count: u32,
-  items: [Item],
-  tree: Tree,
-  links: read Links?,
-  long: [LongSet] = [],
-) -> List<u8> {
   var out = copy magic.bytes
-  out.put_le32(
-    if links is none {
-      unlinked_version
-    } else if long.is_empty() {
-      linked_version
-    } else {
-      split_version
-    }
-  )
-  out.put_le32(order_count)
-  out.put_le32(u32(items.size))
-  out.put_le32s(items, item => item)
-  tree.write(edit out)
-  if links is some(known) {
-    known.write(edit out)
-    if not long.is_empty() { long_sets.write(long, edit out) }
+  out.put_le32(@format_version())
+  out.put_le32(u32(@order_count))
+  out.put_le32(u32(@ranks.items.size))
+  out.put_le32s(@ranks.items, item => item)
+  @tree.write(edit out)
+  if @guide is :shortcuts(shortcuts, long) {
+    shortcuts.links.write(edit out)
+    if not long.all.is_empty() { long_sets.write(long.all, edit out) }
   }
 
   out.put_le32(crc.crc32(0, out))
   out
 }
 
-internal fn decode(bytes: [u8]) -> Loaded fails LoadError {
+// Returns the earliest version that can hold the index.
+fn Index.format_version(self) -> u32 {
+  match @guide {
+    :signposts(_) => unlinked_version
+    :shortcuts(_, long) => if long.all.is_empty() { linked_version } else { split_version }
+  }
+}
+
+// A checksum catches damage. Bytes that were forged to pass it can give false counts, but no panic,
+// and no suggestion that's repeated, out of order or in the cart.
+pub fn Index.from_bytes(bytes: [u8]) -> Index fails LoadError {
+  claim never panics
+  claim terminates
+
+  Index.of_layout(decode(bytes)) else fail :damaged
+}
+
+fn decode(bytes: [u8]) -> Layout fails LoadError {
   claim never panics
   claim terminates
   claim if succeeds { result.is_sound() }
@@ -106,10 +92,10 @@ internal fn decode(bytes: [u8]) -> Loaded fails LoadError {
   read_body(bytes[header_size..end], version) else fail :damaged
 }
 
-fn read_body(body: [u8], version: u32) -> Loaded? {
+fn read_body(body: [u8], version: u32) -> Layout? {
   claim never panics
   claim terminates
-  claim if result is some(loaded) { loaded.is_sound() }
+  claim if result is some(layout) { layout.is_sound() }
 
   var input = cursor.new(body)
   order_count = input.le32() catch _ { return none }
@@ -126,5 +112,8 @@ fn read_body(body: [u8], version: u32) -> Loaded? {
     LongSets.empty()
   }
 
-  if input.is_at_end() { Loaded { order_count, ranks, tree, links, long } } else { none }
+  if not input.is_at_end() { return none }
+
+  linked = Linked.of(tree, ranks, links)
+  Layout { order_count, ranks, tree, long, linked }
 }

@@ -1,3 +1,4 @@
+import ../test/helpers { orders_of }
 import ./dropped { Drop, Drops }
 import ./findings { MinedNode }
 
@@ -12,7 +13,17 @@ fn sample_tree() -> Tree {
   Tree.new(mined, 2)
 }
 
-fn sample() -> List<u8> { encode(6, [7, 9], sample_tree(), none) }
+fn layout_of(order_count: u32, tree: Tree, links: Links?, long: [LongSet] = []) -> Layout {
+  ranks = Numbering.of([7, 9])
+  sets = LongSets.of(long, tree.threshold) else panic("they're in order")
+  Layout { order_count, ranks, tree, long: sets, linked: Linked.of(tree, ranks, links) }
+}
+
+fn bytes_of(layout: Layout) -> List<u8> {
+  (Index.of_layout(layout) else panic("it makes an index")).to_bytes()
+}
+
+fn sample() -> List<u8> { bytes_of(layout_of(6, sample_tree(), none)) }
 
 fn with_checksum(bytes: [u8]) -> List<u8> { bytes + crc.crc32(0, bytes).le_bytes() }
 
@@ -23,13 +34,7 @@ test "the format, worked by hand" {
   shape = concat([word(2), word(4), word(0b0011), word(0b1010)])
   numbers = concat([[1], word(0b0010), [2], word(0b10_11_10_00), word(0)])
   expect sample() == with_checksum(concat([start, shape, numbers]))
-  expect decode(sample()) == Loaded {
-    order_count: 6,
-    ranks: Numbering.of([7, 9]),
-    tree: sample_tree(),
-    links: none,
-    long: LongSets.empty(),
-  }
+  expect decode(sample()) == layout_of(6, sample_tree(), none)
 }
 
 // Both of the two orders have items 7 and 9, so the root has a link for the commoner one.
@@ -44,20 +49,19 @@ test "the format with links, worked by hand" {
   shape = concat([word(2), word(3), word(0b011), word(0b110)])
   numbers = concat([[1], word(0b010), [0]])
   ends = concat([word(1), [0], [2], word(2), word(0)])
-  bytes = encode(2, [7, 9], tree, links)
+  bytes = bytes_of(layout_of(2, tree, links))
   expect bytes == with_checksum(concat([start, shape, numbers, ends]))
-  expect decode(bytes)
-    == Loaded { order_count: 2, ranks: Numbering.of([7, 9]), tree, links, long: LongSets.empty() }
+  expect decode(bytes) == layout_of(2, tree, links) and decode(bytes).linked?.links == links
 }
 
 test "the format with long sets, worked by hand" {
   links = Links.new(sample_tree(), Drops.new())
   long = [LongSet { count: 3, items: [7, 8] }]
-  var start = encode(6, [7, 9], sample_tree(), links)
+  var start = bytes_of(layout_of(6, sample_tree(), links))
   start.truncate(start.size - checksum_size)
   start[4] = 3
 
-  bytes = encode(6, [7, 9], sample_tree(), links, long)
+  bytes = bytes_of(layout_of(6, sample_tree(), links, long))
   sets = concat([word(1), [3, 0, 0, 0], word(2), [7, 0, 0, 0], [8, 0, 0, 0]])
   expect bytes == with_checksum(start + sets) and decode(bytes).long.all == long
   for size in 0..sets.size {
@@ -93,5 +97,29 @@ test "bytes that are cut short or added to are refused, even with a right checks
 }
 
 test "an item with two ranks is refused" {
-  expect decode(encode(6, [7, 7], sample_tree(), none)) fails :damaged
+  var forged = copy sample()[..sample().size - checksum_size]
+  expect replace(edit forged[20], 7) == 9
+  expect decode(with_checksum(forged)) fails :damaged
+}
+
+// No index is saved like this, so its links and long sets are written by hand.
+test "long sets are refused beside a tree that can't have shortcuts" {
+  orders = orders_of([List.filled_by(40, item => u32(item))])
+  mined = miner.mine(orders, 1)
+  links = Links.new(mined.tree, mined.drops) else panic("it's low enough")
+  ranks = Numbering.of(mined.items)
+  var forged = bytes_of(Layout {
+    order_count: 1,
+    ranks,
+    tree: mined.tree,
+    long: LongSets.empty(),
+    linked: none,
+  })
+
+  forged.truncate(forged.size - checksum_size)
+  forged[4] = 3
+  links.write(edit forged)
+  long_sets.write([LongSet { count: 1, items: [100, 101] }], edit forged)
+  expect decode(with_checksum(forged)).long.all.size == 1
+  expect Index.from_bytes(with_checksum(forged)) fails :damaged
 }
