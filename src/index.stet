@@ -1,5 +1,5 @@
 // Answers questions about the shop's items, by putting them to the tree in terms of ranks.
-part exactness, recommending, saving, proofs/recommending
+part exactness, saving, recommending, reasons, candidates, reason_counts, proofs/recommending
 
 import crc
 import cursor
