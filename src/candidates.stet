@@ -4,6 +4,9 @@
 // additions is read, down to the first that can't make the answer.
 part of index
 
+// A promotion of up to this many items is always counted.
+const small_promotion = 32
+
 // A search is asked for a reason's suggestions again, this many times as many, until there are
 // enough.
 const first_batch = 32
@@ -20,14 +23,39 @@ fn Index.try_reason(self, reason: [Item], base: Int, request: Request, edit best
   claim terminates
   claim @improves(old best, best, request) and @is_done(reason, request, best)
 
-  :shortcuts(shortcuts, long) =
-    @guide else return @search_in_batches(reason, base, request, edit best)
-
-  // A small promotion's items may be far down the list, so it's quicker to count each of them.
-  list = shortcuts.list_for(@tree, @ranks, reason)
-  if request.on_offer.few_items(max(list.size / skips_per_count, first_batch)) is some(items) {
-    return @count_each(reason, base, items, request, edit best)
+  // A promotion's items may be far down the reason's additions. So those are only read for as long
+  // as it would take to count each item.
+  promotion = request.on_offer.promoted_items()
+  budget = promotion?.size else no_limit
+  if budget > small_promotion and @read_additions(reason, base, budget, request, edit best) {
+    return
   }
+
+  if promotion is some(items) { @count_each(reason, base, items, request, edit best) }
+}
+
+// Reads the tree's list and the long sets', or else searches. Returns false if it gives up, because
+// that may take as long as `budget` counts would.
+fn Index.read_additions(
+  self,
+  reason: [Item],
+  base: Int,
+  budget: Size,
+  request: Request,
+  edit best: Contenders,
+) -> Bool {
+  proved require @are_sound(best, request)
+  proved require is_reason_in(request.cart, reason) and @has_count(reason, base)
+  claim never panics
+  claim terminates
+  claim @improves(old best, best, request)
+  claim if result { @is_done(reason, request, best) } else { budget < no_limit }
+
+  :shortcuts(shortcuts, long) =
+    @guide else return @search_in_batches(reason, base, budget, request, edit best)
+
+  list = shortcuts.list_for(@tree, @ranks, reason)
+  if list.size / skips_per_count >= budget { return false }
 
   proof @list_has_known_counts(reason, list)
   @read_list(reason, base, list, :tree, request, edit best)
@@ -35,6 +63,7 @@ fn Index.try_reason(self, reason: [Item], base: Int, request: Request, edit best
   spec after_tree = best
   @read_long_sets(reason, base, long, request, edit best)
   proof @tree_and_long_sets_are_enough(reason, list, request, after_tree, best)
+  true
 }
 
 fn Index.read_long_sets(
@@ -123,34 +152,37 @@ fn Index.read_list(
   proof @entries_are_enough(list, reason, base, request, best)
 }
 
-// An index that's searched has no lists to read.
+// An index that's searched has no lists to read. Returns false if it would take a batch of `budget`
+// or more to finish.
 fn Index.search_in_batches(
   self,
   reason: [Item],
   base: Int,
+  budget: Size,
   request: Request,
   edit best: Contenders,
-) {
+) -> Bool {
   proved require @are_sound(best, request)
   proved require is_reason_in(request.cart, reason) and @has_count(reason, base)
   claim never panics
   claim terminates
-  claim @improves(old best, best, request) and @is_done(reason, request, best)
+  claim @improves(old best, best, request)
+  claim if result { @is_done(reason, request, best) } else { budget < no_limit }
 
   var batch = first_batch
-  loop {
+  while batch < budget {
+    invariant 0 < batch < no_limit
     decreases no_limit - batch
 
-    if request.on_offer.few_items(batch) is some(items) {
-      return @count_each(reason, base, items, request, edit best)
-    }
-
-    if @search_batch(reason, base, batch, request, edit best) { return }
+    if @search_batch(reason, base, batch, request, edit best) { return true }
     batch *= batch_growth
   }
+
+  false
 }
 
-// Returns false if there may be more worth offering after this batch.
+// Searches for the top `batch` additions. Returns false if there may be more that are worth
+// offering.
 fn Index.search_batch(
   self,
   reason: [Item],
@@ -176,47 +208,20 @@ fn Index.search_batch(
     }
 
     if not @consider(request.with_reason(each, reason, base), request, edit best) {
-      prove every other: Recommendation {
-        other.reason != reason or @is_dealt_with(other, request, best)
-      } by {
-        // All that's further down this list is worse than the one that was too poor.
-        too_poor = request.with_reason(each, reason, base)
-        same_base_ranks_by_count(too_poor, other)
-        if other.reason == reason
-            and @was_mined()
-            and @has_known_counts(other)
-            and may_be_offered(other, request.cart, request.on_offer) {
-          added = Suggestion { item: other.counted_item(), count: other.count }
-          prove other == request.with_reason(added, reason, base)
-          prove added.count == @known_with(reason, added.item)
-          prove added.count < least or top[..at + 1].has(added) or outranks(too_poor, other)
-        }
-      }
-
+      proof @top_is_enough(top, at + 1, batch, least, reason, base, request, best)
       return true
     }
   }
 
-  // A batch that isn't full has all that's good enough. This is spelled out to steady the proof.
-  prove every other: Recommendation {
-    top.size == batch or other.reason != reason or @is_dealt_with(other, request, best)
-  } by {
-    if top.size < batch
-        and other.reason == reason
-        and @was_mined()
-        and @has_known_counts(other)
-        and may_be_offered(other, request.cart, request.on_offer) {
-      added = Suggestion { item: other.counted_item(), count: other.count }
-      prove other == request.with_reason(added, reason, base)
-      prove added.count == @known_with(reason, added.item)
-      prove added.count < least or top.has(added)
-    }
+  proof if top.size < batch {
+    @top_is_enough(top, top.size, batch, least, reason, base, request, best)
   }
 
   top.size < batch
 }
 
-// `items` are all that's on offer or has a stand-in.
+// Counts each of a promotion's items with the reason. They're all that's on offer or has a
+// stand-in.
 fn Index.count_each(
   self,
   reason: [Item],

@@ -34,7 +34,7 @@ import ./search { Signposts, highest_with, is_cart }
 import ./shortcuts { Shortcuts }
 import ./sieve { Sieve }
 import ./suggestions {
-  Suggestion, at_least, has_no_repeats, have_counts, is_best_first, is_matched, is_shut_out,
+  Suggestion, at_least, beats, has_no_repeats, have_counts, is_best_first, is_matched, is_shut_out,
   leave_out_none_better, stays_shut_out, suggestion_for,
 }
 import ./tree { Tree, root }

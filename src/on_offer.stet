@@ -150,15 +150,15 @@ internal spec fn OnOffer.offered_for(self, item: Item) -> Item? {
   if @has(item) { item } else { @stand_in_for(item) }
 }
 
-// Returns all that's on offer or has a stand-in, if that's a list of no more than `most` items.
-internal fn OnOffer.few_items(self, most: Size) -> [Item]? {
+// Returns all that's on offer or has a stand-in, unless there's no list of that.
+internal fn OnOffer.promoted_items(self) -> [Item]? {
   claim if result is some(items) {
     every item: Item {
       items.has(item) == (@has(item) or @stand_in_for(item) is not none)
     }
   }
 
-  if @promotion_size is none or @named.items.size > most { none } else { @named.items[..] }
+  if @promotion_size is none { none } else { @named.items[..] }
 }
 
 // Returns how many of `limit` places could be filled with what's on offer and isn't in the cart.

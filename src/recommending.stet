@@ -135,9 +135,7 @@ fn Index.consider(
   claim never panics
   claim terminates
   claim @improves(old best, best, request) and request.is_settled(best, old candidate)
-  claim result or every other: Recommendation {
-    request.is_settled(best, other) or not outranks(old candidate, other)
-  }
+  claim result or request.is_too_poor(best, old candidate)
 
   if not has_share(candidate, request.least_share) or best.shut_out(candidate) {
     prove every other: Recommendation {

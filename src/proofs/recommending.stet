@@ -126,6 +126,11 @@ spec fn Index.is_set_done(
   }
 }
 
+// Nothing has to be done about any candidate that's worse than this one.
+spec fn Request.is_too_poor(self, best: Contenders, candidate: Recommendation) -> Bool {
+  every other: Recommendation { @is_settled(best, other) or not outranks(candidate, other) }
+}
+
 spec fn Request.for_entry(self, packed: Addition, reason: [Item], base: Int) -> Recommendation {
   require base > 0, reason.size <= 2
 
@@ -181,6 +186,55 @@ proof fn Index.entries_are_enough(
         or item_in(packed) != candidate.counted_item()
         or count_in(packed) != candidate.count
         or @is_dealt_with(candidate, request, best)
+    }
+  }
+}
+
+// The first `end` of a search's batch are enough if they're all of a batch that isn't full, or if
+// the last of them was too poor to matter. The steps are spelled out to steady the proof.
+proof fn Index.top_is_enough(
+  self,
+  top: [Suggestion],
+  end: Int,
+  batch: Int,
+  least: Int,
+  reason: [Item],
+  base: Int,
+  request: Request,
+  best: Contenders,
+) {
+  require is_reason_in(request.cart, reason), @has_count(reason, base), 0 <= end <= top.size
+  require is_best_first(top), @have_known_counts(top, reason)
+  require if @was_mined() {
+    leave_out_none_better(top, batch, item => at_least(least, @known_with(reason, item)))
+  }
+
+  require every other: Recommendation {
+    if other.base == base and other.count < least { request.is_settled(best, other) }
+  }
+
+  require every done in 0..end {
+    request.is_settled(best, request.with_reason(top[done], reason, base))
+  }
+
+  require end == top.size < batch
+    or (end > 0 and request.is_too_poor(best, request.with_reason(top[end - 1], reason, base)))
+  claim @is_done(reason, request, best)
+
+  prove every other: Recommendation {
+    other.reason != reason or @is_dealt_with(other, request, best)
+  } by {
+    if other.reason == reason
+        and @was_mined()
+        and @has_known_counts(other)
+        and may_be_offered(other, request.cart, request.on_offer) {
+      added = Suggestion { item: other.counted_item(), count: other.count }
+      prove other == request.with_reason(added, reason, base)
+      prove added.count == @known_with(reason, added.item)
+      if added.count >= least and not top[..end].has(added) {
+        prove end > 0 and beats(top[end - 1], added.item, added.count)
+        same_base_ranks_by_count(request.with_reason(top[end - 1], reason, base), other)
+      }
     }
   }
 }
