@@ -171,7 +171,7 @@ test "forged bytes are refused, or can be searched without a panic" {
   expect 0 < accepted < end * 255
 }
 
-test "a cart of thousands of items is searched to the end of its chain" {
+test "a cart of thousands of items is answered from its long set" {
   long = List.filled_by(20_000, item => u32(item))
   index = Index.from_bytes(index_of([long, long, long[..10].list()], 2).to_bytes())
   expect index.count(long) == :exactly(2) and index.count([3, 15_000]) == :exactly(2)

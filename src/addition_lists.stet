@@ -234,7 +234,7 @@ internal fn best_sellers(
 
   var list =
     List.filled_by(ranks.items.size, rank => addition(ranks.items[rank], sets.singles[rank].count))
-  proof { ranks.has_no_repeats() }
+  proof ranks.has_no_repeats()
 
   prove every rank in 0..list.size { is_addition(list[rank], tree, links, ranks, []) } by {
     sets.single_at(tree, links, rank)

@@ -174,8 +174,6 @@ proof fn Index.knows_the_addition(self, orders: [List<Item>], cart: [Item], item
     added = with_rank(path, rank)
     with_rank_has_them_all(path, rank)
     @path_has_the_count(orders, added, longer)
-    if @guide is :shortcuts(shortcuts, _) {} else {
-      same_ranks_same_count(@tree, path + [rank], added)
-    }
+    if @guide is :signposts(_) { same_ranks_same_count(@tree, path + [rank], added) }
   }
 }

@@ -78,7 +78,7 @@ internal inline fn Links.list_followers(
     invariant all[size..] == @followers_of(tree, node)
     decreases tree.size() - node
 
-    proof { @fit_at(tree, node) }
+    proof @fit_at(tree, node)
 
     children = tree.children(node)
     links = @from(node)

@@ -24,7 +24,7 @@ fn split_at(cut: Cut, baskets: [List<Item>], threshold: Threshold) -> Index {
   Index.from_bytes(bytes_from(baskets.size, short, links, long))
 }
 
-// Loads an index from version 1 of the format, which is all that earlier releases wrote.
+// Loads an index from version 1 of the format, which has no links, and so has to be searched.
 fn unlinked(baskets: [List<Item>], threshold: Threshold) -> Index {
   mined = miner.mine(orders_of(baskets), threshold)
   old_bytes = bytes_from(baskets.size, mined, none, LongSets.empty())

@@ -93,13 +93,13 @@ fn Shortcuts.scarcest_pair(self, tree: Tree, ranks: Numbering, path: [Rank]) -> 
   claim if result is some(found) { @is_pair_in(path, found) }
   claim if result is none and is_consistent(tree, @links) { count_for(tree, @links, path) == 0 }
 
-  proof { pair_bounds_cart(tree, @links, path, path[1]) }
+  proof pair_bounds_cart(tree, @links, path, path[1])
 
   var scarcest = Pair { pair: try @pair_of(path[0], path[1]), partner: path[1] }
   for partner in path[2..] {
     invariant @is_pair_in(path, scarcest) and scarcest.pair < @pairs.sets.size
 
-    proof { @fit_at(tree, ranks, path[0], partner) }
+    proof @fit_at(tree, ranks, path[0], partner)
 
     pair = try @pair_of(path[0], partner)
     if @pairs.sets[pair].excess < @pairs.sets[scarcest.pair].excess {

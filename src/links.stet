@@ -240,7 +240,7 @@ inline fn Links.from(self, source: Node) -> [Link] {
   claim never panics
   claim result == @links_of(source)
 
-  proof { @is_source.bits.counts_rise(source, @is_source.bits.size) }
+  proof @is_source.bits.counts_rise(source, @is_source.bits.size)
 
   if not @is_source.bits.get(source) { return @all[..0] }
 
@@ -277,7 +277,7 @@ internal inline fn Links.follow_from(
 
   match tree.descend(node, children, rank) {
     :found(child) => child
-    :missing(parent) => { @target(parent, rank) }
+    :missing(parent) => @target(parent, rank)
   }
 }
 

@@ -212,9 +212,7 @@ inline fn Query.next_branch(self, edit place: Size, floor: Int) -> Node? {
   }
 
   spec first = place
-  proof {
-    @signposts.branches.fit_at(@tree, @signposts.summaries, @item_count, @cart[0])
-  }
+  proof @signposts.branches.fit_at(@tree, @signposts.summaries, @item_count, @cart[0])
 
   summaries = @signposts.branches.summaries_for(@cart[0])
   wanted = @still_wanted[1]
@@ -306,7 +304,7 @@ inline fn Query.add_ways_on(
   }
 
   spec before = leads
-  proof { @signposts.summaries.fit_a_sound_tree(@tree) }
+  proof @signposts.summaries.fit_a_sound_tree(@tree)
 
   children = @tree.children(parent)
   prove every node in root + 1..@tree.size() {
@@ -372,7 +370,7 @@ inline fn Query.add_lead(
   claim load_of(@tree, leads) == load_of(@tree, old leads) + weight_of(@tree, child)
   claim (any lead in leads { lead.node == child }) and every lead in old leads { leads.has(lead) }
 
-  proof { @tree.is_the_parent(parent, child) }
+  proof @tree.is_the_parent(parent, child)
 
   leads.push(Lead { node: child, matched, detour_count: detours.size })
 }

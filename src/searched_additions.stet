@@ -285,7 +285,7 @@ inline fn Offers.offer_children(
 
     spec earlier = best
     spec stack = parents
-    proof { @child_adds_an_item(parent, child) }
+    proof @child_adds_an_item(parent, child)
 
     if @tree.count(child) < best.floor() {
       proof @poor_branch_is_offered(best, child)

@@ -119,16 +119,7 @@ internal fn Shortcuts.new(
   singles = try for_singles
   pairs = try for_pairs
 
-  shortcuts = Shortcuts {
-    links,
-    summaries,
-    partners: take sets.partners,
-    best_sellers: best,
-    singles,
-    pairs,
-  }
-
-  shortcuts
+  Shortcuts { links, summaries, partners: take sets.partners, best_sellers: best, singles, pairs }
 }
 
 fn summaries_of(sets: SmallSets, tree: Tree, links: Links) -> List<Summary> {
@@ -141,9 +132,7 @@ fn summaries_of(sets: SmallSets, tree: Tree, links: Links) -> List<Summary> {
   for at, pair in sets.pairs {
     invariant summarize(summaries, sets, at)
 
-    proof {
-      more_bits_keep_the_others(summaries[pair.leader], bits_for(pair.rank))
-    }
+    proof more_bits_keep_the_others(summaries[pair.leader], bits_for(pair.rank))
 
     summaries[pair.leader] |= bits_for(pair.rank)
   }
@@ -199,7 +188,7 @@ inline fn Shortcuts.glance(self, tree: Tree, ranks: Numbering, items: [Item]) ->
   proof @summary_has_all_or_lacks_a_pair(tree, ranks, items, path, items.size)
   if not may_have(@summaries[rarest], wanted) { return :unpopular }
 
-  proof { @fit_at(tree, ranks, rarest, commonest) }
+  proof @fit_at(tree, ranks, rarest, commonest)
 
   pair = @pair_of(rarest, commonest) else return :unpopular
   if items.size == 2 { :pair(pair) } else { :larger }
@@ -249,11 +238,11 @@ internal fn Shortcuts.count(self, tree: Tree, ranks: Numbering, items: [Item]) -
 
   match @glance(tree, ranks, items) {
     :unpopular => none
-    :single(rank) => { tree.threshold + @singles.sets[rank].excess }
-    :pair(pair) => { tree.threshold + @pairs.sets[pair].excess }
+    :single(rank) => tree.threshold + @singles.sets[rank].excess
+    :pair(pair) => tree.threshold + @pairs.sets[pair].excess
     :larger => {
       cart = try ranks_of(ranks, items)
-      proof { ends_in_the_tree(tree, @links, cart) }
+      proof ends_in_the_tree(tree, @links, cart)
 
       tree.count(try @walk(tree, ranks, cart))
     }
@@ -363,12 +352,8 @@ internal fn Shortcuts.suggest(
 
       []
     }
-    :single(rank) => {
-      top_of(@singles.of(rank), limit, tree, @links, ranks, proof_only(path))
-    }
-    :pair(pair) => {
-      top_of(@pairs.of(pair), limit, tree, @links, ranks, proof_only(path))
-    }
+    :single(rank) => top_of(@singles.of(rank), limit, tree, @links, ranks, proof_only(path))
+    :pair(pair) => top_of(@pairs.of(pair), limit, tree, @links, ranks, proof_only(path))
     :larger => @suggest_for_large(tree, ranks, ranks_of(ranks, items) else return [], limit)
   }
 }

@@ -178,9 +178,7 @@ internal fn Shortlist.finish(take self) -> List<Suggestion> {
   }
 
   @trim()
-  suggestions = suggestions_for(@offers)
-
-  suggestions
+  suggestions_for(@offers)
 }
 
 fn high_half(word: u64) -> u32 {

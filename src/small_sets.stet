@@ -196,9 +196,7 @@ fn partners_in(pairs: Level) -> Partners {
 
   starts = pairs.starts.map(start => u32(start))
   ranks = pairs.sets.map(pair => pair.rank)
-
-  partners = Partners.new(starts, ranks)
-  partners
+  Partners.new(starts, ranks)
 }
 
 spec fn are_partners_in(partners: Partners, pairs: Level) -> Bool {

@@ -162,7 +162,5 @@ internal inline fn top_of(
   claim are_stored(result, tree, links, ranks, cart)
   claim are_the_best(result, limit, tree, links, ranks, cart)
 
-  top = suggestions_for(list.first_items(limit))
-
-  top
+  suggestions_for(list.first_items(limit))
 }

@@ -66,8 +66,7 @@ internal fn Summaries.new(tree: Tree) -> Summaries {
     words[parent] = summary_of_family(words, tree, parent)
   }
 
-  summaries = Summaries { words }
-  summaries
+  Summaries { words }
 }
 
 inline fn summary_of_family(words: [Summary], tree: Tree, number: Size) -> Summary {
@@ -78,7 +77,7 @@ inline fn summary_of_family(words: [Summary], tree: Tree, number: Size) -> Summa
     tree.family_number(node) != number or is_in(result, words, tree, node)
   }
 
-  proof { tree.has_its_family(number) }
+  proof tree.has_its_family(number)
 
   children = tree.family(number)
   var summary = u64(0)
@@ -117,7 +116,7 @@ internal fn Summaries.below(self, tree: Tree, node: Node) -> Summary {
   claim never panics
   claim result == @below_of(tree, node)
 
-  proof { tree.has_a_number(node) }
+  proof tree.has_a_number(node)
 
   if tree.has_children(node) { @words[tree.parents_before(node)] } else { 0 }
 }

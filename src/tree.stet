@@ -151,7 +151,7 @@ internal inline fn Tree.children(self, node: Node) -> Siblings {
   claim terminates
   claim result == @children_of(node)
 
-  proof { @is_parent.bits.counts_rise(node, @size()) }
+  proof @is_parent.bits.counts_rise(node, @size())
 
   if @has_children(node) { @family(@parents_before(node)) } else { Siblings { start: 0, end: 0 } }
 }

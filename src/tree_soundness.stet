@@ -192,7 +192,7 @@ simd fn Tree.has_sound_families(self, first: Node, end: Node, top: Limit) -> Boo
       every done in children.start..node { @is_under_its_parent(done, top) }
     }
 
-    proof { @is_in_a_run(first, end, children, node) }
+    proof @is_in_a_run(first, end, children, node)
 
     prove rank == @rank_of(node) and @threshold + excesses[i] == @count_of(node)
 
@@ -224,7 +224,7 @@ inline fn Tree.limits_of(self, first: Node, end: Node, top: Limit) -> List<Limit
   @excess_counts.unpack(first, end, edit excesses)
   var parent = @next_parent(first, end)
   while parent < end {
-    proof { @is_parent.bits.is_at_its_position(parent) }
+    proof @is_parent.bits.is_at_its_position(parent)
 
     prove ranks[parent - first] == @rank_of(parent)
       and @threshold + excesses[parent - first] == @count_of(parent)

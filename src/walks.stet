@@ -218,7 +218,7 @@ inline fn LargeCart.stepped(self, walk: Walk, edit best: Best) -> Walk? {
     @is_settled(best, walk.rank)
   }
 
-  proof { @after_a_step(best, walk) }
+  proof @after_a_step(best, walk)
 
   node = try @shortcuts.links.follow_from(@tree, walk.node, walk.children, walk.next_rank(@path))
   count = u32(@tree.count(node))

@@ -51,7 +51,7 @@ proof fn entries_differ(
   require carts.owner_of(sets, i) == cart, carts.owner_of(sets, j) == cart
   claim carts.rank_of(sets, i) != carts.rank_of(sets, j)
 
-  if carts is :singles {} else {
+  if carts is :pairs {
     entry_splits_its_triple(sets, tree, links, i, cart)
     entry_splits_its_triple(sets, tree, links, j, cart)
   }

@@ -13,7 +13,7 @@ proof fn LargeCart.starts_at_a_pair(self, best: Best, walk: Walk) {
 
   (rarer, commoner) = (max(walk.rank, @path[0]), min(walk.rank, @path[0]))
   @shortcuts.fit_at(@tree, @ranks, rarer, commoner)
-  if @pair_for(walk.rank) is some(pair) {} else { @lost_walk_is_settled(best, walk.rank, 2) }
+  if @pair_for(walk.rank) is none { @lost_walk_is_settled(best, walk.rank, 2) }
 }
 
 proof fn LargeCart.starts_on_the_path(self, walk: Walk) {
