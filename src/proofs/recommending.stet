@@ -191,7 +191,7 @@ proof fn Index.entries_are_enough(
 }
 
 // The first `end` of a search's batch are enough if they're all of a batch that isn't full, or if
-// the last of them was too poor to matter. The steps are spelled out to steady the proof.
+// the last of them was too poor to matter.
 proof fn Index.top_is_enough(
   self,
   top: [Suggestion],
@@ -221,6 +221,7 @@ proof fn Index.top_is_enough(
     or (end > 0 and request.is_too_poor(best, request.with_reason(top[end - 1], reason, base)))
   claim @is_done(reason, request, best)
 
+  // This is spelled out to steady the proof, which otherwise takes a long search.
   prove every other: Recommendation {
     other.reason != reason or @is_dealt_with(other, request, best)
   } by {
