@@ -178,7 +178,6 @@ inline fn look_up_and_sort(
   for at in 0..list.size {
     // The list turns from entries' numbers into additions, in place.
     invariant every done in 0..at { is_entry(list[done], carts, sets, ranks, Int(entries[done])) }
-    invariant every later in at..list.size { list[later] == entries[later] }
 
     (rank, count) = carts.added(sets, Int(list[at]))
     list[at] = addition(ranks.items[rank], count)
@@ -236,10 +235,7 @@ internal fn best_sellers(
     List.filled_by(ranks.items.size, rank => addition(ranks.items[rank], sets.singles[rank].count))
   proof ranks.has_no_repeats()
 
-  prove every rank in 0..list.size { is_addition(list[rank], tree, links, ranks, []) } by {
-    sets.single_at(tree, links, rank)
-    short_counts(tree, links, 0, 0, u32(rank))
-  }
+  prove every rank in 0..list.size { is_addition(list[rank], tree, links, ranks, []) }
 
   prove every item: Item {
     if ranks.number_of(item) is some(rank) { item_in(list[rank]) == item }

@@ -89,8 +89,6 @@ proof fn Index.path_has_the_count(self, orders: [List<Item>], path: [Rank], item
   claim orders_with(orders, @items_on(path)) == orders_with(orders, items)
   claim @long_count(@items_on(path)) == @long_count(items)
 
-  prove every item in items { @items_on(path).has(item) }
-
   // Each has all of the other's items, so neither is in more orders.
   more_items_fewer_orders(orders, items, @items_on(path))
 }

@@ -97,8 +97,6 @@ fn Shortcuts.scarcest_pair(self, tree: Tree, ranks: Numbering, path: [Rank]) -> 
 
   var scarcest = Pair { pair: try @pair_of(path[0], path[1]), partner: path[1] }
   for partner in path[2..] {
-    invariant @is_pair_in(path, scarcest) and scarcest.pair < @pairs.sets.size
-
     proof @fit_at(tree, ranks, path[0], partner)
 
     pair = try @pair_of(path[0], partner)

@@ -325,9 +325,6 @@ inline fn Query.add_ways_on(
   var number = @tree.parents_before(children.start)
   spec var last = parent
   while child < place {
-    invariant children.start <= child <= place
-      and number == @tree.parent_number(child)
-      and parent <= last < child
     invariant child == place
       or (@tree.is_a_parent(child)
         and @tree.parent_number(child + 1) == number + 1 <= @tree.parent_count())

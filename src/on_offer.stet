@@ -122,11 +122,7 @@ fn last_substitutes(substitutes: [(Item, Item)]) -> Map<Item, Item> {
   claim every item: Item { result.get(item) == last_substitute(substitutes, item) }
 
   var last = Map<Item, Item>()
-  for at, pair in substitutes {
-    invariant every item: Item { last.get(item) == last_substitute(substitutes[..at], item) }
-
-    last[pair.0] = pair.1
-  }
+  for pair in substitutes { last[pair.0] = pair.1 }
 
   last
 }

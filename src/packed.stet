@@ -113,7 +113,6 @@ inline fn put_block(edit bytes: List<u8>, block: [u32]) {
   var words = [u64(0); max_width + 1]
   for i, number in block {
     invariant every k in i * width..64 * words.size { not has_word_bit(words, k) }
-    invariant every j in 0..i { are_word_bits(words, j * width, width, block[j]) }
 
     proof fits_its_width(number, all_bits)
     put_number(edit words, i * width, number)

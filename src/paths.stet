@@ -130,7 +130,6 @@ internal proof fn additions_are_bounded(
   claim count_with(tree, links, cart, rank) <= count_for(tree, links, part)
 
   if not cart.has(rank) {
-    with_rank_has_them_all(part, rank)
     part_is_commoner(tree, links, with_rank(part, rank), with_rank(cart, rank))
   }
 }

@@ -105,7 +105,6 @@ inline fn Offers.offer(self, rank: Rank, node: Node, edit best: Shortlist) {
     @is_settled(best, other, count) or not @is_settled(old best, other, count)
   }
 
-  prove contains(@tree, node, @cart + [rank]) and rank < @ranks.items.size
   best.offer(@ranks.items[rank], u32(@tree.count(node)))
 }
 
@@ -260,7 +259,6 @@ inline fn Offers.offer_children(
       and (is_below_any(@tree, node, parents) or not is_below_any(@tree, node, old parents))
   }
 
-  spec before = best
   spec waiting = parents
   proof @tree.sound_at(parent)
   if parent != root and @tree.count(parent) < best.floor() {
@@ -299,9 +297,6 @@ inline fn Offers.offer_children(
   }
 
   proof if parent < children.start - 1 { later_is_lighter(@tree, parent, children.start - 1) }
-  prove every node in root + 1..@tree.size() {
-    @is_offered(best, node) or not @is_offered(before, node)
-  }
 
   prove every node in root + 1..@tree.size() {
     not is_below(@tree, node, parent)

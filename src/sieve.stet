@@ -55,8 +55,6 @@ internal fn Sieve.next(self, list: [Addition], from: Size) -> Size? {
   claim every at in from..(result else list.size) { at >= list.size or @passes_over(list[at]) }
 
   for at in from..list.size {
-    invariant every done in from..at { @passes_over(list[done]) }
-
     each = suggestion_for(list[at])
     if each.count < @least { return none }
 

@@ -308,7 +308,6 @@ internal inline fn Tree.descend(self, from: Node, its_children: Siblings, rank: 
 
   var node = from, children = its_children
   loop {
-    invariant 0 <= node < @size() and children == @children_of(node)
     invariant @parent_for(node, rank) == @parent_for(from, rank)
     decreases @size() - node
 

@@ -24,17 +24,6 @@ proof fn entry_is_an_addition(
   claim 0
     < carts.count_of(sets, i)
     == count_with(tree, links, carts.path_at(sets, cart), carts.rank_of(sets, i))
-
-  rank = carts.rank_of(sets, i)
-  if carts is :singles {
-    sets.pair_at(tree, links, i / 2)
-    sets.single_at(tree, links, cart)
-    short_counts(tree, links, sets.singles[cart].rank, 0, rank)
-  } else {
-    triple = sets.triples[i / 3]
-    pair = sets.pairs[triple.leader]
-    sets.finds_pair(tree, links, pair.rank, triple.rank)
-  }
 }
 
 // No cart has two entries for one item.
@@ -50,23 +39,6 @@ proof fn entries_differ(
   require sets.are_from(tree, links), i < j
   require carts.owner_of(sets, i) == cart, carts.owner_of(sets, j) == cart
   claim carts.rank_of(sets, i) != carts.rank_of(sets, j)
-
-  if carts is :pairs {
-    entry_splits_its_triple(sets, tree, links, i, cart)
-    entry_splits_its_triple(sets, tree, links, j, cart)
-  }
-}
-
-proof fn entry_splits_its_triple(sets: SmallSets, tree: Tree, links: Links, i: Int, cart: Int) {
-  require sets.are_from(tree, links), Carts.pairs.owner_of(sets, i) == cart
-  claim Carts.pairs.has_entry(sets, i) and 0 <= cart < sets.pairs.size
-  claim {
-    triple = sets.triples[i / 3]
-    pair = sets.pairs[triple.leader]
-    sets.partners.place_of(pair.leader, pair.rank) == Int(triple.leader)
-      and sets.pairs[cart].leader == (if i % 3 == 2 { pair.rank } else { pair.leader })
-      and sets.pairs[cart].rank == (if i % 3 == 0 { pair.rank } else { triple.rank })
-  }
 }
 
 // All that the tree can add to a cart has an entry.

@@ -13,9 +13,6 @@ proof fn Links.own_followers_are_steps(self, tree: Tree, node: Int) {
   @fit_at(tree, node)
   children = tree.children_of(node)
   links = @links_of(node)
-  prove every child in children.start..children.end {
-    @next(tree, node, tree.rank_of(child)) == child
-  }
 
   prove every link in links {
     @next(tree, node, link.rank) == Int(link.target)

@@ -51,7 +51,6 @@ proof fn Query.rest_is_below(self, node: Int, top: Int, start: Int) {
   if start < @cart.size {
     @rest_is_below(node, top, start + 1)
     @signposts.summaries.have_all_below(@tree, node, top, @cart[start])
-    may_have_both(below, summary_from(@cart, start + 1), bit_for(@cart[start]))
   }
 }
 

@@ -179,15 +179,6 @@ proof fn Index.entries_are_enough(
   }
 
   claim @is_list_done(list, reason, request, best)
-
-  prove every packed in list {
-    every candidate: Recommendation {
-      candidate.reason != reason
-        or item_in(packed) != candidate.counted_item()
-        or count_in(packed) != candidate.count
-        or @is_dealt_with(candidate, request, best)
-    }
-  }
 }
 
 // The first `end` of a search's batch are enough if they're all of a batch that isn't full, or if
@@ -230,10 +221,8 @@ proof fn Index.top_is_enough(
         and @has_known_counts(other)
         and may_be_offered(other, request.cart, request.on_offer) {
       added = Suggestion { item: other.counted_item(), count: other.count }
-      prove other == request.with_reason(added, reason, base)
       prove added.count == @known_with(reason, added.item)
       if added.count >= least and not top[..end].has(added) {
-        prove end > 0 and beats(top[end - 1], added.item, added.count)
         same_base_ranks_by_count(request.with_reason(top[end - 1], reason, base), other)
       }
     }

@@ -27,12 +27,7 @@ proof fn levels_are_the_sets(
     links.next_is_commoner(tree, root, pair.leader)
   }
 
-  prove every place in 0..sets.triples.size { sets.is_triple(tree, links, place) } by {
-    triple = sets.triples[place]
-    pair = sets.pairs[triple.leader]
-    prove sets.is_pair(tree, links, triple.leader)
-    links.next_is_commoner(tree, pair.node, triple.rank)
-  }
+  prove every place in 0..sets.triples.size { sets.is_triple(tree, links, place) }
 
   prove every a: Rank, b: Rank { sets.has_pair(tree, links, a, b) } by {
     if a < sets.singles.size { prove sets.is_single(tree, links, a) }
@@ -40,8 +35,5 @@ proof fn levels_are_the_sets(
 
   prove every a: Rank, b: Rank, c: Rank { sets.has_triple(tree, links, a, b, c) } by {
     prove sets.has_pair(tree, links, a, b)
-    if sets.partners.place_of(a, b) is some(place) {
-      triples.has_step(tree, links, pairs.sets, place, c)
-    }
   }
 }
