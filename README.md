@@ -107,7 +107,7 @@ Suggestions need the whole cart to be popular, which few real carts are. Recomme
 - A *reason* for an item is a part of the cart, of two items, one or none, that's popular together with that item. Its *count* is the number of orders with the reason and the item, its *base* is the number with the reason, and its *share* is the count over the base. The empty reason's base is all orders, so best sellers fill in.
 - Each item comes once, with its best reason, lowest item number first. That reason has the highest share, then the highest count, then the fewest items, and then the lowest item numbers. Shares are compared exactly.
 - The highest share comes first, then the highest count, and then the lowest item number.
-- An item that's in the cart takes no place in the limit, and nor does one that isn't on offer, unless something stands in for it. One that's in the cart serves in reasons whether or not it's on offer.
+- An item that isn't on offer takes no place in the limit, unless something stands in for it. One that's in the cart never takes a place, and serves in reasons whether or not it's on offer.
 - `least_share` is a `Percent`, from 0 to 100, and is 0 by default. An item whose best share is under it is left out. For a number from outside, `Percent.of(n)` returns none if it's out of range.
 
 ### Stand-ins
@@ -179,7 +179,7 @@ These are for 100,000 ordinary carts in the same shop, on harder days. A regular
 That order of 1,000 products takes 0.2 s as a cart.
 
 ### What's still slow
-- **An index that has to be searched** has the times in the table above, and can take a minute for a large standing order. A build gives no warning, but the fifth byte of such an index's saved bytes is 1. It happens:
+- **An index that has to be searched** takes about 30 times as long to recommend, and can take a minute for a large standing order. A build gives no warning, but the fifth byte of such an index's saved bytes is 1. It happens:
   - at a very low threshold, such as 2 for 100,000 orders, or 3 for a million.
   - when a large order varies enough to make a great many long sets. One of 100 products does, if any one of 18 may be left out.
   - with the first release's files, and with later ones from before long sets if the shop had regular customers. Earlier releases' files all still open and give the same answers, but build those again for speed.

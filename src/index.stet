@@ -28,13 +28,13 @@ import ./paths {
 import ./ranking { Rank, Threshold }
 import ./recommendation {
   Percent, Recommendation, can_match, count_at_share, has_higher_share, has_room_for_all, has_share,
-  is_an_order, is_full_of_better, is_ranked, outranks, meets_least_share, same_base_ranks_by_count,
+  is_an_order, is_full_of_better, is_ranked, meets_least_share, outranks, same_base_ranks_by_count,
 }
 import ./search { Signposts, highest_with, is_cart }
 import ./shortcuts { Shortcuts }
 import ./sieve { Sieve }
 import ./suggestions {
-  Suggestion, at_least, beats, has_no_repeats, have_counts, is_best_first, is_matched, is_shut_out,
+  Suggestion, at_least, has_no_repeats, have_counts, is_best_first, is_matched, is_shut_out,
   leave_out_none_better, stays_shut_out, suggestion_for,
 }
 import ./tree { Tree, root }
